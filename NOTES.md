@@ -1,0 +1,33 @@
+# Notes
+
+## Open questions about the spec
+- **Does "the same candidate twice" reach past one day?** We say yes: someone who is on one of a candidate's days is never put on another. A candidate is known by their email address.
+- **What if the candidate doesn't turn up?** The app can't tell, so an interview counts as held once its hour has begun, and its interviewer isn't offered for that candidate again.
+- **What may a repair change when no replacement is free?** It reorders the interviews within the same hours, and disturbs as few of the remaining interviewers as it can. It never moves the candidate's date or starting hour. Only a recruiter does that.
+- **May someone who declined be asked again?** They choose. They decline that hour, that whole date, or that candidate for good.
+
+## Rules that must always hold
+Who may see and do what:
+- A visitor sees nothing. People get in by invitation.
+- An interviewer sees their own free hours and their own interviews, with the name, position and briefing of those candidates. They never see another candidate, a candidate's email address, or why someone else declined.
+- Only you can change your free hours.
+- All that an interviewer can do to a day is to give up their own interview.
+- Only recruiters change subjects, who covers them, and candidates. Only they plan and confirm days. They all share the same candidates, and can interview too.
+- An admin is a recruiter who also gives out roles and sets the office's time zone.
+
+Interview days:
+- A day has one to four one-hour interviews, back to back, each on a different subject.
+- Confirming a proposal or a repair covers each of the day's subjects exactly once.
+- Nobody interviews the same candidate twice.
+- Nobody is in two interviews at once, whether interviewer or candidate.
+- Someone is only booked for a subject that they cover, in an hour that they've marked free and that hasn't begun. So a proposal can't be confirmed if one of its interviewers has since become busy.
+- Someone who has declined a candidate for good is never booked for them.
+- A repair keeps everyone else's time and subject whenever qualified replacements are free.
+- An hour stays marked free while it's booked. To get it back, decline the interview.
+- An interview that has begun never changes, unless its candidate is deleted.
+
+## Other rules that a user would notice
+- Interviews start on the hour, and run between 7 AM and 8 PM on any day of the week.
+- Every time is on the office's clock, which is UTC until an admin sets it. Changing the zone leaves 10 AM at 10 AM.
+- A proposal reserves nobody, and interviewers don't see it. The first recruiter to confirm gets the hour.
+- Among equal choices, a proposal picks whoever has the fewest interviews that week.
