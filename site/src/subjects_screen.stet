@@ -1,0 +1,93 @@
+// Where recruiters keep the list of subjects.
+import editing { Draft }
+import icons { Icon }
+import widgets/dialog
+import widgets/menus
+import ../../src/subjects { ListedSubject }
+import ./layout { Field, Heading }
+import ./shell { Shell }
+
+view SubjectsScreen() at "/subjects" in Shell {
+  live listed = await Server.subjects.list()
+  live current = @listed.filter(subject => not subject.is_retired)
+  live retired = @listed.filter(subject => subject.is_retired)
+
+  <Heading title="Subjects" hint="What candidates are interviewed on, and who can cover each.">
+    <form
+      class="row"
+      on.submit={
+        _ = await Server.subjects.add(form)
+        form.reset()
+      }
+    >
+      <div><input name="name" aria-label="New subject" placeholder="New subject" required/></div>
+      <button class="primary">"Add subject"</button>
+    </form>
+  </Heading>
+  if @current.is_empty() {
+    <p class="empty">"Add your first subject, such as Coding or System design."</p>
+  }
+  <div class="stack">
+    for subject in @current { <SubjectCard subject={subject}/> }
+  </div>
+  if not @retired.is_empty() {
+    <section>
+      <h2>"Retired"</h2>
+      <ul class="list">
+        for subject in @retired { <RetiredRow subject={subject}/> }
+      </ul>
+    </section>
+  }
+}
+
+view SubjectCard(subject: ListedSubject) {
+  var is_renaming = false
+
+  <article class="card subject">
+    <h2>{subject.name}</h2>
+    <menus.Menu class="ghost icon" aria-label="Options for {subject.name}">
+      view label() { <Icon name={icons.ellipsis}/> }
+      <menus.MenuItem on.click={@is_renaming = true}>"Rename"</menus.MenuItem>
+      <menus.MenuItem on.click={Server.subjects.set_retired(subject.id, true)}>
+        "Retire"
+      </menus.MenuItem>
+    </menus.Menu>
+    if @is_renaming {
+      <RenameDialog subject={subject} on.close={@is_renaming = false}/>
+    }
+  </article>
+}
+
+view RenameDialog(subject: ListedSubject, on.close) {
+  var draft = Draft.of(subject.name)
+
+  <dialog.Dialog aria-label="Rename subject" on.close={on.close()}>
+    <form
+      edits={edit @draft}
+      key={subject.id}
+      on.submit={
+        await Server.subjects.rename(subject.id, form)
+        on.close()
+      }
+    >
+      <h2>"Rename subject"</h2>
+      <Field label="Name" value={edit @draft} required/>
+      <footer>
+        <button type="button" on.click={on.close()}>"Cancel"</button>
+        <button class="primary">"Save"</button>
+      </footer>
+    </form>
+  </dialog.Dialog>
+}
+
+view RetiredRow(subject: ListedSubject) {
+  <li>
+    <div>{subject.name}<small>"It stays on the days that already have it."</small></div>
+    <button
+      aria-label="Restore {subject.name}"
+      on.click={await Server.subjects.set_retired(subject.id, false)}
+    >
+      "Restore"
+    </button>
+  </li>
+}

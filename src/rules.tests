@@ -1,0 +1,23 @@
+// These tests break each rule on purpose. The mutations never do, so nothing else would notice if
+// a rule were weakened or removed.
+import ./state { Subject }
+
+// Rita is the only recruiter.
+fn is_allowed(user_id: Str, make_edit: fn(edit State)) -> Bool {
+  before = State {}
+  role = if user_id == "rita" { Role.recruiter } else { Role.interviewer }
+  var after = copy before, tx = saved_state.fake_tx(user_id, Moment.epoch(), role.rank())
+  make_edit(edit after)
+  saved_state.run_rules(before, after, edit tx)
+  tx.broken_rule is none
+}
+
+test "only recruiters set someone else's name" {
+  expect is_allowed(each("ann", "rita"), db => db.names.put("ann", "Ann"))
+  expect not is_allowed("bo", db => db.names.put("ann", "Ann"))
+}
+
+test "only recruiters change their records" {
+  who = each("ann", "rita")
+  expect is_allowed(who, db => db.subjects.put("golf", Subject { name: "Golf" })) == (who == "rita")
+}
