@@ -12,6 +12,10 @@ pub fn name_of(db: State, user_id: Str) -> UserName {
   db.names.get(user_id) else "A former colleague"
 }
 
+pub data Colleague { key id: Text, name: Text }
+
+pub fn colleague(db: State, id: Str) -> Colleague { Colleague { id, name: name_of(db, id) } }
+
 pub data Me { name: UserName, is_recruiter: Bool, is_admin: Bool }
 
 export query me(user: User, db: State) -> Me {

@@ -6,13 +6,14 @@ import ./state { State }
 
 pub fn check_who_changed(before: State, after: State, edit tx: Tx) {
   // A new table won't compile until it's listed here.
-  State { names, subjects } = after
+  State { names, subjects, qualifications } = after
   is_recruiter = tx.role >= Role.recruiter.rank()
 
   only_own_name = names.all_changes(before.names, (id, _, _) => id == tx.user_id)
   tx.guard_rule("only recruiters set someone else's name", is_recruiter or only_own_name)
 
   is_untouched = subjects.all_changes(before.subjects, (_, _, _) => false)
+    and qualifications.all_changes(before.qualifications, (_, _, _) => false)
   kept_records = tx.keeps_rule("only recruiters change their records", is_recruiter or is_untouched)
   proved require kept_records
 }

@@ -20,4 +20,6 @@ test "only recruiters set someone else's name" {
 test "only recruiters change their records" {
   who = each("ann", "rita")
   expect is_allowed(who, db => db.subjects.put("golf", Subject { name: "Golf" })) == (who == "rita")
+  expect is_allowed(who, db => db.qualifications.put(("golf", "ann"), Moment.epoch()))
+    == (who == "rita")
 }

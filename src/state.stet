@@ -19,6 +19,9 @@ pub type State {
   // By user id. Show these to others, and not email addresses.
   pub names: store.Table<Text, UserName> = store.Table(),
   pub subjects: store.Table<Text, Subject> = store.Table(),  // by id
+
+  // Who can cover what, by subject and person. The row says when that was recorded.
+  pub qualifications: store.Table<(Text, Text), Moment> = store.Table(),
 }
 
 pub State is store.Tables

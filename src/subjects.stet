@@ -1,13 +1,19 @@
-// The subjects that candidates are interviewed on.
+// The subjects that candidates are interviewed on, and which colleagues can cover each.
 import calls { Edit }
 import unicode
 import server/backend { Tx, User }
 import ./access
+import ./account { Colleague }
 import ./state { State, Subject }
 
 pub type SubjectName = state.SubjectName
 
-pub data ListedSubject { key id: Text, name: SubjectName, is_retired: Bool }
+pub data ListedSubject {
+  key id: Text,
+  name: SubjectName,
+  is_retired: Bool,
+  covered_by: List<Colleague>,
+}
 
 export query list(user: User, db: State) -> List<ListedSubject> {
   _ = access.recruiter(user)
@@ -15,6 +21,7 @@ export query list(user: User, db: State) -> List<ListedSubject> {
     id,
     name: subject.name,
     is_retired: subject.is_retired,
+    covered_by: qualified(db, id).map(person_id => account.colleague(db, person_id)),
   })
 }
 
@@ -43,6 +50,33 @@ export mutation rename(
 export mutation set_retired(user: User, edit db: State, id: Text, is_retired: Bool) {
   _ = access.recruiter(user)
   db.subjects.put(id, Subject { ..find(db, id), is_retired })
+}
+
+export mutation set_covers(
+  user: User,
+  edit db: State,
+  edit tx: Tx,
+  id: Text,
+  person_id: Text,
+  can_cover: Bool,
+) {
+  _ = access.recruiter(user)
+  _ = find(db, id)
+  if not can_cover { return db.qualifications.remove((id, person_id)) }
+  if tx.members.get(person_id)?.disabled != false {
+    fail calls.invalid("That colleague no longer has an account.")
+  }
+
+  db.qualifications.put((id, person_id), tx.now)
+}
+
+// The ids of the people who can cover a subject.
+pub fn qualified(db: State, id: Str) -> List<Text> {
+  db.qualifications.all().under(id).keys().map(((_, person_id)) => person_id)
+}
+
+pub fn remove_from_all(edit db: State, person_id: Str) {
+  for id in db.subjects.all().keys() { db.qualifications.remove((id, person_id)) }
 }
 
 pub fn find(db: State, id: Str) -> Subject {

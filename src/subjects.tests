@@ -2,6 +2,7 @@ import test_tabs { css }
 import server/scenarios
 import ./account { joined, signed_in }
 import ./main { play }
+import ./people { invited }
 
 with scenarios
 
@@ -34,5 +35,35 @@ test "an interviewer can't see or change the subjects" {
     expect ann.send(Server.subjects.list()) fails e and e.message == "That's only for recruiters."
     expect ann.send(Server.subjects.add("Golf")) fails e and e.kind is :forbidden
     expect ann.send(Server.subjects.set_retired(id, true)) fails e and e.kind is :forbidden
+  })
+}
+
+test "a recruiter records who covers a subject, and sees when it has no backup" with test_tabs {
+  play(() => {
+    (admin, _, _) = (signed_in("admin"), joined("Ann"), joined("Bo"))
+    _ = admin.send(Server.subjects.add("Coding"))
+    tab = admin.open_tab("/subjects")
+    expect tab.texts(css(".subject .status")) == ["Nobody covers it"]
+    for name in ["Ann", "Bo"] {
+      tab.type("Who covers Coding", name)
+      tab.click(css("[role=option]", text: name))
+    }
+
+    expect tab.texts(css(".subject .status")) == ["2 interviewers"]
+    tab.click(css(".chip-remove[aria-label*=Ann]"))
+    expect tab.texts(css(".subject .status")) == ["No backup"]
+    expect admin.send(Server.subjects.list())[0].covered_by.map(it => it.name) == ["Bo"]
+  })
+}
+
+test "nobody qualifies themselves, and someone who has left covers nothing" {
+  play(() => {
+    (admin, (ann, ann_id)) = (signed_in("admin"), invited("ann"))
+    covering = Server.subjects.set_covers(admin.send(Server.subjects.add("Coding")), ann_id, true)
+    expect ann.send(covering) fails e and e.kind is :forbidden
+    admin.send(covering)
+    admin.send(Server.people.set_disabled(ann_id, true))
+    expect admin.send(Server.subjects.list())[0].covered_by.is_empty()
+    expect admin.send(covering) fails e and e.message == "That colleague no longer has an account."
   })
 }

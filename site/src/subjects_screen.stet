@@ -1,14 +1,18 @@
-// Where recruiters keep the list of subjects.
+// Where recruiters keep the list of subjects, and record who can cover each.
 import editing { Draft }
 import icons { Icon }
+import text_search
+import widgets/combobox { MultiSelect, Option }
 import widgets/dialog
 import widgets/menus
+import ../../src/people { Person }
 import ../../src/subjects { ListedSubject }
 import ./layout { Field, Heading }
 import ./shell { Shell }
 
 view SubjectsScreen() at "/subjects" in Shell {
   live listed = await Server.subjects.list()
+  live everyone = await Server.people.list()
   live current = @listed.filter(subject => not subject.is_retired)
   live retired = @listed.filter(subject => subject.is_retired)
 
@@ -28,7 +32,7 @@ view SubjectsScreen() at "/subjects" in Shell {
     <p class="empty">"Add your first subject, such as Coding or System design."</p>
   }
   <div class="stack">
-    for subject in @current { <SubjectCard subject={subject}/> }
+    for subject in @current { <SubjectCard subject={subject} everyone={@everyone}/> }
   </div>
   if not @retired.is_empty() {
     <section>
@@ -40,11 +44,19 @@ view SubjectsScreen() at "/subjects" in Shell {
   }
 }
 
-view SubjectCard(subject: ListedSubject) {
+view SubjectCard(subject: ListedSubject, everyone: List<Person>) {
   var is_renaming = false
 
   <article class="card subject">
-    <h2>{subject.name}</h2>
+    <div>
+      <h2>{subject.name}</h2>
+      match subject.covered_by.size {
+        0 => <span class="status danger">"Nobody covers it"</span>
+        1 => <span class="status warning">"No backup"</span>
+        else => <span class="status success">"{subject.covered_by.size} interviewers"</span>
+      }
+    </div>
+    <CoverPicker subject={subject} everyone={everyone}/>
     <menus.Menu class="ghost icon" aria-label="Options for {subject.name}">
       view label() { <Icon name={icons.ellipsis}/> }
       <menus.MenuItem on.click={@is_renaming = true}>"Rename"</menus.MenuItem>
@@ -56,6 +68,32 @@ view SubjectCard(subject: ListedSubject) {
       <RenameDialog subject={subject} on.close={@is_renaming = false}/>
     }
   </article>
+}
+
+// Each chip is saved by itself, so two recruiters can work on one subject at once.
+view CoverPicker(subject: ListedSubject, everyone: List<Person>) {
+  var search = ""
+  live chosen = subject.covered_by.map(person => Option { value: person.id, label: person.name })
+  live options = everyone
+    .filter(person => not person.is_disabled and text_search.contains(person.name, @search))
+    .map(person => Option { value: person.id, label: person.name })
+
+  fn save(wanted: List<Option>) {
+    for option in @chosen + wanted {
+      if wanted.has(option) != @chosen.has(option) {
+        Server.subjects.set_covers(subject.id, option.value, wanted.has(option))
+      }
+    }
+  }
+
+  <MultiSelect
+    aria-label="Who covers {subject.name}"
+    placeholder="Add a colleague"
+    chosen={@chosen}
+    options={@options}
+    on.search={@search = value}
+    on.change={save(value)}
+  />
 }
 
 view RenameDialog(subject: ListedSubject, on.close) {
