@@ -17,3 +17,7 @@ pub fn recruiter(user: User) -> Recruiter {
   if not is_recruiter(user) { fail calls.forbidden("That's only for recruiters.") }
   Recruiter { id: user.id }
 }
+
+pub fn check_admin(user: User) {
+  if not is_admin(user) { fail calls.forbidden("That's only for admins.") }
+}

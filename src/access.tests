@@ -48,8 +48,12 @@ fn set_up_users(name: Str) -> Customer {
   Customer {
     people: [user],
     staff: [copy admin, copy clerk],  // They may see every user's data.
-    staff_only: ["/_calls/people/*", "/_calls/subjects/*"],
-    refused: [(signed_out, "/_calls/account/me"), (clerk, only_for_admins)],
+    staff_only: ["/_calls/people/*", "/_calls/subjects/*", "/_calls/office/set_zone"],
+    refused: [
+      (signed_out, "/_calls/account/me"),
+      (copy clerk, only_for_admins),
+      (clerk, "/_calls/office/set_zone"),
+    ],
     leavers: [(leaver, admin.new_call(Server.people.set_disabled(leaver_id, true)))],
   }
 }

@@ -1,5 +1,6 @@
 // These tests break each rule on purpose. The mutations never do, so nothing else would notice if
 // a rule were weakened or removed.
+import ./hours { march }
 import ./state { Subject }
 
 // Rita is the only recruiter.
@@ -22,4 +23,14 @@ test "only recruiters change their records" {
   expect is_allowed(who, db => db.subjects.put("golf", Subject { name: "Golf" })) == (who == "rita")
   expect is_allowed(who, db => db.qualifications.put(("golf", "ann"), Moment.epoch()))
     == (who == "rita")
+}
+
+test "only you can change your free hours" {
+  who = each("ann", "bo", "rita")
+  expect is_allowed(who, db => db.free_hours.put(("ann", march(3, 9)), Moment.epoch()))
+    == (who == "ann")
+}
+
+test "only an admin sets the time zone" {
+  expect not is_allowed("rita", db => { db.time_zone = "Asia/Tokyo" })
 }

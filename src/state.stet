@@ -2,6 +2,7 @@
 import server/members
 import server/saved_state
 import server/store
+import ../share/slots { Slot }
 import ./roles { Role }
 import ./rules
 
@@ -22,6 +23,10 @@ pub type State {
 
   // Who can cover what, by subject and person. The row says when that was recorded.
   pub qualifications: store.Table<(Text, Text), Moment> = store.Table(),
+
+  // The hours that each person has marked free. The row says when they did.
+  pub free_hours: store.Table<(Text, Slot), Moment> = store.Table(),
+  pub time_zone: Text = "UTC",
 }
 
 pub State is store.Tables

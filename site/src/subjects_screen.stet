@@ -79,10 +79,12 @@ view CoverPicker(subject: ListedSubject, everyone: List<Person>) {
     .map(person => Option { value: person.id, label: person.name })
 
   fn save(wanted: List<Option>) {
-    for option in @chosen + wanted {
-      if wanted.has(option) != @chosen.has(option) {
-        Server.subjects.set_covers(subject.id, option.value, wanted.has(option))
-      }
+    for added in wanted.filter(option => not @chosen.has(option)) {
+      Server.subjects.set_covers(subject.id, added.value, true)
+    }
+
+    for removed in @chosen.filter(option => not wanted.has(option)) {
+      Server.subjects.set_covers(subject.id, removed.value, false)
     }
   }
 

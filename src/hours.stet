@@ -1,0 +1,52 @@
+// The hours in which each colleague is free to interview.
+import time
+import server/backend { Now, Tx, User }
+import ../share/slots { dates_from, Slot }
+import ./office
+import ./state { State }
+
+pub type Slots = List<Slot> where it.size <= 100, "Change at most a week at a time."
+
+pub data Week {
+  monday: time.Date,
+  now: Slot,
+  free: List<Slot>,
+  like_last_week: List<Slot>,  // the hours still to come that were free a week earlier
+}
+
+// The caller's own week, which is the one that has `date` in it, or else the current one.
+export query week(user: User, db: State, now: Now, date: time.Date?) -> Week {
+  current = office.slot_at(db, now)
+  monday = (date else current.date).monday()
+  hours = dates_from(monday, 7).flat_map(day => slots.office_hours(day))
+  Week {
+    monday,
+    now: current,
+    free: hours.filter(slot => is_marked_free(db, user.id, slot)),
+    like_last_week: hours.filter(slot => {
+      not slot.has_begun(current) and was_free_a_week_before(db, user.id, slot)
+    }),
+  }
+}
+
+// allow(mass-assignment): A Slot is only a date and an hour.
+export mutation set_free(user: User, edit db: State, edit tx: Tx, hours: Slots, is_free: Bool) {
+  now = office.slot_at(db, tx.now)
+  for slot in hours {
+    office.check_usable(slot, 1, now)
+    if is_free {
+      db.free_hours.put((user.id, slot), tx.now)
+    } else {
+      db.free_hours.remove((user.id, slot))
+    }
+  }
+}
+
+pub fn is_marked_free(db: State, person_id: Str, slot: Slot) -> Bool {
+  db.free_hours.has((person_id, slot))
+}
+
+fn was_free_a_week_before(db: State, person_id: Str, slot: Slot) -> Bool {
+  date = slot.date.plus_days(-7) else return false
+  is_marked_free(db, person_id, Slot { date, hour: slot.hour })
+}

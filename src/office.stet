@@ -1,0 +1,39 @@
+// The office's time zone, which decides when an hour has begun.
+import calls { Edit }
+import time
+import tzdata
+import server/backend { Now, User }
+import ../share/slots { Slot }
+import ./access
+import ./state { State }
+
+pub data OfficeClock { zone: Text, now: Slot }
+
+export query clock(_user: User, db: State, now: Now) -> OfficeClock {
+  OfficeClock { zone: db.time_zone, now: slot_at(db, now) }
+}
+
+export query zones(_user: User) -> List<Text> { tzdata.names() }
+
+export mutation set_zone(user: User, edit db: State, zone: Edit<Text>) -> Text {
+  access.check_admin(user)
+  name = zone.over(db.time_zone)
+  if tzdata.load(name) is none { fail calls.invalid("Choose a time zone from the list.") }
+  db.time_zone = name
+  name
+}
+
+pub fn slot_at(db: State, moment: Moment) -> Slot {
+  zone = tzdata.load(db.time_zone) else panic("only a known zone is saved")
+  local = zone.to_local(moment)
+  Slot { date: local.date, hour: local.time.hour }
+}
+
+// Refuses hours that nobody could interview in.
+pub fn check_usable(start: Slot, hours: Int, now: Slot) {
+  if start.has_begun(now) { fail calls.invalid("{start.label()} has already passed.") }
+  if not start.has_room_for(hours) { fail calls.invalid("Interviews run between 7 AM and 8 PM.") }
+  if time.days_between(now.date, start.date) > 366 {
+    fail calls.invalid("Choose a date within the next year.")
+  }
+}
