@@ -2,6 +2,16 @@
 
 @palette { color: #4f46b8 }
 
+:root {
+  --free: light-dark(#cdeedb, #17452f);
+  --free-text: light-dark(#14603a, #a5e6c1);
+  --hatched: repeating-linear-gradient(135deg, var(--border) 0 1px, transparent 1px 7px);
+}
+
+.settings { max-width: 30rem }
+.doorway { max-width: 27rem; padding-block-start: 12vh }
+.wordmark { display: flex; gap: 0.5rem; align-items: center; justify-content: center; color: var(--primary-text); font-size: 1.25rem; font-weight: 600 }
+
 .sign-in { width: 100%; max-width: 24rem; margin-inline: auto }
 .signed-out { visibility: hidden }
 .sign-in-again { width: 26rem; border: 0; background: none; box-shadow: none }

@@ -2,6 +2,7 @@ import server/access_test { Customer }
 import server/scenarios { anonymous }
 import server/two_worlds
 import ./account { joined, signed_in }
+import ./hours { march }
 import ./main { play }
 import ./people { invited }
 
@@ -13,6 +14,7 @@ test "each route keeps users apart" with scenarios {
   access_test.run(play, set_up_users, [
     :shared("/_calls/account/join"),
     :shared("/_calls/reset/*"),
+    :shared("/_calls/office/zones"),
   ])
 }
 
@@ -29,6 +31,7 @@ test "only staff can tell what a member's email address is" with scenarios {
       () => admin.post_call(Server.people.invite("Ann", "ann@example.com", :interviewer)),
       () => admin.post_call(Server.people.invite("Ann", "amy@example.com", :interviewer)),
     )
+    bo.send(Server.hours.set_free([march(2, 9)], true))
   })
 }
 
@@ -45,6 +48,7 @@ fn set_up_users(name: Str) -> Customer {
   expect signed_out.post("/_calls/sign_out", "").status() == 204
   ((clerk, _), (leaver, leaver_id)) =
     (invited("clerk-{name}", :recruiter), invited("left-{name}", :recruiter))
+  user.send(Server.hours.set_free([march(2, 9)], true))
   Customer {
     people: [user],
     staff: [copy admin, copy clerk],  // They may see every user's data.

@@ -1,5 +1,5 @@
 // Joining, signing in, and a user's own account.
-import calls
+import calls { Edit }
 import server/backend { Password, Session, User }
 import ../share/joining { anyone_may_join }
 import ./access
@@ -24,6 +24,12 @@ export query me(user: User, db: State) -> Me {
     is_recruiter: access.is_recruiter(user),
     is_admin: access.is_admin(user),
   }
+}
+
+export mutation rename(user: User, edit db: State, name: Edit<UserName>) -> UserName {
+  new_name = name.over(name_of(db, user.id))
+  db.names.put(user.id, new_name)
+  new_name
 }
 
 // The page calls this twice: the first call mails a code, and the second brings it. Without that, a

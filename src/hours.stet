@@ -30,14 +30,14 @@ export query week(user: User, db: State, now: Now, date: time.Date?) -> Week {
 }
 
 // allow(mass-assignment): A Slot is only a date and an hour.
-export mutation set_free(user: User, edit db: State, edit tx: Tx, hours: Slots, is_free: Bool) {
+export mutation set_free(edit db: State, edit tx: Tx, hours: Slots, is_free: Bool) {
   now = office.slot_at(db, tx.now)
   for slot in hours {
     office.check_usable(slot, 1, now)
     if is_free {
-      db.free_hours.put((user.id, slot), tx.now)
+      db.free_hours.put((tx.user_id, slot), tx.now)
     } else {
-      db.free_hours.remove((user.id, slot))
+      db.free_hours.remove((tx.user_id, slot))
     }
   }
 }

@@ -1,5 +1,6 @@
 import calls { Edit }
-import server/scenarios { anonymous }
+import test_tabs { css }
+import server/scenarios { anonymous, wait }
 import ./account { joined, signed_in }
 import ./main { play }
 
@@ -48,5 +49,53 @@ test "the office's zone decides which hours have passed, and only an admin sets 
     _ = admin.send(moving)
     expect ann.send(Server.office.clock()).now == march(1, 4)
     ann.send(Server.hours.set_free([march(1, 7)], true))
+  })
+}
+
+// ## Through the page
+
+test "hours are marked by clicking and dragging, and repeated the next week" with test_tabs {
+  play(() => {
+    ann = joined("Ann")
+    tab = ann.open_tab("/hours")
+    expect tab.is_disabled("Mon, Mar 1 at 9 AM")
+
+    // The block has Monday at 9 AM in it, which has begun.
+    tab.drag("Tue, Mar 2 at 9 AM", "Mon, Mar 1 at 11 AM")
+    tab.click("Tue, Mar 2 at 10 AM")
+    expect ann.send(Server.hours.week(none)).free
+      == [march(1, 10), march(1, 11), march(2, 9), march(2, 11)]
+    expect tab.texts(css("#hours-left")) == ["4 free hours ahead · UTC time"]
+
+    tab.click("Next week")
+    expect tab.is_visible("Week of Mon, Mar 8") and tab.count(css("[aria-pressed=true]")) == 0
+    tab.click("Repeat the week before")
+    expect tab.count(css("[aria-pressed=true]")) == 4
+    expect tab.attribute("Tue, Mar 9 at 11 AM", "aria-pressed") == "true"
+  })
+}
+
+test "an hour shows as free at once, and goes back if it can't be saved" with test_tabs {
+  play(() => {
+    tab = joined("Ann").open_tab("/hours")
+    tab.set_network(:offline)
+    tab.click("Tue, Mar 2 at 9 AM")
+    expect tab.count(css("[aria-pressed=true]")) == 1
+    wait(1m)
+    expect tab.count(css("[aria-pressed=true]")) == 0
+  })
+}
+
+test "an admin sets the zone and their own name" with test_tabs {
+  play(() => {
+    admin = signed_in("admin")
+    tab = admin.open_tab("/account")
+    tab.type("Office time zone", "Asia/Tokyo")
+    tab.click("Save time zone")
+    tab.type("Your name", "Ada")
+    tab.click("Save name")
+    expect admin.send(Server.office.clock()).now == march(1, 18)
+    expect admin.send(Server.account.me()).name == "Ada"
+    expect not joined("Ann").open_tab("/account").is_visible("Save time zone")
   })
 }

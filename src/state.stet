@@ -49,8 +49,28 @@ pub State is saved_state.Stored {
   keeps_jobs = true
   staff_role = Role.recruiter.rank()  // The lowest rank for an export that takes `Staff`.
 
-  // This runs after every change. If a rule is broken, nothing is saved.
+  // This runs after every change. If a rule is broken, nothing is saved. Each `proved require` has
+  // `stet prove` show that no mutation can break its rule.
   fn rules(before: State, after: State, edit tx: saved_state.Tx) {
-    rules.check_who_changed(before, after, edit tx)
+    tx.guard_rule(
+      "only recruiters set someone else's name",
+      rules.may_change_names(before, after, tx),
+    )
+
+    kept_records = tx.keeps_rule(
+      "only recruiters change their records",
+      rules.may_change_records(before, after, tx),
+    )
+    proved require kept_records
+
+    kept_hours = tx.keeps_rule(
+      "only you can change your free hours",
+      rules.may_change_hours(before, after, tx),
+    )
+    proved require kept_hours
+
+    kept_zone =
+      tx.keeps_rule("only an admin sets the time zone", rules.may_change_zone(before, after, tx))
+    proved require kept_zone
   }
 }

@@ -21,6 +21,7 @@ pub view Shell(children: view()) in Layout {
           <NavLink to="subjects"><Icon name={icons.shapes}/>"Subjects"</NavLink>
           <NavLink to="people"><Icon name={icons.users}/>"People"</NavLink>
         }
+        <NavLink to="hours"><Icon name={icons.clock}/>"My hours"</NavLink>
       </nav>
       <div class="row">
         <menus.Menu class="ghost account-menu" aria-label="Account menu">
