@@ -20,8 +20,11 @@ pub view WeekGrid(week: Week) {
       return drag.is_free
     }
 
-    saving = Server.hours.set_free.pending.last_where(call => call.args.hours.has(slot))
-    saving?.args.is_free else week.free.has(slot)
+    for call in reverse Server.hours.set_free.pending {
+      if call.args.hours.has(slot) { return call.args.is_free }
+    }
+
+    week.free.has(slot)
   }
 
   fn can_change(slot: Slot) -> Bool { not slot.has_begun(week.now) }
