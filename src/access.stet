@@ -2,7 +2,9 @@
 // themselves.
 import calls
 import server/backend { User }
+import server/private_rows { Private }
 import ./roles { Role }
+import ./state { Candidate, State }
 
 // A caller who may recruit. Only this module can make one, so code that needs one can't skip the
 // test.
@@ -20,4 +22,19 @@ pub fn recruiter(user: User) -> Recruiter {
 
 pub fn check_admin(user: User) {
   if not is_admin(user) { fail calls.forbidden("That's only for admins.") }
+}
+
+// ## Private rows
+
+pub fn for_recruiters<T>(take row: T) -> Private<T> { Private("recruiters", row) }
+
+pub fn open<T>(_recruiter: Recruiter, stored: Private<T>) -> read T {
+  from stored
+
+  stored.read(private_rows.read_as(stored.owner)) else never
+}
+
+pub fn candidate(db: State, asker: Recruiter, id: Str) -> Candidate {
+  stored = db.candidates.get(id) else fail calls.not_found("That candidate has been deleted.")
+  open(asker, stored)
 }

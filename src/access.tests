@@ -52,7 +52,9 @@ fn set_up_users(name: Str) -> Customer {
   Customer {
     people: [user],
     staff: [copy admin, copy clerk],  // They may see every user's data.
-    staff_only: ["/_calls/people/*", "/_calls/subjects/*", "/_calls/office/set_zone"],
+    staff_only: [
+      "/_calls/people/*", "/_calls/subjects/*", "/_calls/candidates/*", "/_calls/office/set_zone",
+    ],
     refused: [
       (signed_out, "/_calls/account/me"),
       (copy clerk, only_for_admins),

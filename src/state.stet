@@ -1,5 +1,6 @@
 // What the server saves. rules.stet says how it may change, and access.stet who may see it.
 import server/members
+import server/private_rows { Private }
 import server/saved_state
 import server/store
 import ../share/slots { Slot }
@@ -13,8 +14,23 @@ pub type UserName = Text
 pub type SubjectName = Text
   where not it.is_blank() and it.char_count() <= 40, "Enter a subject of up to 40 characters."
 
+pub type Position = Text where it.char_count() <= 100, "Keep the position to 100 characters."
+pub type Note = Text where it.char_count() <= 2_000, "Keep this to 2,000 characters."
+
 // A subject is retired and never removed, since earlier days refer to it.
 pub data Subject { name: SubjectName, is_retired: Bool = false }
+
+// Their interviewers can read the `briefing`.
+pub data Candidate { name: UserName, email: Text, position: Position, briefing: Note }
+
+pub data CandidateIndexes { email: store.Index<Text> }
+
+pub CandidateIndexes is store.Indexes<Text, Private<Candidate>> {
+  fn add_keys(edit self, _id: Text, row: Private<Candidate>) {
+    address = row.read_for_index(@email).email.lower_ascii()
+    @email.add_unique(address)
+  }
+}
 
 pub type State {
   // By user id. Show these to others, and not email addresses.
@@ -27,6 +43,8 @@ pub type State {
   // The hours that each person has marked free. The row says when they did.
   pub free_hours: store.Table<(Text, Slot), Moment> = store.Table(),
   pub time_zone: Text = "UTC",
+  pub candidates: store.Table<Text, Private<Candidate>, store.InMemory, CandidateIndexes> =
+    store.Table(),
 }
 
 pub State is store.Tables

@@ -4,6 +4,8 @@ import calls { CallError }
 import site
 import ./layout { Doorway }
 import ./account_screen
+import ./candidate_screen
+import ./candidates_screen
 import ./hours_screen
 import ./people_screen
 import ./reset_screens

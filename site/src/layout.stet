@@ -34,3 +34,11 @@ pub view Heading(title: Str, hint: Str, children: view()) {
 // An input and its label. If what's typed is refused, Stet puts the reason after the label, inside
 // the div.
 pub view Field(label: Str, ...input) {<div><label>{label} <input .../></label></div>}
+
+// The foot of a form that's in a dialog.
+pub view DialogButtons(accept: Str, on.close) {
+  <footer>
+    <button type="button" on.click={on.close()}>"Cancel"</button>
+    <button class="primary">{accept}</button>
+  </footer>
+}

@@ -7,7 +7,7 @@ import widgets/dialog
 import widgets/menus
 import ../../src/people { Person }
 import ../../src/subjects { ListedSubject }
-import ./layout { Field, Heading }
+import ./layout { DialogButtons, Field, Heading }
 import ./shell { Shell }
 
 view SubjectsScreen() at "/subjects" in Shell {
@@ -112,10 +112,7 @@ view RenameDialog(subject: ListedSubject, on.close) {
     >
       <h2>"Rename subject"</h2>
       <Field label="Name" value={edit @draft} required/>
-      <footer>
-        <button type="button" on.click={on.close()}>"Cancel"</button>
-        <button class="primary">"Save"</button>
-      </footer>
+      <DialogButtons accept="Save" on.close={on.close()}/>
     </form>
   </dialog.Dialog>
 }

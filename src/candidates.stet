@@ -1,0 +1,67 @@
+// The people who are being interviewed. Only recruiters can call these.
+import calls { Edit, Seen }
+import email { Email }
+import server/backend { Tx, User }
+import ./access
+import ./access { Recruiter }
+import ./state { Candidate, State }
+
+pub data Details {
+  name: state.UserName,
+  email: Email,
+  position: state.Position,
+  briefing: state.Note,
+}
+
+pub data Profile { id: Text, details: Details }
+
+export query list(user: User, db: State) -> List<Profile> {
+  recruiter = access.recruiter(user)
+  db.candidates.all().reversed().keys().map(id => profile(db, recruiter, id))
+}
+
+export query one(user: User, db: State, id: Text) -> Profile {
+  profile(db, access.recruiter(user), id)
+}
+
+export mutation add(user: User, edit db: State, edit tx: Tx, details: Details) -> Text {
+  _ = access.recruiter(user)
+  id = tx.new_id()
+  save(edit db, id, details)
+  id
+}
+
+export mutation update(user: User, edit db: State, id: Text, change: Edit<Details>) -> Details {
+  details = change.over(profile(db, access.recruiter(user), id).details)
+  save(edit db, id, details)
+  details
+}
+
+export mutation delete(user: User, edit db: State, seen: Seen<Profile>) {
+  id = seen.value.id
+  seen.check_unchanged(profile(db, access.recruiter(user), id))
+  db.candidates.remove(id)
+}
+
+fn profile(db: State, recruiter: Recruiter, id: Str) -> Profile {
+  Candidate { name, email: address, position, briefing } = access.candidate(db, recruiter, id)
+  parsed = Email.read(address) else panic("only a valid address is saved")
+  Profile { id, details: Details { name, email: parsed, position, briefing } }
+}
+
+// If one person could be entered twice, they could meet the same interviewer twice.
+fn save(edit db: State, id: Str, details: Details) {
+  Details { name, position, briefing, .. } = details
+  address: Text = "{details.email}"
+  if db.candidates.find(it => it.email, address.lower_ascii()) is some((other_id, _))
+      and other_id != id {
+    fail calls.invalid("There's already a candidate with that email address.", field: "email")
+  }
+
+  db.candidates.put(id, access.for_recruiters(Candidate {
+    name,
+    email: address,
+    position,
+    briefing,
+  }))
+}
