@@ -3,6 +3,7 @@
 import calls
 import server/backend { User }
 import server/private_rows { Private }
+import ./day { Day }
 import ./roles { Role }
 import ./state { Candidate, State }
 
@@ -22,6 +23,10 @@ pub fn recruiter(user: User) -> Recruiter {
 
 pub fn check_admin(user: User) {
   if not is_admin(user) { fail calls.forbidden("That's only for admins.") }
+}
+
+pub fn day(db: State, _recruiter: Recruiter, id: Str) -> Day {
+  db.days.get(id) else fail calls.not_found("That day has been canceled.")
 }
 
 // ## Private rows

@@ -40,6 +40,7 @@ export mutation update(user: User, edit db: State, id: Text, change: Edit<Detail
 export mutation delete(user: User, edit db: State, seen: Seen<Profile>) {
   id = seen.value.id
   seen.check_unchanged(profile(db, access.recruiter(user), id))
+  for day_id in db.days.all_with_key(it => it.candidate, id).keys() { db.days.remove(day_id) }
   db.candidates.remove(id)
 }
 

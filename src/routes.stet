@@ -3,7 +3,10 @@ import server/backend
 import server/http
 import ./account
 import ./account_mail
+import ./agendas
 import ./candidates
+import ./confirming
+import ./days
 import ./hours
 import ./office
 import ./people
@@ -21,7 +24,10 @@ pub fn config() -> http.Config {
 // A file's add_routes serves its queries and mutations.
 pub fn add(edit router: backend.Router) {
   account.add_routes(edit router)
+  agendas.add_routes(edit router)
   candidates.add_routes(edit router)
+  confirming.add_routes(edit router)
+  days.add_routes(edit router)
   hours.add_routes(edit router)
   office.add_routes(edit router)
   people.add_routes(edit router)

@@ -4,6 +4,7 @@ import server/private_rows { Private }
 import server/saved_state
 import server/store
 import ../share/slots { Slot }
+import ./day { Day, DayIndexes }
 import ./roles { Role }
 import ./rules
 
@@ -45,6 +46,7 @@ pub type State {
   pub time_zone: Text = "UTC",
   pub candidates: store.Table<Text, Private<Candidate>, store.InMemory, CandidateIndexes> =
     store.Table(),
+  pub days: store.Table<Text, Day, store.InMemory, DayIndexes> = store.Table(),
 }
 
 pub State is store.Tables

@@ -79,6 +79,10 @@ pub fn remove_from_all(edit db: State, person_id: Str) {
   for id in db.subjects.all().keys() { db.qualifications.remove((id, person_id)) }
 }
 
+pub fn name_of(db: State, id: Str) -> Text {
+  db.subjects.get(id)?.name else panic("a subject is never removed")
+}
+
 pub fn find(db: State, id: Str) -> Subject {
   db.subjects.get(id) else fail calls.not_found("There's no such subject.")
 }

@@ -1,0 +1,86 @@
+// A day as recruiters see it, with what the planner proposes for it.
+import server/backend { Now, User }
+import ../share/slots { Slot }
+import ./access
+import ./account { Colleague }
+import ./availability
+import ./day { Day, Interview }
+import ./office
+import ./planner { Lineup, Offer }
+import ./state { State }
+import ./subjects
+
+pub data Seat { key subject_id: Text, subject: Text, interviewer: Colleague? }
+
+// What's saved. A recruiter sends this back with a decision, which is refused if it has changed.
+pub data Agenda { id: Text, start: Slot, seats: List<Seat>, is_confirmed: Bool }
+
+// Someone who could be put in a seat, and how many other interviews they have that week.
+pub data Option { position: Size, subject_id: Text, person: Colleague, workload: Int }
+
+pub type Stage = to_confirm | no_lineup | to_repair | no_repair | confirmed | missed | finished
+
+// `proposals` has one lineup for each order that works, with the best first.
+pub data Plan { agenda: Agenda, stage: Stage, proposals: List<List<Seat>>, options: List<Option> }
+
+// A candidate's days, with the latest first.
+export query for_candidate(user: User, db: State, now: Now, id: Text) -> List<Plan> {
+  _ = access.candidate(db, access.recruiter(user), id)
+  current = office.slot_at(db, now)
+  var plans = List<Plan>()
+  for row in db.days.all_with_key(it => it.candidate, id) {
+    plans.push(plan(db, row.key(), row.value(), current))
+  }
+
+  plans.sorted_by(it => it.agenda.start).reversed()
+}
+
+pub fn plan(db: State, id: Str, day: Day, now: Slot) -> Plan {
+  offers: List<Offer> = if day.has_gaps() { availability.offers(db, id, day, now) } else { [] }
+  lineups = proposals(day, offers)
+  Plan {
+    agenda: agenda(db, id, day),
+    stage: stage(day, now, has_proposal: not lineups.is_empty()),
+    proposals: lineups.map(lineup => seats(db, lineup)),
+    options: offers.map(offer => Option {
+      position: offer.position,
+      subject_id: offer.subject_id,
+      person: account.colleague(db, offer.person_id),
+      workload: offer.workload,
+    }),
+  }
+}
+
+pub fn proposals(day: Day, offers: [Offer]) -> List<Lineup> {
+  if not day.has_gaps() { return [] }
+  if day.is_confirmed { return planner.repairs(day.interviews, offers) }
+  planner.arrangements(day.interviews, offers)
+}
+
+pub fn agenda(db: State, id: Str, day: Day) -> Agenda {
+  Agenda { id, start: day.start, seats: seats(db, day.interviews), is_confirmed: day.is_confirmed }
+}
+
+fn seats(db: State, interviews: [Interview]) -> List<Seat> {
+  interviews.map(interview => Seat {
+    subject_id: interview.subject_id,
+    subject: subjects.name_of(db, interview.subject_id),
+    interviewer: interview.interviewer_id.map(id => account.colleague(db, id)),
+  })
+}
+
+fn stage(day: Day, now: Slot, has_proposal: Bool) -> Stage {
+  if day.has_missed_an_interview(now) { return :missed }
+  if not day.has_gaps() {
+    return if day.slot(day.interviews.size - 1) < now { :finished } else { :confirmed }
+  }
+
+  open_stage(day.is_confirmed, has_proposal)
+}
+
+table open_stage(is_confirmed: Bool, has_proposal: Bool) -> Stage {
+  false | true  => :to_confirm
+  false | false => :no_lineup
+  true  | true  => :to_repair
+  true  | false => :no_repair
+}

@@ -1,0 +1,81 @@
+// A small company, which most scenes start from.
+import calls { Seen }
+import time
+import server/scenarios { TestClient }
+import ./account { Colleague }
+import ./agendas { Plan, Seat }
+import ./candidates { add_candidate }
+import ./confirming
+import ./days
+import ./hours { march }
+import ./people { invited }
+import ./subjects
+
+pub data Member { client: TestClient, id: Text, name: Text }
+
+pub data Company {
+  rita: TestClient,
+  ann: Member,
+  bo: Member,
+  cy: Member,
+  coding: Text,
+  design: Text,
+  zoe: Text,
+}
+
+// Rita recruits, and Zoe is her candidate. Ann and Cy cover Coding, and Bo covers Design. Ann and
+// Bo are free on Tuesday at 10 and 11, and Cy has no hours yet.
+pub fn Company.new() -> Company {
+  rita = invited("Rita", :recruiter).0
+  (ann, bo, cy) = (Member("Ann"), Member("Bo"), Member("Cy"))
+  (coding, design) =
+    (rita.send(Server.subjects.add("Coding")), rita.send(Server.subjects.add("Design")))
+  firm = Company { zoe: add_candidate(rita, "Zoe"), rita, ann, bo, cy, coding, design }
+  firm.qualify(firm.ann, firm.coding)
+  firm.qualify(firm.bo, firm.design)
+  firm.qualify(firm.cy, firm.coding)
+  firm.ann.set_free([10, 11])
+  firm.bo.set_free([10, 11])
+  firm
+}
+
+pub fn Member.new(name: Str) -> Member {
+  (client, id) = invited(name)
+  Member { client, id, name }
+}
+
+pub fn Member.set_free(self, times: [time.Hour], is_free: Bool = true, day: Int = 2) {
+  @client.send(Server.hours.set_free(times.map(hour => march(day, hour)), is_free))
+}
+
+pub fn Member.taking(self, subject_id: Str) -> Seat {
+  Seat { subject_id, subject: "", interviewer: Colleague { id: @id, name: @name } }
+}
+
+pub fn Company.qualify(self, member: Member, subject_id: Str, can_cover: Bool = true) {
+  @rita.send(Server.subjects.set_covers(subject_id, member.id, can_cover))
+}
+
+// Plans Coding and Design.
+pub fn Company.add_day(
+  self,
+  candidate_id: Str,
+  day: Int = 2,
+  hour: time.Hour = 10,
+) -> ignorable Plan {
+  _ = @rita.send(Server.days.add(candidate_id, march(day, hour), [@coding, @design]))
+  @latest(candidate_id)
+}
+
+pub fn Company.latest(self, candidate_id: Str) -> Plan {
+  copy @rita.send(Server.agendas.for_candidate(candidate_id))[0]
+}
+
+// Confirms the best proposal.
+pub fn Company.confirm(self, plan: Plan) {
+  @rita.send(Server.confirming.confirm(Seen.of(plan.agenda), plan.proposals[0]))
+}
+
+pub fn summary(seats: [Seat]) -> Text {
+  seats.map(seat => "{seat.subject}: {seat.interviewer?.name else "nobody"}").join(", ")
+}

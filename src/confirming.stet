@@ -1,0 +1,63 @@
+// Confirming a proposal or a repair. The lineup comes from the browser, where it may have been
+// adjusted or left for hours, so all of it is checked again here.
+import calls { Seen }
+import server/backend { Tx, User }
+import ../share/slots { Slot }
+import ./access
+import ./account
+import ./agendas { Agenda, Seat }
+import ./availability { Obstacle }
+import ./day { are_distinct, Day, Interview }
+import ./days
+import ./office
+import ./planner { Offer }
+import ./state { State }
+import ./subjects
+
+// allow(mass-assignment): The agenda's Slot is only compared.
+export mutation confirm(
+  user: User,
+  edit db: State,
+  edit tx: Tx,
+  seen: Seen<Agenda>,
+  seats: List<Seat>,
+) {
+  (id, now) = (seen.value.id, office.slot_at(db, tx.now))
+  day = days.as_seen(db, access.recruiter(user), seen)
+  lineup = seats.map(seat => Interview {
+    subject_id: seat.subject_id,
+    interviewer_id: seat.interviewer?.id,
+  })
+
+  if not day.has_gaps() { fail calls.invalid("This day has already been confirmed.") }
+  if not day.is_covered_by(lineup) {
+    fail calls.invalid("Every subject has to be covered exactly once.")
+  }
+
+  if not are_distinct(lineup) {
+    fail calls.invalid("Nobody can interview the same candidate twice.")
+  }
+
+  check_available(db, id, day, lineup, now)
+  db.days.put(id, Day { ..day, interviews: lineup, is_confirmed: true })
+}
+
+fn check_available(db: State, id: Str, day: Day, lineup: [Interview], now: Slot) {
+  for position, interview in lineup {
+    person_id = interview.interviewer_id else continue
+    offer = Offer { position, subject_id: interview.subject_id, person_id }
+    if availability.obstacle(db, id, day, offer, now) is some(obstacle) {
+      fail calls.invalid(explain(db, obstacle, offer, day.slot(position)))
+    }
+  }
+}
+
+fn explain(db: State, obstacle: Obstacle, offer: Offer, slot: Slot) -> Text {
+  name = account.name_of(db, offer.person_id)
+  match obstacle {
+    :hour_has_begun => "{slot.label()} has already passed."
+    :not_qualified => "{name} doesn't cover {subjects.name_of(db, offer.subject_id)}."
+    :busy => "{name} is no longer free on {slot.label()}."
+    :meets_on_another_day => "{name} interviews this candidate on another day."
+  }
+}
