@@ -8,6 +8,16 @@
   --hatched: repeating-linear-gradient(135deg, var(--border) 0 1px, transparent 1px 7px);
 }
 
+.person { display: inline-flex; gap: 0.5rem; align-items: center; min-width: 0; font-weight: 500 }
+.subject-badge { max-width: 100%; height: auto; font-size: 0.8125rem; white-space: normal }
+.interviewer-picker { width: 14rem; max-width: 100%; min-height: 2.5rem }
+.briefing { overflow-wrap: anywhere; white-space: pre-line }
+
+.candidate { display: flex; flex-wrap: wrap; gap: 2rem; align-items: start }
+.candidate > div { flex: 3 1 34rem; min-width: 0 }
+.candidate > aside { flex: 1 1 15rem; min-width: 0 }
+.candidate > aside h2 { font-size: 1rem }
+
 .settings { max-width: 30rem }
 .doorway { max-width: 27rem; padding-block-start: 12vh }
 .wordmark { display: flex; gap: 0.5rem; align-items: center; justify-content: center; color: var(--primary-text); font-size: 1.25rem; font-weight: 600 }

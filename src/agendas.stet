@@ -10,7 +10,7 @@ import ./planner { Lineup, Offer }
 import ./state { State }
 import ./subjects
 
-pub data Seat { key subject_id: Text, subject: Text, interviewer: Colleague? }
+pub data Seat { key subject_id: Text, subject: Text, hue: Int, interviewer: Colleague? }
 
 // What's saved. A recruiter sends this back with a decision, which is refused if it has changed.
 pub data Agenda { id: Text, start: Slot, seats: List<Seat>, is_confirmed: Bool }
@@ -64,7 +64,8 @@ pub fn agenda(db: State, id: Str, day: Day) -> Agenda {
 fn seats(db: State, interviews: [Interview]) -> List<Seat> {
   interviews.map(interview => Seat {
     subject_id: interview.subject_id,
-    subject: subjects.name_of(db, interview.subject_id),
+    subject: subjects.saved(db, interview.subject_id).name,
+    hue: subjects.saved(db, interview.subject_id).hue,
     interviewer: interview.interviewer_id.map(id => account.colleague(db, id)),
   })
 }

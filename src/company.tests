@@ -1,5 +1,6 @@
 // A small company, which most scenes start from.
 import calls { Seen }
+import test_tabs { BrowserTab }
 import time
 import server/scenarios { TestClient }
 import ./account { Colleague }
@@ -49,7 +50,7 @@ pub fn Member.set_free(self, times: [time.Hour], is_free: Bool = true, day: Int 
 }
 
 pub fn Member.taking(self, subject_id: Str) -> Seat {
-  Seat { subject_id, subject: "", interviewer: Colleague { id: @id, name: @name } }
+  Seat { subject_id, subject: "", hue: 1, interviewer: Colleague { id: @id, name: @name } }
 }
 
 pub fn Company.qualify(self, member: Member, subject_id: Str, can_cover: Bool = true) {
@@ -69,6 +70,10 @@ pub fn Company.add_day(
 
 pub fn Company.latest(self, candidate_id: Str) -> Plan {
   copy @rita.send(Server.agendas.for_candidate(candidate_id))[0]
+}
+
+pub fn Company.open(self, candidate_id: Str) -> BrowserTab {
+  @rita.open_tab("/candidates/{candidate_id}")
 }
 
 // Confirms the best proposal.

@@ -56,7 +56,7 @@ fn explain(db: State, obstacle: Obstacle, offer: Offer, slot: Slot) -> Text {
   name = account.name_of(db, offer.person_id)
   match obstacle {
     :hour_has_begun => "{slot.label()} has already passed."
-    :not_qualified => "{name} doesn't cover {subjects.name_of(db, offer.subject_id)}."
+    :not_qualified => "{name} doesn't cover {subjects.saved(db, offer.subject_id).name}."
     :busy => "{name} is no longer free on {slot.label()}."
     :meets_on_another_day => "{name} interviews this candidate on another day."
   }

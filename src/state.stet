@@ -18,8 +18,8 @@ pub type SubjectName = Text
 pub type Position = Text where it.char_count() <= 100, "Keep the position to 100 characters."
 pub type Note = Text where it.char_count() <= 2_000, "Keep this to 2,000 characters."
 
-// A subject is retired and never removed, since earlier days refer to it.
-pub data Subject { name: SubjectName, is_retired: Bool = false }
+// A subject is retired and never removed, since earlier days refer to it. `hue` numbers its color.
+pub data Subject { name: SubjectName, hue: Int = 1, is_retired: Bool = false }
 
 // Their interviewers can read the `briefing`.
 pub data Candidate { name: UserName, email: Text, position: Position, briefing: Note }

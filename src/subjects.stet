@@ -29,7 +29,7 @@ export mutation add(user: User, edit db: State, edit tx: Tx, name: SubjectName) 
   _ = access.recruiter(user)
   id = tx.new_id()
   check_name_is_unused(db, id, name)
-  db.subjects.insert(id, Subject { name })
+  db.subjects.insert(id, Subject { name, hue: db.subjects.size() % 6 + 1 })
   id
 }
 
@@ -79,8 +79,9 @@ pub fn remove_from_all(edit db: State, person_id: Str) {
   for id in db.subjects.all().keys() { db.qualifications.remove((id, person_id)) }
 }
 
-pub fn name_of(db: State, id: Str) -> Text {
-  db.subjects.get(id)?.name else panic("a subject is never removed")
+// The subject that a saved row refers to.
+pub fn saved(db: State, id: Str) -> Subject {
+  db.subjects.get(id) else panic("a subject is never removed")
 }
 
 pub fn find(db: State, id: Str) -> Subject {

@@ -4,19 +4,66 @@ import icons { Icon }
 import router
 import widgets/dialog
 import widgets/menus
+import ../../share/slots { Slot }
+import ../../src/agendas
 import ../../src/candidates { Profile }
+import ../../src/days
+import ../../src/office
+import ../../src/subjects
 import ./candidate_forms { EditCandidateDialog }
+import ./day_card { DayCard }
+import ./day_form { DayDialog, Wanted }
 import ./layout { Heading }
 import ./shell { Shell }
 
 view CandidateScreen(id: Text) at "/candidates/{id}" in Shell {
   live profile = await Server.candidates.one(id)
+  live plans = await Server.agendas.for_candidate(id)
+  live all_subjects = await Server.subjects.list()
+  live clock = await Server.office.clock()
+  var is_planning = false
   live details = @profile.details
   live about =
     [Text(@details.position), "{@details.email}"].filter(part => not part.is_blank()).join(" · ")
 
-  <Heading title={@details.name} hint={@about}><CandidateMenu profile={@profile}/></Heading>
-  if not @details.briefing.is_blank() { <p class="briefing">{@details.briefing}</p> }
+  <Heading title={@details.name} hint={@about}>
+    <button class.primary={@plans.is_empty()} on.click={@is_planning = true}>
+      <Icon name={icons.calendar_plus}/>"Plan a day"
+    </button>
+    <CandidateMenu profile={@profile}/>
+  </Heading>
+  <div class="candidate">
+    <div class="stack">
+      if @plans.is_empty() {
+        <p class="empty">
+          "Nothing is planned yet. Choose a date and up to four subjects, and you'll get a proposal."
+        </p>
+      }
+      for plan in @plans key plan.agenda.id { <DayCard plan={plan}/> }
+    </div>
+    <aside class="stack">
+      <h2>"Briefing"</h2>
+      if @details.briefing.is_blank() {
+        <p class="muted">"There's no briefing for the interviewers."</p>
+      } else {
+        <p class="briefing">{@details.briefing}</p>
+      }
+    </aside>
+  </div>
+  if @is_planning {
+    <DayDialog
+      title="Plan a day for {@details.name}"
+      initial={Wanted { start: next_working_morning(@clock.now) }}
+      all_subjects={@all_subjects}
+      on.save={_ = await Server.days.add(id, value.start, value.subject_ids)}
+      on.close={@is_planning = false}
+    />
+  }
+}
+
+fn next_working_morning(now: Slot) -> Slot {
+  days_ahead = if now.date.weekday() >= 5 { 8 - now.date.weekday() } else { 1 }
+  Slot { date: now.date.plus_days(days_ahead) else now.date, hour: 10 }
 }
 
 view CandidateMenu(profile: Profile) {

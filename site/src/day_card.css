@@ -1,0 +1,25 @@
+.day-card h2 { font-size: 1.1rem }
+.day-card :global(.timeline) { display: grid; gap: 4px; margin: 0; padding: 0; list-style: none }
+
+.seat { display: grid; grid-template-columns: 3.25rem minmax(0, 1fr); gap: 0.5rem; align-items: center }
+.seat time { color: var(--muted-foreground); font-variant-numeric: tabular-nums; white-space: nowrap }
+
+.block {
+  display: grid;
+  grid-template-columns: 9.5rem minmax(0, 1fr);
+  gap: 0.4rem 0.75rem;
+  align-items: center;
+  min-height: 3.6rem;
+  padding: 0.5rem 0.75rem;
+  border-radius: var(--radius);
+  background: var(--muted);
+}
+
+.vacant .block { border: 1px dashed var(--input); background: none }
+.who { display: flex; flex-wrap: wrap; gap: 0.4rem 0.6rem; align-items: center }
+.shortage { display: grid; grid-template-columns: auto 1fr; gap: 0.35rem 1.25rem; margin: 0 }
+.shortage dd { margin: 0 }
+
+@media (max-width: 48rem) {
+  .block { grid-template-columns: minmax(0, 1fr) }
+}

@@ -1,0 +1,76 @@
+// The form that chooses a day's subjects, date and starting hour.
+import calls
+import time
+import widgets/dialog
+import ../../share/slots { hour_label, office_hours, Slot }
+import ../../src/subjects { ListedSubject }
+import ./layout { DialogButtons, Field }
+
+pub data Wanted { start: Slot, subject_ids: List<Text> = [] }
+
+pub view DayDialog(
+  title: Str,
+  initial: Wanted,
+  all_subjects: List<ListedSubject>,
+  on.save: Wanted,
+  on.close,
+) {
+  var chosen = initial.subject_ids
+  var date: time.Date? = initial.start.date
+  var hour = initial.start.hour
+  live offered = all_subjects.filter(it => not it.is_retired or initial.subject_ids.has(it.id))
+
+  <dialog.Dialog aria-label={title} class="day-dialog" on.close={on.close()}>
+    <form
+      on.submit={
+        if @chosen.is_empty() { fail calls.invalid("Choose one to four subjects.") }
+        start = Slot { date: @date else fail calls.invalid("Choose a date."), hour: @hour }
+        await on.save(Wanted { start, subject_ids: @chosen })
+        on.close()
+      }
+    >
+      <h2>{title}</h2>
+      <SubjectBoxes offered={@offered} chosen={edit @chosen}/>
+      <div class="when">
+        <Field label="Date" type="date" value={edit @date} required/>
+        <label>
+          "Starting hour"
+          <select value={edit @hour}>
+            for slot in office_hours(initial.start.date) key slot.hour {
+              <option value={slot.hour}>{hour_label(slot.hour)}</option>
+            }
+          </select>
+        </label>
+      </div>
+      <DialogButtons accept="Propose a lineup" on.close={on.close()}/>
+    </form>
+  </dialog.Dialog>
+}
+
+view SubjectBoxes(offered: List<ListedSubject>, edit chosen: List<Text>) {
+  <fieldset>
+    <legend>"Subjects (up to four)"</legend>
+    if offered.is_empty() {
+      <p>"There are none yet. " <a href="/subjects">"Add some subjects"</a> " first."</p>
+    }
+    <div class="boxes">
+      for subject in offered {
+        <label>
+          <input
+            type="checkbox"
+            checked={@chosen.has(subject.id)}
+            disabled={@chosen.size >= 4 and not @chosen.has(subject.id)}
+            on.change={
+              if checked {
+                @chosen.push(subject.id)
+              } else {
+                @chosen.retain(id => id != subject.id)
+              }
+            }
+          />
+          {subject.name}
+        </label>
+      }
+    </div>
+  </fieldset>
+}

@@ -1,0 +1,89 @@
+// A proposed lineup, which the recruiter can adjust and then confirm.
+import calls
+import icons { Icon }
+import widgets/menus
+import widgets/toasts
+import ../../src/account { Colleague }
+import ../../src/agendas { Option, Plan, Seat }
+import ../../src/confirming
+import ./badges { PersonName }
+import ./day_card { SeatRow }
+import ./lineups
+
+pub view Proposal(plan: Plan) {
+  // The lineup holds still while it's being read. If it goes out of date, the recruiter is told.
+  var seats: List<Seat> = plan.proposals.first() else []
+  var order = 0
+  live decision = calls.deciding_on(plan.agenda)
+  live problem = lineups.problem(plan, @seats)
+
+  fn propose(index: Int) {
+    @order = if index < plan.proposals.size { index } else { 0 }
+    @seats = plan.proposals.get(@order) else []
+  }
+
+  task start_over {
+    restart on plan.agenda
+
+    propose(0)
+  }
+
+  if @problem is some(problem) {
+    <p class="alert warning" role="alert"><Icon name={icons.triangle_alert}/>{problem}</p>
+  }
+  <ol class="timeline">
+    for position, seat in @seats {
+      <SeatRow hour={plan.agenda.start.hour + position} seat={seat}>
+        <InterviewerPicker
+          seat={seat}
+          options={lineups.options_for(plan, @seats, position)}
+          on.pick={@seats[position].interviewer = value}
+        />
+        if not lineups.is_available(plan, seat, position) {
+          <span class="badge danger">"Unavailable"</span>
+        }
+      </SeatRow>
+    }
+  </ol>
+  <footer class="row">
+    <small class="muted">"Nobody is booked until you confirm."</small>
+    <div class="row end">
+      if @problem is not none {
+        <button on.click={propose(0)}><Icon name={icons.refresh_cw}/>"Propose again"</button>
+      } else if plan.proposals.size > 1 {
+        <button on.click={propose(@order + 1)}>
+          <Icon name={icons.shuffle}/>"Try another order"
+        </button>
+      }
+      <button
+        class="primary"
+        disabled={@problem is not none}
+        on.click={
+          await Server.confirming.confirm(@decision.seen, @seats)
+          toasts.show("The day is confirmed.", kind: :success)
+        }
+      >
+        "Confirm day"
+      </button>
+    </div>
+  </footer>
+}
+
+view InterviewerPicker(seat: Seat, options: List<Option>, on.pick: Colleague) {
+  <menus.Select
+    class="interviewer-picker"
+    aria-label="Interviewer for {seat.subject}"
+    disabled={options.is_empty()}
+  >
+    view label() { <PersonName name={seat.interviewer?.name else ""}/> }
+    for option in options key option.person.id {
+      <menus.Option
+        selected={option.person.id == seat.interviewer?.id}
+        on.click={on.pick(option.person)}
+      >
+        <PersonName name={option.person.name}/>
+        <small class="muted">"{option.workload.with_noun("other", "others")} that week"</small>
+      </menus.Option>
+    }
+  </menus.Select>
+}

@@ -1,0 +1,101 @@
+// A recruiter plans and confirms days through the page.
+import test_tabs { BrowserTab, css }
+import server/scenarios { becomes_true, wait }
+import ./candidates { add_candidate }
+import ./company { Company, summary }
+import ./main { play }
+
+with scenarios, test_tabs
+
+// Reads a day's card as "10 AM Coding Ann, 11 AM Design Bo".
+pub fn shown_lineup(tab: BrowserTab) -> Text {
+  parts = tab.texts(css(".seat time, .seat .subject-badge, .seat .name"))
+  parts.chunks(3).map(row => row.join(" ")).join(", ")
+}
+
+test "a recruiter plans a day, tries another order and interviewer, and confirms it" {
+  play(() => {
+    firm = Company()
+    firm.cy.set_free([11])
+    tab = firm.open(firm.zoe)
+    tab.click("Plan a day")
+    tab.click("Propose a lineup")
+    expect tab.is_visible("Choose one to four subjects.")
+    tab.click("Coding")
+    tab.click("Design")
+    tab.type("Date", "2027-03-02")
+    tab.type("Starting hour", "7 PM")
+    tab.click("Propose a lineup")
+    expect tab.is_visible("Interviews run between 7 AM and 8 PM.")
+    tab.type("Starting hour", "10 AM")
+    tab.click("Propose a lineup")
+    expect tab.is_visible("Tue, Mar 2 · 10 AM – 12 PM") and tab.is_visible("Ready to confirm")
+    expect shown_lineup(tab) == "10 AM Coding Ann, 11 AM Design Bo"
+
+    tab.click("Try another order")
+    name = each("Ann", "Cy")
+    tab.click("Interviewer for Coding")
+    tab.click(css("[role=option] .name", text: name))
+    tab.set_network(:lost_reply(1))
+    tab.click("Confirm day")
+    expect becomes_true(45s, () => tab.is_visible("Confirmed"))
+    expect shown_lineup(tab) == "10 AM Design Bo, 11 AM Coding {name}"
+    expect summary(firm.latest(firm.zoe).agenda.seats) == "Design: Bo, Coding: {name}"
+  })
+}
+
+test "a proposal that's on screen says when its interviewer has become busy" {
+  play(() => {
+    firm = Company()
+    firm.add_day(firm.zoe)
+    tab = firm.open(firm.zoe)
+    firm.ann.set_free([10], is_free: false)
+    wait(3s)
+    expect tab.is_visible("Ann is no longer available at 10 AM.") and tab.is_disabled("Confirm day")
+    tab.click("Propose again")
+    tab.click("Confirm day")
+    expect tab.is_visible("Confirmed") and shown_lineup(tab) == "10 AM Design Bo, 11 AM Coding Ann"
+  })
+}
+
+test "a confirmation that's overtaken on its way is refused, with the reason" {
+  play(() => {
+    firm = Company()
+    firm.add_day(firm.zoe)
+    tab = firm.open(firm.zoe)
+    tab.set_network(:late_request(2s))
+    tab.click("Confirm day")
+    firm.bo.set_free([11], is_free: false)
+    expect becomes_true(10s, () => tab.is_visible("Bo is no longer free on Tue, Mar 2 at 11 AM."))
+  })
+}
+
+test "a day that can't be staffed shows why, and gets a proposal when someone frees an hour" {
+  play(() => {
+    firm = Company()
+    firm.ann.set_free([10, 11], is_free: false)
+    firm.add_day(firm.zoe)
+    tab = firm.open(firm.zoe)
+    expect tab.texts(css(".shortage > *")) == ["Coding", "Nobody", "Design", "Bo (10 AM, 11 AM)"]
+    firm.cy.set_free([11])
+    expect becomes_true(5s, () => shown_lineup(tab) == "10 AM Design Bo, 11 AM Coding Cy")
+  })
+}
+
+test "whoever has fewer interviews in that week is proposed" {
+  play(() => {
+    firm = Company()
+    for day in [1, 7, 8] {
+      for member in [firm.ann, firm.bo] { member.set_free([10, 11], day: day) }
+      firm.confirm(firm.add_day(add_candidate(firm.rita, "On {day}"), day))
+    }
+
+    firm.cy.set_free([10])
+    firm.add_day(firm.zoe)
+    tab = firm.open(firm.zoe)
+    expect shown_lineup(tab) == "10 AM Coding Cy, 11 AM Design Bo"
+    tab.click("Interviewer for Coding")
+    expect tab.texts(css("[role=option] :is(.name, small)"))
+      == ["Cy", "0 others that week", "Ann", "2 others that week"]
+  })
+}
