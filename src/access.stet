@@ -29,6 +29,15 @@ pub fn day(db: State, _recruiter: Recruiter, id: Str) -> Day {
   db.days.get(id) else fail calls.not_found("That day has been canceled.")
 }
 
+// A day on which the caller interviews, and where in it they come.
+pub fn own_interview(db: State, caller_id: Str, day_id: Str) -> (Day, Size) {
+  if db.days.get(day_id) is some(saved) and saved.position_of(caller_id) is some(position) {
+    return (saved, position)
+  }
+
+  fail calls.not_found("You no longer have that interview.")
+}
+
 // ## Private rows
 
 pub fn for_recruiters<T>(take row: T) -> Private<T> { Private("recruiters", row) }
@@ -42,4 +51,18 @@ pub fn open<T>(_recruiter: Recruiter, stored: Private<T>) -> read T {
 pub fn candidate(db: State, asker: Recruiter, id: Str) -> Candidate {
   stored = db.candidates.get(id) else fail calls.not_found("That candidate has been deleted.")
   open(asker, stored)
+}
+
+// All that an interviewer may know about a candidate.
+pub data Briefing { name: Text, position: Text, notes: Text }
+
+pub fn briefing(db: State, user: User, day_id: Str) -> Briefing {
+  claim if succeeds {
+    db.days.row(day_id) is some(saved) and saved.interviews.any(it => it.interviewer_id == user.id)
+  }
+
+  (own_day, _) = own_interview(db, user.id, day_id)
+  stored = db.candidates.get(own_day.candidate_id) else panic("a day goes with its candidate")
+  found = stored.read(private_rows.read_as(stored.owner)) else never
+  Briefing { name: found.name, position: found.position, notes: found.briefing }
 }

@@ -5,6 +5,7 @@ import time
 import server/scenarios { TestClient }
 import ./account { Colleague }
 import ./agendas { Plan, Seat }
+import ./assignments { Invitation, Scope }
 import ./candidates { add_candidate }
 import ./confirming
 import ./days
@@ -40,6 +41,13 @@ pub fn Company.new() -> Company {
   firm
 }
 
+// Zoe has Coding with Ann on Tuesday at 10, and Design with Bo at 11.
+pub fn Company.with_confirmed_day() -> Company {
+  firm = Company()
+  firm.confirm(firm.add_day(firm.zoe))
+  firm
+}
+
 pub fn Member.new(name: Str) -> Member {
   (client, id) = invited(name)
   Member { client, id, name }
@@ -47,6 +55,15 @@ pub fn Member.new(name: Str) -> Member {
 
 pub fn Member.set_free(self, times: [time.Hour], is_free: Bool = true, day: Int = 2) {
   @client.send(Server.hours.set_free(times.map(hour => march(day, hour)), is_free))
+}
+
+pub fn Member.upcoming(self) -> List<Invitation> {
+  @client.send(Server.assignments.mine()).upcoming
+}
+
+// Declines their next interview.
+pub fn Member.decline(self, scope: Scope) {
+  @client.send(Server.assignments.decline(Seen.of(@upcoming()[0].assignment), scope))
 }
 
 pub fn Member.taking(self, subject_id: Str) -> Seat {

@@ -39,7 +39,18 @@ export mutation confirm(
   }
 
   check_available(db, id, day, lineup, now)
+  if moves_needlessly(db, id, day, lineup, now) {
+    fail calls.invalid("A replacement is free, so nobody else has to move. Propose again.")
+  }
+
   db.days.put(id, Day { ..day, interviews: lineup, is_confirmed: true })
+}
+
+// Whether a repair changes more than the gaps, though they could simply be filled.
+pub fn moves_needlessly(db: State, id: Str, day: Day, lineup: [Interview], now: Slot) -> Bool {
+  day.is_confirmed
+    and not planner.keeps_times(day.interviews, lineup)
+    and planner.fill_gaps(day.interviews, availability.offers(db, id, day, now)) is not none
 }
 
 fn check_available(db: State, id: Str, day: Day, lineup: [Interview], now: Slot) {
@@ -57,6 +68,7 @@ fn explain(db: State, obstacle: Obstacle, offer: Offer, slot: Slot) -> Text {
   match obstacle {
     :hour_has_begun => "{slot.label()} has already passed."
     :not_qualified => "{name} doesn't cover {subjects.saved(db, offer.subject_id).name}."
+    :recused => "{name} has declined to interview this candidate."
     :busy => "{name} is no longer free on {slot.label()}."
     :meets_on_another_day => "{name} interviews this candidate on another day."
   }

@@ -52,6 +52,16 @@ pub fn Day.has_gaps(self) -> Bool {
   @interviews.any(interview => interview.interviewer_id is none)
 }
 
+pub fn Day.position_of(self, person_id: Str) -> Size? {
+  @interviews.find_where(interview => interview.interviewer_id == person_id)
+}
+
+pub fn Day.with_gap_at(self, position: Size) -> Day {
+  var interviews = copy @interviews
+  interviews[position].interviewer_id = none
+  Day { ..self, interviews }
+}
+
 // Whether an hour has begun with nobody to take it.
 pub fn Day.has_missed_an_interview(self, now: Slot) -> Bool {
   first_gap =

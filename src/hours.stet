@@ -1,4 +1,5 @@
 // The hours in which each colleague is free to interview.
+import calls
 import time
 import server/backend { Now, Tx, User }
 import ../share/slots { dates_from, Slot }
@@ -11,6 +12,7 @@ pub data Week {
   monday: time.Date,
   now: Slot,
   free: List<Slot>,
+  booked: List<Slot>,          // those of `free` that have an interview
   like_last_week: List<Slot>,  // the hours still to come that were free a week earlier
 }
 
@@ -23,6 +25,7 @@ export query week(user: User, db: State, now: Now, date: time.Date?) -> Week {
     monday,
     now: current,
     free: hours.filter(slot => is_marked_free(db, user.id, slot)),
+    booked: hours.filter(slot => db.is_booked(user.id, slot)),
     like_last_week: hours.filter(slot => {
       not slot.has_begun(current) and was_free_a_week_before(db, user.id, slot)
     }),
@@ -36,6 +39,8 @@ export mutation set_free(edit db: State, edit tx: Tx, hours: Slots, is_free: Boo
     office.check_usable(slot, 1, now)
     if is_free {
       db.free_hours.put((tx.user_id, slot), tx.now)
+    } else if db.is_booked(tx.user_id, slot) {
+      fail calls.invalid("You have an interview on {slot.label()}. Decline it first.")
     } else {
       db.free_hours.remove((tx.user_id, slot))
     }

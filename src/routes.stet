@@ -4,6 +4,7 @@ import server/http
 import ./account
 import ./account_mail
 import ./agendas
+import ./assignments
 import ./candidates
 import ./confirming
 import ./days
@@ -25,6 +26,7 @@ pub fn config() -> http.Config {
 pub fn add(edit router: backend.Router) {
   account.add_routes(edit router)
   agendas.add_routes(edit router)
+  assignments.add_routes(edit router)
   candidates.add_routes(edit router)
   confirming.add_routes(edit router)
   days.add_routes(edit router)

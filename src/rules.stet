@@ -12,8 +12,17 @@ pub fn may_change_names(before: State, after: State, tx: Tx) -> Bool {
 
 pub fn may_change_records(before: State, after: State, tx: Tx) -> Bool {
   // A new table won't compile until it's listed here.
-  State { subjects, qualifications, candidates, days: _, names: _, free_hours: _, time_zone: _ } =
-    after
+  State {
+    subjects,
+    qualifications,
+    candidates,
+    days: _,
+    recusals: _,
+    names: _,
+    free_hours: _,
+    time_zone: _,
+  } = after
+
   if is_by_recruiter(tx) { return true }
   subjects.all_changes(before.subjects, (_, _, _) => false)
     and qualifications.all_changes(before.qualifications, (_, _, _) => false)

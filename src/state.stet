@@ -47,9 +47,21 @@ pub type State {
   pub candidates: store.Table<Text, Private<Candidate>, store.InMemory, CandidateIndexes> =
     store.Table(),
   pub days: store.Table<Text, Day, store.InMemory, DayIndexes> = store.Table(),
+
+  // Who has declined a candidate for good, by candidate and person. The row says when.
+  pub recusals: store.Table<(Text, Text), Moment> = store.Table(),
 }
 
 pub State is store.Tables
+
+pub fn State.is_booked(self, person_id: Str, slot: Slot) -> Bool {
+  @days.count_by(it => it.interviewer_hour, (person_id, slot)) > 0
+}
+
+// The ids of the days on which someone interviews at `since` or later, earliest first.
+pub fn State.days_of(self, person_id: Str, since: Slot) -> List<Text> {
+  @days.all_by(it => it.interviewer_hour).under(person_id).from((person_id, since)).keys()
+}
 
 pub const database = saved_state.Database<State>.new()
 

@@ -1,0 +1,80 @@
+// An interviewer's own interviews, and declining one.
+import calls { Seen }
+import server/backend { Now, Tx, User }
+import ../share/slots { office_hours, Slot }
+import ./access
+import ./account
+import ./day { Day }
+import ./office
+import ./state { State }
+import ./subjects
+
+// What someone has been asked to do. They send it back to decline, in case it has changed.
+pub data Assignment { day_id: Text, slot: Slot, subject: Text }
+
+pub data Invitation {
+  assignment: Assignment,
+  hue: Int,
+  candidate: access.Briefing,
+  recruiter: Text,
+  has_begun: Bool,
+}
+
+// `upcoming` includes one that's under way, and `recent` has the last 30 days, latest first.
+pub data Diary { upcoming: List<Invitation> = [], recent: List<Invitation> = [] }
+
+// What a decline rules out.
+pub type Scope = hour | date | candidate
+
+export query mine(user: User, db: State, now: Now) -> Diary {
+  (current, since) = (office.slot_at(db, now), office.slot_at(db, now - 24h * 30))
+  var diary = Diary {}
+  for day_id in db.days_of(user.id, since) {
+    (day, position) = access.own_interview(db, user.id, day_id)
+    invitation = Invitation {
+      assignment: assignment(db, day_id, day, position),
+      hue: subjects.saved(db, day.interviews[position].subject_id).hue,
+      candidate: access.briefing(db, user, day_id),
+      recruiter: account.name_of(db, day.recruiter_id),
+      has_begun: day.slot(position).has_begun(current),
+    }
+
+    if day.slot(position) < current {
+      diary.recent.insert(0, invitation)
+    } else {
+      diary.upcoming.push(invitation)
+    }
+  }
+
+  diary
+}
+
+// allow(mass-assignment): The assignment's Slot is only compared.
+export mutation decline(edit db: State, edit tx: Tx, seen: Seen<Assignment>, scope: Scope) {
+  (day_id, now) = (seen.value.day_id, office.slot_at(db, tx.now))
+  (day, position) = access.own_interview(db, tx.user_id, day_id)
+  seen.check_unchanged(assignment(db, day_id, day, position))
+  slot = day.slot(position)
+  if slot.has_begun(now) { fail calls.invalid("That interview has already begun.") }
+
+  db.days.put(day_id, day.with_gap_at(position))
+  match scope {
+    :hour => db.free_hours.remove((tx.user_id, slot))
+    :date => clear_date(edit db, tx.user_id, slot, now)
+    :candidate => db.recusals.put((day.candidate_id, tx.user_id), tx.now)
+  }
+}
+
+// Any other interviews that they have on that date still stand.
+fn clear_date(edit db: State, person_id: Str, declined: Slot, now: Slot) {
+  for slot in office_hours(declined.date) {
+    if not slot.has_begun(now) and not db.is_booked(person_id, slot) {
+      db.free_hours.remove((person_id, slot))
+    }
+  }
+}
+
+fn assignment(db: State, day_id: Str, day: Day, position: Size) -> Assignment {
+  subject = subjects.saved(db, day.interviews[position].subject_id)
+  Assignment { day_id, slot: day.slot(position), subject: subject.name }
+}

@@ -1,0 +1,104 @@
+import tasks
+import server/scenarios { wait }
+import ./candidates { add_candidate }
+import ./company { Company, Member, summary }
+import ./confirming
+import ./hours { march }
+import ./main { play }
+
+with scenarios
+
+test "an interviewer sees only their own interviews, and only once they're confirmed" {
+  play(() => {
+    firm = Company()
+    plan = firm.add_day(firm.zoe)
+    expect firm.bo.upcoming().is_empty()
+    firm.confirm(plan)
+    [bos] = firm.bo.upcoming() else panic("Bo has just one")
+    expect bos.assignment.slot == march(2, 11) and bos.assignment.subject == "Design"
+    expect bos.candidate.name == "Zoe" and firm.cy.upcoming().is_empty()
+
+    declining = Server.assignments.decline(Seen.of(bos.assignment), :hour)
+    expect firm.cy.client.send(declining) fails e and e.kind is :not_found
+    expect firm.ann.client.send(declining) fails e and e.code == "changed_elsewhere"
+    expect firm.latest(firm.zoe).stage is :confirmed
+  })
+}
+
+test "a repair keeps the times when a replacement is free" {
+  play(() => {
+    firm = Company.with_confirmed_day()
+    firm.cy.set_free([10, 11])
+    firm.ann.decline(each(:hour, :date, :candidate))
+    plan = firm.latest(firm.zoe)
+    expect plan.stage is :to_repair and firm.ann.upcoming().is_empty()
+    expect plan.proposals.map(seats => summary(seats)) == ["Coding: Cy, Design: Bo"]
+
+    reordering = Server.confirming.confirm(Seen.of(plan.agenda), [
+      firm.bo.taking(firm.design),
+      firm.cy.taking(firm.coding),
+    ])
+    expect firm.rita.send(reordering) fails e and e.message.contains("A replacement is free")
+    firm.confirm(plan)
+    expect firm.cy.upcoming()[0].assignment.slot == march(2, 10)
+  })
+}
+
+test "with no replacement, a repair reorders the day, as far as the decline allows" {
+  play(() => {
+    firm = Company.with_confirmed_day()
+    (scope, hours_left) = each((Scope.hour, 1), (Scope.date, 0), (Scope.candidate, 2))
+    firm.ann.decline(scope)
+    expect firm.ann.client.send(Server.hours.week(none)).free.size == hours_left
+    proposed = firm.latest(firm.zoe).proposals.map(seats => summary(seats)).join("; ")
+    expect proposed == if scope is :hour { "Design: Bo, Coding: Ann" } else { "" }
+  })
+}
+
+test "two people who decline at once leave two gaps, which one repair fills" {
+  play(() => {
+    (firm, di) = (Company.with_confirmed_day(), Member("Di"))
+    firm.qualify(di, firm.design)
+    di.set_free([10, 11])
+    firm.cy.set_free([10, 11])
+    _ = tasks.map_index(2, i => if i == 0 {
+      firm.ann.decline(:date)
+    } else {
+      firm.bo.decline(:date)
+    })
+
+    plan = firm.latest(firm.zoe)
+    expect summary(plan.agenda.seats) == "Coding: nobody, Design: nobody"
+    expect plan.proposals.map(seats => summary(seats)) == ["Coding: Cy, Design: Di"]
+  })
+}
+
+test "a booked hour can't be withdrawn, even by declining another on that date" {
+  play(() => {
+    firm = Company.with_confirmed_day()
+    expect firm.ann.set_free([10], is_free: false) fails e
+      and e.message == "You have an interview on Tue, Mar 2 at 10 AM. Decline it first."
+    firm.confirm(firm.add_day(add_candidate(firm.rita, "Yuri")))
+    firm.ann.decline(:date)
+    week = firm.ann.client.send(Server.hours.week(none))
+    expect week.free == [march(2, 11)] and week.booked == [march(2, 11)]
+  })
+}
+
+test "a day that's under way is repaired around the interview that has begun" {
+  play(() => {
+    firm = Company.with_confirmed_day()
+    for member in [firm.ann, firm.cy] { firm.qualify(member, firm.design) }
+    wait(25h)
+    expect firm.ann.decline(:hour) fails e and e.message == "That interview has already begun."
+    firm.bo.decline(:hour)
+    expect firm.latest(firm.zoe).stage is :no_repair
+    firm.cy.set_free([11])
+    is_repaired = each(true, false)
+    if is_repaired { firm.confirm(firm.latest(firm.zoe)) }
+    wait(1h)
+    expect firm.latest(firm.zoe).stage == if is_repaired { :confirmed } else { :missed }
+    wait(1h)
+    expect firm.latest(firm.zoe).stage == if is_repaired { :finished } else { :missed }
+  })
+}
