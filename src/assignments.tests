@@ -1,5 +1,7 @@
 import tasks
-import server/scenarios { wait }
+import test_tabs { css }
+import server/scenarios { becomes_true, wait }
+import ./agendas { shown_lineup }
 import ./candidates { add_candidate }
 import ./company { Company, Member, summary }
 import ./confirming
@@ -100,5 +102,69 @@ test "a day that's under way is repaired around the interview that has begun" {
     expect firm.latest(firm.zoe).stage == if is_repaired { :confirmed } else { :missed }
     wait(1h)
     expect firm.latest(firm.zoe).stage == if is_repaired { :finished } else { :missed }
+  })
+}
+
+// ## Through the page
+
+test "an interviewer declines, the recruiter confirms the repair, and the replacement sees it"
+    with test_tabs {
+  play(() => {
+    firm = Company.with_confirmed_day()
+    firm.cy.set_free([10])
+    (rita, ann, cy) = (
+      firm.open(firm.zoe),
+      firm.ann.client.open_tab("/interviews"),
+      firm.cy.client.open_tab("/interviews"),
+    )
+    card = css(".interview :is(.when > *, h2, .badge, .briefing)")
+    expected: List<Text> = ["Tue, Mar 2", "10 AM – 11 AM", "Zoe", "Coding", "Meet in room 4."]
+    expect ann.texts(card) == expected and cy.count(card) == 0
+
+    ann.click("Decline Zoe")
+    ann.click("I can't make that day")
+    ann.click("Decline interview")
+    expect ann.count(card) == 0
+    wait(3s)
+    expect shown_lineup(rita) == "10 AM Coding Cy, 11 AM Design Bo"
+    expect rita.texts(css(".change")) == ["New", "Unchanged"]
+    expect rita.has_text(css(".repair-summary"), "all the times stay")
+    rita.click("Confirm repair")
+    expect becomes_true(5s, () => cy.texts(card) == expected)
+  })
+}
+
+test "a repair that moves someone says so, and is withdrawn when a replacement turns up"
+    with test_tabs {
+  play(() => {
+    firm = Company.with_confirmed_day()
+    firm.ann.decline(:hour)
+    tab = firm.open(firm.zoe)
+    expect shown_lineup(tab) == "10 AM Design Bo, 11 AM Coding Ann"
+    expect tab.texts(css(".change")) == ["Was at 11 AM", "New"]
+    expect tab.has_text(css(".repair-summary"), "rearranges the day")
+
+    firm.cy.set_free([10])
+    wait(3s)
+    expect tab.is_visible("A replacement has become free, so nobody else has to move.")
+    tab.click("Propose again")
+    expect shown_lineup(tab) == "10 AM Coding Cy, 11 AM Design Bo"
+  })
+}
+
+test "an interview is booked in the week, can't be declined once begun, and is then past"
+    with test_tabs {
+  play(() => {
+    bo = Company.with_confirmed_day().bo.client
+    week = bo.open_tab("/hours")
+    expect week.is_disabled("Tue, Mar 2 at 11 AM, booked")
+    expect week.texts(css("#hours-left")) == ["1 free hour ahead · UTC time"]
+    week.close()
+
+    wait(26h + 59m)
+    tab = bo.open_tab("/interviews")
+    expect tab.is_visible("Under way") and not tab.is_visible("Decline Zoe")
+    expect becomes_true(2m, () => tab.texts(css(".list small")) == ["Tue, Mar 2 at 11 AM"])
+    expect tab.is_visible("0 interviews coming up · UTC time")
   })
 }

@@ -7,6 +7,7 @@ import ./account_screen
 import ./candidate_screen
 import ./candidates_screen
 import ./hours_screen
+import ./interviews_screen
 import ./people_screen
 import ./reset_screens
 import ./shell { Shell }

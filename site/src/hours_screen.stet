@@ -12,7 +12,8 @@ view HoursScreen(date: time.Date? = none) at "/hours" in Shell {
   live week = await Server.hours.week(date)
   live clock = await Server.office.clock()
   live to_copy = @week.like_last_week.filter(slot => not @week.free.has(slot))
-  live hours_left = @week.free.count(slot => not slot.has_begun(@week.now))
+  live hours_left =
+    @week.free.count(slot => not slot.has_begun(@week.now) and not @week.booked.has(slot))
 
   <Heading
     title="My hours"

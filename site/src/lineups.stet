@@ -34,5 +34,38 @@ pub fn problem(plan: Plan, seats: [Seat]) -> Text? {
     }
   }
 
+  if moves_anything(plan.agenda, seats)
+      and plan.proposals.any(it => not moves_anything(plan.agenda, it)) {
+    return "A replacement has become free, so nobody else has to move."
+  }
+
   none
+}
+
+// Whether a repair changes more than the day's gaps.
+pub fn moves_anything(agenda: Agenda, seats: [Seat]) -> Bool {
+  if not agenda.is_confirmed { return false }
+  for position, saved in agenda.seats {
+    if seats.get(position)?.subject_id != saved.subject_id { return true }
+    if saved.interviewer is not none and seats.get(position) != saved { return true }
+  }
+
+  false
+}
+
+// What a repair means for the person in one of its seats.
+pub type Change = unchanged | newcomer | moved(from_hour: Int) | switched(from_subject: Text)
+
+pub fn change(agenda: Agenda, seat: Seat, position: Int) -> Change {
+  was_at =
+    agenda.seats.find_where(saved => saved.interviewer == seat.interviewer) else return :newcomer
+  if was_at != position { return :moved(agenda.start.hour + was_at) }
+  if agenda.seats[was_at] == seat { :unchanged } else { :switched(agenda.seats[was_at].subject) }
+}
+
+// The names of the people whom a repair takes off the day.
+pub fn released(agenda: Agenda, seats: [Seat]) -> List<Text> {
+  agenda.seats
+    .filter(saved => not seats.any(seat => seat.interviewer == saved.interviewer))
+    .filter_map(saved => saved.interviewer?.name)
 }

@@ -3,12 +3,13 @@ import calls
 import icons { Icon }
 import widgets/menus
 import widgets/toasts
+import ../../share/slots { hour_label }
 import ../../src/account { Colleague }
-import ../../src/agendas { Option, Plan, Seat }
+import ../../src/agendas { Agenda, Option, Plan, Seat }
 import ../../src/confirming
 import ./badges { PersonName }
 import ./day_card { SeatRow }
-import ./lineups
+import ./lineups { Change }
 
 pub view Proposal(plan: Plan) {
   // The lineup holds still while it's being read. If it goes out of date, the recruiter is told.
@@ -30,23 +31,32 @@ pub view Proposal(plan: Plan) {
 
   if @problem is some(problem) {
     <p class="alert warning" role="alert"><Icon name={icons.triangle_alert}/>{problem}</p>
+  } else if plan.agenda.is_confirmed {
+    <RepairSummary agenda={plan.agenda} seats={@seats}/>
   }
   <ol class="timeline">
     for position, seat in @seats {
+      change = lineups.change(plan.agenda, seat, position)
       <SeatRow hour={plan.agenda.start.hour + position} seat={seat}>
-        <InterviewerPicker
-          seat={seat}
-          options={lineups.options_for(plan, @seats, position)}
-          on.pick={@seats[position].interviewer = value}
-        />
+        if change is :unchanged {
+          <PersonName name={seat.interviewer?.name else ""}/>
+        } else {
+          <InterviewerPicker
+            seat={seat}
+            options={lineups.options_for(plan, @seats, position)}
+            on.pick={@seats[position].interviewer = value}
+          />
+        }
         if not lineups.is_available(plan, seat, position) {
           <span class="badge danger">"Unavailable"</span>
+        } else if plan.agenda.is_confirmed {
+          <ChangeBadge change={change}/>
         }
       </SeatRow>
     }
   </ol>
   <footer class="row">
-    <small class="muted">"Nobody is booked until you confirm."</small>
+    <small class="muted">"This is only a proposal until you confirm it."</small>
     <div class="row end">
       if @problem is not none {
         <button on.click={propose(0)}><Icon name={icons.refresh_cw}/>"Propose again"</button>
@@ -63,10 +73,30 @@ pub view Proposal(plan: Plan) {
           toasts.show("The day is confirmed.", kind: :success)
         }
       >
-        "Confirm day"
+        if plan.agenda.is_confirmed { "Confirm repair" } else { "Confirm day" }
       </button>
     </div>
   </footer>
+}
+
+view RepairSummary(agenda: Agenda, seats: List<Seat>) {
+  <p class="repair-summary">
+    if lineups.moves_anything(agenda, seats) {
+      "No replacement is free, so this repair rearranges the day. It starts and ends as before."
+    } else {
+      "A replacement is free, so all the times stay as they are."
+    }
+    for i, name in lineups.released(agenda, seats) key i { " {name} would no longer be needed." }
+  </p>
+}
+
+view ChangeBadge(change: Change) {
+  match change {
+    :unchanged => <small class="change muted">"Unchanged"</small>
+    :newcomer => <span class="change badge success">"New"</span>
+    :moved(hour) => <span class="change badge warning">"Was at {hour_label(hour)}"</span>
+    :switched(subject) => <span class="change badge warning">"Was on {subject}"</span>
+  }
 }
 
 view InterviewerPicker(seat: Seat, options: List<Option>, on.pick: Colleague) {

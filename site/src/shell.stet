@@ -22,6 +22,7 @@ pub view Shell(children: view()) in Layout {
           <NavLink to="subjects"><Icon name={icons.shapes}/>"Subjects"</NavLink>
           <NavLink to="people"><Icon name={icons.users}/>"People"</NavLink>
         }
+        <NavLink to="interviews"><Icon name={icons.messages_square}/>"My interviews"</NavLink>
         <NavLink to="hours"><Icon name={icons.clock}/>"My hours"</NavLink>
       </nav>
       <div class="row">

@@ -21,3 +21,4 @@
 .hour:hover:enabled { box-shadow: inset 0 0 0 1.5px var(--free-text) }
 .hour[aria-pressed=true] { background: var(--free); color: var(--free-text) }
 .hour:disabled { background: var(--hatched); color: var(--muted-foreground) }
+.hour.booked { background: var(--primary); color: var(--primary-foreground); opacity: 1 }

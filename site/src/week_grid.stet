@@ -27,7 +27,7 @@ pub view WeekGrid(week: Week) {
     week.free.has(slot)
   }
 
-  fn can_change(slot: Slot) -> Bool { not slot.has_begun(week.now) }
+  fn can_change(slot: Slot) -> Bool { not slot.has_begun(week.now) and not week.booked.has(slot) }
 
   fn finish_drag() {
     finished = @drag.take() else return
@@ -49,7 +49,8 @@ pub view WeekGrid(week: Week) {
         for slot in office_hours(date) key slot.hour {
           <button
             class="plain hour"
-            aria-label={slot.label()}
+            class.booked={week.booked.has(slot)}
+            aria-label={if week.booked.has(slot) { "{slot.label()}, booked" } else { slot.label() }}
             aria-pressed={looks_free(slot)}
             disabled={not can_change(slot)}
             on.click={Server.hours.set_free([slot], not looks_free(slot))}
@@ -60,7 +61,7 @@ pub view WeekGrid(week: Week) {
             }
             on.pointerenter={if edit @drag is some(drag) { drag.last = slot }}
           >
-            if looks_free(slot) { "Free" }
+            if week.booked.has(slot) { "Booked" } else if looks_free(slot) { "Free" }
           </button>
         }
       </div>

@@ -1,0 +1,120 @@
+// An interviewer's own interviews.
+import calls
+import icons { Icon }
+import widgets/dialog
+import widgets/toasts
+import ../../share/slots { date_label, hour_label }
+import ../../src/assignments { Invitation, Scope }
+import ../../src/office
+import ./badges { SubjectBadge }
+import ./layout { DialogButtons, Heading }
+import ./shell { Shell }
+
+view InterviewsScreen() at "/interviews" in Shell {
+  live diary = await Server.assignments.mine()
+  live clock = await Server.office.clock()
+
+  <Heading
+    title="My interviews"
+    hint="{@diary.upcoming.size.with_noun("interview", "interviews")} coming up · {@clock.zone} time"
+  />
+  if @diary.upcoming.is_empty() {
+    <div class="empty">
+      <p>
+        "You have no interviews coming up. You're only ever booked in hours that you've marked free."
+      </p>
+      <a class="button primary" href="/hours">"Mark your free hours"</a>
+    </div>
+  }
+  <div class="stack" tabindex="-1">
+    for invitation in @diary.upcoming key invitation.assignment.day_id {
+      <InterviewCard invitation={invitation}/>
+    }
+  </div>
+  if not @diary.recent.is_empty() {
+    <section>
+      <h2>"The last 30 days"</h2>
+      <ul class="list">
+        for past in @diary.recent key past.assignment.day_id {
+          <li>
+            <div>{past.candidate.name}<small>{past.assignment.slot.label()}</small></div>
+            <SubjectBadge name={past.assignment.subject} hue={past.hue}/>
+          </li>
+        }
+      </ul>
+    </section>
+  }
+}
+
+view InterviewCard(invitation: Invitation) {
+  live slot = invitation.assignment.slot
+  live candidate = invitation.candidate
+  live decision = calls.deciding_on(invitation.assignment)
+  var is_declining = false
+
+  <article class="card interview">
+    <p class="when">
+      <strong>{date_label(@slot.date)}</strong>
+      <span>"{hour_label(@slot.hour)} – {hour_label(@slot.hour + 1)}"</span>
+    </p>
+    <div class="about">
+      <div class="row">
+        <h2>{@candidate.name}</h2>
+        <SubjectBadge name={invitation.assignment.subject} hue={invitation.hue}/>
+      </div>
+      <p class="muted">
+        if not @candidate.position.is_blank() { "{@candidate.position} · " }
+        "Arranged by {invitation.recruiter}"
+      </p>
+      if not @candidate.notes.is_blank() { <p class="briefing">{@candidate.notes}</p> }
+    </div>
+    <div class="row">
+      if invitation.has_begun {
+        <span class="status success">"Under way"</span>
+      } else {
+        <button aria-label="Decline {@candidate.name}" on.click={@is_declining = true}>
+          <Icon name={icons.calendar_x}/>"Decline"
+        </button>
+      }
+    </div>
+    if @is_declining {
+      <DeclineDialog
+        invitation={invitation}
+        on.decline={
+          await Server.assignments.decline(@decision.seen, value.scope)
+          toasts.show("You're off that interview.", kind: :success)
+        }
+        on.close={@is_declining = false}
+      />
+    }
+  </article>
+}
+
+data Regrets { scope: Scope }
+
+view DeclineDialog(invitation: Invitation, on.decline: Regrets, on.close) {
+  <dialog.Dialog aria-label="Decline this interview?" on.close={on.close()}>
+    <form on.submit={await on.decline(form)}>
+      <hgroup>
+        <h2>"Decline this interview?"</h2>
+        <p>"{invitation.candidate.name}, {invitation.assignment.slot.label()}"</p>
+      </hgroup>
+      <fieldset class="scopes">
+        for scope in Scope.all {
+          (title, effect) = wording(scope)
+          <label>
+            <input type="radio" name="scope" value={scope.name} aria-label={title} required/>
+            <span>{title}<small>{effect}</small></span>
+          </label>
+        }
+      </fieldset>
+      <DialogButtons accept="Decline interview" on.close={on.close()}/>
+    </form>
+  </dialog.Dialog>
+}
+
+table wording(scope: Scope) -> (Str, Str) {
+  :hour      => ("I can't make that hour", "You may be moved to another of your free hours.")
+  :date      => ("I can't make that day", "Your other free hours on that day are cleared.")
+  :candidate => ("I shouldn't interview this candidate", "You'll never be proposed for them again.")
+}
