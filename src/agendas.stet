@@ -20,8 +20,15 @@ pub data Option { position: Size, subject_id: Text, person: Colleague, workload:
 
 pub type Stage = to_confirm | no_lineup | to_repair | no_repair | confirmed | missed | finished
 
-// `proposals` has one lineup for each order that works, with the best first.
-pub data Plan { agenda: Agenda, stage: Stage, proposals: List<List<Seat>>, options: List<Option> }
+// `proposals` has one lineup for each order that works, with the best first. The first `settled`
+// seats can no longer change.
+pub data Plan {
+  agenda: Agenda,
+  stage: Stage,
+  settled: Size,
+  proposals: List<List<Seat>>,
+  options: List<Option>,
+}
 
 // A candidate's days, with the latest first.
 export query for_candidate(user: User, db: State, now: Now, id: Text) -> List<Plan> {
@@ -41,6 +48,7 @@ pub fn plan(db: State, id: Str, day: Day, now: Slot) -> Plan {
   Plan {
     agenda: agenda(db, id, day),
     stage: stage(day, now, has_proposal: not lineups.is_empty()),
+    settled: day.settled_count(now),
     proposals: lineups.map(lineup => seats(db, lineup)),
     options: offers.map(offer => Option {
       position: offer.position,

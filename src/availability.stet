@@ -6,7 +6,13 @@ import ./planner { Offer }
 import ./state { State }
 import ./subjects
 
-pub type Obstacle = hour_has_begun | not_qualified | recused | busy | meets_on_another_day
+pub type Obstacle =
+  | hour_has_begun
+  | not_qualified
+  | recused
+  | taken_off
+  | busy
+  | meets_on_another_day
 
 // Why someone can't take a subject at a position in the day that's saved as `day_id`.
 pub fn obstacle(db: State, day_id: Str, day: Day, offer: Offer, now: Slot) -> Obstacle? {
@@ -21,6 +27,7 @@ pub fn obstacle(db: State, day_id: Str, day: Day, offer: Offer, now: Slot) -> Ob
   if slot.has_begun(now) { return :hour_has_begun }
   if not db.qualifications.has((subject_id, person_id)) { return :not_qualified }
   if db.recusals.has((day.candidate_id, person_id)) { return :recused }
+  if day.taken_off.has(person_id) { return :taken_off }
   if not db.free_hours.has((person_id, slot)) { return :busy }
   if db.days.find(it => it.interviewer_hour, (person_id, slot)) is some((id, _)) and id != day_id {
     return :busy

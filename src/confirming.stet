@@ -69,6 +69,7 @@ fn explain(db: State, obstacle: Obstacle, offer: Offer, slot: Slot) -> Text {
     :hour_has_begun => "{slot.label()} has already passed."
     :not_qualified => "{name} doesn't cover {subjects.saved(db, offer.subject_id).name}."
     :recused => "{name} has declined to interview this candidate."
+    :taken_off => "{name} has been taken off this day."
     :busy => "{name} is no longer free on {slot.label()}."
     :meets_on_another_day => "{name} interviews this candidate on another day."
   }

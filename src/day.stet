@@ -13,6 +13,7 @@ pub data Day {
   start: Slot,
   interviews: List<Interview>,
   is_confirmed: Bool = false,
+  taken_off: List<Text> = [],  // whom a recruiter has replaced since she last changed the day
 }
   where 1 <= interviews.size <= 4
     and start.has_room_for(interviews.size)
@@ -60,6 +61,43 @@ pub fn Day.with_gap_at(self, position: Size) -> Day {
   var interviews = copy @interviews
   interviews[position].interviewer_id = none
   Day { ..self, interviews }
+}
+
+pub fn Day.interview_at(self, slot: Slot) -> Interview? {
+  if slot.date == @start.date { @interviews.get(slot.hour - @start.hour) } else { none }
+}
+
+// How many interviews are settled, which is all of them up to the last that has begun with an
+// interviewer in it.
+pub fn Day.settled_count(self, now: Slot) -> Size {
+  for position, interview in reverse @interviews {
+    if interview.interviewer_id is not none and @slot(position).has_begun(now) {
+      return position + 1
+    }
+  }
+
+  0
+}
+
+// This day at another time or with other subjects. Whoever's hour and subject are both still in it
+// stays booked.
+pub fn Day.changed(self, start: Slot, subject_ids: [Text]) -> Day {
+  kept = List.filled_by(subject_ids.size, position => {
+    there = try @interview_at(Slot { date: start.date, hour: start.hour + position })
+    if there.interviewer_id is not none and subject_ids.has(there.subject_id) {
+      some(there)
+    } else {
+      none
+    }
+  })
+
+  var unplaced = subject_ids.filter(id => not kept.any(it => it?.subject_id == id))
+  var interviews = List<Interview>()
+  for booked in kept {
+    interviews.push(booked else Interview { subject_id: unplaced.remove(0) })
+  }
+
+  Day { ..self, start, interviews, is_confirmed: kept.any(it => it is not none), taken_off: [] }
 }
 
 // Whether an hour has begun with nobody to take it.

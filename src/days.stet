@@ -23,12 +23,76 @@ export mutation add(
 ) -> Text {
   _ = access.candidate(db, access.recruiter(user), candidate_id)
   office.check_usable(start, subject_ids.size, office.slot_at(db, tx.now))
-  check_subjects(db, subject_ids)
+  check_subjects(db, subject_ids, current: [])
   interviews = subject_ids.map(subject_id => Interview { subject_id })
   (id, day) = (tx.new_id(), Day { candidate_id, recruiter_id: user.id, start, interviews })
   check_candidate_is_free(db, id, day)
   db.days.insert(id, day)
   id
+}
+
+// allow(mass-assignment): A Slot is only a date and an hour.
+export mutation change(
+  user: User,
+  edit db: State,
+  edit tx: Tx,
+  seen: Seen<Agenda>,
+  start: Slot,
+  subject_ids: SubjectIds,
+) {
+  (id, now) = (seen.value.id, office.slot_at(db, tx.now))
+  day = as_seen(db, access.recruiter(user), seen)
+  if day.settled_count(now) > 0 { fail calls.invalid("This day has already begun.") }
+  office.check_usable(start, subject_ids.size, now)
+  check_subjects(db, subject_ids, day.interviews)
+  changed = day.changed(start, subject_ids)
+  check_candidate_is_free(db, id, changed)
+  db.days.put(id, changed)
+}
+
+// Interviews that have begun stay on record, so that those people don't meet the candidate again.
+// allow(mass-assignment): The agenda's Slot is only compared.
+export mutation cancel(user: User, edit db: State, edit tx: Tx, seen: Seen<Agenda>) {
+  id = seen.value.id
+  day = as_seen(db, access.recruiter(user), seen)
+  settled = day.settled_count(office.slot_at(db, tx.now))
+  if settled == day.interviews.size { fail calls.invalid("There's nothing left to cancel.") }
+  if settled == 0 {
+    db.days.remove(id)
+  } else {
+    db.days.put(id, Day { ..day, interviews: day.interviews[..settled] })
+  }
+}
+
+// For an interviewer who can't decline for themselves, such as one who has called in sick.
+// allow(mass-assignment): The agenda's Slot is only compared.
+export mutation take_off(
+  user: User,
+  edit db: State,
+  edit tx: Tx,
+  seen: Seen<Agenda>,
+  person_id: Text,
+) {
+  day = as_seen(db, access.recruiter(user), seen)
+  position = day.position_of(person_id) else fail calls.invalid("They aren't on this day.")
+  if day.slot(position).has_begun(office.slot_at(db, tx.now)) {
+    fail calls.invalid("That interview has already begun.")
+  }
+
+  db.days.put(seen.value.id, Day {
+    ..day.with_gap_at(position),
+    taken_off: day.taken_off + [person_id],
+  })
+}
+
+// Leaves a gap wherever someone was still to interview.
+pub fn take_off_all(edit db: State, person_id: Str, now: Slot) {
+  for id in db.days_of(person_id, since: now) {
+    day = db.days.get(id) else continue
+    if day.position_of(person_id) is some(position) and not day.slot(position).has_begun(now) {
+      db.days.put(id, day.with_gap_at(position))
+    }
+  }
 }
 
 // The saved day, provided that it's still as the recruiter saw it.
@@ -38,11 +102,13 @@ pub fn as_seen(db: State, recruiter: Recruiter, seen: Seen<Agenda>) -> Day {
   day
 }
 
-fn check_subjects(db: State, ids: [Text]) {
+fn check_subjects(db: State, ids: [Text], current: [Interview]) {
   if Set.of(ids).size < ids.size { fail calls.invalid("Choose each subject only once.") }
   for id in ids {
     subject = subjects.find(db, id)
-    if subject.is_retired { fail calls.invalid("{subject.name} has been retired.") }
+    if subject.is_retired and not current.any(it => it.subject_id == id) {
+      fail calls.invalid("{subject.name} has been retired.")
+    }
   }
 }
 

@@ -10,6 +10,8 @@ import server/password_reset
 import ./account
 import ./account { UserName }
 import ./account_mail
+import ./days
+import ./office
 import ./roles
 import ./roles { Role }
 import ./state { database, State }
@@ -81,7 +83,7 @@ export mutation set_role(staff: Staff, edit _db: State, edit tx: Tx, id: Text, r
   members.set_role(edit tx, id, role.rank(), members.as_staff(staff), database)
 }
 
-// For someone who has left. They're signed out and can't sign in, and they cover no subjects.
+// For someone who has left. They can't sign in, and lose their subjects and coming interviews.
 export mutation set_disabled(
   staff: Staff,
   edit db: State,
@@ -92,6 +94,7 @@ export mutation set_disabled(
   if is_disabled {
     members.disable(edit tx, id, members.as_staff(staff), database)
     subjects.remove_from_all(edit db, id)
+    days.take_off_all(edit db, id, office.slot_at(db, tx.now))
   } else {
     members.enable(edit tx, id, members.as_staff(staff), database)
   }

@@ -9,7 +9,6 @@ import ../../src/agendas
 import ../../src/candidates { Profile }
 import ../../src/days
 import ../../src/office
-import ../../src/subjects
 import ./candidate_forms { EditCandidateDialog }
 import ./day_card { DayCard }
 import ./day_form { DayDialog, Wanted }
@@ -19,7 +18,6 @@ import ./shell { Shell }
 view CandidateScreen(id: Text) at "/candidates/{id}" in Shell {
   live profile = await Server.candidates.one(id)
   live plans = await Server.agendas.for_candidate(id)
-  live all_subjects = await Server.subjects.list()
   live clock = await Server.office.clock()
   var is_planning = false
   live details = @profile.details
@@ -54,7 +52,7 @@ view CandidateScreen(id: Text) at "/candidates/{id}" in Shell {
     <DayDialog
       title="Plan a day for {@details.name}"
       initial={Wanted { start: next_working_morning(@clock.now) }}
-      all_subjects={@all_subjects}
+      accept="Propose a lineup"
       on.save={_ = await Server.days.add(id, value.start, value.subject_ids)}
       on.close={@is_planning = false}
     />

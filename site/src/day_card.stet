@@ -3,14 +3,20 @@ import icons { Icon }
 import ../../share/slots { date_label, hour_label }
 import ../../src/agendas { Plan, Seat }
 import ./badges { PersonName, StageBadge, SubjectBadge }
+import ./day_menu { DayMenu, ReplaceButton }
 import ./lineups
 import ./proposal { Proposal }
 
 pub view DayCard(plan: Plan) {
+  var is_changing = false
+
   <article class="card stack day-card">
     <header class="row">
       <h2>"{date_label(plan.agenda.start.date)} · {lineups.hours_label(plan.agenda)}"</h2>
       <StageBadge stage={plan.stage}/>
+      if plan.settled < plan.agenda.seats.size {
+        <DayMenu plan={plan} is_changing={edit @is_changing}/>
+      }
     </header>
     if plan.proposals.is_empty() {
       <SavedLineup plan={plan}/>
@@ -18,6 +24,14 @@ pub view DayCard(plan: Plan) {
       <Proposal plan={plan}/>
     }
     if plan.stage is :no_lineup | :no_repair { <Shortage plan={plan}/> }
+    if plan.stage is :missed {
+      <p class="muted">"An interview's hour came with nobody booked for it."</p>
+    }
+    if plan.stage is :no_lineup | :no_repair | :missed and plan.settled == 0 {
+      <footer class="row">
+        <button class="primary end" on.click={@is_changing = true}>"Find another time"</button>
+      </footer>
+    }
   </article>
 }
 
@@ -27,6 +41,7 @@ view SavedLineup(plan: Plan) {
       <SeatRow hour={plan.agenda.start.hour + position} seat={seat}>
         if seat.interviewer is some(person) {
           <PersonName name={person.name}/>
+          if position >= plan.settled { <ReplaceButton agenda={plan.agenda} person={person}/> }
         } else {
           <span class="muted name">"No interviewer"</span>
         }

@@ -11,14 +11,15 @@ pub data Wanted { start: Slot, subject_ids: List<Text> = [] }
 pub view DayDialog(
   title: Str,
   initial: Wanted,
-  all_subjects: List<ListedSubject>,
+  accept: Str,
   on.save: Wanted,
   on.close,
+  children: view(),
 ) {
   var chosen = initial.subject_ids
   var date: time.Date? = initial.start.date
   var hour = initial.start.hour
-  live offered = all_subjects.filter(it => not it.is_retired or initial.subject_ids.has(it.id))
+  live listed = Server.subjects.list()
 
   <dialog.Dialog aria-label={title} class="day-dialog" on.close={on.close()}>
     <form
@@ -30,7 +31,11 @@ pub view DayDialog(
       }
     >
       <h2>{title}</h2>
-      <SubjectBoxes offered={@offered} chosen={edit @chosen}/>
+      children()
+      if @listed is some(listed) {
+        offered = listed.filter(it => not it.is_retired or initial.subject_ids.has(it.id))
+        <SubjectBoxes offered={offered} chosen={edit @chosen}/>
+      }
       <div class="when">
         <Field label="Date" type="date" value={edit @date} required/>
         <label>
@@ -42,7 +47,7 @@ pub view DayDialog(
           </select>
         </label>
       </div>
-      <DialogButtons accept="Propose a lineup" on.close={on.close()}/>
+      <DialogButtons accept={accept} on.close={on.close()}/>
     </form>
   </dialog.Dialog>
 }

@@ -1,0 +1,106 @@
+import test_tabs { css }
+import server/scenarios { wait }
+import ./agendas { shown_lineup }
+import ./candidates
+import ./company { Company, summary }
+import ./hours { march }
+import ./main { play }
+import ./people
+
+with scenarios
+
+test "a day that makes no sense is refused, with the reason" {
+  play(() => {
+    firm = Company()
+    firm.add_day(firm.zoe)
+    firm.rita.send(Server.subjects.set_retired(firm.design, true))
+    mistakes: List<(Slot, SubjectIds, Text)> = [
+      (march(1, 9), [firm.coding], "Mon, Mar 1 at 9 AM has already passed."),
+      (
+        march(2, 11),
+        [firm.coding],
+        "This candidate already has an interview on Tue, Mar 2 at 11 AM.",
+      ),
+      (march(3, 9), [firm.coding, firm.coding], "Choose each subject only once."),
+      (march(3, 9), [firm.design], "Design has been retired."),
+      (march(3, 9), ["golf"], "There's no such subject."),
+    ]
+
+    for (start, subject_ids, message) in mistakes {
+      expect firm.rita.send(Server.days.add(firm.zoe, start, subject_ids)) fails e
+        and e.message == message
+    }
+  })
+}
+
+test "a day that's moved by an hour keeps the interview that still fits" with test_tabs {
+  play(() => {
+    firm = Company.with_confirmed_day()
+    firm.cy.set_free([12])
+    tab = firm.open(firm.zoe)
+    tab.click("Day options")
+    tab.click("Change time or subjects")
+    tab.type("Starting hour", "11 AM")
+    tab.click("Save changes")
+    expect shown_lineup(tab) == "11 AM Design Bo, 12 PM Coding Cy"
+    expect firm.ann.upcoming().is_empty() and firm.bo.upcoming().size == 1
+  })
+}
+
+test "someone who is taken off a day isn't proposed for it again" with test_tabs {
+  play(() => {
+    firm = Company.with_confirmed_day()
+    tab = firm.open(firm.zoe)
+    tab.click("Replace Ann")
+    tab.click("Take off the day")
+    expect tab.is_visible("No repair fits") and firm.ann.upcoming().is_empty()
+
+    tab.click("Day options")
+    tab.click("Cancel the day")
+    tab.click("Cancel interviews")
+    expect tab.count(css(".day-card")) == 0 and firm.bo.upcoming().is_empty()
+  })
+}
+
+test "once a day has begun, only the rest of it can be canceled" {
+  play(() => {
+    firm = Company.with_confirmed_day()
+    seen = Seen.of(firm.latest(firm.zoe).agenda)
+    wait(25h)
+    expect firm.rita.send(Server.days.change(seen, march(3, 10), [firm.coding])) fails e
+      and e.message.contains("already begun")
+    expect firm.rita.send(Server.days.take_off(seen, firm.ann.id)) fails e
+      and e.message.contains("already begun")
+    firm.rita.send(Server.days.cancel(seen))
+    expect summary(firm.latest(firm.zoe).agenda.seats) == "Coding: Ann"
+  })
+}
+
+test "neither an interviewer nor a page that's behind can change a day" {
+  play(() => {
+    firm = Company.with_confirmed_day()
+    seen = Seen.of(firm.latest(firm.zoe).agenda)
+    firm.ann.decline(:hour)
+    for call in [
+      Server.days.cancel(seen),
+      Server.days.take_off(seen, firm.bo.id),
+      Server.days.change(seen, march(3, 10), [firm.coding]),
+    ] {
+      expect firm.bo.client.send(call) fails e and e.kind is :forbidden
+      expect firm.rita.send(call) fails e and e.code == "changed_elsewhere"
+    }
+  })
+}
+
+test "someone who leaves is taken off their days, and a deleted candidate frees everyone" {
+  play(() => {
+    firm = Company.with_confirmed_day()
+    firm.rita.send(Server.people.set_disabled(firm.ann.id, true))
+    expect summary(firm.latest(firm.zoe).agenda.seats) == "Coding: nobody, Design: Bo"
+    expect firm.latest(firm.zoe).stage is :no_repair
+    firm.rita.send(
+      Server.candidates.delete(Seen.of(firm.rita.send(Server.candidates.one(firm.zoe))))
+    )
+    expect firm.bo.upcoming().is_empty()
+  })
+}
