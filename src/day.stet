@@ -49,6 +49,10 @@ pub fn Day.slot(self, position: Size) -> Slot {
   Slot { date: @start.date, hour: @start.hour + position }
 }
 
+pub fn Day.positions(self) -> List<Size> {
+  List.filled_by(@interviews.size, position => Size(position))
+}
+
 pub fn Day.has_gaps(self) -> Bool {
   @interviews.any(interview => interview.interviewer_id is none)
 }
@@ -65,6 +69,14 @@ pub fn Day.with_gap_at(self, position: Size) -> Day {
 
 pub fn Day.interview_at(self, slot: Slot) -> Interview? {
   if slot.date == @start.date { @interviews.get(slot.hour - @start.hour) } else { none }
+}
+
+// Whether someone is booked at this position, and another version of the day lacks that booking.
+pub fn Day.is_booked_unlike(self, other: Day?, position: Size) -> Bool {
+  interview = @interviews[position]
+  if interview.interviewer_id is none { return false }
+  version = other else return true
+  version.candidate_id != @candidate_id or version.interview_at(@slot(position)) != interview
 }
 
 // How many interviews are settled, which is all of them up to the last that has begun with an

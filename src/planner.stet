@@ -125,6 +125,8 @@ fn seated(order: [Interview], team: Team) -> Lineup {
 
 // Every order of the interviews, beginning with the one that they're in.
 fn orders(interviews: [Interview]) -> List<Lineup> {
+  claim terminates
+
   if interviews.is_empty() { return [[]] }
   var all = List<Lineup>()
   for i, first in interviews {

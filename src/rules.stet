@@ -36,3 +36,18 @@ pub fn may_change_hours(before: State, after: State, tx: Tx) -> Bool {
 pub fn may_change_zone(before: State, after: State, tx: Tx) -> Bool {
   after.time_zone == before.time_zone or tx.role >= Role.admin.rank()
 }
+
+pub fn may_change_days(before: State, after: State, tx: Tx) -> Bool {
+  if is_by_recruiter(tx) { return true }
+  after.days.all_changes(before.days, (_, old_day, new_day) => {
+    day = old_day else return false
+    position = day.position_of(tx.user_id) else return false
+    new_day == day.with_gap_at(position)
+  })
+}
+
+pub fn may_change_recusals(before: State, after: State, tx: Tx) -> Bool {
+  after.recusals.all_changes(before.recusals, ((candidate_id, person_id), _, recusal) => {
+    if recusal is none { not after.candidates.has(candidate_id) } else { person_id == tx.user_id }
+  })
+}

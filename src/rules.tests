@@ -1,16 +1,50 @@
 // These tests break each rule on purpose. The mutations never do, so nothing else would notice if
 // a rule were weakened or removed.
+import ./access
+import ./day { Day }
 import ./hours { march }
-import ./state { Subject }
+import ./planner { lineup }
+import ./state { Candidate, Subject }
+
+// Zoe's day starts on Tuesday at 10. Ann, Bo and Cy cover both subjects and are free for both
+// hours. Di covers nothing, Ed has no hours, and Flo has declined Zoe.
+pub fn sample(interviews: Str) -> State {
+  var db = State {}
+  zoe = Candidate { name: "Zoe", email: "zoe@example.com", position: "", briefing: "" }
+  db.candidates.put("zoe", access.for_recruiters(zoe))
+  for person in ["ann", "bo", "cy", "di", "ed", "flo"] {
+    for (subject, slot) in [("code", march(2, 10)), ("design", march(2, 11))] {
+      if person != "di" { db.qualifications.put((subject, person), Moment.epoch()) }
+      if person != "ed" { db.free_hours.put((person, slot), Moment.epoch()) }
+    }
+  }
+
+  db.recusals.put(("zoe", "flo"), Moment.epoch())
+  set_day(edit db, interviews)
+  db
+}
+
+pub fn set_day(edit db: State, interviews: Str) {
+  db.days.put("day", Day {
+    candidate_id: "zoe",
+    recruiter_id: "rita",
+    start: march(2, 10),
+    interviews: lineup(interviews),
+    is_confirmed: true,
+  })
+}
+
+fn is_allowed(user_id: Str, make_edit: fn(edit State)) -> Bool {
+  broken_rule(sample("code:ann design:bo"), user_id, Moment.epoch(), make_edit) is none
+}
 
 // Rita is the only recruiter.
-fn is_allowed(user_id: Str, make_edit: fn(edit State)) -> Bool {
-  before = State {}
+pub fn broken_rule(before: State, user_id: Str, now: Moment, make_edit: fn(edit State)) -> Text? {
   role = if user_id == "rita" { Role.recruiter } else { Role.interviewer }
-  var after = copy before, tx = saved_state.fake_tx(user_id, Moment.epoch(), role.rank())
+  var after = copy before, tx = saved_state.fake_tx(user_id, now, role.rank())
   make_edit(edit after)
   saved_state.run_rules(before, after, edit tx)
-  tx.broken_rule is none
+  tx.broken_rule.map(rule => "{rule.text()}")
 }
 
 test "only recruiters set someone else's name" {
@@ -33,4 +67,17 @@ test "only you can change your free hours" {
 
 test "only an admin sets the time zone" {
   expect not is_allowed("rita", db => { db.time_zone = "Asia/Tokyo" })
+}
+
+test "an interviewer can only give up their own interview" {
+  expect is_allowed("ann", db => set_day(edit db, "code:- design:bo"))
+  wrong = each("code:ann design:-", "code:- design:-", "code:cy design:bo")
+  expect not is_allowed("ann", db => set_day(edit db, wrong))
+  expect not is_allowed("ann", db => db.days.remove("day"))
+}
+
+test "only you can decline a candidate, and it lasts" {
+  who = each("cy", "rita")
+  expect is_allowed(who, db => db.recusals.put(("zoe", "cy"), Moment.epoch())) == (who == "cy")
+  expect not is_allowed(who, db => db.recusals.remove(("zoe", "flo")))
 }

@@ -28,6 +28,7 @@ pub fn cheapest_team(choices: [List<Choice>]) -> Team? {
 // Fills the first `count` seats without anyone who is `taken`.
 fn search(choices: [List<Choice>], count: Size, taken: List<Text>) -> Team? {
   require count <= choices.size
+  claim terminates
   claim if result is some(team) {
     team.people.size == count
       and fills(choices, count, team.people)

@@ -4,7 +4,9 @@ import server/private_rows { Private }
 import server/saved_state
 import server/store
 import ../share/slots { Slot }
+import ./booking_rules
 import ./day { Day, DayIndexes }
+import ./office
 import ./roles { Role }
 import ./rules
 
@@ -104,5 +106,42 @@ pub State is saved_state.Stored {
     kept_zone =
       tx.keeps_rule("only an admin sets the time zone", rules.may_change_zone(before, after, tx))
     proved require kept_zone
+
+    kept_days = tx.keeps_rule(
+      "an interviewer can only give up their own interview",
+      rules.may_change_days(before, after, tx),
+    )
+    proved require kept_days
+
+    tx.guard_rule(
+      "only you can decline a candidate, and it lasts",
+      rules.may_change_recusals(before, after, tx),
+    )
+
+    now = office.slot_at(before, tx.now)
+    tx.guard_rule(
+      "only someone who is qualified and free is booked",
+      booking_rules.only_books_the_available(before, after, now),
+    )
+
+    tx.guard_rule(
+      "confirming covers every subject",
+      booking_rules.booking_covers_every_subject(before, after),
+    )
+
+    tx.guard_rule(
+      "a booked hour stays marked free",
+      booking_rules.booked_hours_stay_free(before, after),
+    )
+
+    tx.guard_rule(
+      "an interview that has begun never changes",
+      booking_rules.begun_interviews_stay(before, after, now),
+    )
+
+    tx.guard_rule(
+      "a repair keeps the times if it can",
+      booking_rules.repairs_keep_times(before, after, now),
+    )
   }
 }

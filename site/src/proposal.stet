@@ -23,6 +23,12 @@ pub view Proposal(plan: Plan) {
     @seats = plan.proposals.get(@order) else []
   }
 
+  fn assign(subject_id: Str, person: Colleague) {
+    for edit seat in @seats {
+      if seat.subject_id == subject_id { seat.interviewer = copy person }
+    }
+  }
+
   task start_over {
     restart on plan.agenda
 
@@ -44,7 +50,7 @@ pub view Proposal(plan: Plan) {
           <InterviewerPicker
             seat={seat}
             options={lineups.options_for(plan, @seats, position)}
-            on.pick={@seats[position].interviewer = value}
+            on.pick={assign(seat.subject_id, value)}
           />
         }
         if not lineups.is_available(plan, seat, position) {

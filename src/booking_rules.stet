@@ -1,0 +1,56 @@
+// What the rules about bookings in `State.rules` mean.
+import ../share/slots { Slot }
+import ./confirming
+import ./day { Day }
+import ./state { State }
+
+pub fn only_books_the_available(before: State, after: State, now: Slot) -> Bool {
+  after.days.all_changes(before.days, (_, old_day, new_day) => {
+    day = new_day else return true
+    day.positions().all(
+      position => not day.is_booked_unlike(old_day, position)
+        or may_book(before, day, position, now)
+    )
+  })
+}
+
+// This reads the tables itself, so that it doesn't share a mistake with availability.stet.
+fn may_book(db: State, day: Day, position: Size, now: Slot) -> Bool {
+  (interview, slot) = (day.interviews[position], day.slot(position))
+  person_id = interview.interviewer_id else return true
+  not slot.has_begun(now)
+    and db.qualifications.has((interview.subject_id, person_id))
+    and db.free_hours.has((person_id, slot))
+    and not db.recusals.has((day.candidate_id, person_id))
+}
+
+pub fn booking_covers_every_subject(before: State, after: State) -> Bool {
+  after.days.all_changes(before.days, (_, old_day, new_day) => {
+    day = new_day else return true
+    books_someone = day.positions().any(position => day.is_booked_unlike(old_day, position))
+    not books_someone or (old_day is some(planned) and planned.is_covered_by(day.interviews))
+  })
+}
+
+pub fn repairs_keep_times(before: State, after: State, now: Slot) -> Bool {
+  after.days.all_changes(before.days, (id, old_day, new_day) => {
+    (some(broken), some(mended)) = (old_day, new_day) else return true
+    not broken.is_covered_by(mended.interviews)
+      or not confirming.moves_needlessly(before, id, broken, mended.interviews, now)
+  })
+}
+
+pub fn booked_hours_stay_free(before: State, after: State) -> Bool {
+  after.free_hours.all_changes(before.free_hours, (key, _, marked) => {
+    marked is not none or not after.is_booked(key.0, key.1)
+  })
+}
+
+pub fn begun_interviews_stay(before: State, after: State, now: Slot) -> Bool {
+  after.days.all_changes(before.days, (_, old_day, new_day) => {
+    day = old_day else return true
+    not after.candidates.has(day.candidate_id) or day.positions().all(position => {
+      not (day.slot(position).has_begun(now) and day.is_booked_unlike(new_day, position))
+    })
+  })
+}

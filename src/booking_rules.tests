@@ -1,0 +1,56 @@
+// Like rules.tests, these break each rule on purpose.
+import ./day { Interview }
+import ./hours { march }
+import ./rules { broken_rule, sample, set_day }
+
+// The rule that a recruiter breaks by changing the day at this hour on its date.
+fn broken_by(before: Str, after: Str, hour: Int = 9) -> Text? {
+  now = march(2, 0).date.start_of_day() + 1h * hour
+  broken_rule(sample(before), "rita", now, db => set_day(edit db, after))
+}
+
+test "only someone who is qualified and free is booked" {
+  rule = "only someone who is qualified and free is booked"
+  expect broken_by("code:-", "code:ann") is none
+  expect broken_by("code:-", each("code:di", "code:ed", "code:flo")) == rule
+  expect broken_by("code:-", "code:ann", hour: 10) == rule
+}
+
+test "confirming covers every subject" {
+  expect broken_by("code:- design:-", each("code:ann", "code:ann design:-"))
+    == "confirming covers every subject"
+}
+
+test "a repair keeps the times if it can" {
+  expect broken_by("code:- design:bo", "code:cy design:bo") is none
+  moved = each("design:bo code:cy", "code:bo design:cy", "code:cy design:ann")
+  expect broken_by("code:- design:bo", moved) == "a repair keeps the times if it can"
+}
+
+test "an interview that has begun never changes" {
+  expect broken_by("code:ann design:bo", "code:ann design:-", hour: 10) is none
+  expect broken_by("code:ann design:bo", "code:- design:bo", hour: 10)
+    == "an interview that has begun never changes"
+}
+
+test "a booked hour stays marked free" {
+  rule = broken_rule(
+    sample("code:ann"),
+    "ann",
+    Moment.epoch(),
+    db => db.free_hours.remove(("ann", march(2, 10))),
+  )
+  expect rule == "a booked hour stays marked free"
+}
+
+test "the store refuses a day that double-books someone, or repeats a meeting" {
+  (candidate_id, start, person_id, is_refused) = each(
+    ("yuri", march(2, 10), "ann", true),
+    ("zoe", march(2, 10), "bo", true),
+    ("zoe", march(3, 10), "ann", true),
+    ("yuri", march(2, 11), "ann", false),
+  )
+  interview = Interview { subject_id: "design", interviewer_id: person_id }
+  other = Day { candidate_id, recruiter_id: "rita", start, interviews: [interview] }
+  expect sample("code:ann").days.has_conflict("other", other) == is_refused
+}
