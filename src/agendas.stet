@@ -23,6 +23,7 @@ pub type Stage = to_confirm | no_lineup | to_repair | no_repair | confirmed | mi
 // `proposals` has one lineup for each order that works, with the best first. The first `settled`
 // seats can no longer change.
 pub data Plan {
+  candidate_id: Text,
   agenda: Agenda,
   stage: Stage,
   settled: Size,
@@ -46,6 +47,7 @@ pub fn plan(db: State, id: Str, day: Day, now: Slot) -> Plan {
   offers: List<Offer> = if day.has_gaps() { availability.offers(db, id, day, now) } else { [] }
   lineups = proposals(day, offers)
   Plan {
+    candidate_id: day.candidate_id,
     agenda: agenda(db, id, day),
     stage: stage(day, now, has_proposal: not lineups.is_empty()),
     settled: day.settled_count(now),

@@ -102,7 +102,7 @@ pub fn as_seen(db: State, recruiter: Recruiter, seen: Seen<Agenda>) -> Day {
   day
 }
 
-fn check_subjects(db: State, ids: [Text], current: [Interview]) {
+pub fn check_subjects(db: State, ids: [Text], current: [Interview]) {
   if Set.of(ids).size < ids.size { fail calls.invalid("Choose each subject only once.") }
   for id in ids {
     subject = subjects.find(db, id)
@@ -113,11 +113,15 @@ fn check_subjects(db: State, ids: [Text], current: [Interview]) {
 }
 
 fn check_candidate_is_free(db: State, id: Str, day: Day) {
-  for position in 0..day.interviews.size {
-    slot = day.slot(position)
-    if db.days.find(it => it.candidate_hour, (day.candidate_id, slot)) is some((other, _))
-        and other != id {
-      fail calls.invalid("This candidate already has an interview on {slot.label()}.")
-    }
+  if first_clash(db, id, day) is some(slot) {
+    fail calls.invalid("This candidate already has an interview on {slot.label()}.")
   }
+}
+
+// The first of a day's hours that's part of another of the candidate's days.
+pub fn first_clash(db: State, id: Str, day: Day) -> Slot? {
+  day.positions().map(position => day.slot(position)).first_where(slot => {
+    db.days.find(it => it.candidate_hour, (day.candidate_id, slot)) is some((other, _))
+      and other != id
+  })
 }

@@ -29,11 +29,14 @@ pub fn slot_at(db: State, moment: Moment) -> Slot {
   Slot { date: local.date, hour: local.time.hour }
 }
 
-// Refuses hours that nobody could interview in.
+// Why nobody could interview for this many hours from `start`, whoever was free.
+pub fn why_unusable(start: Slot, hours: Int, now: Slot) -> Text? {
+  if start.has_begun(now) { return "{start.label()} has already passed." }
+  if not start.has_room_for(hours) { return "Interviews run between 7 AM and 8 PM." }
+  if time.days_between(now.date, start.date) > 366 { return "Choose a date within the next year." }
+  none
+}
+
 pub fn check_usable(start: Slot, hours: Int, now: Slot) {
-  if start.has_begun(now) { fail calls.invalid("{start.label()} has already passed.") }
-  if not start.has_room_for(hours) { fail calls.invalid("Interviews run between 7 AM and 8 PM.") }
-  if time.days_between(now.date, start.date) > 366 {
-    fail calls.invalid("Choose a date within the next year.")
-  }
+  if why_unusable(start, hours, now) is some(reason) { fail calls.invalid(reason) }
 }

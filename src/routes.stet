@@ -10,6 +10,7 @@ import ./confirming
 import ./days
 import ./hours
 import ./office
+import ./openings
 import ./people
 import ./reset
 import ./state { database }
@@ -32,6 +33,7 @@ pub fn add(edit router: backend.Router) {
   days.add_routes(edit router)
   hours.add_routes(edit router)
   office.add_routes(edit router)
+  openings.add_routes(edit router)
   people.add_routes(edit router)
   reset.add_routes(edit router)
   subjects.add_routes(edit router)

@@ -51,6 +51,7 @@ view CandidateScreen(id: Text) at "/candidates/{id}" in Shell {
   if @is_planning {
     <DayDialog
       title="Plan a day for {@details.name}"
+      candidate_id={id}
       initial={Wanted { start: next_working_morning(@clock.now) }}
       accept="Propose a lineup"
       on.save={_ = await Server.days.add(id, value.start, value.subject_ids)}

@@ -3,3 +3,5 @@
 .boxes { display: flex; flex-wrap: wrap; gap: 0.5rem }
 .boxes label { padding: 0.4rem 0.75rem; border: 1px solid var(--border); border-radius: var(--radius) }
 .boxes label:has(:checked) { border-color: var(--primary); background: var(--accent) }
+.suggestions { display: grid; gap: 0.6rem; align-content: start; min-height: 9rem }
+.suggestions h3 { font-size: inherit; font-weight: 500 }

@@ -3,13 +3,17 @@ import calls
 import time
 import widgets/dialog
 import ../../share/slots { hour_label, office_hours, Slot }
+import ../../src/days { SubjectIds }
 import ../../src/subjects { ListedSubject }
 import ./layout { DialogButtons, Field }
+import ./opening_picker { Openings }
 
 pub data Wanted { start: Slot, subject_ids: List<Text> = [] }
 
 pub view DayDialog(
   title: Str,
+  candidate_id: Text,
+  day_id: Text? = none,
   initial: Wanted,
   accept: Str,
   on.save: Wanted,
@@ -19,14 +23,20 @@ pub view DayDialog(
   var chosen = initial.subject_ids
   var date: time.Date? = initial.start.date
   var hour = initial.start.hour
+
+  // This follows a date that's typed, but not one that's picked, so that the list holds still.
+  var first_date = initial.start.date
+  live start = @date.map(day => Slot { date: day, hour: @hour })
   live listed = Server.subjects.list()
 
   <dialog.Dialog aria-label={title} class="day-dialog" on.close={on.close()}>
     <form
       on.submit={
         if @chosen.is_empty() { fail calls.invalid("Choose one to four subjects.") }
-        start = Slot { date: @date else fail calls.invalid("Choose a date."), hour: @hour }
-        await on.save(Wanted { start, subject_ids: @chosen })
+        await on.save(Wanted {
+          start: @start else fail calls.invalid("Choose a date."),
+          subject_ids: @chosen,
+        })
         on.close()
       }
     >
@@ -37,7 +47,13 @@ pub view DayDialog(
         <SubjectBoxes offered={offered} chosen={edit @chosen}/>
       }
       <div class="when">
-        <Field label="Date" type="date" value={edit @date} required/>
+        <Field
+          label="Date"
+          type="date"
+          value={edit @date}
+          required
+          on.input={@first_date = @date else @first_date}
+        />
         <label>
           "Starting hour"
           <select value={edit @hour}>
@@ -46,6 +62,24 @@ pub view DayDialog(
             }
           </select>
         </label>
+      </div>
+      <div class="suggestions">
+        <h3>"Starting hours that work"</h3>
+        if SubjectIds.of(@chosen) is some(subject_ids) {
+          <Openings
+            candidate_id={candidate_id}
+            day_id={day_id}
+            first_date={@first_date}
+            subject_ids={subject_ids}
+            picked={@start}
+            on.pick={
+              @date = value.date
+              @hour = value.hour
+            }
+          />
+        } else {
+          <p class="muted">"Choose the subjects to see when there are people for all of them."</p>
+        }
       </div>
       <DialogButtons accept={accept} on.close={on.close()}/>
     </form>

@@ -39,6 +39,8 @@ pub view DayMenu(plan: Plan, edit is_changing: Bool) {
     <DayDialog
       title="Change this day"
       accept="Save changes"
+      candidate_id={plan.candidate_id}
+      day_id={@agenda.id}
       initial={Wanted {
         start: @agenda.start,
         subject_ids: @agenda.seats.map(seat => seat.subject_id),

@@ -1,0 +1,42 @@
+// Finds the starting hours at which a day could be staffed, so that a recruiter needn't guess.
+import time
+import server/backend { Now, User }
+import ../share/slots { dates_from, office_hours, Slot }
+import ./access
+import ./agendas
+import ./availability
+import ./day { Day, Interview }
+import ./days { SubjectIds }
+import ./office
+import ./state { State }
+
+// Looks at the seven days from `first_date`. Pass `day_id` for a day that's being changed, whose
+// own bookings aren't in its way.
+export query find(
+  user: User,
+  db: State,
+  now: Now,
+  candidate_id: Text,
+  day_id: Text?,
+  first_date: time.Date,
+  subject_ids: SubjectIds,
+) -> List<Slot> {
+  recruiter = access.recruiter(user)
+  _ = access.candidate(db, recruiter, candidate_id)
+  saved = day_id.map(id => access.day(db, recruiter, id))
+  days.check_subjects(db, subject_ids, current: saved?.interviews else [])
+  current = office.slot_at(db, now)
+
+  dates_from(first_date, 7).flat_map(date => office_hours(date)).filter(start => {
+    if office.why_unusable(start, subject_ids.size, current) is not none { return false }
+    interviews = subject_ids.map(subject_id => Interview { subject_id })
+    day = saved?.changed(start, subject_ids)
+      else Day { candidate_id, recruiter_id: user.id, start, interviews }
+    would_work(db, day_id else "", day, current)
+  })
+}
+
+fn would_work(db: State, id: Str, day: Day, now: Slot) -> Bool {
+  if days.first_clash(db, id, day) is not none { return false }
+  not day.has_gaps() or not agendas.proposals(day, availability.offers(db, id, day, now)).is_empty()
+}

@@ -1,0 +1,41 @@
+import test_tabs { css }
+import server/scenarios
+import ./candidates { add_candidate }
+import ./company { Company }
+import ./hours { march }
+import ./main { play }
+
+with scenarios
+
+test "a recruiter picks one of the starting hours that work" with test_tabs {
+  play(() => {
+    firm = Company()
+    firm.cy.set_free([13, 15, 19], day: 8)
+    firm.bo.set_free([14, 19], day: 8)
+    tab = firm.open(firm.zoe)
+    for target in ["Plan a day", "Coding", "Design"] { tab.click(target) }
+    expect tab.texts(css(".openings :is(dt, button)"))
+      == ["Tue, Mar 2", "10 AM", "Mon, Mar 8", "1 PM", "2 PM"]
+    tab.click("Mon, Mar 8 at 2 PM")
+    expect tab.count(css(".openings button")) == 3
+    tab.click("Propose a lineup")
+    expect tab.is_visible("Mon, Mar 8 · 2 PM – 4 PM") and tab.is_visible("Ready to confirm")
+  })
+}
+
+test "a day's bookings are in the way of other days, but not of itself" {
+  play(() => {
+    firm = Company.with_confirmed_day()
+    (day_id, yuri, monday) =
+      (firm.latest(firm.zoe).agenda.id, add_candidate(firm.rita, "Yuri"), march(1, 0).date)
+    coding: SubjectIds = [firm.coding]
+    expect firm.rita.send(Server.openings.find(firm.zoe, day_id, monday, coding))
+      == [march(2, 10), march(2, 11)]
+    expect firm.rita.send(Server.openings.find(yuri, none, monday, coding)) == [march(2, 11)]
+
+    // Zoe is busy at 10, and has her interview with Ann.
+    firm.cy.set_free([10, 15])
+    firm.ann.set_free([16])
+    expect firm.rita.send(Server.openings.find(firm.zoe, none, monday, coding)) == [march(2, 15)]
+  })
+}
