@@ -43,8 +43,8 @@ export query for_candidate(user: User, db: State, now: Now, id: Text) -> List<Pl
   plans.sorted_by(it => it.agenda.start).reversed()
 }
 
-pub fn plan(db: State, id: Str, day: Day, now: Slot) -> Plan {
-  offers: List<Offer> = if day.has_gaps() { availability.offers(db, id, day, now) } else { [] }
+fn plan(db: State, id: Str, day: Day, now: Slot) -> Plan {
+  offers = offers_if_open(db, id, day, now)
   lineups = proposals(day, offers)
   Plan {
     candidate_id: day.candidate_id,
@@ -61,7 +61,16 @@ pub fn plan(db: State, id: Str, day: Day, now: Slot) -> Plan {
   }
 }
 
-pub fn proposals(day: Day, offers: [Offer]) -> List<Lineup> {
+pub fn stage_of(db: State, id: Str, day: Day, now: Slot) -> Stage {
+  stage(day, now, has_proposal: not proposals(day, offers_if_open(db, id, day, now)).is_empty())
+}
+
+fn offers_if_open(db: State, id: Str, day: Day, now: Slot) -> List<Offer> {
+  if not day.has_gaps() or day.has_missed_an_interview(now) { return [] }
+  availability.offers(db, id, day, now)
+}
+
+fn proposals(day: Day, offers: [Offer]) -> List<Lineup> {
   if not day.has_gaps() { return [] }
   if day.is_confirmed { return planner.repairs(day.interviews, offers) }
   planner.arrangements(day.interviews, offers)

@@ -1,9 +1,13 @@
 // The people who are being interviewed. Only recruiters can call these.
 import calls { Edit, Seen }
 import email { Email }
-import server/backend { Tx, User }
+import time
+import server/backend { Now, Tx, User }
+import ../share/slots { Slot }
 import ./access
 import ./access { Recruiter }
+import ./agendas { Stage }
+import ./office
 import ./state { Candidate, State }
 
 pub data Details {
@@ -15,9 +19,22 @@ pub data Details {
 
 pub data Profile { id: Text, details: Details }
 
-export query list(user: User, db: State) -> List<Profile> {
-  recruiter = access.recruiter(user)
-  db.candidates.all().reversed().keys().map(id => profile(db, recruiter, id))
+pub data LatestDay { date: time.Date, stage: Stage }
+pub data Listed { profile: Profile, latest: LatestDay? }
+
+export query list(user: User, db: State, now: Now) -> List<Listed> {
+  (recruiter, current) = (access.recruiter(user), office.slot_at(db, now))
+  newest_first = db.candidates.all().reversed().keys()
+  newest_first.map(id => Listed {
+    profile: profile(db, recruiter, id),
+    latest: latest_day(db, id, current),
+  })
+}
+
+fn latest_day(db: State, id: Str, now: Slot) -> LatestDay? {
+  theirs = db.days.all_with_key(it => it.candidate, id).to_list()
+  (day_id, day) = try theirs.max_by(((_, it)) => it.start)
+  LatestDay { date: day.start.date, stage: agendas.stage_of(db, day_id, day, now) }
 }
 
 export query one(user: User, db: State, id: Text) -> Profile {

@@ -4,7 +4,6 @@ import server/backend { Now, User }
 import ../share/slots { dates_from, office_hours, Slot }
 import ./access
 import ./agendas
-import ./availability
 import ./day { Day, Interview }
 import ./days { SubjectIds }
 import ./office
@@ -38,5 +37,5 @@ export query find(
 
 fn would_work(db: State, id: Str, day: Day, now: Slot) -> Bool {
   if days.first_clash(db, id, day) is not none { return false }
-  not day.has_gaps() or not agendas.proposals(day, availability.offers(db, id, day, now)).is_empty()
+  agendas.stage_of(db, id, day, now) is :to_confirm | :to_repair | :confirmed
 }

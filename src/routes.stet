@@ -5,6 +5,7 @@ import ./account
 import ./account_mail
 import ./agendas
 import ./assignments
+import ./board
 import ./candidates
 import ./confirming
 import ./days
@@ -28,6 +29,7 @@ pub fn add(edit router: backend.Router) {
   account.add_routes(edit router)
   agendas.add_routes(edit router)
   assignments.add_routes(edit router)
+  board.add_routes(edit router)
   candidates.add_routes(edit router)
   confirming.add_routes(edit router)
   days.add_routes(edit router)

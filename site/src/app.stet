@@ -1,9 +1,12 @@
 // The page. Each screen is a view with an address. To add one, write it in a file of its own and
 // import that file here.
 import calls { CallError }
+import router
 import site
+import ../../src/account
 import ./layout { Doorway }
 import ./account_screen
+import ./board_screen
 import ./candidate_screen
 import ./candidates_screen
 import ./hours_screen
@@ -17,7 +20,15 @@ import ./subjects_screen
 // The page's settings, which an ordinary app leaves as they are.
 const config = site.Config {}
 
-view Home() at "/" in Shell { <h1>"Welcome"</h1> }
+view Home() at "/" in Shell {
+  live me = await Server.account.me()
+
+  task go_on {
+    router.replace(if @me.is_recruiter { "/schedule" } else { "/interviews" })
+  }
+
+  <p class="sr-only">"Opening…"</p>
+}
 
 // This takes a screen's place if there's no such address, or if a query that the screen awaits is
 // refused.

@@ -18,6 +18,7 @@ pub view Shell(children: view()) in Layout {
       <a class="brand" href="/"><Icon name={icons.calendar_range}/>"Interview Days"</a>
       <nav>
         if @me.is_recruiter {
+          <NavLink to="schedule"><Icon name={icons.calendar_days}/>"Schedule"</NavLink>
           <NavLink to="candidates"><Icon name={icons.contact}/>"Candidates"</NavLink>
           <NavLink to="subjects"><Icon name={icons.shapes}/>"Subjects"</NavLink>
           <NavLink to="people"><Icon name={icons.users}/>"People"</NavLink>
