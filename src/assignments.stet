@@ -5,6 +5,7 @@ import ../share/slots { office_hours, Slot }
 import ./access
 import ./account
 import ./day { Day }
+import ./history
 import ./office
 import ./state { State }
 import ./subjects
@@ -22,6 +23,8 @@ pub data Invitation {
 
 // `upcoming` includes one that's under way, and `recent` has the last 30 days, latest first.
 pub data Diary { upcoming: List<Invitation> = [], recent: List<Invitation> = [] }
+
+pub type Reason = state.Note
 
 // What a decline rules out.
 pub type Scope = hour | date | candidate
@@ -50,7 +53,13 @@ export query mine(user: User, db: State, now: Now) -> Diary {
 }
 
 // allow(mass-assignment): The assignment's Slot is only compared.
-export mutation decline(edit db: State, edit tx: Tx, seen: Seen<Assignment>, scope: Scope) {
+export mutation decline(
+  edit db: State,
+  edit tx: Tx,
+  seen: Seen<Assignment>,
+  scope: Scope,
+  reason: Reason,
+) {
   (day_id, now) = (seen.value.day_id, office.slot_at(db, tx.now))
   (day, position) = access.own_interview(db, tx.user_id, day_id)
   seen.check_unchanged(assignment(db, day_id, day, position))
@@ -63,6 +72,9 @@ export mutation decline(edit db: State, edit tx: Tx, seen: Seen<Assignment>, sco
     :date => clear_date(edit db, tx.user_id, slot, now)
     :candidate => db.recusals.put((day.candidate_id, tx.user_id), tx.now)
   }
+
+  subject = assignment(db, day_id, day, position).subject
+  history.record(edit db, edit tx, day.candidate_id, "declined {subject} on {slot.label()}", reason)
 }
 
 // Any other interviews that they have on that date still stand.

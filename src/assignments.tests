@@ -20,7 +20,7 @@ test "an interviewer sees only their own interviews, and only once they're confi
     expect bos.assignment.slot == march(2, 11) and bos.assignment.subject == "Design"
     expect bos.candidate.name == "Zoe" and firm.cy.upcoming().is_empty()
 
-    declining = Server.assignments.decline(Seen.of(bos.assignment), :hour)
+    declining = Server.assignments.decline(Seen.of(bos.assignment), :hour, "")
     expect firm.cy.client.send(declining) fails e and e.kind is :not_found
     expect firm.ann.client.send(declining) fails e and e.code == "changed_elsewhere"
     expect firm.latest(firm.zoe).stage is :confirmed

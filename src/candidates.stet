@@ -59,6 +59,7 @@ export mutation delete(user: User, edit db: State, seen: Seen<Profile>) {
   seen.check_unchanged(profile(db, access.recruiter(user), id))
   for day_id in db.days.all_with_key(it => it.candidate, id).keys() { db.days.remove(day_id) }
   for key in db.recusals.all().under(id).keys() { db.recusals.remove(key) }
+  for key in db.history.all().under(id).keys() { db.history.remove(key) }
   db.candidates.remove(id)
 }
 

@@ -63,7 +63,7 @@ pub fn Member.upcoming(self) -> List<Invitation> {
 
 // Declines their next interview.
 pub fn Member.decline(self, scope: Scope) {
-  @client.send(Server.assignments.decline(Seen.of(@upcoming()[0].assignment), scope))
+  @client.send(Server.assignments.decline(Seen.of(@upcoming()[0].assignment), scope, ""))
 }
 
 pub fn Member.taking(self, subject_id: Str) -> Seat {

@@ -9,6 +9,7 @@ import ./agendas { Agenda, Seat }
 import ./availability { Obstacle }
 import ./day { are_distinct, Day, Interview }
 import ./days
+import ./history
 import ./office
 import ./planner { Offer }
 import ./state { State }
@@ -44,6 +45,8 @@ export mutation confirm(
   }
 
   db.days.put(id, Day { ..day, interviews: lineup, is_confirmed: true })
+  what = if day.is_confirmed { "a repair" } else { "the lineup" }
+  history.record(edit db, edit tx, day.candidate_id, "confirmed {what} for {day.start.label()}")
 }
 
 // Whether a repair changes more than the gaps, though they could simply be filled.

@@ -4,8 +4,10 @@ import server/backend { Tx, User }
 import ../share/slots { Slot }
 import ./access
 import ./access { Recruiter }
+import ./account
 import ./agendas { Agenda }
 import ./day { Day, Interview }
+import ./history
 import ./office
 import ./state { State }
 import ./subjects
@@ -28,6 +30,7 @@ export mutation add(
   (id, day) = (tx.new_id(), Day { candidate_id, recruiter_id: user.id, start, interviews })
   check_candidate_is_free(db, id, day)
   db.days.insert(id, day)
+  history.record(edit db, edit tx, candidate_id, "planned a day for {start.label()}")
   id
 }
 
@@ -48,6 +51,13 @@ export mutation change(
   changed = day.changed(start, subject_ids)
   check_candidate_is_free(db, id, changed)
   db.days.put(id, changed)
+  count = subject_ids.size.with_noun("interview", "interviews")
+  history.record(
+    edit db,
+    edit tx,
+    day.candidate_id,
+    "changed a day to {count} from {start.label()}",
+  )
 }
 
 // Interviews that have begun stay on record, so that those people don't meet the candidate again.
@@ -62,6 +72,9 @@ export mutation cancel(user: User, edit db: State, edit tx: Tx, seen: Seen<Agend
   } else {
     db.days.put(id, Day { ..day, interviews: day.interviews[..settled] })
   }
+
+  deed: Text = "canceled the interviews from {day.slot(settled).label()}"
+  history.record(edit db, edit tx, day.candidate_id, deed)
 }
 
 // For an interviewer who can't decline for themselves, such as one who has called in sick.
@@ -83,6 +96,9 @@ export mutation take_off(
     ..day.with_gap_at(position),
     taken_off: day.taken_off + [person_id],
   })
+
+  deed: Text = "took {account.name_of(db, person_id)} off {day.slot(position).label()}"
+  history.record(edit db, edit tx, day.candidate_id, deed)
 }
 
 // Leaves a gap wherever someone was still to interview.

@@ -9,6 +9,7 @@ import ./board
 import ./candidates
 import ./confirming
 import ./days
+import ./history
 import ./hours
 import ./office
 import ./openings
@@ -33,6 +34,7 @@ pub fn add(edit router: backend.Router) {
   candidates.add_routes(edit router)
   confirming.add_routes(edit router)
   days.add_routes(edit router)
+  history.add_routes(edit router)
   hours.add_routes(edit router)
   office.add_routes(edit router)
   openings.add_routes(edit router)

@@ -18,6 +18,7 @@ pub fn may_change_records(before: State, after: State, tx: Tx) -> Bool {
     candidates,
     days: _,
     recusals: _,
+    history: _,
     names: _,
     free_hours: _,
     time_zone: _,

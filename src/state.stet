@@ -35,6 +35,9 @@ pub CandidateIndexes is store.Indexes<Text, Private<Candidate>> {
   }
 }
 
+// `reason` is what an interviewer wrote when they declined.
+pub data Event { at: Moment, text: Text, reason: Note }
+
 pub type State {
   // By user id. Show these to others, and not email addresses.
   pub names: store.Table<Text, UserName> = store.Table(),
@@ -52,6 +55,7 @@ pub type State {
 
   // Who has declined a candidate for good, by candidate and person. The row says when.
   pub recusals: store.Table<(Text, Text), Moment> = store.Table(),
+  pub history: store.Table<(Text, Text), Private<Event>> = store.Table(),  // by candidate and id
 }
 
 pub State is store.Tables

@@ -8,16 +8,19 @@ import ../../share/slots { Slot }
 import ../../src/agendas
 import ../../src/candidates { Profile }
 import ../../src/days
+import ../../src/history
 import ../../src/office
 import ./candidate_forms { EditCandidateDialog }
 import ./day_card { DayCard }
 import ./day_form { DayDialog, Wanted }
+import ./history_list { HistoryList }
 import ./layout { Heading }
 import ./shell { Shell }
 
 view CandidateScreen(id: Text) at "/candidates/{id}" in Shell {
   live profile = await Server.candidates.one(id)
   live plans = await Server.agendas.for_candidate(id)
+  live events = await Server.history.for_candidate(id)
   live clock = await Server.office.clock()
   var is_planning = false
   live details = @profile.details
@@ -45,6 +48,10 @@ view CandidateScreen(id: Text) at "/candidates/{id}" in Shell {
         <p class="muted">"There's no briefing for the interviewers."</p>
       } else {
         <p class="briefing">{@details.briefing}</p>
+      }
+      if not @events.is_empty() {
+        <h2>"History"</h2>
+        <HistoryList entries={@events} zone={@clock.zone}/>
       }
     </aside>
   </div>

@@ -4,7 +4,7 @@ import icons { Icon }
 import widgets/dialog
 import widgets/toasts
 import ../../share/slots { date_label, hour_label }
-import ../../src/assignments { Invitation, Scope }
+import ../../src/assignments { Invitation, Reason, Scope }
 import ../../src/office
 import ./badges { SubjectBadge }
 import ./layout { DialogButtons, Heading }
@@ -81,7 +81,7 @@ view InterviewCard(invitation: Invitation) {
       <DeclineDialog
         invitation={invitation}
         on.decline={
-          await Server.assignments.decline(@decision.seen, value.scope)
+          await Server.assignments.decline(@decision.seen, value.scope, value.reason)
           toasts.show("You're off that interview.", kind: :success)
         }
         on.close={@is_declining = false}
@@ -90,7 +90,7 @@ view InterviewCard(invitation: Invitation) {
   </article>
 }
 
-data Regrets { scope: Scope }
+data Regrets { scope: Scope, reason: Reason }
 
 view DeclineDialog(invitation: Invitation, on.decline: Regrets, on.close) {
   <dialog.Dialog aria-label="Decline this interview?" on.close={on.close()}>
@@ -108,6 +108,9 @@ view DeclineDialog(invitation: Invitation, on.decline: Regrets, on.close) {
           </label>
         }
       </fieldset>
+      <label>
+        "Note for the recruiters (optional)" <textarea name="reason" rows="2"></textarea>
+      </label>
       <DialogButtons accept="Decline interview" on.close={on.close()}/>
     </form>
   </dialog.Dialog>
