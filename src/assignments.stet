@@ -5,6 +5,7 @@ import ../share/slots { office_hours, Slot }
 import ./access
 import ./account
 import ./day { Day }
+import ./days
 import ./history
 import ./office
 import ./state { State }
@@ -66,7 +67,7 @@ export mutation decline(
   slot = day.slot(position)
   if slot.has_begun(now) { fail calls.invalid("That interview has already begun.") }
 
-  db.days.put(day_id, day.with_gap_at(position))
+  days.save(edit db, edit tx, day_id, day.with_gap_at(position))
   match scope {
     :hour => db.free_hours.remove((tx.user_id, slot))
     :date => clear_date(edit db, tx.user_id, slot, now)

@@ -44,7 +44,7 @@ export mutation confirm(
     fail calls.invalid("A replacement is free, so nobody else has to move. Propose again.")
   }
 
-  db.days.put(id, Day { ..day, interviews: lineup, is_confirmed: true })
+  days.save(edit db, edit tx, id, Day { ..day, interviews: lineup, is_confirmed: true })
   what = if day.is_confirmed { "a repair" } else { "the lineup" }
   history.record(edit db, edit tx, day.candidate_id, "confirmed {what} for {day.start.label()}")
 }

@@ -8,6 +8,7 @@ import ./account
 import ./agendas { Agenda }
 import ./day { Day, Interview }
 import ./history
+import ./notices
 import ./office
 import ./state { State }
 import ./subjects
@@ -50,7 +51,7 @@ export mutation change(
   check_subjects(db, subject_ids, day.interviews)
   changed = day.changed(start, subject_ids)
   check_candidate_is_free(db, id, changed)
-  db.days.put(id, changed)
+  save(edit db, edit tx, id, changed)
   count = subject_ids.size.with_noun("interview", "interviews")
   history.record(
     edit db,
@@ -68,9 +69,9 @@ export mutation cancel(user: User, edit db: State, edit tx: Tx, seen: Seen<Agend
   settled = day.settled_count(office.slot_at(db, tx.now))
   if settled == day.interviews.size { fail calls.invalid("There's nothing left to cancel.") }
   if settled == 0 {
-    db.days.remove(id)
+    remove(edit db, edit tx, id)
   } else {
-    db.days.put(id, Day { ..day, interviews: day.interviews[..settled] })
+    save(edit db, edit tx, id, Day { ..day, interviews: day.interviews[..settled] })
   }
 
   deed: Text = "canceled the interviews from {day.slot(settled).label()}"
@@ -92,23 +93,31 @@ export mutation take_off(
     fail calls.invalid("That interview has already begun.")
   }
 
-  db.days.put(seen.value.id, Day {
-    ..day.with_gap_at(position),
-    taken_off: day.taken_off + [person_id],
-  })
-
+  taken_off = day.taken_off + [person_id]
+  save(edit db, edit tx, seen.value.id, Day { ..day.with_gap_at(position), taken_off })
   deed: Text = "took {account.name_of(db, person_id)} off {day.slot(position).label()}"
   history.record(edit db, edit tx, day.candidate_id, deed)
 }
 
 // Leaves a gap wherever someone was still to interview.
-pub fn take_off_all(edit db: State, person_id: Str, now: Slot) {
+pub fn take_off_all(edit db: State, edit tx: Tx, person_id: Str, now: Slot) {
   for id in db.days_of(person_id, since: now) {
     day = db.days.get(id) else continue
     if day.position_of(person_id) is some(position) and not day.slot(position).has_begun(now) {
-      db.days.put(id, day.with_gap_at(position))
+      save(edit db, edit tx, id, day.with_gap_at(position))
     }
   }
+}
+
+// Replaces a day, and tells the people whom that affects.
+pub fn save(edit db: State, edit tx: Tx, id: Str, day: Day) {
+  if db.days.get(id) is some(before) { notices.announce(edit tx, db, before, day) }
+  db.days.put(id, day)
+}
+
+pub fn remove(edit db: State, edit tx: Tx, id: Str) {
+  if db.days.get(id) is some(before) { notices.announce(edit tx, db, before, none) }
+  db.days.remove(id)
 }
 
 // The saved day, provided that it's still as the recruiter saw it.

@@ -94,7 +94,7 @@ export mutation set_disabled(
   if is_disabled {
     members.disable(edit tx, id, members.as_staff(staff), database)
     subjects.remove_from_all(edit db, id)
-    days.take_off_all(edit db, id, office.slot_at(db, tx.now))
+    days.take_off_all(edit db, edit tx, id, office.slot_at(db, tx.now))
   } else {
     members.enable(edit tx, id, members.as_staff(staff), database)
   }

@@ -11,6 +11,7 @@ import ./confirming
 import ./days
 import ./history
 import ./hours
+import ./notices
 import ./office
 import ./openings
 import ./people
@@ -44,6 +45,7 @@ pub fn add(edit router: backend.Router) {
   backend.add_sign_out(edit router, database)
   router.background(() => account_mail.send_codes(database))
   router.background(() => account_mail.send_links(database))
+  router.background(() => notices.send_queued())
 }
 
 // Says who sent each request.

@@ -15,7 +15,8 @@ pub type UserName = Text
   where not it.is_blank() and it.char_count() <= 100, "Enter a name of up to 100 characters."
 
 pub type SubjectName = Text
-  where not it.is_blank() and it.char_count() <= 40, "Enter a subject of up to 40 characters."
+  where not it.is_blank() and it.char_count() <= 40 and it.bytes.all(byte => byte >= 32),
+    "Enter a subject of up to 40 characters."
 
 pub type Position = Text where it.char_count() <= 100, "Keep the position to 100 characters."
 pub type Note = Text where it.char_count() <= 2_000, "Keep this to 2,000 characters."

@@ -1,0 +1,65 @@
+import calls { Seen }
+import server/scenarios { Checkpoint, checkpoint, kill, last_as_reply, start, wait }
+import ./account { address_of }
+import ./candidates
+import ./company { Company }
+import ./days
+import ./hours { march }
+import ./main { play }
+
+with scenarios
+
+// The first line of the latest mail to each of Rita, Ann, Bo and Cy.
+fn mail_since(since: Checkpoint) -> List<Text> {
+  wait(30s)
+  ["Rita", "Ann", "Bo", "Cy"].map(name => {
+    sent = since.outgoing_calls("MAIL {address_of(name)}")
+    if sent.is_empty() { Text() } else { Text(last_as_reply(sent).body.lines()[0]) }
+  })
+}
+
+test "everyone whom a change affects is mailed, and nobody else" {
+  play(() => {
+    firm = Company()
+    confirming = checkpoint()
+    firm.confirm(firm.add_day(firm.zoe))
+    kill()
+    start([])
+    expect mail_since(confirming) == [
+      "",
+      "New interview: Coding on Tue, Mar 2 at 10 AM",
+      "New interview: Design on Tue, Mar 2 at 11 AM",
+      "",
+    ]
+
+    declining = checkpoint()
+    firm.ann.decline(:hour)
+    expect mail_since(declining) == ["Needs repair: Tue, Mar 2 at 10 AM", "", "", ""]
+
+    repairing = checkpoint()
+    firm.confirm(firm.latest(firm.zoe))
+    expect mail_since(repairing) == [
+      "",
+      "New interview: Coding on Tue, Mar 2 at 11 AM",
+      "Changed: Design on Tue, Mar 2 at 10 AM, instead of Design on Tue, Mar 2 at 11 AM",
+      "",
+    ]
+  })
+}
+
+test "an interviewer is told, however a recruiter releases them" {
+  play(() => {
+    firm = Company.with_confirmed_day()
+    wait(30s)
+    (seen, since) = (Seen.of(firm.latest(firm.zoe).agenda), checkpoint())
+    ways = [
+      Server.days.cancel(seen),
+      Server.days.take_off(seen, firm.ann.id),
+      Server.days.change(seen, march(3, 10), [firm.coding]),
+      Server.candidates.delete(Seen.of(firm.rita.send(Server.candidates.one(firm.zoe)))),
+    ]
+
+    firm.rita.send(ways[each(0..4)])
+    expect mail_since(since)[1] == "Canceled: Coding on Tue, Mar 2 at 10 AM"
+  })
+}
