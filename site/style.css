@@ -11,6 +11,7 @@
 .person { display: inline-flex; gap: 0.5rem; align-items: center; min-width: 0; font-weight: 500 }
 .subject-badge { max-width: 100%; height: auto; font-size: 0.8125rem; white-space: normal }
 .interviewer-picker { width: 14rem; max-width: 100%; min-height: 2.5rem }
+.two-lines { display: grid }
 .briefing { overflow-wrap: anywhere; white-space: pre-line }
 
 .candidate { display: flex; flex-wrap: wrap; gap: 2rem; align-items: start }

@@ -53,9 +53,9 @@ fn set_up_users(name: Str) -> Customer {
     people: [user],
     staff: [copy admin, copy clerk],  // They may see every user's data.
     staff_only: [
-      "/_calls/people/*", "/_calls/subjects/*", "/_calls/history/*", "/_calls/board/*",
-      "/_calls/openings/*", "/_calls/agendas/*", "/_calls/confirming/*", "/_calls/days/*",
-      "/_calls/candidates/*", "/_calls/office/set_zone",
+      "/_calls/people/*", "/_calls/subjects/*", "/_calls/workloads/*", "/_calls/history/*",
+      "/_calls/board/*", "/_calls/openings/*", "/_calls/agendas/*", "/_calls/confirming/*",
+      "/_calls/days/*", "/_calls/candidates/*", "/_calls/office/set_zone",
     ],
     refused: [
       (signed_out, "/_calls/account/me"),
