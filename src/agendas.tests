@@ -73,10 +73,13 @@ test "a confirmation that's overtaken on its way is refused, with the reason" {
 test "a day that can't be staffed shows why, and gets a proposal when someone frees an hour" {
   play(() => {
     firm = Company()
-    firm.ann.set_free([10, 11], is_free: false)
+    firm.qualify(firm.ann, firm.coding, can_cover: false)
+    firm.qualify(firm.ann, firm.design)
+    firm.ann.set_free([10], is_free: false)
     firm.add_day(firm.zoe)
     tab = firm.open(firm.zoe)
-    expect tab.texts(css(".shortage > *")) == ["Coding", "Nobody", "Design", "Bo (10 AM, 11 AM)"]
+    expect tab.texts(css(".shortage :is(.badge, .cell)"))
+      == ["Coding", "Nobody", "Nobody", "Design", "Bo", "2 people"]
     firm.cy.set_free([11])
     expect becomes_true(5s, () => shown_lineup(tab) == "10 AM Design Bo, 11 AM Coding Cy")
   })

@@ -17,8 +17,6 @@
 
 .vacant .block { border: 1px dashed var(--input); background: none }
 .who { display: flex; flex-wrap: wrap; gap: 0.4rem 0.6rem; align-items: center }
-.shortage { display: grid; grid-template-columns: auto 1fr; gap: 0.35rem 1.25rem; margin: 0 }
-.shortage dd { margin: 0 }
 
 @media (max-width: 48rem) {
   .block { grid-template-columns: minmax(0, 1fr) }

@@ -6,24 +6,24 @@ pub fn hours_label(agenda: Agenda) -> Text {
   "{hour_label(agenda.start.hour)} – {hour_label(agenda.start.hour + agenda.seats.size)}"
 }
 
-// Everyone who could take one of a lineup's seats, leaving out those who have another of them.
-pub fn options_for(plan: Plan, seats: [Seat], position: Int) -> List<Option> {
-  seat = seats.get(position) else return []
+// Everyone who could take a subject at a position, with the least busy first.
+pub fn options_at(plan: Plan, subject_id: Str, position: Int) -> List<Option> {
   plan.options
-    .filter(option => {
-      option.position == position
-        and option.subject_id == seat.subject_id
-        and not seats.any(other => other != seat and other.interviewer?.id == option.person.id)
-    })
+    .filter(option => option.position == position and option.subject_id == subject_id)
     .sorted_by(option => option.workload)
 }
 
-pub fn is_available(plan: Plan, seat: Seat, position: Int) -> Bool {
-  plan.options.any(option => {
-    option.position == position
-      and option.subject_id == seat.subject_id
-      and option.person.id == seat.interviewer?.id
+// The same for one of a lineup's seats, leaving out those who have another of them.
+pub fn options_for(plan: Plan, seats: [Seat], position: Int) -> List<Option> {
+  seat = seats.get(position) else return []
+  options_at(plan, seat.subject_id, position).filter(option => {
+    not seats.any(other => other != seat and other.interviewer?.id == option.person.id)
   })
+}
+
+pub fn is_available(plan: Plan, seat: Seat, position: Int) -> Bool {
+  options_at(plan, seat.subject_id, position)
+    .any(option => option.person.id == seat.interviewer?.id)
 }
 
 // Why a lineup that was proposed earlier can't be confirmed now.
