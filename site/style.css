@@ -9,6 +9,7 @@
 }
 
 .person { display: inline-flex; gap: 0.5rem; align-items: center; min-width: 0; font-weight: 500 }
+.person .avatar { width: 1.75rem; height: 1.75rem; font-size: 0.6875rem }
 .subject-badge { max-width: 100%; height: auto; font-size: 0.8125rem; white-space: normal }
 .interviewer-picker { width: 14rem; max-width: 100%; min-height: 2.5rem }
 .two-lines { display: grid }
@@ -21,7 +22,9 @@
 
 .settings { max-width: 30rem }
 .doorway { max-width: 27rem; padding-block-start: 12vh }
-.wordmark { display: flex; gap: 0.5rem; align-items: center; justify-content: center; color: var(--primary-text); font-size: 1.25rem; font-weight: 600 }
+.wordmark { display: grid; gap: 0.35rem; justify-items: center; text-align: center }
+.wordmark strong { font-size: 1.25rem }
+.wordmark svg { width: 3rem; height: 3rem; padding: 0.6rem; border-radius: 0.75rem; background: var(--primary); color: var(--primary-foreground) }
 
 .sign-in { width: 100%; max-width: 24rem; margin-inline: auto }
 .signed-out { visibility: hidden }

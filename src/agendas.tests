@@ -41,6 +41,9 @@ test "a recruiter plans a day, tries another order and interviewer, and confirms
     expect becomes_true(45s, () => tab.is_visible("Confirmed"))
     expect shown_lineup(tab) == "10 AM Design Bo, 11 AM Coding {name}"
     expect summary(firm.latest(firm.zoe).agenda.seats) == "Design: Bo, Coding: {name}"
+    tab.click("Copy agenda")
+    expect tab.copied()
+      == "Tue, Mar 2 · 10 AM – 12 PM\n10 AM: Design with Bo\n11 AM: Coding with {name}"
   })
 }
 
@@ -99,6 +102,6 @@ test "whoever has fewer interviews in that week is proposed" {
     expect shown_lineup(tab) == "10 AM Coding Cy, 11 AM Design Bo"
     tab.click("Interviewer for Coding")
     expect tab.texts(css("[role=option] :is(.name, small)"))
-      == ["Cy", "0 others that week", "Ann", "2 others that week"]
+      == ["Cy", "0 interviews that week", "Ann", "2 interviews that week"]
   })
 }

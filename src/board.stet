@@ -7,7 +7,7 @@ import ./agendas { Agenda, Stage }
 import ./office
 import ./state { State }
 
-pub data Entry { candidate_id: Text, name: Text, position: Text, agenda: Agenda, stage: Stage }
+pub data Entry { candidate_id: Text, name: Text, agenda: Agenda, stage: Stage }
 
 // `waiting` has the days that a recruiter has to do something about. Both lists are soonest first.
 pub data Board { today: time.Date, waiting: List<Entry> = [], staffed: List<Entry> = [] }
@@ -21,7 +21,6 @@ export query upcoming(user: User, db: State, now: Now) -> Board {
     entry = Entry {
       candidate_id: day.candidate_id,
       name: candidate.name,
-      position: candidate.position,
       agenda: agendas.agenda(db, id, day),
       stage: agendas.stage_of(db, id, day, current),
     }

@@ -34,11 +34,11 @@ test "the schedule has what needs attention first, and the candidates' table has
     tab = firm.rita.open_tab("/")
     expect tab.texts(css(".stats dd")) == ["2", "1", "1", "1"]
     expect tab.texts(css(".about > *")).chunks(3).map(parts => parts.join(" | ")) == [
-      "Vi | Today · Engineer | No lineup fits",
-      "Zoe | Tomorrow · Engineer | Repair proposed",
-      "Xia | Thu, Mar 4 · Engineer | Ready to confirm",
-      "Wes | Thu, Mar 4 · Engineer | Ready to confirm",
-      "Yuri | Tomorrow · Engineer | Confirmed",
+      "Vi | Today at 10 AM | No lineup fits",
+      "Zoe | Tomorrow at 10 AM | Repair proposed",
+      "Xia | Thu, Mar 4 at 10 AM | Ready to confirm",
+      "Wes | Thu, Mar 4 at 10 AM | Ready to confirm",
+      "Yuri | Tomorrow at 10 AM | Confirmed",
     ]
     expect tab.texts(css(".strip:has(.gap) li > *"))
       == ["10 AM", "Coding", "Not booked", "11 AM", "Design", "Bo"]

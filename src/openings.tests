@@ -10,16 +10,16 @@ with scenarios
 test "a recruiter picks one of the starting hours that work" with test_tabs {
   play(() => {
     firm = Company()
-    firm.cy.set_free([13, 15, 19], day: 8)
-    firm.bo.set_free([14, 19], day: 8)
+    firm.cy.set_free([13, 15, 19], day: 5)
+    firm.bo.set_free([14, 19], day: 5)
     tab = firm.open(firm.zoe)
     for target in ["Plan a day", "Coding", "Design"] { tab.click(target) }
     expect tab.texts(css(".openings :is(dt, button)"))
-      == ["Tue, Mar 2", "10 AM", "Mon, Mar 8", "1 PM", "2 PM"]
-    tab.click("Mon, Mar 8 at 2 PM")
+      == ["Tue, Mar 2", "10 AM", "Fri, Mar 5", "1 PM", "2 PM"]
+    tab.click("Fri, Mar 5 at 2 PM")
     expect tab.count(css(".openings button")) == 3
     tab.click("Propose a lineup")
-    expect tab.is_visible("Mon, Mar 8 · 2 PM – 4 PM") and tab.is_visible("Ready to confirm")
+    expect tab.is_visible("Fri, Mar 5 · 2 PM – 4 PM") and tab.is_visible("Ready to confirm")
   })
 }
 

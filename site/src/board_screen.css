@@ -1,6 +1,7 @@
 a.card { color: inherit; text-decoration: none }
 a.card:hover { border-color: var(--primary) }
-.days { display: grid; gap: 0.6rem }
+.days { display: grid; gap: 0.6rem; padding-block-start: 1.25rem }
+.days h2 { margin: 0 }
 
 .strip { display: flex; flex-wrap: wrap; gap: 0.75rem 1rem; align-items: center; padding: 0.75rem 0.75rem 0.75rem 1rem }
 .about { display: grid; flex: 1 1 13rem; gap: 0.25rem; justify-items: start; overflow-wrap: anywhere }

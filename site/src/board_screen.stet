@@ -41,10 +41,10 @@ view Totals(upcoming: Board) {
 
 view Days(title: Str, entries: List<Entry>, today: time.Date) {
   if entries.is_empty() { return }
-  <section class="days">
+  <div class="days">
     <h2>{title}</h2>
     for entry in entries key entry.agenda.id { <DayStrip entry={entry} today={today}/> }
-  </section>
+  </div>
 }
 
 view DayStrip(entry: Entry, today: time.Date) {
@@ -59,7 +59,7 @@ view DayStrip(entry: Entry, today: time.Date) {
           1 => "Tomorrow"
           else => "{date_label(start.date)}"
         }
-        if not entry.position.is_blank() { " · {entry.position}" }
+        " at {hour_label(start.hour)}"
       </small>
       <StageBadge stage={entry.stage}/>
     </div>
@@ -69,7 +69,8 @@ view DayStrip(entry: Entry, today: time.Date) {
           class.vacant={seat.interviewer is none}
           class.gap={seat.interviewer is none and entry.agenda.is_confirmed}
         >
-          <time>{hour_label(start.hour + position)}</time>
+          // The order isn't settled until the day is confirmed.
+          if entry.agenda.is_confirmed { <time>{hour_label(start.hour + position)}</time> }
           <SubjectBadge name={seat.subject} hue={seat.hue}/>
           <span class="name">{seat.interviewer?.name else "Not booked"}</span>
         </li>

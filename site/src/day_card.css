@@ -1,4 +1,5 @@
 .day-card h2 { font-size: 1.1rem }
+.top { display: flex; gap: 0.5rem; align-items: center }
 .day-card :global(.timeline) { display: grid; gap: 4px; margin: 0; padding: 0; list-style: none }
 
 .seat { display: grid; grid-template-columns: 3.25rem minmax(0, 1fr); gap: 0.5rem; align-items: center }
@@ -15,9 +16,12 @@
   background: var(--muted);
 }
 
+.who :global(.change) { margin-inline-start: auto }
+.who > :global(.person) { padding-inline-start: 0.7rem }
 .vacant .block { border: 1px dashed var(--input); background: none }
 .who { display: flex; flex-wrap: wrap; gap: 0.4rem 0.6rem; align-items: center }
 
 @media (max-width: 48rem) {
   .block { grid-template-columns: minmax(0, 1fr) }
+  .who > :global(.person) { padding: 0 }
 }

@@ -1,6 +1,8 @@
 // One of a candidate's days, with whatever the recruiter has to do about it.
-import ../../share/slots { date_label, hour_label }
-import ../../src/agendas { Plan, Seat }
+import icons { Icon }
+import widgets/toasts
+import ../../share/slots { hour_label }
+import ../../src/agendas { Agenda, Plan, Seat }
 import ./badges { PersonName, StageBadge, SubjectBadge }
 import ./day_menu { DayMenu, ReplaceButton }
 import ./lineups
@@ -10,14 +12,16 @@ import ./shortage { Shortage }
 pub view DayCard(plan: Plan) {
   var is_changing = false
 
-  <article class="card stack day-card">
-    <header class="row">
-      <h2>"{date_label(plan.agenda.start.date)} · {lineups.hours_label(plan.agenda)}"</h2>
-      <StageBadge stage={plan.stage}/>
+  <div class="card stack day-card">
+    <div class="top">
+      <div class="row">
+        <h2>{lineups.title(plan.agenda)}</h2>
+        <StageBadge stage={plan.stage}/>
+      </div>
       if plan.settled < plan.agenda.seats.size {
         <DayMenu plan={plan} is_changing={edit @is_changing}/>
       }
-    </header>
+    </div>
     if not plan.proposals.is_empty() {
       <Proposal plan={plan}/>
     } else if plan.stage is not :no_lineup {
@@ -31,8 +35,25 @@ pub view DayCard(plan: Plan) {
       <footer class="row">
         <button class="primary end" on.click={@is_changing = true}>"Find another time"</button>
       </footer>
+    } else if plan.stage is :confirmed {
+      <footer class="row"><CopyButton agenda={plan.agenda}/></footer>
     }
-  </article>
+  </div>
+}
+
+view CopyButton(agenda: Agenda) {
+  <button
+    class="end"
+    on.click={
+      if await Clipboard.write(lineups.as_text(agenda)) {
+        toasts.show("Copied. Paste it into your email to the candidate.", kind: :success)
+      } else {
+        toasts.show("This browser wouldn't copy it.", kind: :error)
+      }
+    }
+  >
+    <Icon name={icons.clipboard}/>"Copy agenda"
+  </button>
 }
 
 view SavedLineup(plan: Plan) {

@@ -25,7 +25,7 @@ pub view DayDialog(
   var hour = initial.start.hour
 
   // This follows a date that's typed, but not one that's picked, so that the list holds still.
-  var first_date = initial.start.date
+  var around = initial.start.date
   live start = @date.map(day => Slot { date: day, hour: @hour })
   live listed = Server.subjects.list()
 
@@ -52,7 +52,7 @@ pub view DayDialog(
           type="date"
           value={edit @date}
           required
-          on.input={@first_date = @date else @first_date}
+          on.input={@around = @date else @around}
         />
         <label>
           "Starting hour"
@@ -69,7 +69,7 @@ pub view DayDialog(
           <Openings
             candidate_id={candidate_id}
             day_id={day_id}
-            first_date={@first_date}
+            around={@around}
             subject_ids={subject_ids}
             picked={@start}
             on.pick={

@@ -3,5 +3,6 @@
 .when { display: grid; min-width: 8.5rem; padding: 0.6rem 0.75rem; border-radius: var(--radius); background: var(--muted) }
 .when strong { color: var(--primary-text); font-size: 1rem }
 .about { display: grid; flex: 1 1 18rem; gap: 0.35rem; min-width: 0 }
+.interview p { margin: 0 }
 .scopes { display: grid; gap: 0.75rem }
-.scopes small { display: block; font-weight: 400 }
+.scopes small { display: block; color: var(--muted-foreground); font-weight: 400 }

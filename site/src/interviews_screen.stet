@@ -52,7 +52,7 @@ view InterviewCard(invitation: Invitation) {
   live decision = calls.deciding_on(invitation.assignment)
   var is_declining = false
 
-  <article class="card interview">
+  <div class="card interview">
     <p class="when">
       <strong>{date_label(@slot.date)}</strong>
       <span>"{hour_label(@slot.hour)} – {hour_label(@slot.hour + 1)}"</span>
@@ -87,7 +87,7 @@ view InterviewCard(invitation: Invitation) {
         on.close={@is_declining = false}
       />
     }
-  </article>
+  </div>
 }
 
 data Regrets { scope: Scope, reason: Reason }

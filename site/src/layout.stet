@@ -15,9 +15,15 @@ pub view Layout(children: view()) {
 }
 
 // Goes around the screens that a visitor can see.
-pub view Doorway(children: view()) in Layout {
+pub view VisitorLayout(children: view()) in Layout { <Doorway>children()</Doorway> }
+
+pub view Doorway(children: view()) {
   <main class="flow narrow doorway">
-    <p class="wordmark"><Icon name={icons.calendar_range}/>"Interview Day Builder"</p>
+    <div class="wordmark">
+      <Icon name={icons.calendar_range}/>
+      <strong>"Interview Day Builder"</strong>
+      <span class="muted">"Back-to-back interviews, built from your team's free hours."</span>
+    </div>
     children()
   </main>
 }

@@ -1,9 +1,21 @@
 // What the screens work out about a lineup.
-import ../../share/slots { hour_label }
+import ../../share/slots { date_label, hour_label, Slot }
 import ../../src/agendas { Agenda, Option, Plan, Seat }
 
-pub fn hours_label(agenda: Agenda) -> Text {
-  "{hour_label(agenda.start.hour)} – {hour_label(agenda.start.hour + agenda.seats.size)}"
+pub fn title(agenda: Agenda) -> Text {
+  Slot { date, hour } = agenda.start
+  "{date_label(date)} · {hour_label(hour)} – {hour_label(hour + agenda.seats.size)}"
+}
+
+// The day as a recruiter would send it to the candidate.
+pub fn as_text(agenda: Agenda) -> Text {
+  var text = title(agenda)
+  for position, seat in agenda.seats {
+    text += "\n{hour_label(agenda.start.hour + position)}: {seat.subject}"
+    if seat.interviewer is some(person) { text += " with {person.name}" }
+  }
+
+  text
 }
 
 // Everyone who could take a subject at a position, with the least busy first.

@@ -7,22 +7,23 @@ import ../../src/openings
 pub view Openings(
   candidate_id: Text,
   day_id: Text?,
-  first_date: time.Date,
+  around: time.Date,
   subject_ids: SubjectIds,
   picked: Slot?,
   on.pick: Slot,
 ) {
-  live found = Server.openings.find(candidate_id, day_id, first_date, subject_ids)
+  live first_date = around.plus_days(-3) else around
+  live found = Server.openings.find(candidate_id, day_id, @first_date, subject_ids)
 
   starts = @found else return
 
   if starts.is_empty() {
     <p class="muted">
-      "Nothing works in the week from {date_label(first_date)}. You can still save the day, and ask for more free hours."
+      "Nothing works within three days of {date_label(around)}. You can still save the day, and ask for more free hours."
     </p>
   }
   <dl class="openings">
-    for date in dates_from(first_date, 7) key date.day_number() {
+    for date in dates_from(@first_date, 7) key date.day_number() {
       on_date = starts.filter(start => start.date == date)
       if on_date.is_empty() { continue }
       <dt>{date_label(date)}</dt>

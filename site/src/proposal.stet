@@ -118,7 +118,9 @@ view InterviewerPicker(seat: Seat, options: List<Option>, on.pick: Colleague) {
         on.click={on.pick(option.person)}
       >
         <PersonName name={option.person.name}/>
-        <small class="muted">"{option.workload.with_noun("other", "others")} that week"</small>
+        <small class="muted">
+          "{option.workload.with_noun("interview", "interviews")} that week"
+        </small>
       </menus.Option>
     }
   </menus.Select>

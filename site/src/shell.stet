@@ -28,7 +28,7 @@ pub view Shell(children: view()) in Layout {
         <NavLink to="hours"><Icon name={icons.clock}/>"My hours"</NavLink>
       </nav>
       <div class="row">
-        <menus.Menu class="ghost account-menu" aria-label="Account menu">
+        <menus.Menu class="ghost" aria-label="Account menu">
           view label() {
             <Avatar name={@me.name}/>
             <span class="wide-only">{@me.name}</span>

@@ -47,7 +47,7 @@ view SubjectsScreen() at "/subjects" in Shell {
 view SubjectCard(subject: ListedSubject, everyone: List<Person>) {
   var is_renaming = false
 
-  <article class="card subject">
+  <div class="card subject">
     <div>
       <h2>{subject.name}</h2>
       match subject.covered_by.size {
@@ -67,7 +67,7 @@ view SubjectCard(subject: ListedSubject, everyone: List<Person>) {
     if @is_renaming {
       <RenameDialog subject={subject} on.close={@is_renaming = false}/>
     }
-  </article>
+  </div>
 }
 
 // Each chip is saved by itself, so two recruiters can work on one subject at once.

@@ -22,3 +22,8 @@
 .hour[aria-pressed=true] { background: var(--free); color: var(--free-text) }
 .hour:disabled { background: var(--hatched); color: var(--muted-foreground) }
 .hour.booked { background: var(--primary); color: var(--primary-foreground); opacity: 1 }
+
+@media (max-width: 48rem) {
+  .day h3 { flex-flow: column; align-items: center; line-height: 1.1 }
+  .hour { padding: 0; font-size: 0.625rem }
+}
