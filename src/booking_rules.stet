@@ -1,7 +1,7 @@
 // What the rules about bookings in `State.rules` mean.
 import ../share/slots { Slot }
 import ./confirming
-import ./day { Day }
+import ./day { Day, Interview }
 import ./state { State }
 
 pub fn only_books_the_available(before: State, after: State, now: Slot) -> Bool {
@@ -9,19 +9,18 @@ pub fn only_books_the_available(before: State, after: State, now: Slot) -> Bool 
     day = new_day else return true
     day.positions().all(
       position => not day.is_booked_unlike(old_day, position)
-        or may_book(before, day, position, now)
+        or may_book(before, day.candidate_id, day.interviews[position], day.slot(position), now)
     )
   })
 }
 
 // This reads the tables itself, so that it doesn't share a mistake with availability.stet.
-fn may_book(db: State, day: Day, position: Size, now: Slot) -> Bool {
-  (interview, slot) = (day.interviews[position], day.slot(position))
+pub fn may_book(db: State, candidate_id: Str, interview: Interview, slot: Slot, now: Slot) -> Bool {
   person_id = interview.interviewer_id else return true
   not slot.has_begun(now)
     and db.qualifications.has((interview.subject_id, person_id))
     and db.free_hours.has((person_id, slot))
-    and not db.recusals.has((day.candidate_id, person_id))
+    and not db.recusals.has((candidate_id, person_id))
 }
 
 pub fn booking_covers_every_subject(before: State, after: State) -> Bool {

@@ -1,5 +1,4 @@
 // Like rules.tests, these break each rule on purpose.
-import ./day { Interview }
 import ./hours { march }
 import ./rules { broken_rule, sample, set_day }
 

@@ -58,10 +58,7 @@ export mutation update(user: User, edit db: State, id: Text, change: Edit<Detail
 export mutation delete(user: User, edit db: State, edit tx: Tx, seen: Seen<Profile>) {
   id = seen.value.id
   seen.check_unchanged(profile(db, access.recruiter(user), id))
-  for day_id in db.days.all_with_key(it => it.candidate, id).keys() {
-    days.remove(edit db, edit tx, day_id)
-  }
-
+  days.remove_all(edit db, edit tx, id)
   for key in db.recusals.all().under(id).keys() { db.recusals.remove(key) }
   for key in db.history.all().under(id).keys() { db.history.remove(key) }
   db.candidates.remove(id)

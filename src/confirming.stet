@@ -7,6 +7,7 @@ import ./access
 import ./account
 import ./agendas { Agenda, Seat }
 import ./availability { Obstacle }
+import ./booking_rules
 import ./day { are_distinct, Day, Interview }
 import ./days
 import ./history
@@ -57,6 +58,14 @@ pub fn moves_needlessly(db: State, id: Str, day: Day, lineup: [Interview], now: 
 }
 
 fn check_available(db: State, id: Str, day: Day, lineup: [Interview], now: Slot) {
+  require lineup.size == day.interviews.size
+  claim if succeeds {
+    every i in 0..lineup.size {
+      lineup[i] == day.interviews[i]
+        or booking_rules.may_book(db, day.candidate_id, lineup[i], day.slot(i), now)
+    }
+  }
+
   for position, interview in lineup {
     person_id = interview.interviewer_id else continue
     offer = Offer { position, subject_id: interview.subject_id, person_id }

@@ -121,6 +121,13 @@ pub fn Day.has_missed_an_interview(self, now: Slot) -> Bool {
 
 // Whether a lineup has someone for each of this day's subjects, and nothing more.
 pub fn Day.is_covered_by(self, lineup: [Interview]) -> Bool {
+  claim result
+    == (lineup.size == @interviews.size and every wanted in @interviews {
+      any given in lineup {
+        given.subject_id == wanted.subject_id and given.interviewer_id is not none
+      }
+    })
+
   lineup.size == @interviews.size and @interviews.all(wanted => {
     lineup.any(it => it.subject_id == wanted.subject_id and it.interviewer_id is not none)
   })

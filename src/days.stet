@@ -102,6 +102,8 @@ export mutation take_off(
 // Leaves a gap wherever someone was still to interview.
 pub fn take_off_all(edit db: State, edit tx: Tx, person_id: Str, now: Slot) {
   for id in db.days_of(person_id, since: now) {
+    invariant only_releases(old db, db)
+
     day = db.days.get(id) else continue
     if day.position_of(person_id) is some(position) and not day.slot(position).has_begun(now) {
       save(edit db, edit tx, id, day.with_gap_at(position))
@@ -118,6 +120,29 @@ pub fn save(edit db: State, edit tx: Tx, id: Str, day: Day) {
 pub fn remove(edit db: State, edit tx: Tx, id: Str) {
   if db.days.get(id) is some(before) { notices.announce(edit tx, db, before, none) }
   db.days.remove(id)
+}
+
+pub fn remove_all(edit db: State, edit tx: Tx, candidate_id: Str) {
+  for id in db.days.all_with_key(it => it.candidate, candidate_id).keys() {
+    invariant only_releases(old db, db)
+
+    remove(edit db, edit tx, id)
+  }
+}
+
+// Whether the days that are left differ only in having lost interviewers.
+spec fn only_releases(before: State, after: State) -> Bool {
+  every id: Text {
+    if after.days.row(id) is some(day) {
+      before.days.row(id) is some(was)
+        and was.start == day.start
+        and was.candidate_id == day.candidate_id
+        and was.interviews.size == day.interviews.size
+        and every i in 0..day.interviews.size {
+          day.interviews[i].interviewer_id is none or day.interviews[i] == was.interviews[i]
+        }
+    }
+  }
 }
 
 // The saved day, provided that it's still as the recruiter saw it.

@@ -49,6 +49,10 @@ pub spec fn are_replacements(current: [Interview], offers: [Offer], people: [Tex
 }
 
 pub fn is_offered(offers: [Offer], position: Int, subject_id: Str, person_id: Str) -> Bool {
+  claim result == any offer in offers {
+    offer.position == position and offer.subject_id == subject_id and offer.person_id == person_id
+  }
+
   offers.any(offer => {
     offer.position == position and offer.subject_id == subject_id and offer.person_id == person_id
   })
@@ -124,6 +128,7 @@ fn seated(order: [Interview], team: Team) -> Lineup {
 }
 
 // Every order of the interviews, beginning with the one that they're in.
+// allow(deep-input): A day has at most four interviews.
 fn orders(interviews: [Interview]) -> List<Lineup> {
   claim terminates
 

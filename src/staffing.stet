@@ -26,6 +26,7 @@ pub fn cheapest_team(choices: [List<Choice>]) -> Team? {
 }
 
 // Fills the first `count` seats without anyone who is `taken`.
+// allow(deep-input): It goes one deeper for each seat, and a day has at most four.
 fn search(choices: [List<Choice>], count: Size, taken: List<Text>) -> Team? {
   require count <= choices.size
   claim terminates

@@ -124,15 +124,17 @@ pub State is saved_state.Stored {
     )
 
     now = office.slot_at(before, tx.now)
-    tx.guard_rule(
+    kept_bookings = tx.keeps_rule(
       "only someone who is qualified and free is booked",
       booking_rules.only_books_the_available(before, after, now),
     )
+    proved require kept_bookings
 
-    tx.guard_rule(
+    kept_coverage = tx.keeps_rule(
       "confirming covers every subject",
       booking_rules.booking_covers_every_subject(before, after),
     )
+    proved require kept_coverage
 
     tx.guard_rule(
       "a booked hour stays marked free",
