@@ -11,6 +11,7 @@ import ./account_mail
 import ./day { Day }
 import ./mail_settings { Mailer }
 import ./office
+import ./roles { Role }
 import ./state { database, State }
 import ./subjects
 
@@ -28,13 +29,25 @@ Notices is jobs.Queue {
 
 // Queues the mail for a change to a day. `after` is none if the day has been removed.
 pub fn announce(edit tx: Tx, db: State, before: Day, after: Day?) {
-  for notice in notices_for(db, before, after, office.slot_at(db, tx.now)) {
+  now = office.slot_at(db, tx.now)
+  (had, has) = (coming_interviews(db, before, now), coming_interviews(db, after, now))
+  var found = for_interviewers(had, has)
+  needs_repair = after is some(day) and day.is_confirmed and day.has_gaps() and has.size < had.size
+  if needs_repair and after is some(broken) and still_recruits(tx, broken.recruiter_id) {
+    headline: Text = "Needs repair: {broken.start.label()}"
+    found.push(Notice { person_id: broken.recruiter_id, headline })
+  }
+
+  for notice in found {
     if notice.person_id != tx.user_id { Notices {}.add(edit tx, notice.person_id, notice) }
   }
 }
 
-fn notices_for(db: State, before: Day, after: Day?, now: Slot) -> List<Notice> {
-  (had, has) = (coming_interviews(db, before, now), coming_interviews(db, after, now))
+fn still_recruits(tx: Tx, person_id: Str) -> Bool {
+  tx.members.get(person_id) is some(member) and member.role >= Role.recruiter.rank()
+}
+
+fn for_interviewers(had: Map<Text, Text>, has: Map<Text, Text>) -> List<Notice> {
   var found = List<Notice>()
   for person_id, interview in had {
     if not has.has(person_id) {
@@ -50,13 +63,6 @@ fn notices_for(db: State, before: Day, after: Day?, now: Slot) -> List<Notice> {
     }
 
     found.push(Notice { person_id, headline })
-  }
-
-  if after is some(day) and day.start == before.start and day.has_gaps() and has.size < had.size {
-    found.push(Notice {
-      person_id: day.recruiter_id,
-      headline: "Needs repair: {day.start.label()}",
-    })
   }
 
   found

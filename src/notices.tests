@@ -1,11 +1,12 @@
 import calls { Seen }
 import server/scenarios { Checkpoint, checkpoint, kill, last_as_reply, start, wait }
-import ./account { address_of }
+import ./account { address_of, signed_in }
 import ./candidates
 import ./company { Company }
 import ./days
 import ./hours { march }
 import ./main { play }
+import ./people { id_of }
 
 with scenarios
 
@@ -61,5 +62,15 @@ test "an interviewer is told, however a recruiter releases them" {
 
     firm.rita.send(ways[each(0..4)])
     expect mail_since(since)[1] == "Canceled: Coding on Tue, Mar 2 at 10 AM"
+  })
+}
+
+test "someone who no longer recruits isn't told about the days that they planned" {
+  play(() => {
+    (firm, admin) = (Company.with_confirmed_day(), signed_in("admin"))
+    admin.send(Server.people.set_role(id_of(admin, "Rita"), :interviewer))
+    since = checkpoint()
+    firm.ann.decline(:hour)
+    expect mail_since(since)[0] == ""
   })
 }
