@@ -168,3 +168,42 @@ test "an interview is booked in the week, can't be declined once begun, and is t
     expect tab.is_visible("0 interviews coming up · UTC time")
   })
 }
+
+test "a repair says whom it releases, and would rather give them another subject" with test_tabs {
+  play(() => {
+    (firm, di) = (Company.with_confirmed_day(), Member("Di"))
+    firm.qualify(di, firm.design)
+    di.set_free([10])
+    firm.cy.set_free([11])
+    firm.bo.set_free([10], is_free: false)
+    firm.ann.decline(:date)
+    expect firm.open(firm.zoe).has_text(css(".repair-summary"), "Bo would no longer be needed.")
+
+    firm.qualify(firm.bo, firm.coding)
+    tab = firm.open(firm.zoe)
+    expect shown_lineup(tab) == "10 AM Design Di, 11 AM Coding Bo"
+    expect tab.texts(css(".change")) == ["New", "Was on Design"]
+
+    // Di is already in the lineup, and Bo's interview on this day isn't counted against him.
+    firm.qualify(di, firm.coding)
+    di.set_free([11])
+    wait(3s)
+    tab.click("Interviewer for Coding")
+    expect tab.texts(css("[role=option] :is(.name, small)"))
+      == ["Bo", "0 interviews that week", "Cy", "0 interviews that week"]
+  })
+}
+
+test "interviews are listed soonest first, and past ones latest first" with test_tabs {
+  play(() => {
+    firm = Company.with_confirmed_day()
+    firm.confirm(firm.add_day(add_candidate(firm.rita, "Yuri")))
+    tab = firm.bo.client.open_tab("/interviews")
+    expect tab.texts(css(".interview h2")) == ["Yuri", "Zoe"]
+    expect tab.is_visible("2 interviews coming up · UTC time")
+    tab.close()
+    wait(48h)
+    expect firm.bo.client.open_tab("/interviews").texts(css(".list small"))
+      == ["Tue, Mar 2 at 11 AM", "Tue, Mar 2 at 10 AM"]
+  })
+}

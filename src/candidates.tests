@@ -1,6 +1,8 @@
 import test_tabs { css, role }
 import server/scenarios { TestClient }
 import ./account { address_of, joined, signed_in }
+import ./company { Company }
+import ./history
 import ./main { play }
 
 with scenarios
@@ -50,5 +52,22 @@ test "an interviewer can't read or change a candidate" {
     expect ann.send(Server.candidates.list()) fails e and e.kind is :forbidden
     expect ann.send(Server.candidates.one(zoe.id)) fails e and e.kind is :forbidden
     expect ann.send(Server.candidates.delete(Seen.of(zoe))) fails e and e.kind is :forbidden
+  })
+}
+
+test "a candidate is listed with their latest day, and their history goes with them"
+    with test_tabs {
+  play(() => {
+    firm = Company.with_confirmed_day()
+    for day in [9, 4] { firm.add_day(firm.zoe, day) }
+    tab = firm.rita.open_tab("/candidates")
+    expect tab.has_text(css("tbody"), "Mar 9, 2027")
+      and tab.texts(css("td .badge")) == ["No lineup fits"]
+
+    expect firm.rita.send(Server.history.for_candidate(firm.zoe)).size == 4
+    firm.rita.send(
+      Server.candidates.delete(Seen.of(firm.rita.send(Server.candidates.one(firm.zoe))))
+    )
+    expect firm.rita.send(Server.history.for_candidate(firm.zoe)).is_empty()
   })
 }
