@@ -31,3 +31,13 @@ Interview days:
 - Every time is on the office's clock, which is UTC until an admin sets it. Changing the zone leaves 10 AM at 10 AM.
 - A proposal reserves nobody, and interviewers don't see it. The first recruiter to confirm gets the hour.
 - Among equal choices, a proposal picks whoever has the fewest interviews that week.
+- Hours can be marked, and days planned, up to a year ahead.
+- A proposal that's on screen holds still. If it goes out of date, it says why, and can be proposed again.
+- Declining an hour or a date clears those free hours, and marking them again undoes that. Declining a candidate can't be undone.
+- An interview can be declined until its hour begins. If an hour begins with nobody booked, the day is missed and can't be repaired. It can be moved if none of its interviews has been held, and otherwise the rest can be canceled and planned as a new day.
+- Changing a day keeps whoever's hour and subject are both still in it, and releases the others at once.
+- Someone whom a recruiter replaces isn't proposed for that day again until she changes it.
+- Taking a subject from someone, or retiring it, leaves confirmed interviews as they are. Disabling an account takes that person off their subjects and coming interviews.
+- An interviewer's past interviews are listed for 30 days.
+- Mail never names a candidate. Nobody is mailed about their own change, and only the recruiter who planned a day is mailed when it needs repair.
+- Deleting a candidate erases their days and history, so the app forgets who has met them.

@@ -1,4 +1,5 @@
-// What the server saves. rules.stet says how it may change, and access.stet who may see it.
+// What the server saves, and the rules that it follows. rules.stet and booking_rules.stet spell
+// those out, and access.stet says who may see what.
 import server/members
 import server/private_rows { Private }
 import server/saved_state
@@ -78,7 +79,7 @@ pub const store_options: saved_state.Options = saved_state.Options {
     token_transport: :cookie,
     names: :confirmed_emails,
     // So that an admin who leaves can be removed by another. Any admin can then demote or disable
-    // the rest, so say that in your README.
+    // the rest.
     top_role: Role.admin.rank(),
   },
 }

@@ -92,6 +92,10 @@ view GettingStarted() {
       "Choose a date and an hour, and confirm the proposal."
     </Step>
   </div>
+  <p class="muted">
+    "Before anyone marks their hours, check the office's time zone in "
+    <a href="/account">"Settings"</a> "."
+  </p>
 }
 
 view Step(title: Str, icon: icons.Drawing, children: view(), ...a) {
