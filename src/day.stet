@@ -45,6 +45,7 @@ pub DayIndexes is store.Indexes<Text, Day> {
 
 pub fn Day.slot(self, position: Size) -> Slot {
   require position < @interviews.size
+  claim result.date == @start.date and result.hour - @start.hour == position
 
   Slot { date: @start.date, hour: @start.hour + position }
 }
@@ -58,16 +59,28 @@ pub fn Day.has_gaps(self) -> Bool {
 }
 
 pub fn Day.position_of(self, person_id: Str) -> Size? {
+  claim if result is some(position) { @interviews.get(position)?.interviewer_id == person_id }
+
   @interviews.find_where(interview => interview.interviewer_id == person_id)
 }
 
 pub fn Day.with_gap_at(self, position: Size) -> Day {
+  claim result == (Day { ..self, interviews: result.interviews })
+  claim result.interviews.size == @interviews.size and every i in 0..@interviews.size {
+    result.interviews[i].subject_id == @interviews[i].subject_id
+      and result.interviews[i].interviewer_id
+        == if i == position { none } else { @interviews[i].interviewer_id }
+  }
+
   var interviews = copy @interviews
   interviews[position].interviewer_id = none
   Day { ..self, interviews }
 }
 
 pub fn Day.interview_at(self, slot: Slot) -> Interview? {
+  claim every i in 0..@interviews.size { (result == @interviews[i]) == (@slot(i) == slot) }
+  claim if result is some(found) { @interviews.has(found) }
+
   if slot.date == @start.date { @interviews.get(slot.hour - @start.hour) } else { none }
 }
 
