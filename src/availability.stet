@@ -2,7 +2,8 @@
 import time
 import ../share/slots { Slot }
 import ./day { Day, Interview }
-import ./planner { Offer }
+import ./eligibility { may_take }
+import ./planner { has_subject, is_offered, Offer }
 import ./state { State }
 import ./subjects
 
@@ -17,6 +18,7 @@ pub type Obstacle =
 // Why someone can't take a subject at a position in the day that's saved as `day_id`.
 pub fn obstacle(db: State, day_id: Str, day: Day, offer: Offer, now: Slot) -> Obstacle? {
   require offer.position < day.interviews.size
+  claim (result is none) == may_take(db, day_id, day, offer.position, offer.subject_id, offer.person_id, now)
 
   Offer { position, subject_id, person_id, .. } = offer
   slot = day.slot(position)
@@ -42,18 +44,77 @@ pub fn obstacle(db: State, day_id: Str, day: Day, offer: Offer, now: Slot) -> Ob
 }
 
 pub fn offers(db: State, day_id: Str, day: Day, now: Slot) -> List<Offer> {
+  claim are_exact(db, day_id, day, now, result)
+
   var found = List<Offer>()
-  for interview in day.interviews {
-    for person_id in people_to_ask(db, interview) {
-      workload = workload_in_week(db, person_id, day_id, day.start.date)
-      for position in 0..day.interviews.size {
-        offer = Offer { position, subject_id: interview.subject_id, person_id, workload }
-        if obstacle(db, day_id, day, offer, now) is none { found.push(offer) }
+  for done, interview in day.interviews {
+    invariant every position: Size {
+      every subject_id: Text {
+        every person_id: Text {
+          is_offered(found, position, subject_id, person_id)
+            == (has_subject(day.interviews[..done], subject_id)
+              and may_take(db, day_id, day, position, subject_id, person_id, now))
+        }
       }
     }
+
+    found.append(offers_for(db, day_id, day, interview, now))
   }
 
   found
+}
+
+fn offers_for(db: State, day_id: Str, day: Day, interview: Interview, now: Slot) -> List<Offer> {
+  proved require day.interviews.has(interview)
+  claim every offer in result { offer.subject_id == interview.subject_id }
+  claim every position: Size {
+    every person_id: Text {
+      is_offered(result, position, interview.subject_id, person_id)
+        == may_take(db, day_id, day, position, interview.subject_id, person_id, now)
+    }
+  }
+
+  var found = List<Offer>()
+  people = people_to_ask(db, interview)
+  for done, person_id in people {
+    invariant every position: Size {
+      every id: Text {
+        is_offered(found, position, interview.subject_id, id)
+          == (people[..done].has(id) and may_take(db, day_id, day, position, interview.subject_id, id, now))
+      }
+    }
+
+    found.append(offers_by(db, day_id, day, interview.subject_id, person_id, now))
+  }
+
+  found
+}
+
+// Whether the offers have everyone who may take one of the day's subjects, and nobody else.
+pub spec fn are_exact(db: State, day_id: Str, day: Day, now: Slot, found: [Offer]) -> Bool {
+  every position: Size {
+    every subject_id: Text {
+      every person_id: Text {
+        is_offered(found, position, subject_id, person_id)
+          == (has_subject(day.interviews, subject_id)
+            and may_take(db, day_id, day, position, subject_id, person_id, now))
+      }
+    }
+  }
+}
+
+// Each position at which one person could take one subject.
+fn offers_by(db: State, day_id: Str, day: Day, subject_id: Text, person_id: Text, now: Slot) -> List<Offer> {
+  claim every offer in result { offer.subject_id == subject_id and offer.person_id == person_id }
+  claim every position: Size {
+    is_offered(result, position, subject_id, person_id)
+      == may_take(db, day_id, day, position, subject_id, person_id, now)
+  }
+
+  workload = workload_in_week(db, person_id, day_id, day.start.date)
+  day.positions()
+    .map(position => Offer { position, subject_id, person_id, workload })
+    .filter(offer => obstacle(db, day_id, day, offer, now) is none)
 }
 
 // Whoever has an interview keeps it, even if they've since stopped covering its subject.

@@ -32,6 +32,17 @@ pub data DayIndexes {
 
 pub DayIndexes is store.Indexes<Text, Day> {
   fn add_keys(edit self, _id: Text, day: Day) {
+    claim every key: (Text, Slot) {
+      @candidate_hour.has(key) == ((old @candidate_hour).has(key) or day.occupies(key.0, key.1))
+    }
+    claim every key: (Text, Slot) {
+      @interviewer_hour.has(key) == ((old @interviewer_hour).has(key) or day.books(key.0, key.1))
+    }
+    claim every key: (Text, Text) {
+      @meeting.has(key) == ((old @meeting).has(key) or day.introduces(key.0, key.1))
+    }
+    claim every id: Text { @candidate.has(id) == ((old @candidate).has(id) or day.candidate_id == id) }
+
     @start.add(day.start)
     @candidate.add(day.candidate_id)
     for position, interview in day.interviews {
@@ -41,6 +52,18 @@ pub DayIndexes is store.Indexes<Text, Day> {
       @meeting.add_unique((day.candidate_id, person_id))
     }
   }
+}
+
+pub spec fn Day.occupies(self, candidate_id: Str, slot: Slot) -> Bool {
+  @candidate_id == candidate_id and any i in 0..@interviews.size { @slot(i) == slot }
+}
+
+pub spec fn Day.books(self, person_id: Str, slot: Slot) -> Bool {
+  any i in 0..@interviews.size { @interviews[i].interviewer_id == person_id and @slot(i) == slot }
+}
+
+pub spec fn Day.introduces(self, candidate_id: Str, person_id: Str) -> Bool {
+  @candidate_id == candidate_id and any it in @interviews { it.interviewer_id == person_id }
 }
 
 pub fn Day.slot(self, position: Size) -> Slot {

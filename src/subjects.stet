@@ -72,6 +72,10 @@ export mutation set_covers(
 
 // The ids of the people who can cover a subject.
 pub fn qualified(db: State, id: Str) -> List<Text> {
+  claim every person_id: Text {
+    result.has(person_id) == (db.qualifications.row((id, person_id)) is not none)
+  }
+
   db.qualifications.all().under(id).keys().map(((_, person_id)) => person_id)
 }
 
