@@ -2,8 +2,8 @@
 import time
 import ../share/slots { Slot }
 import ./day { Day, Interview }
-import ./eligibility { may_take }
-import ./planner { has_subject, is_offered, Offer }
+import ./eligibility { is_staffed, may_take }
+import ./planner { has_subject, is_offered, Lineup, Offer, reorders }
 import ./state { State }
 import ./subjects
 
@@ -45,6 +45,12 @@ pub fn obstacle(db: State, day_id: Str, day: Day, offer: Offer, now: Slot) -> Ob
 
 pub fn offers(db: State, day_id: Str, day: Day, now: Slot) -> List<Offer> {
   claim are_exact(db, day_id, day, now, result)
+  claim planner.may_stay(day.interviews, result)
+  claim every lineup: Lineup {
+    if reorders(day.interviews, lineup) {
+      planner.is_staffed_from(result, lineup) == is_staffed(db, day_id, day, lineup, now)
+    }
+  }
 
   var found = List<Offer>()
   for done, interview in day.interviews {

@@ -2,6 +2,7 @@
 import ../share/slots { Slot }
 import ./confirming
 import ./day { Day, Interview }
+import ./eligibility
 import ./state { State }
 
 pub fn only_books_the_available(before: State, after: State, now: Slot) -> Bool {
@@ -37,6 +38,21 @@ pub fn repairs_keep_times(before: State, after: State, now: Slot) -> Bool {
     not broken.is_covered_by(mended.interviews)
       or not confirming.moves_needlessly(before, id, broken, mended.interviews, now)
   })
+}
+
+// Whether each day on which someone has been booked was given a lineup that could be confirmed, and
+// changed in no other way.
+pub spec fn only_books_by_confirming(before: State, after: State, now: Slot) -> Bool {
+  every id: Text {
+    if after.days.row(id) is some(day)
+        and any i in 0..day.interviews.size { day.is_booked_unlike(before.days.row(id), i) } {
+      before.days.row(id) is some(planned)
+        and day.start == planned.start
+        and day.candidate_id == planned.candidate_id
+        and day.is_confirmed
+        and eligibility.may_confirm(before, id, planned, day.interviews, now)
+    }
+  }
 }
 
 pub fn booked_hours_stay_free(before: State, after: State) -> Bool {

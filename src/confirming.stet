@@ -10,6 +10,7 @@ import ./availability { Obstacle }
 import ./booking_rules
 import ./day { are_distinct, Day, Interview }
 import ./days
+import ./eligibility { can_keep_times, may_confirm, may_take }
 import ./history
 import ./office
 import ./planner { Offer }
@@ -31,6 +32,15 @@ export mutation confirm(
     interviewer_id: seat.interviewer?.id,
   })
 
+  check_lineup(db, id, day, lineup, now)
+  days.save(edit db, edit tx, id, Day { ..day, interviews: lineup, is_confirmed: true })
+  what = if day.is_confirmed { "a repair" } else { "the lineup" }
+  history.record(edit db, edit tx, day.candidate_id, "confirmed {what} for {day.start.label()}")
+}
+
+fn check_lineup(db: State, id: Str, day: Day, lineup: [Interview], now: Slot) {
+  claim succeeds == may_confirm(db, id, day, lineup, now)
+
   if not day.has_gaps() { fail calls.invalid("This day has already been confirmed.") }
   if not day.is_covered_by(lineup) {
     fail calls.invalid("Every subject has to be covered exactly once.")
@@ -40,18 +50,20 @@ export mutation confirm(
     fail calls.invalid("Nobody can interview the same candidate twice.")
   }
 
+  prove planner.reorders(day.interviews, lineup)
   check_available(db, id, day, lineup, now)
   if moves_needlessly(db, id, day, lineup, now) {
     fail calls.invalid("A replacement is free, so nobody else has to move. Propose again.")
   }
-
-  days.save(edit db, edit tx, id, Day { ..day, interviews: lineup, is_confirmed: true })
-  what = if day.is_confirmed { "a repair" } else { "the lineup" }
-  history.record(edit db, edit tx, day.candidate_id, "confirmed {what} for {day.start.label()}")
 }
 
 // Whether a repair changes more than the gaps, though they could simply be filled.
 pub fn moves_needlessly(db: State, id: Str, day: Day, lineup: [Interview], now: Slot) -> Bool {
+  claim result
+    == (day.is_confirmed
+      and can_keep_times(db, id, day, now)
+      and not planner.keeps_times(day.interviews, lineup))
+
   day.is_confirmed
     and not planner.keeps_times(day.interviews, lineup)
     and planner.fill_gaps(day.interviews, availability.offers(db, id, day, now)) is not none
@@ -63,6 +75,12 @@ fn check_available(db: State, id: Str, day: Day, lineup: [Interview], now: Slot)
     every i in 0..lineup.size {
       lineup[i] == day.interviews[i]
         or booking_rules.may_book(db, day.candidate_id, lineup[i], day.slot(i), now)
+    }
+  }
+
+  claim succeeds == every i in 0..lineup.size {
+    if lineup[i].interviewer_id is some(person_id) {
+      may_take(db, id, day, i, lineup[i].subject_id, person_id, now)
     }
   }
 

@@ -130,6 +130,24 @@ pub fn Day.settled_count(self, now: Slot) -> Size {
 // This day at another time or with other subjects. Whoever's hour and subject are both still in it
 // stays booked.
 pub fn Day.changed(self, start: Slot, subject_ids: [Text]) -> Day {
+  claim result.start == start and result.candidate_id == @candidate_id and result.interviews.size == subject_ids.size
+
+  // It books nobody, and moves nobody.
+  claim every i in 0..result.interviews.size {
+    if result.interviews[i].interviewer_id is not none {
+      result.is_confirmed and start.date == @start.date
+        and @interviews.get(start.hour + i - @start.hour) == result.interviews[i]
+    }
+  }
+
+  claim if result.interviews.size == @interviews.size and not result.has_gaps() {
+    start == @start and result.interviews == @interviews
+  } by {
+    prove result.interviews[0].interviewer_id is not none
+    prove result.interviews[@interviews.size - 1].interviewer_id is not none
+    prove start == @start
+  }
+
   kept = List.filled_by(subject_ids.size, position => {
     there = try @interview_at(Slot { date: start.date, hour: start.hour + position })
     if there.interviewer_id is not none and subject_ids.has(there.subject_id) {
@@ -163,6 +181,7 @@ pub fn Day.is_covered_by(self, lineup: [Interview]) -> Bool {
         given.subject_id == wanted.subject_id and given.interviewer_id is not none
       }
     })
+  claim if result { every given in lineup { given.interviewer_id is not none } }
 
   lineup.size == @interviews.size and @interviews.all(wanted => {
     lineup.any(it => it.subject_id == wanted.subject_id and it.interviewer_id is not none)

@@ -2,10 +2,37 @@
 // or search, so that it can't share a mistake with the code that it judges.
 import ../share/slots { Slot }
 import ./day { Day, Interview }
+import ./planner { keeps_times, Lineup, reorders }
 import ./state { State }
 
-// Whether someone may have a subject at a position in the day that's saved as `day_id`. Whoever has
-// an interview may keep it, even if they've since stopped covering its subject.
+// Whether a recruiter may confirm this lineup for the day that's saved as `day_id`.
+pub spec fn may_confirm(db: State, day_id: Str, day: Day, lineup: [Interview], now: Slot) -> Bool {
+  (any interview in day.interviews { interview.interviewer_id is none })
+    and reorders(day.interviews, lineup)
+    and is_staffed(db, day_id, day, lineup, now)
+    and if day.is_confirmed and can_keep_times(db, day_id, day, now) {
+      keeps_times(day.interviews, lineup)
+    }
+}
+
+// Whether there are replacements for all of a day's gaps, so that nothing else has to move.
+pub spec fn can_keep_times(db: State, day_id: Str, day: Day, now: Slot) -> Bool {
+  any lineup: Lineup {
+    keeps_times(day.interviews, lineup) and is_staffed(db, day_id, day, lineup, now)
+  }
+}
+
+// Whether each interview has someone who may take it, and nobody has two.
+pub spec fn is_staffed(db: State, day_id: Str, day: Day, lineup: [Interview], now: Slot) -> Bool {
+  every i in 0..lineup.size {
+    lineup[i].interviewer_id is some(person_id)
+      and may_take(db, day_id, day, i, lineup[i].subject_id, person_id, now)
+      and every earlier in 0..i { lineup[earlier].interviewer_id != person_id }
+  }
+}
+
+// Whether someone may have a subject at a position in the day. Whoever has an interview may keep
+// it, even if they've since stopped covering its subject.
 pub spec fn may_take(
   db: State,
   day_id: Str,

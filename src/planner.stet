@@ -108,6 +108,10 @@ pub fn fill_gaps(current: [Interview], offers: [Offer]) -> Lineup? {
     every people: List<Text> { not are_replacements(current, offers, people) }
   }
 
+  claim every lineup: Lineup {
+    if keeps_times(current, lineup) and is_staffed_from(offers, lineup) { result is not none }
+  } by { prove are_replacements(current, offers, people_in(lineup)) }
+
   choices = List.filled_by(current.size, position => match current[position].interviewer_id {
     some(person) => [Choice { person, cost: 0 }]
     none => choices_for(current, offers, position, current[position].subject_id)

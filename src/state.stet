@@ -147,9 +147,13 @@ pub State is saved_state.Stored {
       booking_rules.begun_interviews_stay(before, after, now),
     )
 
-    tx.guard_rule(
+    kept_times = tx.keeps_rule(
       "a repair keeps the times if it can",
       booking_rules.repairs_keep_times(before, after, now),
     )
+    proved require kept_times
+
+    // That guard asks the planner, as `confirm` does. This judges the rows without it.
+    proved require tx.skips_proof or booking_rules.only_books_by_confirming(before, after, now)
   }
 }
