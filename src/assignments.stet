@@ -7,6 +7,7 @@ import ./account
 import ./day { Day }
 import ./days
 import ./history
+import ./hours
 import ./office
 import ./state { State }
 import ./subjects
@@ -69,8 +70,8 @@ export mutation decline(
 
   days.save(edit db, edit tx, day_id, day.with_gap_at(position))
   match scope {
-    :hour => db.free_hours.remove((tx.user_id, slot))
-    :date => clear_date(edit db, tx.user_id, slot, now)
+    :hour => clear_hours(edit db, tx.user_id, [slot], now)
+    :date => clear_hours(edit db, tx.user_id, office_hours(slot.date), now)
     :candidate => db.recusals.put((day.candidate_id, tx.user_id), tx.now)
   }
 
@@ -78,9 +79,11 @@ export mutation decline(
   history.record(edit db, edit tx, day.candidate_id, "declined {subject} on {slot.label()}", reason)
 }
 
-// Any other interviews that they have on that date still stand.
-fn clear_date(edit db: State, person_id: Str, declined: Slot, now: Slot) {
-  for slot in office_hours(declined.date) {
+// Any other interviews that they have in those hours still stand.
+fn clear_hours(edit db: State, person_id: Str, declined: [Slot], now: Slot) {
+  for slot in declined {
+    invariant hours.keeps_booked_hours(old db, db)
+
     if not slot.has_begun(now) and not db.is_booked(person_id, slot) {
       db.free_hours.remove((person_id, slot))
     }

@@ -18,7 +18,8 @@ pub type Obstacle =
 // Why someone can't take a subject at a position in the day that's saved as `day_id`.
 pub fn obstacle(db: State, day_id: Str, day: Day, offer: Offer, now: Slot) -> Obstacle? {
   require offer.position < day.interviews.size
-  claim (result is none) == may_take(db, day_id, day, offer.position, offer.subject_id, offer.person_id, now)
+  claim (result is none)
+    == may_take(db, day_id, day, offer.position, offer.subject_id, offer.person_id, now)
 
   Offer { position, subject_id, person_id, .. } = offer
   slot = day.slot(position)
@@ -86,7 +87,8 @@ fn offers_for(db: State, day_id: Str, day: Day, interview: Interview, now: Slot)
     invariant every position: Size {
       every id: Text {
         is_offered(found, position, interview.subject_id, id)
-          == (people[..done].has(id) and may_take(db, day_id, day, position, interview.subject_id, id, now))
+          == (people[..done].has(id)
+            and may_take(db, day_id, day, position, interview.subject_id, id, now))
       }
     }
 
@@ -110,8 +112,18 @@ pub spec fn are_exact(db: State, day_id: Str, day: Day, now: Slot, found: [Offer
 }
 
 // Each position at which one person could take one subject.
-fn offers_by(db: State, day_id: Str, day: Day, subject_id: Text, person_id: Text, now: Slot) -> List<Offer> {
-  claim every offer in result { offer.subject_id == subject_id and offer.person_id == person_id }
+fn offers_by(
+  db: State,
+  day_id: Str,
+  day: Day,
+  subject_id: Text,
+  person_id: Text,
+  now: Slot,
+) -> List<Offer> {
+  claim every offer in result {
+    offer.subject_id == subject_id and offer.person_id == person_id
+  }
+
   claim every position: Size {
     is_offered(result, position, subject_id, person_id)
       == may_take(db, day_id, day, position, subject_id, person_id, now)

@@ -59,9 +59,20 @@ export mutation delete(user: User, edit db: State, edit tx: Tx, seen: Seen<Profi
   id = seen.value.id
   seen.check_unchanged(profile(db, access.recruiter(user), id))
   days.remove_all(edit db, edit tx, id)
-  for key in db.recusals.all().under(id).keys() { db.recusals.remove(key) }
+  forget_recusals(edit db, id)
   for key in db.history.all().under(id).keys() { db.history.remove(key) }
   db.candidates.remove(id)
+}
+
+fn forget_recusals(edit db: State, id: Str) {
+  for key in db.recusals.all().under(id).keys() {
+    invariant every other: (Text, Text) {
+      db.recusals.row(other) == (old db).recusals.row(other)
+        or (other.0 == id and db.recusals.row(other) is none)
+    }
+
+    db.recusals.remove(key)
+  }
 }
 
 fn profile(db: State, recruiter: Recruiter, id: Str) -> Profile {

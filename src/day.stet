@@ -35,13 +35,18 @@ pub DayIndexes is store.Indexes<Text, Day> {
     claim every key: (Text, Slot) {
       @candidate_hour.has(key) == ((old @candidate_hour).has(key) or day.occupies(key.0, key.1))
     }
+
     claim every key: (Text, Slot) {
       @interviewer_hour.has(key) == ((old @interviewer_hour).has(key) or day.books(key.0, key.1))
     }
+
     claim every key: (Text, Text) {
       @meeting.has(key) == ((old @meeting).has(key) or day.introduces(key.0, key.1))
     }
-    claim every id: Text { @candidate.has(id) == ((old @candidate).has(id) or day.candidate_id == id) }
+
+    claim every id: Text {
+      @candidate.has(id) == ((old @candidate).has(id) or day.candidate_id == id)
+    }
 
     @start.add(day.start)
     @candidate.add(day.candidate_id)
@@ -59,7 +64,9 @@ pub spec fn Day.occupies(self, candidate_id: Str, slot: Slot) -> Bool {
 }
 
 pub spec fn Day.books(self, person_id: Str, slot: Slot) -> Bool {
-  any i in 0..@interviews.size { @interviews[i].interviewer_id == person_id and @slot(i) == slot }
+  any i in 0..@interviews.size {
+    @interviews[i].interviewer_id == person_id and @slot(i) == slot
+  }
 }
 
 pub spec fn Day.introduces(self, candidate_id: Str, person_id: Str) -> Bool {
@@ -83,6 +90,7 @@ pub fn Day.has_gaps(self) -> Bool {
 
 pub fn Day.position_of(self, person_id: Str) -> Size? {
   claim if result is some(position) { @interviews.get(position)?.interviewer_id == person_id }
+  claim (result is none) == every it in @interviews { it.interviewer_id != person_id }
 
   @interviews.find_where(interview => interview.interviewer_id == person_id)
 }
@@ -109,6 +117,15 @@ pub fn Day.interview_at(self, slot: Slot) -> Interview? {
 
 // Whether someone is booked at this position, and another version of the day lacks that booking.
 pub fn Day.is_booked_unlike(self, other: Day?, position: Size) -> Bool {
+  require position < @interviews.size
+  claim result
+    == (@interviews[position].interviewer_id is not none
+      and not (other is some(it)
+        and it.candidate_id == @candidate_id
+        and any i in 0..it.interviews.size {
+          it.slot(i) == @slot(position) and it.interviews[i] == @interviews[position]
+        }))
+
   interview = @interviews[position]
   if interview.interviewer_id is none { return false }
   version = other else return true
@@ -118,6 +135,14 @@ pub fn Day.is_booked_unlike(self, other: Day?, position: Size) -> Bool {
 // How many interviews are settled, which is all of them up to the last that has begun with an
 // interviewer in it.
 pub fn Day.settled_count(self, now: Slot) -> Size {
+  claim result <= @interviews.size and every i in result..@interviews.size {
+    @interviews[i].interviewer_id is none or not @slot(i).has_begun(now)
+  }
+
+  claim if result > 0 {
+    @interviews[result - 1].interviewer_id is not none and @slot(result - 1).has_begun(now)
+  }
+
   for position, interview in reverse @interviews {
     if interview.interviewer_id is not none and @slot(position).has_begun(now) {
       return position + 1
@@ -130,12 +155,15 @@ pub fn Day.settled_count(self, now: Slot) -> Size {
 // This day at another time or with other subjects. Whoever's hour and subject are both still in it
 // stays booked.
 pub fn Day.changed(self, start: Slot, subject_ids: [Text]) -> Day {
-  claim result.start == start and result.candidate_id == @candidate_id and result.interviews.size == subject_ids.size
+  claim result.start == start
+    and result.candidate_id == @candidate_id
+    and result.interviews.size == subject_ids.size
 
   // It books nobody, and moves nobody.
   claim every i in 0..result.interviews.size {
     if result.interviews[i].interviewer_id is not none {
-      result.is_confirmed and start.date == @start.date
+      result.is_confirmed
+        and start.date == @start.date
         and @interviews.get(start.hour + i - @start.hour) == result.interviews[i]
     }
   }
@@ -181,7 +209,10 @@ pub fn Day.is_covered_by(self, lineup: [Interview]) -> Bool {
         given.subject_id == wanted.subject_id and given.interviewer_id is not none
       }
     })
-  claim if result { every given in lineup { given.interviewer_id is not none } }
+
+  claim if result {
+    every given in lineup { given.interviewer_id is not none }
+  }
 
   lineup.size == @interviews.size and @interviews.all(wanted => {
     lineup.any(it => it.subject_id == wanted.subject_id and it.interviewer_id is not none)

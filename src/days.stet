@@ -102,7 +102,7 @@ export mutation take_off(
 // Leaves a gap wherever someone was still to interview.
 pub fn take_off_all(edit db: State, edit tx: Tx, person_id: Str, now: Slot) {
   for id in db.days_of(person_id, since: now) {
-    invariant only_releases(old db, db)
+    invariant only_releases(old db, db, now)
 
     day = db.days.get(id) else continue
     if day.position_of(person_id) is some(position) and not day.slot(position).has_begun(now) {
@@ -124,23 +124,30 @@ pub fn remove(edit db: State, edit tx: Tx, id: Str) {
 
 pub fn remove_all(edit db: State, edit tx: Tx, candidate_id: Str) {
   for id in db.days.all_with_key(it => it.candidate, candidate_id).keys() {
-    invariant only_releases(old db, db)
+    invariant every key: Text {
+      db.days.row(key) == (old db).days.row(key)
+        or (db.days.row(key) is none and (old db).days.row(key)?.candidate_id == candidate_id)
+    }
 
     remove(edit db, edit tx, id)
   }
 }
 
-// Whether the days that are left differ only in having lost interviewers.
-spec fn only_releases(before: State, after: State) -> Bool {
+// Whether the days differ only in having lost interviewers from hours that haven't begun.
+spec fn only_releases(before: State, after: State, now: Slot) -> Bool {
   every id: Text {
     if after.days.row(id) is some(day) {
       before.days.row(id) is some(was)
         and was.start == day.start
         and was.candidate_id == day.candidate_id
+        and was.is_confirmed == day.is_confirmed
         and was.interviews.size == day.interviews.size
         and every i in 0..day.interviews.size {
-          day.interviews[i].interviewer_id is none or day.interviews[i] == was.interviews[i]
+          day.interviews[i] == was.interviews[i]
+            or (day.interviews[i].interviewer_id is none and not was.slot(i).has_begun(now))
         }
+    } else {
+      before.days.row(id) is none
     }
   }
 }

@@ -55,7 +55,9 @@ pub spec fn may_take(
 }
 
 pub spec fn is_booked_elsewhere(db: State, day_id: Str, person_id: Str, slot: Slot) -> Bool {
-  any id: Text { id != day_id and db.days.row(id) is some(other) and other.books(person_id, slot) }
+  any id: Text {
+    id != day_id and db.days.row(id) is some(other) and other.books(person_id, slot)
+  }
 }
 
 pub spec fn meets_elsewhere(db: State, day_id: Str, candidate_id: Str, person_id: Str) -> Bool {

@@ -36,6 +36,8 @@ export query week(user: User, db: State, now: Now, date: time.Date?) -> Week {
 export mutation set_free(edit db: State, edit tx: Tx, hours: Slots, is_free: Bool) {
   now = office.slot_at(db, tx.now)
   for slot in hours {
+    invariant keeps_booked_hours(old db, db)
+
     office.check_usable(slot, 1, now)
     if is_free {
       db.free_hours.put((tx.user_id, slot), tx.now)
@@ -43,6 +45,14 @@ export mutation set_free(edit db: State, edit tx: Tx, hours: Slots, is_free: Boo
       fail calls.invalid("You have an interview on {slot.label()}. Decline it first.")
     } else {
       db.free_hours.remove((tx.user_id, slot))
+    }
+  }
+}
+
+pub spec fn keeps_booked_hours(before: State, after: State) -> Bool {
+  every key: (Text, Slot) {
+    if before.free_hours.row(key) is not none and before.is_booked(key.0, key.1) {
+      after.free_hours.row(key) is not none
     }
   }
 }

@@ -110,7 +110,9 @@ pub fn fill_gaps(current: [Interview], offers: [Offer]) -> Lineup? {
 
   claim every lineup: Lineup {
     if keeps_times(current, lineup) and is_staffed_from(offers, lineup) { result is not none }
-  } by { prove are_replacements(current, offers, people_in(lineup)) }
+  } by {
+    prove are_replacements(current, offers, people_in(lineup))
+  }
 
   choices = List.filled_by(current.size, position => match current[position].interviewer_id {
     some(person) => [Choice { person, cost: 0 }]

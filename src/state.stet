@@ -63,6 +63,8 @@ pub type State {
 pub State is store.Tables
 
 pub fn State.is_booked(self, person_id: Str, slot: Slot) -> Bool {
+  claim result == any id: Text { @days.row(id) is some(day) and day.books(person_id, slot) }
+
   @days.count_by(it => it.interviewer_hour, (person_id, slot)) > 0
 }
 
@@ -119,10 +121,11 @@ pub State is saved_state.Stored {
     )
     proved require kept_days
 
-    tx.guard_rule(
+    kept_recusals = tx.keeps_rule(
       "only you can decline a candidate, and it lasts",
       rules.may_change_recusals(before, after, tx),
     )
+    proved require kept_recusals
 
     now = office.slot_at(before, tx.now)
     kept_bookings = tx.keeps_rule(
@@ -137,15 +140,17 @@ pub State is saved_state.Stored {
     )
     proved require kept_coverage
 
-    tx.guard_rule(
+    kept_booked_hours = tx.keeps_rule(
       "a booked hour stays marked free",
       booking_rules.booked_hours_stay_free(before, after),
     )
+    proved require kept_booked_hours
 
-    tx.guard_rule(
+    kept_begun = tx.keeps_rule(
       "an interview that has begun never changes",
       booking_rules.begun_interviews_stay(before, after, now),
     )
+    proved require kept_begun
 
     kept_times = tx.keeps_rule(
       "a repair keeps the times if it can",
