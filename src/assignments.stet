@@ -8,6 +8,7 @@ import ./day { Day }
 import ./days
 import ./history
 import ./hours
+import ./invariants
 import ./office
 import ./state { State }
 import ./subjects
@@ -69,12 +70,20 @@ export mutation decline(
   if slot.has_begun(now) { fail calls.invalid("That interview has already begun.") }
 
   days.save(edit db, edit tx, day_id, day.with_gap_at(position))
+  prove if invariants.hold(old db) { invariants.hold(db) }
+  prove if invariants.hold(old db) {
+    every id: Text {
+      if db.days.row(id) is some(it) { not it.introduces(day.candidate_id, tx.user_id) }
+    }
+  }
+
   match scope {
     :hour => clear_hours(edit db, tx.user_id, [slot], now)
     :date => clear_hours(edit db, tx.user_id, office_hours(slot.date), now)
     :candidate => db.recusals.put((day.candidate_id, tx.user_id), tx.now)
   }
 
+  prove if invariants.hold(old db) { invariants.hold(db) }
   subject = assignment(db, day_id, day, position).subject
   history.record(edit db, edit tx, day.candidate_id, "declined {subject} on {slot.label()}", reason)
 }
@@ -83,6 +92,7 @@ export mutation decline(
 fn clear_hours(edit db: State, person_id: Str, declined: [Slot], now: Slot) {
   for slot in declined {
     invariant hours.keeps_booked_hours(old db, db)
+    invariant if invariants.hold(old db) { invariants.hold(db) }
 
     if not slot.has_begun(now) and not db.is_booked(person_id, slot) {
       db.free_hours.remove((person_id, slot))

@@ -8,6 +8,7 @@ import ./account
 import ./agendas { Agenda }
 import ./day { Day, Interview }
 import ./history
+import ./invariants
 import ./notices
 import ./office
 import ./state { State }
@@ -103,6 +104,7 @@ export mutation take_off(
 pub fn take_off_all(edit db: State, edit tx: Tx, person_id: Str, now: Slot) {
   for id in db.days_of(person_id, since: now) {
     invariant only_releases(old db, db, now)
+    invariant if invariants.hold(old db) { invariants.hold(db) }
 
     day = db.days.get(id) else continue
     if day.position_of(person_id) is some(position) and not day.slot(position).has_begun(now) {
@@ -123,7 +125,18 @@ pub fn remove(edit db: State, edit tx: Tx, id: Str) {
 }
 
 pub fn remove_all(edit db: State, edit tx: Tx, candidate_id: Str) {
-  for id in db.days.all_with_key(it => it.candidate, candidate_id).keys() {
+  claim every id: Text {
+    db.days.row(id)
+      == if (old db).days.row(id)?.candidate_id == candidate_id {
+        none
+      } else {
+        (old db).days.row(id)
+      }
+  }
+
+  ids = db.days.all_with_key(it => it.candidate, candidate_id).keys()
+  for done, id in ids {
+    invariant every i in 0..done { db.days.row(ids[i]) is none }
     invariant every key: Text {
       db.days.row(key) == (old db).days.row(key)
         or (db.days.row(key) is none and (old db).days.row(key)?.candidate_id == candidate_id)
@@ -177,6 +190,10 @@ fn check_candidate_is_free(db: State, id: Str, day: Day) {
 
 // The first of a day's hours that's part of another of the candidate's days.
 pub fn first_clash(db: State, id: Str, day: Day) -> Slot? {
+  claim (result is none) == every i in 0..day.interviews.size {
+    not invariants.is_seen_elsewhere(db, id, day.candidate_id, day.slot(i))
+  }
+
   day.positions().map(position => day.slot(position)).first_where(slot => {
     db.days.find(it => it.candidate_hour, (day.candidate_id, slot)) is some((other, _))
       and other != id

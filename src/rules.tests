@@ -1,17 +1,17 @@
 // These tests break each rule on purpose. The mutations never do, so nothing else would notice if
 // a rule were weakened or removed.
+import server/private_rows { Private }
 import ./access
 import ./day { Day }
 import ./hours { march }
 import ./planner { lineup }
-import ./state { Candidate, Subject }
+import ./state { Candidate, Subject, UserName }
 
 // Zoe's day starts on Tuesday at 10. Ann, Bo and Cy cover both subjects and are free for both
 // hours. Di covers nothing, Ed has no hours, and Flo has declined Zoe.
 pub fn sample(interviews: Str) -> State {
   var db = State {}
-  zoe = Candidate { name: "Zoe", email: "zoe@example.com", position: "", briefing: "" }
-  db.candidates.put("zoe", access.for_recruiters(zoe))
+  db.candidates.put("zoe", candidate("Zoe"))
   for person in ["ann", "bo", "cy", "di", "ed", "flo"] {
     for (subject, slot) in [("code", march(2, 10)), ("design", march(2, 11))] {
       if person != "di" { db.qualifications.put((subject, person), Moment.epoch()) }
@@ -22,6 +22,10 @@ pub fn sample(interviews: Str) -> State {
   db.recusals.put(("zoe", "flo"), Moment.epoch())
   set_day(edit db, interviews)
   db
+}
+
+pub fn candidate(name: UserName) -> Private<Candidate> {
+  access.for_recruiters(Candidate { name, email: "{name}@example.com", position: "", briefing: "" })
 }
 
 pub fn set_day(edit db: State, interviews: Str) {

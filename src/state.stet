@@ -7,6 +7,7 @@ import server/store
 import ../share/slots { Slot }
 import ./booking_rules
 import ./day { Day, DayIndexes }
+import ./invariants
 import ./office
 import ./roles { Role }
 import ./rules
@@ -160,5 +161,14 @@ pub State is saved_state.Stored {
 
     // That guard asks the planner, as `confirm` does. This judges the rows without it.
     proved require tx.skips_proof or booking_rules.only_books_by_confirming(before, after, now)
+
+    // No mutation relies on the guard in `invariants`, or on the unique indexes, to stop it.
+    proved require tx.skips_proof or if invariants.hold(before) { invariants.hold(after) }
+  }
+
+  // When a release first starts on saved rows, this runs with an empty `before`.
+  fn invariants(before: State, after: State, edit checks: saved_state.Checks) {
+    days_agree = before.days.size() > 0 or invariants.hold_of_every_day(after)
+    checks.guard_rule("each day agrees with the other rows", days_agree)
   }
 }

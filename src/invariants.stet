@@ -1,0 +1,66 @@
+// What's true of the saved days at all times. `State.invariants` tests it on the rows that a server
+// starts with, and no change can then make it false.
+import ./day { Day }
+import ./eligibility { is_booked_elsewhere, meets_elsewhere }
+import ./state { State }
+import ../share/slots { Slot }
+
+pub spec fn hold(db: State) -> Bool {
+  every id: Text {
+    if db.days.row(id) is some(day) { is_sound(db, id, day) }
+  }
+}
+
+pub proof fn hold_at_first() { claim hold(State {}) }
+
+// Day's own `where` adds that nobody is on the same day twice.
+pub spec fn is_sound(db: State, id: Str, day: Day) -> Bool {
+  db.candidates.row(day.candidate_id) is not none and every i in 0..day.interviews.size {
+    not is_seen_elsewhere(db, id, day.candidate_id, day.slot(i))
+      and if day.interviews[i].interviewer_id is some(person_id) {
+        day.is_confirmed
+          and not meets_elsewhere(db, id, day.candidate_id, person_id)
+          and not is_booked_elsewhere(db, id, person_id, day.slot(i))
+          and db.free_hours.row((person_id, day.slot(i))) is not none
+          and db.recusals.row((day.candidate_id, person_id)) is none
+      }
+  }
+}
+
+pub spec fn is_seen_elsewhere(db: State, day_id: Str, candidate_id: Str, slot: Slot) -> Bool {
+  any id: Text {
+    id != day_id and db.days.row(id) is some(other) and other.occupies(candidate_id, slot)
+  }
+}
+
+pub fn hold_of_every_day(db: State) -> Bool {
+  claim result == hold(db)
+
+  db.days.all().to_list().all(((id, day)) => agrees_with_other_rows(db, id, day))
+}
+
+fn agrees_with_other_rows(db: State, id: Str, day: Day) -> Bool {
+  claim result == is_sound(db, id, day)
+
+  db.candidates.has(day.candidate_id) and day.positions().all(position => {
+    (candidate_id, slot) = (day.candidate_id, day.slot(position))
+    if has_other(db.days.all_with_key(it => it.candidate_hour, (candidate_id, slot)).keys(), id) {
+      return false
+    }
+
+    person_id = day.interviews[position].interviewer_id else return true
+    day.is_confirmed
+      and not has_other(
+        db.days.all_with_key(it => it.meeting, (candidate_id, person_id)).keys(),
+        id,
+      )
+      and not has_other(
+        db.days.all_with_key(it => it.interviewer_hour, (person_id, slot)).keys(),
+        id,
+      )
+      and db.free_hours.has((person_id, slot))
+      and not db.recusals.has((candidate_id, person_id))
+  })
+}
+
+fn has_other(day_ids: [Text], own_id: Str) -> Bool { day_ids.any(id => id != own_id) }
