@@ -2,6 +2,7 @@
 import calls { Edit }
 import server/backend { Password, Session, User }
 import ../share/joining { anyone_may_join }
+import ../share/plans { Colleague }
 import ./access
 import ./account_mail
 import ./state { database, State }
@@ -11,8 +12,6 @@ pub type UserName = state.UserName
 pub fn name_of(db: State, user_id: Str) -> UserName {
   db.names.get(user_id) else "A former colleague"
 }
-
-pub data Colleague { key id: Text, name: Text }
 
 pub fn colleague(db: State, id: Str) -> Colleague { Colleague { id, name: name_of(db, id) } }
 

@@ -1,8 +1,9 @@
 // A day as recruiters see it, with what the planner proposes for it.
 import server/backend { Now, User }
+import ../share/plans { Agenda, Option, Plan, Seat, Stage }
 import ../share/slots { Slot }
 import ./access
-import ./account { Colleague }
+import ./account
 import ./availability
 import ./day { Day, Interview }
 import ./office
@@ -10,37 +11,16 @@ import ./planner { Lineup, Offer }
 import ./state { State }
 import ./subjects
 
-pub data Seat { key subject_id: Text, subject: Text, hue: Int, interviewer: Colleague? }
-
-// What's saved. A recruiter sends this back with a decision, which is refused if it has changed.
-pub data Agenda { id: Text, start: Slot, seats: List<Seat>, is_confirmed: Bool }
-
-// Someone who could be put in a seat, and how many other interviews they have that week.
-pub data Option { position: Size, subject_id: Text, person: Colleague, workload: Int }
-
-pub type Stage = to_confirm | no_lineup | to_repair | no_repair | confirmed | missed | finished
-
-// `proposals` has one lineup for each order that works, with the best first. The first `settled`
-// seats can no longer change.
-pub data Plan {
-  candidate_id: Text,
-  agenda: Agenda,
-  stage: Stage,
-  settled: Size,
-  proposals: List<List<Seat>>,
-  options: List<Option>,
-}
-
 // A candidate's days, with the latest first.
 export query for_candidate(user: User, db: State, now: Now, id: Text) -> List<Plan> {
   _ = access.candidate(db, access.recruiter(user), id)
   current = office.slot_at(db, now)
-  var plans = List<Plan>()
+  var found = List<Plan>()
   for row in db.days.all_with_key(it => it.candidate, id) {
-    plans.push(plan(db, row.key(), row.value(), current))
+    found.push(plan(db, row.key(), row.value(), current))
   }
 
-  plans.sorted_by(it => it.agenda.start).reversed()
+  found.sorted_by(it => it.agenda.start).reversed()
 }
 
 fn plan(db: State, id: Str, day: Day, now: Slot) -> Plan {

@@ -1,9 +1,10 @@
 // The recruiters' overview of every day from today on.
 import time
 import server/backend { Now, User }
+import ../share/plans { Agenda, Stage }
 import ../share/slots { Slot }
 import ./access
-import ./agendas { Agenda, Stage }
+import ./agendas
 import ./office
 import ./state { State }
 

@@ -4,7 +4,8 @@ import calls { Seen }
 import random
 import time
 import server/scenarios { wait }
-import ./agendas { Plan }
+import ../share/plans { Plan }
+import ./agendas
 import ./assignments { Scope }
 import ./candidates { add_candidate }
 import ./company { Company, Member }

@@ -3,10 +3,11 @@ import calls { Edit, Seen }
 import email { Email }
 import time
 import server/backend { Now, Tx, User }
+import ../share/plans { Stage }
 import ../share/slots { Slot }
 import ./access
 import ./access { Recruiter }
-import ./agendas { Stage }
+import ./agendas
 import ./days
 import ./office
 import ./state { Candidate, State }

@@ -3,8 +3,8 @@ import calls { Seen }
 import test_tabs { BrowserTab }
 import time
 import server/scenarios { TestClient }
-import ./account { Colleague }
-import ./agendas { Plan, Seat }
+import ../share/plans { Colleague, Plan, Seat }
+import ./agendas
 import ./assignments { Invitation, Scope }
 import ./candidates { add_candidate }
 import ./confirming

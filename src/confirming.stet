@@ -2,10 +2,10 @@
 // adjusted or left for hours, so all of it is checked again here.
 import calls { Seen }
 import server/backend { Tx, User }
+import ../share/plans { Agenda, Seat }
 import ../share/slots { Slot }
 import ./access
 import ./account
-import ./agendas { Agenda, Seat }
 import ./availability { Obstacle }
 import ./booking_rules
 import ./day { are_distinct, Day, Interview }

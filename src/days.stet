@@ -1,11 +1,12 @@
 // Choosing when a candidate comes in, and what they're interviewed on.
 import calls { Seen }
 import server/backend { Tx, User }
+import ../share/plans { Agenda }
 import ../share/slots { Slot }
 import ./access
 import ./access { Recruiter }
 import ./account
-import ./agendas { Agenda }
+import ./agendas
 import ./day { Day, Interview }
 import ./history
 import ./invariants

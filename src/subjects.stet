@@ -2,8 +2,9 @@
 import calls { Edit }
 import unicode
 import server/backend { Tx, User }
+import ../share/plans { Colleague }
 import ./access
-import ./account { Colleague }
+import ./account
 import ./state { State, Subject }
 
 pub type SubjectName = state.SubjectName

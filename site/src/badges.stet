@@ -1,6 +1,6 @@
 // The small labels that several screens show.
 import avatar { Avatar }
-import ../../src/agendas { Stage }
+import ../../share/plans { Stage }
 
 table stage_look(stage: Stage) -> (Str, Literal) {
   :to_confirm => ("Ready to confirm", "primary")

@@ -1,8 +1,8 @@
 // One of a candidate's days, with whatever the recruiter has to do about it.
 import icons { Icon }
 import widgets/toasts
+import ../../share/plans { Agenda, Plan, Seat }
 import ../../share/slots { hour_label }
-import ../../src/agendas { Agenda, Plan, Seat }
 import ./badges { PersonName, StageBadge, SubjectBadge }
 import ./day_menu { DayMenu, ReplaceButton }
 import ./lineups

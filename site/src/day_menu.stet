@@ -3,8 +3,7 @@ import calls
 import icons { Icon }
 import widgets/dialog
 import widgets/menus
-import ../../src/account { Colleague }
-import ../../src/agendas { Agenda, Plan }
+import ../../share/plans { Agenda, Colleague, Plan }
 import ../../src/days
 import ./day_form { DayDialog, Wanted }
 

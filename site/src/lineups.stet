@@ -1,6 +1,6 @@
 // What the screens work out about a lineup.
+import ../../share/plans { Agenda, Option, Plan, Seat }
 import ../../share/slots { date_label, hour_label, Slot }
-import ../../src/agendas { Agenda, Option, Plan, Seat }
 
 pub fn title(agenda: Agenda) -> Text {
   Slot { date, hour } = agenda.start

@@ -3,9 +3,8 @@ import calls
 import icons { Icon }
 import widgets/menus
 import widgets/toasts
+import ../../share/plans { Agenda, Colleague, Option, Plan, Seat }
 import ../../share/slots { hour_label }
-import ../../src/account { Colleague }
-import ../../src/agendas { Agenda, Option, Plan, Seat }
 import ../../src/confirming
 import ./badges { PersonName }
 import ./day_card { SeatRow }

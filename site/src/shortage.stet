@@ -1,7 +1,7 @@
 // Shows why a day can't be staffed, with how many people could take each subject in each hour.
 import icons { Icon }
+import ../../share/plans { Plan }
 import ../../share/slots { hour_label }
-import ../../src/agendas { Plan }
 import ./badges { SubjectBadge }
 import ./lineups
 
