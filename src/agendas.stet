@@ -6,6 +6,7 @@ import ./access
 import ./account
 import ./availability
 import ./day { Day, Interview }
+import ./eligibility { can_be_staffed, may_confirm }
 import ./office
 import ./planner { Lineup, Offer }
 import ./state { State }
@@ -24,8 +25,11 @@ export query for_candidate(user: User, db: State, now: Now, id: Text) -> List<Pl
 }
 
 fn plan(db: State, id: Str, day: Day, now: Slot) -> Plan {
-  offers = offers_if_open(db, id, day, now)
-  lineups = proposals(day, offers)
+  claim every proposal in result.proposals { may_confirm(db, id, day, lineup_of(proposal), now) }
+  claim result.proposals.is_empty() != can_be_staffed(db, id, day, now)
+  claim (result.stage is :to_confirm | :to_repair) == can_be_staffed(db, id, day, now)
+
+  (offers, lineups) = proposals(db, id, day, now)
   Plan {
     candidate_id: day.candidate_id,
     agenda: agenda(db, id, day),
@@ -42,31 +46,55 @@ fn plan(db: State, id: Str, day: Day, now: Slot) -> Plan {
 }
 
 pub fn stage_of(db: State, id: Str, day: Day, now: Slot) -> Stage {
-  stage(day, now, has_proposal: not proposals(day, offers_if_open(db, id, day, now)).is_empty())
+  claim (result is :to_confirm | :to_repair) == can_be_staffed(db, id, day, now)
+
+  (_, lineups) = proposals(db, id, day, now)
+  stage(day, now, has_proposal: not lineups.is_empty())
 }
 
-fn offers_if_open(db: State, id: Str, day: Day, now: Slot) -> List<Offer> {
-  if not day.has_gaps() or day.has_missed_an_interview(now) { return [] }
-  availability.offers(db, id, day, now)
-}
+// Who is on offer for a day, and the lineups that the planner makes of them.
+fn proposals(db: State, id: Str, day: Day, now: Slot) -> (List<Offer>, List<Lineup>) {
+  claim every lineup in result.1 { may_confirm(db, id, day, lineup, now) }
+  claim result.1.is_empty() != can_be_staffed(db, id, day, now)
 
-fn proposals(day: Day, offers: [Offer]) -> List<Lineup> {
-  if not day.has_gaps() { return [] }
-  if day.is_confirmed { return planner.repairs(day.interviews, offers) }
-  planner.arrangements(day.interviews, offers)
+  if not day.has_gaps() or day.has_missed_an_interview(now) { return ([], []) }
+  offers = availability.offers(db, id, day, now)
+  lineups = if day.is_confirmed {
+    planner.repairs(day.interviews, offers)
+  } else {
+    planner.arrangements(day.interviews, offers)
+  }
+
+  prove every lineup in lineups { may_confirm(db, id, day, lineup, now) }
+  prove if not lineups.is_empty() { may_confirm(db, id, day, lineups[0], now) }
+  (offers, lineups)
 }
 
 pub fn agenda(db: State, id: Str, day: Day) -> Agenda {
+  claim result.id == id and result.start == day.start and result.is_confirmed == day.is_confirmed
+  claim lineup_of(result.seats) == day.interviews
+
   Agenda { id, start: day.start, seats: seats(db, day.interviews), is_confirmed: day.is_confirmed }
 }
 
 fn seats(db: State, interviews: [Interview]) -> List<Seat> {
+  claim lineup_of(result) == interviews
+
   interviews.map(interview => Seat {
     subject_id: interview.subject_id,
     subject: subjects.saved(db, interview.subject_id).name,
     hue: subjects.saved(db, interview.subject_id).hue,
     interviewer: interview.interviewer_id.map(id => account.colleague(db, id)),
   })
+}
+
+pub fn lineup_of(shown: [Seat]) -> Lineup {
+  claim result.size == shown.size and every i in 0..shown.size {
+    result[i].subject_id == shown[i].subject_id
+      and result[i].interviewer_id == shown[i].interviewer?.id
+  }
+
+  shown.map(seat => Interview { subject_id: seat.subject_id, interviewer_id: seat.interviewer?.id })
 }
 
 fn stage(day: Day, now: Slot, has_proposal: Bool) -> Stage {

@@ -2,7 +2,7 @@
 import time
 import ../share/slots { Slot }
 import ./day { Day, Interview }
-import ./eligibility { is_staffed, may_take }
+import ./eligibility { can_keep_times, is_staffed, may_take }
 import ./planner { has_subject, is_offered, Lineup, Offer, reorders }
 import ./state { State }
 import ./subjects
@@ -47,6 +47,7 @@ pub fn obstacle(db: State, day_id: Str, day: Day, offer: Offer, now: Slot) -> Ob
 pub fn offers(db: State, day_id: Str, day: Day, now: Slot) -> List<Offer> {
   claim are_exact(db, day_id, day, now, result)
   claim planner.may_stay(day.interviews, result)
+  claim planner.can_fill_gaps(day.interviews, result) == can_keep_times(db, day_id, day, now)
   claim every lineup: Lineup {
     if reorders(day.interviews, lineup) {
       planner.is_staffed_from(result, lineup) == is_staffed(db, day_id, day, lineup, now)

@@ -6,6 +6,7 @@ import ../share/plans { Agenda, Seat }
 import ../share/slots { Slot }
 import ./access
 import ./account
+import ./agendas
 import ./availability { Obstacle }
 import ./booking_rules
 import ./day { are_distinct, Day, Interview }
@@ -27,11 +28,7 @@ export mutation confirm(
 ) {
   (id, now) = (seen.value.id, office.slot_at(db, tx.now))
   day = days.as_seen(db, access.recruiter(user), seen)
-  lineup = seats.map(seat => Interview {
-    subject_id: seat.subject_id,
-    interviewer_id: seat.interviewer?.id,
-  })
-
+  lineup = agendas.lineup_of(seats)
   check_lineup(db, id, day, lineup, now)
   days.save(edit db, edit tx, id, Day { ..day, interviews: lineup, is_confirmed: true })
   what = if day.is_confirmed { "a repair" } else { "the lineup" }

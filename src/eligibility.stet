@@ -15,6 +15,10 @@ pub spec fn may_confirm(db: State, day_id: Str, day: Day, lineup: [Interview], n
     }
 }
 
+pub spec fn can_be_staffed(db: State, day_id: Str, day: Day, now: Slot) -> Bool {
+  any lineup: Lineup { may_confirm(db, day_id, day, lineup, now) }
+}
+
 // Whether there are replacements for all of a day's gaps, so that nothing else has to move.
 pub spec fn can_keep_times(db: State, day_id: Str, day: Day, now: Slot) -> Bool {
   any lineup: Lineup {

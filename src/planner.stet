@@ -69,6 +69,10 @@ pub fn repairs(current: [Interview], offers: [Offer]) -> List<Lineup> {
     }
   }
 
+  claim if can_fill_gaps(current, offers) {
+    every lineup in result { keeps_times(current, lineup) }
+  }
+
   claim if may_stay(current, offers) {
     every lineup in result {
       reorders(current, lineup) and is_staffed_from(offers, lineup)
@@ -237,6 +241,12 @@ pub spec fn is_staffed_from(offers: [Offer], lineup: [Interview]) -> Bool {
     lineup[i].interviewer_id is some(person_id)
       and is_offered(offers, i, lineup[i].subject_id, person_id)
       and every earlier in 0..i { lineup[earlier].interviewer_id != person_id }
+  }
+}
+
+pub spec fn can_fill_gaps(current: [Interview], offers: [Offer]) -> Bool {
+  any lineup: Lineup {
+    keeps_times(current, lineup) and is_staffed_from(offers, lineup)
   }
 }
 
