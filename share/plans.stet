@@ -23,3 +23,50 @@ pub data Plan {
   proposals: List<List<Seat>>,
   options: List<Option>,
 }
+
+pub type Objection = does_not_fit | unavailable(position: Size) | needless_move
+
+// Why the server would refuse to confirm these seats. The page disables Confirm by this, and
+// agendas.stet proves that the two agree.
+pub fn Plan.objection(self, seats: [Seat]) -> Objection? {
+  if not @agenda.is_covered_by(seats) { return :does_not_fit }
+  for position, seat in seats {
+    if not @is_available(seat, position) { return :unavailable(position) }
+  }
+
+  if @agenda.is_rearranged_by(seats) and @proposals.any(it => not @agenda.is_rearranged_by(it)) {
+    return :needless_move
+  }
+
+  none
+}
+
+pub fn Plan.is_available(self, seat: Seat, position: Int) -> Bool {
+  @options.any(it => {
+    it.position == position
+      and it.subject_id == seat.subject_id
+      and it.person.id == seat.interviewer?.id
+  })
+}
+
+// Whether the seats have each of the day's subjects, with a different person in each.
+pub fn Agenda.is_covered_by(self, seats: [Seat]) -> Bool {
+  for position, seat in seats {
+    if seats[..position].any(it => it.interviewer?.id == seat.interviewer?.id) { return false }
+  }
+
+  seats.size == @seats.size
+    and @seats.all(saved => seats.any(it => it.subject_id == saved.subject_id))
+}
+
+// Whether a repair changes more than the day's gaps. A new name for someone isn't a change.
+pub fn Agenda.is_rearranged_by(self, seats: [Seat]) -> Bool {
+  if not @is_confirmed { return false }
+  for position, saved in @seats {
+    seat = seats.get(position) else return true
+    if seat.subject_id != saved.subject_id { return true }
+    if saved.interviewer is some(person) and seat.interviewer?.id != person.id { return true }
+  }
+
+  seats.size != @seats.size
+}

@@ -1,4 +1,6 @@
 // A day as recruiters see it, with what the planner proposes for it.
+part proofs/agendas
+
 import server/backend { Now, User }
 import ../share/plans { Agenda, Option, Plan, Seat, Stage }
 import ../share/slots { Slot }
@@ -29,6 +31,13 @@ fn plan(db: State, id: Str, day: Day, now: Slot) -> Plan {
   claim result.proposals.is_empty() != can_be_staffed(db, id, day, now)
   claim (result.stage is :to_confirm | :to_repair) == can_be_staffed(db, id, day, now)
 
+  // The page lets a recruiter confirm just what the server would accept.
+  claim every chosen: List<Seat> {
+    (result.objection(chosen) is none) == may_confirm(db, id, day, lineup_of(chosen), now)
+  } by {
+    objects_as_the_server_does(db, id, day, now, result, chosen)
+  }
+
   (offers, lineups) = proposals(db, id, day, now)
   Plan {
     candidate_id: day.candidate_id,
@@ -56,8 +65,13 @@ pub fn stage_of(db: State, id: Str, day: Day, now: Slot) -> Stage {
 fn proposals(db: State, id: Str, day: Day, now: Slot) -> (List<Offer>, List<Lineup>) {
   claim every lineup in result.1 { may_confirm(db, id, day, lineup, now) }
   claim result.1.is_empty() != can_be_staffed(db, id, day, now)
+  claim if is_open(day, now) {
+    availability.are_exact(db, id, day, now, result.0)
+  } else {
+    result.0.is_empty() and result.1.is_empty()
+  }
 
-  if not day.has_gaps() or day.has_missed_an_interview(now) { return ([], []) }
+  if not is_open(day, now) { return ([], []) }
   offers = availability.offers(db, id, day, now)
   lineups = if day.is_confirmed {
     planner.repairs(day.interviews, offers)
@@ -69,6 +83,8 @@ fn proposals(db: State, id: Str, day: Day, now: Slot) -> (List<Offer>, List<Line
   prove if not lineups.is_empty() { may_confirm(db, id, day, lineups[0], now) }
   (offers, lineups)
 }
+
+fn is_open(day: Day, now: Slot) -> Bool { day.has_gaps() and not day.has_missed_an_interview(now) }
 
 pub fn agenda(db: State, id: Str, day: Day) -> Agenda {
   claim result.id == id and result.start == day.start and result.is_confirmed == day.is_confirmed

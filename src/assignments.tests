@@ -147,6 +147,7 @@ test "a repair that moves someone says so, and is withdrawn when a replacement t
     firm.cy.set_free([10])
     wait(3s)
     expect tab.is_visible("A replacement has become free, so nobody else has to move.")
+    expect tab.is_disabled("Confirm repair")
     tab.click("Propose again")
     expect shown_lineup(tab) == "10 AM Coding Cy, 11 AM Design Bo"
   })

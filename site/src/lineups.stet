@@ -33,36 +33,18 @@ pub fn options_for(plan: Plan, seats: [Seat], position: Int) -> List<Option> {
   })
 }
 
-pub fn is_available(plan: Plan, seat: Seat, position: Int) -> Bool {
-  options_at(plan, seat.subject_id, position)
-    .any(option => option.person.id == seat.interviewer?.id)
-}
-
 // Why a lineup that was proposed earlier can't be confirmed now.
 pub fn problem(plan: Plan, seats: [Seat]) -> Text? {
-  for position, seat in seats {
-    if not is_available(plan, seat, position) and seat.interviewer is some(person) {
-      return "{person.name} is no longer available at {hour_label(plan.agenda.start.hour + position)}."
+  claim (result is none) == (plan.objection(seats) is none)
+
+  match try plan.objection(seats) {
+    :does_not_fit => "This lineup no longer fits the day."
+    :unavailable(position) => {
+      name = seats[position].interviewer?.name else "An interviewer"
+      "{name} is no longer available at {hour_label(plan.agenda.start.hour + position)}."
     }
+    :needless_move => "A replacement has become free, so nobody else has to move."
   }
-
-  if moves_anything(plan.agenda, seats)
-      and plan.proposals.any(it => not moves_anything(plan.agenda, it)) {
-    return "A replacement has become free, so nobody else has to move."
-  }
-
-  none
-}
-
-// Whether a repair changes more than the day's gaps.
-pub fn moves_anything(agenda: Agenda, seats: [Seat]) -> Bool {
-  if not agenda.is_confirmed { return false }
-  for position, saved in agenda.seats {
-    if seats.get(position)?.subject_id != saved.subject_id { return true }
-    if saved.interviewer is not none and seats.get(position) != saved { return true }
-  }
-
-  false
 }
 
 // What a repair means for the person in one of its seats.

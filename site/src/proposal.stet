@@ -52,7 +52,7 @@ pub view Proposal(plan: Plan) {
             on.pick={assign(seat.subject_id, value)}
           />
         }
-        if not lineups.is_available(plan, seat, position) {
+        if not plan.is_available(seat, position) {
           <span class="badge danger">"Unavailable"</span>
         } else if plan.agenda.is_confirmed {
           <ChangeBadge change={change}/>
@@ -86,7 +86,7 @@ pub view Proposal(plan: Plan) {
 
 view RepairSummary(agenda: Agenda, seats: List<Seat>) {
   <p class="repair-summary">
-    if lineups.moves_anything(agenda, seats) {
+    if agenda.is_rearranged_by(seats) {
       "No replacement is free, so this repair rearranges the day. It starts and ends as before."
     } else {
       "A replacement is free, so all the times stay as they are."
