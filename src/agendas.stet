@@ -16,41 +16,86 @@ import ./subjects
 
 // A candidate's days, with the latest first.
 export query for_candidate(user: User, db: State, now: Now, id: Text) -> List<Plan> {
-  _ = access.candidate(db, access.recruiter(user), id)
-  current = office.slot_at(db, now)
-  var found = List<Plan>()
-  for row in db.days.all_with_key(it => it.candidate, id) {
-    found.push(plan(db, row.key(), row.value(), current))
+  claim succeeds == (user.role >= 1 and db.candidates.row(id) is not none)
+  claim if succeeds {
+    every sent in result {
+      db.days.row(sent.agenda.id) is some(day)
+        and day.candidate_id == id
+        and proposes_rightly(sent, db, day, office.slot_at(db, now))
+        and objects_rightly(sent, db, day, office.slot_at(db, now))
+    }
   }
 
-  found.sorted_by(it => it.agenda.start).reversed()
+  claim every day_id: Text {
+    if succeeds and db.days.row(day_id)?.candidate_id == id {
+      any sent in result { sent.agenda.id == day_id }
+    }
+  }
+
+  _ = access.candidate(db, access.recruiter(user), id)
+  current = office.slot_at(db, now)
+  theirs = db.days.all_with_key(it => it.candidate, id).to_list()
+  latest_first = theirs.sorted_by(((_, day)) => day.start).reversed()
+  latest_first.map(((day_id, day)) => plan(db, day_id, day, current))
 }
 
 fn plan(db: State, id: Str, day: Day, now: Slot) -> Plan {
-  claim every proposal in result.proposals { may_confirm(db, id, day, lineup_of(proposal), now) }
-  claim result.proposals.is_empty() != can_be_staffed(db, id, day, now)
-  claim (result.stage is :to_confirm | :to_repair) == can_be_staffed(db, id, day, now)
-
-  // The page lets a recruiter confirm just what the server would accept.
-  claim every chosen: List<Seat> {
-    (result.objection(chosen) is none) == may_confirm(db, id, day, lineup_of(chosen), now)
-  } by {
-    objects_as_the_server_does(db, id, day, now, result, chosen)
-  }
+  claim result.agenda.id == id and lineup_of(result.agenda.seats) == day.interviews
+  claim proposes_rightly(result, db, day, now)
+  claim objects_rightly(result, db, day, now)
 
   (offers, lineups) = proposals(db, id, day, now)
-  Plan {
+  sent = Plan {
     candidate_id: day.candidate_id,
     agenda: agenda(db, id, day),
     stage: stage(day, now, has_proposal: not lineups.is_empty()),
     settled: day.settled_count(now),
     proposals: lineups.map(lineup => seats(db, lineup)),
-    options: offers.map(offer => Option {
-      position: offer.position,
-      subject_id: offer.subject_id,
-      person: account.colleague(db, offer.person_id),
-      workload: offer.workload,
-    }),
+    options: options(db, offers),
+  }
+
+  proof lists_who_may_take(db, id, day, now, sent, offers)
+  prove proposes_rightly(sent, db, day, now)
+  prove every chosen: List<Seat> {
+    (sent.objection(chosen) is none) == may_confirm(db, id, day, lineup_of(chosen), now)
+  } by {
+    objects_as_the_server_does(db, id, day, now, sent, chosen)
+  }
+
+  sent
+}
+
+fn options(db: State, offers: [Offer]) -> List<Option> {
+  claim are_options_for(offers, result)
+
+  offers.map(offer => Option {
+    position: offer.position,
+    subject_id: offer.subject_id,
+    person: account.colleague(db, offer.person_id),
+    workload: offer.workload,
+  })
+}
+
+spec fn are_options_for(offers: [Offer], listed: [Option]) -> Bool {
+  listed.size == offers.size and every i in 0..offers.size {
+    listed[i].position == offers[i].position
+      and listed[i].subject_id == offers[i].subject_id
+      and listed[i].person.id == offers[i].person_id
+  }
+}
+
+// Whether each proposal can be confirmed, and there's one whenever some lineup could be.
+spec fn proposes_rightly(sent: Plan, db: State, day: Day, now: Slot) -> Bool {
+  id = sent.agenda.id
+  (every proposal in sent.proposals { may_confirm(db, id, day, lineup_of(proposal), now) })
+    and sent.proposals.is_empty() != can_be_staffed(db, id, day, now)
+    and sent.proposals.is_empty() != (sent.stage is :to_confirm | :to_repair)
+}
+
+// Whether the page lets a recruiter confirm just what the server would accept.
+spec fn objects_rightly(sent: Plan, db: State, day: Day, now: Slot) -> Bool {
+  every chosen: List<Seat> {
+    (sent.objection(chosen) is none) == may_confirm(db, sent.agenda.id, day, lineup_of(chosen), now)
   }
 }
 

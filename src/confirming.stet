@@ -13,6 +13,7 @@ import ./day { are_distinct, Day, Interview }
 import ./days
 import ./eligibility { can_keep_times, may_confirm, may_take }
 import ./history
+import ./invariants
 import ./office
 import ./planner { Offer }
 import ./state { State }
@@ -26,13 +27,31 @@ export mutation confirm(
   seen: Seen<Agenda>,
   seats: List<Seat>,
 ) {
+  claim succeeds
+    == (user.role >= 1
+      and (old db).days.row(seen.value.id) is some(saved)
+      and seen.value == agendas.agenda(old db, seen.value.id, saved)
+      and may_confirm(
+        old db,
+        seen.value.id,
+        saved,
+        agendas.lineup_of(seats),
+        office.slot_at(old db, old tx.now),
+      ))
+  claim if succeeds {
+    db.days.row(seen.value.id)?.interviews == agendas.lineup_of(seats)
+  }
+
   (id, now) = (seen.value.id, office.slot_at(db, tx.now))
   day = days.as_seen(db, access.recruiter(user), seen)
   lineup = agendas.lineup_of(seats)
   check_lineup(db, id, day, lineup, now)
-  days.save(edit db, edit tx, id, Day { ..day, interviews: lineup, is_confirmed: true })
+  spec planned = day
+  confirmed = Day { ..day, interviews: lineup, is_confirmed: true }
+  days.save(edit db, edit tx, id, confirmed)
   what = if day.is_confirmed { "a repair" } else { "the lineup" }
   history.record(edit db, edit tx, day.candidate_id, "confirmed {what} for {day.start.label()}")
+  proof invariants.hold_after_confirming(old db, db, id, planned, confirmed, now)
 }
 
 fn check_lineup(db: State, id: Str, day: Day, lineup: [Interview], now: Slot) {

@@ -1,6 +1,7 @@
 // What's true of the saved days at all times. `State.invariants` tests it on the rows that a server
 // starts with, and no change can then make it false.
 import ./day { Day }
+import ./eligibility
 import ./eligibility { is_booked_elsewhere, meets_elsewhere }
 import ./state { State }
 import ../share/slots { Slot }
@@ -12,6 +13,35 @@ pub spec fn hold(db: State) -> Bool {
 }
 
 pub proof fn hold_at_first() { claim hold(State {}) }
+
+pub proof fn hold_after_confirming(
+  before: State,
+  after: State,
+  id: Str,
+  planned: Day,
+  day: Day,
+  now: Slot,
+) {
+  require before.days.row(id) == planned and after.days.row(id) == day
+  require every other: Text {
+    other == id or after.days.row(other) == before.days.row(other)
+  }
+
+  require identical(after.candidates, before.candidates)
+    and identical(after.free_hours, before.free_hours)
+    and identical(after.recusals, before.recusals)
+  require day.is_confirmed
+    and day.start == planned.start
+    and day.candidate_id == planned.candidate_id
+  require eligibility.may_confirm(before, id, planned, day.interviews, now)
+  claim if hold(before) { hold(after) }
+
+  if hold(before) {
+    prove is_sound(before, id, planned)
+    prove is_sound(before, id, day)
+    prove is_sound(after, id, day)
+  }
+}
 
 // Day's own `where` adds that nobody is on the same day twice.
 pub spec fn is_sound(db: State, id: Str, day: Day) -> Bool {

@@ -10,16 +10,7 @@ proof fn objects_as_the_server_does(
   chosen: List<Seat>,
 ) {
   require shows(sent.agenda, day)
-  require every seat: Seat {
-    every position: Size {
-      sent.is_available(seat, position)
-        == (is_open(day, now)
-          and seat.interviewer is some(person)
-          and planner.has_subject(day.interviews, seat.subject_id)
-          and eligibility.may_take(db, id, day, position, seat.subject_id, person.id, now))
-    }
-  }
-
+  require knows_who_is_available(db, id, day, now, sent)
   require every proposal in sent.proposals { may_confirm(db, id, day, lineup_of(proposal), now) }
   require sent.proposals.is_empty() != can_be_staffed(db, id, day, now)
   require is_open(day, now) or sent.proposals.is_empty()
@@ -62,4 +53,35 @@ proof fn rearranges_alike(shown: Agenda, day: Day, chosen: List<Seat>) {
   require shows(shown, day)
   claim shown.is_rearranged_by(chosen)
     == (day.is_confirmed and not planner.keeps_times(day.interviews, lineup_of(chosen)))
+}
+
+spec fn knows_who_is_available(db: State, id: Str, day: Day, now: Slot, sent: Plan) -> Bool {
+  every seat: Seat {
+    every position: Size {
+      sent.is_available(seat, position)
+        == (is_open(day, now)
+          and seat.interviewer is some(person)
+          and planner.has_subject(day.interviews, seat.subject_id)
+          and eligibility.may_take(db, id, day, position, seat.subject_id, person.id, now))
+    }
+  }
+}
+
+proof fn lists_who_may_take(db: State, id: Str, day: Day, now: Slot, sent: Plan, offers: [Offer]) {
+  require are_options_for(offers, sent.options)
+  require if is_open(day, now) {
+    availability.are_exact(db, id, day, now, offers)
+  } else {
+    offers.is_empty()
+  }
+
+  claim knows_who_is_available(db, id, day, now, sent)
+
+  prove every seat: Seat {
+    every position: Size {
+      sent.is_available(seat, position)
+        == (seat.interviewer is some(person)
+          and planner.is_offered(offers, position, seat.subject_id, person.id))
+    }
+  }
 }
