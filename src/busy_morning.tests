@@ -1,61 +1,79 @@
-// Everyone does things at random while the clock runs through the candidates' days. This looks for
-// bad combinations, such as changing a day that's half repaired.
+// Everyone does things at random while the clock runs through the candidates' days, and the server
+// is compared with model.tests after each step. This looks for bad combinations, such as changing a
+// day that's half repaired.
 import calls { Seen }
 import random
 import time
 import server/scenarios { wait }
-import ../share/plans { Plan }
+import ../share/plans { Plan, Seat }
 import ./agendas
 import ./assignments { Scope }
 import ./candidates { add_candidate }
 import ./company { Company, Member }
+import ./confirming
 import ./days { SubjectIds }
 import ./hours { march }
 import ./main { play }
+import ./model { Model, Place, Places, subjects_of, Visit }
+import ./openings
 import ./subjects
 
 type Deed = free | unfree | qualify | plan | decline | change | cancel | take_off | let_time_pass
 
-data Step { deed: Deed, member: Member, hour: time.Hour, subject_ids: SubjectIds, scope: Scope }
+data Step {
+  deed: Deed,
+  candidate_id: Text,
+  member: Member,
+  hour: time.Hour,
+  subject_ids: SubjectIds,
+  scope: Scope,
+}
 
-test "whatever happens, a fresh proposal can be confirmed, and nobody is booked twice"
+test "whatever happens, the server accepts, saves and proposes what a plain model does"
     with scenarios {
   set_time_limit(5m)
   seed = each(0..24)
   play(() => {
     var rng = random.new(seed)
     firm = Company()
-    members = [copy firm.ann, copy firm.bo, copy firm.cy, Member("Di")]
+    members: List<Member> = [copy firm.ann, copy firm.bo, copy firm.cy, Member("Di"), Member("Ed")]
     candidate_ids = [copy firm.zoe, add_candidate(firm.rita, "Yuri")]
-    var topics: List<Text> = [
-      firm.coding,
-      firm.design,
-      firm.rita.send(Server.subjects.add("Values")),
-    ]
+    var topics: List<Text> = [firm.coding, firm.design]
+    for name in ["Values", "Writing"] { topics.push(firm.rita.send(Server.subjects.add(name))) }
+    var office = Model { people: members.map(it => it.id) }
     for member in members {
       member.set_free([10, 11, 12, 13, 14], day: 1)
-      for id in topics { firm.qualify(member, id, can_cover: rng.below(4) > 0) }
+      for hour in 10..=14 { office.set_free(member.id, hour, true) }
+      for id in topics {
+        can_cover = rng.below(4) > seed % 3  // so that some companies are short of people
+        firm.qualify(member, id, can_cover)
+        office.qualify(member.id, id, can_cover)
+      }
     }
 
-    for _ in 0..40 {
+    for _ in 0..45 {
       rng.shuffle(edit topics)
-      candidate_id = candidate_ids[rng.below(2)]
       step = Step {
         deed: Deed.all[rng.below(Deed.all.size)],
-        member: copy members[rng.below(4)],
+        candidate_id: candidate_ids[rng.below(2)],
+        member: copy members[rng.below(5)],
         hour: 10 + rng.below(3),
-        subject_ids: copy topics[rng.below(3)..],
+        subject_ids: copy topics[rng.below(4)..],
         scope: Scope.all[rng.below(3)],
       }
 
-      // A broken rule or a panic would be another kind of failure.
-      perform(firm, candidate_id, step) catch e { expect e.kind is :invalid }
-      if plans_of(firm, candidate_id).first_where(it => not it.proposals.is_empty()) is some(plan)
+      perform(firm, edit office, step)
+      for id in candidate_ids { check_plans(firm, office, id) }
+      if step.deed is :plan | :change { check_openings(firm, office, step) }
+      if rng.below(2) == 0 { adjust_and_confirm(firm, edit office, step) }
+      if plans_of(firm, step.candidate_id).first_where(it => not it.proposals.is_empty())
+            is some(plan)
           and rng.below(3) > 0 {
         firm.confirm(plan)
+        expect office.confirm(index_of(office, plan), places(plan.proposals[0]))
       }
 
-      for member in members { check_diary(member) }
+      for member in members { check_diary(office, member) }
     }
   })
 }
@@ -64,31 +82,147 @@ fn plans_of(firm: Company, candidate_id: Str) -> List<Plan> {
   firm.rita.send(Server.agendas.for_candidate(candidate_id))
 }
 
-fn perform(firm: Company, candidate_id: Str, step: Step) {
-  Step { member, hour, subject_ids, .. } = step
-  adding = Server.days.add(candidate_id, march(1, hour), subject_ids)
-  plans = plans_of(firm, candidate_id)
-  latest = plans.first() else {
-    _ = firm.rita.send(adding)
-    return
-  }
+fn index_of(office: Model, plan: Plan) -> Int {
+  office.visits.find_where(
+    it => it.candidate_id == plan.candidate_id and it.hour == plan.agenda.start.hour
+  ) else panic("the model has no such day")
+}
 
-  seen = Seen.of(latest.agenda)
-  match step.deed {
-    :free | :unfree => member.set_free([hour], is_free: step.deed is :free, day: 1)
-    :qualify => firm.qualify(member, subject_ids[0], can_cover: hour > 10)
-    :plan => _ = firm.rita.send(adding)
-    :decline => if not member.upcoming().is_empty() { member.decline(step.scope) }
-    :change => firm.rita.send(Server.days.change(seen, march(1, hour), subject_ids))
-    :cancel => firm.rita.send(Server.days.cancel(seen))
-    :take_off => firm.rita.send(Server.days.take_off(seen, member.id))
-    :let_time_pass => wait(35m)
+fn places(seats: [Seat]) -> Places {
+  seats.map(seat => Place { subject_id: seat.subject_id, person_id: seat.interviewer?.id })
+}
+
+fn new_visit(step: Step, hour: Int) -> Visit {
+  Visit {
+    candidate_id: step.candidate_id,
+    hour,
+    places: step.subject_ids.map(subject_id => Place { subject_id }),
   }
 }
 
-fn check_diary(member: Member) {
+// A broken rule or a panic would be another kind of failure.
+fn is_accepted(call: fn() fails calls.CallError) -> Bool {
+  call() catch e {
+    expect e.kind is :invalid
+    return false
+  }
+
+  true
+}
+
+// Takes a step on both the server and the model, which have to agree on whether it's allowed.
+fn perform(firm: Company, edit office: Model, step: Step) {
+  Step { candidate_id, hour, subject_ids, .. } = step
+  (rita, member) = (firm.rita, step.member)
+  sent = plans_of(firm, candidate_id)
+  latest = sent.first() else return add_day(firm, edit office, step)
+  (seen, index) = (Seen.of(latest.agenda), index_of(office, latest))
+  match step.deed {
+    :free | :unfree => {
+      is_free = step.deed is :free
+      expect is_accepted(() => member.set_free([hour], is_free, day: 1))
+        == office.set_free(member.id, hour, is_free)
+    }
+    :qualify => {
+      firm.qualify(member, subject_ids[0], can_cover: hour > 10)
+      office.qualify(member.id, subject_ids[0], can_cover: hour > 10)
+    }
+    :plan => add_day(firm, edit office, step)
+    :decline => if member.upcoming().first() is some(next) {
+      declined = office.visits.find_where(
+        it => it.hour_of(member.id) == Int(next.assignment.slot.hour)
+      ) else panic("the model has no such interview")
+      expect is_accepted(() => member.decline(step.scope))
+        == office.decline(declined, member.id, step.scope)
+    }
+    :change => expect is_accepted(
+      () => rita.send(Server.days.change(seen, march(1, hour), subject_ids))
+    ) == office.change(index, hour, subject_ids)
+    :cancel => expect is_accepted(() => rita.send(Server.days.cancel(seen))) == office.cancel(index)
+    :take_off => expect is_accepted(() => rita.send(Server.days.take_off(seen, member.id)))
+      == office.take_off(index, member.id)
+    :let_time_pass => {
+      wait(35m)
+      office.minute += 35
+    }
+  }
+}
+
+// Turns a proposal around, or gives one of its seats to the step's member, who may not be free.
+fn adjust_and_confirm(firm: Company, edit office: Model, step: Step) {
+  plan =
+    plans_of(firm, step.candidate_id).first_where(it => not it.proposals.is_empty()) else return
+  var seats = copy plan.proposals[0]
+  position = step.subject_ids.size % seats.size
+  if step.hour == 10 {
+    seats.reverse()
+  } else {
+    seats[position] = step.member.taking(seats[position].subject_id)
+  }
+
+  is_allowed = office.confirm(index_of(office, plan), places(seats))
+  expect (plan.objection(seats) is none) == is_allowed
+  confirmation = Server.confirming.confirm(Seen.of(plan.agenda), seats)
+  expect is_accepted(() => firm.rita.send(confirmation)) == is_allowed
+}
+
+fn add_day(firm: Company, edit office: Model, step: Step) {
+  adding = Server.days.add(step.candidate_id, march(1, step.hour), step.subject_ids)
+  expect is_accepted(() => { _ = firm.rita.send(adding) })
+    == office.plan(new_visit(step, step.hour))
+}
+
+fn check_plans(firm: Company, office: Model, candidate_id: Str) {
+  sent = plans_of(firm, candidate_id)
+  hours = office.visits.filter(it => it.candidate_id == candidate_id).map(it => it.hour)
+  expect sent.map(it => Int(it.agenda.start.hour)) == hours.sorted().reversed()
+  for plan in sent {
+    index = index_of(office, plan)
+    (visit, valid) = (office.visits[index], office.confirmable(index))
+    expect places(plan.agenda.seats) == visit.places
+      and plan.agenda.is_confirmed == visit.is_confirmed
+
+    // There's a proposal for each order that works, so a day with none couldn't have had one.
+    proposed = plan.proposals.map(seats => places(seats))
+    expect proposed.all(it => valid.has(it))
+    expect Set.of(proposed.map(it => subjects_of(it))) == Set.of(valid.map(it => subjects_of(it)))
+    expect proposed.first().map(it => visit.disturbed_by(it))
+      == valid.map(it => visit.disturbed_by(it)).min()
+  }
+}
+
+// The suggested hours, both for a new day and for changing the candidate's latest.
+fn check_openings(firm: Company, office: Model, step: Step) {
+  expect suggested(firm, step, none) == working_hours(office, hour => new_visit(step, hour))
+  if plans_of(firm, step.candidate_id).first() is some(latest) and latest.settled == 0 {
+    visit = office.visits[index_of(office, latest)]
+    expect suggested(firm, step, latest.agenda.id)
+      == working_hours(office.without(visit), hour => visit.changed(hour, step.subject_ids))
+  }
+}
+
+// The week that's asked about ends today, which is the model's one date.
+fn suggested(firm: Company, step: Step, day_id: Text?) -> List<Int> {
+  first_date = time.Date { year: 2027, month: 2, day: 23 }
+  firm.rita.send(Server.openings.find(step.candidate_id, day_id, first_date, step.subject_ids))
+    .map(it => Int(it.hour))
+}
+
+fn working_hours(office: Model, visit_from: fn(Int) -> Visit) -> List<Int> {
+  var found = List<Int>()
+  for hour in 7..20 {
+    visit = visit_from(hour)
+    if office.has_room_for(visit) and not office.lineups(visit).is_empty() { found.push(hour) }
+  }
+
+  found
+}
+
+fn check_diary(office: Model, member: Member) {
   diary = member.client.send(Server.assignments.mine())
-  all = diary.upcoming + diary.recent
+  all = diary.recent.reversed() + diary.upcoming
   expect Set.of(all.map(it => it.candidate.name)).size == all.size
   expect Set.of(all.map(it => it.assignment.slot.hour)).size == all.size
+  expect all.map(it => Int(it.assignment.slot.hour))
+    == office.visits.filter_map(it => it.hour_of(member.id)).sorted()
 }

@@ -1,0 +1,193 @@
+// One date at the office, in plain lists, for scenes to compare the server with. It's written from
+// SPEC.md and NOTES.md, and calls none of the server's code. Each method that changes it returns
+// whether the change is allowed.
+import ./assignments { Scope }
+
+pub data Place { subject_id: Text, person_id: Text? = none }
+pub type Places = List<Place>
+
+pub data Visit {
+  candidate_id: Text,
+  hour: Int,
+  places: Places,
+  is_confirmed: Bool = false,
+  taken_off: List<Text> = [],
+}
+
+pub data Model {
+  people: List<Text>,
+  minute: Int = 9 * 60,
+  free: Set<(Text, Int)> = Set(),  // by person and hour
+  covers: Set<(Text, Text)> = Set(),  // by person and subject
+  recused: Set<(Text, Text)> = Set(),  // by person and candidate
+  visits: List<Visit> = [],
+}
+
+fn Visit.place_at(self, hour: Int) -> Place? { @places.get(hour - @hour) }
+
+pub fn Visit.hour_of(self, person_id: Str) -> Int? {
+  @hour + try @places.find_where(it => it.person_id == person_id)
+}
+
+fn Model.has_begun(self, hour: Int) -> Bool { hour * 60 <= @minute }
+
+// The same office without one visit, in which that visit isn't in its own way.
+pub fn Model.without(self, visit: Visit) -> Model {
+  Model { ..self, visits: @visits.filter(it => it != visit) }
+}
+
+fn Model.is_booked(self, person_id: Str, hour: Int) -> Bool {
+  @visits.any(it => it.hour_of(person_id) == hour)
+}
+
+// ## Lineups, for a visit that isn't among the model's
+
+fn Model.is_available(self, visit: Visit, hour: Int, subject_id: Text, person_id: Text) -> Bool {
+  if visit.place_at(hour) == (Place { subject_id, person_id }) { return true }
+  not @has_begun(hour)
+    and @covers.has((person_id, subject_id))
+    and @free.has((person_id, hour))
+    and not @is_booked(person_id, hour)
+    and not @recused.has((person_id, visit.candidate_id))
+    and not visit.taken_off.has(person_id)
+    and not @visits.any(it => it.candidate_id == visit.candidate_id and it.hour_of(person_id) is not none)
+}
+
+// Every lineup that could be confirmed, found by trying everyone on everything in every hour.
+pub fn Model.lineups(self, visit: Visit) -> List<Places> {
+  var found: List<Places> = [[]]
+  for hour in visit.hour..visit.hour + visit.places.size {
+    var longer = List<Places>()
+    for Place { subject_id, .. } in visit.places {
+      for person_id in @people {
+        if not @is_available(visit, hour, subject_id, person_id) { continue }
+        for start in found {
+          if start.all(it => it.subject_id != subject_id and it.person_id != person_id) {
+            longer.push(copy start + [Place { subject_id, person_id }])
+          }
+        }
+      }
+    }
+
+    found = longer
+  }
+
+  unmoved = found.filter(lineup => {
+    visit.disturbed_by(lineup) == 0 and subjects_of(lineup) == subjects_of(visit.places)
+  })
+
+  if visit.is_confirmed and not unmoved.is_empty() { unmoved } else { found }
+}
+
+pub fn Visit.disturbed_by(self, lineup: Places) -> Int {
+  var count = 0
+  for i, place in @places {
+    if place.person_id is not none and lineup[i] != place { count += 1 }
+  }
+
+  count
+}
+
+pub fn subjects_of(places: [Place]) -> List<Text> { places.map(it => it.subject_id) }
+
+pub fn Model.has_room_for(self, visit: Visit) -> Bool {
+  end = visit.hour + visit.places.size
+  not @has_begun(visit.hour) and end <= 20 and not @visits.any(it => {
+    it.candidate_id == visit.candidate_id and it.hour < end and visit.hour < it.hour + it.places.size
+  })
+}
+
+// Whoever's hour and subject are both still in the day stays, and the other subjects fill it up.
+pub fn Visit.changed(self, hour: Int, subject_ids: [Text]) -> Visit {
+  kept = List.filled_by(subject_ids.size, i => {
+    place = try @place_at(hour + i)
+    if place.person_id is not none and subject_ids.has(place.subject_id) { some(place) } else { none }
+  })
+
+  var rest = subject_ids.filter(id => not kept.any(it => it?.subject_id == id)), places = Places()
+  for place in kept { places.push(place else Place { subject_id: rest.remove(0) }) }
+  Visit { candidate_id: @candidate_id, hour, places, is_confirmed: kept.any(it => it is not none) }
+}
+
+// ## Changes
+
+pub fn Model.set_free(edit self, person_id: Text, hour: Int, is_free: Bool) -> ignorable Bool {
+  if @has_begun(hour) or (not is_free and @is_booked(person_id, hour)) { return false }
+  if is_free { _ = @free.add((person_id, hour)) } else { _ = @free.swap_remove((person_id, hour)) }
+  true
+}
+
+pub fn Model.qualify(edit self, person_id: Text, subject_id: Text, can_cover: Bool) -> ignorable Bool {
+  if can_cover { _ = @covers.add((person_id, subject_id)) } else { _ = @covers.swap_remove((person_id, subject_id)) }
+  true
+}
+
+pub fn Model.plan(edit self, visit: Visit) -> Bool {
+  if not @has_room_for(visit) { return false }
+  @visits.push(visit)
+  true
+}
+
+pub fn Model.change(edit self, index: Int, hour: Int, subject_ids: [Text]) -> Bool {
+  changed = @visits[index].changed(hour, subject_ids)
+  if @held_count(index) > 0 or not @without(@visits[index]).has_room_for(changed) { return false }
+  @visits[index] = changed
+  true
+}
+
+pub fn Model.cancel(edit self, index: Int) -> Bool {
+  held = @held_count(index)
+  if held == @visits[index].places.size { return false }
+  if held == 0 { _ = @visits.remove(index) } else { @visits[index].places.truncate(held) }
+  true
+}
+
+// How much of a visit has to stay on record.
+fn Model.held_count(self, index: Int) -> Int {
+  var count = 0
+  for i, place in @visits[index].places {
+    if place.person_id is not none and @has_begun(@visits[index].hour + i) { count = i + 1 }
+  }
+
+  count
+}
+
+pub fn Model.take_off(edit self, index: Int, person_id: Text) -> Bool {
+  if @release(index, person_id) is none { return false }
+  @visits[index].taken_off.push(person_id)
+  true
+}
+
+pub fn Model.decline(edit self, index: Int, person_id: Text, scope: Scope) -> Bool {
+  hour = @release(index, person_id) else return false
+  match scope {
+    :hour => @set_free(person_id, hour, false)
+    :date => for other in 0..24 { @set_free(person_id, other, false) }
+    :candidate => _ = @recused.add((person_id, @visits[index].candidate_id))
+  }
+
+  true
+}
+
+// Returns the hour that they had.
+fn Model.release(edit self, index: Int, person_id: Str) -> Int? {
+  hour = try @visits[index].hour_of(person_id)
+  if @has_begun(hour) { return none }
+  edit visit = @visits[index]
+  visit.places[hour - visit.hour].person_id = none
+  hour
+}
+
+// What could be confirmed for one of the model's own visits.
+pub fn Model.confirmable(self, index: Int) -> List<Places> {
+  visit = @visits[index]
+  if visit.places.all(it => it.person_id is not none) { return [] }
+  @without(visit).lineups(visit)
+}
+
+pub fn Model.confirm(edit self, index: Int, lineup: Places) -> Bool {
+  if not @confirmable(index).has(lineup) { return false }
+  @visits[index].places = lineup
+  @visits[index].is_confirmed = true
+  true
+}
