@@ -1,4 +1,5 @@
 import calls { Edit, Seen }
+import time
 import server/access_test { Customer }
 import server/scenarios { anonymous, Reply, TestClient }
 import server/two_worlds
@@ -31,14 +32,19 @@ test "each route keeps users apart" with scenarios {
 test "only recruiters can tell what a colleague's email address is" with scenarios {
   set_time_limit(5m)
   two_worlds.run(play, worlds => {
-    (admin, (bo, _)) = (signed_in("admin"), invited("bo"))
+    (admin, (bo, _), visitor) = (signed_in("admin"), invited("bo"), anonymous())
     _ = worlds.secretly_either(
       owner: admin,
-      outsiders: [bo, anonymous()],
+      outsiders: [bo, visitor],
       () => admin.post_call(Server.people.invite("Ann", "ann@example.com", :interviewer)),
       () => admin.post_call(Server.people.invite("Ann", "amy@example.com", :interviewer)),
     )
     bo.send(Server.hours.set_free([march(2, 9)], true))
+    search = Server.openings.find(add_candidate(admin, "Zoe"), none, march(2, 9).date, [
+      admin.send(Server.subjects.add("Coding")),
+    ])
+    expect bo.send(search) fails e and e.kind is :forbidden
+    expect visitor.send(search) fails e and e.kind is :signed_out
   })
 }
 
@@ -53,6 +59,7 @@ test "an interviewer can't tell why another declined" with scenarios {
       () => firm.ann.client.post_call(Server.assignments.decline(seen, :hour, "Dentist")),
       () => firm.ann.client.post_call(Server.assignments.decline(seen, :candidate, "My ex")),
     )
+    pry_as_bo(firm)
   })
 }
 
@@ -66,7 +73,45 @@ test "an interviewer can't tell their candidate's address, or who else has appli
       () => keep_records(firm, "Yuri"),
       () => keep_records(firm, "Xena"),
     )
+    pry_as_bo(firm)
   })
+}
+
+test "an interviewer can't tell when another is free, or booked" with scenarios {
+  set_time_limit(10m)
+  two_worlds.run(play, worlds => {
+    firm = Company.with_confirmed_day()
+    yuri = add_candidate(firm.rita, "Yuri")
+    _ = worlds.secretly_either(
+      owner: firm.cy.client,
+      outsiders: [firm.bo.client],
+      () => book_cy(firm, yuri, 14),
+      () => book_cy(firm, yuri, 15),
+    )
+    pry_as_bo(firm)
+    week = firm.bo.client.send(Server.hours.week(none))
+    expect week.free == [march(2, 10), march(2, 11)] and week.booked == [march(2, 11)]
+    expect firm.bo.client.send(Server.hours.week(march(9, 0).date)).like_last_week
+      == [march(9, 10), march(9, 11)]
+  })
+}
+
+// If Bo weren't refused, these would tell him who is on Zoe's day, and when others are free.
+fn pry_as_bo(firm: Company) {
+  (bo, agenda) = (firm.bo.client, firm.latest(firm.zoe).agenda)
+  search = Server.openings.find(firm.zoe, agenda.id, agenda.start.date, [firm.coding])
+  expect bo.send(search) fails e and e.kind is :forbidden
+  for member in [firm.ann, firm.bo] {
+    expect bo.send(Server.days.take_off(Seen.of(agenda), member.id)) fails e
+      and e.kind is :forbidden
+  }
+}
+
+fn book_cy(firm: Company, candidate_id: Str, hour: time.Hour) -> Reply {
+  firm.cy.set_free([hour])
+  _ = firm.rita.send(Server.days.add(candidate_id, march(2, hour), [firm.coding]))
+  plan = firm.latest(candidate_id)
+  firm.rita.post_call(Server.confirming.confirm(Seen.of(plan.agenda), plan.proposals[0]))
 }
 
 fn keep_records(firm: Company, secret: Str) -> Reply {
@@ -89,6 +134,9 @@ fn set_up_users(name: Str) -> Customer {
   ((clerk, _), (leaver, leaver_id)) =
     (invited("clerk-{name}", :recruiter), invited("left-{name}", :recruiter))
   book(admin, user)
+
+  // A week has no names in it, so each user is told by a date that's only in theirs.
+  user.set_free([15], day: if name == access_test.names[0] { 4 } else { 5 })
   Customer {
     people: [user.client],
     staff: [copy admin, copy clerk],  // They may see every user's data.
