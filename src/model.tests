@@ -17,8 +17,8 @@ pub data Visit {
 pub data Model {
   people: List<Text>,
   minute: Int = 9 * 60,
-  free: Set<(Text, Int)> = Set(),  // by person and hour
-  covers: Set<(Text, Text)> = Set(),  // by person and subject
+  free: Set<(Text, Int)> = Set(),      // by person and hour
+  covers: Set<(Text, Text)> = Set(),   // by person and subject
   recused: Set<(Text, Text)> = Set(),  // by person and candidate
   visits: List<Visit> = [],
 }
@@ -50,7 +50,9 @@ fn Model.is_available(self, visit: Visit, hour: Int, subject_id: Text, person_id
     and not @is_booked(person_id, hour)
     and not @recused.has((person_id, visit.candidate_id))
     and not visit.taken_off.has(person_id)
-    and not @visits.any(it => it.candidate_id == visit.candidate_id and it.hour_of(person_id) is not none)
+    and not @visits.any(
+      it => it.candidate_id == visit.candidate_id and it.hour_of(person_id) is not none
+    )
 }
 
 // Every lineup that could be confirmed, found by trying everyone on everything in every hour.
@@ -93,7 +95,9 @@ pub fn subjects_of(places: [Place]) -> List<Text> { places.map(it => it.subject_
 pub fn Model.has_room_for(self, visit: Visit) -> Bool {
   end = visit.hour + visit.places.size
   not @has_begun(visit.hour) and end <= 20 and not @visits.any(it => {
-    it.candidate_id == visit.candidate_id and it.hour < end and visit.hour < it.hour + it.places.size
+    it.candidate_id == visit.candidate_id
+      and it.hour < end
+      and visit.hour < it.hour + it.places.size
   })
 }
 
@@ -101,7 +105,11 @@ pub fn Model.has_room_for(self, visit: Visit) -> Bool {
 pub fn Visit.changed(self, hour: Int, subject_ids: [Text]) -> Visit {
   kept = List.filled_by(subject_ids.size, i => {
     place = try @place_at(hour + i)
-    if place.person_id is not none and subject_ids.has(place.subject_id) { some(place) } else { none }
+    if place.person_id is not none and subject_ids.has(place.subject_id) {
+      some(place)
+    } else {
+      none
+    }
   })
 
   var rest = subject_ids.filter(id => not kept.any(it => it?.subject_id == id)), places = Places()
@@ -117,8 +125,18 @@ pub fn Model.set_free(edit self, person_id: Text, hour: Int, is_free: Bool) -> i
   true
 }
 
-pub fn Model.qualify(edit self, person_id: Text, subject_id: Text, can_cover: Bool) -> ignorable Bool {
-  if can_cover { _ = @covers.add((person_id, subject_id)) } else { _ = @covers.swap_remove((person_id, subject_id)) }
+pub fn Model.qualify(
+  edit self,
+  person_id: Text,
+  subject_id: Text,
+  can_cover: Bool,
+) -> ignorable Bool {
+  if can_cover {
+    _ = @covers.add((person_id, subject_id))
+  } else {
+    _ = @covers.swap_remove((person_id, subject_id))
+  }
+
   true
 }
 
