@@ -12,6 +12,8 @@ pub Slot is Ordered, Json
 
 // Whether this many hours in a row, starting here, are all within office hours.
 pub fn Slot.has_room_for(self, hours: Int) -> Bool {
+  claim result == (@hour >= 7 and @hour + hours <= 20)
+
   opening_hour <= @hour and hours <= closing_hour - @hour
 }
 

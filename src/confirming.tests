@@ -2,6 +2,7 @@ import tasks
 import server/scenarios { kill, start, wait }
 import ./candidates { add_candidate }
 import ./company { Company, summary }
+import ./hours { march }
 import ./main { play }
 
 with scenarios
@@ -59,6 +60,41 @@ test "of three days that race for the same people, exactly one is confirmed" {
     simulate(only: [], () => {
       replies = tasks.map_index(3, i => firm.rita.post_call(confirmations[i]))
       expect replies.map(reply => reply.status()).sorted() == [200, 400, 400]
+    })
+  })
+}
+
+test "of a confirmation and the withdrawal of one of its hours, exactly one succeeds" {
+  play(() => {
+    firm = Company()
+    plan = firm.add_day(firm.zoe)
+    simulate(only: [], () => {
+      replies = tasks.map_index(2, i => if i == 0 {
+        firm.rita.post_call(Server.confirming.confirm(Seen.of(plan.agenda), plan.proposals[0]))
+      } else {
+        firm.ann.client.post_call(Server.hours.set_free([march(2, 10)], false))
+      })
+
+      expect replies.map(reply => reply.status()).sorted() == [200, 400]
+      (is_confirmed, week) =
+        (replies[0].status() == 200, firm.ann.client.send(Server.hours.week(none)))
+      expect week.booked.has(march(2, 10)) == is_confirmed
+      expect week.free.has(march(2, 10)) == is_confirmed
+    })
+  })
+}
+
+test "of two days that race to bring a candidate the same people, exactly one is confirmed" {
+  play(() => {
+    firm = Company()
+    for member in [firm.ann, firm.bo] { member.set_free([10, 11], day: 3) }
+    confirmations = [2, 3]
+      .map(day => firm.add_day(firm.zoe, day))
+      .map(plan => Server.confirming.confirm(Seen.of(plan.agenda), plan.proposals[0]))
+    simulate(only: [], () => {
+      replies = tasks.map_index(2, i => firm.rita.post_call(confirmations[i]))
+      expect replies.map(reply => reply.status()).sorted() == [200, 400]
+      expect firm.ann.upcoming().size == 1
     })
   })
 }

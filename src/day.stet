@@ -81,6 +81,8 @@ pub fn Day.slot(self, position: Size) -> Slot {
 }
 
 pub fn Day.positions(self) -> List<Size> {
+  claim result.size == @interviews.size and every i in 0..result.size { result[i] == i }
+
   List.filled_by(@interviews.size, position => Size(position))
 }
 
