@@ -63,6 +63,14 @@ export mutation decline(
   scope: Scope,
   reason: Reason,
 ) {
+  claim if succeeds {
+    db.days.row(seen.value.day_id) is some(saved)
+      and saved.position_of(old tx.user_id) is none
+      and if scope is :candidate {
+        db.recusals.row((saved.candidate_id, old tx.user_id)) is not none
+      }
+  }
+
   (day_id, now) = (seen.value.day_id, office.slot_at(db, tx.now))
   (day, position) = access.own_interview(db, tx.user_id, day_id)
   seen.check_unchanged(assignment(db, day_id, day, position))
