@@ -173,9 +173,7 @@ pub fn Day.changed(self, start: Slot, subject_ids: [Text]) -> Day {
   claim if result.interviews.size == @interviews.size and not result.has_gaps() {
     start == @start and result.interviews == @interviews
   } by {
-    prove result.interviews[0].interviewer_id is not none
-    prove result.interviews[@interviews.size - 1].interviewer_id is not none
-    prove start == @start
+    is_in_place_if_all_stay(self, result)
   }
 
   kept = List.filled_by(subject_ids.size, position => {
@@ -194,6 +192,19 @@ pub fn Day.changed(self, start: Slot, subject_ids: [Text]) -> Day {
   }
 
   Day { ..self, start, interviews, is_confirmed: kept.any(it => it is not none), taken_off: [] }
+}
+
+// A day that had moved would have lost its first interview or its last.
+proof fn is_in_place_if_all_stay(was: Day, day: Day) {
+  spec shift = day.start.hour - was.start.hour
+  claim if day.interviews.size == was.interviews.size
+      and (every i in 0..day.interviews.size { was.interviews.get(i + shift) is not none }) {
+    shift == 0
+  }
+
+  last = day.interviews.size - 1
+  prove if was.interviews.get(0 + shift) is not none { shift >= 0 }
+  prove if was.interviews.get(last + shift) is not none { last + shift < was.interviews.size }
 }
 
 // Whether an hour has begun with nobody to take it.

@@ -1,45 +1,13 @@
 // What's true of the saved days at all times. `State.invariants` tests it on the rows that a server
 // starts with, and no change can then make it false.
+import ../share/slots { Slot }
 import ./day { Day }
-import ./eligibility
 import ./eligibility { is_booked_elsewhere, meets_elsewhere }
 import ./state { State }
-import ../share/slots { Slot }
 
 pub spec fn hold(db: State) -> Bool {
   every id: Text {
     if db.days.row(id) is some(day) { is_sound(db, id, day) }
-  }
-}
-
-pub proof fn hold_at_first() { claim hold(State {}) }
-
-pub proof fn hold_after_confirming(
-  before: State,
-  after: State,
-  id: Str,
-  planned: Day,
-  day: Day,
-  now: Slot,
-) {
-  require before.days.row(id) == planned and after.days.row(id) == day
-  require every other: Text {
-    other == id or after.days.row(other) == before.days.row(other)
-  }
-
-  require identical(after.candidates, before.candidates)
-    and identical(after.free_hours, before.free_hours)
-    and identical(after.recusals, before.recusals)
-  require day.is_confirmed
-    and day.start == planned.start
-    and day.candidate_id == planned.candidate_id
-  require eligibility.may_confirm(before, id, planned, day.interviews, now)
-  claim if hold(before) { hold(after) }
-
-  if hold(before) {
-    prove is_sound(before, id, planned)
-    prove is_sound(before, id, day)
-    prove is_sound(after, id, day)
   }
 }
 
@@ -74,23 +42,48 @@ fn agrees_with_other_rows(db: State, id: Str, day: Day) -> Bool {
 
   db.candidates.has(day.candidate_id) and day.positions().all(position => {
     (candidate_id, slot) = (day.candidate_id, day.slot(position))
-    if has_other(db.days.all_with_key(it => it.candidate_hour, (candidate_id, slot)).keys(), id) {
-      return false
-    }
-
+    same_hour = db.days.all_with_key(it => it.candidate_hour, (candidate_id, slot)).keys()
+    if same_hour.any(other => other != id) { return false }
     person_id = day.interviews[position].interviewer_id else return true
+    meetings = db.days.all_with_key(it => it.meeting, (candidate_id, person_id)).keys()
+    bookings = db.days.all_with_key(it => it.interviewer_hour, (person_id, slot)).keys()
     day.is_confirmed
-      and not has_other(
-        db.days.all_with_key(it => it.meeting, (candidate_id, person_id)).keys(),
-        id,
-      )
-      and not has_other(
-        db.days.all_with_key(it => it.interviewer_hour, (person_id, slot)).keys(),
-        id,
-      )
+      and meetings.all(other => other == id)
+      and bookings.all(other => other == id)
       and db.free_hours.has((person_id, slot))
       and not db.recusals.has((candidate_id, person_id))
   })
 }
 
-fn has_other(day_ids: [Text], own_id: Str) -> Bool { day_ids.any(id => id != own_id) }
+// ## Lemmas
+
+pub proof fn hold_at_first() { claim hold(State {}) }
+
+pub proof fn hold_after_confirming(
+  before: State,
+  after: State,
+  id: Str,
+  planned: Day,
+  day: Day,
+  now: Slot,
+) {
+  require before.days.row(id) == planned and after.days.row(id) == day
+  require every other: Text {
+    other == id or after.days.row(other) == before.days.row(other)
+  }
+
+  require identical(after.candidates, before.candidates)
+    and identical(after.free_hours, before.free_hours)
+    and identical(after.recusals, before.recusals)
+  require day.is_confirmed
+    and day.start == planned.start
+    and day.candidate_id == planned.candidate_id
+  require eligibility.may_confirm(before, id, planned, day.interviews, now)
+  claim if hold(before) { hold(after) }
+
+  if hold(before) {
+    prove is_sound(before, id, planned)
+    prove is_sound(before, id, day)
+    prove is_sound(after, id, day)
+  }
+}
