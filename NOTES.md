@@ -4,6 +4,8 @@
 - **Does "the same candidate twice" reach past one day?** We say yes: someone who is on one of a candidate's days is never put on another. A candidate is known by their email address.
 - **What if the candidate doesn't turn up?** The app can't tell, so an interview counts as held once its hour has begun, and its interviewer isn't offered for that candidate again.
 - **What may a repair change when no replacement is free?** It reorders the interviews within the same hours, and disturbs as few of the remaining interviewers as it can. It never moves the candidate's date or starting hour. Only a recruiter does that.
+- **What if one gap has a replacement and another doesn't?** The times are only kept if every gap can be filled. Otherwise the whole day may be reordered.
+- **Can an interview stop having begun?** Yes, if an admin sets a time zone that turns the office's clock back. It can then be declined or canceled like any other, which forgets that those two met. We allow it, since a zone is usually changed because the old one was wrong.
 - **May someone who declined be asked again?** They choose. They decline that hour, that whole date, or that candidate for good.
 
 ## Rules that must always hold

@@ -19,31 +19,49 @@ To check a change, run `stet prove --thorough` and then `stet test --thorough --
 NOTES.md has the rules in full, and the open questions.
 
 **Proved for every change that the server can make**
-- Someone is only booked for a subject that they cover, in an hour that they've marked free and that hasn't begun, and never for a candidate whom they've declined for good. Working out the office's current hour is only tested.
-- Whenever anyone is booked, each of the day's subjects has an interviewer, and the day has no extra interviews.
+- Someone is only booked for a subject that they cover, in an hour that they've marked free and that hasn't begun.
+- Whenever anyone is booked, each of the day's subjects is covered exactly once, by a different person.
+- Nobody is on two of a candidate's days, and no interviewer or candidate is in two interviews at once.
+- If there are qualified, free replacements for all of a day's gaps, a repair moves no subject and nobody else.
+- A booked hour stays marked free.
+- Unless the candidate is deleted, an interview that has begun doesn't change, and someone who has declined them for good is never on their days again.
 - Only recruiters change subjects, qualifications and candidates. All that an interviewer can do to a day is to give up their own interview.
-- Only you change your free hours, and only an admin changes the time zone.
+- Only you change your free hours or decline a candidate for good, and only an admin changes the time zone.
 
-**Proved of one part**
-- If the people who are found to be available can fill a day's gaps, the planner proposes just one repair, in which no subject and nobody else moves. Finding who is available is only tested.
-- A candidate's briefing is only returned for someone who is on that day, and only that function and one for recruiters can open a candidate or their history. That no reply leaks them in another way is only tested.
+`State.rules`, the days' unique indexes and Day's `where` still check each change as the server runs.
 
-**Checked on every change, which is refused if it fails**
-- A day has one to four different subjects. Nobody interviews a candidate twice, or is in two interviews at once.
-- A repair that moves someone is refused if the planner finds one that doesn't.
-- A booked hour stays marked free, a declined candidate stays declined, and an interview that has begun doesn't change, unless the candidate is deleted.
+**Proved of particular calls**
+- Confirming succeeds just when a recruiter sends a lineup that follows those rules, for a day that has a gap and is still as she saw it, with nobody whom she has taken off it. It saves that lineup.
+- A candidate's screen is sent all of their days. Every proposal for one can be confirmed at that moment, and there's a proposal whenever any lineup could be.
+- Given an up-to-date plan, the page objects to a lineup just when the server would refuse it. Keeping the plan up to date, and disabling Confirm, are only tested.
+- A decline that's accepted takes its sender off the day.
+- The recruiters' queries that src/privacy.stet lists give an interviewer the same refusal whatever is saved. The interviewer's own four don't depend on the history, which has the reasons for declines, or on who has declined a candidate. A new query isn't covered until it's listed.
+- A candidate's briefing is only returned for someone who is on that day, and only that function and one for recruiters can open a candidate or their history.
+
+**Where the proofs stop**
+- src/eligibility.stet says what "qualified and free" means, from the saved rows alone. A mistake there would be proved too, so a scene also compares the server with a separate model, src/model.tests.
+- "Begun" goes by the office's clock at the time of the change. Working out that hour is only tested, and changing the time zone can turn it back.
+- They're about calls that return, so they don't rule out a panic. They trust Stet's store, its sign-in, and how it carries a call between the page and the server.
+- They're about this build's changes. Rows that another build saved are checked at the start, and the server doesn't start if they have a double booking, a second meeting, a booked hour that isn't free, a booking with a declined candidate or on an unconfirmed day, or a day with no candidate.
+
+**Only checked on every change, which is refused if it fails**
+- A day has one to four different subjects, within office hours.
+- Only recruiters set someone else's name.
 
 **Only tested**
-- That a lineup is proposed whenever there is one, and that it disturbs the fewest people. That's compared with trying every lineup.
-- The suggested hours, the mail, the history, and all that the screens show.
-- Pages that are out of date, people acting at once, lost replies and restarts.
+- That the first proposal disturbs the fewest people, and then spreads the work. That's compared with trying every lineup.
+- The suggested hours, and that a valid request to mark hours, or to plan, change, cancel or decline, is accepted and does what it should. Those are compared with the model.
+- That an interviewer can't tell a candidate's email address, who else has applied, or a colleague's address, free hours or bookings, and that no mutation's reply gives away a secret.
+- The mail, the history, and all that the screens show.
+- Pages that are out of date, lost replies, restarts, and people acting at once. The gate tries each race in only a few orders.
 
 ## Finding your way
 
 | For | Read |
 |-|-|
-| What's saved, and its rules | src/state.stet, day.stet, rules.stet and booking_rules.stet |
-| Who may see what | src/access.stet |
+| What's saved, and its rules | src/state.stet, day.stet, rules.stet, booking_rules.stet and invariants.stet |
+| Which lineups may be confirmed | src/eligibility.stet, and for the page, share/plans.stet |
+| Who may see what | src/access.stet, and its proofs in privacy.stet |
 | How a day is planned | src/availability.stet, planner.stet and staffing.stet, and then confirming.stet |
 | The screens | site/src/app.stet, and the files that it imports |
 | The tests | The .tests files. src/company.tests has the people that they share |
