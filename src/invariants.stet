@@ -42,17 +42,32 @@ fn agrees_with_other_rows(db: State, id: Str, day: Day) -> Bool {
 
   db.candidates.has(day.candidate_id) and day.positions().all(position => {
     (candidate_id, slot) = (day.candidate_id, day.slot(position))
-    same_hour = db.days.all_with_key(it => it.candidate_hour, (candidate_id, slot)).keys()
-    if same_hour.any(other => other != id) { return false }
+    if is_seen_on_another(db, id, candidate_id, slot) { return false }
     person_id = day.interviews[position].interviewer_id else return true
-    meetings = db.days.all_with_key(it => it.meeting, (candidate_id, person_id)).keys()
-    bookings = db.days.all_with_key(it => it.interviewer_hour, (person_id, slot)).keys()
     day.is_confirmed
-      and meetings.all(other => other == id)
-      and bookings.all(other => other == id)
+      and not meets_on_another(db, id, candidate_id, person_id)
+      and not is_booked_on_another(db, id, person_id, slot)
       and db.free_hours.has((person_id, slot))
       and not db.recusals.has((candidate_id, person_id))
   })
+}
+
+fn is_seen_on_another(db: State, id: Str, candidate_id: Str, slot: Slot) -> Bool {
+  claim result == is_seen_elsewhere(db, id, candidate_id, slot)
+
+  db.days.all_with_key(it => it.candidate_hour, (candidate_id, slot)).keys().any(it => it != id)
+}
+
+fn meets_on_another(db: State, id: Str, candidate_id: Str, person_id: Str) -> Bool {
+  claim result == meets_elsewhere(db, id, candidate_id, person_id)
+
+  db.days.all_with_key(it => it.meeting, (candidate_id, person_id)).keys().any(it => it != id)
+}
+
+fn is_booked_on_another(db: State, id: Str, person_id: Str, slot: Slot) -> Bool {
+  claim result == is_booked_elsewhere(db, id, person_id, slot)
+
+  db.days.all_with_key(it => it.interviewer_hour, (person_id, slot)).keys().any(it => it != id)
 }
 
 // ## Lemmas
