@@ -1,5 +1,5 @@
 import calls { Seen }
-import server/scenarios { Checkpoint, checkpoint, kill, last_as_reply, start, wait }
+import server/scenarios { Checkpoint, checkpoint, kill, last_as_reply, set_peer, start, wait }
 import ./account { address_of, signed_in }
 import ./candidates
 import ./company { Company }
@@ -72,5 +72,18 @@ test "someone who no longer recruits isn't told about the days that they planned
     since = checkpoint()
     firm.ann.decline(:hour)
     expect mail_since(since)[0] == ""
+  })
+}
+
+test "a mail that an outage held up doesn't bring back an interview that has been canceled" {
+  play(() => {
+    (firm, since) = (Company(), checkpoint())
+    set_peer("smtp", :down)
+    firm.confirm(firm.add_day(firm.zoe))
+    wait(20m)
+    set_peer("smtp", :ok)
+    firm.rita.send(Server.days.cancel(Seen.of(firm.latest(firm.zoe).agenda)))
+    wait(30m)
+    expect mail_since(since)[1] == "Canceled: Coding on Tue, Mar 2 at 10 AM"
   })
 }
