@@ -1,8 +1,11 @@
 import calls { Seen }
+import random
 import server/scenarios { Checkpoint, checkpoint, kill, last_as_reply, set_peer, start, wait }
 import ./account { address_of, signed_in }
+import ./agendas
 import ./candidates
 import ./company { Company }
+import ./confirming
 import ./days
 import ./hours { march }
 import ./main { play }
@@ -86,4 +89,80 @@ test "a mail that an outage held up doesn't bring back an interview that has bee
     wait(30m)
     expect mail_since(since)[1] == "Canceled: Coding on Tue, Mar 2 at 10 AM"
   })
+}
+
+test "after an outage, a recruiter is asked for a repair only if it's still needed" {
+  play(() => {
+    (firm, since) = (Company.with_confirmed_day(), checkpoint())
+    set_peer("smtp", :down)
+    firm.ann.decline(:hour)
+    is_repaired = each(true, false)
+    if is_repaired { firm.confirm(firm.latest(firm.zoe)) }
+    wait(20m)
+    set_peer("smtp", :ok)
+    wait(30m)
+    expect mail_since(since)[0]
+      == if is_repaired { "" } else { "Needs repair: Tue, Mar 2 at 10 AM" }
+  })
+}
+
+test "however the relay behaves, whoever goes by their mail ends up with the right interviews" {
+  set_time_limit(3m)
+  seed = each(0..16)
+  play(() => {
+    var rng = random.new(seed)
+    firm = Company()
+    (members, since) = ([copy firm.ann, copy firm.bo, copy firm.cy], checkpoint())
+    for member in [firm.ann, firm.bo] { member.set_free([12]) }
+    firm.cy.set_free([11])  // so that some repairs have to move Bo
+
+    responses: List<scenarios.PeerResponse> = [:ok, :down, :slow(20s)]
+    for _ in 0..12 {
+      set_peer("smtp", responses[rng.below(3)], optional: true)
+      rearrange(firm, edit rng)
+      wait([1s, 30s, 5m][rng.below(3)])
+    }
+
+    set_peer("smtp", :ok, optional: true)
+    wait(1h)
+    for member in members {
+      booked =
+        member.upcoming().map(it => Text("{it.assignment.subject} on {it.assignment.slot.label()}"))
+      expect calendar_from_mail(member.name, since) == booked
+    }
+  })
+}
+
+// Rita confirms Zoe's day if she can, and otherwise upsets it.
+fn rearrange(firm: Company, edit rng: random.Rng) {
+  plans = firm.rita.send(Server.agendas.for_candidate(firm.zoe))
+  plan = plans.first() else return firm.confirm(firm.add_day(firm.zoe))
+  seen = Seen.of(plan.agenda)
+  ways = if plan.proposals.is_empty() {
+    [
+      Server.days.cancel(seen),
+      Server.days.change(seen, march(2, 10 + rng.below(2)), [firm.coding, firm.design]),
+    ]
+      + plan.agenda.seats.filter_map(
+        seat => some(Server.days.take_off(seen, try seat.interviewer?.id))
+      )
+  } else {
+    plan.proposals.map(seats => Server.confirming.confirm(seen, seats))
+  }
+
+  firm.rita.send(ways[rng.below(ways.size)])
+}
+
+// The interviews that someone would have written down, had they done as each mail said.
+fn calendar_from_mail(name: Str, since: Checkpoint) -> List<Text> {
+  var calendar = List<Text>()
+  for sent in since.outgoing_calls("MAIL {address_of(name)}") {
+    headline = sent.header("subject")
+    (kind, some(details)) = headline.cut_text(": ") else panic("not a notice")
+    (interview, earlier) = details.cut_text(", instead of ")
+    calendar.retain(it => it != interview and earlier != it)
+    if kind != "Canceled" { calendar.push(interview) }
+  }
+
+  calendar
 }
