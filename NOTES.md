@@ -42,4 +42,5 @@ Interview days:
 - Taking a subject from someone, or retiring it, leaves confirmed interviews as they are. Disabling an account takes that person off their subjects and coming interviews.
 - An interviewer's past interviews are listed for 30 days.
 - Mail never names a candidate. Nobody is mailed about their own change, and only the recruiter who planned a day is mailed when it needs repair.
+- A mail that has been held up says only what's still true when it goes, and isn't sent if nothing is.
 - Deleting a candidate erases their days and history, so the app forgets who has met them.

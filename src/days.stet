@@ -116,12 +116,12 @@ pub fn take_off_all(edit db: State, edit tx: Tx, person_id: Str, now: Slot) {
 
 // Replaces a day, and tells the people whom that affects.
 pub fn save(edit db: State, edit tx: Tx, id: Str, day: Day) {
-  if db.days.get(id) is some(before) { notices.announce(edit tx, db, before, day) }
+  if db.days.get(id) is some(before) { notices.announce(edit tx, db, id, before, day) }
   db.days.put(id, day)
 }
 
 pub fn remove(edit db: State, edit tx: Tx, id: Str) {
-  if db.days.get(id) is some(before) { notices.announce(edit tx, db, before, none) }
+  if db.days.get(id) is some(before) { notices.announce(edit tx, db, id, before, none) }
   db.days.remove(id)
 }
 

@@ -166,3 +166,8 @@ fn calendar_from_mail(name: Str, since: Checkpoint) -> List<Text> {
 
   calendar
 }
+
+test "a notice that an earlier release queued is sent as it was worded" {
+  queued = json.decode<Notice>(`{"person_id": "ann", "headline": "Canceled: Golf"}`)
+  expect queued.wording(State {}) == "Canceled: Golf"
+}
