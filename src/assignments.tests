@@ -7,6 +7,7 @@ import ./company { Company, Member, summary }
 import ./confirming
 import ./hours { march }
 import ./main { play }
+import ./workloads
 
 with scenarios
 
@@ -84,6 +85,26 @@ test "a booked hour can't be withdrawn, even by declining another on that date" 
     firm.ann.decline(:date)
     week = firm.ann.client.send(Server.hours.week(none))
     expect week.free == [march(2, 11)] and week.booked == [march(2, 11)]
+  })
+}
+
+test "someone who has declined a date isn't booked on it again, until they mark an hour free" {
+  play(() => {
+    firm = Company.with_confirmed_day()
+    yuri = add_candidate(firm.rita, "Yuri")
+    firm.confirm(firm.add_day(yuri))
+    firm.ann.decline(:date)
+
+    // This releases her from 11 AM.
+    firm.rita.send(Server.days.cancel(Seen.of(firm.latest(yuri).agenda)))
+    expect firm.latest(firm.zoe).proposals.map(seats => summary(seats)) == []
+    expect firm.ann.client.send(Server.hours.week(none)).free == []
+    loads = firm.rita.send(Server.workloads.list())
+    expect loads.first_where(it => it.person_id == firm.ann.id)?.free_hours == 0
+
+    firm.ann.set_free([11])
+    firm.confirm(firm.latest(firm.zoe))
+    expect summary(firm.latest(firm.zoe).agenda.seats) == "Design: Bo, Coding: Ann"
   })
 }
 
