@@ -4,7 +4,8 @@ import server/backend { Now, Tx, User }
 import ../share/slots { office_hours, Slot }
 import ./access
 import ./account
-import ./day { Day }
+import ./booking_rules
+import ./day { Day, Interview }
 import ./days
 import ./history
 import ./hours
@@ -71,6 +72,12 @@ export mutation decline(
       }
   }
 
+  claim every slot: Slot {
+    if succeeds and rules_out(scope, seen.value.slot, slot) {
+      not may_be_booked(db, old tx.user_id, slot, office.slot_at(old db, old tx.now))
+    }
+  }
+
   (day_id, now) = (seen.value.day_id, office.slot_at(db, tx.now))
   (day, position) = access.own_interview(db, tx.user_id, day_id)
   seen.check_unchanged(assignment(db, day_id, day, position))
@@ -94,6 +101,24 @@ export mutation decline(
   prove if invariants.hold(old db) { invariants.hold(db) }
   subject = assignment(db, day_id, day, position).subject
   history.record(edit db, edit tx, day.candidate_id, "declined {subject} on {slot.label()}", reason)
+}
+
+spec fn rules_out(scope: Scope, declined: Slot, slot: Slot) -> Bool {
+  match scope {
+    :hour => slot == declined
+    :date => slot.date == declined.date and slot.has_room_for(1)
+    :candidate => false
+  }
+}
+
+// Whether `State.rules` would let a change give someone a new interview in this hour.
+spec fn may_be_booked(db: State, person_id: Text, slot: Slot, now: Slot) -> Bool {
+  any candidate_id: Text {
+    any interview: Interview {
+      interview.interviewer_id == person_id
+        and booking_rules.may_book(db, candidate_id, interview, slot, now)
+    }
+  }
 }
 
 // Any other interviews that they have in those hours still stand.

@@ -180,7 +180,7 @@ pub fn Model.decline(edit self, index: Int, person_id: Text, scope: Scope) -> Bo
   hour = @release(index, person_id) else return false
   match scope {
     :hour => @set_free(person_id, hour, false)
-    :date => for other in 0..24 { @set_free(person_id, other, false) }
+    :date => for other in 0..24 { _ = @free.swap_remove((person_id, other)) }
     :candidate => _ = @recused.add((person_id, @visits[index].candidate_id))
   }
 
