@@ -27,6 +27,10 @@ pub fn Slot.has_begun(self, now: Slot) -> Bool {
 pub fn Slot.label(self) -> Text { "{date_label(@date)} at {hour_label(@hour)}" }
 
 pub fn office_hours(date: time.Date) -> List<Slot> {
+  claim every slot: Slot {
+    result.has(slot) == (slot.date == date and 7 <= slot.hour < 20)
+  }
+
   var hours = List<Slot>()
   for hour in opening_hour..closing_hour { hours.push(Slot { date, hour }) }
   hours

@@ -84,17 +84,10 @@ export mutation decline(
   slot = day.slot(position)
   if slot.has_begun(now) { fail calls.invalid("That interview has already begun.") }
 
-  days.save(edit db, edit tx, day_id, day.with_gap_at(position))
-  prove if invariants.hold(old db) { invariants.hold(db) }
-  prove if invariants.hold(old db) {
-    every id: Text {
-      if db.days.row(id) is some(it) { not it.introduces(day.candidate_id, tx.user_id) }
-    }
-  }
-
+  leave_gap(edit db, edit tx, day_id, day, position)
   match scope {
-    :hour => clear_hours(edit db, tx.user_id, [slot], now)
-    :date => clear_hours(edit db, tx.user_id, office_hours(slot.date), now)
+    :hour => clear_hours(edit db, tx.user_id, [slot], now, tx.now)
+    :date => clear_hours(edit db, tx.user_id, office_hours(slot.date), now, tx.now)
     :candidate => db.recusals.put((day.candidate_id, tx.user_id), tx.now)
   }
 
@@ -121,13 +114,33 @@ spec fn may_be_booked(db: State, person_id: Text, slot: Slot, now: Slot) -> Bool
   }
 }
 
+fn leave_gap(edit db: State, edit tx: Tx, day_id: Str, day: Day, position: Size) {
+  proved require db.days.row(day_id) == day and position < day.interviews.size
+  claim if invariants.hold(old db) { invariants.hold(db) }
+  claim if invariants.hold(old db) and day.interviews[position].interviewer_id is some(person_id) {
+    every id: Text {
+      if db.days.row(id) is some(it) { not it.introduces(day.candidate_id, person_id) }
+    }
+  }
+
+  days.save(edit db, edit tx, day_id, day.with_gap_at(position))
+}
+
 // Any other interviews that they have in those hours still stand.
-fn clear_hours(edit db: State, person_id: Str, declined: [Slot], now: Slot) {
+fn clear_hours(edit db: State, person_id: Str, declined: [Slot], now: Slot, at: Moment) {
+  claim if invariants.hold(old db) { invariants.hold(db) }
+  claim every slot in declined {
+    slot.has_begun(now) or not hours.is_marked_free(db, person_id, slot)
+  }
+
   for slot in declined {
     invariant hours.keeps_booked_hours(old db, db)
     invariant if invariants.hold(old db) { invariants.hold(db) }
 
-    if not slot.has_begun(now) and not db.is_booked(person_id, slot) {
+    if slot.has_begun(now) { continue }
+    if db.is_booked(person_id, slot) {
+      db.declined_hours.put((person_id, slot), at)
+    } else {
       db.free_hours.remove((person_id, slot))
     }
   }

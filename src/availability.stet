@@ -3,6 +3,7 @@ import time
 import ../share/slots { Slot }
 import ./day { Day, Interview }
 import ./eligibility { can_keep_times, is_staffed, may_take }
+import ./hours
 import ./planner { has_subject, is_offered, Lineup, Offer, reorders }
 import ./state { State }
 import ./subjects
@@ -31,7 +32,7 @@ pub fn obstacle(db: State, day_id: Str, day: Day, offer: Offer, now: Slot) -> Ob
   if not db.qualifications.has((subject_id, person_id)) { return :not_qualified }
   if db.recusals.has((day.candidate_id, person_id)) { return :recused }
   if day.taken_off.has(person_id) { return :taken_off }
-  if not db.free_hours.has((person_id, slot)) { return :busy }
+  if not hours.is_marked_free(db, person_id, slot) { return :busy }
   if db.days.find(it => it.interviewer_hour, (person_id, slot)) is some((id, _)) and id != day_id {
     return :busy
   }

@@ -21,6 +21,7 @@ pub fn may_book(db: State, candidate_id: Str, interview: Interview, slot: Slot, 
   not slot.has_begun(now)
     and db.qualifications.has((interview.subject_id, person_id))
     and db.free_hours.has((person_id, slot))
+    and not db.declined_hours.has((person_id, slot))
     and not db.recusals.has((candidate_id, person_id))
 }
 

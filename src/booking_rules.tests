@@ -11,7 +11,7 @@ fn broken_by(before: Str, after: Str, hour: Int = 9) -> Text? {
 test "only someone who is qualified and free is booked" {
   rule = "only someone who is qualified and free is booked"
   expect broken_by("code:-", "code:ann") is none
-  expect broken_by("code:-", each("code:di", "code:ed", "code:flo")) == rule
+  expect broken_by("code:-", each("code:di", "code:ed", "code:flo", "code:gus")) == rule
   expect broken_by("code:-", "code:ann", hour: 10) == rule
 }
 

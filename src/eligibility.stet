@@ -52,6 +52,7 @@ pub spec fn may_take(
   not slot.has_begun(now)
     and db.qualifications.row((subject_id, person_id)) is not none
     and db.free_hours.row((person_id, slot)) is not none
+    and db.declined_hours.row((person_id, slot)) is none
     and db.recusals.row((day.candidate_id, person_id)) is none
     and not day.taken_off.has(person_id)
     and not is_booked_elsewhere(db, day_id, person_id, slot)

@@ -24,7 +24,7 @@ export query week(user: User, db: State, now: Now, date: time.Date?) -> Week {
   Week {
     monday,
     now: current,
-    free: hours.filter(slot => is_marked_free(db, user.id, slot)),
+    free: hours.filter(slot => is_marked_free(db, user.id, slot) or db.is_booked(user.id, slot)),
     booked: hours.filter(slot => db.is_booked(user.id, slot)),
     like_last_week: hours.filter(slot => {
       not slot.has_begun(current) and was_free_a_week_before(db, user.id, slot)
@@ -41,6 +41,7 @@ export mutation set_free(edit db: State, edit tx: Tx, hours: Slots, is_free: Boo
     office.check_usable(slot, 1, now)
     if is_free {
       db.free_hours.put((tx.user_id, slot), tx.now)
+      db.declined_hours.remove((tx.user_id, slot))
     } else if db.is_booked(tx.user_id, slot) {
       fail calls.invalid("You have an interview on {slot.label()}. Decline it first.")
     } else {
@@ -58,7 +59,7 @@ pub spec fn keeps_booked_hours(before: State, after: State) -> Bool {
 }
 
 pub fn is_marked_free(db: State, person_id: Str, slot: Slot) -> Bool {
-  db.free_hours.has((person_id, slot))
+  db.free_hours.has((person_id, slot)) and not db.declined_hours.has((person_id, slot))
 }
 
 fn was_free_a_week_before(db: State, person_id: Str, slot: Slot) -> Bool {

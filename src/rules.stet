@@ -21,6 +21,7 @@ pub fn may_change_records(before: State, after: State, tx: Tx) -> Bool {
     history: _,
     names: _,
     free_hours: _,
+    declined_hours: _,
     time_zone: _,
   } = after
 
@@ -32,6 +33,7 @@ pub fn may_change_records(before: State, after: State, tx: Tx) -> Bool {
 
 pub fn may_change_hours(before: State, after: State, tx: Tx) -> Bool {
   after.free_hours.all_changes(before.free_hours, (key, _, _) => key.0 == tx.user_id)
+    and after.declined_hours.all_changes(before.declined_hours, (key, _, _) => key.0 == tx.user_id)
 }
 
 pub fn may_change_zone(before: State, after: State, tx: Tx) -> Bool {

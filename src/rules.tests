@@ -8,11 +8,11 @@ import ./planner { lineup }
 import ./state { Candidate, Subject, UserName }
 
 // Zoe's day starts on Tuesday at 10. Ann, Bo and Cy cover both subjects and are free for both
-// hours. Di covers nothing, Ed has no hours, and Flo has declined Zoe.
+// hours. Di covers nothing, Ed has no hours, Flo has declined Zoe, and Gus has declined 10 AM.
 pub fn sample(interviews: Str) -> State {
   var db = State {}
   db.candidates.put("zoe", candidate("Zoe"))
-  for person in ["ann", "bo", "cy", "di", "ed", "flo"] {
+  for person in ["ann", "bo", "cy", "di", "ed", "flo", "gus"] {
     for (subject, slot) in [("code", march(2, 10)), ("design", march(2, 11))] {
       if person != "di" { db.qualifications.put((subject, person), Moment.epoch()) }
       if person != "ed" { db.free_hours.put((person, slot), Moment.epoch()) }
@@ -20,6 +20,7 @@ pub fn sample(interviews: Str) -> State {
   }
 
   db.recusals.put(("zoe", "flo"), Moment.epoch())
+  db.declined_hours.put(("gus", march(2, 10)), Moment.epoch())
   set_day(edit db, interviews)
   db
 }
@@ -66,6 +67,8 @@ test "only recruiters change their records" {
 test "only you can change your free hours" {
   who = each("ann", "bo", "rita")
   expect is_allowed(who, db => db.free_hours.put(("ann", march(3, 9)), Moment.epoch()))
+    == (who == "ann")
+  expect is_allowed(who, db => db.declined_hours.put(("ann", march(2, 10)), Moment.epoch()))
     == (who == "ann")
 }
 

@@ -51,6 +51,10 @@ pub type State {
 
   // The hours that each person has marked free. The row says when they did.
   pub free_hours: store.Table<(Text, Slot), Moment> = store.Table(),
+
+  // Hours that were booked when their owner declined the whole date. Each stays in `free_hours` for
+  // the sake of that interview, but takes no other. The row says when it was declined.
+  pub declined_hours: store.Table<(Text, Slot), Moment> = store.Table(),
   pub time_zone: Text = "UTC",
   pub candidates: store.Table<Text, Private<Candidate>, store.InMemory, CandidateIndexes> =
     store.Table(),

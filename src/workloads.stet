@@ -3,6 +3,7 @@ import time
 import server/backend { Now, User }
 import ../share/slots { Slot }
 import ./access
+import ./hours
 import ./office
 import ./state { State }
 
@@ -25,7 +26,11 @@ fn workload(db: State, person_id: Str, now: Slot) -> Workload {
 
   for (_, slot) in db.free_hours.all().under(person_id).after((person_id, now)).keys() {
     if time.days_between(now.date, slot.date) > 14 { break }
-    if db.is_booked(person_id, slot) { found.interviews += 1 } else { found.free_hours += 1 }
+    if db.is_booked(person_id, slot) {
+      found.interviews += 1
+    } else if hours.is_marked_free(db, person_id, slot) {
+      found.free_hours += 1
+    }
   }
 
   found
