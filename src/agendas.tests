@@ -1,6 +1,7 @@
 // A recruiter plans and confirms days through the page.
 import test_tabs { BrowserTab, css }
 import server/scenarios { becomes_true, wait }
+import ./account { signed_in }
 import ./candidates { add_candidate }
 import ./company { Company, summary }
 import ./main { play }
@@ -103,5 +104,20 @@ test "whoever has fewer interviews in that week is proposed" {
     tab.click("Interviewer for Coding")
     expect tab.texts(css("[role=option] :is(.name, small)"))
       == ["Cy", "0 interviews that week", "Ann", "2 interviews that week"]
+  })
+}
+
+test "a subject that's retired while it's ticked can be unticked" {
+  play(() => {
+    firm = Company()
+    tab = firm.open(firm.zoe)
+    for target in ["Plan a day", "Coding", "Design"] { tab.click(target) }
+    signed_in("admin").send(Server.subjects.set_retired(firm.coding, true))
+    wait(3s)
+    tab.click("Propose a lineup")
+    expect tab.is_visible("Coding has been retired.")
+    tab.click("Coding")
+    tab.click("Propose a lineup")
+    expect shown_lineup(tab) == "10 AM Design Bo"
   })
 }
