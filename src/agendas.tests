@@ -121,3 +121,22 @@ test "a subject that's retired while it's ticked can be unticked" {
     expect shown_lineup(tab) == "10 AM Design Bo"
   })
 }
+
+test "whichever subjects are retired meanwhile, a day's form keeps each tick in view" {
+  play(() => {
+    firm = Company.with_confirmed_day()
+    values = firm.rita.send(Server.subjects.add("Values"))
+    (tab, admin) = (firm.open(firm.zoe), signed_in("admin"))
+    clicks: List<Str> = each(
+      ["Plan a day", "Coding", "Design", "Values"],
+      ["Day options", "Change time or subjects", "Values"],
+    )
+    for target in clicks { tab.click(target) }
+    for id in [firm.coding, values] {
+      admin.send(Server.subjects.set_retired(id, each(true, false)))
+    }
+
+    wait(3s)
+    expect ["Coding", "Design", "Values"].all(name => tab.is_checked(name))
+  })
+}
