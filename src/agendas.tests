@@ -1,4 +1,5 @@
 // A recruiter plans and confirms days through the page.
+import calls { Edit }
 import test_tabs { BrowserTab, css }
 import server/scenarios { becomes_true, wait }
 import ./account { signed_in }
@@ -138,5 +139,17 @@ test "whichever subjects are retired meanwhile, a day's form keeps each tick in 
 
     wait(3s)
     expect ["Coding", "Design", "Values"].all(name => tab.is_checked(name))
+  })
+}
+
+test "a lineup that has been adjusted holds still when one of its subjects is renamed" {
+  play(() => {
+    firm = Company()
+    firm.add_day(firm.zoe)
+    tab = firm.open(firm.zoe)
+    tab.click("Try another order")
+    _ = signed_in("admin").send(Server.subjects.rename(firm.coding, Edit.of("Coding", "Code")))
+    wait(3s)
+    expect shown_lineup(tab) == "10 AM Design Bo, 11 AM Code Ann"
   })
 }
