@@ -4,7 +4,7 @@ import test_tabs { BrowserTab, css }
 import server/scenarios { becomes_true, wait }
 import ./account { signed_in }
 import ./candidates { add_candidate }
-import ./company { Company, summary }
+import ./company { Company, Member, summary }
 import ./main { play }
 
 with scenarios, test_tabs
@@ -151,5 +151,29 @@ test "a lineup that has been adjusted holds still when one of its subjects is re
     _ = signed_in("admin").send(Server.subjects.rename(firm.coding, Edit.of("Coding", "Code")))
     wait(3s)
     expect shown_lineup(tab) == "10 AM Design Bo, 11 AM Code Ann"
+  })
+}
+
+test "an adjusted repair starts over only if the day changes, and shows everyone's current name" {
+  play(() => {
+    (firm, di, admin) = (Company.with_confirmed_day(), Member("Di"), signed_in("admin"))
+    for subject_id in [firm.coding, firm.design] { firm.qualify(di, subject_id) }
+    for member in [firm.cy, di] { member.set_free([10, 11]) }
+    firm.ann.decline(:date)
+    tab = firm.open(firm.zoe)
+    tab.click("Interviewer for Coding")
+    tab.click(css("[role=option] .name", text: "Di"))
+
+    (coding, bos_name, dis_name) = (each("Coding", "Code"), each("Bo", "Bob"), each("Di", "Diana"))
+    _ = admin.send(Server.subjects.rename(firm.coding, Edit.of("Coding", coding)))
+    _ = firm.bo.client.send(Server.account.rename(Edit.of("Bo", bos_name)))
+    _ = di.client.send(Server.account.rename(Edit.of("Di", dis_name)))
+    wait(3s)
+    expect shown_lineup(tab) == "10 AM {coding} {dis_name}, 11 AM Design {bos_name}"
+    expect tab.texts(css(".change")) == ["New", "Unchanged"]
+
+    firm.bo.decline(:date)
+    wait(3s)
+    expect shown_lineup(tab) == "10 AM {coding} Cy, 11 AM Design {dis_name}"
   })
 }
