@@ -18,6 +18,22 @@ pub fn as_text(agenda: Agenda) -> Text {
   text
 }
 
+pub fn without_names(agenda: Agenda) -> (Slot, Bool, List<(Text, Text?)>) {
+  ids = agenda.seats.map(seat => (seat.subject_id, seat.interviewer?.id))
+  (agenda.start, agenda.is_confirmed, ids)
+}
+
+// Someone who is no longer on offer keeps the name that they had.
+pub fn with_current_names(plan: Plan, seats: [Seat]) -> List<Seat> {
+  seats.map(seat => {
+    saved = plan.agenda.seats.first_where(it => it.subject_id == seat.subject_id)
+    option = plan.options.first_where(it => it.person.id == seat.interviewer?.id)
+    var named = Seat { ..seat, subject: saved?.subject else seat.subject }
+    if option is some(found) { named.interviewer = found.person }
+    named
+  })
+}
+
 // Everyone who could take a subject at a position, with the least busy first.
 pub fn options_at(plan: Plan, subject_id: Str, position: Int) -> List<Option> {
   plan.options

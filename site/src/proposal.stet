@@ -12,24 +12,25 @@ import ./lineups { Change }
 
 pub view Proposal(plan: Plan) {
   // The lineup holds still while it's being read. If it goes out of date, the recruiter is told.
-  var seats: List<Seat> = plan.proposals.first() else []
+  var chosen: List<Seat> = plan.proposals.first() else []
   var order = 0
+  live seats = lineups.with_current_names(plan, @chosen)
   live decision = calls.deciding_on(plan.agenda)
   live problem = lineups.problem(plan, @seats)
 
   fn propose(index: Int) {
     @order = if index < plan.proposals.size { index } else { 0 }
-    @seats = plan.proposals.get(@order) else []
+    @chosen = plan.proposals.get(@order) else []
   }
 
   fn assign(subject_id: Str, person: Colleague) {
-    for edit seat in @seats {
+    for edit seat in @chosen {
       if seat.subject_id == subject_id { seat.interviewer = copy person }
     }
   }
 
   task start_over {
-    restart on plan.agenda
+    restart on lineups.without_names(plan.agenda)
 
     propose(0)
   }
