@@ -58,7 +58,12 @@ pub data Briefing { name: Text, position: Text, notes: Text }
 
 pub fn briefing(db: State, user: User, day_id: Str) -> Briefing {
   claim if succeeds {
-    db.days.row(day_id) is some(saved) and saved.interviews.any(it => it.interviewer_id == user.id)
+    db.days.row(day_id) is some(saved)
+      and saved.interviews.any(it => it.interviewer_id == user.id)
+      and db.candidates.row(saved.candidate_id) is some(row)
+      and row.read(private_rows.read_as(row.owner)) is some(theirs)
+      and result
+        == (Briefing { name: theirs.name, position: theirs.position, notes: theirs.briefing })
   }
 
   (own_day, _) = own_interview(db, user.id, day_id)
