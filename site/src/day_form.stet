@@ -43,7 +43,9 @@ pub view DayDialog(
       <h2>{title}</h2>
       children()
       if @listed is some(listed) {
-        offered = listed.filter(it => not it.is_retired or initial.subject_ids.has(it.id) or @chosen.has(it.id))
+        offered = listed.filter(
+          it => not it.is_retired or initial.subject_ids.has(it.id) or @chosen.has(it.id)
+        )
         <SubjectBoxes offered={offered} chosen={edit @chosen}/>
       }
       <div class="when">
