@@ -2,10 +2,13 @@
 
 ## Open questions about the spec
 - **Does "the same candidate twice" reach past one day?** We say yes: someone who is on one of a candidate's days is never put on another. A candidate is known by their email address.
+- **Should a candidate who comes back be recognized?** They aren't if they were deleted, or their address was edited, and they're then entered afresh. They can then meet the same people again, even one who declined them for good. The alternative is to keep a hash of each old address with who has met them, so that deleting no longer erases everything.
 - **What if the candidate doesn't turn up?** The app can't tell, so an interview counts as held once its hour has begun, and its interviewer isn't offered for that candidate again.
 - **What may a repair change when no replacement is free?** It reorders the interviews within the same hours, and disturbs as few of the remaining interviewers as it can. It never moves the candidate's date or starting hour. Only a recruiter does that.
 - **What if one gap has a replacement and another doesn't?** The times are only kept if every gap can be filled. Otherwise the whole day may be reordered.
-- **Can an interview stop having begun?** Yes, if an admin sets a time zone that turns the office's clock back. It can then be declined or canceled like any other, which forgets that those two met. We allow it, since a zone is usually changed because the old one was wrong.
+- **Can an interview stop having begun?** Yes, if an admin sets a time zone that turns the office's clock back. It can then be declined, moved or canceled like any other, so those two can be booked to meet again. We allow it, since a zone is usually changed because the old one was wrong. The alternative is to refuse the new zone until those hours have begun in it too, and until then nobody could decline them.
+- **Should the rest of a missed day be repaired?** It isn't, since its subjects can't all be covered. So once an hour has begun with nobody booked, a later decline gets no repair, even if a replacement is free. The alternative is to repair the remaining hours and drop that subject.
+- **Who is told of a decline if the day's recruiter has been disabled or demoted?** Nobody is mailed, and the gap only shows on the recruiters' screens. The alternative is to mail every recruiter.
 - **May someone who declined be asked again?** They choose. They decline that hour, that whole date, or that candidate for good.
 
 ## Rules that must always hold
@@ -24,9 +27,10 @@ Interview days:
 - Nobody is in two interviews at once, whether interviewer or candidate.
 - Someone is only booked for a subject that they cover, in an hour that they've marked free and that hasn't begun. So a proposal can't be confirmed if one of its interviewers has since become busy.
 - Someone who has declined a candidate for good is never booked for them.
+- Someone who has declined an hour or a date gets no new interview in it, unless they mark that hour free again.
 - A repair keeps everyone else's time and subject whenever qualified replacements are free.
 - An hour stays marked free while it's booked. To get it back, decline the interview.
-- An interview that has begun never changes, unless its candidate is deleted.
+- An interview that has begun never changes, unless its candidate is deleted or a new time zone turns the clock back.
 
 ## Other rules that a user would notice
 - Interviews start on the hour, and run between 7 AM and 8 PM on any day of the week.
@@ -43,4 +47,4 @@ Interview days:
 - An interviewer's past interviews are listed for 30 days.
 - Mail never names a candidate. Nobody is mailed about their own change, and only the recruiter who planned a day is mailed when it needs repair.
 - A mail that has been held up says only what's still true when it goes, and isn't sent if nothing is.
-- Deleting a candidate erases their days and history, so the app forgets who has met them.
+- Deleting a candidate erases their days and history, so the app forgets who has met them. Copies stay for a time in the store's files, and in backups.

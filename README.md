@@ -20,7 +20,7 @@ NOTES.md has the rules in full, and the open questions.
 
 **Proved for every change that the server can make**
 - Someone is only booked for a subject that they cover, in an hour that they've marked free and that hasn't begun.
-- Whenever anyone is booked, each of the day's subjects is covered exactly once, by a different person.
+- A change that books anyone leaves each of the day's subjects covered exactly once, by a different person.
 - Nobody is on two of a candidate's days, and no interviewer or candidate is in two interviews at once.
 - If there are qualified, free replacements for all of a day's gaps, a repair moves no subject and nobody else.
 - A booked hour stays marked free.
@@ -34,7 +34,7 @@ NOTES.md has the rules in full, and the open questions.
 - Confirming succeeds just when a recruiter sends a lineup that follows those rules, for a day that has a gap and is still as she saw it, with nobody whom she has taken off it. It saves that lineup.
 - A candidate's screen is sent all of their days. Every proposal for one can be confirmed at that moment, and there's a proposal whenever any lineup could be.
 - Given an up-to-date plan, the page objects to a lineup just when the server would refuse it. Keeping the plan up to date, and disabling Confirm, are only tested.
-- A decline that's accepted takes its sender off the day.
+- A decline that's accepted takes its sender off the day, and leaves them unbookable for the hour, the date or the candidate that they chose. That an hour stays so until they mark it again is only tested.
 - The recruiters' queries that src/privacy.stet lists give an interviewer the same refusal whatever is saved. The interviewer's own four don't depend on the history, which has the reasons for declines, or on who has declined a candidate. A new query isn't covered until it's listed.
 - A candidate's briefing is only returned for someone who is on that day, and only that function and one for recruiters can open a candidate or their history.
 
@@ -52,7 +52,8 @@ NOTES.md has the rules in full, and the open questions.
 - That the first proposal disturbs the fewest people, and then spreads the work. That's compared with trying every lineup.
 - The suggested hours, and that a valid request to mark hours, or to plan, change, cancel or decline, is accepted and does what it should. Those are compared with the model.
 - That an interviewer can't tell a candidate's email address, who else has applied, or a colleague's address, free hours or bookings, and that no mutation's reply gives away a secret.
-- The mail, the history, and all that the screens show.
+- That someone who is disabled loses their subjects and coming interviews.
+- The mail, including after an outage, the history, and all that the screens show.
 - Pages that are out of date, lost replies, restarts, and people acting at once. The gate tries each race in only a few orders.
 
 ## Finding your way
