@@ -1,6 +1,8 @@
 import calls { Seen }
 import random
-import server/scenarios { Checkpoint, checkpoint, kill, last_as_reply, set_peer, start, wait }
+import server/scenarios {
+  Checkpoint, checkpoint, kill, last_as_reply, set_disk_fault, set_peer, start, wait,
+}
 import ./account { address_of, signed_in }
 import ./agendas
 import ./candidates
@@ -103,6 +105,27 @@ test "after an outage, a recruiter is asked for a repair only if it's still need
     wait(30m)
     expect mail_since(since)[0]
       == if is_repaired { "" } else { "Needs repair: Tue, Mar 2 at 10 AM" }
+  })
+}
+
+test "a recruiter who is demoted while their mail is held up isn't sent it" {
+  play(() => {
+    (firm, admin, since) = (Company.with_confirmed_day(), signed_in("admin"), checkpoint())
+    set_peer("smtp", :down)
+    firm.ann.decline(:hour)
+    admin.send(Server.people.set_role(id_of(admin, "Rita"), :interviewer))
+    set_peer("smtp", :ok)
+    wait(30m)
+    expect mail_since(since)[0] == ""
+  })
+}
+
+test "a notice isn't dropped as untrue while its change is still being saved" {
+  play(() => {
+    (firm, since) = (Company(), checkpoint())
+    set_disk_fault(:slow(2s))
+    firm.confirm(firm.add_day(firm.zoe))
+    expect mail_since(since)[1] == "New interview: Coding on Tue, Mar 2 at 10 AM"
   })
 }
 
