@@ -43,8 +43,7 @@ pub fn announce(edit tx: Tx, db: State, day_id: Str, before: Day, after: Day?) {
   now = office.slot_at(db, tx.now)
   (had, has) = (coming_interviews(before, now), coming_interviews(after, now))
   var found = for_interviewers(had, has)
-  needs_repair = after is some(day) and is_broken(day) and has.size < had.size
-  if needs_repair and still_recruits(tx, before.recruiter_id) {
+  if after is some(day) and is_broken(day) and has.size < had.size {
     found.push(Notice { person_id: before.recruiter_id, broken_day_id: day_id })
   }
 
@@ -54,10 +53,6 @@ pub fn announce(edit tx: Tx, db: State, day_id: Str, before: Day, after: Day?) {
 }
 
 fn is_broken(day: Day) -> Bool { day.is_confirmed and day.has_gaps() }
-
-fn still_recruits(tx: Tx, person_id: Str) -> Bool {
-  tx.members.get(person_id) is some(member) and member.role >= Role.recruiter.rank()
-}
 
 fn for_interviewers(had: Map<Text, Booking>, has: Map<Text, Booking>) -> List<Notice> {
   var found = List<Notice>()
@@ -130,6 +125,7 @@ pub fn send_queued() {
 fn send(mailer: Mailer, site_url: Href, notice: Notice) {
   member = database.members().get(notice.person_id) else return
   if member.disabled { return }
+  if notice.broken_day_id is not none and member.role < Role.recruiter.rank() { return }
   headline = notice.wording(database.state()) else return
   address =
     smtp.Address.parse_international(member.name) else fail jobs.give_up(error.other("bad address"))
