@@ -1,7 +1,10 @@
 // Every proved rule about time takes the current hour from `slot_at`, which has no proof.
+import calls { Seen }
 import server/scenarios { wait }
 import ./account { signed_in }
+import ./assignments
 import ./company { Company }
+import ./days
 import ./hours { march }
 import ./main { play }
 
@@ -20,14 +23,46 @@ test hour_in {
   "America/New_York", "2027-03-14T14:00:00Z"    => march(14, 10)
 }
 
-test "a zone that turns the office's clock back makes a begun interview a coming one"
+fn change_zone(name: Str) {
+  _ = signed_in("admin").send(Server.office.set_zone(Edit.of("UTC", name)))
+}
+
+test "a zone that turns the clock back has to wait until the interviews have begun in it too"
     with scenarios {
   play(() => {
     firm = Company.with_confirmed_day()
-    wait(25h)
-    expect firm.ann.upcoming()[0].has_begun
-    _ = signed_in("admin").send(Server.office.set_zone(Edit.of("UTC", "America/New_York")))
-    expect firm.ann.upcoming()[0].assignment.slot == march(2, 10)
-    expect firm.ann.decline(:hour) succeeds
+    seen = Seen.of(firm.latest(firm.zoe).agenda)
+    bos = Seen.of(firm.bo.upcoming()[0].assignment)
+    refusal = "The interview on Tue, Mar 2 at 11 AM has begun, but wouldn't have in that zone. "
+      + "Try again once that hour has come there."
+
+    // Tuesday at 1 PM, and at 6:59 PM.
+    for time_passing in [28h, 5h + 59m] {
+      wait(time_passing)
+      expect change_zone("America/Los_Angeles") fails e and e.message == refusal
+      expect firm.rita.send(Server.office.clock()).zone == "UTC"
+      expect firm.latest(firm.zoe).stage is :finished
+    }
+
+    wait(1m)
+    change_zone("America/Los_Angeles")
+    expect firm.rita.send(Server.office.clock()).now == march(2, 11)
+    expect firm.rita.send(Server.days.cancel(seen)) fails e
+      and e.message == "There's nothing left to cancel."
+    expect firm.rita.send(Server.days.change(seen, march(3, 10), [firm.coding])) fails e
+      and e.message == "This day has already begun."
+    expect firm.bo.client.send(Server.assignments.decline(bos, :hour, "")) fails e
+      and e.message == "That interview has already begun."
+  })
+}
+
+test "a zone is accepted before anything has begun, or if it turns the clock forward"
+    with scenarios {
+  play(() => {
+    firm = Company.with_confirmed_day()
+    (time_passing, zone) = each((24h + 30m, "America/Los_Angeles"), (28h, "Europe/Berlin"))
+    wait(time_passing)
+    change_zone(zone)
+    expect firm.rita.send(Server.office.clock()).zone == zone
   })
 }
