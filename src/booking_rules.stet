@@ -70,3 +70,14 @@ pub fn begun_interviews_stay(before: State, after: State, now: Slot) -> Bool {
     })
   })
 }
+
+// The two hours are one moment, on the office's clock before a change and after it.
+pub fn begun_interviews_stay_begun(before: State, old_now: Slot, new_now: Slot) -> Bool {
+  new_now == old_now or before.days.all().to_list().all(((_, day)) => {
+    day.positions().all(position => {
+      day.interviews[position].interviewer_id is none
+        or not day.slot(position).has_begun(old_now)
+        or day.slot(position).has_begun(new_now)
+    })
+  })
+}

@@ -32,6 +32,19 @@ test "an interview that has begun never changes" {
     == "an interview that has begun never changes"
 }
 
+// The rule that the admin breaks by turning the clock back an hour, at this hour on the day's date.
+fn broken_by_zone(interviews: Str, hour: Int) -> Text? {
+  now = march(2, 0).date.start_of_day() + 1h * hour
+  broken_rule(sample(interviews), "admin", now, db => { db.time_zone = "Atlantic/Azores" })
+}
+
+test "an interview that has begun stays begun" {
+  expect broken_by_zone("code:ann design:bo", hour: each(9, 12)) is none
+  expect broken_by_zone("code:ann design:-", hour: 11) is none
+  expect broken_by_zone("code:ann design:bo", hour: each(10, 11))
+    == "an interview that has begun stays begun"
+}
+
 test "a booked hour stays marked free" {
   rule = broken_rule(
     sample("code:ann"),

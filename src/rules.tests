@@ -43,10 +43,14 @@ fn is_allowed(user_id: Str, make_edit: fn(edit State)) -> Bool {
   broken_rule(sample("code:ann design:bo"), user_id, Moment.epoch(), make_edit) is none
 }
 
-// Rita is the only recruiter.
+table role_of(user_id: Str) -> Role {
+  "admin" => :admin
+  "rita"  => :recruiter
+  else    => :interviewer
+}
+
 pub fn broken_rule(before: State, user_id: Str, now: Moment, make_edit: fn(edit State)) -> Text? {
-  role = if user_id == "rita" { Role.recruiter } else { Role.interviewer }
-  var after = copy before, tx = saved_state.fake_tx(user_id, now, role.rank())
+  var after = copy before, tx = saved_state.fake_tx(user_id, now, role_of(user_id).rank())
   make_edit(edit after)
   saved_state.run_rules(before, after, edit tx)
   tx.broken_rule.map(rule => "{rule.text()}")

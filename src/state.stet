@@ -157,6 +157,12 @@ pub State is saved_state.Stored {
     )
     proved require kept_begun
 
+    kept_clock = tx.keeps_rule(
+      "an interview that has begun stays begun",
+      booking_rules.begun_interviews_stay_begun(before, now, office.slot_at(after, tx.now)),
+    )
+    proved require kept_clock
+
     kept_times = tx.keeps_rule(
       "a repair keeps the times if it can",
       booking_rules.repairs_keep_times(before, after, now),
