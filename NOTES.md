@@ -6,7 +6,6 @@
 - **What if the candidate doesn't turn up?** The app can't tell, so an interview counts as held once its hour has begun, and its interviewer isn't offered for that candidate again.
 - **What may a repair change when no replacement is free?** It reorders the interviews within the same hours, and disturbs as few of the remaining interviewers as it can. It never moves the candidate's date or starting hour. Only a recruiter does that.
 - **What if one gap has a replacement and another doesn't?** The times are only kept if every gap can be filled. Otherwise the whole day may be reordered.
-- **Can an interview stop having begun?** Yes, if an admin sets a time zone that turns the office's clock back. It can then be declined, moved or canceled like any other, so those two can be booked to meet again. We allow it, since a zone is usually changed because the old one was wrong. The alternative is to refuse the new zone until those hours have begun in it too, and until then nobody could decline them.
 - **Should the rest of a missed day be repaired?** It isn't, since its subjects can't all be covered. So once an hour has begun with nobody booked, a later decline gets no repair, even if a replacement is free. The alternative is to repair the remaining hours and drop that subject.
 - **Who is told of a decline if the day's recruiter has been disabled or demoted?** Nobody is mailed, and the gap only shows on the recruiters' screens. The alternative is to mail every recruiter.
 - **May someone who declined be asked again?** They choose. They decline that hour, that whole date, or that candidate for good.
@@ -30,11 +29,13 @@ Interview days:
 - Someone who has declined an hour or a date gets no new interview in it, unless they mark that hour free again.
 - A repair keeps everyone else's time and subject whenever qualified replacements are free.
 - An hour stays marked free while it's booked. To get it back, decline the interview.
-- An interview that has begun never changes, unless its candidate is deleted or a new time zone turns the clock back.
+- An interview that has begun never changes, unless its candidate is deleted.
+- A booked interview that has begun stays begun, whatever time zone is set.
 
 ## Other rules that a user would notice
 - Interviews start on the hour, and run between 7 AM and 8 PM on any day of the week.
 - Every time is on the office's clock, which is UTC until an admin sets it. Changing the zone leaves 10 AM at 10 AM.
+- A zone is refused while a booked interview that has begun wouldn't have begun in it. The refusal names the latest such hour, and says to try again once that has come in the new zone. An hour with nobody booked holds nothing up.
 - A proposal reserves nobody, and interviewers don't see it. The first recruiter to confirm gets the hour.
 - Among equal choices, a proposal picks whoever has the fewest interviews that week.
 - Hours can be marked, and days planned, up to a year ahead.

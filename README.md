@@ -12,6 +12,8 @@ Assembles a candidate's back-to-back interviews from qualified colleagues' free 
 
 That needs Node 22.15 or later. Sign in at http://127.0.0.1:8081, set the office's time zone in Settings, and invite your colleagues from People. Nobody can join without an invitation, and until you set up mail, each one is printed. Admins give out roles, and can demote or disable each other.
 
+Correcting the time zone may have to wait. A zone that turns the clock back is refused until every booked interview that has begun has begun there too.
+
 To check a change, run `stet prove --thorough` and then `stet test --thorough --scripts`. After changing a saved type, run `stet accept`.
 
 ## What's proved, and what isn't
@@ -25,6 +27,7 @@ NOTES.md has the rules in full, and the open questions.
 - If there are qualified, free replacements for all of a day's gaps, a repair moves no subject and nobody else.
 - A booked hour stays marked free.
 - Unless the candidate is deleted, an interview that has begun doesn't change, and someone who has declined them for good is never on their days again.
+- No change of time zone makes a booked interview that has begun a coming one.
 - Only recruiters change subjects, qualifications and candidates. All that an interviewer can do to a day is to give up their own interview.
 - Only you change your free hours or decline a candidate for good, and only an admin changes the time zone.
 
@@ -40,7 +43,7 @@ NOTES.md has the rules in full, and the open questions.
 
 **Where the proofs stop**
 - src/eligibility.stet says what "qualified and free" means, from the saved rows alone. A mistake there would be proved too, so a scene also compares the server with a separate model, src/model.tests.
-- "Begun" goes by the office's clock at the time of the change. Working out that hour is only tested, and changing the time zone can turn it back.
+- "Begun" goes by the office's clock at the time of the change. Working out that hour is only tested, and the machine's own clock is trusted not to go back.
 - They're about calls that return, so they don't rule out a panic. They trust Stet's store, its sign-in, and how it carries a call between the page and the server.
 - They're about this build's changes. Rows that another build saved are checked at the start, and the server doesn't start if they have a double booking, a second meeting, a booked hour that isn't free, a booking with a declined candidate or on an unconfirmed day, or a day with no candidate.
 
@@ -52,6 +55,7 @@ NOTES.md has the rules in full, and the open questions.
 - That the first proposal disturbs the fewest people, and then spreads the work. That's compared with trying every lineup.
 - The suggested hours, and that a valid request to mark hours, or to plan, change, cancel or decline, is accepted and does what it should. Those are compared with the model.
 - That an interviewer can't tell a candidate's email address, who else has applied, or a colleague's address, free hours or bookings, and that no mutation's reply gives away a secret.
+- That any other time zone is accepted, and which hour a refusal names.
 - That someone who is disabled loses their subjects and coming interviews.
 - The mail, including after an outage, the history, and all that the screens show.
 - Pages that are out of date, lost replies, restarts, and people acting at once. The gate tries each race in only a few orders.

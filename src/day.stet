@@ -154,6 +154,12 @@ pub fn Day.settled_count(self, now: Slot) -> Size {
   0
 }
 
+// The latest hour that someone is booked in, of those that begin after `earlier` and by `later`.
+pub fn Day.latest_booking_between(self, earlier: Slot, later: Slot) -> Slot? {
+  settled = @settled_count(later)
+  if settled == 0 or @slot(settled - 1).has_begun(earlier) { none } else { @slot(settled - 1) }
+}
+
 // This day at another time or with other subjects. Whoever's hour and subject are both still in it
 // stays booked.
 pub fn Day.changed(self, start: Slot, subject_ids: [Text]) -> Day {

@@ -2,7 +2,7 @@
 import calls { Edit }
 import time
 import tzdata
-import server/backend { Now, User }
+import server/backend { Now, Tx, User }
 import ../share/slots { Slot }
 import ./access
 import ./state { State }
@@ -15,12 +15,32 @@ export query clock(_user: User, db: State, now: Now) -> OfficeClock {
 
 export query zones(_user: User) -> List<Text> { tzdata.names() }
 
-export mutation set_zone(user: User, edit db: State, zone: Edit<Text>) -> Text {
+export mutation set_zone(user: User, edit db: State, edit tx: Tx, zone: Edit<Text>) -> Text {
   access.check_admin(user)
   name = zone.over(db.time_zone)
   if tzdata.load(name) is none { fail calls.invalid("Choose a time zone from the list.") }
+  old_now = slot_at(db, tx.now)
   db.time_zone = name
+
+  // It could otherwise be canceled, and its interviewer booked for that candidate again.
+  if latest_booking_between(db, slot_at(db, tx.now), old_now) is some(slot) {
+    fail calls.invalid(
+      "The interview on {slot.label()} has begun, but wouldn't have in that zone. "
+        + "Try again once that hour has come there."
+    )
+  }
+
   name
+}
+
+fn latest_booking_between(db: State, earlier: Slot, later: Slot) -> Slot? {
+  claim every id: Text {
+    if result is none and db.days.row(id) is some(day) {
+      day.latest_booking_between(earlier, later) is none
+    }
+  }
+
+  db.days.all().to_list().filter_map(((_, day)) => day.latest_booking_between(earlier, later)).max()
 }
 
 pub fn slot_at(db: State, moment: Moment) -> Slot {

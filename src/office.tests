@@ -3,6 +3,7 @@ import calls { Seen }
 import server/scenarios { wait }
 import ./account { signed_in }
 import ./assignments
+import ./candidates { add_candidate }
 import ./company { Company }
 import ./days
 import ./hours { march }
@@ -64,5 +65,25 @@ test "a zone is accepted before anything has begun, or if it turns the clock for
     wait(time_passing)
     change_zone(zone)
     expect firm.rita.send(Server.office.clock()).zone == zone
+  })
+}
+
+test "a refused zone names the latest hour that has begun with someone booked, on any day"
+    with scenarios {
+  play(() => {
+    firm = Company.with_confirmed_day()
+    firm.cy.set_free([9, 15])
+    for (name, hour) in [("Yuri", time.Hour(9)), ("Xena", 15)] {
+      id = add_candidate(firm.rita, name)
+      _ = firm.rita.send(Server.days.add(id, march(2, hour), [firm.coding]))
+      firm.confirm(firm.latest(id))
+    }
+
+    firm.bo.decline(:hour)
+    wait(28h)
+    expect change_zone("America/Los_Angeles") fails e and e.message.contains("Tue, Mar 2 at 10 AM")
+
+    // It's 10 AM there, and nobody is booked at 11.
+    change_zone("America/Sao_Paulo")
   })
 }
