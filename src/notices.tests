@@ -1,7 +1,7 @@
 import calls { Seen }
 import random
 import server/scenarios {
-  Checkpoint, checkpoint, kill, last_as_reply, set_disk_fault, set_peer, start, wait,
+  Checkpoint, checkpoint, kill, last_as_reply, set_disk_fault, set_peer, start, TestClient, wait,
 }
 import ./account { address_of, signed_in }
 import ./agendas
@@ -11,7 +11,7 @@ import ./confirming
 import ./days
 import ./hours { march }
 import ./main { play }
-import ./people { id_of }
+import ./people { id_of, invited }
 
 with scenarios
 
@@ -193,4 +193,56 @@ fn calendar_from_mail(name: Str, since: Checkpoint) -> List<Text> {
 test "a notice that an earlier release queued is sent as it was worded" {
   queued = json.decode<Notice>(`{"person_id": "ann", "headline": "Canceled: Golf"}`)
   expect queued.wording(State {}) == "Canceled: Golf"
+}
+
+// ## Who is asked for a repair
+
+const cast: [Str] = ["admin", "Rita", "Sam", "Tia", "Uma", "Ann", "Bo", "Cy"]
+
+// A name for each "Needs repair" that's sent about Zoe's day, once the relay is up.
+fn asked_to_repair(since: Checkpoint) -> List<Text> {
+  set_peer("smtp", :ok)
+  wait(30m)
+  cast.flat_map(name => {
+    since.outgoing_calls("MAIL {address_of(name)}")
+      .filter(sent => sent.header("subject") == "Needs repair: Tue, Mar 2 at 10 AM")
+      .map(_ => Text(name))
+  })
+}
+
+type Standing = recruiting | demoted | disabled
+
+fn set_standing(admin: TestClient, name: Str, standing: Standing) {
+  (id, role) =
+    (id_of(admin, name), if standing is :demoted { Role.interviewer } else { :recruiter })
+  admin.send(Server.people.set_role(id, role))
+  admin.send(Server.people.set_disabled(id, standing is :disabled))
+}
+
+test "a decline goes to the day's recruiter, or if she can't repair it, to everyone who can" {
+  play(() => {
+    (firm, admin, _) =
+      (Company.with_confirmed_day(), signed_in("admin"), invited("Sam", :recruiter))
+    admin.send(Server.people.invite("Tia", address_of("Tia"), :recruiter))
+    standing = each(Standing.all)
+    set_standing(admin, "Rita", standing)
+    wait(30s)
+    since = checkpoint()
+    firm.ann.decline(:hour)
+    expected: List<Text> = if standing is :recruiting { ["Rita"] } else { ["admin", "Sam"] }
+    expect asked_to_repair(since) == expected
+    expect since.outgoing_calls("MAIL").size == expected.size
+  })
+}
+
+test "a held-up mail goes to the other recruiters if the day's own is demoted meanwhile" {
+  play(() => {
+    (firm, admin, _) =
+      (Company.with_confirmed_day(), signed_in("admin"), invited("Sam", :recruiter))
+    since = checkpoint()
+    set_peer("smtp", :down)
+    firm.ann.decline(:hour)
+    set_standing(admin, "Rita", :demoted)
+    expect asked_to_repair(since) == ["admin", "Sam"]
+  })
 }
