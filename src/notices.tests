@@ -246,3 +246,39 @@ test "a held-up mail goes to the other recruiters if the day's own is demoted me
     expect asked_to_repair(since) == ["admin", "Sam"]
   })
 }
+
+// Ann loses her interview, by her own doing or by that of someone who can take her off it.
+fn make_gap(firm: Company, name: Str) {
+  if name == "Ann" { return firm.ann.decline(:hour) }
+  client = signed_in(name)
+  seen = Seen.of(client.send(Server.agendas.for_candidate(firm.zoe))[0].agenda)
+  client.send(Server.days.take_off(seen, firm.ann.id))
+}
+
+test "whoever comes and goes during an outage, those who can repair a day by then are asked, once" {
+  set_time_limit(3m)
+  seed = each(0..24)
+  play(() => {
+    var rng = random.new(seed)
+    (firm, admin) = (Company.with_confirmed_day(), signed_in("admin"))
+    names: List<Text> = ["Rita", "Sam", "Tia"]
+    for name in ["Sam", "Tia", "Uma"] { _ = invited(name, :recruiter) }
+    var standings = Map.of(names, name => (name, Standing.recruiting))
+    (maker, since) = (["Ann", "admin", "Uma"][seed % 3], checkpoint())
+
+    set_peer("smtp", :down, optional: true)
+    for round in 0..3 {
+      if round == 1 { make_gap(firm, maker) }
+      for name in names {
+        standings[name] = Standing.all[rng.below(3)]
+        set_standing(admin, name, standings[name])
+      }
+
+      wait(2m)
+    }
+
+    able = cast.filter(name => name is "admin" | "Uma" or standings.get(name) == some(:recruiting))
+    expected: List<Str> = if able.has("Rita") { ["Rita"] } else { able.filter(it => it != maker) }
+    expect asked_to_repair(since) == expected.map(name => Text(name))
+  })
+}
