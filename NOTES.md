@@ -7,7 +7,6 @@
 - **What may a repair change when no replacement is free?** It reorders the interviews within the same hours, and disturbs as few of the remaining interviewers as it can. It never moves the candidate's date or starting hour. Only a recruiter does that.
 - **What if one gap has a replacement and another doesn't?** The times are only kept if every gap can be filled. Otherwise the whole day may be reordered.
 - **Should the rest of a missed day be repaired?** It isn't, since its subjects can't all be covered. So once an hour has begun with nobody booked, a later decline gets no repair, even if a replacement is free. The alternative is to repair the remaining hours and drop that subject.
-- **Who is told of a decline if the day's recruiter has been disabled or demoted?** Nobody is mailed, and the gap only shows on the recruiters' screens. The alternative is to mail every recruiter.
 - **May someone who declined be asked again?** They choose. They decline that hour, that whole date, or that candidate for good.
 
 ## Rules that must always hold
@@ -31,6 +30,7 @@ Interview days:
 - An hour stays marked free while it's booked. To get it back, decline the interview.
 - An interview that has begun never changes, unless its candidate is deleted.
 - A booked interview that has begun stays begun, whatever time zone is set.
+- "Needs repair" reaches someone who can repair the day, unless they made the gap themselves, and never anyone who can't.
 
 ## Other rules that a user would notice
 - Interviews start on the hour, and run between 7 AM and 8 PM on any day of the week.
@@ -46,6 +46,7 @@ Interview days:
 - Someone whom a recruiter replaces isn't proposed for that day again until she changes it.
 - Taking a subject from someone, or retiring it, leaves confirmed interviews as they are. Disabling an account takes that person off their subjects and coming interviews.
 - An interviewer's past interviews are listed for 30 days.
-- Mail never names a candidate. Nobody is mailed about their own change, and only the recruiter who planned a day is mailed when it needs repair.
+- Mail never names a candidate. Nobody is mailed about their own change.
+- "Needs repair" goes to the recruiter who planned the day. If she is disabled or only an interviewer when it's to go, even after being held up, it goes instead to every recruiter and admin who has joined and isn't disabled.
 - A mail that has been held up says only what's still true when it goes, and isn't sent if nothing is.
 - Deleting a candidate erases their days and history, so the app forgets who has met them. Copies stay for a time in the store's files, and in backups.

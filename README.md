@@ -4,7 +4,7 @@ Assembles a candidate's back-to-back interviews from qualified colleagues' free 
 
 - **Recruiters** record who covers which subject, and choose a candidate's date, starting hour and up to four subjects. The app shows which starting hours would work, and proposes an order and an interviewer for each subject, to adjust and confirm.
 - **Interviewers** mark their free hours on a week grid, see their own interviews, and may decline one. They're mailed when an interview is booked, moved or canceled.
-- **After a decline,** the recruiter is mailed, and finds a repair waiting to be confirmed, or else a grid that shows why there's none.
+- **After a decline,** the recruiter is mailed, or every recruiter if she has stopped recruiting. She finds a repair waiting to be confirmed, or else a grid that shows why there's none.
 
 ## Starting it
 
@@ -38,6 +38,7 @@ NOTES.md has the rules in full, and the open questions.
 - A candidate's screen is sent all of their days. Every proposal for one can be confirmed at that moment, and there's a proposal whenever any lineup could be.
 - Given an up-to-date plan, the page objects to a lineup just when the server would refuse it. Keeping the plan up to date, and disabling Confirm, are only tested.
 - A decline that's accepted takes its sender off the day, and leaves them unbookable for the hour, the date or the candidate that they chose. That an hour stays so until they mark it again is only tested.
+- "Needs repair" is only addressed to recruiters and admins who have joined and aren't disabled: the day's own recruiter if she is one, and otherwise all of them, less any who know already. Recording who made the gap or has been mailed, and sending the mail, are only tested.
 - The recruiters' queries that src/privacy.stet lists give an interviewer the same refusal whatever is saved. The interviewer's own four don't depend on the history, which has the reasons for declines, or on who has declined a candidate. A new query isn't covered until it's listed.
 - A candidate's briefing is only returned for someone who is on that day, and only that function and one for recruiters can open a candidate or their history.
 

@@ -2,6 +2,7 @@
 // themselves.
 import calls
 import server/backend { User }
+import server/members
 import server/private_rows { Private }
 import ./day { Day }
 import ./roles { Role }
@@ -13,6 +14,12 @@ pub check Recruiter { pub readonly id: Text }
 
 pub fn is_recruiter(user: User) -> Bool { user.role >= Role.recruiter.rank() }
 pub fn is_admin(user: User) -> Bool { user.role >= Role.admin.rank() }
+
+pub fn can_repair(member: members.Member) -> Bool {
+  claim result == (member.role >= 1 and not member.invited and not member.disabled)
+
+  member.role >= Role.recruiter.rank() and not member.invited and not member.disabled
+}
 
 pub fn recruiter(user: User) -> Recruiter {
   claim succeeds == (user.role >= 1)

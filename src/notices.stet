@@ -5,13 +5,14 @@ import json { Json }
 import smtp
 import server/jobs
 import server/mail
+import server/members { Member }
 import server/saved_state { Tx }
 import ../share/slots { Slot }
+import ./access
 import ./account_mail
 import ./day { Day }
 import ./mail_settings { Mailer }
 import ./office
-import ./roles { Role }
 import ./state { database, State }
 import ./subjects
 
@@ -20,13 +21,14 @@ data Booking { subject_id: Text, slot: Slot }
 Booking is Json { is_saved = true }
 
 // What has changed for someone. Notices are sent in any order, and perhaps days late, so each is
-// worded as it's sent.
+// worded as it's sent. One about a broken day is for its recruiter, or whoever stands in for her.
 data Notice {
   person_id: Text,
   lost: Booking? = none,
   gained: Booking? = none,
   broken_day_id: Text? = none,
-  headline: Text? = none,  // only in a notice that an earlier release queued
+  known_to: List<Text> = [],  // whoever broke that day, and those who have been mailed about it
+  headline: Text? = none,     // only in a notice that an earlier release queued
 }
 
 Notice is Json { is_saved = true }
@@ -42,14 +44,16 @@ Notices is jobs.Queue {
 pub fn announce(edit tx: Tx, db: State, day_id: Str, before: Day, after: Day?) {
   now = office.slot_at(db, tx.now)
   (had, has) = (coming_interviews(before, now), coming_interviews(after, now))
-  var found = for_interviewers(had, has)
+  var found = for_interviewers(had, has).filter(notice => notice.person_id != tx.user_id)
   if after is some(day) and is_broken(day) and has.size < had.size {
-    found.push(Notice { person_id: before.recruiter_id, broken_day_id: day_id })
+    found.push(Notice {
+      person_id: before.recruiter_id,
+      broken_day_id: day_id,
+      known_to: [tx.user_id],
+    })
   }
 
-  for notice in found {
-    if notice.person_id != tx.user_id { Notices {}.add(edit tx, notice.person_id, notice) }
-  }
+  for notice in found { Notices {}.add(edit tx, notice.person_id, notice) }
 }
 
 fn is_broken(day: Day) -> Bool { day.is_confirmed and day.has_gaps() }
@@ -80,6 +84,10 @@ fn coming_interviews(version: Day?, now: Slot) -> Map<Text, Booking> {
   }
 
   found
+}
+
+fn Notice.asks_for_repair(self) -> Bool {
+  @broken_day_id is not none or @headline?.starts_with("Needs repair") == true
 }
 
 // Says as much of a notice as is still true. Whatever undid the rest has a notice of its own.
@@ -114,21 +122,80 @@ pub fn send_queued() {
 
   // One at a time for each person, so that a mail can't overtake one that was worded before it.
   options = jobs.Options { max_concurrent_per_owner: 1 }
-  Notices {}.run_calls(
+  Notices {}.run(
     database,
     :one_peer,
     job => send(mailer, site_url, job.value),
+    pass_on,
     options: options,
   )
 }
 
-fn send(mailer: Mailer, site_url: Href, notice: Notice) {
-  member = database.members().get(notice.person_id) else return
-  if member.disabled { return }
-  if notice.broken_day_id is not none and member.role < Role.recruiter.rank() { return }
-  headline = notice.wording(database.state()) else return
-  address =
-    smtp.Address.parse_international(member.name) else fail jobs.give_up(error.other("bad address"))
+// Mails just one of a notice's readers, and returns their id. So each is chosen as their mail goes,
+// and a failure repeats nobody else's.
+fn send(mailer: Mailer, site_url: Href, notice: Notice) -> Text? {
+  headline = notice.wording(database.state()) else return none
+  waiting = readers(notice)
+
+  // A mailbox that's gone, or full, mustn't keep the mail from the rest.
+  for member in waiting {
+    verdict = try_to_mail(mailer, site_url, member, headline)
+    if verdict is :give_up(refusal, _) and waiting.size > 1 {
+      Log.line("couldn't ask {member.id} for a repair: {refusal}")
+      return member.id
+    }
+
+    if verdict is :done(_) or member == waiting.last() {
+      jobs.require_sent(verdict)
+      return member.id
+    }
+  }
+
+  none
+}
+
+// After someone has stood in for a day's recruiter, the notice goes on to the others.
+fn pass_on(edit _db: State, edit tx: Tx, notice: Notice, reader_id: Text?) {
+  if reader_id is some(id) and id != notice.person_id {
+    Notices {}.add(edit tx, notice.person_id, Notice { ..notice, known_to: notice.known_to + [id] })
+  }
+}
+
+fn readers(notice: Notice) -> List<Member> {
+  if notice.asks_for_repair() {
+    return to_ask_for_repair(database.members().list().items, notice.person_id, notice.known_to)
+  }
+
+  member = database.members().get(notice.person_id) else return []
+  if member.disabled { [] } else { [member] }
+}
+
+fn to_ask_for_repair(everyone: [Member], recruiter_id: Str, known_to: [Text]) -> List<Member> {
+  claim every asked in result {
+    asked.role >= 1 and not asked.disabled and not asked.invited and not known_to.has(asked.id)
+  }
+
+  spec is_stranded = not (any it in everyone { it.id == recruiter_id and access.can_repair(it) })
+  claim every it in everyone {
+    if access.can_repair(it) and not known_to.has(it.id) {
+      result.has(it) == (it.id == recruiter_id or is_stranded)
+    }
+  }
+
+  able = everyone.filter(member => access.can_repair(member))
+  own = able.filter(member => member.id == recruiter_id)
+  responsible = if own.is_empty() { able } else { own }
+  responsible.filter(member => not known_to.has(member.id))
+}
+
+fn try_to_mail(
+  mailer: Mailer,
+  site_url: Href,
+  member: Member,
+  headline: Text,
+) -> error.Verdict<Text> {
+  address = smtp.Address.parse_international(member.name)
+    else return :give_up(error.other("bad address"), none)
   message = smtp.Mail {
     sender: smtp.Mailbox { name: "Interview Day Builder", address: mailer.sender },
     to: [smtp.Mailbox { name: "", address }],
@@ -138,5 +205,5 @@ fn send(mailer: Mailer, site_url: Href, notice: Notice) {
   }
 
   // It has no key, since a second try may be worded differently, and a mailbox would hide that.
-  jobs.require_sent(mail.try_send_smtp(mailer.relay, "", message))
+  mail.try_send_smtp(mailer.relay, "", message)
 }

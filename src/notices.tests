@@ -12,6 +12,7 @@ import ./days
 import ./hours { march }
 import ./main { play }
 import ./people { id_of, invited }
+import ./roles { Role }
 
 with scenarios
 
@@ -195,6 +196,14 @@ test "a notice that an earlier release queued is sent as it was worded" {
   expect queued.wording(State {}) == "Canceled: Golf"
 }
 
+test "a request for a repair that an earlier release queued is still only for recruiters" {
+  queued = each(
+    `{"person_id": "rita", "headline": "Needs repair: Tue, Mar 2 at 10 AM"}`,
+    `{"person_id": "rita", "broken_day_id": "day"}`,
+  )
+  expect json.decode<Notice>(queued).asks_for_repair()
+}
+
 // ## Who is asked for a repair
 
 const cast: [Str] = ["admin", "Rita", "Sam", "Tia", "Uma", "Ann", "Bo", "Cy"]
@@ -280,5 +289,55 @@ test "whoever comes and goes during an outage, those who can repair a day by the
     able = cast.filter(name => name is "admin" | "Uma" or standings.get(name) == some(:recruiting))
     expected: List<Str> = if able.has("Rita") { ["Rita"] } else { able.filter(it => it != maker) }
     expect asked_to_repair(since) == expected.map(name => Text(name))
+  })
+}
+
+test "a recruiter's own gap isn't mailed to anyone, unless she has stopped recruiting" {
+  play(() => {
+    (firm, admin, _) = (Company(), signed_in("admin"), invited("Sam", :recruiter))
+    rita = company.Member { client: copy firm.rita, id: id_of(admin, "Rita"), name: "Rita" }
+    firm.qualify(firm.bo, firm.design, can_cover: false)
+    firm.qualify(rita, firm.design)
+    rita.set_free([11])
+    firm.confirm(firm.add_day(firm.zoe))
+
+    // Disabling her is what makes the gap then, so the admin knows of it.
+    cases: List<(Standing, List<Text>)> = [
+      (:recruiting, []),
+      (:demoted, ["admin", "Sam"]),
+      (:disabled, ["Sam"]),
+    ]
+    (standing, expected) = cases[each(0..3)]
+    since = checkpoint()
+    set_standing(admin, "Rita", standing)
+    if standing is not :disabled { rita.decline(:hour) }
+    expect asked_to_repair(since) == expected
+  })
+}
+
+test "nobody stands in for a recruiter once her day has been repaired" {
+  play(() => {
+    (firm, admin, since) = (Company.with_confirmed_day(), signed_in("admin"), checkpoint())
+    set_peer("smtp", :down)
+    firm.ann.decline(:hour)
+    firm.confirm(firm.latest(firm.zoe))
+    set_standing(admin, "Rita", :demoted)
+    expect asked_to_repair(since) == []
+  })
+}
+
+test "a mailbox that's full or gone doesn't keep a repair from the other recruiters" {
+  play(() => {
+    (firm, admin) = (Company.with_confirmed_day(), signed_in("admin"))
+    for name in ["Sam", "Uma"] { _ = invited(name, :recruiter) }
+    set_standing(admin, "Rita", :disabled)
+    (since, code) = (checkpoint(), each(452, 550))
+    refusal = scenarios.Behavior { response: :status(code), path: address_of("admin") }
+    scenarios.set_peer_behavior("smtp", refusal)
+    firm.ann.decline(:hour)
+    wait(30s)
+    expect ["Sam", "Uma"].all(name => since.outgoing_calls("MAIL {address_of(name)}").size == 1)
+    expect asked_to_repair(since)
+      == if code == 452 { ["admin", "Sam", "Uma"] } else { ["Sam", "Uma"] }
   })
 }
