@@ -62,6 +62,40 @@ test "someone who is taken off a day isn't proposed for it again" with test_tabs
   })
 }
 
+test "saving a day as it is brings nobody back, and isn't in its history" with test_tabs {
+  play(() => {
+    firm = Company.with_confirmed_day()
+    tab = firm.open(firm.zoe)
+    for target in ["Replace Ann", "Take off the day"] { tab.click(target) }
+    events = firm.rita.send(Server.history.for_candidate(firm.zoe))
+
+    for target in ["Day options", "Change time or subjects"] { tab.click(target) }
+
+    // Ticking Coding again puts it last.
+    if each(false, true) {
+      for _ in 0..2 { tab.click("Coding") }
+    }
+
+    tab.click("Save changes")
+    expect not tab.is_visible("Change this day") and tab.is_visible("No repair fits")
+    expect shown_lineup(tab) == "10 AM Coding No interviewer, 11 AM Design Bo"
+    expect firm.bo.upcoming().size == 1
+    expect firm.rita.send(Server.history.for_candidate(firm.zoe)) == events
+  })
+}
+
+test "a real change to a day lets someone who was replaced be proposed again" {
+  play(() => {
+    firm = Company.with_confirmed_day()
+    firm.rita.send(Server.days.take_off(Seen.of(firm.latest(firm.zoe).agenda), firm.ann.id))
+    seen = Seen.of(firm.latest(firm.zoe).agenda)
+    firm.rita.send(Server.days.change(seen, march(2, 10), [firm.coding]))
+    expect summary(firm.latest(firm.zoe).proposals[0]) == "Coding: Ann"
+    expect firm.rita.send(Server.history.for_candidate(firm.zoe))[0].text
+      == "Rita changed a day to 1 interview from Tue, Mar 2 at 10 AM."
+  })
+}
+
 test "once a day has begun, only the rest of it can be canceled" {
   play(() => {
     firm = Company.with_confirmed_day()
