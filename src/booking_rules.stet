@@ -41,6 +41,17 @@ pub fn repairs_keep_times(before: State, after: State, now: Slot) -> Bool {
   })
 }
 
+// Until the day has another start, or other subjects.
+pub fn the_replaced_stay_off(before: State, after: State) -> Bool {
+  after.days.all_changes(before.days, (_, old_day, new_day) => {
+    (some(was), some(day)) = (old_day, new_day) else return true
+    was.taken_off.all(id => day.taken_off.has(id))
+      or day.start != was.start
+      or day.interviews.size != was.interviews.size
+      or was.interviews.any(had => not day.interviews.any(it => it.subject_id == had.subject_id))
+  })
+}
+
 // Whether each day on which someone has been booked was given a lineup that could be confirmed, and
 // changed in no other way.
 pub spec fn only_books_by_confirming(before: State, after: State, now: Slot) -> Bool {

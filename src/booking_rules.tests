@@ -26,6 +26,19 @@ test "a repair keeps the times if it can" {
   expect broken_by("code:- design:bo", moved) == "a repair keeps the times if it can"
 }
 
+test "someone who is replaced stays off the day" {
+  var before = sample("code:- design:bo")
+  _ = before.days.update("day", day => day.taken_off.push("ann"))
+  (after, is_same_day) = each(
+    ("code:- design:bo", true),
+    ("design:- code:-", true),
+    ("code:-", false),
+    ("golf:- design:bo", false),
+  )
+  rule = broken_rule(before, "rita", Moment.epoch(), db => set_day(edit db, after))
+  expect rule == if is_same_day { some("someone who is replaced stays off the day") } else { none }
+}
+
 test "an interview that has begun never changes" {
   expect broken_by("code:ann design:bo", "code:ann design:-", hour: 10) is none
   expect broken_by("code:ann design:bo", "code:- design:bo", hour: 10)

@@ -12,13 +12,24 @@ import ./candidates { add_candidate }
 import ./company { Company, Member }
 import ./confirming
 import ./days { SubjectIds }
+import ./history
 import ./hours { march }
 import ./main { play }
 import ./model { Model, Place, Places, subjects_of, Visit }
 import ./openings
 import ./subjects
 
-type Deed = free | unfree | qualify | plan | decline | change | cancel | take_off | let_time_pass
+type Deed =
+  | free
+  | unfree
+  | qualify
+  | plan
+  | decline
+  | change
+  | resave
+  | cancel
+  | take_off
+  | let_time_pass
 
 data Step {
   deed: Deed,
@@ -138,6 +149,13 @@ fn perform(firm: Company, edit office: Model, step: Step) {
     :change => expect is_accepted(
       () => rita.send(Server.days.change(seen, march(1, hour), subject_ids))
     ) == office.change(index, hour, subject_ids)
+    :resave => {
+      (start, same) = (latest.agenda.start, latest.agenda.seats.map(it => it.subject_id).reversed())
+      events = rita.send(Server.history.for_candidate(candidate_id))
+      expect is_accepted(() => rita.send(Server.days.change(seen, start, same)))
+        == office.change(index, start.hour, same)
+      expect rita.send(Server.history.for_candidate(candidate_id)) == events
+    }
     :cancel => expect is_accepted(() => rita.send(Server.days.cancel(seen))) == office.cancel(index)
     :take_off => expect is_accepted(() => rita.send(Server.days.take_off(seen, member.id)))
       == office.take_off(index, member.id)

@@ -103,6 +103,7 @@ pub fn Model.has_room_for(self, visit: Visit) -> Bool {
 
 // Whoever's hour and subject are both still in the day stays, and the other subjects fill it up.
 pub fn Visit.changed(self, hour: Int, subject_ids: [Text]) -> Visit {
+  if hour == @hour and subject_ids.sorted() == subjects_of(@places).sorted() { return self }
   kept = List.filled_by(subject_ids.size, i => {
     place = try @place_at(hour + i)
     if place.person_id is not none and subject_ids.has(place.subject_id) {

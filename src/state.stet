@@ -169,6 +169,12 @@ pub State is saved_state.Stored {
     )
     proved require kept_times
 
+    kept_taken_off = tx.keeps_rule(
+      "someone who is replaced stays off the day",
+      booking_rules.the_replaced_stay_off(before, after),
+    )
+    proved require kept_taken_off
+
     // That guard asks the planner, as `confirm` does. This judges the rows without it.
     proved require tx.skips_proof or booking_rules.only_books_by_confirming(before, after, now)
 
