@@ -25,6 +25,7 @@ NOTES.md has the rules in full, and the open questions.
 - A change that books anyone leaves each of the day's subjects covered exactly once, by a different person.
 - Nobody is on two of a candidate's days, and no interviewer or candidate is in two interviews at once.
 - If there are qualified, free replacements for all of a day's gaps, a repair moves no subject and nobody else.
+- Someone whom a recruiter has taken off a day stays off it until it has another start or other subjects.
 - A booked hour stays marked free.
 - Unless the candidate is deleted, an interview that has begun doesn't change, and someone who has declined them for good is never on their days again.
 - No change of time zone makes a booked interview that has begun a coming one.

@@ -161,16 +161,19 @@ pub fn Day.latest_booking_between(self, earlier: Slot, later: Slot) -> Slot? {
 }
 
 // This day at another time or with other subjects. Whoever's hour and subject are both still in it
-// stays booked.
+// stays booked. With the same start and subjects, in any order, it's the same day.
 pub fn Day.changed(self, start: Slot, subject_ids: [Text]) -> Day {
   claim result.start == start
     and result.candidate_id == @candidate_id
     and result.interviews.size == subject_ids.size
 
+  claim every interview in result.interviews { subject_ids.has(interview.subject_id) }
+  claim if @is_planned_as(start, subject_ids) { result == self }
+
   // It books nobody, and moves nobody.
   claim every i in 0..result.interviews.size {
     if result.interviews[i].interviewer_id is not none {
-      result.is_confirmed
+      (result.is_confirmed or result == self)
         and start.date == @start.date
         and @interviews.get(start.hour + i - @start.hour) == result.interviews[i]
     }
@@ -182,6 +185,7 @@ pub fn Day.changed(self, start: Slot, subject_ids: [Text]) -> Day {
     is_in_place_if_all_stay(self, result)
   }
 
+  if @is_planned_as(start, subject_ids) { return self }
   kept = List.filled_by(subject_ids.size, position => {
     there = try @interview_at(Slot { date: start.date, hour: start.hour + position })
     if there.interviewer_id is not none and subject_ids.has(there.subject_id) {
@@ -198,6 +202,12 @@ pub fn Day.changed(self, start: Slot, subject_ids: [Text]) -> Day {
   }
 
   Day { ..self, start, interviews, is_confirmed: kept.any(it => it is not none), taken_off: [] }
+}
+
+fn Day.is_planned_as(self, start: Slot, subject_ids: [Text]) -> Bool {
+  start == @start
+    and subject_ids.size == @interviews.size
+    and @interviews.all(interview => subject_ids.has(interview.subject_id))
 }
 
 // A day that had moved would have lost its first interview or its last.

@@ -52,6 +52,7 @@ export mutation change(
   office.check_usable(start, subject_ids.size, now)
   check_subjects(db, subject_ids, day.interviews)
   changed = day.changed(start, subject_ids)
+  if changed == day { return }
   check_candidate_is_free(db, id, changed)
   save(edit db, edit tx, id, changed)
   count = subject_ids.size.with_noun("interview", "interviews")
