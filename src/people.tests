@@ -1,6 +1,10 @@
-import test_tabs { open_tab }
+import calls { Edit }
+import test_tabs { css, open_tab }
 import server/scenarios { TestClient, anonymous, checkpoint }
 import ./account { address_of, mailed_code, signed_in }
+import ./candidates { add_candidate }
+import ./company { Company }
+import ./hours { march }
 import ./main { play }
 import ./people
 import ./reset
@@ -60,5 +64,32 @@ test "an admin can disable another, even the first, but not themselves" with sce
     ann.send(Server.people.set_disabled(id_of(ann, "admin"), true))
     expect first.send(Server.people.list()) fails e and e.kind is :signed_out
     expect ann.send(Server.people.set_disabled(ann_id, true)) fails e and e.kind is :forbidden
+  })
+}
+
+// ## Colleagues with one name
+
+test "two Anns are told apart by their addresses, which aren't copied" with scenarios, test_tabs {
+  play(() => {
+    firm = Company.with_confirmed_day()
+    _ = firm.cy.client.send(Server.account.rename(Edit.of("Cy", "Ann")))
+    firm.cy.set_free([11])
+    expect firm.rita.open_tab("/subjects").texts(css(".chip"))
+      == ["Ann (ann@example.com) ×", "Ann (cy@example.com) ×", "Bo ×"]
+
+    yuri = add_candidate(firm.rita, "Yuri")
+    _ = firm.rita.send(Server.days.add(yuri, march(2, 11), [firm.coding]))
+    tab = firm.open(yuri)
+    expect tab.texts(css(".interviewer-picker :is(.name, .address)")) == ["Ann", "cy@example.com"]
+    tab.click("Interviewer for Coding")
+    expect tab.texts(css("[role=option] .address")) == ["cy@example.com", "ann@example.com"]
+    tab.click(css("[role=option] .address", text: "ann@example.com"))
+    expect tab.texts(css(".interviewer-picker .address")) == ["ann@example.com"]
+
+    tab.click("Confirm day")
+    expect tab.texts(css(".seat .address")) == ["ann@example.com"]
+    expect firm.ann.upcoming().size == 2
+    tab.click("Copy agenda")
+    expect tab.copied() == "Tue, Mar 2 · 11 AM – 12 PM\n11 AM: Coding with Ann"
   })
 }
