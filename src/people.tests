@@ -1,6 +1,7 @@
 import calls { Edit }
 import test_tabs { css, open_tab }
-import server/scenarios { TestClient, anonymous, checkpoint }
+import unicode
+import server/scenarios { TestClient, anonymous, checkpoint, wait }
 import ./account { address_of, mailed_code, signed_in }
 import ./candidates { add_candidate }
 import ./company { Company }
@@ -91,5 +92,43 @@ test "two Anns are told apart by their addresses, which aren't copied" with scen
     expect firm.ann.upcoming().size == 2
     tab.click("Copy agenda")
     expect tab.copied() == "Tue, Mar 2 · 11 AM – 12 PM\n11 AM: Coding with Ann"
+  })
+}
+
+test "whatever people call themselves, each picker has an address beside just the shared names"
+    with scenarios, test_tabs {
+  set_time_limit(3m)
+  play(() => {
+    firm = Company()
+    members = [copy firm.ann, copy firm.bo, copy firm.cy]
+    firm.qualify(firm.bo, firm.coding)
+    firm.cy.set_free([10])
+    _ = firm.rita.send(Server.days.add(firm.zoe, march(2, 10), [firm.coding]))
+    _ = firm.rita.send(Server.subjects.add("Values"))
+    (day, subjects) = (firm.open(firm.zoe), firm.rita.open_tab("/subjects"))
+
+    names = [each("Ann", "Émile"), each("Bo", "ANN", "émile"), each("Cy", "bo", "Ann", "Rita")]
+    for i, member in members {
+      _ = member.client.send(Server.account.rename(Edit.of(member.name, names[i])))
+    }
+
+    wait(3s)
+    day.click("Interviewer for Coding")
+    subjects.click("Who covers Values")
+    lists = [
+      day.texts(css("[role=option]")),
+      subjects.texts(css("[role=option]")),
+      subjects.texts(css(".chip")),
+    ]
+
+    for i, member in members {
+      is_shared = names[i] == "Rita"
+        or names.count(name => unicode.lower(name) == unicode.lower(names[i])) > 1
+      for shown in lists {
+        with_address = shown.filter(text => text.contains(address_of(member.name)))
+        expect with_address.is_empty() != is_shared
+        expect with_address.all(text => text.contains(names[i]))
+      }
+    }
   })
 }
