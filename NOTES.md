@@ -45,6 +45,7 @@ Interview days:
 - Changing a day keeps whoever's hour and subject are both still in it, and releases the others at once. A save with the same start and the same subjects, in any order, leaves the day and its history as they were.
 - Someone whom a recruiter replaces isn't proposed for that day again until it has another start or other subjects.
 - Taking a subject from someone, or retiring it, leaves confirmed interviews as they are. Disabling an account takes that person off their subjects and coming interviews.
+- Where a recruiter picks who covers a subject or takes an interview, and on whoever is chosen, an email address is shown beside any name that two colleagues share, ignoring capitals. Everyone on People counts, even if they're only invited, or disabled. A copied agenda has no addresses.
 - An interviewer's past interviews are listed for 30 days.
 - Mail never names a candidate. Nobody is mailed about their own change.
 - "Needs repair" goes to the recruiter who planned the day. If she is disabled or only an interviewer when it's to go, even after being held up, it goes instead to every recruiter and admin who has joined and isn't disabled.

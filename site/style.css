@@ -10,6 +10,8 @@
 
 .person { display: inline-flex; gap: 0.5rem; align-items: center; min-width: 0; font-weight: 500 }
 .person .avatar { width: 1.75rem; height: 1.75rem; font-size: 0.6875rem }
+.person:has(.address) { padding-block: 0.25rem; text-align: start }
+.person .address { font-weight: 400; line-height: 1.2; overflow-wrap: anywhere; white-space: normal }
 .subject-badge { max-width: 100%; height: auto; font-size: 0.8125rem; white-space: normal }
 .interviewer-picker { width: 14rem; max-width: 100%; min-height: 2.5rem }
 .two-lines { display: grid }

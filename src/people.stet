@@ -4,6 +4,7 @@
 //
 // Nothing here sets a password or an address, since whoever can do that can sign in as anyone, and
 // read what's private to them. People choose their own passwords, by a link that's mailed to them.
+import unicode
 import server/backend { After, Staff, Tx }
 import server/members
 import server/password_reset
@@ -32,6 +33,7 @@ pub fn add_first_admin() {
 pub data Person {
   key id: Text,
   name: Text,
+  is_name_shared: Bool,
   email: Text,
   role: Role,
   is_invited: Bool,
@@ -40,9 +42,15 @@ pub data Person {
 }
 
 export query list(staff: Staff) -> List<Person> {
-  database.members().list().items.map(member => Person {
+  db = database.state()
+  named = database.members().list().items.map(member => (member, account.name_of(db, member.id)))
+  var bearers = Map<Text, Int>()
+  for (_, name) in named { bearers.get_or_insert(unicode.name_key(name), 0) += 1 }
+
+  named.map(((member, name)) => Person {
     id: member.id,
-    name: account.name_of(database.state(), member.id),
+    name,
+    is_name_shared: bearers[unicode.name_key(name)] > 1,
     email: member.name,
     role: roles.with_rank(member.role),
     is_invited: member.invited,

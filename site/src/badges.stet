@@ -22,8 +22,12 @@ pub view SubjectBadge(name: Str, hue: Int) {
   <span class="badge subject-badge hue-{hue}">{name}</span>
 }
 
-pub view PersonName(name: Str) {
+pub view PersonName(name: Str, address: Text? = none) {
   <span class="person">
-    <Avatar name={name} aria-hidden="true"/><span class="name">{name}</span>
+    <Avatar name={name} aria-hidden="true"/>
+    <span class="two-lines">
+      <span class="name">{name}</span>
+      if address is some(shown) { <small class="address muted">{shown}</small> }
+    </span>
   </span>
 }

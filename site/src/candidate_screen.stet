@@ -10,11 +10,13 @@ import ../../src/candidates { Profile }
 import ../../src/days
 import ../../src/history
 import ../../src/office
+import ../../src/people
 import ./candidate_forms { EditCandidateDialog }
 import ./day_card { DayCard }
 import ./day_form { DayDialog, Wanted }
 import ./history_list { HistoryList }
 import ./layout { Heading }
+import ./namesakes
 import ./shell { Shell }
 
 view CandidateScreen(id: Text) at "/candidates/{id}" in Shell {
@@ -22,7 +24,9 @@ view CandidateScreen(id: Text) at "/candidates/{id}" in Shell {
   live plans = await Server.agendas.for_candidate(id)
   live events = await Server.history.for_candidate(id)
   live clock = await Server.office.clock()
+  live everyone = await Server.people.list()
   var is_planning = false
+  live addresses = namesakes.among(@everyone)
   live details = @profile.details
   live about =
     [Text(@details.position), "{@details.email}"].filter(part => not part.is_blank()).join(" · ")
@@ -40,7 +44,7 @@ view CandidateScreen(id: Text) at "/candidates/{id}" in Shell {
           "Nothing is planned yet. Choose a date and up to four subjects, and you'll get a proposal."
         </p>
       }
-      for plan in @plans key plan.agenda.id { <DayCard plan={plan}/> }
+      for plan in @plans key plan.agenda.id { <DayCard plan={plan} addresses={@addresses}/> }
     </div>
     <aside class="stack">
       <h2>"Briefing"</h2>

@@ -6,10 +6,11 @@ import ../../share/slots { hour_label }
 import ./badges { PersonName, StageBadge, SubjectBadge }
 import ./day_menu { DayMenu, ReplaceButton }
 import ./lineups
+import ./namesakes { Addresses }
 import ./proposal { Proposal }
 import ./shortage { Shortage }
 
-pub view DayCard(plan: Plan) {
+pub view DayCard(plan: Plan, addresses: Addresses) {
   var is_changing = false
 
   <div class="card stack day-card">
@@ -23,9 +24,9 @@ pub view DayCard(plan: Plan) {
       }
     </div>
     if not plan.proposals.is_empty() {
-      <Proposal plan={plan}/>
+      <Proposal plan={plan} addresses={addresses}/>
     } else if plan.stage is not :no_lineup {
-      <SavedLineup plan={plan}/>
+      <SavedLineup plan={plan} addresses={addresses}/>
     }
     if plan.stage is :no_lineup | :no_repair { <Shortage plan={plan}/> }
     if plan.stage is :missed {
@@ -56,12 +57,12 @@ view CopyButton(agenda: Agenda) {
   </button>
 }
 
-view SavedLineup(plan: Plan) {
+view SavedLineup(plan: Plan, addresses: Addresses) {
   <ol class="timeline">
     for position, seat in plan.agenda.seats {
       <SeatRow hour={plan.agenda.start.hour + position} seat={seat}>
         if seat.interviewer is some(person) {
-          <PersonName name={person.name}/>
+          <PersonName name={person.name} address={addresses.get(person.id)}/>
           if position >= plan.settled { <ReplaceButton agenda={plan.agenda} person={person}/> }
         } else {
           <span class="muted name">"No interviewer"</span>

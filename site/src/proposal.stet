@@ -9,8 +9,9 @@ import ../../src/confirming
 import ./badges { PersonName }
 import ./day_card { SeatRow }
 import ./lineups { Change }
+import ./namesakes { Addresses }
 
-pub view Proposal(plan: Plan) {
+pub view Proposal(plan: Plan, addresses: Addresses) {
   // The lineup holds still while it's being read. If it goes out of date, the recruiter is told.
   var chosen: List<Seat> = plan.proposals.first() else []
   var order = 0
@@ -45,11 +46,12 @@ pub view Proposal(plan: Plan) {
       change = lineups.change(plan.agenda, seat, position)
       <SeatRow hour={plan.agenda.start.hour + position} seat={seat}>
         if change is :unchanged {
-          <PersonName name={seat.interviewer?.name else ""}/>
+          <Interviewer seat={seat} addresses={addresses}/>
         } else {
           <InterviewerPicker
             seat={seat}
             options={lineups.options_for(plan, @seats, position)}
+            addresses={addresses}
             on.pick={assign(seat.subject_id, value)}
           />
         }
@@ -105,19 +107,30 @@ view ChangeBadge(change: Change) {
   }
 }
 
-view InterviewerPicker(seat: Seat, options: List<Option>, on.pick: Colleague) {
+view Interviewer(seat: Seat, addresses: Addresses) {
+  person = seat.interviewer else return
+
+  <PersonName name={person.name} address={addresses.get(person.id)}/>
+}
+
+view InterviewerPicker(
+  seat: Seat,
+  options: List<Option>,
+  addresses: Addresses,
+  on.pick: Colleague,
+) {
   <menus.Select
     class="interviewer-picker"
     aria-label="Interviewer for {seat.subject}"
     disabled={options.is_empty()}
   >
-    view label() { <PersonName name={seat.interviewer?.name else ""}/> }
+    view label() { <Interviewer seat={seat} addresses={addresses}/> }
     for option in options key option.person.id {
       <menus.Option
         selected={option.person.id == seat.interviewer?.id}
         on.click={on.pick(option.person)}
       >
-        <PersonName name={option.person.name}/>
+        <PersonName name={option.person.name} address={addresses.get(option.person.id)}/>
         <small class="muted">
           "{option.workload.with_noun("interview", "interviews")} that week"
         </small>

@@ -8,6 +8,7 @@ import widgets/menus
 import ../../src/people { Person }
 import ../../src/subjects { ListedSubject }
 import ./layout { DialogButtons, Field, Heading }
+import ./namesakes
 import ./shell { Shell }
 
 view SubjectsScreen() at "/subjects" in Shell {
@@ -73,10 +74,12 @@ view SubjectCard(subject: ListedSubject, everyone: List<Person>) {
 // Each chip is saved by itself, so two recruiters can work on one subject at once.
 view CoverPicker(subject: ListedSubject, everyone: List<Person>) {
   var search = ""
-  live chosen = subject.covered_by.map(person => Option { value: person.id, label: person.name })
+  live addresses = namesakes.among(everyone)
+  live chosen = subject.covered_by.map(person => option_for(person.id, person.name, @addresses))
   live options = everyone
-    .filter(person => not person.is_disabled and text_search.contains(person.name, @search))
-    .map(person => Option { value: person.id, label: person.name })
+    .filter(person => not person.is_disabled)
+    .map(person => option_for(person.id, person.name, @addresses))
+    .filter(option => text_search.contains(option.label, @search))
 
   fn save(wanted: List<Option>) {
     for added in wanted.filter(option => not @chosen.has(option)) {
@@ -96,6 +99,11 @@ view CoverPicker(subject: ListedSubject, everyone: List<Person>) {
     on.search={@search = value}
     on.change={save(value)}
   />
+}
+
+fn option_for(id: Text, name: Text, addresses: namesakes.Addresses) -> Option {
+  address = addresses.get(id) else return Option { value: id, label: name }
+  Option { value: id, label: "{name} ({address})" }
 }
 
 view RenameDialog(subject: ListedSubject, on.close) {
