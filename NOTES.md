@@ -25,7 +25,7 @@ Interview days:
 - Nobody is in two interviews at once, whether interviewer or candidate.
 - Someone is only booked for a subject that they cover, in an hour that they've marked free and that hasn't begun. So a proposal can't be confirmed if one of its interviewers has since become busy.
 - Someone who has declined a candidate for good is never booked for them.
-- Someone who has declined an hour or a date gets no new interview in it, unless they mark that hour free again.
+- A declined hour takes no new interview until its owner marks that very hour again. Declining a date declines each of its hours.
 - A repair keeps everyone else's time and subject whenever qualified replacements are free.
 - An hour stays marked free while it's booked. To get it back, decline the interview.
 - An interview that has begun never changes, unless its candidate is deleted.

@@ -135,6 +135,10 @@ fn clear_hours(edit db: State, person_id: Str, declined: [Slot], now: Slot, at: 
 
   for slot in declined {
     invariant hours.keeps_booked_hours(old db, db)
+    invariant every key: (Text, Slot) {
+      if (old db).declined_hours.row(key) is not none { db.declined_hours.row(key) is not none }
+    }
+
     invariant if invariants.hold(old db) { invariants.hold(db) }
 
     if slot.has_begun(now) { continue }

@@ -108,6 +108,26 @@ test "someone who has declined a date isn't booked on it again, until they mark 
   })
 }
 
+test "marking another hour doesn't free a declined one, and nor does repeating its week"
+    with test_tabs {
+  play(() => {
+    firm = Company.with_confirmed_day()
+    yuri = add_candidate(firm.rita, "Yuri")
+    firm.confirm(firm.add_day(yuri))
+    expect summary(firm.latest(yuri).agenda.seats) == "Design: Bo, Coding: Ann"
+    firm.ann.decline(:date)
+    firm.rita.send(Server.days.cancel(Seen.of(firm.latest(yuri).agenda)))
+
+    firm.ann.set_free([12])
+    expect firm.ann.client.send(Server.hours.week(none)).free == [march(2, 12)]
+    expect firm.latest(firm.zoe).stage is :no_repair
+
+    tab = firm.ann.client.open_tab("/hours")
+    for target in ["Next week", "Repeat the week before"] { tab.click(target) }
+    expect firm.ann.client.send(Server.hours.week(march(9, 0).date)).free == [march(9, 12)]
+  })
+}
+
 test "a day that's under way is repaired around the interview that has begun" {
   play(() => {
     firm = Company.with_confirmed_day()

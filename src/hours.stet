@@ -18,6 +18,19 @@ pub data Week {
 
 // The caller's own week, which is the one that has `date` in it, or else the current one.
 export query week(user: User, db: State, now: Now, date: time.Date?) -> Week {
+  claim if succeeds {
+    every slot in result.free {
+      counts_as_free(db, user.id, slot) or db.is_booked(user.id, slot)
+    }
+  }
+
+  claim if succeeds {
+    every slot in result.like_last_week {
+      slot.date.plus_days(-7) is some(earlier)
+        and counts_as_free(db, user.id, Slot { date: earlier, hour: slot.hour })
+    }
+  }
+
   current = office.slot_at(db, now)
   monday = (date else current.date).monday()
   hours = dates_from(monday, 7).flat_map(day => slots.office_hours(day))
@@ -34,9 +47,27 @@ export query week(user: User, db: State, now: Now, date: time.Date?) -> Week {
 
 // allow(mass-assignment): A Slot is only a date and an hour.
 export mutation set_free(edit db: State, edit tx: Tx, hours: Slots, is_free: Bool) {
+  claim every person_id: Text {
+    every slot: Slot {
+      if succeeds {
+        counts_as_free(db, person_id, slot)
+          == if person_id == old tx.user_id and hours.has(slot) {
+            is_free
+          } else {
+            counts_as_free(old db, person_id, slot)
+          }
+      }
+    }
+  }
+
   now = office.slot_at(db, tx.now)
   for slot in hours {
     invariant keeps_booked_hours(old db, db)
+    invariant every key: (Text, Slot) {
+      if (old db).declined_hours.row(key) is not none and db.declined_hours.row(key) is none {
+        is_free and db.free_hours.row(key) == tx.now
+      }
+    }
 
     office.check_usable(slot, 1, now)
     if is_free {
@@ -48,6 +79,12 @@ export mutation set_free(edit db: State, edit tx: Tx, hours: Slots, is_free: Boo
       db.free_hours.remove((tx.user_id, slot))
     }
   }
+}
+
+// For claims, so that they don't share a mistake with `is_marked_free`.
+spec fn counts_as_free(db: State, person_id: Str, slot: Slot) -> Bool {
+  db.free_hours.row((person_id, slot)) is not none
+    and db.declined_hours.row((person_id, slot)) is none
 }
 
 pub spec fn keeps_booked_hours(before: State, after: State) -> Bool {

@@ -36,6 +36,13 @@ pub fn may_change_hours(before: State, after: State, tx: Tx) -> Bool {
     and after.declined_hours.all_changes(before.declined_hours, (key, _, _) => key.0 == tx.user_id)
 }
 
+// A row of `free_hours` has this change's time if this change marked that hour.
+pub fn declined_hours_stay(before: State, after: State, tx: Tx) -> Bool {
+  after.declined_hours.all_changes(before.declined_hours, (key, _, declined) => {
+    declined is not none or after.free_hours.get(key) == tx.now
+  })
+}
+
 pub fn may_change_zone(before: State, after: State, tx: Tx) -> Bool {
   after.time_zone == before.time_zone or tx.role >= Role.admin.rank()
 }

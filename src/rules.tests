@@ -76,6 +76,16 @@ test "only you can change your free hours" {
     == (who == "ann")
 }
 
+test "a declined hour stays so until it's marked again" {
+  (now, marked) = (Moment.epoch() + 1h, each(march(2, 10), march(2, 11)))
+  rule = broken_rule(sample("code:ann"), "gus", now, db => {
+    db.free_hours.put(("gus", marked), now)
+    db.declined_hours.remove(("gus", march(2, 10)))
+  })
+
+  expect (rule is none) == (marked == march(2, 10))
+}
+
 test "only an admin sets the time zone" {
   expect not is_allowed("rita", db => { db.time_zone = "Asia/Tokyo" })
 }

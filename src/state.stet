@@ -116,6 +116,12 @@ pub State is saved_state.Stored {
     )
     proved require kept_hours
 
+    kept_declines = tx.keeps_rule(
+      "a declined hour stays so until it's marked again",
+      rules.declined_hours_stay(before, after, tx),
+    )
+    proved require kept_declines
+
     kept_zone =
       tx.keeps_rule("only an admin sets the time zone", rules.may_change_zone(before, after, tx))
     proved require kept_zone
