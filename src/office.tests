@@ -87,3 +87,20 @@ test "a refused zone names the latest hour that has begun with someone booked, o
     change_zone("America/Sao_Paulo")
   })
 }
+
+test "a zone that turns the clock back doesn't free the early hours of a date that was declined"
+    with scenarios {
+  play(() => {
+    firm = Company.with_confirmed_day()
+    firm.ann.set_free([9])
+    wait(24h + 30m)
+    firm.ann.decline(:date)
+    change_zone("America/Los_Angeles")
+
+    yuri = add_candidate(firm.rita, "Yuri")
+    _ = firm.rita.send(Server.days.add(yuri, march(2, 9), [firm.coding]))
+    expect firm.latest(yuri).stage is :no_lineup
+    firm.ann.set_free([9])
+    expect firm.latest(yuri).stage is :to_confirm
+  })
+}
