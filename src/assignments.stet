@@ -74,7 +74,7 @@ export mutation decline(
 
   claim every slot: Slot {
     if succeeds and rules_out(scope, seen.value.slot, slot) {
-      not may_be_booked(db, old tx.user_id, slot, office.slot_at(old db, old tx.now))
+      every clock: Slot { not may_be_booked(db, old tx.user_id, slot, clock) }
     }
   }
 
