@@ -40,7 +40,7 @@ Interview days:
 - Among equal choices, a proposal picks whoever has the fewest interviews that week.
 - Hours can be marked, and days planned, up to a year ahead.
 - A proposal that's on screen holds still. If it goes out of date, it says why, and can be proposed again. It starts over if the day changes, if for a while no lineup fits, or on a reload.
-- Declining an hour or a date clears those free hours, and marking them again undoes that. Any other interview on that date stands, but its hour doesn't become free if it's released. Declining a candidate can't be undone.
+- Declining an hour or a date clears those free hours, even any that have begun, and marking them again undoes that. Any other interview on that date stands, but its hour doesn't become free if it's released. Declining a candidate can't be undone.
 - An interview can be declined until its hour begins. If an hour begins with nobody booked, the day is missed and can't be repaired. It can be moved if none of its interviews has been held, and otherwise the rest can be canceled and planned as a new day.
 - Changing a day keeps whoever's hour and subject are both still in it, and releases the others at once. A save with the same start and the same subjects, in any order, leaves the day and its history as they were.
 - Someone whom a recruiter replaces isn't proposed for that day again until it has another start or other subjects.

@@ -38,7 +38,7 @@ NOTES.md has the rules in full, and the open questions.
 - Confirming succeeds just when a recruiter sends a lineup that follows those rules, for a day that has a gap and is still as she saw it, with nobody whom she has taken off it. It saves that lineup.
 - A candidate's screen is sent all of their days. Every proposal for one can be confirmed at that moment, and there's a proposal whenever any lineup could be.
 - Given an up-to-date plan, the page objects to a lineup just when the server would refuse it. Keeping the plan up to date, and disabling Confirm, are only tested.
-- A decline that's accepted takes its sender off the day, and leaves them unbookable for the hour, the date or the candidate that they chose.
+- A decline that's accepted takes its sender off the day, and leaves them unbookable for the hour, the date or the candidate that they chose, whatever the clock says later.
 - Marking hours changes whether the sender is free in just those hours, and changes nobody else's. A week only shows an hour as free, or offers to repeat it, if it's marked and not declined. That nothing but marking adds a free hour is only tested.
 - "Needs repair" is only addressed to recruiters and admins who have joined and aren't disabled: the day's own recruiter if she is one, and otherwise all of them, less any who know already. Recording who made the gap or has been mailed, and sending the mail, are only tested.
 - The recruiters' queries that src/privacy.stet lists give an interviewer the same refusal whatever is saved. The interviewer's own four don't depend on the history, which has the reasons for declines, or on who has declined a candidate. A new query isn't covered until it's listed.

@@ -86,8 +86,8 @@ export mutation decline(
 
   leave_gap(edit db, edit tx, day_id, day, position)
   match scope {
-    :hour => clear_hours(edit db, tx.user_id, [slot], now, tx.now)
-    :date => clear_hours(edit db, tx.user_id, office_hours(slot.date), now, tx.now)
+    :hour => clear_hours(edit db, tx.user_id, [slot], tx.now)
+    :date => clear_hours(edit db, tx.user_id, office_hours(slot.date), tx.now)
     :candidate => db.recusals.put((day.candidate_id, tx.user_id), tx.now)
   }
 
@@ -126,12 +126,11 @@ fn leave_gap(edit db: State, edit tx: Tx, day_id: Str, day: Day, position: Size)
   days.save(edit db, edit tx, day_id, day.with_gap_at(position))
 }
 
-// Any other interviews that they have in those hours still stand.
-fn clear_hours(edit db: State, person_id: Str, declined: [Slot], now: Slot, at: Moment) {
+// Any other interviews that they have in those hours still stand. Hours that have begun are cleared
+// too, since a new time zone can bring them back.
+fn clear_hours(edit db: State, person_id: Str, declined: [Slot], at: Moment) {
   claim if invariants.hold(old db) { invariants.hold(db) }
-  claim every slot in declined {
-    slot.has_begun(now) or not hours.is_marked_free(db, person_id, slot)
-  }
+  claim every slot in declined { not hours.is_marked_free(db, person_id, slot) }
 
   for slot in declined {
     invariant hours.keeps_booked_hours(old db, db)
@@ -141,7 +140,6 @@ fn clear_hours(edit db: State, person_id: Str, declined: [Slot], now: Slot, at: 
 
     invariant if invariants.hold(old db) { invariants.hold(db) }
 
-    if slot.has_begun(now) { continue }
     if db.is_booked(person_id, slot) {
       db.declined_hours.put((person_id, slot), at)
     } else {
