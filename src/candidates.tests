@@ -40,6 +40,7 @@ test "a recruiter adds, edits and deletes a candidate" with test_tabs {
     tab.click("Zoe")
     tab.click("Candidate options")
     tab.click("Delete candidate")
+    expect tab.has_text(css("dialog"), "The app will forget who has met or declined Zoe.")
     tab.click("Delete")
     expect tab.texts(css(".row-link")) == ["Yuri"]
   })

@@ -2,7 +2,7 @@ import test_tabs { css }
 import server/scenarios { wait }
 import ./agendas { shown_lineup }
 import ./candidates
-import ./company { Company, summary }
+import ./company { Company, Member, summary }
 import ./hours { march }
 import ./main { play }
 import ./people
@@ -107,6 +107,45 @@ test "once a day has begun, only the rest of it can be canceled" {
       and e.message.contains("already begun")
     firm.rita.send(Server.days.cancel(seen))
     expect summary(firm.latest(firm.zoe).agenda.seats) == "Coding: Ann"
+  })
+}
+
+// Zoe also has Culture with Di at noon.
+fn with_longer_day() -> Company {
+  (firm, di) = (Company(), Member("Di"))
+  culture = firm.rita.send(Server.subjects.add("Culture"))
+  firm.qualify(di, culture)
+  di.set_free([12])
+  _ = firm.rita.send(Server.days.add(firm.zoe, march(2, 10), [firm.coding, firm.design, culture]))
+  firm.confirm(firm.latest(firm.zoe))
+  firm
+}
+
+const advice = "Cancel the rest of the day, and plan the remaining subjects as a new day."
+
+test "a missed day that can't be moved says what to do, while it has hours to come" with test_tabs {
+  play(() => {
+    firm = with_longer_day()
+    firm.bo.decline(:date)
+    wait(25h + 59m)
+    tab = firm.open(firm.zoe)
+    expect tab.is_visible("No repair fits") and not tab.is_visible(advice)
+    wait(11m)
+    expect tab.is_visible("Missed") and tab.is_visible(advice)
+    wait(52m)
+    expect tab.is_visible("Missed") and not tab.is_visible(advice)
+  })
+}
+
+test "a missed day isn't to be canceled if it can be moved, or if its last hour has begun"
+    with test_tabs {
+  play(() => {
+    (firm, is_movable) = (Company.with_confirmed_day(), each(true, false))
+    if is_movable { firm.ann.decline(:date) } else { firm.bo.decline(:date) }
+    wait(if is_movable { 25h } else { 26h })
+    tab = firm.open(firm.zoe)
+    expect tab.is_visible("Missed") and not tab.is_visible(advice)
+    expect tab.is_visible("Find another time") == is_movable
   })
 }
 

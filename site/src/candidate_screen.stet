@@ -44,7 +44,7 @@ view CandidateScreen(id: Text) at "/candidates/{id}" in Shell {
           "Nothing is planned yet. Choose a date and up to four subjects, and you'll get a proposal."
         </p>
       }
-      for plan in @plans key plan.agenda.id { <DayCard plan={plan} addresses={@addresses}/> }
+      for plan in @plans key plan.agenda.id { <DayCard plan={plan} now={@clock.now} addresses={@addresses}/> }
     </div>
     <aside class="stack">
       <h2>"Briefing"</h2>
@@ -83,7 +83,8 @@ view CandidateMenu(profile: Profile) {
   action delete() {
     skip if running
 
-    detail = "Their details, days and history will be erased, and their interviewers released."
+    detail = "Their details, days and history will be erased, and their interviewers released. "
+      + "The app will forget who has met or declined {profile.details.name}."
     if await dialog.confirm(
       "Delete {profile.details.name}?",
       detail,

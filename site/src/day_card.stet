@@ -2,7 +2,7 @@
 import icons { Icon }
 import widgets/toasts
 import ../../share/plans { Agenda, Plan, Seat }
-import ../../share/slots { hour_label }
+import ../../share/slots { hour_label, Slot }
 import ./badges { PersonName, StageBadge, SubjectBadge }
 import ./day_menu { DayMenu, ReplaceButton }
 import ./lineups
@@ -10,7 +10,7 @@ import ./namesakes { Addresses }
 import ./proposal { Proposal }
 import ./shortage { Shortage }
 
-pub view DayCard(plan: Plan, addresses: Addresses) {
+pub view DayCard(plan: Plan, now: Slot, addresses: Addresses) {
   var is_changing = false
 
   <div class="card stack day-card">
@@ -31,6 +31,9 @@ pub view DayCard(plan: Plan, addresses: Addresses) {
     if plan.stage is :no_lineup | :no_repair { <Shortage plan={plan}/> }
     if plan.stage is :missed {
       <p class="muted">"An interview's hour came with nobody booked for it."</p>
+      if plan.settled > 0 and lineups.has_hours_to_come(plan.agenda, now) {
+        <p>"Cancel the rest of the day, and plan the remaining subjects as a new day."</p>
+      }
     }
     if plan.stage is :no_lineup | :no_repair | :missed and plan.settled == 0 {
       <footer class="row">

@@ -7,6 +7,11 @@ pub fn title(agenda: Agenda) -> Text {
   "{date_label(date)} · {hour_label(hour)} – {hour_label(hour + agenda.seats.size)}"
 }
 
+pub fn has_hours_to_come(agenda: Agenda, now: Slot) -> Bool {
+  last = Slot { ..agenda.start, hour: agenda.start.hour + agenda.seats.size - 1 }
+  not last.has_begun(now)
+}
+
 // The day as a recruiter would send it to the candidate.
 pub fn as_text(agenda: Agenda) -> Text {
   var text = title(agenda)
