@@ -1,13 +1,7 @@
 # Notes
 
 ## Open questions about the spec
-- **Does "the same candidate twice" reach past one day?** We say yes: someone who is on one of a candidate's days is never put on another. A candidate is known by their email address.
-- **Should a candidate who comes back be recognized?** They aren't if they were deleted, or their address was edited, and they're then entered afresh. They can then meet the same people again, even one who declined them for good. The alternative is to keep a hash of each old address with who has met them, so that deleting no longer erases everything.
-- **What if the candidate doesn't turn up?** The app can't tell, so an interview counts as held once its hour has begun, and its interviewer isn't offered for that candidate again.
-- **What may a repair change when no replacement is free?** It reorders the interviews within the same hours, and disturbs as few of the remaining interviewers as it can. It never moves the candidate's date or starting hour. Only a recruiter does that.
-- **What if one gap has a replacement and another doesn't?** The times are only kept if every gap can be filled. Otherwise the whole day may be reordered.
-- **Should the rest of a missed day be repaired?** It isn't, since its subjects can't all be covered. So once an hour has begun with nobody booked, a later decline gets no repair, even if a replacement is free. The alternative is to repair the remaining hours and drop that subject.
-- **May someone who declined be asked again?** They choose. They decline that hour, that whole date, or that candidate for good.
+There are none.
 
 ## Rules that must always hold
 Who may see and do what:
@@ -21,7 +15,7 @@ Who may see and do what:
 Interview days:
 - A day has one to four one-hour interviews, back to back, each on a different subject.
 - Confirming a proposal or a repair covers each of the day's subjects exactly once.
-- Nobody interviews the same candidate twice.
+- Nobody interviews the same candidate twice, so someone who is on one of their days is never put on another. A candidate is known by their email address.
 - Nobody is in two interviews at once, whether interviewer or candidate.
 - Someone is only booked for a subject that they cover, in an hour that they've marked free and that hasn't begun. So a proposal can't be confirmed if one of its interviewers has since become busy.
 - Someone who has declined a candidate for good is never booked for them.
@@ -36,12 +30,15 @@ Interview days:
 - Interviews start on the hour, and run between 7 AM and 8 PM on any day of the week.
 - Every time is on the office's clock, which is UTC until an admin sets it. Changing the zone leaves 10 AM at 10 AM.
 - A zone is refused while a booked interview that has begun wouldn't have begun in it. The refusal names the latest such hour, and says to try again once that has come in the new zone. An hour with nobody booked holds nothing up.
+- An interview counts as held once its hour has begun, even if the candidate doesn't turn up, and its interviewer isn't offered for that candidate again.
 - A proposal reserves nobody, and interviewers don't see it. The first recruiter to confirm gets the hour.
 - Among equal choices, a proposal picks whoever has the fewest interviews that week.
 - Hours can be marked, and days planned, up to a year ahead.
 - A proposal that's on screen holds still. If it goes out of date, it says why, and can be proposed again. It starts over if the day changes, if for a while no lineup fits, or on a reload.
+- A repair only keeps the times if every gap can be filled. Otherwise it may reorder the whole day within the same hours, and disturbs as few of the remaining interviewers as it can. It never moves the date or the starting hour, which only a recruiter does.
+- Whoever declines chooses what that rules out: that hour, that whole date, or that candidate for good.
 - Declining an hour or a date clears those free hours, even any that have begun, and marking them again undoes that. Any other interview on that date stands, but its hour doesn't become free if it's released. Declining a candidate can't be undone.
-- An interview can be declined until its hour begins. If an hour begins with nobody booked, the day is missed and can't be repaired. It can be moved if none of its interviews has been held, and otherwise the rest can be canceled and planned as a new day.
+- An interview can be declined until its hour begins. If an hour begins with nobody booked, the day is missed. It isn't repaired, even after a later decline, since every subject must be covered. It can be moved if none of its interviews has been held. Otherwise, while it has hours to come, its card says to cancel the rest and plan the remaining subjects as a new day.
 - Changing a day keeps whoever's hour and subject are both still in it, and releases the others at once. A save with the same start and the same subjects, in any order, leaves the day and its history as they were.
 - Someone whom a recruiter replaces isn't proposed for that day again until it has another start or other subjects.
 - Taking a subject from someone, or retiring it, leaves confirmed interviews as they are. Disabling an account takes that person off their subjects and coming interviews.
@@ -50,4 +47,4 @@ Interview days:
 - Mail never names a candidate. Nobody is mailed about their own change.
 - "Needs repair" goes to the recruiter who planned the day. If she is disabled or only an interviewer when it's to go, even after being held up, it goes instead to every recruiter and admin who has joined and isn't disabled.
 - A mail that has been held up says only what's still true when it goes, and isn't sent if nothing is.
-- Deleting a candidate erases their days and history, so the app forgets who has met them. Copies stay for a time in the store's files, and in backups.
+- Deleting a candidate erases their days and history, so the app forgets who has met or declined them, as its dialog warns. It keeps no trace of them, or of an address that has been edited. Copies stay for a time in the store's files, and in backups.

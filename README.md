@@ -6,6 +6,8 @@ Assembles a candidate's back-to-back interviews from qualified colleagues' free 
 - **Interviewers** mark their free hours on a week grid, see their own interviews, and may decline one. They're mailed when an interview is booked, moved or canceled.
 - **After a decline,** the recruiter is mailed, or every recruiter if she has stopped recruiting. She finds a repair waiting to be confirmed, or else a grid that shows why there's none.
 
+A candidate is known by their email address, and the app keeps no trace of a deleted candidate or of an old address. So someone who is deleted and entered again is a stranger to it, and can be offered people who have met or declined them. Editing an address keeps the candidate's record, but entering the old address afresh makes a stranger too.
+
 ## Starting it
 
     ADMIN_EMAIL=you@example.com ADMIN_PASSWORD=a-long-password stet run --watch
@@ -18,7 +20,7 @@ To check a change, run `stet prove --thorough` and then `stet test --thorough --
 
 ## What's proved, and what isn't
 
-NOTES.md has the rules in full, and the open questions.
+NOTES.md has the rules in full.
 
 **Proved for every change that the server can make**
 - Someone is only booked for a subject that they cover, in an hour that they've marked free and that hasn't begun.
