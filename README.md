@@ -4,7 +4,7 @@ Assembles a candidate's back-to-back interviews from qualified colleagues' free 
 
 - **Recruiters** record who covers which subject, and choose a candidate's date, starting hour and up to four subjects. The app shows which starting hours would work, and proposes an order and an interviewer for each subject, to adjust and confirm.
 - **Interviewers** mark their free hours on a week grid, see their own interviews, and may decline one. They're mailed when an interview is booked, moved or canceled.
-- **After a decline,** the recruiter is mailed, or every recruiter if she has stopped recruiting. She finds a repair waiting to be confirmed, or else a grid that shows why there's none.
+- **After a decline,** the day's recruiter is mailed, or all the others if she has stopped recruiting. They find a repair waiting to be confirmed, or else a grid that shows why there's none.
 
 A candidate is known by their email address, and the app keeps no trace of a deleted candidate or of an old address. So someone who is deleted and entered again is a stranger to it, and can be offered people who have met or declined them. Editing an address keeps the candidate's record, but entering the old address afresh makes a stranger too.
 
@@ -27,7 +27,7 @@ NOTES.md has the rules in full.
 - A change that books anyone leaves each of the day's subjects covered exactly once, by a different person.
 - Nobody is on two of a candidate's days, and no interviewer or candidate is in two interviews at once.
 - If there are qualified, free replacements for all of a day's gaps, a repair moves no subject and nobody else.
-- Someone whom a recruiter has taken off a day stays off it until it has another start or other subjects.
+- Someone who is recorded as taken off a day isn't booked on it until it has another start or other subjects. That replacing them records it is only tested.
 - A booked hour stays marked free. If it was declined along with its date, it stays declined until its owner marks that very hour again.
 - Unless the candidate is deleted, an interview that has begun doesn't change, and someone who has declined them for good is never on their days again.
 - No change of time zone makes a booked interview that has begun a coming one.
@@ -41,8 +41,8 @@ NOTES.md has the rules in full.
 - A candidate's screen is sent all of their days. Every proposal for one can be confirmed at that moment, and there's a proposal whenever any lineup could be.
 - Given an up-to-date plan, the page objects to a lineup just when the server would refuse it. Keeping the plan up to date, and disabling Confirm, are only tested.
 - A decline that's accepted takes its sender off the day, and leaves them unbookable for the hour, the date or the candidate that they chose, whatever the clock says later.
-- Marking hours changes whether the sender is free in just those hours, and changes nobody else's. A week only shows an hour as free, or offers to repeat it, if it's marked and not declined. That nothing but marking adds a free hour is only tested.
-- "Needs repair" is only addressed to recruiters and admins who have joined and aren't disabled: the day's own recruiter if she is one, and otherwise all of them, less any who know already. Recording who made the gap or has been mailed, and sending the mail, are only tested.
+- Marking hours changes whether the sender is free in just those hours, and changes nobody else's. A week only lists an unbooked hour as free, or offers to repeat an hour, if it's marked and not declined. That nothing but marking adds a free hour is only tested.
+- Those who are picked to be asked for a repair are recruiters and admins who have joined and aren't disabled: the day's own recruiter if she is one, and otherwise all of them, less any who know already. Recording who knows, and that "Needs repair" goes to just those people, are only tested.
 - The recruiters' queries that src/privacy.stet lists give an interviewer the same refusal whatever is saved. The interviewer's own four don't depend on the history, which has the reasons for declines, or on who has declined a candidate. A new query isn't covered until it's listed.
 - A candidate's briefing is only returned for someone who is on that day, and only that function and one for recruiters can open a candidate or their history.
 
