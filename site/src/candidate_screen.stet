@@ -44,7 +44,9 @@ view CandidateScreen(id: Text) at "/candidates/{id}" in Shell {
           "Nothing is planned yet. Choose a date and up to four subjects, and you'll get a proposal."
         </p>
       }
-      for plan in @plans key plan.agenda.id { <DayCard plan={plan} now={@clock.now} addresses={@addresses}/> }
+      for plan in @plans key plan.agenda.id {
+        <DayCard plan={plan} now={@clock.now} addresses={@addresses}/>
+      }
     </div>
     <aside class="stack">
       <h2>"Briefing"</h2>
