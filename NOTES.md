@@ -1,15 +1,16 @@
 # Notes
 
 ## Open questions about the spec
-There are none.
+- Is a request hidden when the rest of its day can't be staffed, or when a repair that needs nobody else is waiting? For now it isn't. "Couldn't be booked in it for that day even if free" is taken to be about that colleague and that hour, as spelled out under "Asking for cover".
+- Should a held-up "Cy is free" go once Cy has been booked in that hour, or either answer once its day is gone? For now they don't.
 
 ## Rules that must always hold
 Who may see and do what:
 - A visitor sees nothing. People get in by invitation.
-- An interviewer sees their own free hours and their own interviews, with the name, position and briefing of those candidates. They never see another candidate, a candidate's email address, or why someone else declined.
+- An interviewer sees their own free hours, the hours that they're asked for, and their own interviews, with the name, position and briefing of those candidates. They never see another candidate, a candidate's email address, or why someone else declined.
 - Only you can change your free hours.
 - All that an interviewer can do to a day is to give up their own interview.
-- Only recruiters change subjects, who covers them, and candidates. Only they plan and confirm days. They all share the same candidates, and can interview too.
+- Only recruiters change subjects, who covers them, and candidates. Only they plan and confirm days, see who could help, and ask. They all share the same candidates, and can interview too.
 - An admin is a recruiter who also gives out roles and sets the office's time zone.
 
 Interview days:
@@ -25,6 +26,12 @@ Interview days:
 - An interview that has begun never changes, unless its candidate is deleted.
 - A booked interview that has begun stays begun, whatever time zone is set.
 - "Needs repair" reaches someone who can repair the day, unless they made the gap themselves, and never anyone who can't.
+
+Asking for cover:
+- Nobody is asked for an hour that they've declined, for any candidate, until they've marked it again. "I can't" declines an hour too.
+- A listed hour really helps: marking it lowers the shortfall by one, and at zero there's a proposal.
+- Asking and answering book nobody, change only the answerer's own hours, and tell an interviewer nothing about any candidate.
+- A request that has closed never comes back.
 
 ## Other rules that a user would notice
 - Interviews start on the hour, and run between 7 AM and 8 PM on any day of the week.
@@ -46,5 +53,15 @@ Interview days:
 - An interviewer's past interviews are listed for 30 days.
 - Mail never names a candidate. Nobody is mailed about their own change.
 - "Needs repair" goes to the recruiter who planned the day. If she is disabled or only an interviewer when it's to go, even after being held up, it goes instead to every recruiter and admin who has joined and isn't disabled.
-- A mail that has been held up says only what's still true when it goes, and isn't sent if nothing is.
+- A mail that has been held up says only what's still true when it goes, and isn't sent if nothing is. So a request's mail needs that very request to be open and not hidden. An answer's needs its day to exist and its hour not to have begun, and the hour to be still free and unbooked, or still declined.
 - Deleting a candidate erases their days and history, so the app forgets who has met or declined them, as its dialog warns. It keeps no trace of them, or of an address that has been edited. Copies stay for a time in the store's files, and in backups.
+
+Asking for cover:
+- When no lineup or repair fits a day that isn't missed, its card gives the shortfall: the fewest extra free hours, each one colleague's, that would let a lineup be confirmed. It lists every colleague and hour that's in some such smallest set, five at first, or says that nobody can help. It never counts on a declined hour, or on someone who hasn't joined.
+- While anyone is booked, an entry is marked "Nobody moves" if some smallest set that has it lets them all keep their hour and subject. Those come first, and then it goes by fewest other interviews that week, earlier hour, and name, ignoring capitals. Shared names have their addresses.
+- Any recruiter may ask for any entries. Asking is refused if the entry isn't on the list, even if its request is open, and otherwise asking again does nothing. Each request has one mail, so two days that ask for one hour send two.
+- The card shows a day's waiting requests, even once there's a proposal, and Schedule counts them. The history has each request and answer.
+- My interviews shows each hour that's asked for once, earliest first, and one answer settles every day's request for it. "I'm free" marks the hour, and marking it in any way is that answer. Each day's answer is mailed to whoever would get its "Needs repair".
+- A request closes when it's answered, or when its day is confirmed, repaired, given another start or other subjects, canceled or deleted. A decline or a replacement leaves it open.
+- A request is hidden from both sides while its hour has begun, its day is missed, or the colleague has declined that hour or couldn't be booked in it even if free. That is, they cover none of the day's subjects that are still to begin, have declined the candidate, were taken off the day, have another interview in that hour, are on another of the candidate's days, or have begun an interview on this one.
+- Answering a closed or hidden request changes nothing, and says that it's no longer open. A hidden request closes, with no mail and no history, when its hour is marked, or is answered for another day.
