@@ -74,7 +74,8 @@ export mutation decline(
 
   claim every slot: Slot {
     if succeeds and rules_out(scope, seen.value.slot, slot) {
-      every clock: Slot { not may_be_booked(db, old tx.user_id, slot, clock) }
+      db.declined_hours.row((old tx.user_id, slot)) is not none
+        and every clock: Slot { not may_be_booked(db, old tx.user_id, slot, clock) }
     }
   }
 
@@ -130,7 +131,7 @@ fn leave_gap(edit db: State, edit tx: Tx, day_id: Str, day: Day, position: Size)
 // too, since a new time zone can bring them back.
 fn clear_hours(edit db: State, person_id: Str, declined: [Slot], at: Moment) {
   claim if invariants.hold(old db) { invariants.hold(db) }
-  claim every slot in declined { not hours.is_marked_free(db, person_id, slot) }
+  claim every slot in declined { db.declined_hours.row((person_id, slot)) is not none }
 
   for slot in declined {
     invariant hours.keeps_booked_hours(old db, db)
@@ -140,11 +141,8 @@ fn clear_hours(edit db: State, person_id: Str, declined: [Slot], at: Moment) {
 
     invariant if invariants.hold(old db) { invariants.hold(db) }
 
-    if db.is_booked(person_id, slot) {
-      db.declined_hours.put((person_id, slot), at)
-    } else {
-      db.free_hours.remove((person_id, slot))
-    }
+    db.declined_hours.put((person_id, slot), at)
+    if not db.is_booked(person_id, slot) { db.free_hours.remove((person_id, slot)) }
   }
 }
 

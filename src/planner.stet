@@ -46,10 +46,7 @@ fn best_in_order(current: [Interview], offers: [Offer], order: [Interview]) -> (
     if is_in_order(order, lineup) and is_staffed_from(offers, lineup) { result is not none }
   }
 
-  choices = List.filled_by(order.size, position => {
-    choices_for(current, offers, position, order[position].subject_id)
-  })
-
+  choices = choices_in_order(current, offers, order)
   prove every lineup: Lineup {
     if is_in_order(order, lineup) and is_staffed_from(offers, lineup) {
       staffing.fills(choices, choices.size, people_in(lineup))
@@ -58,6 +55,25 @@ fn best_in_order(current: [Interview], offers: [Offer], order: [Interview]) -> (
 
   team = try staffing.cheapest_team(choices)
   (team.cost, seated(order, team))
+}
+
+// Everyone who has this position in some lineup. They may be listed more than once.
+pub fn who_can_take(current: [Interview], offers: [Offer], position: Size) -> List<Text> {
+  require position < current.size
+
+  orders(current).flat_map(order => {
+    staffing.who_can_fill(choices_in_order(current, offers, order), position)
+  })
+}
+
+fn choices_in_order(
+  current: [Interview],
+  offers: [Offer],
+  order: [Interview],
+) -> List<List<Choice>> {
+  List.filled_by(order.size, position => {
+    choices_for(current, offers, position, order[position].subject_id)
+  })
 }
 
 // The ways to mend a day that has gaps. Nothing moves unless it has to.

@@ -11,7 +11,7 @@ pub fn lineup(text: Str) -> Lineup {
   })
 }
 
-fn offer(position: Size, subject_id: Str, person_id: Str, workload: u8 = 0) -> Offer {
+pub fn offer(position: Size, subject_id: Str, person_id: Str, workload: u8 = 0) -> Offer {
   Offer { position, subject_id, person_id, workload }
 }
 
@@ -57,7 +57,7 @@ test "a large team is searched quickly, even when there's no answer" {
 const team_size = 6
 
 // Every valid lineup, found by trying each offer at each position.
-fn every_lineup(size: Int, offers: [Offer]) -> List<List<Offer>> {
+pub fn every_lineup(size: Int, offers: [Offer]) -> List<List<Offer>> {
   if size == 0 { return [[]] }
   var found = List<List<Offer>>()
   for start in every_lineup(size - 1, offers) {

@@ -25,6 +25,24 @@ pub fn cheapest_team(choices: [List<Choice>]) -> Team? {
   search(choices, choices.size, [])
 }
 
+// Everyone who has this seat in some full team.
+pub fn who_can_fill(choices: [List<Choice>], seat: Size) -> List<Text> {
+  require seat < choices.size
+
+  team = cheapest_team(choices) else return []
+
+  // Anyone who isn't in that team can simply step in, so only a few people need a search.
+  choices[seat]
+    .filter(choice => not team.people.has(choice.person) or has_team_with(choices, seat, choice))
+    .map(choice => choice.person)
+}
+
+fn has_team_with(choices: [List<Choice>], seat: Size, choice: Choice) -> Bool {
+  var narrowed: List<List<Choice>> = choices
+  narrowed[seat] = [choice]
+  cheapest_team(narrowed) is not none
+}
+
 // Fills the first `count` seats without anyone who is `taken`.
 // allow(deep-input): It goes one deeper for each seat, and a day has at most four.
 fn search(choices: [List<Choice>], count: Size, taken: List<Text>) -> Team? {

@@ -52,8 +52,8 @@ pub type State {
   // The hours that each person has marked free. The row says when they did.
   pub free_hours: store.Table<(Text, Slot), Moment> = store.Table(),
 
-  // Hours that were booked when their owner declined the whole date. Each stays in `free_hours` for
-  // the sake of that interview, but takes no other. The row says when it was declined.
+  // The hours that each person has declined and not marked since. One that was booked then stays in
+  // `free_hours` for the sake of that interview, but takes no other. The row says when they declined.
   pub declined_hours: store.Table<(Text, Slot), Moment> = store.Table(),
   pub time_zone: Text = "UTC",
   pub candidates: store.Table<Text, Private<Candidate>, store.InMemory, CandidateIndexes> =
