@@ -143,7 +143,7 @@ fn set_up_users(name: Str) -> Customer {
     staff_only: [
       "/_calls/people/*", "/_calls/subjects/*", "/_calls/workloads/*", "/_calls/history/*",
       "/_calls/board/*", "/_calls/openings/*", "/_calls/agendas/*", "/_calls/confirming/*",
-      "/_calls/days/*", "/_calls/candidates/*", "/_calls/office/set_zone",
+      "/_calls/days/*", "/_calls/candidates/*", "/_calls/office/set_zone", "/_calls/cover/*",
     ],
     refused: [
       (signed_out, "/_calls/account/me"),

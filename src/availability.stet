@@ -22,6 +22,23 @@ pub fn obstacle(db: State, day_id: Str, day: Day, offer: Offer, now: Slot) -> Ob
   claim (result is none)
     == may_take(db, day_id, day, offer.position, offer.subject_id, offer.person_id, now)
 
+  is_free = hours.is_marked_free(db, offer.person_id, day.slot(offer.position))
+  obstacle_if(is_free, db, day_id, day, offer, now)
+}
+
+// Whether all that's in the way is an hour that its owner has neither marked nor declined.
+pub fn only_lacks_the_hour(db: State, day_id: Str, day: Day, offer: Offer, now: Slot) -> Bool {
+  require offer.position < day.interviews.size
+
+  key = (offer.person_id, day.slot(offer.position))
+  not db.free_hours.has(key)
+    and not db.declined_hours.has(key)
+    and obstacle_if(true, db, day_id, day, offer, now) is none
+}
+
+fn obstacle_if(is_free: Bool, db: State, day_id: Str, day: Day, offer: Offer, now: Slot) -> Obstacle? {
+  require offer.position < day.interviews.size
+
   Offer { position, subject_id, person_id, .. } = offer
   slot = day.slot(position)
   if day.interviews[position] == (Interview { subject_id, interviewer_id: person_id }) {
@@ -32,7 +49,7 @@ pub fn obstacle(db: State, day_id: Str, day: Day, offer: Offer, now: Slot) -> Ob
   if not db.qualifications.has((subject_id, person_id)) { return :not_qualified }
   if db.recusals.has((day.candidate_id, person_id)) { return :recused }
   if day.taken_off.has(person_id) { return :taken_off }
-  if not hours.is_marked_free(db, person_id, slot) { return :busy }
+  if not is_free { return :busy }
   if db.days.find(it => it.interviewer_hour, (person_id, slot)) is some((id, _)) and id != day_id {
     return :busy
   }
@@ -137,6 +154,18 @@ fn offers_by(
     .filter(offer => obstacle(db, day_id, day, offer, now) is none)
 }
 
+// The offers that there would also be if those who have `joined` marked more hours.
+pub fn extra_offers(db: State, joined: Set<Text>, day_id: Str, day: Day, now: Slot) -> List<Offer> {
+  day.interviews.flat_map(interview => {
+    people = subjects.qualified(db, interview.subject_id).filter(id => joined.has(id))
+    people.flat_map(person_id => {
+      day.positions()
+        .map(position => Offer { position, subject_id: interview.subject_id, person_id })
+        .filter(offer => only_lacks_the_hour(db, day_id, day, offer, now))
+    })
+  })
+}
+
 // Whoever has an interview keeps it, even if they've since stopped covering its subject.
 fn people_to_ask(db: State, interview: Interview) -> List<Text> {
   var people = subjects.qualified(db, interview.subject_id)
@@ -145,7 +174,7 @@ fn people_to_ask(db: State, interview: Interview) -> List<Text> {
 }
 
 // How many interviews someone has in the week of `date`, apart from any on this day.
-fn workload_in_week(db: State, person_id: Str, day_id: Str, date: time.Date) -> u8 {
+pub fn workload_in_week(db: State, person_id: Str, day_id: Str, date: time.Date) -> u8 {
   first = Slot { date: date.monday(), hour: 0 }
   last = Slot { date: first.date.plus_days(6) else date, hour: 23 }
   in_week =

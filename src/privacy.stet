@@ -10,6 +10,7 @@ import ./agendas
 import ./assignments
 import ./board
 import ./candidates
+import ./cover
 import ./days { SubjectIds }
 import ./history
 import ./hours
@@ -24,6 +25,7 @@ pub type RecruiterQuery =
   | board
   | candidate_list
   | candidate(id: Text)
+  | cover(candidate_id: Text, joined: Set<Text>)
   | history(candidate_id: Text)
   | openings(candidate_id: Text, day_id: Text?, first_date: time.Date, subject_ids: SubjectIds)
   | subjects
@@ -56,6 +58,7 @@ fn ask(user: User, db: State, now: Now, asked: RecruiterQuery) {
     :board => _ = board.upcoming(user, db, now)
     :candidate_list => _ = candidates.list(user, db, now)
     :candidate(id) => _ = candidates.one(user, db, id)
+    :cover(id, joined) => _ = cover.covers(user, db, now, joined, id)
     :history(id) => _ = history.for_candidate(user, db, id)
     :openings(id, day_id, date, subject_ids) =>
       _ = openings.find(user, db, now, id, day_id, date, subject_ids)

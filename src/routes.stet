@@ -8,6 +8,7 @@ import ./assignments
 import ./board
 import ./candidates
 import ./confirming
+import ./cover
 import ./days
 import ./history
 import ./hours
@@ -35,6 +36,7 @@ pub fn add(edit router: backend.Router) {
   board.add_routes(edit router)
   candidates.add_routes(edit router)
   confirming.add_routes(edit router)
+  cover.add_routes(edit router)
   days.add_routes(edit router)
   history.add_routes(edit router)
   hours.add_routes(edit router)

@@ -7,6 +7,7 @@ import widgets/menus
 import ../../share/slots { Slot }
 import ../../src/agendas
 import ../../src/candidates { Profile }
+import ../../src/cover
 import ../../src/days
 import ../../src/history
 import ../../src/office
@@ -22,6 +23,7 @@ import ./shell { Shell }
 view CandidateScreen(id: Text) at "/candidates/{id}" in Shell {
   live profile = await Server.candidates.one(id)
   live plans = await Server.agendas.for_candidate(id)
+  live covers = await Server.cover.for_candidate(id)
   live events = await Server.history.for_candidate(id)
   live clock = await Server.office.clock()
   live everyone = await Server.people.list()
@@ -45,7 +47,8 @@ view CandidateScreen(id: Text) at "/candidates/{id}" in Shell {
         </p>
       }
       for plan in @plans key plan.agenda.id {
-        <DayCard plan={plan} now={@clock.now} addresses={@addresses}/>
+        found = @covers.first_where(it => it.day_id == plan.agenda.id)
+        <DayCard plan={plan} cover={found} now={@clock.now} addresses={@addresses}/>
       }
     </div>
     <aside class="stack">

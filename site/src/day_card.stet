@@ -3,14 +3,16 @@ import icons { Icon }
 import widgets/toasts
 import ../../share/plans { Agenda, Plan, Seat }
 import ../../share/slots { hour_label, Slot }
+import ../../src/cover { Cover }
 import ./badges { PersonName, StageBadge, SubjectBadge }
 import ./day_menu { DayMenu, ReplaceButton }
+import ./help_list { HelpList }
 import ./lineups
 import ./namesakes { Addresses }
 import ./proposal { Proposal }
 import ./shortage { Shortage }
 
-pub view DayCard(plan: Plan, now: Slot, addresses: Addresses) {
+pub view DayCard(plan: Plan, cover: Cover?, now: Slot, addresses: Addresses) {
   var is_changing = false
 
   <div class="card stack day-card">
@@ -28,7 +30,10 @@ pub view DayCard(plan: Plan, now: Slot, addresses: Addresses) {
     } else if plan.stage is not :no_lineup {
       <SavedLineup plan={plan} addresses={addresses}/>
     }
-    if plan.stage is :no_lineup | :no_repair { <Shortage plan={plan}/> }
+    if plan.stage is :no_lineup | :no_repair {
+      <Shortage plan={plan}/>
+      if cover is some(known) { <HelpList cover={known} addresses={addresses}/> }
+    }
     if plan.stage is :missed {
       <p class="muted">"An interview's hour came with nobody booked for it."</p>
       if plan.settled > 0 and lineups.has_hours_to_come(plan.agenda, now) {

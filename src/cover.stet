@@ -1,0 +1,66 @@
+// Who could help with a day that no lineup fits. Only recruiters can call these.
+import unicode
+import server/backend { Now, Request, User }
+import server/members
+import ../share/plans { Colleague }
+import ../share/slots { Slot }
+import ./access
+import ./account
+import ./agendas
+import ./availability
+import ./day { Day }
+import ./office
+import ./shortfall
+import ./state { database, State }
+
+// An hour that would help if it were marked. `workload` is their other interviews that week.
+pub data Helper { person: Colleague, slot: Slot, moves_nobody: Bool, workload: Int }
+
+// `shortfall` is 0 if the day has a proposal, and none if nobody can help.
+pub data Help { shortfall: Size?, helpers: List<Helper> = [] }
+
+pub data Cover { day_id: Text, help: Help }
+
+// A query that takes the State couldn't see who has joined.
+export query for_candidate(user: User, request: Request, now: Now, id: Text) -> List<Cover> {
+  joined = joined_among(database.members().list().items)
+  database.read(request, db => covers(user, db, now, joined, id))
+}
+
+// One for each of a candidate's days that has a gap and isn't missed.
+pub fn covers(user: User, db: State, now: Now, joined: Set<Text>, id: Str) -> List<Cover> {
+  _ = access.candidate(db, access.recruiter(user), id)
+  current = office.slot_at(db, now)
+  theirs = db.days.all_with_key(it => it.candidate, id).to_list()
+  theirs
+    .filter(((_, day)) => agendas.is_open(day, current))
+    .map(((day_id, day)) => Cover { day_id, help: help(db, joined, day_id, day, current) })
+}
+
+fn joined_among(everyone: [members.Member]) -> Set<Text> {
+  Set.of(everyone.filter(it => not it.invited and not it.disabled).map(it => it.id))
+}
+
+fn help(db: State, joined: Set<Text>, day_id: Str, day: Day, now: Slot) -> Help {
+  free = availability.offers(db, day_id, day, now)
+  extra = availability.extra_offers(db, joined, day_id, day, now)
+  found = shortfall.find(day.interviews, free, extra) else return Help { shortfall: none }
+  is_anyone_booked = day.interviews.any(it => it.interviewer_id is not none)
+  gentle = shortfall.needs_that_move_nobody(found.hours, day.interviews, free, extra)
+
+  var helpers = List<Helper>()
+  for need in found.needs {
+    helpers.push(Helper {
+      person: account.colleague(db, need.person_id),
+      slot: day.slot(need.position),
+      moves_nobody: is_anyone_booked and gentle.has(need),
+      workload: availability.workload_in_week(db, need.person_id, day_id, day.start.date),
+    })
+  }
+
+  helpers.sort_by(it => {
+    (not it.moves_nobody, it.workload, it.slot.hour, unicode.name_key(it.person.name), it.person.id)
+  })
+
+  Help { shortfall: found.hours, helpers }
+}
