@@ -6,9 +6,11 @@ import ../share/slots { Slot }
 import ./access
 import ./agendas
 import ./office
+import ./requests
 import ./state { State }
 
-pub data Entry { candidate_id: Text, name: Text, agenda: Agenda, stage: Stage }
+// `requests` counts those that are waiting for an answer.
+pub data Entry { candidate_id: Text, name: Text, agenda: Agenda, stage: Stage, requests: Int }
 
 // `waiting` has the days that a recruiter has to do something about. Both lists are soonest first.
 pub data Board { today: time.Date, waiting: List<Entry> = [], staffed: List<Entry> = [] }
@@ -24,6 +26,7 @@ export query upcoming(user: User, db: State, now: Now) -> Board {
       name: candidate.name,
       agenda: agendas.agenda(db, id, day),
       stage: agendas.stage_of(db, id, day, current),
+      requests: requests.waiting_for(db, id, current).size,
     }
 
     if day.has_gaps() { board.waiting.push(entry) } else { board.staffed.push(entry) }

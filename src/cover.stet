@@ -1,6 +1,7 @@
-// Who could help with a day that no lineup fits. Only recruiters can call these.
+// Who could help with a day that no lineup fits, and asking them. Only recruiters can call these.
+import calls
 import unicode
-import server/backend { Now, Request, User }
+import server/backend { Now, Request, Tx, User }
 import server/members
 import ../share/plans { Colleague }
 import ../share/slots { Slot }
@@ -9,7 +10,9 @@ import ./account
 import ./agendas
 import ./availability
 import ./day { Day }
+import ./history
 import ./office
+import ./requests
 import ./shortfall
 import ./state { database, State }
 
@@ -19,7 +22,10 @@ pub data Helper { person: Colleague, slot: Slot, moves_nobody: Bool, workload: I
 // `shortfall` is 0 if the day has a proposal, and none if nobody can help.
 pub data Help { shortfall: Size?, helpers: List<Helper> = [] }
 
-pub data Cover { day_id: Text, help: Help }
+pub data Asked { person: Colleague, slot: Slot }
+
+// `asked` has the day's waiting requests, earliest first.
+pub data Cover { day_id: Text, help: Help, asked: List<Asked> }
 
 // A query that takes the State couldn't see who has joined.
 export query for_candidate(user: User, request: Request, now: Now, id: Text) -> List<Cover> {
@@ -32,9 +38,40 @@ pub fn covers(user: User, db: State, now: Now, joined: Set<Text>, id: Str) -> Li
   _ = access.candidate(db, access.recruiter(user), id)
   current = office.slot_at(db, now)
   theirs = db.days.all_with_key(it => it.candidate, id).to_list()
-  theirs
-    .filter(((_, day)) => agendas.is_open(day, current))
-    .map(((day_id, day)) => Cover { day_id, help: help(db, joined, day_id, day, current) })
+  theirs.filter(((_, day)) => agendas.is_open(day, current)).map(((day_id, day)) => Cover {
+    day_id,
+    help: help(db, joined, day_id, day, current),
+    asked: asked(db, day_id, current),
+  })
+}
+
+// allow(mass-assignment): A Slot is only a date and an hour.
+export mutation ask(
+  user: User,
+  edit db: State,
+  edit tx: Tx,
+  day_id: Text,
+  person_id: Text,
+  slot: Slot,
+) {
+  day = access.day(db, access.recruiter(user), day_id)
+  (now, joined) = (office.slot_at(db, tx.now), joined_among(tx.members.list().items))
+  name = account.name_of(db, person_id)
+  if not help(db, joined, day_id, day, now).helpers
+      .any(it => it.person.id == person_id and it.slot == slot) {
+    fail calls.invalid("{name} is no longer on the list for {slot.label()}.")
+  }
+
+  key = (day_id, person_id, slot)
+  if db.requests.has(key) { return }
+  db.requests.insert(key, state.Request { id: tx.new_id() })
+  history.record(edit db, edit tx, day.candidate_id, "asked {name} to interview on {slot.label()}")
+}
+
+fn asked(db: State, day_id: Str, now: Slot) -> List<Asked> {
+  requests.waiting_for(db, day_id, now)
+    .map(((_, person_id, slot)) => Asked { person: account.colleague(db, person_id), slot })
+    .sorted_by(it => (it.slot.hour, unicode.name_key(it.person.name)))
 }
 
 fn joined_among(everyone: [members.Member]) -> Set<Text> {

@@ -1,7 +1,10 @@
 import calls { Edit, Seen }
+import tasks
 import test_tabs { BrowserTab, css }
+import time
 import server/scenarios { kill, start, TestClient, wait }
 import ./account { address_of, signed_in }
+import ./candidates
 import ./candidates { add_candidate }
 import ./company { Company, Member }
 import ./days
@@ -33,6 +36,22 @@ pub fn Cast.plan_yuri(self, day: Int = 2) -> Text {
   yuri = add_candidate(@sam, "Yuri")
   _ = @sam.send(Server.days.add(yuri, march(day, 10), [@firm.coding]))
   yuri
+}
+
+// Asks for an hour on Tuesday, for the candidate's day.
+pub fn ask_for(recruiter: TestClient, candidate_id: Str, member: Member, hour: time.Hour) {
+  day_id = copy recruiter.send(Server.agendas.for_candidate(candidate_id))[0].agenda.id
+  recruiter.send(Server.cover.ask(day_id, member.id, march(2, hour)))
+}
+
+// Reads the waiting requests on a candidate's cards as "Cy 10, Di 10".
+pub fn asked_for(firm: Company, candidate_id: Str) -> Text {
+  all = firm.rita.send(Server.cover.for_candidate(candidate_id)).flat_map(it => it.asked)
+  all.map(it => Text("{it.person.name} {it.slot.hour}")).join(", ")
+}
+
+pub fn history_of(firm: Company, candidate_id: Str) -> List<Text> {
+  firm.rita.send(Server.history.for_candidate(candidate_id)).map(it => it.text).reversed()
 }
 
 // Reads who could help with a candidate's day as "1: Cy 10*, Cy 11". A star is "Nobody moves".
@@ -106,5 +125,70 @@ test "the card shows five, and then the rest, with addresses beside shared names
     firm.qualify(ed, firm.design, can_cover: false)
     wait(3s)
     expect tab.is_visible("Nobody can help at this time.") and shown_help(tab) == ""
+  })
+}
+
+// ## Asking
+
+test "the card and Schedule show who is waiting, even once there's a proposal" with test_tabs {
+  play(() => {
+    cast = Cast.without_ann()
+    firm = cast.firm
+    (tab, schedule) = (firm.open(firm.zoe), cast.sam.open_tab("/schedule"))
+    waiting = css(".asked :is(time, .name)")
+    for target in ["Ask Cy for 11 AM", "Ask Di for 10 AM"] { tab.click(target) }
+    expect tab.is_disabled("Asked Di for 10 AM") and not tab.is_disabled("Ask Di for 11 AM")
+    expect tab.texts(waiting) == ["10 AM", "Di", "11 AM", "Cy"]
+    expect tab.is_visible("Rita asked Di to interview on Tue, Mar 2 at 10 AM.")
+
+    firm.ann.set_free([10])
+    wait(3s)
+    expect tab.is_visible("Repair proposed") and not tab.is_visible("Who could help")
+    expect tab.texts(waiting) == ["10 AM", "Di", "11 AM", "Cy"]
+    expect schedule.is_visible("2 requests waiting")
+
+    tab.click("Confirm repair")
+    wait(3s)
+    expect tab.count(waiting) == 0 and not schedule.screen().contains("waiting")
+  })
+}
+
+test "two recruiters who ask at once make one request, and only for what's on the list" {
+  play(() => {
+    cast = Cast.without_ann()
+    (firm, earlier) = (cast.firm, history_of(cast.firm, cast.firm.zoe))
+    _ = tasks.map_index(
+      2,
+      i => ask_for(if i == 0 { firm.rita } else { cast.sam }, firm.zoe, firm.cy, 10),
+    )
+    expect ask_for(firm.rita, firm.zoe, firm.ann, 10) fails e
+      and e.message == "Ann is no longer on the list for Tue, Mar 2 at 10 AM."
+    expect ask_for(firm.rita, firm.zoe, firm.cy, 12) fails e and e.kind is :invalid
+    expect asked_for(firm, firm.zoe) == "Cy 10"
+    expect history_of(firm, firm.zoe).size == earlier.size + 1
+  })
+}
+
+test "a request outlasts a decline or a replacement, but not other subjects or a deletion" {
+  play(() => {
+    cast = Cast.without_ann()
+    (firm, yuri) = (cast.firm, cast.plan_yuri())
+    for id in [firm.zoe, yuri] { ask_for(firm.rita, id, firm.cy, 10) }
+    if each(true, false) {
+      firm.bo.decline(:hour)
+    } else {
+      firm.rita.send(Server.days.take_off(Seen.of(firm.latest(firm.zoe).agenda), firm.bo.id))
+    }
+
+    expect asked_for(firm, firm.zoe) == "Cy 10"
+    firm.rita.send(Server.days.change(Seen.of(firm.latest(firm.zoe).agenda), march(2, 10), [
+      firm.coding,
+    ]))
+    expect asked_for(firm, firm.zoe) == ""
+    ask_for(firm.rita, firm.zoe, firm.cy, 10)
+    firm.rita.send(
+      Server.candidates.delete(Seen.of(firm.rita.send(Server.candidates.one(firm.zoe))))
+    )
+    expect asked_for(firm, yuri) == "Cy 10"
   })
 }

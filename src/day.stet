@@ -204,7 +204,7 @@ pub fn Day.changed(self, start: Slot, subject_ids: [Text]) -> Day {
   Day { ..self, start, interviews, is_confirmed: kept.any(it => it is not none), taken_off: [] }
 }
 
-fn Day.is_planned_as(self, start: Slot, subject_ids: [Text]) -> Bool {
+pub fn Day.is_planned_as(self, start: Slot, subject_ids: [Text]) -> Bool {
   start == @start
     and subject_ids.size == @interviews.size
     and @interviews.all(interview => subject_ids.has(interview.subject_id))

@@ -12,6 +12,7 @@ import ./history
 import ./invariants
 import ./notices
 import ./office
+import ./requests
 import ./state { State }
 import ./subjects
 
@@ -115,14 +116,20 @@ pub fn take_off_all(edit db: State, edit tx: Tx, person_id: Str, now: Slot) {
   }
 }
 
-// Replaces a day, and tells the people whom that affects.
+// Replaces a day, tells the people whom that affects, and closes any requests that it outdates.
 pub fn save(edit db: State, edit tx: Tx, id: Str, day: Day) {
-  if db.days.get(id) is some(before) { notices.announce(edit tx, db, id, before, day) }
+  if db.days.get(id) is some(before) {
+    notices.announce(edit tx, db, id, before, day)
+    is_same_plan = before.is_planned_as(day.start, day.interviews.map(it => it.subject_id))
+    if not is_same_plan or not day.has_gaps() { requests.close_all(edit db, id) }
+  }
+
   db.days.put(id, day)
 }
 
 pub fn remove(edit db: State, edit tx: Tx, id: Str) {
   if db.days.get(id) is some(before) { notices.announce(edit tx, db, id, before, none) }
+  requests.close_all(edit db, id)
   db.days.remove(id)
 }
 

@@ -19,6 +19,7 @@ pub fn may_change_records(before: State, after: State, tx: Tx) -> Bool {
     days: _,
     recusals: _,
     history: _,
+    requests: _,
     names: _,
     free_hours: _,
     declined_hours: _,
@@ -40,6 +41,26 @@ pub fn may_change_hours(before: State, after: State, tx: Tx) -> Bool {
 pub fn declined_hours_stay(before: State, after: State, tx: Tx) -> Bool {
   after.declined_hours.all_changes(before.declined_hours, (key, _, declined) => {
     declined is not none or after.free_hours.get(key) == tx.now
+  })
+}
+
+// The colleague who is asked can only close a request.
+pub fn may_change_requests(before: State, after: State, tx: Tx) -> Bool {
+  after.requests.all_changes(before.requests, ((_, person_id, slot), _, request) => {
+    if request is none { return is_by_recruiter(tx) or person_id == tx.user_id }
+    is_by_recruiter(tx) and not after.declined_hours.has((person_id, slot))
+  })
+}
+
+pub fn requests_close_with_their_day(before: State, after: State) -> Bool {
+  after.days.all_changes(before.days, (id, old_day, new_day) => {
+    was = old_day else return true
+    is_still_wanted = new_day is some(day)
+      and day.has_gaps()
+      and day.start == was.start
+      and day.interviews.size == was.interviews.size
+      and was.interviews.all(had => day.interviews.any(it => it.subject_id == had.subject_id))
+    is_still_wanted or after.requests.all().under(id).keys().is_empty()
   })
 }
 

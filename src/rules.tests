@@ -5,7 +5,7 @@ import ./access
 import ./day { Day }
 import ./hours { march }
 import ./planner { lineup }
-import ./state { Candidate, Subject, UserName }
+import ./state { Candidate, Request, Subject, UserName }
 
 // Zoe's day starts on Tuesday at 10. Ann, Bo and Cy cover both subjects and are free for both
 // hours. Di covers nothing, Ed has no hours, Flo has declined Zoe, and Gus has declined 10 AM.
@@ -84,6 +84,43 @@ test "a declined hour stays so until it's marked again" {
   })
 
   expect (rule is none) == (marked == march(2, 10))
+}
+
+test "only recruiters ask, and never for a declined hour" {
+  (who, whom) = (each("ed", "rita"), each("ed", "gus"))
+  expect is_allowed(who, db => db.requests.put(("day", whom, march(2, 10)), Request { id: "1" }))
+    == (who == "rita" and whom == "ed")
+}
+
+fn with_request() -> State {
+  var db = sample("code:- design:bo")
+  db.requests.put(("day", "ed", march(2, 10)), Request { id: "1" })
+  db
+}
+
+test "an interviewer can only close their own request" {
+  who = each("ed", "bo")
+  rule = broken_rule(with_request(), who, Moment.epoch(), db => {
+    db.requests.remove(("day", "ed", march(2, 10)))
+  })
+
+  expect (rule is none) == (who == "ed")
+}
+
+test "a request closes when its day is staffed, changed or removed" {
+  change =
+    each("code:ann design:bo", "code:-", "code:- golf:-", "later", "removed", "code:- design:-")
+  rule = broken_rule(with_request(), "rita", Moment.epoch(), db => match change {
+    "removed" => db.days.remove("day")
+    "later" => {
+      set_day(edit db, "code:- design:-")
+      _ = db.days.update("day", day => { day = Day { ..day, start: march(3, 10) } })
+    }
+    else => set_day(edit db, change)
+  })
+
+  expect (rule is none) == (change == "code:- design:-")
+  expect rule?.starts_with("a request closes") != false
 }
 
 test "only an admin sets the time zone" {

@@ -41,6 +41,18 @@ pub CandidateIndexes is store.Indexes<Text, Private<Candidate>> {
 // `reason` is what an interviewer wrote when they declined.
 pub data Event { at: Moment, text: Text, reason: Note }
 
+// A day, the colleague who is asked to cover one of its hours, and that hour.
+pub type RequestKey = (Text, Text, Slot)
+
+// Its `id` tells it from an earlier request for the same thing, whose mail may still be queued.
+pub data Request { id: Text }
+
+pub data RequestIndexes { hour: store.Index<(Text, Slot)> }
+
+pub RequestIndexes is store.Indexes<RequestKey, Request> {
+  fn add_keys(edit self, key: RequestKey, _request: Request) { @hour.add((key.1, key.2)) }
+}
+
 pub type State {
   // By user id. Show these to others, and not email addresses.
   pub names: store.Table<Text, UserName> = store.Table(),
@@ -63,6 +75,9 @@ pub type State {
   // Who has declined a candidate for good, by candidate and person. The row says when.
   pub recusals: store.Table<(Text, Text), Moment> = store.Table(),
   pub history: store.Table<(Text, Text), Private<Event>> = store.Table(),  // by candidate and id
+
+  // Those that haven't closed.
+  pub requests: store.Table<RequestKey, Request, store.InMemory, RequestIndexes> = store.Table(),
 }
 
 pub State is store.Tables
@@ -121,6 +136,18 @@ pub State is saved_state.Stored {
       rules.declined_hours_stay(before, after, tx),
     )
     proved require kept_declines
+
+    kept_requests = tx.keeps_rule(
+      "only recruiters ask, and never for a declined hour",
+      rules.may_change_requests(before, after, tx),
+    )
+    proved require kept_requests
+
+    kept_closing = tx.keeps_rule(
+      "a request closes when its day is staffed, changed or removed",
+      rules.requests_close_with_their_day(before, after),
+    )
+    proved require kept_closing
 
     kept_zone =
       tx.keeps_rule("only an admin sets the time zone", rules.may_change_zone(before, after, tx))

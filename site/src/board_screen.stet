@@ -62,6 +62,9 @@ view DayStrip(entry: Entry, today: time.Date) {
         " at {hour_label(start.hour)}"
       </small>
       <StageBadge stage={entry.stage}/>
+      if entry.requests > 0 {
+        <small class="muted">"{entry.requests.with_noun("request", "requests")} waiting"</small>
+      }
     </div>
     <ol>
       for position, seat in entry.agenda.seats {

@@ -6,7 +6,7 @@ import ../../share/slots { hour_label, Slot }
 import ../../src/cover { Cover }
 import ./badges { PersonName, StageBadge, SubjectBadge }
 import ./day_menu { DayMenu, ReplaceButton }
-import ./help_list { HelpList }
+import ./help_list { AskedList, HelpList }
 import ./lineups
 import ./namesakes { Addresses }
 import ./proposal { Proposal }
@@ -34,6 +34,7 @@ pub view DayCard(plan: Plan, cover: Cover?, now: Slot, addresses: Addresses) {
       <Shortage plan={plan}/>
       if cover is some(known) { <HelpList cover={known} addresses={addresses}/> }
     }
+    if cover is some(known) { <AskedList asked={known.asked} addresses={addresses}/> }
     if plan.stage is :missed {
       <p class="muted">"An interview's hour came with nobody booked for it."</p>
       if plan.settled > 0 and lineups.has_hours_to_come(plan.agenda, now) {

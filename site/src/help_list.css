@@ -1,6 +1,6 @@
-.help { display: grid; gap: 0.35rem }
-.help :is(h3, p, ul) { margin: 0 }
-.help h3 { font-size: 1rem }
+.help, .asked { display: grid; gap: 0.35rem }
+h3, p, ul { margin: 0 }
+h3 { font-size: 1rem }
 .help > button { justify-self: start }
 
 li { display: grid; grid-template-columns: 3.25rem minmax(0, 1fr) auto; gap: 0.5rem; align-items: center }
