@@ -9,11 +9,13 @@ import ./assignments
 import ./candidates { add_candidate, Details, details_of }
 import ./company { Company, Member }
 import ./confirming
+import ./cover
 import ./days
 import ./hours { march }
 import ./main { play }
 import ./openings
 import ./people { invited }
+import ./requests
 import ./subjects
 
 // This fails if a user can see or change what's another's, or use what's only for recruiters. It
@@ -32,7 +34,7 @@ test "each route keeps users apart" with scenarios {
 test "only recruiters can tell what a colleague's email address is" with scenarios {
   set_time_limit(5m)
   two_worlds.run(play, worlds => {
-    (admin, (bo, _), visitor) = (signed_in("admin"), invited("bo"), anonymous())
+    (admin, (bo, bo_id), visitor) = (signed_in("admin"), invited("bo"), anonymous())
     _ = worlds.secretly_either(
       owner: admin,
       outsiders: [bo, visitor],
@@ -45,6 +47,7 @@ test "only recruiters can tell what a colleague's email address is" with scenari
     ])
     expect bo.send(search) fails e and e.kind is :forbidden
     expect visitor.send(search) fails e and e.kind is :signed_out
+    ask(admin, Member { client: bo, id: bo_id, name: "bo" })
   })
 }
 
@@ -96,6 +99,23 @@ test "an interviewer can't tell when another is free, or booked" with scenarios 
   })
 }
 
+test "someone who is asked for an hour can't tell which candidate it's for" with scenarios {
+  set_time_limit(10m)
+  two_worlds.run(play, worlds => {
+    firm = Company.with_confirmed_day()
+    (yuri, xena) = (add_candidate(firm.rita, "Yuri"), add_candidate(firm.rita, "Xena"))
+    _ = worlds.secretly_either(
+      owner: firm.rita,
+      outsiders: [firm.bo.client],
+      () => ask_bo(firm, yuri),
+      () => ask_bo(firm, xena),
+    )
+    expect firm.bo.requests() == [march(3, 10), march(3, 11)]
+    firm.bo.answer(10, true, day: 3)
+    pry_as_bo(firm)
+  })
+}
+
 // If Bo weren't refused, these would tell him who is on Zoe's day, and when others are free.
 fn pry_as_bo(firm: Company) {
   (bo, agenda) = (firm.bo.client, firm.latest(firm.zoe).agenda)
@@ -105,6 +125,13 @@ fn pry_as_bo(firm: Company) {
     expect bo.send(Server.days.take_off(Seen.of(agenda), member.id)) fails e
       and e.kind is :forbidden
   }
+
+  expect bo.send(Server.cover.ask(agenda.id, firm.cy.id, march(2, 10))) fails e
+    and e.kind is :forbidden
+  expect bo.send(Server.days.change(Seen.of(agenda), march(3, 10), [firm.coding])) fails e
+    and e.kind is :forbidden
+  expect firm.bo.answer(12, true) fails e and e.kind is :invalid
+  ask(firm.rita, firm.bo)
 }
 
 fn book_cy(firm: Company, candidate_id: Str, hour: time.Hour) -> Reply {
@@ -112,6 +139,12 @@ fn book_cy(firm: Company, candidate_id: Str, hour: time.Hour) -> Reply {
   _ = firm.rita.send(Server.days.add(candidate_id, march(2, hour), [firm.coding]))
   plan = firm.latest(candidate_id)
   firm.rita.post_call(Server.confirming.confirm(Seen.of(plan.agenda), plan.proposals[0]))
+}
+
+fn ask_bo(firm: Company, candidate_id: Str) -> Reply {
+  day_id = copy firm.add_day(candidate_id, day: 3).agenda.id
+  firm.rita.send(Server.cover.ask(day_id, firm.bo.id, march(3, 10)))
+  firm.rita.post_call(Server.cover.ask(day_id, firm.bo.id, march(3, 11)))
 }
 
 fn keep_records(firm: Company, secret: Str) -> Reply {
@@ -134,6 +167,7 @@ fn set_up_users(name: Str) -> Customer {
   ((clerk, _), (leaver, leaver_id)) =
     (invited("clerk-{name}", :recruiter), invited("left-{name}", :recruiter))
   book(admin, user)
+  ask(admin, user)
 
   // A week has no names in it, so each user is told by a date that's only in theirs.
   user.set_free([15], day: if name == access_test.names[0] { 4 } else { 5 })
@@ -171,4 +205,18 @@ fn book(recruiter: TestClient, member: Member) {
     subject_id,
     second_id,
   ]))
+}
+
+// Leaves someone with one request answered and one waiting, on a date that's only theirs.
+fn ask(recruiter: TestClient, member: Member) {
+  subject_id = recruiter.send(Server.subjects.add("{member.name} craft"))
+  candidate_id = add_candidate(recruiter, "{member.name} senior")
+  recruiter.send(Server.subjects.set_covers(subject_id, member.id, true))
+  date = if member.name == access_test.names[0] { 4 } else { 5 }
+  for slot in [march(date, 9), march(date, 10)] {
+    day_id = recruiter.send(Server.days.add(candidate_id, slot, [subject_id]))
+    recruiter.send(Server.cover.ask(day_id, member.id, slot))
+  }
+
+  member.client.send(Server.requests.answer(march(date, 9), false))
 }

@@ -4,6 +4,7 @@ import test_tabs { BrowserTab }
 import time
 import server/scenarios { TestClient }
 import ../share/plans { Colleague, Plan, Seat }
+import ../share/slots { Slot }
 import ./agendas
 import ./assignments { Invitation, Scope }
 import ./candidates { add_candidate }
@@ -11,6 +12,7 @@ import ./confirming
 import ./days
 import ./hours { march }
 import ./people { invited }
+import ./requests
 import ./subjects
 
 pub data Member { client: TestClient, id: Text, name: Text }
@@ -64,6 +66,13 @@ pub fn Member.upcoming(self) -> List<Invitation> {
 // Declines their next interview.
 pub fn Member.decline(self, scope: Scope) {
   @client.send(Server.assignments.decline(Seen.of(@upcoming()[0].assignment), scope, ""))
+}
+
+// The hours that they're asked to cover.
+pub fn Member.requests(self) -> List<Slot> { @client.send(Server.requests.mine()) }
+
+pub fn Member.answer(self, hour: time.Hour, is_free: Bool, day: Int = 2) {
+  @client.send(Server.requests.answer(march(day, hour), is_free))
 }
 
 pub fn Member.taking(self, subject_id: Str) -> Seat {

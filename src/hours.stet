@@ -4,6 +4,7 @@ import time
 import server/backend { Now, Tx, User }
 import ../share/slots { dates_from, Slot }
 import ./office
+import ./requests
 import ./state { State }
 
 pub type Slots = List<Slot> where it.size <= 100, "Change at most a week at a time."
@@ -71,14 +72,20 @@ export mutation set_free(edit db: State, edit tx: Tx, hours: Slots, is_free: Boo
 
     office.check_usable(slot, 1, now)
     if is_free {
-      db.free_hours.put((tx.user_id, slot), tx.now)
-      db.declined_hours.remove((tx.user_id, slot))
+      mark(edit db, edit tx, slot)
     } else if db.is_booked(tx.user_id, slot) {
       fail calls.invalid("You have an interview on {slot.label()}. Decline it first.")
     } else {
       db.free_hours.remove((tx.user_id, slot))
     }
   }
+}
+
+// Marks one of the caller's hours free, which answers any request for it.
+pub fn mark(edit db: State, edit tx: Tx, slot: Slot) {
+  requests.settle(edit db, edit tx, slot, is_free: true)
+  db.free_hours.put((tx.user_id, slot), tx.now)
+  db.declined_hours.remove((tx.user_id, slot))
 }
 
 // For claims, so that they don't share a mistake with `is_marked_free`.

@@ -16,6 +16,7 @@ import ./notices
 import ./office
 import ./openings
 import ./people
+import ./requests
 import ./reset
 import ./state { database }
 import ./subjects
@@ -43,6 +44,7 @@ pub fn add(edit router: backend.Router) {
   office.add_routes(edit router)
   openings.add_routes(edit router)
   people.add_routes(edit router)
+  requests.add_routes(edit router)
   reset.add_routes(edit router)
   subjects.add_routes(edit router)
   workloads.add_routes(edit router)

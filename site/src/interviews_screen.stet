@@ -1,23 +1,30 @@
-// An interviewer's own interviews.
+// An interviewer's own interviews, and the hours that they're asked to cover.
 import calls
 import icons { Icon }
 import widgets/dialog
 import widgets/toasts
-import ../../share/slots { date_label, hour_label }
+import ../../share/slots { date_label, hour_label, Slot }
 import ../../src/assignments { Invitation, Reason, Scope }
 import ../../src/office
+import ../../src/requests
 import ./badges { SubjectBadge }
 import ./layout { DialogButtons, Heading }
 import ./shell { Shell }
 
 view InterviewsScreen() at "/interviews" in Shell {
   live diary = await Server.assignments.mine()
+  live asked = await Server.requests.mine()
   live clock = await Server.office.clock()
 
   <Heading
     title="My interviews"
     hint="{@diary.upcoming.size.with_noun("interview", "interviews")} coming up · {@clock.zone} time"
   />
+  if not @asked.is_empty() {
+    <div class="stack" tabindex="-1">
+      for slot in @asked key (slot.date.day_number(), slot.hour) { <RequestCard slot={slot}/> }
+    </div>
+  }
   if @diary.upcoming.is_empty() {
     <div class="empty">
       <p>
@@ -44,6 +51,24 @@ view InterviewsScreen() at "/interviews" in Shell {
       </ul>
     </section>
   }
+}
+
+view RequestCard(slot: Slot) {
+  fn answer(is_free: Bool) {
+    await Server.requests.answer(slot, is_free)
+    toasts.show(if is_free { "That hour is marked free." } else { "That hour is declined." }, kind: :success)
+  }
+
+  <div class="card request">
+    <div class="about">
+      <h2>"Can you interview on {slot.label()}?"</h2>
+      <p class="muted">"Saying that you're free doesn't book you. A recruiter still has to confirm."</p>
+    </div>
+    <div class="row">
+      <button class="primary" aria-label="I'm free on {slot.label()}" on.click={await answer(true)}>"I'm free"</button>
+      <button aria-label="I can't on {slot.label()}" on.click={await answer(false)}>"I can't"</button>
+    </div>
+  </div>
 }
 
 view InterviewCard(invitation: Invitation) {
