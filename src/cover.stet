@@ -11,6 +11,7 @@ import ./agendas
 import ./availability
 import ./day { Day }
 import ./history
+import ./notices
 import ./office
 import ./requests
 import ./shortfall
@@ -64,7 +65,9 @@ export mutation ask(
 
   key = (day_id, person_id, slot)
   if db.requests.has(key) { return }
-  db.requests.insert(key, state.Request { id: tx.new_id() })
+  request = state.Request { id: tx.new_id() }
+  db.requests.insert(key, request)
+  notices.announce_request(edit tx, key, request)
   history.record(edit db, edit tx, day.candidate_id, "asked {name} to interview on {slot.label()}")
 }
 

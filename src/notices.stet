@@ -1,5 +1,5 @@
-// Mails people when their interviews change. A mail never names the candidate, since it may be
-// read long after its reader has been taken off the day.
+// Mails people when their interviews change, and about requests to cover an hour. A mail never
+// names the candidate, since it may be read long after its reader has been taken off the day.
 import error
 import json { Json }
 import smtp
@@ -9,25 +9,39 @@ import server/members { Member }
 import server/saved_state { Tx }
 import ../share/slots { Slot }
 import ./access
+import ./account
 import ./account_mail
 import ./day { Day }
+import ./hours
 import ./mail_settings { Mailer }
 import ./office
-import ./state { database, State }
+import ./requests
+import ./state { database, Request, RequestKey, State }
 import ./subjects
 
 data Booking { subject_id: Text, slot: Slot }
 
 Booking is Json { is_saved = true }
 
+data Question { day_id: Text, slot: Slot, request_id: Text }
+
+Question is Json { is_saved = true }
+
+data Answer { day_id: Text, colleague_id: Text, slot: Slot, is_free: Bool }
+
+Answer is Json { is_saved = true }
+
 // What has changed for someone. Notices are sent in any order, and perhaps days late, so each is
-// worded as it's sent. One about a broken day is for its recruiter, or whoever stands in for her.
+// worded as it's sent. One about a broken day or an answer is for the day's recruiter, or whoever
+// stands in for her.
 data Notice {
   person_id: Text,
   lost: Booking? = none,
   gained: Booking? = none,
   broken_day_id: Text? = none,
-  known_to: List<Text> = [],  // whoever broke that day, and those who have been mailed about it
+  question: Question? = none,
+  answer: Answer? = none,
+  known_to: List<Text> = [],  // whoever broke the day or answered, and those who have been mailed
   headline: Text? = none,     // only in a notice that an earlier release queued
 }
 
@@ -54,6 +68,22 @@ pub fn announce(edit tx: Tx, db: State, day_id: Str, before: Day, after: Day?) {
   }
 
   for notice in found { Notices {}.add(edit tx, notice.person_id, notice) }
+}
+
+pub fn announce_request(edit tx: Tx, key: RequestKey, request: Request) {
+  (day_id, person_id, slot) = key
+  if person_id == tx.user_id { return }
+  question = Question { day_id, slot, request_id: request.id }
+  Notices {}.add(edit tx, person_id, Notice { person_id, question })
+}
+
+pub fn announce_answer(edit tx: Tx, day: Day, key: RequestKey, is_free: Bool) {
+  (day_id, colleague_id, slot) = key
+  Notices {}.add(edit tx, day.recruiter_id, Notice {
+    person_id: day.recruiter_id,
+    answer: Answer { day_id, colleague_id, slot, is_free },
+    known_to: [colleague_id],
+  })
 }
 
 fn is_broken(day: Day) -> Bool { day.is_confirmed and day.has_gaps() }
@@ -91,7 +121,9 @@ fn Notice.asks_for_repair(self) -> Bool {
 }
 
 // Says as much of a notice as is still true. Whatever undid the rest has a notice of its own.
-fn Notice.wording(self, db: State) -> Text? {
+fn Notice.wording(self, db: State, now: Slot) -> Text? {
+  if @question is some(question) { return question.wording(db, @person_id, now) }
+  if @answer is some(answer) { return answer.wording(db, now) }
   if @broken_day_id is some(id) and db.days.get(id) is some(day) and is_broken(day) {
     return "Needs repair: {day.start.label()}"
   }
@@ -104,6 +136,24 @@ fn Notice.wording(self, db: State) -> Text? {
     (none, some(later)) => "New interview: {later.label(db)}"
     (none, none) => @headline
   }
+}
+
+fn Question.wording(self, db: State, person_id: Text, now: Slot) -> Text? {
+  key = (@day_id, person_id, @slot)
+  if db.requests.get(key)?.id != @request_id or requests.is_hidden(db, key, now) { return none }
+  "Can you interview on {@slot.label()}?"
+}
+
+fn Answer.wording(self, db: State, now: Slot) -> Text? {
+  is_still_true = if @is_free {
+    hours.is_marked_free(db, @colleague_id, @slot) and not db.is_booked(@colleague_id, @slot)
+  } else {
+    db.declined_hours.has((@colleague_id, @slot))
+  }
+
+  if not is_still_true or @slot.has_begun(now) or not db.days.has(@day_id) { return none }
+  name = account.name_of(db, @colleague_id)
+  "{name} {if @is_free { "is free" } else { "can't" }}: {@slot.label()}"
 }
 
 fn Booking.is_held_by(self, db: State, person_id: Str) -> Bool {
@@ -134,14 +184,18 @@ pub fn send_queued() {
 // Mails just one of a notice's readers, and returns their id. So each is chosen as their mail goes,
 // and a failure repeats nobody else's.
 fn send(mailer: Mailer, site_url: Href, notice: Notice) -> Text? {
-  headline = notice.wording(database.state()) else return none
+  db = database.state()
+  headline = notice.wording(db, office.slot_at(db, Clock.now())) else return none
   waiting = readers(notice)
+
+  // The first screen has the latest state of things, except that a recruiter's has no requests.
+  link: Href = if notice.question is none { site_url } else { "{site_url}/interviews" }
 
   // A mailbox that's gone, or full, mustn't keep the mail from the rest.
   for member in waiting {
-    verdict = try_to_mail(mailer, site_url, member, headline)
+    verdict = try_to_mail(mailer, link, member, headline)
     if verdict is :give_up(refusal, _) and waiting.size > 1 {
-      Log.line("couldn't ask {member.id} for a repair: {refusal}")
+      Log.line("couldn't mail {member.id} about a day: {refusal}")
       return member.id
     }
 
@@ -162,7 +216,7 @@ fn pass_on(edit _db: State, edit tx: Tx, notice: Notice, reader_id: Text?) {
 }
 
 fn readers(notice: Notice) -> List<Member> {
-  if notice.asks_for_repair() {
+  if notice.asks_for_repair() or notice.answer is not none {
     return to_ask_for_repair(database.members().list().items, notice.person_id, notice.known_to)
   }
 
@@ -188,20 +242,14 @@ fn to_ask_for_repair(everyone: [Member], recruiter_id: Str, known_to: [Text]) ->
   responsible.filter(member => not known_to.has(member.id))
 }
 
-fn try_to_mail(
-  mailer: Mailer,
-  site_url: Href,
-  member: Member,
-  headline: Text,
-) -> error.Verdict<Text> {
+fn try_to_mail(mailer: Mailer, link: Href, member: Member, headline: Text) -> error.Verdict<Text> {
   address = smtp.Address.parse_international(member.name)
     else return :give_up(error.other("bad address"), none)
   message = smtp.Mail {
     sender: smtp.Mailbox { name: "Interview Day Builder", address: mailer.sender },
     to: [smtp.Mailbox { name: "", address }],
     subject: headline,
-    // The link leads to the reader's own first screen, which has the latest state of things.
-    text: "{headline}\n\nSee the details at {site_url}\n",
+    text: "{headline}\n\nSee the details at {link}\n",
   }
 
   // It has no key, since a second try may be worded differently, and a mailbox would hide that.

@@ -1,5 +1,6 @@
-import calls { Seen }
+import calls { Edit, Seen }
 import random
+import time
 import server/scenarios {
   Checkpoint, checkpoint, kill, last_as_reply, set_disk_fault, set_peer, start, TestClient, wait,
 }
@@ -8,6 +9,7 @@ import ./agendas
 import ./candidates
 import ./company { Company }
 import ./confirming
+import ./cover { ask_for, asked_for, Cast }
 import ./days
 import ./hours { march }
 import ./main { play }
@@ -193,7 +195,7 @@ fn calendar_from_mail(name: Str, since: Checkpoint) -> List<Text> {
 
 test "a notice that an earlier release queued is sent as it was worded" {
   queued = json.decode<Notice>(`{"person_id": "ann", "headline": "Canceled: Golf"}`)
-  expect queued.wording(State {}) == "Canceled: Golf"
+  expect queued.wording(State {}, march(1, 9)) == "Canceled: Golf"
 }
 
 test "a request for a repair that an earlier release queued is still only for recruiters" {
@@ -339,5 +341,168 @@ test "a mailbox that's full or gone doesn't keep a repair from the other recruit
     expect ["Sam", "Uma"].all(name => since.outgoing_calls("MAIL {address_of(name)}").size == 1)
     expect asked_to_repair(since)
       == if code == 452 { ["admin", "Sam", "Uma"] } else { ["Sam", "Uma"] }
+  })
+}
+
+// ## Requests to cover an hour
+
+// Every mail that has been sent once the relay is up, as "Cy <- Can you…".
+fn all_mail(since: Checkpoint) -> List<Text> {
+  set_peer("smtp", :ok, optional: true)
+  wait(30m)
+  found = ["admin", "Rita", "Sam", "Bo", "Cy", "Di"].flat_map(name => {
+    since.outgoing_calls("MAIL {address_of(name)}")
+      .map(sent => Text("{name} <- {sent.header("subject")}"))
+  })
+
+  expect since.outgoing_calls("MAIL").size == found.size
+  expect since.outgoing_calls("MAIL").all(sent => not sent.contains("Zoe"))
+  found
+}
+
+// Ann has declined, and the mail about that has gone.
+fn settled_cast() -> Cast {
+  people = Cast.without_ann()
+  wait(30s)
+  people
+}
+
+test "each request is mailed once, and each answer goes to the day's recruiter alone" {
+  play(() => {
+    Cast { firm, sam, di } = settled_cast()
+    asking = checkpoint()
+    for member in [firm.cy, di] { ask_for(firm.rita, firm.zoe, member, 10) }
+    ask_for(sam, firm.zoe, firm.cy, 10)
+    ask_for(sam, firm.zoe, di, 11)
+    expect all_mail(asking) == [
+      "Cy <- Can you interview on Tue, Mar 2 at 10 AM?",
+      "Di <- Can you interview on Tue, Mar 2 at 10 AM?",
+      "Di <- Can you interview on Tue, Mar 2 at 11 AM?",
+    ]
+    expect asking.outgoing_calls("MAIL")
+      .all(sent => sent.contains("https://app.example/interviews"))
+
+    (answering, is_free) = (checkpoint(), each(true, false))
+    firm.cy.answer(10, is_free)
+    for hour in [10, 11] { di.answer(time.Hour(hour), false) }
+    expect all_mail(answering).sorted() == [
+      "Rita <- Cy {if is_free { "is free" } else { "can't" }}: Tue, Mar 2 at 10 AM",
+      "Rita <- Di can't: Tue, Mar 2 at 10 AM",
+      "Rita <- Di can't: Tue, Mar 2 at 11 AM",
+    ]
+  })
+}
+
+test "marking an hour answers each day that's waiting for it, and not one whose request is hidden" {
+  play(() => {
+    people = settled_cast()
+    (firm, yuri, is_hidden) = (people.firm, people.plan_yuri(), each(false, true))
+    firm.qualify(firm.cy, firm.design)
+    ask_for(firm.rita, firm.zoe, firm.cy, 10)
+    ask_for(people.sam, yuri, firm.cy, 10)
+    if is_hidden { firm.qualify(firm.cy, firm.coding, can_cover: false) }
+    wait(30s)
+    since = checkpoint()
+    firm.cy.set_free([9, 10, 11])
+    told: List<Text> = if is_hidden { ["Rita"] } else { ["Rita", "Sam"] }
+    expect all_mail(since) == told.map(name => Text("{name} <- Cy is free: Tue, Mar 2 at 10 AM"))
+  })
+}
+
+test "an answer goes to the other recruiters if the day's own has stopped recruiting" {
+  play(() => {
+    firm = settled_cast().firm
+    ask_for(firm.rita, firm.zoe, firm.cy, 10)
+    wait(30s)
+    since = checkpoint()
+    set_peer("smtp", :down)
+    firm.cy.answer(10, false)
+    set_standing(signed_in("admin"), "Rita", each(Standing.demoted, Standing.disabled))
+    expect all_mail(since)
+      == ["admin <- Cy can't: Tue, Mar 2 at 10 AM", "Sam <- Cy can't: Tue, Mar 2 at 10 AM"]
+  })
+}
+
+test "a recruiter who asks herself, and answers, mails nobody" {
+  play(() => {
+    firm = settled_cast().firm
+    rita = company.Member { client: copy firm.rita, id: id_of(firm.rita, "Rita"), name: "Rita" }
+    firm.qualify(rita, firm.coding)
+    since = checkpoint()
+    ask_for(firm.rita, firm.zoe, rita, 10)
+    wait(30s)
+    rita.answer(10, true)
+    expect all_mail(since) == []
+  })
+}
+
+test "a request that closes during an outage isn't mailed, even if it's made again" {
+  play(() => {
+    (firm, since) = (settled_cast().firm, checkpoint())
+    set_peer("smtp", :down)
+    ask_for(firm.rita, firm.zoe, firm.cy, 10)
+    for day in [2, 3, 2] {
+      seen = Seen.of(firm.latest(firm.zoe).agenda)
+      firm.rita.send(Server.days.change(seen, march(day, 10), [firm.coding, firm.design]))
+      expect firm.cy.requests().is_empty() == firm.bo.upcoming().is_empty()
+    }
+
+    expect firm.cy.requests() == []
+    times = each(0, 1)
+    if times == 1 { ask_for(firm.rita, firm.zoe, firm.cy, 10) }
+    expect all_mail(since).count(it => it.starts_with("Cy")) == times
+  })
+}
+
+test "a held-up request isn't mailed while it's hidden, or once it has been answered" {
+  play(() => {
+    (firm, since) = (settled_cast().firm, checkpoint())
+    set_peer("smtp", :down)
+    ask_for(firm.rita, firm.zoe, firm.cy, 11)
+    meanwhile = each("nothing", "unqualified", "missed", "declined")
+    match meanwhile {
+      "unqualified" => firm.qualify(firm.cy, firm.coding, can_cover: false)
+      "missed" => wait(25h)
+      "declined" => firm.cy.answer(11, false)
+      else => {}
+    }
+
+    expect all_mail(since).any(it => it.starts_with("Cy")) == (meanwhile == "nothing")
+  })
+}
+
+test "a held-up answer is only mailed if it's still true" {
+  play(() => {
+    firm = settled_cast().firm
+    ask_for(firm.rita, firm.zoe, firm.cy, 10)
+    wait(30s)
+    (since, is_free) = (checkpoint(), each(true, false))
+    set_peer("smtp", :down)
+    firm.cy.answer(10, is_free)
+    meanwhile = each("nothing", "undone", "booked", "canceled", "begun")
+    match meanwhile {
+      "undone" => firm.cy.set_free([10], is_free: not is_free)
+      "booked" => {
+        firm.cy.set_free([10])
+        firm.confirm(firm.latest(firm.zoe))
+      }
+      "canceled" => firm.rita.send(Server.days.cancel(Seen.of(firm.latest(firm.zoe).agenda)))
+      "begun" => wait(25h)
+      else => {}
+    }
+
+    expect all_mail(since).any(it => it.starts_with("Rita")) == (meanwhile == "nothing")
+  })
+}
+
+test "an answer is mailed whatever its sender calls themselves" {
+  play(() => {
+    firm = settled_cast().firm
+    ask_for(firm.rita, firm.zoe, firm.cy, 10)
+    wait(30s)
+    since = checkpoint()
+    _ = firm.cy.client.send(Server.account.rename(Edit.of("Cy", each("Cy\nTo:", "Cy\u{0}To:"))))
+    firm.cy.answer(10, true)
+    expect all_mail(since) == ["Rita <- Cy To: is free: Tue, Mar 2 at 10 AM"]
   })
 }

@@ -7,6 +7,7 @@ import ./agendas
 import ./availability
 import ./history
 import ./hours
+import ./notices
 import ./office
 import ./planner { Offer }
 import ./state { RequestKey, State }
@@ -43,6 +44,7 @@ pub fn settle(edit db: State, edit tx: Tx, slot: Slot, is_free: Bool) {
     if not is_hidden(db, key, now) and db.days.get(key.0) is some(day) {
       deed = if is_free { "is free" } else { "can't interview" }
       history.record(edit db, edit tx, day.candidate_id, "{deed} on {slot.label()}")
+      notices.announce_answer(edit tx, day, key, is_free)
     }
 
     db.requests.remove(key)
