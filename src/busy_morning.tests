@@ -11,6 +11,7 @@ import ./assignments { Scope }
 import ./candidates { add_candidate }
 import ./company { Company, Member }
 import ./confirming
+import ./cover { Cover }
 import ./days { SubjectIds }
 import ./history
 import ./hours { march }
@@ -44,49 +45,62 @@ test "whatever happens, the server accepts, saves and proposes what a plain mode
     with scenarios {
   set_time_limit(5m)
   seed = each(0..24)
-  play(() => {
-    var rng = random.new(seed)
-    firm = Company()
-    members: List<Member> = [copy firm.ann, copy firm.bo, copy firm.cy, Member("Di"), Member("Ed")]
-    candidate_ids = [copy firm.zoe, add_candidate(firm.rita, "Yuri")]
-    var topics: List<Text> = [firm.coding, firm.design]
-    for name in ["Values", "Writing"] { topics.push(firm.rita.send(Server.subjects.add(name))) }
-    var office = Model { people: members.map(it => it.id) }
-    for member in members {
-      member.set_free([10, 11, 12, 13, 14], day: 1)
-      for hour in 10..=14 { office.set_free(member.id, hour, true) }
-      for id in topics {
-        can_cover = rng.below(4) > seed % 3  // so that some companies are short of people
-        firm.qualify(member, id, can_cover)
-        office.qualify(member.id, id, can_cover)
-      }
+  play(() => run_morning(seed, is_short_of_hours: false))
+}
+
+test "whoever is asked and however they answer, the lists and requests are a plain model's"
+    with scenarios {
+  set_time_limit(5m)
+  seed = each(0..24)
+  play(() => run_morning(seed, is_short_of_hours: true))
+}
+
+fn run_morning(seed: Int, is_short_of_hours: Bool) {
+  var rng = random.new(seed)
+  firm = Company()
+  members: List<Member> = [copy firm.ann, copy firm.bo, copy firm.cy, Member("Di"), Member("Ed")]
+  candidate_ids = [copy firm.zoe, add_candidate(firm.rita, "Yuri")]
+  var topics: List<Text> = [firm.coding, firm.design]
+  for name in ["Values", "Writing"] { topics.push(firm.rita.send(Server.subjects.add(name))) }
+  var office = Model { people: members.map(it => it.id) }
+  for member in members {
+    var marked: List<time.Hour> = [10, 11, 12, 13, 14]
+    if is_short_of_hours { marked = [10 + rng.below(5)] }
+    member.set_free(marked, day: 1)
+    for hour in marked { office.set_free(member.id, hour, true) }
+    for id in topics {
+      can_cover = rng.below(4) > seed % 3  // so that some companies are short of people
+      firm.qualify(member, id, can_cover)
+      office.qualify(member.id, id, can_cover)
+    }
+  }
+
+  for _ in 0..45 {
+    rng.shuffle(edit topics)
+    step = Step {
+      deed: Deed.all[rng.below(Deed.all.size)],
+      candidate_id: candidate_ids[rng.below(2)],
+      member: copy members[rng.below(5)],
+      hour: 10 + rng.below(3),
+      subject_ids: copy topics[rng.below(4)..],
+      scope: Scope.all[rng.below(3)],
     }
 
-    for _ in 0..45 {
-      rng.shuffle(edit topics)
-      step = Step {
-        deed: Deed.all[rng.below(Deed.all.size)],
-        candidate_id: candidate_ids[rng.below(2)],
-        member: copy members[rng.below(5)],
-        hour: 10 + rng.below(3),
-        subject_ids: copy topics[rng.below(4)..],
-        scope: Scope.all[rng.below(3)],
-      }
-
-      perform(firm, edit office, step)
-      for id in candidate_ids { check_plans(firm, office, id) }
-      if step.deed is :plan | :change { check_openings(firm, office, step) }
-      if rng.below(2) == 0 { adjust_and_confirm(firm, edit office, step) }
-      if plans_of(firm, step.candidate_id).first_where(it => not it.proposals.is_empty())
-            is some(plan)
-          and rng.below(3) > 0 {
-        firm.confirm(plan)
-        expect office.confirm(index_of(office, plan), places(plan.proposals[0]))
-      }
-
-      for member in members { check_diary(office, member) }
+    perform(firm, edit office, step)
+    for id in candidate_ids { check_plans(firm, office, id) }
+    if is_short_of_hours { ask_and_answer(firm, edit office, members, step, edit rng) }
+    for id in candidate_ids { check_cover(firm, office, members, id) }
+    if step.deed is :plan | :change { check_openings(firm, office, step) }
+    if rng.below(2) == 0 { adjust_and_confirm(firm, edit office, step) }
+    if plans_of(firm, step.candidate_id).first_where(it => not it.proposals.is_empty())
+          is some(plan)
+        and rng.below(3) > 0 {
+      firm.confirm(plan)
+      expect office.confirm(index_of(office, plan), places(plan.proposals[0]))
     }
-  })
+
+    for member in members { check_diary(office, member) }
+  }
 }
 
 fn plans_of(firm: Company, candidate_id: Str) -> List<Plan> {
@@ -237,10 +251,83 @@ fn working_hours(office: Model, visit_from: fn(Int) -> Visit) -> List<Int> {
 }
 
 fn check_diary(office: Model, member: Member) {
+  expect member.requests().map(it => Int(it.hour)) == office.asked_of(member.id)
   diary = member.client.send(Server.assignments.mine())
   all = diary.recent.reversed() + diary.upcoming
   expect Set.of(all.map(it => it.candidate.name)).size == all.size
   expect Set.of(all.map(it => it.assignment.slot.hour)).size == all.size
   expect all.map(it => Int(it.assignment.slot.hour))
     == office.visits.filter_map(it => it.hour_of(member.id)).sorted()
+}
+
+// ## Asking for cover
+
+fn cover_of(firm: Company, plan: Plan) -> Cover? {
+  sent = firm.rita.send(Server.cover.for_candidate(plan.candidate_id))
+  sent.first_where(it => it.day_id == plan.agenda.id)
+}
+
+// Rita asks for an hour that's listed and one that may not be, and then someone may answer.
+fn ask_and_answer(
+  firm: Company,
+  edit office: Model,
+  members: [Member],
+  step: Step,
+  edit rng: random.Rng,
+) {
+  for plan in plans_of(firm, step.candidate_id) {
+    listed = cover_of(firm, plan)?.help.helpers else []
+    var wanted: List<(Text, time.Hour)> = [(step.member.id, step.hour)]
+    if listed.get(rng.below(listed.size + 1)) is some(it) {
+      wanted.push((it.person.id, it.slot.hour))
+    }
+
+    for (id, hour) in wanted {
+      expect is_accepted(() => firm.rita.send(Server.cover.ask(plan.agenda.id, id, march(1, hour))))
+        == office.ask(index_of(office, plan), (id, Int(hour)))
+    }
+  }
+
+  for member in members {
+    if rng.below(3) > 0 { continue }
+    (hour, is_free) = (member.requests().last()?.hour else step.hour, rng.below(4) > 0)
+    helped = plans_of(firm, step.candidate_id).filter_map(plan => {
+      help = try cover_of(firm, plan)?.help
+      is_listed = help.helpers.any(it => it.person.id == member.id and it.slot.hour == hour)
+      if is_listed { some((copy plan, try help.shortfall)) } else { none }
+    })
+
+    is_answered = office.answer(member.id, hour, is_free)
+    expect is_accepted(() => member.answer(hour, is_free, day: 1)) == is_answered
+    if not (is_answered and is_free) { continue }
+
+    // This doesn't go by the model.
+    for (plan, shortfall) in helped {
+      expect cover_of(firm, plan)?.help.shortfall == shortfall - 1
+      later = plans_of(firm, step.candidate_id).first_where(it => it.agenda.id == plan.agenda.id)
+      expect later?.proposals.is_empty() == (shortfall > 1)
+    }
+  }
+}
+
+fn check_cover(firm: Company, office: Model, members: [Member], candidate_id: Str) {
+  for plan in plans_of(firm, candidate_id) {
+    (index, found) = (index_of(office, plan), cover_of(firm, plan))
+    expect (found is not none) == office.is_open(index)
+    sent = found else continue
+    expect sent.asked.map(it => (it.person.id, Int(it.slot.hour))).sorted()
+      == office.waiting(index).sorted()
+
+    expected = office.help(index)
+    expect sent.help.shortfall.map(it => Int(it)) == expected.map(it => it.0)
+    var ranks = List<(Bool, Int, Int, Text)>()
+    for (id, hour), moves_nobody in expected.map(it => it.1) else Map() {
+      name = members.first_where(it => it.id == id)?.name else panic("not a colleague")
+      ranks.push((not moves_nobody, office.other_interviews(index, id), hour, name))
+    }
+
+    expect sent.help.helpers.map(
+      it => (not it.moves_nobody, it.workload, Int(it.slot.hour), it.person.name)
+    ) == ranks.sorted()
+  }
 }

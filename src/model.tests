@@ -6,18 +6,23 @@ import ./assignments { Scope }
 pub data Place { subject_id: Text, person_id: Text? = none }
 pub type Places = List<Place>
 
+// One person's.
+pub type Hour = (Text, Int)
+
 pub data Visit {
   candidate_id: Text,
   hour: Int,
   places: Places,
   is_confirmed: Bool = false,
   taken_off: List<Text> = [],
+  requests: List<Hour> = [],
 }
 
 pub data Model {
   people: List<Text>,
   minute: Int = 9 * 60,
   free: Set<(Text, Int)> = Set(),      // by person and hour
+  declined: Set<Hour> = Set(),
   covers: Set<(Text, Text)> = Set(),   // by person and subject
   recused: Set<(Text, Text)> = Set(),  // by person and candidate
   visits: List<Visit> = [],
@@ -55,8 +60,8 @@ fn Model.is_available(self, visit: Visit, hour: Int, subject_id: Text, person_id
     )
 }
 
-// Every lineup that could be confirmed, found by trying everyone on everything in every hour.
-pub fn Model.lineups(self, visit: Visit) -> List<Places> {
+// Tries everyone on everything in every hour.
+fn Model.staffings(self, visit: Visit) -> List<Places> {
   var found: List<Places> = [[]]
   for hour in visit.hour..visit.hour + visit.places.size {
     var longer = List<Places>()
@@ -74,6 +79,12 @@ pub fn Model.lineups(self, visit: Visit) -> List<Places> {
     found = longer
   }
 
+  found
+}
+
+// Every lineup that could be confirmed.
+pub fn Model.lineups(self, visit: Visit) -> List<Places> {
+  found = @staffings(visit)
   unmoved = found.filter(lineup => {
     visit.disturbed_by(lineup) == 0 and subjects_of(lineup) == subjects_of(visit.places)
   })
@@ -122,8 +133,20 @@ pub fn Visit.changed(self, hour: Int, subject_ids: [Text]) -> Visit {
 
 pub fn Model.set_free(edit self, person_id: Text, hour: Int, is_free: Bool) -> ignorable Bool {
   if @has_begun(hour) or (not is_free and @is_booked(person_id, hour)) { return false }
-  if is_free { _ = @free.add((person_id, hour)) } else { _ = @free.swap_remove((person_id, hour)) }
+  if is_free {
+    _ = @free.add((person_id, hour))
+    _ = @declined.swap_remove((person_id, hour))
+    for edit visit in @visits { visit.requests.retain(it => it != (person_id, hour)) }
+  } else {
+    _ = @free.swap_remove((person_id, hour))
+  }
+
   true
+}
+
+fn Model.decline_hour(edit self, person_id: Text, hour: Int) {
+  _ = @free.swap_remove((person_id, hour))
+  _ = @declined.add((person_id, hour))
 }
 
 pub fn Model.qualify(
@@ -157,6 +180,7 @@ pub fn Model.change(edit self, index: Int, hour: Int, subject_ids: [Text]) -> Bo
 pub fn Model.cancel(edit self, index: Int) -> Bool {
   held = @held_count(index)
   if held == @visits[index].places.size { return false }
+  @visits[index].requests.clear()
   if held == 0 { _ = @visits.remove(index) } else { @visits[index].places.truncate(held) }
   true
 }
@@ -180,8 +204,8 @@ pub fn Model.take_off(edit self, index: Int, person_id: Text) -> Bool {
 pub fn Model.decline(edit self, index: Int, person_id: Text, scope: Scope) -> Bool {
   hour = @release(index, person_id) else return false
   match scope {
-    :hour => @set_free(person_id, hour, false)
-    :date => for other in 0..24 { _ = @free.swap_remove((person_id, other)) }
+    :hour => @decline_hour(person_id, hour)
+    :date => for other in 0..24 { @decline_hour(person_id, other) }
     :candidate => _ = @recused.add((person_id, @visits[index].candidate_id))
   }
 
@@ -208,5 +232,95 @@ pub fn Model.confirm(edit self, index: Int, lineup: Places) -> Bool {
   if not @confirmable(index).has(lineup) { return false }
   @visits[index].places = lineup
   @visits[index].is_confirmed = true
+  @visits[index].requests.clear()
+  true
+}
+
+// ## Asking for cover
+
+// Whether the visit has a gap, and none that has begun.
+pub fn Model.is_open(self, index: Int) -> Bool {
+  gap = @visits[index].places.find_where(it => it.person_id is none) else return false
+  not @has_begun(@visits[index].hour + gap)
+}
+
+// The office without the visit, and with every hour marked that hasn't been declined.
+fn Model.at_its_freest(self, visit: Visit) -> Model {
+  var office = @without(visit)
+  for person_id in @people {
+    for hour in 7..20 {
+      if not @declined.has((person_id, hour)) { _ = office.free.add((person_id, hour)) }
+    }
+  }
+
+  office
+}
+
+// The shortfall, and each hour that's in a smallest set, with whether it says "Nobody moves".
+pub fn Model.help(self, index: Int) -> (Int, Map<Hour, Bool>)? {
+  visit = @visits[index]
+  possible = @at_its_freest(visit).staffings(visit)
+  shortfall = try possible.map(lineup => @hours_to_mark(visit, lineup).size).min()
+  is_anyone_booked = visit.places.any(it => it.person_id is not none)
+  var listed = Map<Hour, Bool>()
+  for lineup in possible {
+    hours = @hours_to_mark(visit, lineup)
+    if hours.size > shortfall { continue }
+    for hour in hours {
+      edit moves_nobody = listed.get_or_insert(hour, false)
+      if is_anyone_booked and visit.disturbed_by(lineup) == 0 { moves_nobody = true }
+    }
+  }
+
+  (shortfall, listed)
+}
+
+fn Model.hours_to_mark(self, visit: Visit, lineup: Places) -> List<Hour> {
+  var found = List<Hour>()
+  for i, place in lineup {
+    hour = (place.person_id else panic("it's staffed"), visit.hour + i)
+    if place != visit.places[i] and not @free.has(hour) { found.push(hour) }
+  }
+
+  found
+}
+
+pub fn Model.other_interviews(self, index: Int, person_id: Str) -> Int {
+  @without(@visits[index]).visits.count(it => it.hour_of(person_id) is not none)
+}
+
+// The visit's requests that aren't hidden.
+pub fn Model.waiting(self, index: Int) -> List<Hour> {
+  if not @is_open(index) { return [] }
+  (visit, held) = (@visits[index], @held_count(index))
+  freest = @at_its_freest(visit)
+  visit.requests.filter(((person_id, hour)) => {
+    visit.places[..held].all(it => it.person_id != person_id)
+      and visit.places[held..].any(it => freest.is_available(visit, hour, it.subject_id, person_id))
+  })
+}
+
+// The hours that someone is asked for, earliest first.
+pub fn Model.asked_of(self, person_id: Text) -> List<Int> {
+  var found = List<Int>()
+  for hour in 7..20 {
+    for index in 0..@visits.size {
+      if @waiting(index).has((person_id, hour)) and not found.has(hour) { found.push(hour) }
+    }
+  }
+
+  found
+}
+
+pub fn Model.ask(edit self, index: Int, hour: Hour) -> Bool {
+  if not @is_open(index) or @help(index).map(it => it.1.has(hour)) != true { return false }
+  if not @visits[index].requests.has(hour) { @visits[index].requests.push(hour) }
+  true
+}
+
+pub fn Model.answer(edit self, person_id: Text, hour: Int, is_free: Bool) -> Bool {
+  if not @asked_of(person_id).has(hour) { return false }
+  for edit visit in @visits { visit.requests.retain(it => it != (person_id, hour)) }
+  if is_free { @set_free(person_id, hour, true) } else { @decline_hour(person_id, hour) }
   true
 }
