@@ -85,15 +85,18 @@ fn help(db: State, joined: Set<Text>, day_id: Str, day: Day, now: Slot) -> Help 
   free = availability.offers(db, day_id, day, now)
   extra = availability.extra_offers(db, joined, day_id, day, now)
   found = shortfall.find(day.interviews, free, extra) else return Help { shortfall: none }
-  is_anyone_booked = day.interviews.any(it => it.interviewer_id is not none)
-  gentle = shortfall.needs_that_move_nobody(found.hours, day.interviews, free, extra)
+  moving_nobody = if day.interviews.any(it => it.interviewer_id is not none) {
+    shortfall.needs_that_move_nobody(found.hours, day.interviews, free, extra)
+  } else {
+    Set<shortfall.Need>()
+  }
 
   var helpers = List<Helper>()
   for need in found.needs {
     helpers.push(Helper {
       person: account.colleague(db, need.person_id),
       slot: day.slot(need.position),
-      moves_nobody: is_anyone_booked and gentle.has(need),
+      moves_nobody: moving_nobody.has(need),
       workload: availability.workload_in_week(db, need.person_id, day_id, day.start.date),
     })
   }
