@@ -129,7 +129,9 @@ fn proposals(db: State, id: Str, day: Day, now: Slot) -> (List<Offer>, List<Line
   (offers, lineups)
 }
 
-pub fn is_open(day: Day, now: Slot) -> Bool { day.has_gaps() and not day.has_missed_an_interview(now) }
+pub fn is_open(day: Day, now: Slot) -> Bool {
+  day.has_gaps() and not day.has_missed_an_interview(now)
+}
 
 pub fn agenda(db: State, id: Str, day: Day) -> Agenda {
   claim result.id == id and result.start == day.start and result.is_confirmed == day.is_confirmed

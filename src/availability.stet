@@ -2,7 +2,7 @@
 import time
 import ../share/slots { Slot }
 import ./day { Day, Interview }
-import ./eligibility { can_keep_times, is_staffed, may_take }
+import ./eligibility { can_keep_times, is_staffed, may_ask, may_take }
 import ./hours
 import ./planner { has_subject, is_offered, Lineup, Offer, reorders }
 import ./state { State }
@@ -22,13 +22,19 @@ pub fn obstacle(db: State, day_id: Str, day: Day, offer: Offer, now: Slot) -> Ob
   claim (result is none)
     == may_take(db, day_id, day, offer.position, offer.subject_id, offer.person_id, now)
 
-  is_free = hours.is_marked_free(db, offer.person_id, day.slot(offer.position))
+  Offer { position, subject_id, person_id, .. } = offer
+  if day.interviews[position] == (Interview { subject_id, interviewer_id: person_id }) {
+    return none
+  }
+
+  is_free = hours.is_marked_free(db, person_id, day.slot(position))
   obstacle_if(is_free, db, day_id, day, offer, now)
 }
 
 // Whether all that's in the way is an hour that its owner has neither marked nor declined.
 pub fn only_lacks_the_hour(db: State, day_id: Str, day: Day, offer: Offer, now: Slot) -> Bool {
   require offer.position < day.interviews.size
+  claim result == may_ask(db, day_id, day, offer.position, offer.subject_id, offer.person_id, now)
 
   key = (offer.person_id, day.slot(offer.position))
   not db.free_hours.has(key)
@@ -36,15 +42,18 @@ pub fn only_lacks_the_hour(db: State, day_id: Str, day: Day, offer: Offer, now: 
     and obstacle_if(true, db, day_id, day, offer, now) is none
 }
 
-fn obstacle_if(is_free: Bool, db: State, day_id: Str, day: Day, offer: Offer, now: Slot) -> Obstacle? {
+fn obstacle_if(
+  is_free: Bool,
+  db: State,
+  day_id: Str,
+  day: Day,
+  offer: Offer,
+  now: Slot,
+) -> Obstacle? {
   require offer.position < day.interviews.size
 
   Offer { position, subject_id, person_id, .. } = offer
   slot = day.slot(position)
-  if day.interviews[position] == (Interview { subject_id, interviewer_id: person_id }) {
-    return none
-  }
-
   if slot.has_begun(now) { return :hour_has_begun }
   if not db.qualifications.has((subject_id, person_id)) { return :not_qualified }
   if db.recusals.has((day.candidate_id, person_id)) { return :recused }
@@ -156,14 +165,84 @@ fn offers_by(
 
 // The offers that there would also be if those who have `joined` marked more hours.
 pub fn extra_offers(db: State, joined: Set<Text>, day_id: Str, day: Day, now: Slot) -> List<Offer> {
-  day.interviews.flat_map(interview => {
-    people = subjects.qualified(db, interview.subject_id).filter(id => joined.has(id))
-    people.flat_map(person_id => {
-      day.positions()
-        .map(position => Offer { position, subject_id: interview.subject_id, person_id })
+  claim are_exact_extras(db, joined, day_id, day, now, result)
+
+  var found = List<Offer>()
+  for done, interview in day.interviews {
+    invariant every position: Size {
+      every subject_id: Text {
+        every person_id: Text {
+          is_offered(found, position, subject_id, person_id)
+            == (has_subject(day.interviews[..done], subject_id)
+              and joined.has(person_id)
+              and may_ask(db, day_id, day, position, subject_id, person_id, now))
+        }
+      }
+    }
+
+    found.append(extra_offers_for(db, joined, day_id, day, interview.subject_id, now))
+  }
+
+  found
+}
+
+fn extra_offers_for(
+  db: State,
+  joined: Set<Text>,
+  day_id: Str,
+  day: Day,
+  subject_id: Text,
+  now: Slot,
+) -> List<Offer> {
+  claim every offer in result { offer.subject_id == subject_id }
+  claim every position: Size {
+    every person_id: Text {
+      is_offered(result, position, subject_id, person_id)
+        == (joined.has(person_id)
+          and may_ask(db, day_id, day, position, subject_id, person_id, now))
+    }
+  }
+
+  people = subjects.qualified(db, subject_id).filter(id => joined.has(id))
+  var found = List<Offer>()
+  for position in 0..day.interviews.size {
+    invariant every at: Size {
+      every id: Text {
+        is_offered(found, at, subject_id, id)
+          == (at < position
+            and people.has(id)
+            and may_ask(db, day_id, day, at, subject_id, id, now))
+      }
+    }
+
+    found.append(
+      people
+        .map(person_id => Offer { position, subject_id, person_id })
         .filter(offer => only_lacks_the_hour(db, day_id, day, offer, now))
-    })
-  })
+    )
+  }
+
+  found
+}
+
+pub spec fn are_exact_extras(
+  db: State,
+  joined: Set<Text>,
+  day_id: Str,
+  day: Day,
+  now: Slot,
+  found: [Offer],
+) -> Bool {
+  every position: Size {
+    every subject_id: Text {
+      every person_id: Text {
+        is_offered(found, position, subject_id, person_id)
+          == (has_subject(day.interviews, subject_id)
+            and joined.has(person_id)
+            and may_ask(db, day_id, day, position, subject_id, person_id, now))
+      }
+    }
+  }
 }
 
 // Whoever has an interview keeps it, even if they've since stopped covering its subject.

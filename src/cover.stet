@@ -1,4 +1,6 @@
 // Who could help with a day that no lineup fits, and asking them. Only recruiters can call these.
+part proofs/cover
+
 import calls
 import unicode
 import server/backend { Now, Request, Tx, User }
@@ -10,11 +12,13 @@ import ./account
 import ./agendas
 import ./availability
 import ./day { Day }
+import ./eligibility { can_be_staffed, is_enough, is_needed, is_short_by }
 import ./history
 import ./notices
 import ./office
+import ./planner { Lineup, Offer }
 import ./requests
-import ./shortfall
+import ./shortfall { Need }
 import ./state { database, State }
 
 // An hour that would help if it were marked. `workload` is their other interviews that week.
@@ -36,6 +40,13 @@ export query for_candidate(user: User, request: Request, now: Now, id: Text) -> 
 
 // One for each of a candidate's days that has a gap and isn't missed.
 pub fn covers(user: User, db: State, now: Now, joined: Set<Text>, id: Str) -> List<Cover> {
+  claim if succeeds {
+    every sent in result {
+      db.days.row(sent.day_id) is some(day)
+        and is_right(sent.help, db, joined, sent.day_id, day, office.slot_at(db, now))
+    }
+  }
+
   _ = access.candidate(db, access.recruiter(user), id)
   current = office.slot_at(db, now)
   theirs = db.days.all_with_key(it => it.candidate, id).to_list()
@@ -82,28 +93,82 @@ fn joined_among(everyone: [members.Member]) -> Set<Text> {
 }
 
 fn help(db: State, joined: Set<Text>, day_id: Str, day: Day, now: Slot) -> Help {
+  claim is_right(result, db, joined, day_id, day, now)
+  claim every it in result.helpers { db.declined_hours.row((it.person.id, it.slot)) is none }
+
   free = availability.offers(db, day_id, day, now)
   extra = availability.extra_offers(db, joined, day_id, day, now)
+  proof offers_tell_what_would_do(db, joined, day_id, day, now, free, extra)
   found = shortfall.find(day.interviews, free, extra) else return Help { shortfall: none }
   moving_nobody = if day.interviews.any(it => it.interviewer_id is not none) {
     shortfall.needs_that_move_nobody(found.hours, day.interviews, free, extra)
   } else {
-    Set<shortfall.Need>()
+    Set<Need>()
   }
 
-  var helpers = List<Helper>()
-  for need in found.needs {
-    helpers.push(Helper {
-      person: account.colleague(db, need.person_id),
-      slot: day.slot(need.position),
-      moves_nobody: moving_nobody.has(need),
-      workload: availability.workload_in_week(db, need.person_id, day_id, day.start.date),
-    })
+  Help { shortfall: found.hours, helpers: ranked(db, day_id, day, found.needs, moving_nobody) }
+}
+
+fn ranked(
+  db: State,
+  day_id: Str,
+  day: Day,
+  needs: Set<Need>,
+  moving_nobody: Set<Need>,
+) -> List<Helper> {
+  claim every it in result {
+    any need: Need {
+      needs.has(need) and it.is_for(day, need.position, need.person_id)
+    }
   }
 
-  helpers.sort_by(it => {
-    (not it.moves_nobody, it.workload, it.slot.hour, unicode.name_key(it.person.name), it.person.id)
+  claim every need: Need {
+    if needs.has(need) {
+      any it in result { it.is_for(day, need.position, need.person_id) }
+    }
+  }
+
+  helpers = needs.keys().map(need => Helper {
+    person: account.colleague(db, need.person_id),
+    slot: day.slot(need.position),
+    moves_nobody: moving_nobody.has(need),
+    workload: availability.workload_in_week(db, need.person_id, day_id, day.start.date),
   })
 
-  Help { shortfall: found.hours, helpers }
+  helpers.sorted_by(it => {
+    (not it.moves_nobody, it.workload, it.slot.hour, unicode.name_key(it.person.name), it.person.id)
+  })
+}
+
+// Whether it has the day's shortfall, and just the hours that are in some smallest set.
+spec fn is_right(
+  sent: Help,
+  db: State,
+  joined: Set<Text>,
+  day_id: Str,
+  day: Day,
+  now: Slot,
+) -> Bool {
+  hours = sent.shortfall
+    else return sent.helpers.is_empty()
+      and every count: Size { not is_enough(db, joined, day_id, day, count, now) }
+
+  is_short_by(db, joined, day_id, day, hours, now)
+    and (every it in sent.helpers {
+      any position: Size {
+        it.is_for(day, position, it.person.id)
+          and is_needed(db, joined, day_id, day, hours, position, it.person.id, now)
+      }
+    })
+    and every position: Size {
+      every person_id: Text {
+        if is_needed(db, joined, day_id, day, hours, position, person_id, now) {
+          any it in sent.helpers { it.is_for(day, position, person_id) }
+        }
+      }
+    }
+}
+
+spec fn Helper.is_for(self, day: Day, position: Size, person_id: Text) -> Bool {
+  position < day.interviews.size and @slot == day.slot(position) and @person.id == person_id
 }

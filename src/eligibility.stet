@@ -70,3 +70,98 @@ pub spec fn meets_elsewhere(db: State, day_id: Str, candidate_id: Str, person_id
     id != day_id and db.days.row(id) is some(other) and other.introduces(candidate_id, person_id)
   }
 }
+
+// ## Who could help
+
+// Whether someone could take a subject at a position, if only they marked that hour.
+pub spec fn may_ask(
+  db: State,
+  day_id: Str,
+  day: Day,
+  position: Size,
+  subject_id: Text,
+  person_id: Text,
+  now: Slot,
+) -> Bool {
+  if position >= day.interviews.size { return false }
+  slot = day.slot(position)
+  db.free_hours.row((person_id, slot)) is none
+    and db.declined_hours.row((person_id, slot)) is none
+    and not slot.has_begun(now)
+    and db.recusals.row((day.candidate_id, person_id)) is none
+    and not day.taken_off.has(person_id)
+    and not is_booked_elsewhere(db, day_id, person_id, slot)
+    and not meets_elsewhere(db, day_id, day.candidate_id, person_id)
+    and db.qualifications.row((subject_id, person_id)) is not none
+}
+
+// Whether a lineup would staff the day once each of its people for whom `to_mark` is true had
+// marked their hour.
+pub spec fn would_do(
+  db: State,
+  joined: Set<Text>,
+  day_id: Str,
+  day: Day,
+  lineup: [Interview],
+  to_mark: [Bool],
+  now: Slot,
+) -> Bool {
+  reorders(day.interviews, lineup) and to_mark.size == lineup.size and every i in 0..lineup.size {
+    lineup[i].interviewer_id is some(person_id)
+      and (if to_mark[i] {
+        joined.has(person_id) and may_ask(db, day_id, day, i, lineup[i].subject_id, person_id, now)
+      } else {
+        may_take(db, day_id, day, i, lineup[i].subject_id, person_id, now)
+      })
+      and every earlier in 0..i { lineup[earlier].interviewer_id != person_id }
+  }
+}
+
+// Whether marking some set of this many hours would do.
+pub spec fn is_enough(
+  db: State,
+  joined: Set<Text>,
+  day_id: Str,
+  day: Day,
+  hours: Int,
+  now: Slot,
+) -> Bool {
+  any lineup: Lineup {
+    any to_mark: List<Bool> {
+      to_mark.count(it => it) == hours and would_do(db, joined, day_id, day, lineup, to_mark, now)
+    }
+  }
+}
+
+// Whether one of those sets has this person's hour.
+pub spec fn is_needed(
+  db: State,
+  joined: Set<Text>,
+  day_id: Str,
+  day: Day,
+  hours: Int,
+  position: Size,
+  person_id: Text,
+  now: Slot,
+) -> Bool {
+  any lineup: Lineup {
+    any to_mark: List<Bool> {
+      to_mark.count(it => it) == hours
+        and would_do(db, joined, day_id, day, lineup, to_mark, now)
+        and to_mark.get(position) == true
+        and lineup[position].interviewer_id == person_id
+    }
+  }
+}
+
+pub spec fn is_short_by(
+  db: State,
+  joined: Set<Text>,
+  day_id: Str,
+  day: Day,
+  hours: Int,
+  now: Slot,
+) -> Bool {
+  is_enough(db, joined, day_id, day, hours, now)
+    and every fewer in 0..hours { not is_enough(db, joined, day_id, day, fewer, now) }
+}

@@ -21,7 +21,7 @@ pub data Visit {
 pub data Model {
   people: List<Text>,
   minute: Int = 9 * 60,
-  free: Set<(Text, Int)> = Set(),      // by person and hour
+  free: Set<(Text, Int)> = Set(),  // by person and hour
   declined: Set<Hour> = Set(),
   covers: Set<(Text, Text)> = Set(),   // by person and subject
   recused: Set<(Text, Text)> = Set(),  // by person and candidate

@@ -60,10 +60,55 @@ fn best_in_order(current: [Interview], offers: [Offer], order: [Interview]) -> (
 // Everyone who has this position in some lineup. They may be listed more than once.
 pub fn who_can_take(current: [Interview], offers: [Offer], position: Size) -> List<Text> {
   require position < current.size
+  proved require has_distinct_subjects(current)
+  claim every person_id: Text {
+    result.has(person_id) == any lineup: Lineup {
+      reorders(current, lineup) and is_seated_in(offers, lineup, position, person_id)
+    }
+  }
 
-  orders(current).flat_map(order => {
-    staffing.who_can_fill(choices_in_order(current, offers, order), position)
-  })
+  all_orders = orders(current)
+  var found = List<Text>()
+  for tried, order in all_orders {
+    invariant every person_id: Text {
+      found.has(person_id) == any lineup: Lineup {
+        has_order_of(all_orders[..tried], lineup)
+          and is_seated_in(offers, lineup, position, person_id)
+      }
+    }
+
+    found.append(who_can_take_in_order(offers, order, position))
+  }
+
+  found
+}
+
+fn who_can_take_in_order(offers: [Offer], order: [Interview], position: Size) -> List<Text> {
+  require position < order.size
+  claim every person_id: Text {
+    result.has(person_id) == any lineup: Lineup {
+      is_in_order(order, lineup) and is_seated_in(offers, lineup, position, person_id)
+    }
+  }
+
+  choices = choices_in_order(order, offers, order)
+  prove every lineup: Lineup {
+    if is_in_order(order, lineup) and is_staffed_from(offers, lineup) {
+      staffing.fills(choices, choices.size, people_in(lineup))
+    }
+  }
+
+  prove every people: List<Text> {
+    if staffing.fills(choices, choices.size, people) {
+      any lineup: Lineup {
+        is_in_order(order, lineup) and is_seated_in(offers, lineup, position, people[position])
+      }
+    }
+  } by {
+    team_makes_a_lineup(offers, order, people, position)
+  }
+
+  staffing.who_can_fill(choices, position)
 }
 
 fn choices_in_order(
@@ -260,6 +305,15 @@ pub spec fn is_staffed_from(offers: [Offer], lineup: [Interview]) -> Bool {
   }
 }
 
+pub spec fn is_seated_in(
+  offers: [Offer],
+  lineup: [Interview],
+  position: Size,
+  person_id: Text,
+) -> Bool {
+  is_staffed_from(offers, lineup) and lineup.get(position)?.interviewer_id == person_id
+}
+
 pub spec fn can_fill_gaps(current: [Interview], offers: [Offer]) -> Bool {
   any lineup: Lineup {
     keeps_times(current, lineup) and is_staffed_from(offers, lineup)
@@ -305,3 +359,26 @@ spec fn has_order_of(all: [Lineup], lineup: [Interview]) -> Bool {
 }
 
 spec fn people_in(lineup: [Interview]) -> [Text] { lineup.map(it => it.interviewer_id else "") }
+
+proof fn team_makes_a_lineup(
+  offers: [Offer],
+  order: [Interview],
+  people: List<Text>,
+  position: Size,
+) {
+  require position < order.size <= people.size and every i in 0..order.size {
+    is_offered(offers, i, order[i].subject_id, people[i])
+      and every earlier in 0..i { people[earlier] != people[i] }
+  }
+
+  claim any lineup: Lineup {
+    is_in_order(order, lineup) and is_seated_in(offers, lineup, position, people[position])
+  }
+
+  lineup = List.filled_by(order.size, i => Interview {
+    subject_id: order[i].subject_id,
+    interviewer_id: people[i],
+  })
+
+  prove is_in_order(order, lineup) and is_seated_in(offers, lineup, position, people[position])
+}

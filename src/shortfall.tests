@@ -53,7 +53,7 @@ test "the shortfall and its hours are what trying every lineup finds" (seed: Int
   Shortfall { hours, needs } = found else return
 
   smallest = all.filter(picked => picked.count(it => extra.has(it)) == hours)
-  expect listed(needs) == extra_hours(smallest, extra)
+  expect listed(needs) == hours_used(smallest, extra)
   unmoved = smallest.filter(picked => {
     picked.all(it => {
       was = current[it.position]
@@ -62,10 +62,10 @@ test "the shortfall and its hours are what trying every lineup finds" (seed: Int
     })
   })
 
-  expect listed(needs_that_move_nobody(hours, current, free, extra)) == extra_hours(unmoved, extra)
+  expect listed(needs_that_move_nobody(hours, current, free, extra)) == hours_used(unmoved, extra)
 }
 
-fn extra_hours(lineups: [List<Offer>], extra: [Offer]) -> List<Text> {
+fn hours_used(lineups: [List<Offer>], extra: [Offer]) -> List<Text> {
   used = extra.filter(it => lineups.any(picked => picked.has(it)))
   listed(Set.of(used.map(it => Need { position: it.position, person_id: it.person_id })))
 }

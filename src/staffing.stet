@@ -28,8 +28,14 @@ pub fn cheapest_team(choices: [List<Choice>]) -> Team? {
 // Everyone who has this seat in some full team.
 pub fn who_can_fill(choices: [List<Choice>], seat: Size) -> List<Text> {
   require seat < choices.size
+  claim every person: Text { result.has(person) == can_fill(choices, seat, person) }
 
   team = cheapest_team(choices) else return []
+  prove every choice in choices[seat] {
+    if not team.people.has(choice.person) { can_fill(choices, seat, choice.person) }
+  } by {
+    shows_can_fill(choices, seat, team.people.with_item_at(seat, choice.person))
+  }
 
   // Anyone who isn't in that team can simply step in, so only a few people need a search.
   choices[seat]
@@ -38,9 +44,30 @@ pub fn who_can_fill(choices: [List<Choice>], seat: Size) -> List<Text> {
 }
 
 fn has_team_with(choices: [List<Choice>], seat: Size, choice: Choice) -> Bool {
+  require seat < choices.size
+  claim if choices[seat].has(choice) { result == can_fill(choices, seat, choice.person) }
+
   var narrowed: List<List<Choice>> = choices
   narrowed[seat] = [choice]
+  prove every people: List<Text> {
+    if choices[seat].has(choice) {
+      fills(narrowed, narrowed.size, people)
+        == (fills(choices, choices.size, people) and people[seat] == choice.person)
+    }
+  }
+
   cheapest_team(narrowed) is not none
+}
+
+pub spec fn can_fill(choices: [List<Choice>], seat: Size, person: Text) -> Bool {
+  any people: List<Text> {
+    fills(choices, choices.size, people) and people.get(seat) == person
+  }
+}
+
+proof fn shows_can_fill(choices: [List<Choice>], seat: Size, people: List<Text>) {
+  require seat < choices.size and fills(choices, choices.size, people)
+  claim can_fill(choices, seat, people[seat])
 }
 
 // Fills the first `count` seats without anyone who is `taken`.

@@ -65,7 +65,8 @@ pub type State {
   pub free_hours: store.Table<(Text, Slot), Moment> = store.Table(),
 
   // The hours that each person has declined and not marked since. One that was booked then stays in
-  // `free_hours` for the sake of that interview, but takes no other. The row says when they declined.
+  // `free_hours` for the sake of that interview, but takes no other. The row says when they
+  // declined.
   pub declined_hours: store.Table<(Text, Slot), Moment> = store.Table(),
   pub time_zone: Text = "UTC",
   pub candidates: store.Table<Text, Private<Candidate>, store.InMemory, CandidateIndexes> =

@@ -7,7 +7,7 @@ import widgets/menus
 import ../../share/slots { Slot }
 import ../../src/agendas
 import ../../src/candidates { Profile }
-import ../../src/cover
+import ../../src/cover { Cover }
 import ../../src/days
 import ../../src/history
 import ../../src/office
@@ -47,7 +47,7 @@ view CandidateScreen(id: Text) at "/candidates/{id}" in Shell {
         </p>
       }
       for plan in @plans key plan.agenda.id {
-        found = @covers.first_where(it => it.day_id == plan.agenda.id)
+        found: read Cover? = @covers.first_where(it => it.day_id == plan.agenda.id)
         <DayCard plan={plan} cover={found} now={@clock.now} addresses={@addresses}/>
       }
     </div>

@@ -12,7 +12,7 @@ import ./namesakes { Addresses }
 import ./proposal { Proposal }
 import ./shortage { Shortage }
 
-pub view DayCard(plan: Plan, cover: Cover?, now: Slot, addresses: Addresses) {
+pub view DayCard(plan: Plan, cover: read Cover?, now: Slot, addresses: Addresses) {
   var is_changing = false
 
   <div class="card stack day-card">

@@ -18,7 +18,9 @@ pub view HelpList(cover: Cover, addresses: Addresses) {
     match cover.help.shortfall {
       none => <p>"Nobody can help at this time."</p>
       some(1) => <p>"This day is 1 free hour short. Any one of these would do."</p>
-      some(hours) => <p>"This day is {hours} free hours short. Each of these would bring it one closer."</p>
+      some(hours) => <p>
+        "This day is {hours} free hours short. Each of these would bring it one closer."
+      </p>
     }
     if not @helpers.is_empty() {
       <ul class="list">
@@ -43,7 +45,9 @@ view HelperRow(cover: Cover, helper: Helper, address: Text?) {
     <time>{hour_label(helper.slot.hour)}</time>
     <div class="about">
       <PersonName name={helper.person.name} address={address}/>
-      <small class="muted">"{helper.workload.with_noun("interview", "interviews")} that week"</small>
+      <small class="muted">
+        "{helper.workload.with_noun("interview", "interviews")} that week"
+      </small>
       if helper.moves_nobody { <span class="badge success">"Nobody moves"</span> }
     </div>
     <button

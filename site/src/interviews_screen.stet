@@ -56,17 +56,26 @@ view InterviewsScreen() at "/interviews" in Shell {
 view RequestCard(slot: Slot) {
   fn answer(is_free: Bool) {
     await Server.requests.answer(slot, is_free)
-    toasts.show(if is_free { "That hour is marked free." } else { "That hour is declined." }, kind: :success)
+    toasts.show(
+      if is_free { "That hour is marked free." } else { "That hour is declined." },
+      kind: :success,
+    )
   }
 
   <div class="card request">
     <div class="about">
       <h2>"Can you interview on {slot.label()}?"</h2>
-      <p class="muted">"Saying that you're free doesn't book you. A recruiter still has to confirm."</p>
+      <p class="muted">
+        "Saying that you're free doesn't book you. A recruiter still has to confirm."
+      </p>
     </div>
     <div class="row">
-      <button class="primary" aria-label="I'm free on {slot.label()}" on.click={await answer(true)}>"I'm free"</button>
-      <button aria-label="I can't on {slot.label()}" on.click={await answer(false)}>"I can't"</button>
+      <button class="primary" aria-label="I'm free on {slot.label()}" on.click={await answer(true)}>
+        "I'm free"
+      </button>
+      <button aria-label="I can't on {slot.label()}" on.click={await answer(false)}>
+        "I can't"
+      </button>
     </div>
   </div>
 }
