@@ -47,14 +47,36 @@ pub fn covers(user: User, db: State, now: Now, joined: Set<Text>, id: Str) -> Li
     }
   }
 
+  claim every day_id: Text {
+    if succeeds
+        and db.days.row(day_id) is some(day)
+        and day.candidate_id == id
+        and agendas.is_open(day, office.slot_at(db, now)) {
+      any sent in result { sent.day_id == day_id }
+    }
+  }
+
   _ = access.candidate(db, access.recruiter(user), id)
   current = office.slot_at(db, now)
-  theirs = db.days.all_with_key(it => it.candidate, id).to_list()
-  theirs.filter(((_, day)) => agendas.is_open(day, current)).map(((day_id, day)) => Cover {
+  open_days(db, id, current).map(((day_id, day)) => Cover {
     day_id,
     help: help(db, joined, day_id, day, current),
     asked: asked(db, day_id, current),
   })
+}
+
+fn open_days(db: State, candidate_id: Str, now: Slot) -> List<(Text, Day)> {
+  claim every it in result { db.days.row(it.0) == it.1 }
+  claim every id: Text {
+    if db.days.row(id) is some(day)
+        and day.candidate_id == candidate_id
+        and agendas.is_open(day, now) {
+      any it in result { it.0 == id }
+    }
+  }
+
+  theirs = db.days.all_with_key(it => it.candidate, candidate_id).to_list()
+  theirs.filter(((_, day)) => agendas.is_open(day, now))
 }
 
 // allow(mass-assignment): A Slot is only a date and an hour.
@@ -66,6 +88,8 @@ export mutation ask(
   person_id: Text,
   slot: Slot,
 ) {
+  claim identical(db, State { ..old db, requests: db.requests, history: db.history })
+
   day = access.day(db, access.recruiter(user), day_id)
   (now, joined) = (office.slot_at(db, tx.now), joined_among(tx.members.list().items))
   name = account.name_of(db, person_id)

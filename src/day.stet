@@ -204,10 +204,17 @@ pub fn Day.changed(self, start: Slot, subject_ids: [Text]) -> Day {
   Day { ..self, start, interviews, is_confirmed: kept.any(it => it is not none), taken_off: [] }
 }
 
-pub fn Day.is_planned_as(self, start: Slot, subject_ids: [Text]) -> Bool {
+fn Day.is_planned_as(self, start: Slot, subject_ids: [Text]) -> Bool {
   start == @start
     and subject_ids.size == @interviews.size
     and @interviews.all(interview => subject_ids.has(interview.subject_id))
+}
+
+// Whether another version of the day has the same start and subjects, in any order.
+pub fn Day.is_planned_like(self, other: Day) -> Bool {
+  other.start == @start
+    and other.interviews.size == @interviews.size
+    and @interviews.all(had => other.interviews.any(it => it.subject_id == had.subject_id))
 }
 
 // A day that had moved would have lost its first interview or its last.

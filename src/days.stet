@@ -13,7 +13,7 @@ import ./invariants
 import ./notices
 import ./office
 import ./requests
-import ./state { State }
+import ./state { RequestKey, State }
 import ./subjects
 
 pub type SubjectIds = List<Text> where 1 <= it.size <= 4, "Choose one to four subjects."
@@ -107,6 +107,15 @@ export mutation take_off(
 pub fn take_off_all(edit db: State, edit tx: Tx, person_id: Str, now: Slot) {
   for id in db.days_of(person_id, since: now) {
     invariant only_releases(old db, db, now)
+    invariant identical(db.requests, (old db).requests)
+    invariant every key: Text {
+      db.days.row(key) == (old db).days.row(key)
+        or ((old db).days.row(key) is some(was)
+          and db.days.row(key) is some(it)
+          and it.has_gaps()
+          and was.is_planned_like(it))
+    }
+
     invariant if invariants.hold(old db) { invariants.hold(db) }
 
     day = db.days.get(id) else continue
@@ -120,8 +129,7 @@ pub fn take_off_all(edit db: State, edit tx: Tx, person_id: Str, now: Slot) {
 pub fn save(edit db: State, edit tx: Tx, id: Str, day: Day) {
   if db.days.get(id) is some(before) {
     notices.announce(edit tx, db, id, before, day)
-    is_same_plan = before.is_planned_as(day.start, day.interviews.map(it => it.subject_id))
-    if not is_same_plan or not day.has_gaps() { requests.close_all(edit db, id) }
+    if not before.is_planned_like(day) or not day.has_gaps() { requests.close_all(edit db, id) }
   }
 
   db.days.put(id, day)
@@ -143,8 +151,21 @@ pub fn remove_all(edit db: State, edit tx: Tx, candidate_id: Str) {
       }
   }
 
+  claim every key: RequestKey {
+    db.requests.row(key)
+      == if (old db).days.row(key.0)?.candidate_id == candidate_id {
+        none
+      } else {
+        (old db).requests.row(key)
+      }
+  }
+
   ids = db.days.all_with_key(it => it.candidate, candidate_id).keys()
   for done, id in ids {
+    invariant every key: RequestKey {
+      db.requests.row(key) == if ids[..done].has(key.0) { none } else { (old db).requests.row(key) }
+    }
+
     invariant every i in 0..done { db.days.row(ids[i]) is none }
     invariant every key: Text {
       db.days.row(key) == (old db).days.row(key)

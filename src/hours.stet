@@ -5,7 +5,7 @@ import server/backend { Now, Tx, User }
 import ../share/slots { dates_from, Slot }
 import ./office
 import ./requests
-import ./state { State }
+import ./state { RequestKey, State }
 
 pub type Slots = List<Slot> where it.size <= 100, "Change at most a week at a time."
 
@@ -64,6 +64,11 @@ export mutation set_free(edit db: State, edit tx: Tx, hours: Slots, is_free: Boo
   now = office.slot_at(db, tx.now)
   for slot in hours {
     invariant keeps_booked_hours(old db, db)
+    invariant every key: RequestKey {
+      db.requests.row(key) == (old db).requests.row(key)
+        or (db.requests.row(key) is none and key.1 == tx.user_id)
+    }
+
     invariant every key: (Text, Slot) {
       if (old db).declined_hours.row(key) is not none and db.declined_hours.row(key) is none {
         is_free and db.free_hours.row(key) == tx.now

@@ -1,5 +1,5 @@
 // Proves that no query tells an interviewer what's hidden from them. Nothing calls this code. Add
-// each new query that reads the State to one of the two lists here.
+// each new query that reads the State to one of the lists here.
 import calls { CallError }
 import error
 import time
@@ -16,6 +16,7 @@ import ./history
 import ./hours
 import ./office
 import ./openings
+import ./requests
 import ./state { Candidate, Event, State }
 import ./subjects
 import ./workloads
@@ -80,7 +81,7 @@ type Reply =
 // A decline's reason is saved in the history, and a decline for good among the recusals.
 pub type Secret = event(key: (Text, Text), row: Private<Event>) | recusal(key: (Text, Text))
 
-// Saving a secret makes no difference to any query that an interviewer may call.
+// Saving a secret makes no difference to any of those queries.
 pub fn hides_secrets(
   user: User,
   edit db: State,
@@ -116,4 +117,24 @@ fn answer(user: User, db: State, now: Now, asked: OwnQuery) -> Reply {
     :week(date) => :week(hours.week(user, db, now, date))
     :diary => :diary(assignments.mine(user, db, now))
   }
+}
+
+// Someone's requests do depend on whom they've declined, but not on any history, or on anything
+// that's saved about who a candidate is.
+pub fn requests_hide_candidates(
+  user: User,
+  edit db: State,
+  now: Now,
+  id: Text,
+  candidate: Private<Candidate>,
+  event_id: Text,
+  event: Private<Event>,
+) -> ProofOnly<Bool> fails nothing {
+  claim result
+
+  before = requests.mine(user, db, now) catch _ { return proof_only(true) }
+  db.candidates.put(id, candidate)
+  db.history.put((id, event_id), event)
+  after = requests.mine(user, db, now) catch _ { return proof_only(false) }
+  proof_only(identical(before, after))
 }

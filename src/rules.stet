@@ -2,7 +2,7 @@
 // the same data after it.
 import server/saved_state { Tx }
 import ./roles { Role }
-import ./state { State }
+import ./state { RequestKey, State }
 
 fn is_by_recruiter(tx: Tx) -> Bool { tx.role >= Role.recruiter.rank() }
 
@@ -60,8 +60,14 @@ pub fn requests_close_with_their_day(before: State, after: State) -> Bool {
       and day.start == was.start
       and day.interviews.size == was.interviews.size
       and was.interviews.all(had => day.interviews.any(it => it.subject_id == had.subject_id))
-    is_still_wanted or after.requests.all().under(id).keys().is_empty()
+    is_still_wanted or not has_requests(after, id)
   })
+}
+
+fn has_requests(db: State, day_id: Str) -> Bool {
+  claim result == any key: RequestKey { key.0 == day_id and db.requests.row(key) is not none }
+
+  not db.requests.all().under(day_id).keys().is_empty()
 }
 
 pub fn may_change_zone(before: State, after: State, tx: Tx) -> Bool {
