@@ -92,11 +92,6 @@ fn needs_of(pattern: [Bool], current: [Interview], free: [Offer], extra: [Offer]
   }
 
   offers = offers_in(pattern, free, extra)
-  prove every lineup: Lineup {
-    would_do(current, free, extra, lineup, pattern)
-      == (reorders(current, lineup) and planner.is_staffed_from(offers, lineup))
-  }
-
   var needs = List<Need>()
   for position, is_extra in pattern {
     invariant every need: Need {

@@ -49,13 +49,6 @@ fn has_team_with(choices: [List<Choice>], seat: Size, choice: Choice) -> Bool {
 
   var narrowed: List<List<Choice>> = choices
   narrowed[seat] = [choice]
-  prove every people: List<Text> {
-    if choices[seat].has(choice) {
-      fills(narrowed, narrowed.size, people)
-        == (fills(choices, choices.size, people) and people[seat] == choice.person)
-    }
-  }
-
   cheapest_team(narrowed) is not none
 }
 

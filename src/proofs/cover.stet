@@ -20,6 +20,7 @@ pub proof fn marking_lowers_the_shortfall(
   require is_needed(before, joined, id, day, hours, position, person_id, now)
   claim is_short_by(after, joined, id, day, hours - 1, now)
 
+  // A set that had this hour now needs one fewer.
   prove every lineup: Lineup {
     every to_mark: List<Bool> {
       if eligibility.would_do(before, joined, id, day, lineup, to_mark, now)
@@ -30,10 +31,10 @@ pub proof fn marking_lowers_the_shortfall(
     }
   } by {
     rest = to_mark.with_item_at(position, false)
-    count_with(to_mark, position, false, it => it)
     prove eligibility.would_do(after, joined, id, day, lineup, rest, now)
   }
 
+  // And no set has gained more than that.
   prove every lineup: Lineup {
     every to_mark: List<Bool> {
       if eligibility.would_do(after, joined, id, day, lineup, to_mark, now) {
@@ -83,16 +84,6 @@ pub proof fn no_shortfall_means_a_proposal(
     if planner.keeps_times(day.interviews, lineup)
         and eligibility.is_staffed(db, id, day, lineup, now) {
       eligibility.may_confirm(db, id, day, lineup, now)
-    }
-  }
-
-  prove every lineup: Lineup {
-    every to_mark: List<Bool> {
-      if to_mark.count(it => it) == 0
-          and eligibility.would_do(db, joined, id, day, lineup, to_mark, now) {
-        planner.reorders(day.interviews, lineup)
-          and eligibility.is_staffed(db, id, day, lineup, now)
-      }
     }
   }
 }
