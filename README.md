@@ -5,6 +5,9 @@ Assembles a candidate's back-to-back interviews from qualified colleagues' free 
 - **Recruiters** record who covers which subject, and choose a candidate's date, starting hour and up to four subjects. The app shows which starting hours would work, and proposes an order and an interviewer for each subject, to adjust and confirm.
 - **Interviewers** mark their free hours on a week grid, see their own interviews, and may decline one. They're mailed when an interview is booked, moved or canceled.
 - **After a decline,** the day's recruiter is mailed, or all the others if she has stopped recruiting. They find a repair waiting to be confirmed, or else a grid that shows why there's none.
+- **When nothing fits,** the day's card says how many free hours it's short, and whose would help. A recruiter can ask for any of them. The colleague is mailed, and answers "I'm free" or "I can't" on My interviews. A recruiter still confirms.
+
+Nobody is asked for an hour that they've declined. But most declines from before requests were added weren't recorded, so someone may be listed, and asked, for an hour or a date that they declined back then.
 
 A candidate is known by their email address, and the app keeps no trace of a deleted candidate or of an old address. So someone who is deleted and entered again is a stranger to it, and can be offered people who have met or declined them. Editing an address keeps the candidate's record, but entering the old address afresh makes a stranger too.
 
@@ -28,7 +31,8 @@ NOTES.md has the rules in full.
 - Nobody is on two of a candidate's days, and no interviewer or candidate is in two interviews at once.
 - If there are qualified, free replacements for all of a day's gaps, a repair moves no subject and nobody else.
 - Someone who is recorded as taken off a day isn't booked on it until it has another start or other subjects. That replacing them records it is only tested.
-- A booked hour stays marked free. If it was declined along with its date, it stays declined until its owner marks that very hour again.
+- A booked hour stays marked free. A declined hour stays declined until its owner marks that very hour again.
+- Only recruiters make a request, and never for a declined hour. An interviewer can only close their own. No request outlasts its day's being staffed, given another start or other subjects, or removed.
 - Unless the candidate is deleted, an interview that has begun doesn't change, and someone who has declined them for good is never on their days again.
 - No change of time zone makes a booked interview that has begun a coming one.
 - Only recruiters change subjects, qualifications and candidates. All that an interviewer can do to a day is to give up their own interview.
@@ -40,10 +44,13 @@ NOTES.md has the rules in full.
 - Confirming succeeds just when a recruiter sends a lineup that follows those rules, for a day that has a gap and is still as she saw it, with nobody whom she has taken off it. It saves that lineup.
 - A candidate's screen is sent all of their days. Every proposal for one can be confirmed at that moment, and there's a proposal whenever any lineup could be.
 - Given an up-to-date plan, the page objects to a lineup just when the server would refuse it. Keeping the plan up to date, and disabling Confirm, are only tested.
-- A decline that's accepted takes its sender off the day, and leaves them unbookable for the hour, the date or the candidate that they chose, whatever the clock says later.
+- A decline that's accepted takes its sender off the day, and leaves them unbookable for the hour, the date or the candidate that they chose, whatever the clock says later. Each of those hours is recorded as declined.
 - Marking hours changes whether the sender is free in just those hours, and changes nobody else's. A week only lists an unbooked hour as free, or offers to repeat an hour, if it's marked and not declined. That nothing but marking adds a free hour is only tested.
+- Given who has joined, each day that has a gap and isn't missed is sent its true shortfall, and just the colleagues and hours that are in some smallest set. It says that nobody can help just when no set would do. Finding who has joined, "Nobody moves" and the order are only tested.
+- If a listed hour becomes free and nothing else changes, the shortfall falls by exactly one. It's zero just when there's a proposal.
+- Asking changes nothing in the tables but requests and history. Answering changes no day, and no hour but the sender's own that they answered for, which ends up free or declined as they said. My interviews is never sent a request for a declined hour.
 - Those who are picked to be asked for a repair are recruiters and admins who have joined and aren't disabled: the day's own recruiter if she is one, and otherwise all of them, less any who know already. Recording who knows, and that "Needs repair" goes to just those people, are only tested.
-- The recruiters' queries that src/privacy.stet lists give an interviewer the same refusal whatever is saved. The interviewer's own four don't depend on the history, which has the reasons for declines, or on who has declined a candidate. A new query isn't covered until it's listed.
+- The recruiters' queries that src/privacy.stet lists give an interviewer the same refusal whatever is saved. The interviewer's own five don't depend on the history, which has the reasons for declines. Their requests don't depend on any candidate's details, and the other four don't on who has declined a candidate. A new query isn't covered until it's listed.
 - A candidate's briefing is only returned for someone who is on that day, and only that function and one for recruiters can open a candidate or their history.
 
 **Where the proofs stop**
@@ -59,7 +66,9 @@ NOTES.md has the rules in full.
 **Only tested**
 - That the first proposal disturbs the fewest people, and then spreads the work. That's compared with trying every lineup.
 - The suggested hours, and that a valid request to mark hours, or to plan, change, cancel or decline, is accepted and does what it should. Those are compared with the model.
-- That an interviewer can't tell a candidate's email address, who else has applied, or a colleague's address, free hours or bookings, and that no mutation's reply gives away a secret.
+- When asking and answering are accepted, which requests are hidden, and that marking an hour answers them. Those are compared with the model too.
+- That a card's queries take under a second with 200 colleagues, in test/large_office.py.
+- That an interviewer can't tell a candidate's email address, who else has applied, whom a request is for, or a colleague's address, free hours or bookings, and that no mutation's reply gives away a secret.
 - That any other time zone is accepted, and which hour a refusal names.
 - That someone who is disabled loses their subjects and coming interviews.
 - The mail, including after an outage, the history, and all that the screens show.
@@ -73,10 +82,11 @@ NOTES.md has the rules in full.
 | Which lineups may be confirmed | src/eligibility.stet, and for the page, share/plans.stet |
 | Who may see what | src/access.stet, and its proofs in privacy.stet |
 | How a day is planned | src/availability.stet, planner.stet and staffing.stet, and then confirming.stet |
+| Who could help, and requests | src/shortfall.stet, cover.stet and requests.stet |
 | The screens | site/src/app.stet, and the files that it imports |
 | The tests | The .tests files. src/company.tests has the people that they share |
 
-The page uses Stet's look, data table, dialogs, menus, toasts, tooltips and MultiSelect. The week grid and the grid of who is available aren't extra/data_table, since they're pictures of hours, with no rows to sort or turn into cards. A day's subjects are checkboxes and not a MultiSelect, so that all of them are in view. A lineup isn't extra/sortable, since many orders can't be staffed, so a button steps through those that can.
+The page uses Stet's look, data table, dialogs, menus, toasts, tooltips and MultiSelect. The week grid and the grid of who is available aren't extra/data_table, since they're pictures of hours, with no rows to sort or turn into cards. Nor is the list of who could help, which has one fixed order and shows five at first. A day's subjects are checkboxes and not a MultiSelect, so that all of them are in view. A lineup isn't extra/sortable, since many orders can't be staffed, so a button steps through those that can.
 
 ## Putting it online
 Stet's pages are experimental, and `stet doc KNOWN.pages` lists their known bugs.
