@@ -1,8 +1,9 @@
 # Notes
 
 ## Open questions about the spec
-- Is a request hidden when the rest of its day can't be staffed, or when a repair that needs nobody else is waiting? For now it isn't. "Couldn't be booked in it for that day even if free" is taken to be about that colleague and that hour, as spelled out under "Asking for cover".
-- Should a held-up "Cy is free" go once Cy has been booked in that hour, or either answer once its day is gone? For now they don't.
+- A day that was confirmed before a subject went last may have it earlier. Should a repair move it even when replacements are free? For now it doesn't, since SPEC.md says that such a repair keeps all the times.
+- Should a change to a confirmed day release people so that the subject can go last, as when a fourth subject is added after it? For now it does. Keeping them would let a repair put that subject in an earlier hour.
+- Can the rest of a day be reordered once the subject that goes last has begun in an earlier hour? For now it can, since that interview stays where it is whatever happens.
 
 ## Rules that must always hold
 Who may see and do what:
@@ -10,7 +11,7 @@ Who may see and do what:
 - An interviewer sees their own free hours, the hours that they're asked for, and their own interviews, with the name, position and briefing of those candidates. They never see another candidate, a candidate's email address, or why someone else declined.
 - Only you can change your free hours.
 - All that an interviewer can do to a day is to give up their own interview.
-- Only recruiters change subjects, who covers them, and candidates. Only they plan and confirm days, see who could help, and ask. They all share the same candidates, and can interview too.
+- Only recruiters change subjects, who covers them, which goes last, and candidates. Only they plan and confirm days, see who could help, and ask. They all share the same candidates, and can interview too.
 - An admin is a recruiter who also gives out roles and sets the office's time zone.
 
 Interview days:
@@ -22,6 +23,8 @@ Interview days:
 - Someone who has declined a candidate for good is never booked for them.
 - A declined hour takes no new interview until its owner marks that very hour again. Declining a date declines each of its hours.
 - A repair keeps everyone else's time and subject whenever qualified replacements are free.
+- The app never puts the subject that goes last in an earlier hour. It only leaves it in one that a confirmed day already has it in.
+- A day without that subject is planned as if no subject went last.
 - An hour stays marked free while it's booked. To get it back, decline the interview.
 - An interview that has begun never changes, unless its candidate is deleted.
 - A booked interview that has begun stays begun, whatever time zone is set.
@@ -46,7 +49,7 @@ Asking for cover:
 - Whoever declines chooses what that rules out: that hour, that whole date, or that candidate for good.
 - Declining an hour or a date clears those free hours, even any that have begun, and marking them again undoes that. Any other interview on that date stands, but its hour doesn't become free if it's released. Declining a candidate can't be undone.
 - An interview can be declined until its hour begins. If an hour begins with nobody booked, the day is missed. It isn't repaired, even after a later decline, since every subject must be covered. It can be moved if none of its interviews has been held. Otherwise, while it has hours to come, its card says to cancel the rest and plan the remaining subjects as a new day.
-- Changing a day keeps whoever's hour and subject are both still in it, and releases the others at once. A save with the same start and the same subjects, in any order, leaves the day and its history as they were.
+- Changing a day keeps whoever's hour and subject are both still in it, and releases the others at once. The subject that goes last can release two more, as below. A save with the same start and the same subjects, in any order, leaves the day and its history as they were.
 - Someone whom a recruiter replaces isn't proposed for that day again until it has another start or other subjects.
 - Taking a subject from someone, or retiring it, leaves confirmed interviews as they are. Disabling an account takes that person off their subjects and coming interviews.
 - Where a recruiter picks who covers a subject or takes an interview, and on whoever is chosen, an email address is shown beside any name that two colleagues share, ignoring capitals. Everyone on People counts, even if they're only invited, or disabled. A copied agenda has no addresses.
@@ -63,5 +66,12 @@ Asking for cover:
 - The card shows a day's waiting requests, even once there's a proposal, and Schedule counts them. The history has each request and answer.
 - My interviews shows each hour that's asked for once, earliest first, and one answer settles every day's request for it. "I'm free" marks the hour, and marking it in any way is that answer. Each day's answer is mailed to whoever would get its "Needs repair".
 - A request closes when it's answered, or when its day is confirmed, repaired, given another start or other subjects, canceled or deleted. A decline or a replacement leaves it open.
-- A request is hidden from both sides while its hour has begun, its day is missed, or the colleague has declined that hour or couldn't be booked in it even if free. That is, they cover none of the day's subjects that are still to begin, have declined the candidate, were taken off the day, have another interview in that hour, are on another of the candidate's days, or have begun an interview on this one.
+- A request is hidden from both sides while its hour has begun, its day is missed, or the colleague has declined that hour or couldn't be booked in it even if free. That is, they cover none of the day's subjects that are still to begin, have declined the candidate, were taken off the day, have another interview in that hour, are on another of the candidate's days, or have begun an interview on this one, or the subject that goes last leaves them nothing to take in that hour. It stays in view when only the rest of its day can't be staffed, or when a repair that doesn't need it is waiting.
 - Answering a closed or hidden request changes nothing, and says that it's no longer open. A hidden request closes, with no mail and no history, when its hour is marked, or is answered for another day.
+
+The subject that goes last:
+- At most one subject goes last, and at first none does. Setting it on another moves it, and taking it off a subject that no longer has it does nothing. It survives renaming and retiring. It shows on Subjects, even when it's retired, and where a day's subjects are chosen.
+- Every proposal for a day with that subject ends with it, and so does every repair that does more than fill the gaps. If no such order can be staffed, nothing fits, and the card says which subject goes last. The suggested hours, the grid of who is available and who could help all go by the same lineups.
+- The setting applies at once. A proposal on screen that doesn't follow it says so, and can't be confirmed. Changing it alters no saved day, and mails nobody.
+- A confirmed day that has the subject earlier keeps its order when its gaps can simply be filled, or when a change only drops interviews. Once that subject has begun, the rest of the day can go in any order.
+- If a change to a confirmed day leaves an hour to fill, and that subject wouldn't be last, it swaps with the subject that would. Whoever had either is released.
