@@ -83,6 +83,10 @@ pub fn Company.qualify(self, member: Member, subject_id: Str, can_cover: Bool = 
   @rita.send(Server.subjects.set_covers(subject_id, member.id, can_cover))
 }
 
+pub fn Company.set_last(self, subject_id: Str, goes_last: Bool = true) {
+  @rita.send(Server.subjects.set_goes_last(subject_id, goes_last))
+}
+
 // Plans Coding and Design.
 pub fn Company.add_day(
   self,

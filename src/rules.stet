@@ -14,6 +14,7 @@ pub fn may_change_records(before: State, after: State, tx: Tx) -> Bool {
   // A new table won't compile until it's listed here.
   State {
     subjects,
+    last_subject_id,
     qualifications,
     candidates,
     days: _,
@@ -28,6 +29,7 @@ pub fn may_change_records(before: State, after: State, tx: Tx) -> Bool {
 
   if is_by_recruiter(tx) { return true }
   subjects.all_changes(before.subjects, (_, _, _) => false)
+    and last_subject_id == before.last_subject_id
     and qualifications.all_changes(before.qualifications, (_, _, _) => false)
     and candidates.all_changes(before.candidates, (_, _, _) => false)
 }

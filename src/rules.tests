@@ -66,6 +66,7 @@ test "only recruiters change their records" {
   expect is_allowed(who, db => db.subjects.put("golf", Subject { name: "Golf" })) == (who == "rita")
   expect is_allowed(who, db => db.qualifications.put(("golf", "ann"), Moment.epoch()))
     == (who == "rita")
+  expect is_allowed(who, db => { db.last_subject_id = "code" }) == (who == "rita")
 }
 
 test "only you can change your free hours" {

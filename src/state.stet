@@ -57,6 +57,7 @@ pub type State {
   // By user id. Show these to others, and not email addresses.
   pub names: store.Table<Text, UserName> = store.Table(),
   pub subjects: store.Table<Text, Subject> = store.Table(),  // by id
+  pub last_subject_id: Text? = none,  // the one that closes any day that has it
 
   // Who can cover what, by subject and person. The row says when that was recorded.
   pub qualifications: store.Table<(Text, Text), Moment> = store.Table(),

@@ -13,6 +13,7 @@ pub data ListedSubject {
   key id: Text,
   name: SubjectName,
   is_retired: Bool,
+  goes_last: Bool,
   covered_by: List<Colleague>,
 }
 
@@ -22,6 +23,7 @@ export query list(user: User, db: State) -> List<ListedSubject> {
     id,
     name: subject.name,
     is_retired: subject.is_retired,
+    goes_last: db.last_subject_id == id,
     covered_by: qualified(db, id).map(person_id => account.colleague(db, person_id)),
   })
 }
@@ -51,6 +53,16 @@ export mutation rename(
 export mutation set_retired(user: User, edit db: State, id: Text, is_retired: Bool) {
   _ = access.recruiter(user)
   db.subjects.put(id, Subject { ..find(db, id), is_retired })
+}
+
+export mutation set_goes_last(user: User, edit db: State, id: Text, goes_last: Bool) {
+  _ = access.recruiter(user)
+  _ = find(db, id)
+  if goes_last {
+    db.last_subject_id = id
+  } else if db.last_subject_id == id {  // A page that's behind mustn't take it off another.
+    db.last_subject_id = none
+  }
 }
 
 export mutation set_covers(

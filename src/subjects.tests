@@ -1,6 +1,7 @@
 import test_tabs { css }
-import server/scenarios
+import server/scenarios { kill, start }
 import ./account { joined, signed_in }
+import ./company { Company }
 import ./main { play }
 import ./people { invited }
 
@@ -35,6 +36,8 @@ test "an interviewer can't see or change the subjects" {
     expect ann.send(Server.subjects.list()) fails e and e.message == "That's only for recruiters."
     expect ann.send(Server.subjects.add("Golf")) fails e and e.kind is :forbidden
     expect ann.send(Server.subjects.set_retired(id, true)) fails e and e.kind is :forbidden
+    expect ann.send(Server.subjects.set_goes_last(id, each(true, false))) fails e
+      and e.kind is :forbidden
   })
 }
 
@@ -65,5 +68,46 @@ test "nobody qualifies themselves, and someone who has left covers nothing" {
     admin.send(Server.people.set_disabled(ann_id, true))
     expect admin.send(Server.subjects.list())[0].covered_by.is_empty()
     expect admin.send(covering) fails e and e.message == "That colleague no longer has an account."
+  })
+}
+
+test "one subject at a time goes last, and shows it, even once it's retired" with test_tabs {
+  play(() => {
+    firm = Company()
+    (tab, form) = (firm.rita.open_tab("/subjects"), firm.open(firm.zoe))
+    titles = css(".title :is(h2, .goes-last)")
+    expect tab.texts(titles) == ["Coding", "Design"]
+    for target in ["Options for Coding", "Goes last"] { tab.click(target) }
+    expect tab.texts(titles) == ["Coding", "Goes last", "Design"]
+    tab.click("Options for Design")
+    tab.click(css("[role=menuitem]", text: "Goes last"))
+    expect tab.texts(titles) == ["Coding", "Design", "Goes last"]
+    form.click("Plan a day")
+    expect form.texts(css(".boxes label")) == ["Coding", "Design Goes last"]
+
+    if each(true, false) {
+      for target in ["Options for Design", "Retire"] { tab.click(target) }
+      expect tab.texts(css("li .title")) == ["Design Goes last"]
+    } else {
+      tab.click("Options for Design")
+    }
+
+    tab.click("Stop going last")
+    expect tab.count(css(".goes-last")) == 0
+  })
+}
+
+test "going last survives renaming, retiring, a restart, and a page that's behind" {
+  play(() => {
+    firm = Company()
+    firm.set_last(firm.coding)
+    firm.set_last(firm.design)
+    firm.set_last(firm.coding, goes_last: false)
+    expect firm.set_last("golf") fails e and e.kind is :not_found
+    _ = firm.rita.send(Server.subjects.rename(firm.design, Edit.of("Design", "Systems")))
+    firm.rita.send(Server.subjects.set_retired(firm.design, true))
+    kill()
+    start([])
+    expect firm.rita.send(Server.subjects.list()).map(it => it.goes_last) == [false, true]
   })
 }

@@ -22,6 +22,10 @@ pub view SubjectBadge(name: Str, hue: Int) {
   <span class="badge subject-badge hue-{hue}">{name}</span>
 }
 
+pub view GoesLastBadge() {
+  <span class="badge primary goes-last">"Goes last"</span>
+}
+
 pub view PersonName(name: Str, address: Text? = none) {
   <span class="person">
     <Avatar name={name} aria-hidden="true"/>

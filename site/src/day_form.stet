@@ -5,6 +5,7 @@ import widgets/dialog
 import ../../share/slots { hour_label, office_hours, Slot }
 import ../../src/days { SubjectIds }
 import ../../src/subjects { ListedSubject }
+import ./badges { GoesLastBadge }
 import ./layout { DialogButtons, Field }
 import ./opening_picker { Openings }
 
@@ -110,6 +111,7 @@ view SubjectBoxes(offered: List<ListedSubject>, edit chosen: List<Text>) {
             }
           />
           {subject.name}
+          if subject.goes_last { " " <GoesLastBadge/> }
         </label>
       }
     </div>

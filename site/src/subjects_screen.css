@@ -1,5 +1,6 @@
 .subject { display: grid; grid-template-columns: 13rem 1fr auto; gap: 0.75rem 1rem; align-items: center }
 .subject h2 { font-size: 1rem; overflow-wrap: anywhere }
+.title { gap: 0.15rem 0.5rem }
 
 @media (max-width: 48rem) {
   .subject { grid-template-columns: 1fr auto }

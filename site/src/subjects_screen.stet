@@ -7,6 +7,7 @@ import widgets/dialog
 import widgets/menus
 import ../../src/people { Person }
 import ../../src/subjects { ListedSubject }
+import ./badges { GoesLastBadge }
 import ./layout { DialogButtons, Field, Heading }
 import ./namesakes
 import ./shell { Shell }
@@ -50,7 +51,10 @@ view SubjectCard(subject: ListedSubject, everyone: List<Person>) {
 
   <div class="card subject">
     <div>
-      <h2>{subject.name}</h2>
+      <div class="row title">
+        <h2>{subject.name}</h2>
+        if subject.goes_last { <GoesLastBadge/> }
+      </div>
       match subject.covered_by.size {
         0 => <span class="status danger">"Nobody covers it"</span>
         1 => <span class="status warning">"No backup"</span>
@@ -61,6 +65,9 @@ view SubjectCard(subject: ListedSubject, everyone: List<Person>) {
     <menus.Menu class="ghost icon" aria-label="Options for {subject.name}">
       view label() { <Icon name={icons.ellipsis}/> }
       <menus.MenuItem on.click={@is_renaming = true}>"Rename"</menus.MenuItem>
+      <menus.MenuItem on.click={Server.subjects.set_goes_last(subject.id, not subject.goes_last)}>
+        if subject.goes_last { "Stop going last" } else { "Goes last" }
+      </menus.MenuItem>
       <menus.MenuItem on.click={Server.subjects.set_retired(subject.id, true)}>
         "Retire"
       </menus.MenuItem>
@@ -127,7 +134,18 @@ view RenameDialog(subject: ListedSubject, on.close) {
 
 view RetiredRow(subject: ListedSubject) {
   <li>
-    <div>{subject.name}<small>"It stays on the days that already have it."</small></div>
+    <div>
+      <span class="row title">
+        {subject.name}
+        if subject.goes_last { <GoesLastBadge/> }
+      </span>
+      <small>"It stays on the days that already have it."</small>
+    </div>
+    if subject.goes_last {
+      <button on.click={await Server.subjects.set_goes_last(subject.id, false)}>
+        "Stop going last"
+      </button>
+    }
     <button
       aria-label="Restore {subject.name}"
       on.click={await Server.subjects.set_retired(subject.id, false)}
