@@ -14,17 +14,19 @@ pub data Option { position: Size, subject_id: Text, person: Colleague, workload:
 pub type Stage = to_confirm | no_lineup | to_repair | no_repair | confirmed | missed | finished
 
 // `proposals` has one lineup for each order that works, with the best first. The first `settled`
-// seats can no longer change.
+// seats can no longer change. `last_subject_id` is the subject that goes last, if the day has it
+// still to come.
 pub data Plan {
   candidate_id: Text,
   agenda: Agenda,
   stage: Stage,
   settled: Size,
+  last_subject_id: Text?,
   proposals: List<List<Seat>>,
   options: List<Option>,
 }
 
-pub type Objection = does_not_fit | unavailable(position: Size) | needless_move
+pub type Objection = does_not_fit | unavailable(position: Size) | needless_move | wrong_ending
 
 // Why the server would refuse to confirm these seats. The page disables Confirm by this, and
 // agendas.stet proves that the two agree.
@@ -38,7 +40,14 @@ pub fn Plan.objection(self, seats: [Seat]) -> Objection? {
     return :needless_move
   }
 
-  none
+  if @ends_rightly(seats) { none } else { :wrong_ending }
+}
+
+// A repair that only fills the gaps can end as the day does.
+pub fn Plan.ends_rightly(self, seats: [Seat]) -> Bool {
+  @last_subject_id is none
+    or seats.last()?.subject_id == @last_subject_id
+    or (@agenda.is_confirmed and not @agenda.is_rearranged_by(seats))
 }
 
 pub fn Plan.is_available(self, seat: Seat, position: Int) -> Bool {

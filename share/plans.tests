@@ -21,7 +21,15 @@ fn broken_day() -> Plan {
   }
 
   proposals: List<List<Seat>> = [[seat("code", "cy"), seat("design", "bo")]]
-  Plan { candidate_id: "zoe", agenda, stage: :to_repair, settled: 0, proposals, options }
+  Plan {
+    candidate_id: "zoe",
+    agenda,
+    stage: :to_repair,
+    settled: 0,
+    last_subject_id: none,
+    proposals,
+    options,
+  }
 }
 
 test "each objection has its own reason" {

@@ -50,6 +50,7 @@ fn plan(db: State, id: Str, day: Day, now: Slot) -> Plan {
     agenda: agenda(db, id, day),
     stage: stage(day, now, has_proposal: not lineups.is_empty()),
     settled: day.settled_count(now),
+    last_subject_id: availability.ending(db, day, now).subject_id,
     proposals: lineups.map(lineup => seats(db, lineup)),
     options: options(db, offers),
   }
@@ -118,12 +119,14 @@ fn proposals(db: State, id: Str, day: Day, now: Slot) -> (List<Offer>, List<Line
 
   if not is_open(day, now) { return ([], []) }
   offers = availability.offers(db, id, day, now)
-  lineups = if day.is_confirmed {
+  staffed = if day.is_confirmed {
     planner.repairs(day.interviews, offers)
   } else {
     planner.arrangements(day.interviews, offers)
   }
 
+  ending = availability.ending(db, day, now)
+  lineups = staffed.filter(lineup => ending.allows(day.interviews, lineup))
   prove every lineup in lineups { may_confirm(db, id, day, lineup, now) }
   prove if not lineups.is_empty() { may_confirm(db, id, day, lineups[0], now) }
   (offers, lineups)

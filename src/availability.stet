@@ -3,6 +3,7 @@ import time
 import ../share/slots { Slot }
 import ./day { Day, Interview }
 import ./eligibility { can_keep_times, is_staffed, may_ask, may_take }
+import ./endings { Ending }
 import ./hours
 import ./planner { has_subject, is_offered, Lineup, Offer, reorders }
 import ./state { State }
@@ -69,6 +70,19 @@ fn obstacle_if(
   }
 
   none
+}
+
+// Once the subject that goes last has begun, it stays where it is, and holds up no other.
+pub fn ending(db: State, day: Day, now: Slot) -> Ending {
+  is_to_come = day.positions().any(position => {
+    day.interviews[position].subject_id == db.last_subject_id
+      and not day.slot(position).has_begun(now)
+  })
+
+  Ending {
+    subject_id: if is_to_come { db.last_subject_id } else { none },
+    is_confirmed: day.is_confirmed,
+  }
 }
 
 pub fn offers(db: State, day_id: Str, day: Day, now: Slot) -> List<Offer> {

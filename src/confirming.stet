@@ -71,6 +71,11 @@ fn check_lineup(db: State, id: Str, day: Day, lineup: [Interview], now: Slot) {
   if moves_needlessly(db, id, day, lineup, now) {
     fail calls.invalid("A replacement is free, so nobody else has to move. Propose again.")
   }
+
+  ending = availability.ending(db, day, now)
+  if ending.subject_id is some(last_id) and not ending.allows(day.interviews, lineup) {
+    fail calls.invalid("{subjects.saved(db, last_id).name} goes last. Propose again.")
+  }
 }
 
 // Whether a repair changes more than the gaps, though they could simply be filled.

@@ -10,9 +10,20 @@ pub spec fn may_confirm(db: State, day_id: Str, day: Day, lineup: [Interview], n
   (any interview in day.interviews { interview.interviewer_id is none })
     and reorders(day.interviews, lineup)
     and is_staffed(db, day_id, day, lineup, now)
+    and ends_rightly(db, day, lineup, now)
     and if day.is_confirmed and can_keep_times(db, day_id, day, now) {
       keeps_times(day.interviews, lineup)
     }
+}
+
+// Whether a lineup gives the last hour to the subject that goes last. It needn't if it only fills a
+// confirmed day's gaps, or if the day has no such interview to come.
+pub spec fn ends_rightly(db: State, day: Day, lineup: [Interview], now: Slot) -> Bool {
+  (day.is_confirmed and keeps_times(day.interviews, lineup)) or every i in 0..day.interviews.size {
+    if day.interviews[i].subject_id == db.last_subject_id and not day.slot(i).has_begun(now) {
+      lineup.last()?.subject_id == db.last_subject_id
+    }
+  }
 }
 
 pub spec fn can_be_staffed(db: State, day_id: Str, day: Day, now: Slot) -> Bool {

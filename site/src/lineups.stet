@@ -65,7 +65,23 @@ pub fn problem(plan: Plan, seats: [Seat]) -> Text? {
       "{name} is no longer available at {hour_label(plan.agenda.start.hour + position)}."
     }
     :needless_move => "A replacement has become free, so nobody else has to move."
+    :wrong_ending => {
+      name = last_subject(plan) else "Another subject"
+      "{name} goes last, so this order no longer fits."
+    }
   }
+}
+
+// The name of the subject that goes last, if the day has it still to come.
+pub fn last_subject(plan: Plan) -> Text? {
+  plan.agenda.seats.first_where(seat => seat.subject_id == plan.last_subject_id)?.subject
+}
+
+// The proposal after the one with these seats' order, which may have moved since it was shown.
+pub fn next_order(plan: Plan, seats: [Seat]) -> Int {
+  order = seats.map(seat => seat.subject_id)
+  index = plan.proposals.find_where(it => it.map(seat => seat.subject_id) == order) else return 0
+  (index + 1) % plan.proposals.size
 }
 
 // What a repair means for the person in one of its seats.

@@ -14,15 +14,11 @@ import ./namesakes { Addresses }
 pub view Proposal(plan: Plan, addresses: Addresses) {
   // The lineup holds still while it's being read. If it goes out of date, the recruiter is told.
   var chosen: List<Seat> = plan.proposals.first() else []
-  var order = 0
   live seats = lineups.with_current_names(plan, @chosen)
   live decision = calls.deciding_on(plan.agenda)
   live problem = lineups.problem(plan, @seats)
 
-  fn propose(index: Int) {
-    @order = if index < plan.proposals.size { index } else { 0 }
-    @chosen = plan.proposals.get(@order) else []
-  }
+  fn propose(index: Int) { @chosen = plan.proposals.get(index) else [] }
 
   fn assign(subject_id: Str, person: Colleague) {
     for edit seat in @chosen {
@@ -69,7 +65,7 @@ pub view Proposal(plan: Plan, addresses: Addresses) {
       if @problem is not none {
         <button on.click={propose(0)}><Icon name={icons.refresh_cw}/>"Propose again"</button>
       } else if plan.proposals.size > 1 {
-        <button on.click={propose(@order + 1)}>
+        <button on.click={propose(lineups.next_order(plan, @seats))}>
           <Icon name={icons.shuffle}/>"Try another order"
         </button>
       }

@@ -1,0 +1,203 @@
+// The subject that goes last, from a proposal through to its repairs.
+import calls { Edit, Seen }
+import tasks
+import test_tabs { css }
+import server/scenarios { becomes_true, kill, start, wait }
+import ../share/plans { Seat }
+import ./agendas { shown_lineup }
+import ./candidates { add_candidate }
+import ./company { Company, Member, summary }
+import ./confirming
+import ./days
+import ./hours { march }
+import ./main { play }
+import ./people { invited }
+import ./subjects
+
+with scenarios
+
+pub data Panel { firm: Company, mo: Member, manager: Text }
+
+// Mo covers Manager. He, Ann and Bo are free on Tuesday at 10, 11 and 12, and Rita has planned
+// Manager, Coding and Design for Zoe at 10.
+pub fn Panel.new(manager_goes_last: Bool = true) -> Panel {
+  (firm, mo) = (Company(), Member("Mo"))
+  manager = firm.rita.send(Server.subjects.add("Manager"))
+  firm.qualify(mo, manager)
+  for member in [firm.ann, firm.bo, mo] { member.set_free([10, 11, 12]) }
+  if manager_goes_last { firm.set_last(manager) }
+  _ = firm.rita.send(Server.days.add(firm.zoe, march(2, 10), [manager, firm.coding, firm.design]))
+  Panel { firm, mo, manager }
+}
+
+// Zoe has Coding with Ann at 10, Design with Bo at 11, and Manager with Mo at 12.
+pub fn Panel.with_confirmed_day() -> Panel {
+  panel = Panel()
+  panel.firm.confirm(panel.firm.latest(panel.firm.zoe))
+  panel
+}
+
+// Zoe had Manager, Coding and Design confirmed in that order, before Manager went last.
+pub fn Panel.with_manager_first() -> Panel {
+  panel = Panel(manager_goes_last: false)
+  panel.firm.confirm(panel.firm.latest(panel.firm.zoe))
+  panel.firm.set_last(panel.manager)
+  panel
+}
+
+fn orders(firm: Company, candidate_id: Str) -> List<Text> {
+  firm.latest(candidate_id).proposals.map(seats => seats.map(it => it.subject).join(", "))
+}
+
+fn proposals(firm: Company) -> List<Text> {
+  firm.latest(firm.zoe).proposals.map(seats => summary(seats))
+}
+
+test "every order ends with the subject that goes last, whichever that is" {
+  play(() => {
+    Panel { firm, manager, .. } = Panel()
+    expect orders(firm, firm.zoe) == ["Coding, Design, Manager", "Design, Coding, Manager"]
+    _ = firm.rita.send(Server.subjects.rename(manager, Edit.of("Manager", "Boss")))
+    firm.rita.send(Server.subjects.set_retired(manager, each(false, true)))
+    kill()
+    start([])
+    expect orders(firm, firm.zoe) == ["Coding, Design, Boss", "Design, Coding, Boss"]
+
+    firm.set_last(firm.design)
+    expect orders(firm, firm.zoe) == ["Boss, Coding, Design", "Coding, Boss, Design"]
+    firm.set_last(firm.design, goes_last: false)
+    expect firm.bo.client.send(Server.subjects.set_goes_last(manager, true)) fails e
+      and e.kind is :forbidden
+    expect orders(firm, firm.zoe).size == 6
+  })
+}
+
+test "a day without that subject is planned as before, and so is one with nothing else" {
+  play(() => {
+    Panel { firm, manager, .. } = Panel()
+    (yuri, xia) = (add_candidate(firm.rita, "Yuri"), add_candidate(firm.rita, "Xia"))
+    plan = firm.add_day(yuri)
+    expect orders(firm, yuri) == ["Coding, Design", "Design, Coding"]
+    _ = firm.rita.send(Server.days.add(xia, march(2, 10), [manager]))
+    expect firm.latest(xia).proposals.map(seats => summary(seats)) == ["Manager: Mo"]
+    firm.set_last(manager, goes_last: false)
+    expect firm.latest(yuri) == plan
+  })
+}
+
+test "a proposal on screen that has the subject earlier says so, and is refused" with test_tabs {
+  play(() => {
+    Panel { firm, mo, manager } = Panel(manager_goes_last: false)
+    (sam, tab) = (invited("Sam", :recruiter).0, firm.open(firm.zoe))
+    expect shown_lineup(tab) == "10 AM Manager Mo, 11 AM Coding Ann, 12 PM Design Bo"
+    tab.set_network(:late_request(2s))
+    tab.click("Confirm day")
+    sam.send(Server.subjects.set_goes_last(manager, true))
+    expect becomes_true(10s, () => tab.is_visible("Manager goes last. Propose again."))
+    tab.set_network(:ok)
+    wait(5s)
+    expect tab.is_visible("Manager goes last, so this order no longer fits.")
+    expect tab.is_disabled("Confirm day")
+    expect [firm.ann, firm.bo, mo].all(it => it.upcoming().is_empty())
+
+    for target in ["Propose again", "Confirm day"] { tab.click(target) }
+    expect tab.is_visible("Confirmed")
+    expect shown_lineup(tab) == "10 AM Coding Ann, 11 AM Design Bo, 12 PM Manager Mo"
+  })
+}
+
+test "a proposal that already ends with it stays, and the next order is another" with test_tabs {
+  play(() => {
+    Panel { firm, manager, .. } = Panel(manager_goes_last: false)
+    tab = firm.open(firm.zoe)
+    for _ in 0..3 { tab.click("Try another order") }
+    firm.set_last(manager)
+    wait(3s)
+    for _ in 0..2 {
+      expect shown_lineup(tab) == "10 AM Coding Ann, 11 AM Design Bo, 12 PM Manager Mo"
+      tab.click("Try another order")
+      expect shown_lineup(tab) == "10 AM Design Bo, 11 AM Coding Ann, 12 PM Manager Mo"
+      tab.click("Try another order")
+    }
+  })
+}
+
+test "a confirmation that races the setting is either saved whole or refused" {
+  play(() => {
+    Panel { firm, mo, manager } = Panel(manager_goes_last: false)
+    (sam, plan) = (invited("Sam", :recruiter).0, firm.latest(firm.zoe))
+    calls_made = [
+      Server.confirming.confirm(Seen.of(plan.agenda), plan.proposals[0]),
+      Server.subjects.set_goes_last(manager, true),
+    ]
+
+    first = each(0, 1)
+    replies = tasks.map_index(2, i => sam.post_call(calls_made[(first + i) % 2]))
+    expect replies[1 - first].status() == 200
+    if replies[first].status() == 200 {
+      expect firm.latest(firm.zoe).agenda.seats == plan.proposals[0]
+    } else {
+      expect replies[first].status() == 400 and mo.upcoming().is_empty()
+      expect orders(firm, firm.zoe) == ["Coding, Design, Manager", "Design, Coding, Manager"]
+    }
+  })
+}
+
+// ## Repairs
+
+test "a repair that rearranges the day still ends with that subject" {
+  play(() => {
+    firm = Panel.with_confirmed_day().firm
+    expect summary(firm.latest(firm.zoe).agenda.seats) == "Coding: Ann, Design: Bo, Manager: Mo"
+    firm.ann.decline(:hour)
+    expect proposals(firm) == ["Design: Bo, Coding: Ann, Manager: Mo"]
+  })
+}
+
+test "a day that has it earlier keeps its times if it can, and otherwise has it put last" {
+  play(() => {
+    Panel { firm, mo, manager } = Panel.with_manager_first()
+    plan = firm.latest(firm.zoe)
+    expect plan.stage is :confirmed
+    expect summary(plan.agenda.seats) == "Manager: Mo, Coding: Ann, Design: Bo"
+
+    firm.ann.decline(:hour)
+    expect proposals(firm) == ["Coding: Ann, Design: Bo, Manager: Mo"]
+    swapped: List<Seat> = [
+      mo.taking(manager),
+      firm.bo.taking(firm.design),
+      firm.ann.taking(firm.coding),
+    ]
+    broken = firm.latest(firm.zoe)
+    expect broken.objection(swapped) == :wrong_ending
+    expect firm.rita.send(Server.confirming.confirm(Seen.of(broken.agenda), swapped)) fails e
+      and e.message == "Manager goes last. Propose again."
+
+    firm.cy.set_free([11])
+    expect proposals(firm) == ["Manager: Mo, Coding: Cy, Design: Bo"]
+    firm.confirm(firm.latest(firm.zoe))
+  })
+}
+
+test "a replacement for that very subject keeps its hour" with test_tabs {
+  play(() => {
+    Panel { firm, mo, manager } = Panel.with_manager_first()
+    firm.qualify(firm.cy, manager)
+    firm.cy.set_free([10, 12])
+    mo.decline(:hour)
+    tab = firm.open(firm.zoe)
+    tab.click("Confirm repair")
+    expect tab.is_visible("Confirmed")
+    expect shown_lineup(tab) == "10 AM Manager Cy, 11 AM Coding Ann, 12 PM Design Bo"
+  })
+}
+
+test "once that subject has begun, the rest of the day can still be rearranged" {
+  play(() => {
+    firm = Panel.with_manager_first().firm
+    wait(25h)
+    firm.ann.decline(:hour)
+    expect proposals(firm) == ["Manager: Mo, Design: Bo, Coding: Ann"]
+    firm.confirm(firm.latest(firm.zoe))
+  })
+}
