@@ -2,7 +2,7 @@
 import time
 import ../share/slots { Slot }
 import ./day { Day, Interview }
-import ./eligibility { can_keep_times, is_staffed, may_ask, may_take }
+import ./eligibility { can_keep_times, ends_rightly, is_staffed, may_ask, may_take }
 import ./endings { Ending }
 import ./hours
 import ./planner { has_subject, is_offered, Lineup, Offer, reorders }
@@ -74,6 +74,8 @@ fn obstacle_if(
 
 // Once the subject that goes last has begun, it stays where it is, and holds up no other.
 pub fn ending(db: State, day: Day, now: Slot) -> Ending {
+  claim is_exact_ending(db, day, now, result)
+
   is_to_come = day.positions().any(position => {
     day.interviews[position].subject_id == db.last_subject_id
       and not day.slot(position).has_begun(now)
@@ -83,6 +85,10 @@ pub fn ending(db: State, day: Day, now: Slot) -> Ending {
     subject_id: if is_to_come { db.last_subject_id } else { none },
     is_confirmed: day.is_confirmed,
   }
+}
+
+pub spec fn is_exact_ending(db: State, day: Day, now: Slot, found: Ending) -> Bool {
+  every lineup: Lineup { found.allows(day.interviews, lineup) == ends_rightly(db, day, lineup, now) }
 }
 
 pub fn offers(db: State, day_id: Str, day: Day, now: Slot) -> List<Offer> {

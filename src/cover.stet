@@ -13,6 +13,7 @@ import ./agendas
 import ./availability
 import ./day { Day }
 import ./eligibility { can_be_staffed, is_enough, is_needed, is_short_by }
+import ./endings { Ending }
 import ./history
 import ./notices
 import ./office
@@ -122,10 +123,11 @@ fn help(db: State, joined: Set<Text>, day_id: Str, day: Day, now: Slot) -> Help 
 
   free = availability.offers(db, day_id, day, now)
   extra = availability.extra_offers(db, joined, day_id, day, now)
-  proof offers_tell_what_would_do(db, joined, day_id, day, now, free, extra)
-  found = shortfall.find(day.interviews, free, extra) else return Help { shortfall: none }
+  ending = availability.ending(db, day, now)
+  proof offers_tell_what_would_do(db, joined, day_id, day, now, ending, free, extra)
+  found = shortfall.find(day.interviews, ending, free, extra) else return Help { shortfall: none }
   moving_nobody = if day.interviews.any(it => it.interviewer_id is not none) {
-    shortfall.needs_that_move_nobody(found.hours, day.interviews, free, extra)
+    shortfall.needs_that_move_nobody(found.hours, day.interviews, ending, free, extra)
   } else {
     Set<Need>()
   }

@@ -117,7 +117,7 @@ pub spec fn would_do(
   to_mark: [Bool],
   now: Slot,
 ) -> Bool {
-  reorders(day.interviews, lineup) and to_mark.size == lineup.size and every i in 0..lineup.size {
+  reorders(day.interviews, lineup) and ends_rightly(db, day, lineup, now) and to_mark.size == lineup.size and every i in 0..lineup.size {
     lineup[i].interviewer_id is some(person_id)
       and (if to_mark[i] {
         joined.has(person_id) and may_ask(db, day_id, day, i, lineup[i].subject_id, person_id, now)

@@ -1,16 +1,18 @@
 // The subject that goes last, from a proposal through to its repairs.
 import calls { Edit, Seen }
 import tasks
-import test_tabs { css }
+import test_tabs { BrowserTab, css }
 import server/scenarios { becomes_true, kill, start, wait }
 import ../share/plans { Seat }
 import ./agendas { shown_lineup }
 import ./candidates { add_candidate }
 import ./company { Company, Member, summary }
 import ./confirming
+import ./cover { ask_for, asked_for, help_for, shown_help }
 import ./days
 import ./hours { march }
 import ./main { play }
+import ./openings
 import ./people { invited }
 import ./subjects
 
@@ -199,5 +201,88 @@ test "once that subject has begun, the rest of the day can still be rearranged" 
     firm.ann.decline(:hour)
     expect proposals(firm) == ["Manager: Mo, Design: Bo, Coding: Ann"]
     firm.confirm(firm.latest(firm.zoe))
+  })
+}
+
+// ## When nothing fits
+
+// Reads each row of the grid of who is available as "Coding Ann Nobody -". A dash is ruled out.
+fn shown_grid(tab: BrowserTab) -> List<Text> {
+  cells = tab.texts(css(".shortage :is(.badge, .cell)"))
+  cells.chunks(4).map(row => row.join(" ").replace("Not this hour", "-"))
+}
+
+test "if the subject can't be last, the card says so, and asks for the last hour" with test_tabs {
+  play(() => {
+    Panel { firm, mo, manager } = Panel()
+    search = Server.openings.find(add_candidate(firm.rita, "Yuri"), none, march(1, 0).date, [
+      manager,
+      firm.coding,
+      firm.design,
+    ])
+    expect firm.rita.send(search) == [march(2, 10)]
+    mo.set_free([12], is_free: false)
+    expect firm.rita.send(search) == []
+
+    tab = firm.open(firm.zoe)
+    expect tab.is_visible("No lineup fits")
+    expect tab.has_text(css(".day-card .alert"), "Manager goes last, and no such order")
+    expect shown_grid(tab) == ["Manager - - Nobody", "Coding Ann Ann -", "Design Bo Bo -"]
+    expect help_for(firm, firm.zoe) == "1: Mo 12" and shown_help(tab) == "12 PM Mo"
+    tab.click("Ask Mo for 12 PM")
+    mo.client.open_tab("/").click("I'm free on Tue, Mar 2 at 12 PM")
+    wait(3s)
+    expect shown_lineup(tab) == "10 AM Coding Ann, 11 AM Design Bo, 12 PM Manager Mo"
+  })
+}
+
+test "a repair doesn't move the subject earlier, until the setting is taken off" {
+  play(() => {
+    Panel { firm, mo, manager } = Panel.with_confirmed_day()
+    mo.decline(:hour)
+    expect firm.latest(firm.zoe).stage is :no_repair and help_for(firm, firm.zoe) == "nobody"
+    firm.set_last(manager, goes_last: false)
+    expect proposals(firm).first()
+      is some("Coding: Ann, Manager: Mo, Design: Bo" | "Manager: Mo, Design: Bo, Coding: Ann")
+  })
+}
+
+test "a request is hidden while the setting leaves nothing to take in its hour" {
+  play(() => {
+    Panel { firm, manager, .. } = Panel(manager_goes_last: false)
+    firm.ann.set_free([10, 11, 12], is_free: false)
+    expect help_for(firm, firm.zoe) == "1: Ann 10, Cy 10, Ann 11, Cy 11, Ann 12, Cy 12"
+    ask_for(firm.rita, firm.zoe, firm.cy, 12)
+
+    firm.set_last(manager)
+    expect help_for(firm, firm.zoe) == "1: Ann 10, Cy 10, Ann 11, Cy 11"
+    expect firm.cy.requests() == [] and asked_for(firm, firm.zoe) == ""
+    expect firm.cy.answer(12, true) fails e and e.message == "That request is no longer open."
+    expect ask_for(firm.rita, firm.zoe, firm.ann, 12) fails e and e.kind is :invalid
+
+    if each(true, false) {
+      firm.set_last(manager, goes_last: false)
+    } else {
+      firm.qualify(firm.cy, manager)
+    }
+
+    expect firm.cy.requests() == [march(2, 12)] and asked_for(firm, firm.zoe) == "Cy 12"
+  })
+}
+
+test "a day that has the subject earlier can be helped in place, or into order" with test_tabs {
+  play(() => {
+    Panel { firm, mo, manager } = Panel.with_manager_first()
+    firm.qualify(firm.cy, manager)
+    mo.set_free([12], is_free: false)
+    mo.decline(:hour)
+    expect help_for(firm, firm.zoe) == "1: Cy 10*, Cy 12, Mo 12"
+    expect shown_grid(firm.open(firm.zoe))
+      == ["Manager Nobody - Nobody", "Coding Ann Ann -", "Design Bo Bo Bo"]
+
+    firm.qualify(firm.cy, firm.coding, can_cover: false)
+    ask_for(firm.rita, firm.zoe, firm.cy, 10)
+    firm.cy.answer(10, true)
+    expect proposals(firm) == ["Manager: Cy, Coding: Ann, Design: Bo"]
   })
 }

@@ -96,11 +96,13 @@ pub fn is_hidden(db: State, key: RequestKey, now: Slot) -> Bool {
 
   // An interview that has begun has used up both its interviewer and its subject.
   settled = day.settled_count(now)
+  ending = availability.ending(db, day, now)
   not agendas.is_open(day, now)
     or day.interviews[..settled].any(it => it.interviewer_id == person_id)
     or not day.interviews[settled..].any(it => {
       offer = Offer { position, subject_id: it.subject_id, person_id }
-      availability.only_lacks_the_hour(db, day_id, day, offer, now)
+      ending.has_room_for(day.interviews, offer)
+        and availability.only_lacks_the_hour(db, day_id, day, offer, now)
     })
 }
 

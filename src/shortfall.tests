@@ -10,20 +10,21 @@ fn listed(needs: Set<Need>) -> List<Text> {
 test "an hour is only listed if it's in a smallest set" {
   free = [offer(1, "design", "bo")]
   extra = [offer(0, "code", "cy"), offer(1, "code", "cy"), offer(0, "design", "bo")]
-  found = find(lineup("code:- design:bo"), free, extra) else panic("Cy could help")
+  found = find(lineup("code:- design:bo"), Ending {}, free, extra) else panic("Cy could help")
   expect found.hours == 1 and listed(found.needs) == ["cy 0"]
 }
 
 test "someone who is needed for one subject isn't listed for another" {
   extra = [offer(0, "code", "ann"), offer(0, "code", "cy"), offer(1, "design", "ann")]
-  found = find(lineup("code:- design:-"), [], extra) else panic("they could help")
+  found = find(lineup("code:- design:-"), Ending {}, [], extra) else panic("they could help")
   expect found.hours == 2 and listed(found.needs) == ["ann 1", "cy 0"]
-  expect find(lineup("code:- design:-"), [], [extra[0], extra[2]]) is none
+  expect find(lineup("code:- design:-"), Ending {}, [], [extra[0], extra[2]]) is none
 }
 
 test "nobody moves if two gaps swap their subjects" {
   (free, extra) = ([offer(1, "b", "bo"), offer(0, "c", "cy")], [offer(2, "a", "ann")])
-  expect listed(needs_that_move_nobody(1, lineup("a:- b:bo c:-"), free, extra)) == ["ann 2"]
+  expect listed(needs_that_move_nobody(1, lineup("a:- b:bo c:-"), Ending {}, free, extra))
+    == ["ann 2"]
 }
 
 test "the shortfall and its hours are what trying every lineup finds" (seed: Int) {
@@ -47,8 +48,29 @@ test "the shortfall and its hours are what trying every lineup finds" (seed: Int
   }
 
   all = every_lineup(size, free + extra)
+  compare_with(all, current, Ending {}, free, extra)
+
+  ending = Ending { subject_id: "s{rng.below(size)}", is_confirmed: rng.below(2) == 0 }
+  allowed = all.filter(picked => {
+    picked.any(it => it.position == size - 1 and it.subject_id == ending.subject_id)
+      or (ending.is_confirmed and picked.all(it => {
+        was = current[it.position]
+        was.subject_id == it.subject_id and (was.interviewer_id else it.person_id) == it.person_id
+      }))
+  })
+
+  compare_with(allowed, current, ending, free, extra)
+}
+
+fn compare_with(
+  all: [List<Offer>],
+  current: [Interview],
+  ending: Ending,
+  free: [Offer],
+  extra: [Offer],
+) {
   fewest = all.map(picked => picked.count(it => extra.has(it))).min()
-  found = find(current, free, extra)
+  found = find(current, ending, free, extra)
   expect found?.hours == fewest
   Shortfall { hours, needs } = found else return
 
@@ -62,7 +84,8 @@ test "the shortfall and its hours are what trying every lineup finds" (seed: Int
     })
   })
 
-  expect listed(needs_that_move_nobody(hours, current, free, extra)) == hours_used(unmoved, extra)
+  expect listed(needs_that_move_nobody(hours, current, ending, free, extra))
+    == hours_used(unmoved, extra)
 }
 
 fn hours_used(lineups: [List<Offer>], extra: [Offer]) -> List<Text> {

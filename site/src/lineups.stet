@@ -77,6 +77,22 @@ pub fn last_subject(plan: Plan) -> Text? {
   plan.agenda.seats.first_where(seat => seat.subject_id == plan.last_subject_id)?.subject
 }
 
+// Whether a subject can't be put at a position, on account of the one that goes last.
+fn is_ruled_out(plan: Plan, subject_id: Str, position: Int) -> Bool {
+  last_id = plan.last_subject_id else return false
+  (subject_id == last_id) != (position == plan.agenda.seats.size - 1)
+}
+
+// Who could take a subject at a position, or none if it can't be there. A confirmed day's own
+// interviews can stay, but only as they are.
+pub fn who_could_take(plan: Plan, subject_id: Str, position: Int) -> List<Text>? {
+  names = options_at(plan, subject_id, position).map(option => option.person.name)
+  if not is_ruled_out(plan, subject_id, position) { return names }
+  saved = plan.agenda.seats[position]
+  if not plan.agenda.is_confirmed or saved.subject_id != subject_id { return none }
+  if saved.interviewer is some(person) { [person.name] } else { names }
+}
+
 // The proposal after the one with these seats' order, which may have moved since it was shown.
 pub fn next_order(plan: Plan, seats: [Seat]) -> Int {
   order = seats.map(seat => seat.subject_id)

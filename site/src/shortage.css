@@ -16,3 +16,4 @@
 }
 
 .nobody { background: var(--muted); color: var(--muted-foreground) }
+.ruled-out { background: var(--hatched) }

@@ -8,10 +8,14 @@ import ./lineups
 pub view Shortage(plan: Plan) {
   live first_hour = plan.agenda.start.hour
   live size = plan.agenda.seats.size
+  live reason: Text = match lineups.last_subject(plan) {
+    some(name) => "{name} goes last, and no such order gives every subject its own interviewer."
+    none => "No order gives every subject its own interviewer."
+  }
 
   <p class="alert warning">
     <Icon name={icons.triangle_alert}/>
-    "No order gives every subject its own interviewer. Change the day or ask for more free hours, and a proposal will appear here."
+    "{@reason} Change the day or ask for more free hours, and a proposal will appear here."
   </p>
   <div class="shortage">
     <div aria-hidden="true">
@@ -24,17 +28,18 @@ pub view Shortage(plan: Plan) {
       <div>
         <span><SubjectBadge name={seat.subject} hue={seat.hue}/></span>
         for position in 0..@size {
-          names =
-            lineups.options_at(plan, seat.subject_id, position).map(option => option.person.name)
-          <Cell hour={@first_hour + position} names={names}/>
+          <span class="sr-only">{hour_label(@first_hour + position)}</span>
+          match lineups.who_could_take(plan, seat.subject_id, position) {
+            some(names) => <Cell names={names}/>
+            none => <span class="cell ruled-out"><span class="sr-only">"Not this hour"</span></span>
+          }
         }
       </div>
     }
   </div>
 }
 
-view Cell(hour: Int, names: List<Text>) {
-  <span class="sr-only">{hour_label(hour)}</span>
+view Cell(names: List<Text>) {
   match names.size {
     0 => <span class="cell nobody">"Nobody"</span>
     1 => <span class="cell">{names[0]}</span>

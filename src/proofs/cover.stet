@@ -53,6 +53,7 @@ pub proof fn marking_lowers_the_shortfall(
 spec fn only_marks(before: State, after: State, person_id: Text, slot: Slot) -> Bool {
   identical(after.days, before.days)
     and identical(after.qualifications, before.qualifications)
+    and after.last_subject_id == before.last_subject_id
     and identical(after.recusals, before.recusals)
     and every key: (Text, Slot) {
       (after.free_hours.row(key) is not none)
@@ -94,26 +95,28 @@ proof fn offers_tell_what_would_do(
   id: Str,
   day: Day,
   now: Slot,
+  ending: Ending,
   free: [Offer],
   extra: [Offer],
 ) {
+  require availability.is_exact_ending(db, day, now, ending)
   require availability.are_exact(db, id, day, now, free)
   require availability.are_exact_extras(db, joined, id, day, now, extra)
   claim every hours: Size {
-    shortfall.is_enough(hours, day.interviews, free, extra)
+    shortfall.is_enough(hours, day.interviews, ending, free, extra)
       == is_enough(db, joined, id, day, hours, now)
   }
 
   claim every hours: Size {
     every need: Need {
-      shortfall.is_in_set_of(hours, day.interviews, free, extra, need)
+      shortfall.is_in_set_of(hours, day.interviews, ending, free, extra, need)
         == is_needed(db, joined, id, day, hours, need.position, need.person_id, now)
     }
   }
 
   prove every lineup: Lineup {
     every pattern: List<Bool> {
-      shortfall.would_do(day.interviews, free, extra, lineup, pattern)
+      shortfall.would_do(day.interviews, ending, free, extra, lineup, pattern)
         == eligibility.would_do(db, joined, id, day, lineup, pattern, now)
     }
   }
