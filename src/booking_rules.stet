@@ -41,6 +41,23 @@ pub fn repairs_keep_times(before: State, after: State, now: Slot) -> Bool {
   })
 }
 
+// A day's order means nothing until it's confirmed. From then on, the subject that goes last can
+// only be followed by another interview if it already was, and is still in the same hour.
+pub fn last_subject_is_never_put_earlier(before: State, after: State) -> Bool {
+  after.days.all_changes(before.days, (_, old_day, new_day) => {
+    day = new_day else return true
+    slot = early_hour(day, before.last_subject_id) else return true
+    old_day is some(was) and early_hour(was, before.last_subject_id) == slot
+  })
+}
+
+// The hour that a subject has been given, unless that's the day's last.
+fn early_hour(day: Day, subject_id: Text?) -> Slot? {
+  position = try day.interviews.find_where(it => it.subject_id == subject_id)
+  is_given = day.is_confirmed or day.interviews[position].interviewer_id is not none
+  if is_given and position < day.interviews.size - 1 { day.slot(position) } else { none }
+}
+
 // Until the day has another start, or other subjects.
 pub fn the_replaced_stay_off(before: State, after: State) -> Bool {
   after.days.all_changes(before.days, (_, old_day, new_day) => {

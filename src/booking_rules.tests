@@ -26,6 +26,22 @@ test "a repair keeps the times if it can" {
   expect broken_by("code:- design:bo", moved) == "a repair keeps the times if it can"
 }
 
+test "the subject that goes last is never put earlier" {
+  (was, is_confirmed, after, is_allowed) = each(
+    ("code:- design:-", false, "design:bo code:ann", true),
+    ("code:- design:-", false, "code:ann design:bo", false),
+    ("code:- design:bo", true, "code:cy design:bo", true),
+    ("code:ann", true, "code:ann design:-", false),
+    ("design:bo code:ann", true, "code:- design:-", false),
+  )
+  var before = sample(was)
+  before.last_subject_id = "code"
+  _ = before.days.update("day", day => { day.is_confirmed = is_confirmed })
+  rule = broken_rule(before, "rita", Moment.epoch(), db => set_day(edit db, after))
+  expect (rule is none) == is_allowed
+  expect rule?.starts_with("the subject that goes last") != false
+}
+
 test "someone who is replaced stays off the day" {
   var before = sample("code:- design:bo")
   _ = before.days.update("day", day => day.taken_off.push("ann"))

@@ -161,14 +161,19 @@ pub fn Day.latest_booking_between(self, earlier: Slot, later: Slot) -> Slot? {
 }
 
 // This day at another time or with other subjects. Whoever's hour and subject are both still in it
-// stays booked. With the same start and subjects, in any order, it's the same day.
-pub fn Day.changed(self, start: Slot, subject_ids: [Text]) -> Day {
+// stays booked, unless that keeps `last_id` from the last hour. With the same start and subjects, in
+// any order, it's the same day.
+pub fn Day.changed(self, start: Slot, subject_ids: [Text], last_id: Text?) -> Day {
   claim result.start == start
     and result.candidate_id == @candidate_id
     and result.interviews.size == subject_ids.size
 
   claim every interview in result.interviews { subject_ids.has(interview.subject_id) }
   claim if @is_planned_as(start, subject_ids) { result == self }
+
+  claim if result != self and result.is_confirmed and result.has_gaps() {
+    every i in 0..result.interviews.size - 1 { result.interviews[i].subject_id != last_id }
+  }
 
   // It books nobody, and moves nobody.
   claim every i in 0..result.interviews.size {
@@ -202,6 +207,19 @@ pub fn Day.changed(self, start: Slot, subject_ids: [Text]) -> Day {
   }
 
   Day { ..self, start, interviews, is_confirmed: kept.any(it => it is not none), taken_off: [] }
+    .ending_with(last_id)
+}
+
+// A repair fills a confirmed day's gaps just where they are, so the subject that goes last has to be
+// there already. It swaps with the one that is, and whoever had either is released.
+fn Day.ending_with(self, last_id: Text?) -> Day {
+  if not @is_confirmed or not @has_gaps() { return self }
+  last = @interviews.size - 1
+  early = @interviews[..last].find_where(it => it.subject_id == last_id) else return self
+  var interviews = copy @interviews
+  interviews[early] = Interview { subject_id: @interviews[last].subject_id }
+  interviews[last] = Interview { subject_id: @interviews[early].subject_id }
+  Day { ..self, interviews, is_confirmed: interviews.any(it => it.interviewer_id is not none) }
 }
 
 fn Day.is_planned_as(self, start: Slot, subject_ids: [Text]) -> Bool {

@@ -52,7 +52,7 @@ export mutation change(
   if day.settled_count(now) > 0 { fail calls.invalid("This day has already begun.") }
   office.check_usable(start, subject_ids.size, now)
   check_subjects(db, subject_ids, day.interviews)
-  changed = day.changed(start, subject_ids)
+  changed = day.changed(start, subject_ids, db.last_subject_id)
   if changed == day { return }
   check_candidate_is_free(db, id, changed)
   save(edit db, edit tx, id, changed)

@@ -2,6 +2,7 @@
 import calls { Edit, Seen }
 import tasks
 import test_tabs { BrowserTab, css }
+import time
 import server/scenarios { becomes_true, kill, start, wait }
 import ../share/plans { Seat }
 import ./agendas { shown_lineup }
@@ -9,7 +10,7 @@ import ./candidates { add_candidate }
 import ./company { Company, Member, summary }
 import ./confirming
 import ./cover { ask_for, asked_for, help_for, shown_help }
-import ./days
+import ./days { SubjectIds }
 import ./hours { march }
 import ./main { play }
 import ./openings
@@ -201,6 +202,61 @@ test "once that subject has begun, the rest of the day can still be rearranged" 
     firm.ann.decline(:hour)
     expect proposals(firm) == ["Manager: Mo, Design: Bo, Coding: Ann"]
     firm.confirm(firm.latest(firm.zoe))
+  })
+}
+
+// ## Changing a confirmed day
+
+fn change(firm: Company, hour: time.Hour, subject_ids: SubjectIds) -> Text {
+  seen = Seen.of(firm.latest(firm.zoe).agenda)
+  firm.rita.send(Server.days.change(seen, march(2, hour), subject_ids))
+  summary(firm.latest(firm.zoe).agenda.seats)
+}
+
+test "a day that's made longer, or starts later, releases whoever had the subject too early" {
+  play(() => {
+    Panel { firm, mo, manager } = Panel.with_confirmed_day()
+    values = firm.rita.send(Server.subjects.add("Values"))
+    firm.qualify(firm.cy, values)
+    firm.cy.set_free([12, 13])
+    all: SubjectIds = [firm.coding, firm.design, manager, values]
+    search = Server.openings.find(firm.zoe, firm.latest(firm.zoe).agenda.id, march(1, 0).date, all)
+    expect firm.rita.send(search) == []
+    mo.set_free([13])
+    expect firm.rita.send(search) == [march(2, 10)]
+
+    if each(true, false) {
+      expect change(firm, 10, all) == "Coding: Ann, Design: Bo, Values: nobody, Manager: nobody"
+      expect proposals(firm) == ["Coding: Ann, Design: Bo, Values: Cy, Manager: Mo"]
+    } else {
+      expect change(firm, 11, all[..3]) == "Design: Bo, Coding: nobody, Manager: nobody"
+      expect proposals(firm) == ["Design: Bo, Coding: Ann, Manager: Mo"]
+    }
+
+    expect mo.upcoming().is_empty() and firm.bo.upcoming().size == 1
+  })
+}
+
+test "a subject that's added takes the last hour, and only releases someone who has it" {
+  play(() => {
+    Panel { firm, manager, .. } = Panel()
+    _ = change(firm, 10, [firm.coding, firm.design])
+    firm.confirm(firm.latest(firm.zoe))
+    (hour, expected) = each(
+      (time.Hour(9), "Design: nobody, Coding: Ann, Manager: nobody"),
+      (time.Hour(10), "Coding: Ann, Design: Bo, Manager: nobody"),
+      (time.Hour(11), "Design: Bo, Coding: nobody, Manager: nobody"),
+    )
+    expect change(firm, hour, [manager, firm.coding, firm.design]) == expected
+  })
+}
+
+test "a day that has the subject earlier keeps everyone if it's saved as it is, or cut short" {
+  play(() => {
+    Panel { firm, manager, .. } = Panel.with_manager_first()
+    expect change(firm, 10, [firm.coding, firm.design, manager])
+      == "Manager: Mo, Coding: Ann, Design: Bo"
+    expect change(firm, 10, [firm.coding, manager]) == "Manager: Mo, Coding: Ann"
   })
 }
 

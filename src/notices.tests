@@ -11,6 +11,7 @@ import ./company { Company }
 import ./confirming
 import ./cover { ask_for, asked_for, Cast }
 import ./days
+import ./endings { Panel }
 import ./hours { march }
 import ./main { play }
 import ./people { id_of, invited }
@@ -70,6 +71,21 @@ test "an interviewer is told, however a recruiter releases them" {
 
     firm.rita.send(ways[each(0..4)])
     expect mail_since(since)[1] == "Canceled: Coding on Tue, Mar 2 at 10 AM"
+  })
+}
+
+test "changing which subject goes last mails nobody, and leaves a confirmed day as it is" {
+  play(() => {
+    Panel { firm, mo, manager } = Panel.with_confirmed_day()
+    wait(30s)
+    (agenda, since) = (firm.latest(firm.zoe).agenda, checkpoint())
+    for (id, goes_last) in [(firm.coding, true), (firm.coding, false), (manager, true)] {
+      firm.set_last(id, goes_last)
+      expect firm.latest(firm.zoe).agenda == agenda
+    }
+
+    expect mail_since(since) == ["", "", "", ""]
+    expect since.outgoing_calls("MAIL {address_of(mo.name)}").is_empty()
   })
 }
 

@@ -29,7 +29,7 @@ export query find(
   dates_from(first_date, 7).flat_map(date => office_hours(date)).filter(start => {
     if office.why_unusable(start, subject_ids.size, current) is not none { return false }
     interviews = subject_ids.map(subject_id => Interview { subject_id })
-    day = saved?.changed(start, subject_ids)
+    day = saved?.changed(start, subject_ids, db.last_subject_id)
       else Day { candidate_id, recruiter_id: user.id, start, interviews }
     would_work(db, day_id else "", day, current)
   })

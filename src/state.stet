@@ -204,6 +204,12 @@ pub State is saved_state.Stored {
     )
     proved require kept_times
 
+    kept_ending = tx.keeps_rule(
+      "the subject that goes last is never put earlier",
+      booking_rules.last_subject_is_never_put_earlier(before, after),
+    )
+    proved require kept_ending
+
     kept_taken_off = tx.keeps_rule(
       "someone who is replaced stays off the day",
       booking_rules.the_replaced_stay_off(before, after),
