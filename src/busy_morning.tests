@@ -55,7 +55,14 @@ test "whoever is asked and however they answer, the lists and requests are a pla
   play(() => run_morning(seed, is_short_of_hours: true))
 }
 
-fn run_morning(seed: Int, is_short_of_hours: Bool) {
+test "whichever subject goes last, and whenever that changes, the server does what the model does"
+    with scenarios {
+  set_time_limit(5m)
+  seed = each(0..32)
+  play(() => run_morning(seed, is_short_of_hours: seed % 2 == 1, has_last_subject: true))
+}
+
+fn run_morning(seed: Int, is_short_of_hours: Bool, has_last_subject: Bool = false) {
   var rng = random.new(seed)
   firm = Company()
   members: List<Member> = [copy firm.ann, copy firm.bo, copy firm.cy, Member("Di"), Member("Ed")]
@@ -87,6 +94,12 @@ fn run_morning(seed: Int, is_short_of_hours: Bool) {
     }
 
     perform(firm, edit office, step)
+    if has_last_subject and rng.below(3) == 0 {
+      (id, goes_last) = (topics[rng.below(4)], rng.below(4) > 0)
+      firm.set_last(id, goes_last)
+      office.set_last(id, goes_last)
+    }
+
     for id in candidate_ids { check_plans(firm, office, id) }
     if is_short_of_hours { ask_and_answer(firm, edit office, members, step, edit rng) }
     for id in candidate_ids { check_cover(firm, office, members, id) }
@@ -213,6 +226,7 @@ fn check_plans(firm: Company, office: Model, candidate_id: Str) {
     (visit, valid) = (office.visits[index], office.confirmable(index))
     expect places(plan.agenda.seats) == visit.places
       and plan.agenda.is_confirmed == visit.is_confirmed
+      and plan.last_subject_id == office.closing_subject(visit)
 
     // There's a proposal for each order that works, so a day with none couldn't have had one.
     proposed = plan.proposals.map(seats => places(seats))
@@ -228,8 +242,10 @@ fn check_openings(firm: Company, office: Model, step: Step) {
   expect suggested(firm, step, none) == working_hours(office, hour => new_visit(step, hour))
   if plans_of(firm, step.candidate_id).first() is some(latest) and latest.settled == 0 {
     visit = office.visits[index_of(office, latest)]
-    expect suggested(firm, step, latest.agenda.id)
-      == working_hours(office.without(visit), hour => visit.changed(hour, step.subject_ids))
+    expect suggested(firm, step, latest.agenda.id) == working_hours(
+      office.without(visit),
+      hour => visit.changed(hour, step.subject_ids, office.goes_last),
+    )
   }
 }
 

@@ -26,6 +26,7 @@ pub data Model {
   covers: Set<(Text, Text)> = Set(),   // by person and subject
   recused: Set<(Text, Text)> = Set(),  // by person and candidate
   visits: List<Visit> = [],
+  goes_last: Text? = none,
 }
 
 fn Visit.place_at(self, hour: Int) -> Place? { @places.get(hour - @hour) }
@@ -79,17 +80,25 @@ fn Model.staffings(self, visit: Visit) -> List<Places> {
     found = longer
   }
 
-  found
+  last_id = @closing_subject(visit) else return found
+  found.filter(lineup => lineup.last()?.subject_id == last_id or visit.is_only_filled_by(lineup))
+}
+
+// The subject that goes last, if the visit has it and it hasn't been held.
+pub fn Model.closing_subject(self, visit: Visit) -> Text? {
+  index = try visit.places.find_where(it => it.subject_id == @goes_last)
+  if @has_begun(visit.hour + index) { none } else { @goes_last }
+}
+
+fn Visit.is_only_filled_by(self, lineup: Places) -> Bool {
+  @is_confirmed and @disturbed_by(lineup) == 0 and subjects_of(lineup) == subjects_of(@places)
 }
 
 // Every lineup that could be confirmed.
 pub fn Model.lineups(self, visit: Visit) -> List<Places> {
   found = @staffings(visit)
-  unmoved = found.filter(lineup => {
-    visit.disturbed_by(lineup) == 0 and subjects_of(lineup) == subjects_of(visit.places)
-  })
-
-  if visit.is_confirmed and not unmoved.is_empty() { unmoved } else { found }
+  unmoved = found.filter(lineup => visit.is_only_filled_by(lineup))
+  if unmoved.is_empty() { found } else { unmoved }
 }
 
 pub fn Visit.disturbed_by(self, lineup: Places) -> Int {
@@ -113,7 +122,8 @@ pub fn Model.has_room_for(self, visit: Visit) -> Bool {
 }
 
 // Whoever's hour and subject are both still in the day stays, and the other subjects fill it up.
-pub fn Visit.changed(self, hour: Int, subject_ids: [Text]) -> Visit {
+// If it's left part booked, the subject that goes last then trades places with the last.
+pub fn Visit.changed(self, hour: Int, subject_ids: [Text], goes_last: Text?) -> Visit {
   if hour == @hour and subject_ids.sorted() == subjects_of(@places).sorted() { return self }
   kept = List.filled_by(subject_ids.size, i => {
     place = try @place_at(hour + i)
@@ -126,7 +136,16 @@ pub fn Visit.changed(self, hour: Int, subject_ids: [Text]) -> Visit {
 
   var rest = subject_ids.filter(id => not kept.any(it => it?.subject_id == id)), places = Places()
   for place in kept { places.push(place else Place { subject_id: rest.remove(0) }) }
-  Visit { candidate_id: @candidate_id, hour, places, is_confirmed: kept.any(it => it is not none) }
+  end = places.size - 1
+  if 0 < kept.count(it => it is not none) < kept.size
+      and places.find_where(it => it.subject_id == goes_last) is some(index)
+      and index != end {
+    places.swap(index, end)
+    for moved in [index, end] { places[moved].person_id = none }
+  }
+
+  is_confirmed = places.any(it => it.person_id is not none)
+  Visit { candidate_id: @candidate_id, hour, places, is_confirmed }
 }
 
 // ## Changes
@@ -164,6 +183,10 @@ pub fn Model.qualify(
   true
 }
 
+pub fn Model.set_last(edit self, subject_id: Text, goes_last: Bool) {
+  if goes_last or @goes_last == subject_id { @goes_last = if goes_last { subject_id } else { none } }
+}
+
 pub fn Model.plan(edit self, visit: Visit) -> Bool {
   if not @has_room_for(visit) { return false }
   @visits.push(visit)
@@ -171,7 +194,7 @@ pub fn Model.plan(edit self, visit: Visit) -> Bool {
 }
 
 pub fn Model.change(edit self, index: Int, hour: Int, subject_ids: [Text]) -> Bool {
-  changed = @visits[index].changed(hour, subject_ids)
+  changed = @visits[index].changed(hour, subject_ids, @goes_last)
   if @held_count(index) > 0 or not @without(@visits[index]).has_room_for(changed) { return false }
   @visits[index] = changed
   true
@@ -296,8 +319,18 @@ pub fn Model.waiting(self, index: Int) -> List<Hour> {
   freest = @at_its_freest(visit)
   visit.requests.filter(((person_id, hour)) => {
     visit.places[..held].all(it => it.person_id != person_id)
-      and visit.places[held..].any(it => freest.is_available(visit, hour, it.subject_id, person_id))
+      and visit.places[held..].any(it => {
+        freest.is_available(visit, hour, it.subject_id, person_id)
+          and @could_be_at(visit, hour, it.subject_id)
+      })
   })
+}
+
+// Whether the subject that goes last lets someone new take this subject in this hour.
+fn Model.could_be_at(self, visit: Visit, hour: Int, subject_id: Text) -> Bool {
+  last_id = @closing_subject(visit) else return true
+  if visit.is_confirmed and visit.place_at(hour) == (Place { subject_id }) { return true }
+  if visit.place_at(hour + 1) is none { subject_id == last_id } else { subject_id != last_id }
 }
 
 // The hours that someone is asked for, earliest first.
