@@ -128,6 +128,21 @@ test "the card shows five, and then the rest, with addresses beside shared names
   })
 }
 
+test "on a phone, every count of interviews is under its name, however short" with test_tabs {
+  play(() => {
+    firm = Cast.without_ann().firm
+    firm.qualify(Member("Maximiliana"), firm.coding)
+    tab = firm.open(firm.zoe)
+    tab.resize(each(360, 430), 800)
+    (names, counts) =
+      (tab.bounding_boxes(css(".help .person")), tab.bounding_boxes(css(".help .about > small")))
+    expect names.size == 5 and counts.size == 5
+    for i, name in names {
+      expect counts[i].x == name.x and counts[i].y >= name.y + name.height
+    }
+  })
+}
+
 // ## Asking
 
 test "the card and Schedule show who is waiting, even once there's a proposal" with test_tabs {
