@@ -237,6 +237,15 @@ test "a day that's made longer, or starts later, releases whoever had the subjec
   })
 }
 
+test "the form warns that the subject's interviewer may be released" with test_tabs {
+  play(() => {
+    firm = Panel.with_confirmed_day().firm
+    tab = firm.open(firm.zoe)
+    for target in ["Day options", "Change time or subjects"] { tab.click(target) }
+    expect tab.has_text(css(".day-dialog"), "Manager goes last, so its interviewer is released")
+  })
+}
+
 test "a subject that's added takes the last hour, and only releases someone who has it" {
   play(() => {
     Panel { firm, manager, .. } = Panel()

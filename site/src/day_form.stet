@@ -110,8 +110,10 @@ view SubjectBoxes(offered: List<ListedSubject>, edit chosen: List<Text>) {
               }
             }
           />
-          {subject.name}
-          if subject.goes_last { " " <GoesLastBadge/> }
+          <span>
+            {subject.name}
+            if subject.goes_last { " " <GoesLastBadge/> }
+          </span>
         </label>
       }
     </div>

@@ -6,6 +6,7 @@ import widgets/menus
 import ../../share/plans { Agenda, Colleague, Plan }
 import ../../src/days
 import ./day_form { DayDialog, Wanted }
+import ./lineups
 
 pub view DayMenu(plan: Plan, edit is_changing: Bool) {
   live agenda = plan.agenda
@@ -50,6 +51,9 @@ pub view DayMenu(plan: Plan, edit is_changing: Bool) {
       if @agenda.is_confirmed {
         <p class="muted">
           "Interviewers whose hour and subject still fit stay booked. The others are released."
+          if lineups.last_subject(plan) is some(name) {
+            " {name} goes last, so its interviewer is released if it has to move."
+          }
         </p>
       }
     </DayDialog>
