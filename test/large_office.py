@@ -74,21 +74,31 @@ def open_card(admin, candidate_id):
     return cover
 
 
-def check(admin, subject_ids):
-    date = str(datetime.date.today() + datetime.timedelta(days=7))
-    details = {"name": "Zoe", "email": "zoe@example.com", "position": "", "briefing": ""}
-    zoe = admin.call("candidates/add", details=details)
-    day_id = admin.call("days/add", candidate_id=zoe, start={"date": date, "hour": 10}, subject_ids=subject_ids)
+# Returns the day's proposals, once it has some.
+def staff_a_day(admin, subject_ids, name, days_ahead):
+    date = str(datetime.date.today() + datetime.timedelta(days=days_ahead))
+    details = {"name": name, "email": f"{name}@example.com", "position": "", "briefing": ""}
+    candidate_id = admin.call("candidates/add", details=details)
+    day_id = admin.call("days/add", candidate_id=candidate_id, start={"date": date, "hour": 10}, subject_ids=subject_ids)
 
     # Each answer takes one person and one hour off the list.
     for answered in range(4):
-        help = open_card(admin, zoe)["help"]
+        help = open_card(admin, candidate_id)["help"]
         assert help["shortfall"] == 4 - answered
         assert len(help["helpers"]) == (COLLEAGUES - answered) * (4 - answered)
         first = help["helpers"][0]
         admin.call("cover/ask", day_id=day_id, person_id=first["person"]["id"], slot=first["slot"])
         signed_in(f"p{answered}@example.com").call("requests/answer", slot=first["slot"], is_free=True)
-    assert admin.call("agendas/for_candidate", id=zoe)[0]["stage"] == "to_confirm"
+    [plan] = admin.call("agendas/for_candidate", id=candidate_id)
+    assert plan["stage"] == "to_confirm"
+    return plan["proposals"]
+
+
+def check(admin, subject_ids):
+    assert len(staff_a_day(admin, subject_ids, "Zoe", 7)) == 24
+    admin.call("subjects/set_goes_last", id=subject_ids[0], goes_last=True)
+    proposals = staff_a_day(admin, subject_ids, "Yuri", 8)
+    assert [seats[-1]["subject"] for seats in proposals] == ["A"] * 6
 
 
 def main():
