@@ -74,7 +74,7 @@ fn obstacle_if(
 
 // Once the subject that goes last has begun, it stays where it is, and holds up no other.
 pub fn ending(db: State, day: Day, now: Slot) -> Ending {
-  claim is_exact_ending(db, day, now, result)
+  claim is_exact_ending(db, day, now, result) and result.is_confirmed == day.is_confirmed
 
   is_to_come = day.positions().any(position => {
     day.interviews[position].subject_id == db.last_subject_id
@@ -88,7 +88,9 @@ pub fn ending(db: State, day: Day, now: Slot) -> Ending {
 }
 
 pub spec fn is_exact_ending(db: State, day: Day, now: Slot, found: Ending) -> Bool {
-  every lineup: Lineup { found.allows(day.interviews, lineup) == ends_rightly(db, day, lineup, now) }
+  every lineup: Lineup {
+    lineup.is_empty() or found.allows(day.interviews, lineup) == ends_rightly(db, day, lineup, now)
+  }
 }
 
 pub fn offers(db: State, day_id: Str, day: Day, now: Slot) -> List<Offer> {

@@ -3,6 +3,7 @@ import ../share/slots { Slot }
 import ./confirming
 import ./day { Day, Interview }
 import ./eligibility
+import ./planner
 import ./state { State }
 
 pub fn only_books_the_available(before: State, after: State, now: Slot) -> Bool {
@@ -46,16 +47,32 @@ pub fn repairs_keep_times(before: State, after: State, now: Slot) -> Bool {
 pub fn last_subject_is_never_put_earlier(before: State, after: State) -> Bool {
   after.days.all_changes(before.days, (_, old_day, new_day) => {
     day = new_day else return true
-    slot = early_hour(day, before.last_subject_id) else return true
-    old_day is some(was) and early_hour(was, before.last_subject_id) == slot
+    slot = day.early_hour(before.last_subject_id) else return true
+    old_day is some(was) and was.early_hour(before.last_subject_id) == slot
   })
 }
 
-// The hour that a subject has been given, unless that's the day's last.
-fn early_hour(day: Day, subject_id: Text?) -> Slot? {
-  position = try day.interviews.find_where(it => it.subject_id == subject_id)
-  is_given = day.is_confirmed or day.interviews[position].interviewer_id is not none
-  if is_given and position < day.interviews.size - 1 { day.slot(position) } else { none }
+pub proof fn confirming_puts_nothing_earlier(
+  db: State,
+  id: Str,
+  planned: Day,
+  day: Day,
+  now: Slot,
+) {
+  require day.start == planned.start
+  require eligibility.may_confirm(db, id, planned, day.interviews, now)
+  claim if day.early_hour(db.last_subject_id) is some(slot) {
+    planned.early_hour(db.last_subject_id) == slot
+  }
+
+  if day.interviews.find_where(it => it.subject_id == db.last_subject_id) is some(position) {
+    prove planner.has_subject(planned.interviews, day.interviews[position].subject_id)
+
+    // If it has begun, nothing else can take its hour.
+    prove every i in 0..planned.interviews.size {
+      if planned.slot(i).has_begun(now) { day.interviews[i] == planned.interviews[i] }
+    }
+  }
 }
 
 // Until the day has another start, or other subjects.

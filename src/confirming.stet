@@ -52,6 +52,7 @@ export mutation confirm(
   what = if day.is_confirmed { "a repair" } else { "the lineup" }
   history.record(edit db, edit tx, day.candidate_id, "confirmed {what} for {day.start.label()}")
   proof invariants.hold_after_confirming(old db, db, id, planned, confirmed, now)
+  proof booking_rules.confirming_puts_nothing_earlier(old db, id, planned, confirmed, now)
 }
 
 fn check_lineup(db: State, id: Str, day: Day, lineup: [Interview], now: Slot) {

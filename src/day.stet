@@ -160,9 +160,24 @@ pub fn Day.latest_booking_between(self, earlier: Slot, later: Slot) -> Slot? {
   if settled == 0 or @slot(settled - 1).has_begun(earlier) { none } else { @slot(settled - 1) }
 }
 
+// The hour that a subject has been given, unless that's the day's last.
+pub fn Day.early_hour(self, subject_id: Text?) -> Slot? {
+  claim every slot: Slot {
+    (result == slot) == any i in 0..@interviews.size - 1 {
+      @interviews[i].subject_id == subject_id
+        and @slot(i) == slot
+        and (@is_confirmed or @interviews[i].interviewer_id is not none)
+    }
+  }
+
+  position = try @interviews.find_where(it => it.subject_id == subject_id)
+  is_given = @is_confirmed or @interviews[position].interviewer_id is not none
+  if is_given and position < @interviews.size - 1 { @slot(position) } else { none }
+}
+
 // This day at another time or with other subjects. Whoever's hour and subject are both still in it
-// stays booked, unless that keeps `last_id` from the last hour. With the same start and subjects, in
-// any order, it's the same day.
+// stays booked, unless that keeps `last_id` from the last hour. With the same start and subjects,
+// in any order, it's the same day.
 pub fn Day.changed(self, start: Slot, subject_ids: [Text], last_id: Text?) -> Day {
   claim result.start == start
     and result.candidate_id == @candidate_id
@@ -171,8 +186,8 @@ pub fn Day.changed(self, start: Slot, subject_ids: [Text], last_id: Text?) -> Da
   claim every interview in result.interviews { subject_ids.has(interview.subject_id) }
   claim if @is_planned_as(start, subject_ids) { result == self }
 
-  claim if result != self and result.is_confirmed and result.has_gaps() {
-    every i in 0..result.interviews.size - 1 { result.interviews[i].subject_id != last_id }
+  claim if result.early_hour(last_id) is some(slot) {
+    @early_hour(last_id) == slot and (result == self or not result.has_gaps())
   }
 
   // It books nobody, and moves nobody.
@@ -206,13 +221,15 @@ pub fn Day.changed(self, start: Slot, subject_ids: [Text], last_id: Text?) -> Da
     interviews.push(booked else Interview { subject_id: unplaced.remove(0) })
   }
 
-  Day { ..self, start, interviews, is_confirmed: kept.any(it => it is not none), taken_off: [] }
-    .ending_with(last_id)
+  is_confirmed = kept.any(it => it is not none)
+  Day { ..self, start, interviews, is_confirmed, taken_off: [] }.ending_with(last_id)
 }
 
-// A repair fills a confirmed day's gaps just where they are, so the subject that goes last has to be
-// there already. It swaps with the one that is, and whoever had either is released.
+// A repair fills a confirmed day's gaps just where they are, so the subject that goes last has to
+// be there already. It swaps with the one that is, and whoever had either is released.
 fn Day.ending_with(self, last_id: Text?) -> Day {
+  claim if not @interviews.any(it => it.subject_id == last_id) { result == self }
+
   if not @is_confirmed or not @has_gaps() { return self }
   last = @interviews.size - 1
   early = @interviews[..last].find_where(it => it.subject_id == last_id) else return self

@@ -117,15 +117,19 @@ pub spec fn would_do(
   to_mark: [Bool],
   now: Slot,
 ) -> Bool {
-  reorders(day.interviews, lineup) and ends_rightly(db, day, lineup, now) and to_mark.size == lineup.size and every i in 0..lineup.size {
-    lineup[i].interviewer_id is some(person_id)
-      and (if to_mark[i] {
-        joined.has(person_id) and may_ask(db, day_id, day, i, lineup[i].subject_id, person_id, now)
-      } else {
-        may_take(db, day_id, day, i, lineup[i].subject_id, person_id, now)
-      })
-      and every earlier in 0..i { lineup[earlier].interviewer_id != person_id }
-  }
+  reorders(day.interviews, lineup)
+    and ends_rightly(db, day, lineup, now)
+    and to_mark.size == lineup.size
+    and every i in 0..lineup.size {
+      lineup[i].interviewer_id is some(person_id)
+        and (if to_mark[i] {
+          joined.has(person_id)
+            and may_ask(db, day_id, day, i, lineup[i].subject_id, person_id, now)
+        } else {
+          may_take(db, day_id, day, i, lineup[i].subject_id, person_id, now)
+        })
+        and every earlier in 0..i { lineup[earlier].interviewer_id != person_id }
+    }
 }
 
 // Whether marking some set of this many hours would do.
@@ -175,4 +179,24 @@ pub spec fn is_short_by(
 ) -> Bool {
   is_enough(db, joined, day_id, day, hours, now)
     and every fewer in 0..hours { not is_enough(db, joined, day_id, day, fewer, now) }
+}
+
+// ## Days that lack the subject that goes last
+
+// Just the same lineups can be confirmed, or would do with more hours, as if no subject went last.
+pub proof fn other_days_are_as_before(
+  db: State,
+  unset: State,
+  joined: Set<Text>,
+  day_id: Str,
+  day: Day,
+  lineup: [Interview],
+  to_mark: [Bool],
+  now: Slot,
+) {
+  require identical(unset, State { ..db, last_subject_id: none })
+  require every it in day.interviews { it.subject_id != db.last_subject_id }
+  claim may_confirm(db, day_id, day, lineup, now) == may_confirm(unset, day_id, day, lineup, now)
+  claim would_do(db, joined, day_id, day, lineup, to_mark, now)
+    == would_do(unset, joined, day_id, day, lineup, to_mark, now)
 }

@@ -9,8 +9,9 @@ pub data Ending { subject_id: Text? = none, is_confirmed: Bool = false }
 // Filling a confirmed day's gaps doesn't put it in order, so that's allowed wherever the subject
 // is.
 pub fn Ending.allows(self, current: [Interview], lineup: [Interview]) -> Bool {
+  last = lineup.last() else return true
   @subject_id is none
-    or lineup.last()?.subject_id == @subject_id
+    or last.subject_id == @subject_id
     or (@is_confirmed and keeps_times(current, lineup))
 }
 

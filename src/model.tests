@@ -184,7 +184,9 @@ pub fn Model.qualify(
 }
 
 pub fn Model.set_last(edit self, subject_id: Text, goes_last: Bool) {
-  if goes_last or @goes_last == subject_id { @goes_last = if goes_last { subject_id } else { none } }
+  if goes_last or @goes_last == subject_id {
+    @goes_last = if goes_last { subject_id } else { none }
+  }
 }
 
 pub fn Model.plan(edit self, visit: Visit) -> Bool {
@@ -318,11 +320,10 @@ pub fn Model.waiting(self, index: Int) -> List<Hour> {
   (visit, held) = (@visits[index], @held_count(index))
   freest = @at_its_freest(visit)
   visit.requests.filter(((person_id, hour)) => {
-    visit.places[..held].all(it => it.person_id != person_id)
-      and visit.places[held..].any(it => {
-        freest.is_available(visit, hour, it.subject_id, person_id)
-          and @could_be_at(visit, hour, it.subject_id)
-      })
+    visit.places[..held].all(it => it.person_id != person_id) and visit.places[held..].any(it => {
+      freest.is_available(visit, hour, it.subject_id, person_id)
+        and @could_be_at(visit, hour, it.subject_id)
+    })
   })
 }
 

@@ -144,6 +144,14 @@ pub fn repairs(current: [Interview], offers: [Offer]) -> List<Lineup> {
     if reorders(current, lineup) and is_staffed_from(offers, lineup) { not result.is_empty() }
   }
 
+  claim if may_stay(current, offers) and not can_fill_gaps(current, offers) {
+    every lineup: Lineup {
+      if reorders(current, lineup) and is_staffed_from(offers, lineup) {
+        has_order_of(result, lineup)
+      }
+    }
+  }
+
   if fill_gaps(current, offers) is some(mended) { [mended] } else { arrangements(current, offers) }
 }
 

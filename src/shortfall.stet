@@ -133,9 +133,19 @@ fn needs_at(position: Size, current: [Interview], pools: [List<Offer>]) -> List<
       })
   }
 
-  pools
-    .flat_map(pool => planner.who_can_take(current, pool, position))
-    .map(person_id => Need { position, person_id })
+  var people = List<Text>()
+  for tried, pool in pools {
+    invariant every person_id: Text {
+      people.has(person_id) == any lineup: Lineup {
+        reorders(current, lineup)
+          and any it in pools[..tried] { planner.is_seated_in(it, lineup, position, person_id) }
+      }
+    }
+
+    people.append(planner.who_can_take(current, pool, position))
+  }
+
+  people.map(person_id => Need { position, person_id })
 }
 
 fn offers_in(pattern: [Bool], free: [Offer], extra: [Offer]) -> List<Offer> {

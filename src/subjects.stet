@@ -56,6 +56,8 @@ export mutation set_retired(user: User, edit db: State, id: Text, is_retired: Bo
 }
 
 export mutation set_goes_last(user: User, edit db: State, id: Text, goes_last: Bool) {
+  claim identical(db, State { ..old db, last_subject_id: db.last_subject_id })
+
   _ = access.recruiter(user)
   _ = find(db, id)
   if goes_last {

@@ -11,6 +11,11 @@ proof fn objects_as_the_server_does(
 ) {
   require shows(sent.agenda, day)
   require knows_who_is_available(db, id, day, now, sent)
+  require availability.is_exact_ending(db, day, now, Ending {
+    subject_id: sent.last_subject_id,
+    is_confirmed: day.is_confirmed,
+  })
+
   require every proposal in sent.proposals { may_confirm(db, id, day, lineup_of(proposal), now) }
   require sent.proposals.is_empty() != can_be_staffed(db, id, day, now)
   require is_open(day, now) or sent.proposals.is_empty()
@@ -19,6 +24,8 @@ proof fn objects_as_the_server_does(
   lineup = lineup_of(chosen)
   covers_alike(sent.agenda, day, chosen)
   rearranges_alike(sent.agenda, day, chosen)
+  prove chosen.is_empty()
+    or sent.ends_rightly(chosen) == eligibility.ends_rightly(db, day, lineup, now)
   prove every it in sent.proposals {
     sent.agenda.is_rearranged_by(it)
       == (day.is_confirmed and not planner.keeps_times(day.interviews, lineup_of(it)))

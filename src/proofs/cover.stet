@@ -82,7 +82,8 @@ pub proof fn no_shortfall_means_a_proposal(
   }
 
   prove every lineup: Lineup {
-    if planner.keeps_times(day.interviews, lineup)
+    if day.is_confirmed
+        and planner.keeps_times(day.interviews, lineup)
         and eligibility.is_staffed(db, id, day, lineup, now) {
       eligibility.may_confirm(db, id, day, lineup, now)
     }
