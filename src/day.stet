@@ -222,13 +222,29 @@ pub fn Day.changed(self, start: Slot, subject_ids: [Text], last_id: Text?) -> Da
   }
 
   is_confirmed = kept.any(it => it is not none)
-  Day { ..self, start, interviews, is_confirmed, taken_off: [] }.ending_with(last_id)
+  prove every i in 0..interviews.size {
+    if interviews[i].interviewer_id is not none {
+      is_confirmed
+        and start.date == @start.date
+        and @interviews.get(start.hour + i - @start.hour) == interviews[i]
+    }
+  }
+
+  moved = Day { ..self, start, interviews, is_confirmed, taken_off: [] }
+  proof is_early_as_before_if_all_stay(self, moved, last_id)
+  moved.ending_with(last_id)
 }
 
 // A repair fills a confirmed day's gaps just where they are, so the subject that goes last has to
 // be there already. It swaps with the one that is, and whoever had either is released.
 fn Day.ending_with(self, last_id: Text?) -> Day {
   claim if not @interviews.any(it => it.subject_id == last_id) { result == self }
+  claim if result.early_hour(last_id) is not none { not (@is_confirmed and @has_gaps()) }
+  claim result == self or (@is_confirmed and @has_gaps() and result.has_gaps())
+  claim result.interviews.size == @interviews.size and every i in 0..@interviews.size {
+    result.interviews[i].interviewer_id is none
+      or (result.is_confirmed == @is_confirmed and result.interviews[i] == @interviews[i])
+  }
 
   if not @is_confirmed or not @has_gaps() { return self }
   last = @interviews.size - 1
@@ -263,6 +279,25 @@ proof fn is_in_place_if_all_stay(was: Day, day: Day) {
   last = day.interviews.size - 1
   prove if was.interviews.get(0 + shift) is not none { shift >= 0 }
   prove if was.interviews.get(last + shift) is not none { last + shift < was.interviews.size }
+}
+
+// Whatever follows the subject now followed it before.
+proof fn is_early_as_before_if_all_stay(was: Day, day: Day, subject_id: Text?) {
+  spec shift = day.start.hour - was.start.hour
+
+  require every i in 0..day.interviews.size {
+    if day.interviews[i].interviewer_id is not none {
+      day.start.date == was.start.date and was.interviews.get(i + shift) == day.interviews[i]
+    }
+  }
+
+  claim if not day.has_gaps() and day.early_hour(subject_id) is some(slot) {
+    was.early_hour(subject_id) == slot
+  }
+
+  prove every i in 0..day.interviews.size - 1 {
+    if not day.has_gaps() { was.interviews.get(i + 1 + shift) == day.interviews[i + 1] }
+  }
 }
 
 // Whether an hour has begun with nobody to take it.
