@@ -128,14 +128,12 @@ fn proposals(db: State, id: Str, day: Day, now: Slot) -> (List<Offer>, List<Line
 
   ending = availability.ending(db, day, now)
   lineups = staffed.filter(lineup => ending.allows(day.interviews, lineup))
-  prove every lineup in lineups { may_confirm(db, id, day, lineup, now) }
   prove every lineup: Lineup {
     if may_confirm(db, id, day, lineup, now) {
       any it in staffed { ending.allows(day.interviews, it) }
     }
   }
 
-  prove if not lineups.is_empty() { may_confirm(db, id, day, lineups[0], now) }
   (offers, lineups)
 }
 

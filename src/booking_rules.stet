@@ -3,7 +3,6 @@ import ../share/slots { Slot }
 import ./confirming
 import ./day { Day, Interview }
 import ./eligibility
-import ./planner
 import ./state { State }
 
 pub fn only_books_the_available(before: State, after: State, now: Slot) -> Bool {
@@ -65,13 +64,9 @@ pub proof fn confirming_puts_nothing_earlier(
     planned.early_hour(db.last_subject_id) == slot
   }
 
-  if day.interviews.find_where(it => it.subject_id == db.last_subject_id) is some(position) {
-    prove planner.has_subject(planned.interviews, day.interviews[position].subject_id)
-
-    // If it has begun, nothing else can take its hour.
-    prove every i in 0..planned.interviews.size {
-      if planned.slot(i).has_begun(now) { day.interviews[i] == planned.interviews[i] }
-    }
+  // If the subject has begun, nothing else can take its hour.
+  prove every i in 0..planned.interviews.size {
+    if planned.slot(i).has_begun(now) { day.interviews[i] == planned.interviews[i] }
   }
 }
 

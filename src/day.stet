@@ -275,10 +275,6 @@ proof fn is_in_place_if_all_stay(was: Day, day: Day) {
       and (every i in 0..day.interviews.size { was.interviews.get(i + shift) is not none }) {
     shift == 0
   }
-
-  last = day.interviews.size - 1
-  prove if was.interviews.get(0 + shift) is not none { shift >= 0 }
-  prove if was.interviews.get(last + shift) is not none { last + shift < was.interviews.size }
 }
 
 // Whatever follows the subject now followed it before.
@@ -293,10 +289,6 @@ proof fn is_early_as_before_if_all_stay(was: Day, day: Day, subject_id: Text?) {
 
   claim if not day.has_gaps() and day.early_hour(subject_id) is some(slot) {
     was.early_hour(subject_id) == slot
-  }
-
-  prove every i in 0..day.interviews.size - 1 {
-    if not day.has_gaps() { was.interviews.get(i + 1 + shift) == day.interviews[i + 1] }
   }
 }
 

@@ -24,13 +24,9 @@ proof fn objects_as_the_server_does(
   lineup = lineup_of(chosen)
   covers_alike(sent.agenda, day, chosen)
   rearranges_alike(sent.agenda, day, chosen)
-  prove chosen.is_empty()
-    or sent.ends_rightly(chosen) == eligibility.ends_rightly(db, day, lineup, now)
   prove every it in sent.proposals {
     sent.agenda.is_rearranged_by(it)
       == (day.is_confirmed and not planner.keeps_times(day.interviews, lineup_of(it)))
-  } by {
-    rearranges_alike(sent.agenda, day, it)
   }
 
   prove (sent.agenda.is_covered_by(chosen)
