@@ -3,6 +3,7 @@
 Assembles a candidate's back-to-back interviews from qualified colleagues' free hours, and repairs the day when someone declines.
 
 - **Recruiters** record who covers which subject, and choose a candidate's date, starting hour and up to four subjects. The app shows which starting hours would work, and proposes an order and an interviewer for each subject, to adjust and confirm.
+- **One subject can go last,** such as the hiring manager's talk. It's set on Subjects, and then closes every day that the app puts in order. A day that was confirmed with it earlier keeps its times for as long as replacements are free.
 - **Interviewers** mark their free hours on a week grid, see their own interviews, and may decline one. They're mailed when an interview is booked, moved or canceled.
 - **After a decline,** the day's recruiter is mailed, or all the others if she has stopped recruiting. They find a repair waiting to be confirmed, or else a grid that shows why there's none.
 - **When nothing fits,** the day's card says how many free hours it's short, and whose would help. A recruiter can ask for any of them. The colleague is mailed, and answers "I'm free" or "I can't" on My interviews. A recruiter still confirms.
@@ -30,12 +31,14 @@ NOTES.md has the rules in full.
 - A change that books anyone leaves each of the day's subjects covered exactly once, by a different person.
 - Nobody is on two of a candidate's days, and no interviewer or candidate is in two interviews at once.
 - If there are qualified, free replacements for all of a day's gaps, a repair moves no subject and nobody else.
+- The subject that goes last is never given an earlier hour. If a confirmed day has it before another interview, it was already in that very hour, and wasn't last there.
+- A change that books anyone ends the day with that subject, unless it only fills a confirmed day's gaps, or the day has no such interview to come.
 - Someone who is recorded as taken off a day isn't booked on it until it has another start or other subjects. That replacing them records it is only tested.
 - A booked hour stays marked free. A declined hour stays declined until its owner marks that very hour again.
 - Only recruiters make a request, and never for a declined hour. An interviewer can only close their own. No request outlasts its day's being staffed, given another start or other subjects, or removed.
 - Unless the candidate is deleted, an interview that has begun doesn't change, and someone who has declined them for good is never on their days again.
 - No change of time zone makes a booked interview that has begun a coming one.
-- Only recruiters change subjects, qualifications and candidates. All that an interviewer can do to a day is to give up their own interview.
+- Only recruiters change subjects, which goes last, qualifications and candidates. All that an interviewer can do to a day is to give up their own interview.
 - Only you change your free hours or decline a candidate for good, and only an admin changes the time zone.
 
 `State.rules`, the days' unique indexes and Day's `where` still check each change as the server runs.
@@ -44,6 +47,8 @@ NOTES.md has the rules in full.
 - Confirming succeeds just when a recruiter sends a lineup that follows those rules, for a day that has a gap and is still as she saw it, with nobody whom she has taken off it. It saves that lineup.
 - A candidate's screen is sent all of their days. Every proposal for one can be confirmed at that moment, and there's a proposal whenever any lineup could be.
 - Given an up-to-date plan, the page objects to a lineup just when the server would refuse it. Keeping the plan up to date, and disabling Confirm, are only tested.
+- For a day without the subject that goes last, the same lineups can be confirmed, and the same hours would help, as if none went last. That its proposals are also picked and ranked as before is only tested.
+- Setting which subject goes last changes nothing else in the tables.
 - A decline that's accepted takes its sender off the day, and leaves them unbookable for the hour, the date or the candidate that they chose, whatever the clock says later. Each of those hours is recorded as declined.
 - Marking hours changes whether the sender is free in just those hours, and changes nobody else's. A week only lists an unbooked hour as free, or offers to repeat an hour, if it's marked and not declined. That nothing but marking adds a free hour is only tested.
 - Given who has joined, each day that has a gap and isn't missed is sent its true shortfall, and just the colleagues and hours that are in some smallest set. It says that nobody can help just when no set would do. Finding who has joined, "Nobody moves" and the order are only tested.
@@ -66,6 +71,7 @@ NOTES.md has the rules in full.
 **Only tested**
 - That the first proposal disturbs the fewest people, and then spreads the work. That's compared with trying every lineup.
 - The suggested hours, and that a valid request to mark hours, or to plan, change, cancel or decline, is accepted and does what it should. Those are compared with the model.
+- Whom a change to a day releases so that a subject can go last. That's compared with the model too.
 - When asking and answering are accepted, which requests are hidden, and that marking an hour answers them. Those are compared with the model too.
 - That a card's queries take under a second with 200 colleagues, in test/large_office.py.
 - That an interviewer can't tell a candidate's email address, who else has applied, whom a request is for, or a colleague's address, free hours or bookings, and that no mutation's reply gives away a secret.
@@ -81,7 +87,7 @@ NOTES.md has the rules in full.
 | What's saved, and its rules | src/state.stet, day.stet, rules.stet, booking_rules.stet and invariants.stet |
 | Which lineups may be confirmed | src/eligibility.stet, and for the page, share/plans.stet |
 | Who may see what | src/access.stet, and its proofs in privacy.stet |
-| How a day is planned | src/availability.stet, planner.stet and staffing.stet, and then confirming.stet |
+| How a day is planned | src/availability.stet, planner.stet, staffing.stet and endings.stet, and then confirming.stet |
 | Who could help, and requests | src/shortfall.stet, cover.stet and requests.stet |
 | The screens | site/src/app.stet, and the files that it imports |
 | The tests | The .tests files. src/company.tests has the people that they share |
