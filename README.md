@@ -31,8 +31,8 @@ NOTES.md has the rules in full.
 - A change that books anyone leaves each of the day's subjects covered exactly once, by a different person.
 - Nobody is on two of a candidate's days, and no interviewer or candidate is in two interviews at once.
 - If there are qualified, free replacements for all of a day's gaps, a repair moves no subject and nobody else.
-- The subject that goes last is never given an earlier hour. If a confirmed day has it before another interview, it was already in that very hour, and wasn't last there.
-- A change that books anyone ends the day with that subject, unless it only fills a confirmed day's gaps, or the day has no such interview to come.
+- While a subject goes last, no change puts it ahead of another interview on a confirmed day. If the day had it there before the setting, it may stay in that hour, even with a new interviewer.
+- Confirming a proposal or a repair gives that subject the last hour, unless it has begun, or the repair only fills gaps.
 - Someone who is recorded as taken off a day isn't booked on it until it has another start or other subjects. That replacing them records it is only tested.
 - A booked hour stays marked free. A declined hour stays declined until its owner marks that very hour again.
 - Only recruiters make a request, and never for a declined hour. An interviewer can only close their own. No request outlasts its day's being staffed, given another start or other subjects, or removed.
@@ -48,15 +48,16 @@ NOTES.md has the rules in full.
 - A candidate's screen is sent all of their days. Every proposal for one can be confirmed at that moment, and there's a proposal whenever any lineup could be.
 - Given an up-to-date plan, the page objects to a lineup just when the server would refuse it. Keeping the plan up to date, and disabling Confirm, are only tested.
 - For a day without the subject that goes last, the same lineups can be confirmed, and the same hours would help, as if none went last. That its proposals are also picked and ranked as before is only tested.
-- Setting which subject goes last changes nothing else in the tables.
+- Setting which subject goes last changes no day, hour or request. That the choice is saved, lasts through renaming and retiring, and mails nobody is only tested.
 - A decline that's accepted takes its sender off the day, and leaves them unbookable for the hour, the date or the candidate that they chose, whatever the clock says later. Each of those hours is recorded as declined.
-- Marking hours changes whether the sender is free in just those hours, and changes nobody else's. A week only lists an unbooked hour as free, or offers to repeat an hour, if it's marked and not declined. That nothing but marking adds a free hour is only tested.
+- Marking hours changes whether the sender is free in just those hours, and changes nobody else's. That nothing but marking adds a free hour is only tested.
+- My hours is never sent a declined hour as free, unless it's booked. "Repeat the week before" only copies hours that were free in that earlier week. It counts as marking them, so it does undo a decline in the week that it fills.
 - Given who has joined, each day that has a gap and isn't missed is sent its true shortfall, and just the colleagues and hours that are in some smallest set. It says that nobody can help just when no set would do. Finding who has joined, "Nobody moves" and the order are only tested.
 - If a listed hour becomes free and nothing else changes, the shortfall falls by exactly one. It's zero just when there's a proposal.
 - Asking changes nothing in the tables but requests and history. Answering changes no day, and no hour but the sender's own that they answered for, which ends up free or declined as they said. My interviews is never sent a request for a declined hour.
 - Those who are picked to be asked for a repair are recruiters and admins who have joined and aren't disabled: the day's own recruiter if she is one, and otherwise all of them, less any who know already. Recording who knows, and that "Needs repair" goes to just those people, are only tested.
-- The recruiters' queries that src/privacy.stet lists give an interviewer the same refusal whatever is saved. The interviewer's own five don't depend on the history, which has the reasons for declines. Their requests don't depend on any candidate's details, and the other four don't on who has declined a candidate. A new query isn't covered until it's listed.
-- A candidate's briefing is only returned for someone who is on that day, and only that function and one for recruiters can open a candidate or their history.
+- An interviewer who asks for a recruiter's data gets the same refusal, whatever is saved. What they are sent never depends on the history, which has the reasons for declines. Only their requests depend on who has declined a candidate, and those don't depend on any candidate's details. This covers the queries that src/privacy.stet lists, and the list on People isn't among them.
+- An interviewer only gets a candidate's name, position and briefing while they're on that candidate's day. No other code can open a candidate or their history, except for a recruiter.
 
 **Where the proofs stop**
 - src/eligibility.stet says what "qualified and free" means, from the saved rows alone. A mistake there would be proved too, so a scene also compares the server with a separate model, src/model.tests.
@@ -75,6 +76,7 @@ NOTES.md has the rules in full.
 - When asking and answering are accepted, which requests are hidden, and that marking an hour answers them. Those are compared with the model too.
 - That a card's queries take under a second with 200 colleagues, in test/large_office.py.
 - That an interviewer can't tell a candidate's email address, who else has applied, whom a request is for, or a colleague's address, free hours or bookings, and that no mutation's reply gives away a secret.
+- That only admins give out roles, and who may invite or disable someone. The proofs take each person's role as given.
 - That any other time zone is accepted, and which hour a refusal names.
 - That someone who is disabled loses their subjects and coming interviews.
 - The mail, including after an outage, the history, and all that the screens show.
