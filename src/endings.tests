@@ -21,13 +21,18 @@ with scenarios
 
 pub data Panel { firm: Company, mo: Member, manager: Text }
 
-// Mo covers Manager. He, Ann and Bo are free on Tuesday at 10, 11 and 12, and Rita has planned
-// Manager, Coding and Design for Zoe at 10.
-pub fn Panel.new(manager_goes_last: Bool = true) -> Panel {
+// Mo covers Manager. He, Ann and Bo are free on Tuesday at 10, 11 and 12.
+pub fn Panel.without_a_day() -> Panel {
   (firm, mo) = (Company(), Member("Mo"))
   manager = firm.rita.send(Server.subjects.add("Manager"))
   firm.qualify(mo, manager)
   for member in [firm.ann, firm.bo, mo] { member.set_free([10, 11, 12]) }
+  Panel { firm, mo, manager }
+}
+
+// Rita has then planned Manager, Coding and Design for Zoe at 10.
+pub fn Panel.new(manager_goes_last: Bool = true) -> Panel {
+  Panel { firm, mo, manager } = Panel.without_a_day()
   if manager_goes_last { firm.set_last(manager) }
   _ = firm.rita.send(Server.days.add(firm.zoe, march(2, 10), [manager, firm.coding, firm.design]))
   Panel { firm, mo, manager }
