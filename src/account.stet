@@ -5,6 +5,7 @@ import ../share/joining { anyone_may_join }
 import ../share/plans { Colleague }
 import ./access
 import ./account_mail
+import ./applicants
 import ./state { database, State }
 
 pub type UserName = state.UserName
@@ -48,6 +49,7 @@ export mutation join(
   account_mail.check_can_send()
   backend.sign_up_with_code(edit session, email, password, code, database, (draft, user) => {
     draft.state.names.insert(user.id, name)
+    applicants.link(edit draft.state, user.id, user.name)
   })
 }
 

@@ -2,10 +2,9 @@
 import calls { Edit, Seen }
 import test_tabs { css, role }
 import time
-import server/scenarios
+import server/scenarios { stored_rows, TestClient }
 import ../share/plans { Plan, Seat }
 import ../share/slots { Slot }
-import ./agendas
 import ./candidates { add_candidate, Details, details_of }
 import ./company { Company, summary }
 import ./confirming
@@ -15,6 +14,7 @@ import ./endings { Panel }
 import ./hours { march }
 import ./main { play }
 import ./openings
+import ./people { invited }
 
 with scenarios
 
@@ -38,10 +38,37 @@ fn suggested(firm: Company, candidate_id: Str, subject_id: Str) -> List<Slot> {
 }
 
 // Gives a candidate the address that goes with a name.
-fn set_address(firm: Company, candidate_id: Str, name: Str) {
-  saved = firm.rita.send(Server.candidates.one(candidate_id)).details
+fn set_address(recruiter: TestClient, candidate_id: Str, name: Str) {
+  saved = recruiter.send(Server.candidates.one(candidate_id)).details
   edited = Details { ..saved, email: details_of(name).email }
-  _ = firm.rita.send(Server.candidates.update(candidate_id, Edit.of(saved, edited)))
+  _ = recruiter.send(Server.candidates.update(candidate_id, Edit.of(saved, edited)))
+}
+
+fn link_count() -> Int { stored_rows("applicants").size }
+
+test "the link comes and goes with the address, whichever of the two has it first" {
+  play(() => {
+    rita = invited("Rita", :recruiter).0
+    di = add_candidate(rita, "Di")
+    expect link_count() == 0
+    rita.send(Server.people.invite("Di", "DI@Example.com", :interviewer))
+    expect link_count() == 1
+
+    // She's still only invited.
+    for (name, count) in [("Ed", 0), ("Rita", 1), ("Di", 1)] {
+      set_address(rita, di, name)
+      expect link_count() == count
+    }
+
+    if each(true, false) {
+      invitation = rita.send(Server.people.list()).first_where(it => it.is_invited)
+      rita.send(Server.people.withdraw(invitation?.id else ""))
+    } else {
+      rita.send(Server.candidates.delete(Seen.of(rita.send(Server.candidates.one(di)))))
+    }
+
+    expect link_count() == 0
+  })
 }
 
 test "a colleague isn't offered, listed or confirmed as her own interviewer" with test_tabs {
@@ -88,13 +115,13 @@ test "a candidate isn't given the address of someone who interviews during their
   play(() => {
     firm = Panel.without_a_day().firm
     firm.confirm(plan_day(firm, firm.zoe, 10, [firm.coding]))
-    expect set_address(firm, firm.zoe, "Ann") fails e
+    expect set_address(firm.rita, firm.zoe, "Ann") fails e
       and e.message
         == "That's the address of a colleague who interviews on Tue, Mar 2 at 10 AM, "
           + "during this candidate's day."
     expect firm.rita.send(Server.candidates.one(firm.zoe)).details == details_of("Zoe")
 
     firm.rita.send(Server.days.take_off(Seen.of(firm.latest(firm.zoe).agenda), firm.ann.id))
-    set_address(firm, firm.zoe, "Ann")
+    set_address(firm.rita, firm.zoe, "Ann")
   })
 }

@@ -8,6 +8,7 @@ import ../share/slots { Slot }
 import ./access
 import ./access { Recruiter }
 import ./agendas
+import ./applicants
 import ./days
 import ./office
 import ./state { Candidate, State }
@@ -46,13 +47,19 @@ export query one(user: User, db: State, id: Text) -> Profile {
 export mutation add(user: User, edit db: State, edit tx: Tx, details: Details) -> Text {
   _ = access.recruiter(user)
   id = tx.new_id()
-  save(edit db, id, details)
+  save(edit db, tx, id, details)
   id
 }
 
-export mutation update(user: User, edit db: State, id: Text, change: Edit<Details>) -> Details {
+export mutation update(
+  user: User,
+  edit db: State,
+  edit tx: Tx,
+  id: Text,
+  change: Edit<Details>,
+) -> Details {
   details = change.over(profile(db, access.recruiter(user), id).details)
-  save(edit db, id, details)
+  save(edit db, tx, id, details)
   details
 }
 
@@ -62,6 +69,7 @@ export mutation delete(user: User, edit db: State, edit tx: Tx, seen: Seen<Profi
   days.remove_all(edit db, edit tx, id)
   forget_recusals(edit db, id)
   for key in db.history.all().under(id).keys() { db.history.remove(key) }
+  applicants.unlink(edit db, id)
   db.candidates.remove(id)
 }
 
@@ -83,7 +91,7 @@ fn profile(db: State, recruiter: Recruiter, id: Str) -> Profile {
 }
 
 // If one person could be entered twice, they could meet the same interviewer twice.
-fn save(edit db: State, id: Str, details: Details) {
+fn save(edit db: State, tx: Tx, id: Str, details: Details) {
   Details { name, position, briefing, .. } = details
   address: Text = "{details.email}"
   if db.candidates.find(it => it.email, address.lower_ascii()) is some((other_id, _))
@@ -91,6 +99,8 @@ fn save(edit db: State, id: Str, details: Details) {
     fail calls.invalid("There's already a candidate with that email address.", field: "email")
   }
 
+  applicants.unlink(edit db, id)
+  if tx.members.by_name(address) is some(colleague) { db.applicants.put(colleague.id, id) }
   db.candidates.put(id, access.for_recruiters(Candidate {
     name,
     email: address,

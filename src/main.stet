@@ -13,6 +13,7 @@ import server/http
 import server/private_rows
 import server/saved_state
 import ./access
+import ./applicants
 import ./people
 import ./privacy  // so that its claims are proved
 import ./routes
@@ -30,6 +31,7 @@ fn main() {
   with saved_state.Store = database.open(state.store_options) {
     // After a deploy, a returning visitor then downloads only what has changed in the scripts.
     earlier_pages.remember(edit page, database.upload_folder().path)
+    applicants.link_everyone()
     people.add_first_admin()
 
     // Up to four cores serve requests. They share what's provided above, and each has its own

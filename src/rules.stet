@@ -1,6 +1,7 @@
 // What each of the rules in `State.rules` means. They compare the saved data before a change with
 // the same data after it.
 import server/saved_state { Tx }
+import ./applicants
 import ./roles { Role }
 import ./state { RequestKey, State }
 
@@ -17,6 +18,7 @@ pub fn may_change_records(before: State, after: State, tx: Tx) -> Bool {
     last_subject_id,
     qualifications,
     candidates,
+    applicants: _,
     days: _,
     recusals: _,
     history: _,
@@ -32,6 +34,19 @@ pub fn may_change_records(before: State, after: State, tx: Tx) -> Bool {
     and last_subject_id == before.last_subject_id
     and qualifications.all_changes(before.qualifications, (_, _, _) => false)
     and candidates.all_changes(before.candidates, (_, _, _) => false)
+}
+
+// An account comes and goes with its name, and its address never changes.
+pub fn applicants_follow_addresses(before: State, after: State, tx: Tx) -> Bool {
+  is_unaffected = after.names.all_changes(before.names, (_, _, _) => false)
+    and after.candidates.all_changes(before.candidates, (_, _, _) => false)
+    and after.applicants.all_changes(before.applicants, (_, _, _) => false)
+  if is_unaffected { return true }
+  due = tx.members.list().items.filter_map(member => {
+    some((member.id, try applicants.candidate_with(after, member.name)))
+  })
+
+  after.applicants.all().to_list() == due.sorted()
 }
 
 pub fn may_change_hours(before: State, after: State, tx: Tx) -> Bool {

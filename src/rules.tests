@@ -69,6 +69,11 @@ test "only recruiters change their records" {
   expect is_allowed(who, db => { db.last_subject_id = "code" }) == (who == "rita")
 }
 
+test "a colleague is the candidate who has their address" {
+  rule = broken_rule(sample("code:-"), "rita", Moment.epoch(), db => db.applicants.put("di", "zoe"))
+  expect rule == "a colleague is the candidate who has their address"
+}
+
 test "only you can change your free hours" {
   who = each("ann", "bo", "rita")
   expect is_allowed(who, db => db.free_hours.put(("ann", march(3, 9)), Moment.epoch()))

@@ -38,6 +38,14 @@ pub CandidateIndexes is store.Indexes<Text, Private<Candidate>> {
   }
 }
 
+pub data ApplicantIndexes { candidate: store.Index<Text> }
+
+pub ApplicantIndexes is store.Indexes<Text, Text> {
+  fn add_keys(edit self, _person_id: Text, candidate_id: Text) {
+    @candidate.add_unique(candidate_id)
+  }
+}
+
 // `reason` is what an interviewer wrote when they declined.
 pub data Event { at: Moment, text: Text, reason: Note }
 
@@ -72,6 +80,9 @@ pub type State {
   pub time_zone: Text = "UTC",
   pub candidates: store.Table<Text, Private<Candidate>, store.InMemory, CandidateIndexes> =
     store.Table(),
+
+  // For each colleague who has a candidate's address, by user id, that candidate's id.
+  pub applicants: store.Table<Text, Text, store.InMemory, ApplicantIndexes> = store.Table(),
   pub days: store.Table<Text, Day, store.InMemory, DayIndexes> = store.Table(),
 
   // Who has declined a candidate for good, by candidate and person. The row says when.
@@ -218,6 +229,11 @@ pub State is saved_state.Stored {
 
     // That guard asks the planner, as `confirm` does. This judges the rows without it.
     proved require tx.skips_proof or booking_rules.only_books_by_confirming(before, after, now)
+
+    tx.guard_rule(
+      "a colleague is the candidate who has their address",
+      rules.applicants_follow_addresses(before, after, tx),
+    )
 
     // No mutation relies on the guard in `invariants`, or on the unique indexes, to stop it.
     proved require tx.skips_proof or if invariants.hold(before) { invariants.hold(after) }

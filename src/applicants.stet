@@ -1,0 +1,30 @@
+// Colleagues who are candidates too. Only the address links the two, and a query can't see an
+// account's, so the link is saved whenever an address comes or goes.
+import unicode
+import server/rules
+import ./state { database, State }
+
+// The id of the candidate who has an account's address. A candidate's is always ASCII.
+pub fn candidate_with(db: State, address: Str) -> Text? {
+  db.candidates.find(it => it.email, unicode.fold_simple(address)).map(((id, _)) => id)
+}
+
+// For an account that has just been added.
+pub fn link(edit db: State, person_id: Str, address: Str) {
+  if candidate_with(db, address) is some(id) and db.applicants.get(person_id) != id {
+    db.applicants.put(person_id, id)
+  }
+}
+
+pub fn unlink(edit db: State, candidate_id: Str) {
+  if db.applicants.find(it => it.candidate, candidate_id) is some((person_id, _)) {
+    db.applicants.remove(person_id)
+  }
+}
+
+// An earlier release saved no links.
+pub fn link_everyone() {
+  database.change(rules.no_caller(), (db, tx) => {
+    for member in tx.members.list().items { link(edit db, member.id, member.name) }
+  })
+}
