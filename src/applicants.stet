@@ -17,9 +17,7 @@ pub fn link(edit db: State, person_id: Str, address: Str) {
 }
 
 pub fn unlink(edit db: State, candidate_id: Str) {
-  if db.applicants.find(it => it.candidate, candidate_id) is some((person_id, _)) {
-    db.applicants.remove(person_id)
-  }
+  if db.applicant(candidate_id) is some(person_id) { db.applicants.remove(person_id) }
 }
 
 // An earlier release saved no links.

@@ -38,7 +38,7 @@ fn suggested(firm: Company, candidate_id: Str, subject_id: Str) -> List<Slot> {
 }
 
 // Gives a candidate the address that goes with a name.
-fn set_address(recruiter: TestClient, candidate_id: Str, name: Str) {
+pub fn set_address(recruiter: TestClient, candidate_id: Str, name: Str) {
   saved = recruiter.send(Server.candidates.one(candidate_id)).details
   edited = Details { ..saved, email: details_of(name).email }
   _ = recruiter.send(Server.candidates.update(candidate_id, Edit.of(saved, edited)))

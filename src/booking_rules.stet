@@ -96,6 +96,65 @@ pub spec fn only_books_by_confirming(before: State, after: State, now: Slot) -> 
   }
 }
 
+// In a clash, a colleague is booked in an hour of their own day as a candidate. One could be made
+// by a booking, by giving a day another hour, or by giving a candidate another address.
+pub fn makes_no_clash(before: State, after: State, now: Slot) -> Bool {
+  books_nobody_on_their_own_day(before, after, now)
+    and plans_over_no_booking(before, after, now)
+    and links_over_no_booking(before, after, now)
+}
+
+fn books_nobody_on_their_own_day(before: State, after: State, now: Slot) -> Bool {
+  after.days.all_changes(before.days, (_, old_day, new_day) => {
+    day = new_day else return true
+    day.positions().all(position => {
+      person_id = day.interviews[position].interviewer_id else return true
+      not day.is_booked_unlike(old_day, position)
+        or day.slot(position).has_begun(now)
+        or not before.is_interviewed(person_id, day.slot(position))
+    })
+  })
+}
+
+fn plans_over_no_booking(before: State, after: State, now: Slot) -> Bool {
+  after.days.all_changes(before.days, (_, old_day, new_day) => {
+    day = new_day else return true
+    person_id = after.applicant(day.candidate_id) else return true
+    day.positions().all(position => {
+      slot = day.slot(position)
+      slot.has_begun(now)
+        or (old_day?.candidate_id == day.candidate_id and old_day?.interview_at(slot) is not none)
+        or not after.is_booked(person_id, slot)
+    })
+  })
+}
+
+// A link to a candidate who hasn't changed only brings to light what an earlier release saved.
+fn links_over_no_booking(before: State, after: State, now: Slot) -> Bool {
+  after.candidates.all_changes(before.candidates, (id, _, _) => {
+    person_id = after.applicant(id) else return true
+    before.applicants.get(person_id) == id or after.first_booking_during(id, person_id, now) is none
+  })
+}
+
+// That rule leaves no way to make a clash in an hour that hasn't begun.
+pub proof fn a_clash_was_there_before(
+  before: State,
+  after: State,
+  person_id: Text,
+  candidate_id: Text,
+  slot: Slot,
+  now: Slot,
+) {
+  require makes_no_clash(before, after, now) and not slot.has_begun(now)
+  require after.applicants.row(person_id) == candidate_id
+  require before.applicants.row(person_id) == candidate_id
+    or before.candidates.row(candidate_id) != after.candidates.row(candidate_id)
+  claim if after.is_booked(person_id, slot) and after.is_interviewed(person_id, slot) {
+    before.is_booked(person_id, slot) and before.is_interviewed(person_id, slot)
+  }
+}
+
 pub fn booked_hours_stay_free(before: State, after: State) -> Bool {
   after.free_hours.all_changes(before.free_hours, (key, _, marked) => {
     marked is not none or not after.is_booked(key.0, key.1)

@@ -55,6 +55,38 @@ test "someone who is replaced stays off the day" {
   expect rule == if is_same_day { some("someone who is replaced stays off the day") } else { none }
 }
 
+const no_clash = "nobody is booked during their own day as a candidate"
+
+// Gives Ann, who has applied, a day of one interview.
+fn plan_own_day(edit db: State, start: Slot) {
+  interviews: List<Interview> = [Interview { subject_id: "design" }]
+  db.days.put("own", Day { candidate_id: "her", recruiter_id: "rita", start, interviews })
+}
+
+test "nobody is booked during their own day as a candidate" {
+  var before = sample("code:-")
+  before.candidates.put("her", rules.candidate("Ann"))
+  (start, hour) = (each(march(2, 10), march(2, 11)), each(9, 10))
+  var steps: List<Text> = ["link", "plan", "book"]
+  steps.swap(each(0..3), 2)
+  for step in steps[..2] { take_step(edit before, step, start) }
+
+  now = march(2, 0).date.start_of_day() + 1h * hour
+  rule = broken_rule(before, "rita", now, db => take_step(edit db, steps[2], start))
+  expect (rule == no_clash) == (start == march(2, 10) and hour == 9)
+}
+
+fn take_step(edit db: State, step: Str, start: Slot) {
+  match step {
+    "link" => {
+      db.candidates.put("her", rules.candidate("ANN"))
+      db.applicants.put("ann", "her")
+    }
+    "plan" => plan_own_day(edit db, start)
+    else => set_day(edit db, "code:ann")
+  }
+}
+
 test "an interview that has begun never changes" {
   expect broken_by("code:ann design:bo", "code:ann design:-", hour: 10) is none
   expect broken_by("code:ann design:bo", "code:- design:bo", hour: 10)

@@ -7,6 +7,7 @@ import time
 import server/scenarios { wait }
 import ../share/plans { Plan, Seat }
 import ./agendas
+import ./applicants { set_address }
 import ./assignments { Scope }
 import ./candidates { add_candidate }
 import ./company { Company, Member }
@@ -62,7 +63,18 @@ test "whichever subject goes last, and whenever that changes, the server does wh
   play(() => run_morning(seed, is_short_of_hours: seed % 2 == 1, has_last_subject: true))
 }
 
-fn run_morning(seed: Int, is_short_of_hours: Bool, has_last_subject: Bool = false) {
+test "whichever colleagues are the candidates, the server does what the model does" with scenarios {
+  set_time_limit(5m)
+  seed = each(0..24)
+  play(() => run_morning(seed, is_short_of_hours: seed % 2 == 1, has_applicants: true))
+}
+
+fn run_morning(
+  seed: Int,
+  is_short_of_hours: Bool,
+  has_last_subject: Bool = false,
+  has_applicants: Bool = false,
+) {
   var rng = random.new(seed)
   firm = Company()
   members: List<Member> = [copy firm.ann, copy firm.bo, copy firm.cy, Member("Di"), Member("Ed")]
@@ -98,6 +110,12 @@ fn run_morning(seed: Int, is_short_of_hours: Bool, has_last_subject: Bool = fals
       (id, goes_last) = (topics[rng.below(4)], rng.below(4) > 0)
       firm.set_last(id, goes_last)
       office.set_last(id, goes_last)
+    }
+
+    if has_applicants and rng.below(3) == 0 {
+      (id, colleague) = (candidate_ids[rng.below(2)], members.get(rng.below(6)))
+      expect is_accepted(() => set_address(firm.rita, id, colleague?.name else id))
+        == office.set_address(id, colleague?.id)
     }
 
     for id in candidate_ids { check_plans(firm, office, id) }

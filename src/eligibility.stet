@@ -76,6 +76,12 @@ pub spec fn is_booked_elsewhere(db: State, day_id: Str, person_id: Str, slot: Sl
   }
 }
 
+pub spec fn is_a_candidate_at(db: State, person_id: Str, slot: Slot) -> Bool {
+  db.applicants.row(person_id) is some(candidate_id) and any id: Text {
+    db.days.row(id) is some(own) and own.occupies(candidate_id, slot)
+  }
+}
+
 pub spec fn meets_elsewhere(db: State, day_id: Str, candidate_id: Str, person_id: Str) -> Bool {
   any id: Text {
     id != day_id and db.days.row(id) is some(other) and other.introduces(candidate_id, person_id)

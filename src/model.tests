@@ -25,6 +25,7 @@ pub data Model {
   declined: Set<Hour> = Set(),
   covers: Set<(Text, Text)> = Set(),   // by person and subject
   recused: Set<(Text, Text)> = Set(),  // by person and candidate
+  applied: Map<Text, Text> = Map(),  // whose address each candidate has, if it's a colleague's
   visits: List<Visit> = [],
   goes_last: Text? = none,
 }
@@ -46,6 +47,15 @@ fn Model.is_booked(self, person_id: Str, hour: Int) -> Bool {
   @visits.any(it => it.hour_of(person_id) == hour)
 }
 
+// Whether someone interviews in one of a visit's hours that hasn't begun.
+fn Model.is_booked_during(self, visit: Visit, person_id: Str) -> Bool {
+  for hour in visit.hour..visit.hour + visit.places.size {
+    if not @has_begun(hour) and @is_booked(person_id, hour) { return true }
+  }
+
+  false
+}
+
 // ## Lineups, for a visit that isn't among the model's
 
 fn Model.is_available(self, visit: Visit, hour: Int, subject_id: Text, person_id: Text) -> Bool {
@@ -56,6 +66,9 @@ fn Model.is_available(self, visit: Visit, hour: Int, subject_id: Text, person_id
     and not @is_booked(person_id, hour)
     and not @recused.has((person_id, visit.candidate_id))
     and not visit.taken_off.has(person_id)
+    and not (@visits + [visit]).any(
+      it => @applied.get(it.candidate_id) == person_id and it.place_at(hour) is not none
+    )
     and not @visits.any(
       it => it.candidate_id == visit.candidate_id and it.hour_of(person_id) is not none
     )
@@ -114,6 +127,7 @@ pub fn subjects_of(places: [Place]) -> List<Text> { places.map(it => it.subject_
 
 pub fn Model.has_room_for(self, visit: Visit) -> Bool {
   end = visit.hour + visit.places.size
+  if @applied.get(visit.candidate_id) is some(id) and @is_booked_during(visit, id) { return false }
   not @has_begun(visit.hour) and end <= 20 and not @visits.any(it => {
     it.candidate_id == visit.candidate_id
       and it.hour < end
@@ -187,6 +201,22 @@ pub fn Model.set_last(edit self, subject_id: Text, goes_last: Bool) {
   if goes_last or @goes_last == subject_id {
     @goes_last = if goes_last { subject_id } else { none }
   }
+}
+
+// Gives a candidate a colleague's address, or else one of their own.
+pub fn Model.set_address(edit self, candidate_id: Text, person_id: Text?) -> Bool {
+  id = person_id else {
+    _ = @applied.swap_remove(candidate_id)
+    return true
+  }
+
+  if @applied.any((other, theirs) => other != candidate_id and theirs == id) { return false }
+  if @visits.any(it => it.candidate_id == candidate_id and @is_booked_during(it, id)) {
+    return false
+  }
+
+  @applied[candidate_id] = id
+  true
 }
 
 pub fn Model.plan(edit self, visit: Visit) -> Bool {

@@ -7,6 +7,7 @@ import server/store
 import ../share/slots { Slot }
 import ./booking_rules
 import ./day { Day, DayIndexes }
+import ./eligibility
 import ./invariants
 import ./office
 import ./roles { Role }
@@ -99,6 +100,38 @@ pub fn State.is_booked(self, person_id: Str, slot: Slot) -> Bool {
   claim result == any id: Text { @days.row(id) is some(day) and day.books(person_id, slot) }
 
   @days.count_by(it => it.interviewer_hour, (person_id, slot)) > 0
+}
+
+// The id of the colleague who is this candidate.
+pub fn State.applicant(self, candidate_id: Str) -> Text? {
+  claim every person_id: Text {
+    (result == person_id) == (@applicants.row(person_id) == candidate_id)
+  }
+
+  @applicants.find(it => it.candidate, candidate_id).map(((person_id, _)) => person_id)
+}
+
+// The earliest hour of a candidate's days that hasn't begun, and that someone is booked in.
+pub fn State.first_booking_during(self, candidate_id: Str, person_id: Str, now: Slot) -> Slot? {
+  claim (result is none) == every id: Text {
+    if @days.row(id) is some(day) and day.candidate_id == candidate_id {
+      every i in 0..day.interviews.size {
+        day.slot(i).has_begun(now) or not @is_booked(person_id, day.slot(i))
+      }
+    }
+  }
+
+  theirs = @days.all_with_key(it => it.candidate, candidate_id).to_list()
+  hours = theirs.flat_map(((_, day)) => day.positions().map(position => day.slot(position)))
+  hours.filter(slot => not slot.has_begun(now) and @is_booked(person_id, slot)).min()
+}
+
+// Whether an hour is part of one of a colleague's own days, as a candidate.
+pub fn State.is_interviewed(self, person_id: Str, slot: Slot) -> Bool {
+  claim result == eligibility.is_a_candidate_at(self, person_id, slot)
+
+  candidate_id = @applicants.get(person_id) else return false
+  @days.count_by(it => it.candidate_hour, (candidate_id, slot)) > 0
 }
 
 // The ids of the days on which someone interviews at `since` or later, earliest first.
@@ -226,6 +259,12 @@ pub State is saved_state.Stored {
       booking_rules.the_replaced_stay_off(before, after),
     )
     proved require kept_taken_off
+
+    kept_apart = tx.keeps_rule(
+      "nobody is booked during their own day as a candidate",
+      booking_rules.makes_no_clash(before, after, now),
+    )
+    proved require kept_apart
 
     // That guard asks the planner, as `confirm` does. This judges the rows without it.
     proved require tx.skips_proof or booking_rules.only_books_by_confirming(before, after, now)
