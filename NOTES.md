@@ -19,6 +19,7 @@ Interview days:
 - Confirming a proposal or a repair covers each of the day's subjects exactly once.
 - Nobody interviews the same candidate twice, so someone who is on one of their days is never put on another. A candidate is known by their email address.
 - Nobody is in two interviews at once, whether interviewer or candidate.
+- Nobody is booked to interview in an hour of their own day as a candidate, confirmed or not. A colleague with a candidate's address, ignoring capitals, is that candidate. Only such clashes as were already saved stay.
 - Someone is only booked for a subject that they cover, in an hour that they've marked free and that hasn't begun. So a proposal can't be confirmed if one of its interviewers has since become busy.
 - Someone who has declined a candidate for good is never booked for them.
 - A declined hour takes no new interview until its owner marks that very hour again. Declining a date declines each of its hours.
@@ -33,7 +34,7 @@ Interview days:
 Asking for cover:
 - Nobody is asked for an hour that they've declined, for any candidate, until they've marked it again. "I can't" declines an hour too.
 - A listed hour really helps: marking it lowers the shortfall by one, and at zero there's a proposal.
-- Asking and answering book nobody, change only the answerer's own hours, and tell an interviewer nothing about any candidate.
+- Asking and answering book nobody, change only the answerer's own hours, and tell an interviewer nothing about any candidate but themselves.
 - A request that has closed never comes back.
 
 ## Other rules that a user would notice
@@ -50,6 +51,7 @@ Asking for cover:
 - Declining an hour or a date clears those free hours, even any that have begun, and marking them again undoes that. Any other interview on that date stands, but its hour doesn't become free if it's released. Declining a candidate can't be undone.
 - An interview can be declined until its hour begins. If an hour begins with nobody booked, the day is missed. It isn't repaired, even after a later decline, since every subject must be covered. It can be moved if none of its interviews has been held. Otherwise, while it has hours to come, its card says to cancel the rest and plan the remaining subjects as a new day.
 - Changing a day keeps whoever's hour and subject are both still in it, and releases the others at once. The subject that goes last can release two more, as below. A save with the same start and the same subjects, in any order, leaves the day and its history as they were.
+- Planning or changing a colleague's own day, or editing a candidate's address, is refused if it would make a clash with their interviews in an hour that hasn't begun. The refusal names the earliest. A clash that's already saved holds up no change or repair that leaves it as it is.
 - Someone whom a recruiter replaces isn't proposed for that day again until it has another start or other subjects.
 - Taking a subject from someone, or retiring it, leaves confirmed interviews as they are. Disabling an account takes that person off their subjects and coming interviews.
 - Where a recruiter picks who covers a subject or takes an interview, and on whoever is chosen, an email address is shown beside any name that two colleagues share, ignoring capitals. Everyone on People counts, even if they're only invited, or disabled. A copied agenda has no addresses.
@@ -66,7 +68,7 @@ Asking for cover:
 - The card shows a day's waiting requests, even once there's a proposal, and Schedule counts them. The history has each request and answer.
 - My interviews shows each hour that's asked for once, earliest first, and one answer settles every day's request for it. "I'm free" marks the hour, and marking it in any way is that answer. Each day's answer is mailed to whoever would get its "Needs repair".
 - A request closes when it's answered, or when its day is confirmed, repaired, given another start or other subjects, canceled or deleted. A decline or a replacement leaves it open.
-- A request is hidden from both sides while its hour has begun, its day is missed, or the colleague has declined that hour or couldn't be booked in it even if free. That is, they cover none of the day's subjects that are still to begin, have declined the candidate, were taken off the day, have another interview in that hour, are on another of the candidate's days, or have begun an interview on this one, or the subject that goes last leaves them nothing to take in that hour. It stays in view when only the rest of its day can't be staffed, or when a repair that doesn't need it is waiting.
+- A request is hidden from both sides while its hour has begun, its day is missed, or the colleague has declined that hour or couldn't be booked in it even if free. That is, they cover none of the day's subjects that are still to begin, have declined the candidate, were taken off the day, have another interview in that hour, are a candidate in it, are on another of the candidate's days, or have begun an interview on this one, or the subject that goes last leaves them nothing to take in that hour. It stays in view when only the rest of its day can't be staffed, or when a repair that doesn't need it is waiting.
 - Answering a closed or hidden request changes nothing, and says that it's no longer open. A hidden request closes, with no mail and no history, when its hour is marked, or is answered for another day.
 
 The subject that goes last:

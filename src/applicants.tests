@@ -1,20 +1,25 @@
 // A colleague who applies for another job here, and so is a candidate too.
 import calls { Edit, Seen }
+import tasks
 import test_tabs { css, role }
 import time
-import server/scenarios { stored_rows, TestClient }
+import server/members
+import server/saved_state
+import server/scenarios { kill, start, stored_rows, TestClient, wait }
 import ../share/plans { Plan, Seat }
 import ../share/slots { Slot }
+import ./account { address_of }
 import ./candidates { add_candidate, Details, details_of }
 import ./company { Company, summary }
 import ./confirming
-import ./cover { help_for }
+import ./cover { ask_for, asked_for, help_for }
 import ./days { SubjectIds }
 import ./endings { Panel }
 import ./hours { march }
-import ./main { play }
+import ./main { play, serve, test_settings }
 import ./openings
 import ./people { invited }
+import ./agendas
 
 with scenarios
 
@@ -55,7 +60,7 @@ test "the link comes and goes with the address, whichever of the two has it firs
     expect link_count() == 1
 
     // She's still only invited.
-    for (name, count) in [("Ed", 0), ("Rita", 1), ("Di", 1)] {
+    for (name, count) in [("Ed", 0), ("admin", 1), ("Rita", 1), ("Di", 1)] {
       set_address(rita, di, name)
       expect link_count() == count
     }
@@ -123,5 +128,104 @@ test "a candidate isn't given the address of someone who interviews during their
 
     firm.rita.send(Server.days.take_off(Seen.of(firm.latest(firm.zoe).agenda), firm.ann.id))
     set_address(firm.rita, firm.zoe, "Ann")
+  })
+}
+
+test "a refusal names the earliest hour that hasn't begun" {
+  play(() => {
+    Panel { firm, manager, .. } = Panel.without_a_day()
+    for (name, hour) in [("Xia", time.Hour(12)), ("Yuri", time.Hour(11))] {
+      firm.confirm(plan_day(firm, add_candidate(firm.rita, name), hour, [firm.coding]))
+    }
+
+    ann = add_candidate(firm.rita, "Ann")
+    expect plan_day(firm, ann, 10, [firm.coding, firm.design, manager]) fails e
+      and e.message.contains("11 AM")
+    set_address(firm.rita, ann, "Someone else")
+
+    plan_day(firm, firm.zoe, 12, [firm.design])
+    plan_day(firm, firm.zoe, 10, [firm.design, manager])
+    wait(25h)
+    for hour in ["11 AM", "12 PM"] {
+      expect set_address(firm.rita, firm.zoe, "Ann") fails e and e.message.contains(hour)
+      wait(1h)
+    }
+
+    set_address(firm.rita, firm.zoe, "Ann")
+  })
+}
+
+test "a request is hidden while its hour is part of her own day" {
+  play(() => {
+    firm = Company.with_confirmed_day()
+    firm.ann.decline(:date)
+    ask_for(firm.rita, firm.zoe, firm.cy, 10)
+    own_day = plan_day(firm, add_candidate(firm.rita, "Cy"), 10, [firm.design])
+    expect help_for(firm, firm.zoe) == "1: Cy 11"
+    expect firm.cy.requests() == [] and asked_for(firm, firm.zoe) == ""
+    expect firm.cy.answer(10, true) fails e and e.message == "That request is no longer open."
+
+    firm.rita.send(Server.days.cancel(Seen.of(own_day.agenda)))
+    expect firm.cy.requests() == [march(2, 10)]
+  })
+}
+
+test "when her day is planned just as she's booked for that hour, only one of them is saved" {
+  play(() => {
+    firm = Panel.without_a_day().firm
+    (ann, sam) = (add_candidate(firm.rita, "Ann"), invited("Sam", :recruiter).0)
+    plan = plan_day(firm, firm.zoe, 10, [firm.coding])
+    racing = [
+      firm.rita.new_call(Server.confirming.confirm(Seen.of(plan.agenda), plan.proposals[0])),
+      sam.new_call(Server.days.add(ann, march(2, 10), [firm.design])),
+    ]
+
+    first = each(0, 1)
+    replies = tasks.map_index(2, i => racing[(first + i) % 2].send())
+    expect replies.map(it => it.status()).sorted() == [200, 400]
+    expect firm.ann.upcoming().size + sam.send(Server.agendas.for_candidate(ann)).size == 1
+  })
+}
+
+// ## What an earlier release saved
+
+// Gives Ann's account Zoe's address behind the app's back, which leaves the two unlinked.
+fn change_anns_address() {
+  with saved_state.Store = database.open(state.store_options) {
+    database.change(rules.no_caller(), (_, tx) => {
+      ann = tx.members.by_name(address_of("Ann")) else return
+      members.set_name(edit tx, ann.id, address_of("Zoe"), members.allowed_by_app(), database)
+    })
+  }
+}
+
+fn start_with_unlinked_ann() -> u8 {
+  change_anns_address() catch _ { return 1 }
+  serve()
+}
+
+test "a clash that's already saved stays, and holds up no change that doesn't add to it" {
+  scenarios.run(start_with_unlinked_ann, settings: test_settings(), () => {
+    firm = Panel.with_confirmed_day().firm
+    firm.ann.set_free([13])
+    firm.confirm(plan_day(firm, add_candidate(firm.rita, "Yuri"), 13, [firm.coding]))
+    kill()
+    start([])
+    expect link_count() == 1 and firm.latest(firm.zoe).stage is :confirmed
+
+    saved = details_of("Zoe")
+    _ = firm.rita.send(Server.candidates.update(firm.zoe, Edit.of(saved, Details {
+      ..saved,
+      position: "Lead",
+    })))
+
+    expect change_day(firm, firm.zoe, 12, [firm.coding, firm.design]) fails e
+      and e.message.contains("1 PM")
+    change_day(firm, firm.zoe, 10, [firm.coding, firm.design])
+    firm.bo.decline(:date)
+    firm.qualify(firm.cy, firm.design)
+    firm.cy.set_free([11])
+    firm.confirm(firm.latest(firm.zoe))
+    expect summary(firm.latest(firm.zoe).agenda.seats) == "Coding: Ann, Design: Cy"
   })
 }

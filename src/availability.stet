@@ -16,6 +16,7 @@ pub type Obstacle =
   | taken_off
   | busy
   | meets_on_another_day
+  | is_a_candidate
 
 // Why someone can't take a subject at a position in the day that's saved as `day_id`.
 pub fn obstacle(db: State, day_id: Str, day: Day, offer: Offer, now: Slot) -> Obstacle? {
@@ -67,6 +68,11 @@ fn obstacle_if(
   if db.days.find(it => it.meeting, (day.candidate_id, person_id)) is some((id, _))
       and id != day_id {
     return :meets_on_another_day
+  }
+
+  // This day may not have been saved with these hours yet.
+  if db.applicants.get(person_id) == day.candidate_id or db.is_interviewed(person_id, slot) {
+    return :is_a_candidate
   }
 
   none

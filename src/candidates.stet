@@ -99,8 +99,7 @@ fn save(edit db: State, tx: Tx, id: Str, details: Details) {
     fail calls.invalid("There's already a candidate with that email address.", field: "email")
   }
 
-  applicants.unlink(edit db, id)
-  if tx.members.by_name(address) is some(colleague) { db.applicants.put(colleague.id, id) }
+  applicants.link_candidate(edit db, tx, id, address)
   db.candidates.put(id, access.for_recruiters(Candidate {
     name,
     email: address,

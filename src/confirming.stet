@@ -124,5 +124,6 @@ fn explain(db: State, obstacle: Obstacle, offer: Offer, slot: Slot) -> Text {
     :taken_off => "{name} has been taken off this day."
     :busy => "{name} is no longer free on {slot.label()}."
     :meets_on_another_day => "{name} interviews this candidate on another day."
+    :is_a_candidate => "{name} is a candidate on {slot.label()}."
   }
 }

@@ -213,19 +213,34 @@ pub fn check_subjects(db: State, ids: [Text], current: [Interview]) {
 }
 
 fn check_candidate_is_free(db: State, id: Str, day: Day) {
-  if first_clash(db, id, day) is some(slot) {
+  slot = first_clash(db, id, day) else return
+  if db.days.count_by(it => it.candidate_hour, (day.candidate_id, slot)) > 0 {
     fail calls.invalid("This candidate already has an interview on {slot.label()}.")
   }
+
+  fail calls.invalid("This candidate is booked as an interviewer on {slot.label()}.")
 }
 
-// The first of a day's hours that's part of another of the candidate's days.
+// The first of a day's new hours that's part of another of the candidate's days, or in which
+// they're booked as an interviewer.
 pub fn first_clash(db: State, id: Str, day: Day) -> Slot? {
   claim (result is none) == every i in 0..day.interviews.size {
     not invariants.is_seen_elsewhere(db, id, day.candidate_id, day.slot(i))
+      and not is_newly_in_the_way(db, id, day.candidate_id, day.slot(i))
   }
 
+  applicant = db.applicant(day.candidate_id)
   day.positions().map(position => day.slot(position)).first_where(slot => {
-    db.days.find(it => it.candidate_hour, (day.candidate_id, slot)) is some((other, _))
-      and other != id
+    match db.days.find(it => it.candidate_hour, (day.candidate_id, slot)) {
+      some((other, _)) => other != id
+      none => applicant is some(person_id) and db.is_booked(person_id, slot)
+    }
   })
+}
+
+// Whether a candidate interviews someone in an hour that the saved day doesn't have already.
+spec fn is_newly_in_the_way(db: State, id: Str, candidate_id: Str, slot: Slot) -> Bool {
+  db.applicant(candidate_id) is some(person_id)
+    and db.is_booked(person_id, slot)
+    and not (db.days.row(id) is some(saved) and saved.occupies(candidate_id, slot))
 }

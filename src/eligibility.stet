@@ -68,6 +68,8 @@ pub spec fn may_take(
     and not day.taken_off.has(person_id)
     and not is_booked_elsewhere(db, day_id, person_id, slot)
     and not meets_elsewhere(db, day_id, day.candidate_id, person_id)
+    and db.applicants.row(person_id) != day.candidate_id
+    and not is_a_candidate_at(db, person_id, slot)
 }
 
 pub spec fn is_booked_elsewhere(db: State, day_id: Str, person_id: Str, slot: Slot) -> Bool {
@@ -109,6 +111,8 @@ pub spec fn may_ask(
     and not day.taken_off.has(person_id)
     and not is_booked_elsewhere(db, day_id, person_id, slot)
     and not meets_elsewhere(db, day_id, day.candidate_id, person_id)
+    and db.applicants.row(person_id) != day.candidate_id
+    and not is_a_candidate_at(db, person_id, slot)
     and db.qualifications.row((subject_id, person_id)) is not none
 }
 

@@ -25,7 +25,7 @@ pub data Model {
   declined: Set<Hour> = Set(),
   covers: Set<(Text, Text)> = Set(),   // by person and subject
   recused: Set<(Text, Text)> = Set(),  // by person and candidate
-  applied: Map<Text, Text> = Map(),  // whose address each candidate has, if it's a colleague's
+  applied: Map<Text, Text> = Map(),    // whose address each candidate has, if it's a colleague's
   visits: List<Visit> = [],
   goes_last: Text? = none,
 }

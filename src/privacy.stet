@@ -119,8 +119,8 @@ fn answer(user: User, db: State, now: Now, asked: OwnQuery) -> Reply {
   }
 }
 
-// Someone's requests do depend on whom they've declined, but not on any history, or on anything
-// that's saved about who a candidate is.
+// Someone's requests do depend on whom they've declined, and on which candidate they are
+// themselves, but not on any history, or on anything else that's saved about who a candidate is.
 pub fn requests_hide_candidates(
   user: User,
   edit db: State,

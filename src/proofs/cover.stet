@@ -55,6 +55,7 @@ spec fn only_marks(before: State, after: State, person_id: Text, slot: Slot) -> 
     and identical(after.qualifications, before.qualifications)
     and after.last_subject_id == before.last_subject_id
     and identical(after.recusals, before.recusals)
+    and identical(after.applicants, before.applicants)
     and every key: (Text, Slot) {
       (after.free_hours.row(key) is not none)
           == (before.free_hours.row(key) is not none or key == (person_id, slot))
