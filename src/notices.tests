@@ -1,5 +1,6 @@
 import calls { Edit, Seen }
 import random
+import test_tabs
 import time
 import server/scenarios {
   Checkpoint, checkpoint, kill, last_as_reply, set_disk_fault, set_peer, start, TestClient, wait,
@@ -7,9 +8,9 @@ import server/scenarios {
 import ./account { address_of, signed_in }
 import ./agendas
 import ./candidates
-import ./company { Company }
+import ./company { Company, summary }
 import ./confirming
-import ./cover { ask_for, asked_for, Cast }
+import ./cover { ask_for, asked_for, Cast, help_for }
 import ./days
 import ./endings { Panel }
 import ./hours { march }
@@ -86,6 +87,30 @@ test "changing which subject goes last mails nobody, and leaves a confirmed day 
 
     expect mail_since(since) == ["", "", "", ""]
     expect since.outgoing_calls("MAIL {address_of(mo.name)}").is_empty()
+  })
+}
+
+test "dropping one interview cancels no other, whether or not the day's gap can be filled"
+    with test_tabs {
+  play(() => {
+    Panel { firm, mo, .. } = Panel.with_manager_first()
+    mo.set_free([11, 12], is_free: false)
+    firm.ann.decline(:hour)
+    is_cy_free = each(false, true)
+    if is_cy_free { firm.cy.set_free([11]) }
+    wait(30s)
+
+    (tab, since) = (firm.open(firm.zoe), checkpoint())
+    for target in ["Day options", "Change time or subjects", "Design"] { tab.click(target) }
+    tab.click("Save changes")
+    expect summary(firm.latest(firm.zoe).agenda.seats) == "Manager: Mo, Coding: nobody"
+    expect all_mail(since) == ["Bo <- Canceled: Design on Tue, Mar 2 at 12 PM"]
+    if not is_cy_free {
+      expect tab.is_visible("No repair fits") and help_for(firm, firm.zoe) == "1: Cy 11*, Mo 11"
+      firm.cy.set_free([11])
+    }
+
+    expect firm.latest(firm.zoe).proposals.map(it => summary(it)) == ["Manager: Mo, Coding: Cy"]
   })
 }
 
