@@ -186,6 +186,13 @@ pub fn Day.changed(self, start: Slot, subject_ids: [Text], last_id: Text?) -> Da
   claim every interview in result.interviews { subject_ids.has(interview.subject_id) }
   claim if @is_planned_as(start, subject_ids) { result == self }
 
+  // Dropping some interviews leaves every other hour as it was, whichever subject goes last.
+  claim if @only_drops(start, subject_ids) {
+    every i in 0..result.interviews.size {
+      @interviews.get(start.hour + i - @start.hour) == result.interviews[i]
+    }
+  }
+
   claim if result.early_hour(last_id) is some(slot) {
     @early_hour(last_id) == slot and (result == self or not result.has_gaps())
   }
@@ -233,6 +240,13 @@ pub fn Day.changed(self, start: Slot, subject_ids: [Text], last_id: Text?) -> Da
   moved = Day { ..self, start, interviews, is_confirmed, taken_off: [] }
   proof is_early_as_before_if_all_stay(self, moved, last_id)
   moved.ending_with(last_id)
+}
+
+// Whether the hours are some of the day's own, and the subjects are just those that they have.
+spec fn Day.only_drops(self, start: Slot, subject_ids: [Text]) -> Bool {
+  start.date == @start.date and every i in 0..subject_ids.size {
+    @interviews.get(start.hour + i - @start.hour) is some(it) and subject_ids.has(it.subject_id)
+  }
 }
 
 // A repair fills a confirmed day's gaps just where they are, so the subject that goes last has to

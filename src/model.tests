@@ -136,9 +136,16 @@ pub fn Model.has_room_for(self, visit: Visit) -> Bool {
 }
 
 // Whoever's hour and subject are both still in the day stays, and the other subjects fill it up.
-// If it's left part booked, the subject that goes last then trades places with the last.
+// If it's left part booked, the subject that goes last then trades places with the last. But a
+// change that only drops interviews leaves the other hours alone.
 pub fn Visit.changed(self, hour: Int, subject_ids: [Text], goes_last: Text?) -> Visit {
   if hour == @hour and subject_ids.sorted() == subjects_of(@places).sorted() { return self }
+  left = List.filled_by(subject_ids.size, i => @place_at(hour + i)).filter_map(it => it)
+  if subject_ids.sorted() == subjects_of(left).sorted() {
+    is_confirmed = left.any(it => it.person_id is not none)
+    return Visit { candidate_id: @candidate_id, hour, places: left, is_confirmed }
+  }
+
   kept = List.filled_by(subject_ids.size, i => {
     place = try @place_at(hour + i)
     if place.person_id is not none and subject_ids.has(place.subject_id) {
