@@ -1,9 +1,7 @@
 # Notes
 
 ## Open questions about the spec
-- A day that was confirmed before a subject went last may have it earlier. Should a repair move it even when replacements are free? For now it doesn't, since SPEC.md says that such a repair keeps all the times.
-- Should a change to a confirmed day release people so that the subject can go last, as when a fourth subject is added after it? For now it does. Keeping them would let a repair put that subject in an earlier hour.
-- Can the rest of a day be reordered once the subject that goes last has begun in an earlier hour? For now it can, since that interview stays where it is whatever happens.
+None.
 
 ## Rules that must always hold
 Who may see and do what:
@@ -51,6 +49,7 @@ Asking for cover:
 - Declining an hour or a date clears those free hours, even any that have begun, and marking them again undoes that. Any other interview on that date stands, but its hour doesn't become free if it's released. Declining a candidate can't be undone.
 - An interview can be declined until its hour begins. If an hour begins with nobody booked, the day is missed. It isn't repaired, even after a later decline, since every subject must be covered. It can be moved if none of its interviews has been held. Otherwise, while it has hours to come, its card says to cancel the rest and plan the remaining subjects as a new day.
 - Changing a day keeps whoever's hour and subject are both still in it, and releases the others at once. The subject that goes last can release two more, as below. A save with the same start and the same subjects, in any order, leaves the day and its history as they were.
+- A change only drops interviews when its hours are some of the day's own, and its subjects are just those that these hours have. Each of those hours then keeps its subject, and its interviewer or its gap, whether or not that can be filled. Any change that leaves nobody booked makes the day unconfirmed.
 - Planning or changing a colleague's own day, or editing a candidate's address, is refused if it would make a clash with their interviews in an hour that hasn't begun. The refusal names the earliest. A clash that's already saved holds up no change or repair that leaves it as it is.
 - Someone whom a recruiter replaces isn't proposed for that day again until it has another start or other subjects.
 - Taking a subject from someone, or retiring it, leaves confirmed interviews as they are. Disabling an account takes that person off their subjects and coming interviews.
@@ -76,4 +75,4 @@ The subject that goes last:
 - Every proposal for a day with that subject ends with it, and so does every repair that does more than fill the gaps. If no such order can be staffed, nothing fits, and the card says which subject goes last. The suggested hours, the grid of who is available and who could help all go by the same lineups.
 - The setting applies at once. A proposal on screen that doesn't follow it says so, and can't be confirmed. Changing it alters no saved day, and mails nobody.
 - A confirmed day that has the subject earlier keeps its order when its gaps can simply be filled, or when a change only drops interviews. Once that subject has begun, the rest of the day can go in any order.
-- If a change to a confirmed day leaves an hour to fill, and that subject wouldn't be last, it swaps with the subject that would. Whoever had either is released.
+- If any other change to a confirmed day leaves an hour to fill, and that subject wouldn't be last, it swaps with the subject that would. Whoever had either is released.

@@ -176,8 +176,8 @@ pub fn Day.early_hour(self, subject_id: Text?) -> Slot? {
 }
 
 // This day at another time or with other subjects. Whoever's hour and subject are both still in it
-// stays booked, unless that keeps `last_id` from the last hour. With the same start and subjects,
-// in any order, it's the same day.
+// stays booked, unless that keeps `last_id` from the last hour and the change does more than drop
+// interviews. With the same start and subjects, in any order, it's the same day.
 pub fn Day.changed(self, start: Slot, subject_ids: [Text], last_id: Text?) -> Day {
   claim result.start == start
     and result.candidate_id == @candidate_id
@@ -194,13 +194,13 @@ pub fn Day.changed(self, start: Slot, subject_ids: [Text], last_id: Text?) -> Da
   }
 
   claim if result.early_hour(last_id) is some(slot) {
-    @early_hour(last_id) == slot and (result == self or not result.has_gaps())
+    @early_hour(last_id) == slot and @only_drops(start, subject_ids)
   }
 
   // It books nobody, and moves nobody.
   claim every i in 0..result.interviews.size {
     if result.interviews[i].interviewer_id is not none {
-      (result.is_confirmed or result == self)
+      (result.is_confirmed or not @is_confirmed)
         and start.date == @start.date
         and @interviews.get(start.hour + i - @start.hour) == result.interviews[i]
     }
@@ -213,6 +213,7 @@ pub fn Day.changed(self, start: Slot, subject_ids: [Text], last_id: Text?) -> Da
   }
 
   if @is_planned_as(start, subject_ids) { return self }
+  if @cut_down(start, subject_ids) is some(shorter) { return shorter }
   kept = List.filled_by(subject_ids.size, position => {
     there = try @interview_at(Slot { date: start.date, hour: start.hour + position })
     if there.interviewer_id is not none and subject_ids.has(there.subject_id) {
@@ -238,7 +239,6 @@ pub fn Day.changed(self, start: Slot, subject_ids: [Text], last_id: Text?) -> Da
   }
 
   moved = Day { ..self, start, interviews, is_confirmed, taken_off: [] }
-  proof is_early_as_before_if_all_stay(self, moved, last_id)
   moved.ending_with(last_id)
 }
 
@@ -247,6 +247,17 @@ spec fn Day.only_drops(self, start: Slot, subject_ids: [Text]) -> Bool {
   start.date == @start.date and every i in 0..subject_ids.size {
     @interviews.get(start.hour + i - @start.hour) is some(it) and subject_ids.has(it.subject_id)
   }
+}
+
+// Just the hours from `start`, provided that those have these subjects.
+fn Day.cut_down(self, start: Slot, subject_ids: [Text]) -> Day? {
+  first = Int(start.hour) - @start.hour
+  end = first + subject_ids.size
+  if start.date != @start.date or first < 0 or end > @interviews.size { return none }
+  interviews = @interviews[first..end]
+  if not interviews.all(it => subject_ids.has(it.subject_id)) { return none }
+  is_confirmed = @is_confirmed and interviews.any(it => it.interviewer_id is not none)
+  Day { ..self, start, interviews, is_confirmed, taken_off: [] }
 }
 
 // A repair fills a confirmed day's gaps just where they are, so the subject that goes last has to
@@ -288,21 +299,6 @@ proof fn is_in_place_if_all_stay(was: Day, day: Day) {
   claim if day.interviews.size == was.interviews.size
       and (every i in 0..day.interviews.size { was.interviews.get(i + shift) is not none }) {
     shift == 0
-  }
-}
-
-// Whatever follows the subject now followed it before.
-proof fn is_early_as_before_if_all_stay(was: Day, day: Day, subject_id: Text?) {
-  spec shift = day.start.hour - was.start.hour
-
-  require every i in 0..day.interviews.size {
-    if day.interviews[i].interviewer_id is not none {
-      day.start.date == was.start.date and was.interviews.get(i + shift) == day.interviews[i]
-    }
-  }
-
-  claim if not day.has_gaps() and day.early_hour(subject_id) is some(slot) {
-    was.early_hour(subject_id) == slot
   }
 }
 
