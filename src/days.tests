@@ -1,11 +1,12 @@
-import test_tabs { css }
+import test_tabs { BrowserTab, css }
 import server/scenarios { wait }
 import ./agendas { shown_lineup }
 import ./candidates
 import ./company { Company, Member, summary }
+import ./endings { Panel }
 import ./hours { march }
 import ./main { play }
-import ./people
+import ./people { invited }
 
 with scenarios
 
@@ -175,5 +176,62 @@ test "someone who leaves is taken off their days, and a deleted candidate frees 
       Server.candidates.delete(Seen.of(firm.rita.send(Server.candidates.one(firm.zoe))))
     )
     expect firm.bo.upcoming().is_empty()
+  })
+}
+
+// ## Whom a change releases
+
+pub fn open_change_form(firm: Company) -> BrowserTab {
+  tab = firm.open(firm.zoe)
+  for target in ["Day options", "Change time or subjects"] { tab.click(target) }
+  tab
+}
+
+pub fn warning(tab: BrowserTab) -> Text { tab.texts(css(".releases")).join("") }
+
+// Zoe has Coding with Ann at 10, and Design with Bo at 11.
+fn without_manager() -> Panel {
+  panel = Panel.without_a_day()
+  panel.firm.confirm(panel.firm.add_day(panel.firm.zoe))
+  panel
+}
+
+test "the form names whom saving would release, after each choice" with test_tabs {
+  play(() => {
+    Panel { firm, manager, .. } = without_manager()
+    firm.set_last(manager)
+    tab = open_change_form(firm)
+    expect warning(tab) == "If you save, nobody is released."
+    tab.click("Manager Goes last")
+    expect warning(tab) == "If you save, nobody is released."
+    tab.type("Starting hour", "9 AM")
+    expect warning(tab) == "If you save, Bo is released."
+    tab.type("Date", "2027-03-03")
+    expect warning(tab) == "If you save, Ann and Bo are released."
+
+    tab.type("Date", "2027-03-02")
+    tab.click("Save changes")
+    expect firm.ann.upcoming().size == 1 and firm.bo.upcoming().is_empty()
+  })
+}
+
+test "a save that would release someone whom the form didn't name is refused" with test_tabs {
+  play(() => {
+    Panel { firm, manager, .. } = without_manager()
+    (sam, tab) = (invited("Sam", :recruiter).0, open_change_form(firm))
+    events = firm.rita.send(Server.history.for_candidate(firm.zoe))
+    tab.click("Manager")
+    tab.type("Starting hour", "9 AM")
+    tab.set_network(:late_request(2s))
+    tab.click("Save changes")
+    sam.send(Server.subjects.set_goes_last(manager, true))
+    wait(5s)
+    expect summary(firm.latest(firm.zoe).agenda.seats) == "Coding: Ann, Design: Bo"
+    expect firm.rita.send(Server.history.for_candidate(firm.zoe)) == events
+    expect tab.is_visible("This would now release Bo, so it wasn't saved. Check it and save again.")
+    expect warning(tab) == "If you save, Bo is released."
+
+    tab.click("Save changes")
+    expect firm.ann.upcoming().size == 1 and firm.bo.upcoming().is_empty()
   })
 }
