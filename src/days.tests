@@ -1,3 +1,4 @@
+import random
 import test_tabs { BrowserTab, css }
 import server/scenarios { wait }
 import ./agendas { shown_lineup }
@@ -7,6 +8,7 @@ import ./endings { Panel }
 import ./hours { march }
 import ./main { play }
 import ./people { invited }
+import ./confirming
 
 with scenarios
 
@@ -233,5 +235,48 @@ test "a save that would release someone whom the form didn't name is refused" wi
 
     tab.click("Save changes")
     expect firm.ann.upcoming().size == 1 and firm.bo.upcoming().is_empty()
+  })
+}
+
+test "whatever is chosen, and however late the save is, it releases just those who were named"
+    with test_tabs {
+  set_time_limit(3m)
+  seed = each(0..32)
+  play(() => {
+    var rng = random.new(seed)
+    Panel { firm, mo, manager } = Panel(manager_goes_last: false)
+    ids = [firm.coding, firm.design, manager, firm.rita.send(Server.subjects.add("Values"))]
+    plan = firm.latest(firm.zoe)
+    firm.rita.send(Server.confirming.confirm(Seen.of(plan.agenda), plan.proposals[rng.below(6)]))
+    members =
+      [copy firm.ann, copy firm.bo, copy mo].sorted_by(it => it.upcoming()[0].assignment.slot)
+    if members.get(rng.below(9)) is some(member) { member.decline(:hour) }
+    booked = members.filter(it => not it.upcoming().is_empty())
+    firm.set_last(ids[rng.below(4)], goes_last: rng.below(3) > 0)
+
+    tab = open_change_form(firm)
+    for _ in 0..rng.below(3) {
+      tab.click(css(".boxes label:nth-child({1 + rng.below(4)}) input"))
+    }
+
+    tab.type("Starting hour", ["9 AM", "10 AM", "10 AM", "11 AM"][rng.below(4)])
+    said = warning(tab)
+    named = said.replace(",", "").words().list().filter(word => members.any(it => it.name == word))
+
+    (is_overtaken, before) = (seed % 2 == 1, firm.latest(firm.zoe).agenda)
+    tab.set_network(:late_request(1s))
+    tab.click("Save changes")
+    if is_overtaken { firm.set_last(ids[rng.below(4)]) }
+    wait(5s)
+    released = booked.filter(it => it.upcoming().is_empty()).map(it => it.name)
+    if tab.is_visible("Change this day") {
+      expect is_overtaken and firm.latest(firm.zoe).agenda == before and warning(tab) != said
+    } else if is_overtaken {
+      expect released.all(name => named.has(name))
+    } else {
+      expect released.join(" ") == named.join(" ")
+    }
+
+    expect said.contains("nobody") == named.is_empty()
   })
 }
