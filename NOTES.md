@@ -27,6 +27,7 @@ Interview days:
 - An hour stays marked free while it's booked. To get it back, decline the interview.
 - An interview that has begun never changes, unless its candidate is deleted.
 - A booked interview that has begun stays begun, whatever time zone is set.
+- A change to a day releases nobody whom its form didn't name.
 - "Needs repair" reaches someone who can repair the day, unless they made the gap themselves, and never anyone who can't.
 
 Asking for cover:
@@ -49,6 +50,7 @@ Asking for cover:
 - Declining an hour or a date clears those free hours, even any that have begun, and marking them again undoes that. Any other interview on that date stands, but its hour doesn't become free if it's released. Declining a candidate can't be undone.
 - An interview can be declined until its hour begins. If an hour begins with nobody booked, the day is missed. It isn't repaired, even after a later decline, since every subject must be covered. It can be moved if none of its interviews has been held. Otherwise, while it has hours to come, its card says to cancel the rest and plan the remaining subjects as a new day.
 - Changing a day keeps whoever's hour and subject are both still in it, and releases the others at once. The subject that goes last can release two more, as below. A save with the same start and the same subjects, in any order, leaves the day and its history as they were.
+- For a confirmed day, the form names just those whom saving would release, in the order of their hours, or says that nobody is, after each choice. Shared names have their addresses. A save that would release anyone else is refused, and changes nothing. One that releases fewer is accepted.
 - A change only drops interviews when its hours are some of the day's own, and its subjects are just those that these hours have. Each of those hours then keeps its subject, and its interviewer or its gap, whether or not that can be filled. Any change that leaves nobody booked makes the day unconfirmed.
 - Planning or changing a colleague's own day, or editing a candidate's address, is refused if it would make a clash with their interviews in an hour that hasn't begun. The refusal names the earliest. A clash that's already saved holds up no change or repair that leaves it as it is.
 - Someone whom a recruiter replaces isn't proposed for that day again until it has another start or other subjects.

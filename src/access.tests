@@ -128,7 +128,9 @@ fn pry_as_bo(firm: Company) {
 
   expect bo.send(Server.cover.ask(agenda.id, firm.cy.id, march(2, 10))) fails e
     and e.kind is :forbidden
-  expect bo.send(Server.days.change(Seen.of(agenda), march(3, 10), [firm.coding])) fails e
+  expect bo.send(Server.days.releases(agenda.id, march(3, 10), [firm.coding])) fails e
+    and e.kind is :forbidden
+  expect bo.send(Server.days.change(Seen.of(agenda), march(3, 10), [firm.coding], [])) fails e
     and e.kind is :forbidden
   expect firm.bo.answer(12, true) fails e and e.kind is :invalid
   ask(firm.rita, firm.bo)

@@ -35,7 +35,8 @@ fn plan_day(
 
 fn change_day(firm: Company, candidate_id: Str, hour: time.Hour, subject_ids: SubjectIds) {
   seen = Seen.of(firm.latest(candidate_id).agenda)
-  firm.rita.send(Server.days.change(seen, march(2, hour), subject_ids))
+  named = seen.value.seats.filter_map(it => it.interviewer?.id)
+  firm.rita.send(Server.days.change(seen, march(2, hour), subject_ids, named))
 }
 
 fn suggested(firm: Company, candidate_id: Str, subject_id: Str) -> List<Slot> {

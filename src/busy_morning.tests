@@ -191,13 +191,11 @@ fn perform(firm: Company, edit office: Model, step: Step) {
       expect is_accepted(() => member.decline(step.scope))
         == office.decline(declined, member.id, step.scope)
     }
-    :change => expect is_accepted(
-      () => rita.send(Server.days.change(seen, march(1, hour), subject_ids))
-    ) == office.change(index, hour, subject_ids)
+    :change => change_day(firm, edit office, latest, step)
     :resave => {
       (start, same) = (latest.agenda.start, latest.agenda.seats.map(it => it.subject_id).reversed())
       events = rita.send(Server.history.for_candidate(candidate_id))
-      expect is_accepted(() => rita.send(Server.days.change(seen, start, same)))
+      expect is_accepted(() => rita.send(Server.days.change(seen, start, same, [])))
         == office.change(index, start.hour, same)
       expect rita.send(Server.history.for_candidate(candidate_id)) == events
     }
@@ -209,6 +207,26 @@ fn perform(firm: Company, edit office: Model, step: Step) {
       office.minute += 35
     }
   }
+}
+
+// First it's tried without naming each of those whom it would release.
+fn change_day(firm: Company, edit office: Model, plan: Plan, step: Step) {
+  (seen, start, index) = (Seen.of(plan.agenda), march(1, step.hour), index_of(office, plan))
+  named = office.released(index, step.hour, step.subject_ids)
+  for left_out in named {
+    hasty = Server.days.change(seen, start, step.subject_ids, named.filter(it => it != left_out))
+    expect not is_accepted(() => firm.rita.send(hasty))
+  }
+
+  is_allowed = office.change(index, step.hour, step.subject_ids)
+  asking = Server.days.releases(plan.agenda.id, start, step.subject_ids)
+  expect is_accepted(() => {
+    sent = firm.rita.send(asking)
+    expect sent.map(it => it.id) == named
+  }) == is_allowed
+
+  saving = Server.days.change(seen, start, step.subject_ids, named)
+  expect is_accepted(() => firm.rita.send(saving)) == is_allowed
 }
 
 // Turns a proposal around, or gives one of its seats to the step's member, who may not be free.

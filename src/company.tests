@@ -9,7 +9,7 @@ import ./agendas
 import ./assignments { Invitation, Scope }
 import ./candidates { add_candidate }
 import ./confirming
-import ./days
+import ./days { SubjectIds }
 import ./hours { march }
 import ./people { invited }
 import ./requests
@@ -96,6 +96,13 @@ pub fn Company.add_day(
 ) -> ignorable Plan {
   _ = @rita.send(Server.days.add(candidate_id, march(day, hour), [@coding, @design]))
   @latest(candidate_id)
+}
+
+// Changes the candidate's latest day as the form would, naming whoever it releases.
+pub fn Company.change(self, candidate_id: Str, start: Slot, subject_ids: SubjectIds) {
+  agenda = @latest(candidate_id).agenda
+  named = @rita.send(Server.days.releases(agenda.id, start, subject_ids)).map(it => it.id)
+  @rita.send(Server.days.change(Seen.of(agenda), start, subject_ids, named))
 }
 
 pub fn Company.latest(self, candidate_id: Str) -> Plan {

@@ -196,9 +196,7 @@ test "a request outlasts a decline or a replacement, but not other subjects or a
     }
 
     expect asked_for(firm, firm.zoe) == "Cy 10"
-    firm.rita.send(Server.days.change(Seen.of(firm.latest(firm.zoe).agenda), march(2, 10), [
-      firm.coding,
-    ]))
+    firm.change(firm.zoe, march(2, 10), [firm.coding])
     expect asked_for(firm, firm.zoe) == ""
     ask_for(firm.rita, firm.zoe, firm.cy, 10)
     firm.rita.send(

@@ -134,6 +134,17 @@ pub fn Day.is_booked_unlike(self, other: Day?, position: Size) -> Bool {
   version.candidate_id != @candidate_id or version.interview_at(@slot(position)) != interview
 }
 
+// Those whose booking a later version of the day lacks, in the order of their hours.
+pub fn Day.released_by(self, later: Day) -> List<Text> {
+  claim every i in 0..@interviews.size {
+    if @interviews[i].interviewer_id is some(id) { result.has(id) == @is_booked_unlike(later, i) }
+  }
+
+  @positions()
+    .filter(position => @is_booked_unlike(later, position))
+    .filter_map(position => @interviews[position].interviewer_id)
+}
+
 // How many interviews are settled, which is all of them up to the last that has begun with an
 // interviewer in it.
 pub fn Day.settled_count(self, now: Slot) -> Size {

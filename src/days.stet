@@ -1,7 +1,7 @@
 // Choosing when a candidate comes in, and what they're interviewed on.
 import calls { Seen }
-import server/backend { Tx, User }
-import ../share/plans { Agenda }
+import server/backend { Now, Tx, User }
+import ../share/plans { Agenda, Colleague }
 import ../share/slots { Slot }
 import ./access
 import ./access { Recruiter }
@@ -38,6 +38,22 @@ export mutation add(
   id
 }
 
+// Whom `change` would release, in the order of their hours.
+// allow(mass-assignment): A Slot is only a date and an hour.
+export query releases(
+  user: User,
+  db: State,
+  now: Now,
+  id: Text,
+  start: Slot,
+  subject_ids: SubjectIds,
+) -> List<Colleague> {
+  day = access.day(db, access.recruiter(user), id)
+  changed = checked_change(db, id, day, start, subject_ids, office.slot_at(db, now))
+  day.released_by(changed).map(person_id => account.colleague(db, person_id))
+}
+
+// `named` has the ids of those whom the form said that this would release.
 // allow(mass-assignment): A Slot is only a date and an hour.
 export mutation change(
   user: User,
@@ -46,15 +62,27 @@ export mutation change(
   seen: Seen<Agenda>,
   start: Slot,
   subject_ids: SubjectIds,
+  named: List<Text>,
 ) {
-  (id, now) = (seen.value.id, office.slot_at(db, tx.now))
+  claim if succeeds and (old db).days.row(seen.value.id) is some(was) {
+    db.days.row(seen.value.id) is some(saved) and every i in 0..was.interviews.size {
+      if was.interviews[i].interviewer_id is some(person_id) and not named.has(person_id) {
+        saved.interview_at(was.slot(i)) == was.interviews[i]
+      }
+    }
+  }
+
+  id = seen.value.id
   day = as_seen(db, access.recruiter(user), seen)
-  if day.settled_count(now) > 0 { fail calls.invalid("This day has already begun.") }
-  office.check_usable(start, subject_ids.size, now)
-  check_subjects(db, subject_ids, day.interviews)
-  changed = day.changed(start, subject_ids, db.last_subject_id)
+  changed = checked_change(db, id, day, start, subject_ids, office.slot_at(db, tx.now))
   if changed == day { return }
-  check_candidate_is_free(db, id, changed)
+  if day.released_by(changed).first_where(it => not named.has(it)) is some(person_id) {
+    name = account.name_of(db, person_id)
+    fail calls.invalid(
+      "This would now release {name}, so it wasn't saved. Check it and save again."
+    )
+  }
+
   save(edit db, edit tx, id, changed)
   count = subject_ids.size.with_noun("interview", "interviews")
   history.record(
@@ -63,6 +91,23 @@ export mutation change(
     day.candidate_id,
     "changed a day to {count} from {start.label()}",
   )
+}
+
+// What a day would become, unless the change is refused.
+fn checked_change(
+  db: State,
+  id: Str,
+  day: Day,
+  start: Slot,
+  subject_ids: [Text],
+  now: Slot,
+) -> Day {
+  if day.settled_count(now) > 0 { fail calls.invalid("This day has already begun.") }
+  office.check_usable(start, subject_ids.size, now)
+  check_subjects(db, subject_ids, day.interviews)
+  changed = day.changed(start, subject_ids, db.last_subject_id)
+  check_candidate_is_free(db, id, changed)
+  changed
 }
 
 // Interviews that have begun stay on record, so that those people don't meet the candidate again.

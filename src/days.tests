@@ -1,3 +1,4 @@
+import calls { Edit }
 import random
 import test_tabs { BrowserTab, css }
 import server/scenarios { wait }
@@ -91,8 +92,7 @@ test "a real change to a day lets someone who was replaced be proposed again" {
   play(() => {
     firm = Company.with_confirmed_day()
     firm.rita.send(Server.days.take_off(Seen.of(firm.latest(firm.zoe).agenda), firm.ann.id))
-    seen = Seen.of(firm.latest(firm.zoe).agenda)
-    firm.rita.send(Server.days.change(seen, march(2, 10), [firm.coding]))
+    firm.change(firm.zoe, march(2, 10), [firm.coding])
     expect summary(firm.latest(firm.zoe).proposals[0]) == "Coding: Ann"
     expect firm.rita.send(Server.history.for_candidate(firm.zoe))[0].text
       == "Rita changed a day to 1 interview from Tue, Mar 2 at 10 AM."
@@ -104,8 +104,9 @@ test "once a day has begun, only the rest of it can be canceled" {
     firm = Company.with_confirmed_day()
     seen = Seen.of(firm.latest(firm.zoe).agenda)
     wait(25h)
-    expect firm.rita.send(Server.days.change(seen, march(3, 10), [firm.coding])) fails e
-      and e.message.contains("already begun")
+    expect firm.rita.send(
+      Server.days.change(seen, march(3, 10), [firm.coding], [firm.ann.id, firm.bo.id])
+    ) fails e and e.message.contains("already begun")
     expect firm.rita.send(Server.days.take_off(seen, firm.ann.id)) fails e
       and e.message.contains("already begun")
     firm.rita.send(Server.days.cancel(seen))
@@ -160,7 +161,7 @@ test "neither an interviewer nor a page that's behind can change a day" {
     for call in [
       Server.days.cancel(seen),
       Server.days.take_off(seen, firm.bo.id),
-      Server.days.change(seen, march(3, 10), [firm.coding]),
+      Server.days.change(seen, march(3, 10), [firm.coding], [firm.ann.id, firm.bo.id]),
     ] {
       expect firm.bo.client.send(call) fails e and e.kind is :forbidden
       expect firm.rita.send(call) fails e and e.code == "changed_elsewhere"
@@ -214,6 +215,27 @@ test "the form names whom saving would release, after each choice" with test_tab
     tab.type("Date", "2027-03-02")
     tab.click("Save changes")
     expect firm.ann.upcoming().size == 1 and firm.bo.upcoming().is_empty()
+  })
+}
+
+test "the form tells namesakes apart, and names nobody for what can't be saved" with test_tabs {
+  play(() => {
+    firm = Panel.with_confirmed_day().firm
+    _ = firm.bo.client.send(Server.account.rename(Edit.of("Bo", "Cy")))
+    tab = open_change_form(firm)
+    tab.type("Starting hour", "3 PM")
+    expect warning(tab) == "If you save, Ann, Cy (bo@example.com) and Mo are released."
+    tab.type("Starting hour", "7 PM")
+    expect warning(tab) == "This can't be saved, so nobody is released."
+    tab.type("Starting hour", "10 AM")
+    tab.type("Date", "")
+    expect warning(tab) == "This can't be saved, so nobody is released."
+  })
+}
+
+test "the form for a day that isn't confirmed says nothing of releasing" with test_tabs {
+  play(() => {
+    expect open_change_form(Panel().firm).count(css(".releases")) == 0
   })
 }
 

@@ -10,7 +10,7 @@ import ./candidates { add_candidate }
 import ./company { Company, Member, summary }
 import ./confirming
 import ./cover { ask_for, asked_for, help_for, shown_help }
-import ./days { SubjectIds }
+import ./days { open_change_form, SubjectIds, warning }
 import ./hours { march }
 import ./main { play }
 import ./openings
@@ -213,8 +213,7 @@ test "once that subject has begun, the rest of the day can still be rearranged" 
 // ## Changing a confirmed day
 
 fn change(firm: Company, hour: time.Hour, subject_ids: SubjectIds) -> Text {
-  seen = Seen.of(firm.latest(firm.zoe).agenda)
-  firm.rita.send(Server.days.change(seen, march(2, hour), subject_ids))
+  firm.change(firm.zoe, march(2, hour), subject_ids)
   summary(firm.latest(firm.zoe).agenda.seats)
 }
 
@@ -242,12 +241,13 @@ test "a day that's made longer, or starts later, releases whoever had the subjec
   })
 }
 
-test "the form warns that the subject's interviewer may be released" with test_tabs {
+test "the form warns when the subject's interviewer would be released" with test_tabs {
   play(() => {
     firm = Panel.with_confirmed_day().firm
-    tab = firm.open(firm.zoe)
-    for target in ["Day options", "Change time or subjects"] { tab.click(target) }
-    expect tab.has_text(css(".day-dialog"), "Manager goes last, so its interviewer is released")
+    _ = firm.rita.send(Server.subjects.add("Values"))
+    tab = open_change_form(firm)
+    tab.click("Values")
+    expect warning(tab) == "If you save, Mo is released."
   })
 }
 

@@ -239,6 +239,12 @@ pub fn Model.change(edit self, index: Int, hour: Int, subject_ids: [Text]) -> Bo
   true
 }
 
+// Whom that change would release, earliest first.
+pub fn Model.released(self, index: Int, hour: Int, subject_ids: [Text]) -> List<Text> {
+  changed = @visits[index].changed(hour, subject_ids, @goes_last)
+  @visits[index].places.filter_map(it => it.person_id).filter(id => changed.hour_of(id) is none)
+}
+
 pub fn Model.cancel(edit self, index: Int) -> Bool {
   held = @held_count(index)
   if held == @visits[index].places.size { return false }

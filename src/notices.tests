@@ -11,7 +11,7 @@ import ./candidates
 import ./company { Company, summary }
 import ./confirming
 import ./cover { ask_for, asked_for, Cast, help_for }
-import ./days
+import ./days { open_change_form, warning }
 import ./endings { Panel }
 import ./hours { march }
 import ./main { play }
@@ -66,7 +66,7 @@ test "an interviewer is told, however a recruiter releases them" {
     ways = [
       Server.days.cancel(seen),
       Server.days.take_off(seen, firm.ann.id),
-      Server.days.change(seen, march(3, 10), [firm.coding]),
+      Server.days.change(seen, march(3, 10), [firm.coding], [firm.ann.id, firm.bo.id]),
       Server.candidates.delete(Seen.of(firm.rita.send(Server.candidates.one(firm.zoe)))),
     ]
 
@@ -100,8 +100,9 @@ test "dropping one interview cancels no other, whether or not the day's gap can 
     if is_cy_free { firm.cy.set_free([11]) }
     wait(30s)
 
-    (tab, since) = (firm.open(firm.zoe), checkpoint())
-    for target in ["Day options", "Change time or subjects", "Design"] { tab.click(target) }
+    (tab, since) = (open_change_form(firm), checkpoint())
+    tab.click("Design")
+    expect warning(tab) == "If you save, Bo is released."
     tab.click("Save changes")
     expect summary(firm.latest(firm.zoe).agenda.seats) == "Manager: Mo, Coding: nobody"
     expect all_mail(since) == ["Bo <- Canceled: Design on Tue, Mar 2 at 12 PM"]
@@ -205,10 +206,11 @@ fn rearrange(firm: Company, edit rng: random.Rng) {
   plans = firm.rita.send(Server.agendas.for_candidate(firm.zoe))
   plan = plans.first() else return firm.confirm(firm.add_day(firm.zoe))
   seen = Seen.of(plan.agenda)
+  everyone = plan.agenda.seats.filter_map(seat => seat.interviewer?.id)
   ways = if plan.proposals.is_empty() {
     [
       Server.days.cancel(seen),
-      Server.days.change(seen, march(2, 10 + rng.below(2)), [firm.coding, firm.design]),
+      Server.days.change(seen, march(2, 10 + rng.below(2)), [firm.coding, firm.design], everyone),
     ]
       + plan.agenda.seats.filter_map(
         seat => some(Server.days.take_off(seen, try seat.interviewer?.id))
@@ -483,8 +485,7 @@ test "a request that closes during an outage isn't mailed, even if it's made aga
     set_peer("smtp", :down)
     ask_for(firm.rita, firm.zoe, firm.cy, 10)
     for day in [2, 3, 2] {
-      seen = Seen.of(firm.latest(firm.zoe).agenda)
-      firm.rita.send(Server.days.change(seen, march(day, 10), [firm.coding, firm.design]))
+      firm.change(firm.zoe, march(day, 10), [firm.coding, firm.design])
       expect firm.cy.requests().is_empty() == firm.bo.upcoming().is_empty()
     }
 

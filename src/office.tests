@@ -50,8 +50,9 @@ test "a zone that turns the clock back has to wait until the interviews have beg
     expect firm.rita.send(Server.office.clock()).now == march(2, 11)
     expect firm.rita.send(Server.days.cancel(seen)) fails e
       and e.message == "There's nothing left to cancel."
-    expect firm.rita.send(Server.days.change(seen, march(3, 10), [firm.coding])) fails e
-      and e.message == "This day has already begun."
+    expect firm.rita.send(
+      Server.days.change(seen, march(3, 10), [firm.coding], [firm.ann.id, firm.bo.id])
+    ) fails e and e.message == "This day has already begun."
     expect firm.bo.client.send(Server.assignments.decline(bos, :hour, "")) fails e
       and e.message == "That interview has already begun."
   })

@@ -5,6 +5,7 @@ import error
 import time
 import server/backend { Now, User }
 import server/private_rows { Private }
+import ../share/slots { Slot }
 import ./account
 import ./agendas
 import ./assignments
@@ -29,6 +30,7 @@ pub type RecruiterQuery =
   | cover(candidate_id: Text, joined: Set<Text>)
   | history(candidate_id: Text)
   | openings(candidate_id: Text, day_id: Text?, first_date: time.Date, subject_ids: SubjectIds)
+  | releases(day_id: Text, start: Slot, subject_ids: SubjectIds)
   | subjects
   | workloads
 
@@ -63,6 +65,7 @@ fn ask(user: User, db: State, now: Now, asked: RecruiterQuery) {
     :history(id) => _ = history.for_candidate(user, db, id)
     :openings(id, day_id, date, subject_ids) =>
       _ = openings.find(user, db, now, id, day_id, date, subject_ids)
+    :releases(id, start, subject_ids) => _ = days.releases(user, db, now, id, start, subject_ids)
     :subjects => _ = subjects.list(user, db)
     :workloads => _ = workloads.list(user, db, now)
   }

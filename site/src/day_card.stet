@@ -22,7 +22,7 @@ pub view DayCard(plan: Plan, cover: read Cover?, now: Slot, addresses: Addresses
         <StageBadge stage={plan.stage}/>
       </div>
       if plan.settled < plan.agenda.seats.size {
-        <DayMenu plan={plan} is_changing={edit @is_changing}/>
+        <DayMenu plan={plan} addresses={addresses} is_changing={edit @is_changing}/>
       }
     </div>
     if not plan.proposals.is_empty() {

@@ -5,3 +5,4 @@
 .boxes label:has(:checked) { border-color: var(--primary); background: var(--accent) }
 .suggestions { display: grid; gap: 0.6rem; align-content: start; min-height: 9rem }
 .suggestions h3 { font-size: inherit; font-weight: 500 }
+.releases { min-height: 1lh; overflow-wrap: anywhere }

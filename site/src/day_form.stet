@@ -7,23 +7,28 @@ import ../../src/days { SubjectIds }
 import ../../src/subjects { ListedSubject }
 import ./badges { GoesLastBadge }
 import ./layout { DialogButtons, Field }
+import ./namesakes { Addresses }
 import ./opening_picker { Openings }
+import ./release_note { cannot_be_saved, ReleaseNote }
 
-pub data Wanted { start: Slot, subject_ids: List<Text> = [] }
+// `named` has the ids of those whom the form says that saving would release.
+pub data Wanted { start: Slot, subject_ids: List<Text> = [], named: List<Text> = [] }
 
 pub view DayDialog(
   title: Str,
   candidate_id: Text,
   day_id: Text? = none,
+  is_confirmed: Bool = false,
+  addresses: Addresses = Map(),
   initial: Wanted,
   accept: Str,
   on.save: Wanted,
   on.close,
-  children: view(),
 ) {
   var chosen = initial.subject_ids
   var date: time.Date? = initial.start.date
   var hour = initial.start.hour
+  var named: List<Text> = []
 
   // This follows a date that's typed, but not one that's picked, so that the list holds still.
   var around = initial.start.date
@@ -37,12 +42,12 @@ pub view DayDialog(
         await on.save(Wanted {
           start: @start else fail calls.invalid("Choose a date."),
           subject_ids: @chosen,
+          named: @named,
         })
         on.close()
       }
     >
       <h2>{title}</h2>
-      children()
       if @listed is some(listed) {
         offered = listed.filter(
           it => not it.is_retired or initial.subject_ids.has(it.id) or @chosen.has(it.id)
@@ -84,6 +89,21 @@ pub view DayDialog(
           <p class="muted">"Choose the subjects to see when there are people for all of them."</p>
         }
       </div>
+      if is_confirmed and day_id is some(id) {
+        <p class="releases" role="status">
+          if @start is some(start) and SubjectIds.of(@chosen) is some(subject_ids) {
+            <ReleaseNote
+              day_id={id}
+              start={start}
+              subject_ids={subject_ids}
+              addresses={addresses}
+              named={edit @named}
+            />
+          } else {
+            {cannot_be_saved}
+          }
+        </p>
+      }
       <DialogButtons accept={accept} on.close={on.close()}/>
     </form>
   </dialog.Dialog>

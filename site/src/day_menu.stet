@@ -6,9 +6,9 @@ import widgets/menus
 import ../../share/plans { Agenda, Colleague, Plan }
 import ../../src/days
 import ./day_form { DayDialog, Wanted }
-import ./lineups
+import ./namesakes { Addresses }
 
-pub view DayMenu(plan: Plan, edit is_changing: Bool) {
+pub view DayMenu(plan: Plan, addresses: Addresses, edit is_changing: Bool) {
   live agenda = plan.agenda
   live decision = calls.deciding_on(@agenda)
 
@@ -41,22 +41,17 @@ pub view DayMenu(plan: Plan, edit is_changing: Bool) {
       accept="Save changes"
       candidate_id={plan.candidate_id}
       day_id={@agenda.id}
+      is_confirmed={@agenda.is_confirmed}
+      addresses={addresses}
       initial={Wanted {
         start: @agenda.start,
         subject_ids: @agenda.seats.map(seat => seat.subject_id),
       }}
-      on.save={await Server.days.change(@decision.seen, value.start, value.subject_ids)}
-      on.close={@is_changing = false}
-    >
-      if @agenda.is_confirmed {
-        <p class="muted">
-          "Interviewers whose hour and subject still fit stay booked. The others are released."
-          if lineups.last_subject(plan) is some(name) {
-            " {name} goes last, so its interviewer is released if it has to move."
-          }
-        </p>
+      on.save={
+        await Server.days.change(@decision.seen, value.start, value.subject_ids, value.named)
       }
-    </DayDialog>
+      on.close={@is_changing = false}
+    />
   }
 }
 
