@@ -377,13 +377,35 @@ test "a mailbox that's full or gone doesn't keep a repair from the other recruit
     for name in ["Sam", "Uma"] { _ = invited(name, :recruiter) }
     set_standing(admin, "Rita", :disabled)
     (since, code) = (checkpoint(), each(452, 550))
-    refusal = scenarios.Behavior { response: :status(code), path: address_of("admin") }
-    scenarios.set_peer_behavior("smtp", refusal)
+    set_mailbox("admin", code)
     firm.ann.decline(:hour)
     wait(30s)
     expect ["Sam", "Uma"].all(name => since.outgoing_calls("MAIL {address_of(name)}").size == 1)
     expect asked_to_repair(since)
       == if code == 452 { ["admin", "Sam", "Uma"] } else { ["Sam", "Uma"] }
+  })
+}
+
+// Has the relay answer each mail to one person with this code.
+fn set_mailbox(name: Str, code: Int, optional: Bool = false) {
+  refusal = scenarios.Behavior { response: :status(code), path: address_of(name) }
+  scenarios.set_peer_behavior("smtp", refusal, optional)
+}
+
+test "if the relay refuses the day's recruiter, the others are asked, but not if it only defers" {
+  play(() => {
+    (firm, _) = (Company.with_confirmed_day(), invited("Sam", :recruiter))
+    cases: List<(Int, Text, List<Text>)> = [
+      (550, "Ann", ["admin", "Sam"]),
+      (550, "Sam", ["admin"]),
+      (452, "Ann", ["Rita"]),
+    ]
+    ((code, maker, expected), since) = (cases[each(0..3)], checkpoint())
+    set_mailbox("Rita", code)
+    make_gap(firm, maker)
+    wait(2h)
+    expect since.outgoing_calls("MAIL {address_of("Rita")}").is_empty()
+    expect asked_to_repair(since) == expected
   })
 }
 
@@ -463,6 +485,20 @@ test "an answer goes to the other recruiters if the day's own has stopped recrui
     set_standing(signed_in("admin"), "Rita", each(Standing.demoted, Standing.disabled))
     expect all_mail(since)
       == ["admin <- Cy can't: Tue, Mar 2 at 10 AM", "Sam <- Cy can't: Tue, Mar 2 at 10 AM"]
+  })
+}
+
+test "an answer goes to the other recruiters if the relay refuses the day's own" {
+  play(() => {
+    firm = settled_cast().firm
+    ask_for(firm.rita, firm.zoe, firm.cy, 10)
+    wait(30s)
+    since = checkpoint()
+    set_mailbox("Rita", 550)
+    firm.cy.answer(10, true)
+    wait(30s)
+    expect all_mail(since)
+      == ["admin <- Cy is free: Tue, Mar 2 at 10 AM", "Sam <- Cy is free: Tue, Mar 2 at 10 AM"]
   })
 }
 
