@@ -409,6 +409,36 @@ test "if the relay refuses the day's recruiter, the others are asked, but not if
   })
 }
 
+type Mailbox = working | full | gone
+
+test "whichever mailboxes are full or gone, a repair reaches those who are to see to it, once" {
+  set_time_limit(3m)
+  play(() => {
+    (firm, admin) = (Company.with_confirmed_day(), signed_in("admin"))
+    for name in ["Sam", "Tia"] { _ = invited(name, :recruiter) }
+    (maker, standing) =
+      each(("Ann", Standing.recruiting), ("Tia", Standing.recruiting), ("Ann", Standing.demoted))
+
+    set_standing(admin, "Rita", standing)
+    var mailboxes = Map<Text, Mailbox>()
+    for name in ["admin", "Rita", "Sam"] {
+      mailboxes[name] = each(Mailbox.all)
+      if mailboxes[name] is :full { set_mailbox(name, 452, optional: true) }
+      if mailboxes[name] is :gone { set_mailbox(name, 550, optional: true) }
+    }
+
+    since = checkpoint()
+    make_gap(firm, maker)
+    wait(10m)
+    is_hers = standing is :recruiting and mailboxes["Rita"] is not :gone
+    responsible: List<Text> = if is_hers { ["Rita"] } else { ["admin", "Sam", "Tia"] }
+    expected = responsible.filter(name => name != maker and mailboxes.get(name) is not some(:gone))
+    expect since.outgoing_calls("MAIL").count(sent => sent.contains("Needs repair"))
+      == expected.count(name => mailboxes.get(name) is not some(:full))
+    expect asked_to_repair(since) == expected
+  })
+}
+
 // ## Requests to cover an hour
 
 // Every mail that has been sent once the relay is up, as "Cy <- Can you…".
