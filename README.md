@@ -5,8 +5,10 @@ Assembles a candidate's back-to-back interviews from qualified colleagues' free 
 - **Recruiters** record who covers which subject, and choose a candidate's date, starting hour and up to four subjects. The app shows which starting hours would work, and proposes an order and an interviewer for each subject, to adjust and confirm.
 - **One subject can go last,** such as the hiring manager's talk. It's set on Subjects, and then closes every day that the app puts in order. A day that was confirmed with it earlier keeps its times for as long as replacements are free.
 - **Interviewers** mark their free hours on a week grid, see their own interviews, and may decline one. They're mailed when an interview is booked, moved or canceled.
-- **After a decline,** the day's recruiter is mailed, or all the others if she has stopped recruiting. They find a repair waiting to be confirmed, or else a grid that shows why there's none.
+- **After a decline,** the day's recruiter is mailed, or all the others if she has stopped recruiting or the relay refuses her address. They find a repair waiting to be confirmed, or else a grid that shows why there's none.
 - **When nothing fits,** the day's card says how many free hours it's short, and whose would help. A recruiter can ask for any of them. The colleague is mailed, and answers "I'm free" or "I can't" on My interviews. A recruiter still confirms.
+
+Mail that the relay can't take, as in an outage or for a full mailbox, is tried again, and is given up after about three days. A day that needs repair still shows on Schedule.
 
 Nobody is asked for an hour that they've declined. But most declines from before requests were added weren't recorded, so someone may be listed, and asked, for an hour or a date that they declined back then.
 

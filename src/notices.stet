@@ -42,6 +42,7 @@ data Notice {
   question: Question? = none,
   answer: Answer? = none,
   known_to: List<Text> = [],  // whoever broke the day or answered, and those who have been mailed
+  refused: List<Text> = [],   // those whose addresses the relay has refused for good
   headline: Text? = none,     // only in a notice that an earlier release queued
 }
 
@@ -181,9 +182,9 @@ pub fn send_queued() {
   )
 }
 
-// Mails just one of a notice's readers, and returns their id. So each is chosen as their mail goes,
-// and a failure repeats nobody else's.
-fn send(mailer: Mailer, site_url: Href, notice: Notice) -> Text? {
+// Mails just one of a notice's readers, and returns the notice for any others. So each is chosen as
+// their mail goes, and a failure repeats nobody else's.
+fn send(mailer: Mailer, site_url: Href, notice: Notice) -> Notice? {
   db = database.state()
   headline = notice.wording(db, office.slot_at(db, Clock.now())) else return none
   waiting = readers(notice)
@@ -194,49 +195,61 @@ fn send(mailer: Mailer, site_url: Href, notice: Notice) -> Text? {
   // A mailbox that's gone, or full, mustn't keep the mail from the rest.
   for member in waiting {
     verdict = try_to_mail(mailer, link, member, headline)
-    if verdict is :give_up(refusal, _) and waiting.size > 1 {
-      Log.line("couldn't mail {member.id} about a day: {refusal}")
-      return member.id
+    if verdict is :give_up(refusal, _) {
+      rest = Notice { ..notice, refused: notice.refused + [member.id] }
+      if not readers(rest).is_empty() {
+        Log.line("couldn't mail {member.id} about a day: {refusal}")
+        return rest
+      }
     }
 
     if verdict is :done(_) or member == waiting.last() {
       jobs.require_sent(verdict)
-      return member.id
+      if member.id == notice.person_id { return none }
+      return Notice { ..notice, known_to: notice.known_to + [member.id] }
     }
   }
 
   none
 }
 
-// After someone has stood in for a day's recruiter, the notice goes on to the others.
-fn pass_on(edit _db: State, edit tx: Tx, notice: Notice, reader_id: Text?) {
-  if reader_id is some(id) and id != notice.person_id {
-    Notices {}.add(edit tx, notice.person_id, Notice { ..notice, known_to: notice.known_to + [id] })
-  }
+fn pass_on(edit _db: State, edit tx: Tx, _sent: Notice, rest: Notice?) {
+  if rest is some(notice) { Notices {}.add(edit tx, notice.person_id, notice) }
 }
 
 fn readers(notice: Notice) -> List<Member> {
   if notice.asks_for_repair() or notice.answer is not none {
-    return to_ask_for_repair(database.members().list().items, notice.person_id, notice.known_to)
+    everyone = database.members().list().items
+    return to_ask_for_repair(everyone, notice.person_id, notice.known_to, notice.refused)
   }
 
   member = database.members().get(notice.person_id) else return []
-  if member.disabled { [] } else { [member] }
+  if member.disabled or notice.refused.has(member.id) { [] } else { [member] }
 }
 
-fn to_ask_for_repair(everyone: [Member], recruiter_id: Str, known_to: [Text]) -> List<Member> {
+fn to_ask_for_repair(
+  everyone: [Member],
+  recruiter_id: Str,
+  known_to: [Text],
+  refused: [Text],
+) -> List<Member> {
   claim every asked in result {
-    asked.role >= 1 and not asked.disabled and not asked.invited and not known_to.has(asked.id)
+    asked.role >= 1
+      and not asked.disabled
+      and not asked.invited
+      and not known_to.has(asked.id)
+      and not refused.has(asked.id)
   }
 
-  spec is_stranded = not (any it in everyone { it.id == recruiter_id and access.can_repair(it) })
+  spec is_stranded = refused.has(recruiter_id)
+    or not (any it in everyone { it.id == recruiter_id and access.can_repair(it) })
   claim every it in everyone {
-    if access.can_repair(it) and not known_to.has(it.id) {
+    if access.can_repair(it) and not known_to.has(it.id) and not refused.has(it.id) {
       result.has(it) == (it.id == recruiter_id or is_stranded)
     }
   }
 
-  able = everyone.filter(member => access.can_repair(member))
+  able = everyone.filter(member => access.can_repair(member) and not refused.has(member.id))
   own = able.filter(member => member.id == recruiter_id)
   responsible = if own.is_empty() { able } else { own }
   responsible.filter(member => not known_to.has(member.id))
