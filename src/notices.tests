@@ -614,3 +614,41 @@ test "an answer is mailed whatever its sender calls themselves" {
     expect all_mail(since) == ["Rita <- Cy To: is free: Tue, Mar 2 at 10 AM"]
   })
 }
+
+// ## A day that has been missed
+
+fn mail_to_rita(since: Checkpoint) -> List<Text> {
+  wait(30m)
+  since.outgoing_calls("MAIL {address_of("Rita")}").map(sent => sent.header("subject"))
+}
+
+test "a later decline or cancellation on a missed day is mailed as missed" {
+  play(() => {
+    Panel { firm, mo, .. } = Panel.with_confirmed_day()
+    (sam, monday) = (invited("Sam", :recruiter).0, checkpoint())
+    firm.ann.decline(:date)
+    expect mail_to_rita(monday) == ["Needs repair: Tue, Mar 2 at 10 AM"]
+
+    wait(25h + 40m)
+    tuesday = checkpoint()
+    if each(true, false) {
+      mo.decline(:hour)
+    } else {
+      sam.send(Server.days.cancel(Seen.of(firm.latest(firm.zoe).agenda)))
+    }
+
+    expect mail_to_rita(tuesday) == ["Missed: Tue, Mar 2 at 10 AM"]
+  })
+}
+
+test "a mail that's held up until its day has been missed says so" {
+  play(() => {
+    (firm, since) = (Panel.with_confirmed_day().firm, checkpoint())
+    wait(24h + 30m)
+    set_peer("smtp", :down)
+    firm.bo.decline(:hour)
+    wait(5h)
+    set_peer("smtp", :ok)
+    expect mail_to_rita(since) == ["Missed: Tue, Mar 2 at 10 AM"]
+  })
+}
