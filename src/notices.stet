@@ -123,6 +123,20 @@ fn Notice.asks_for_repair(self) -> Bool {
 
 // Says as much of a notice as is still true. Whatever undid the rest has a notice of its own.
 fn Notice.wording(self, db: State, now: Slot) -> Text? {
+  // However late it goes, a mail only asks for a repair while every gap can still be filled.
+  claim if @question is none
+      and @answer is none
+      and @broken_day_id is some(id)
+      and db.days.row(id) is some(day)
+      and is_broken(day) {
+    result
+      == if is_too_late(day, now) {
+        "Missed: {day.start.label()}"
+      } else {
+        "Needs repair: {day.start.label()}"
+      }
+  }
+
   if @question is some(question) { return question.wording(db, @person_id, now) }
   if @answer is some(answer) { return answer.wording(db, now) }
   if @broken_day_id is some(id) and db.days.get(id) is some(day) and is_broken(day) {
@@ -136,6 +150,12 @@ fn Notice.wording(self, db: State, now: Slot) -> Text? {
     (some(earlier), none) => "Canceled: {earlier.label(db)}"
     (none, some(later)) => "New interview: {later.label(db)}"
     (none, none) => @headline
+  }
+}
+
+spec fn is_too_late(day: Day, now: Slot) -> Bool {
+  any i in 0..day.interviews.size {
+    day.interviews[i].interviewer_id is none and day.slot(i).has_begun(now)
   }
 }
 
