@@ -29,6 +29,7 @@ Interview days:
 - A booked interview that has begun stays begun, whatever time zone is set.
 - A change to a day releases nobody whom its form didn't name.
 - "Needs repair" reaches someone who can repair the day, unless they made the gap themselves, and never anyone who can't. That needs a relay that takes it for one of them within about three days.
+- No mail asks for a repair to a missed day.
 
 Asking for cover:
 - Nobody is asked for an hour that they've declined, for any candidate, until they've marked it again. "I can't" declines an hour too.
@@ -59,6 +60,7 @@ Asking for cover:
 - An interviewer's past interviews are listed for 30 days.
 - Mail never names a candidate. Nobody is mailed about their own change.
 - "Needs repair" goes to the recruiter who planned the day. If she is disabled or only an interviewer when it's to go, even after being held up, or the relay refuses her address for good, it goes instead to every other recruiter and admin who has joined and isn't disabled. A mail that's only deferred waits for her.
+- If the day is missed when that mail goes, it reads "Missed" instead, with the day's start, and goes to the same people.
 - A mail that has been held up says only what's still true when it goes, and isn't sent if nothing is. So a request's mail needs that very request to be open and not hidden. An answer's needs its day to exist and its hour not to have begun, and the hour to be still free and unbooked, or still declined.
 - Deleting a candidate erases their days and history, so the app forgets who has met or declined them, as its dialog warns. It keeps no trace of them, or of an address that has been edited. Copies stay for a time in the store's files, and in backups.
 

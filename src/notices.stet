@@ -140,7 +140,8 @@ fn Notice.wording(self, db: State, now: Slot) -> Text? {
   if @question is some(question) { return question.wording(db, @person_id, now) }
   if @answer is some(answer) { return answer.wording(db, now) }
   if @broken_day_id is some(id) and db.days.get(id) is some(day) and is_broken(day) {
-    return "Needs repair: {day.start.label()}"
+    news = if day.has_missed_an_interview(now) { "Missed" } else { "Needs repair" }
+    return "{news}: {day.start.label()}"
   }
 
   lost = if @lost?.is_held_by(db, @person_id) == false { @lost } else { none }
@@ -149,8 +150,21 @@ fn Notice.wording(self, db: State, now: Slot) -> Text? {
     (some(earlier), some(later)) => "Changed: {later.label(db)}, instead of {earlier.label(db)}"
     (some(earlier), none) => "Canceled: {earlier.label(db)}"
     (none, some(later)) => "New interview: {later.label(db)}"
-    (none, none) => @headline
+    (none, none) => @earlier_wording(db, now)
   }
+}
+
+// An earlier release only saved the headline, so a day has to be found by its recruiter and start.
+fn Notice.earlier_wording(self, db: State, now: Slot) -> Text? {
+  headline = try @headline
+  start = headline.strip_prefix("Needs repair: ") else return headline
+  is_missed = db.days.all().values().any(day => {
+    day.recruiter_id == @person_id
+      and day.start.label() == start
+      and day.has_missed_an_interview(now)
+  })
+
+  if is_missed { "Missed: {start}" } else { headline }
 }
 
 spec fn is_too_late(day: Day, now: Slot) -> Bool {

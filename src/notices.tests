@@ -17,6 +17,7 @@ import ./hours { march }
 import ./main { play }
 import ./people { id_of, invited }
 import ./roles { Role }
+import ./rules
 
 with scenarios
 
@@ -641,6 +642,25 @@ test "a later decline or cancellation on a missed day is mailed as missed" {
   })
 }
 
+test "that mail goes to the other recruiters when a repair would have" {
+  play(() => {
+    (firm, _) = (Company.with_confirmed_day(), invited("Sam", :recruiter))
+    firm.ann.decline(:date)
+    wait(25h)
+    since = checkpoint()
+    if each(true, false) {
+      set_mailbox("Rita", 550)
+    } else {
+      set_standing(signed_in("admin"), "Rita", :disabled)
+    }
+
+    firm.bo.decline(:hour)
+    wait(30s)
+    expect all_mail(since)
+      == ["admin <- Missed: Tue, Mar 2 at 10 AM", "Sam <- Missed: Tue, Mar 2 at 10 AM"]
+  })
+}
+
 test "a mail that's held up until its day has been missed says so" {
   play(() => {
     (firm, since) = (Panel.with_confirmed_day().firm, checkpoint())
@@ -651,4 +671,12 @@ test "a mail that's held up until its day has been missed says so" {
     set_peer("smtp", :ok)
     expect mail_to_rita(since) == ["Missed: Tue, Mar 2 at 10 AM"]
   })
+}
+
+test "a request for a repair that an earlier release queued says so too" {
+  queued =
+    json.decode<Notice>(`{"person_id": "rita", "headline": "Needs repair: Tue, Mar 2 at 10 AM"}`)
+  db = rules.sample("code:ann design:-")
+  expect queued.wording(db, march(2, 10)) == "Needs repair: Tue, Mar 2 at 10 AM"
+  expect queued.wording(db, march(2, 11)) == "Missed: Tue, Mar 2 at 10 AM"
 }
