@@ -137,24 +137,6 @@ fn links_over_no_booking(before: State, after: State, now: Slot) -> Bool {
   })
 }
 
-// That rule leaves no way to make a clash in an hour that hasn't begun.
-pub proof fn a_clash_was_there_before(
-  before: State,
-  after: State,
-  person_id: Text,
-  candidate_id: Text,
-  slot: Slot,
-  now: Slot,
-) {
-  require makes_no_clash(before, after, now) and not slot.has_begun(now)
-  require after.applicants.row(person_id) == candidate_id
-  require before.applicants.row(person_id) == candidate_id
-    or before.candidates.row(candidate_id) != after.candidates.row(candidate_id)
-  claim if after.is_booked(person_id, slot) and after.is_interviewed(person_id, slot) {
-    before.is_booked(person_id, slot) and before.is_interviewed(person_id, slot)
-  }
-}
-
 pub fn booked_hours_stay_free(before: State, after: State) -> Bool {
   after.free_hours.all_changes(before.free_hours, (key, _, marked) => {
     marked is not none or not after.is_booked(key.0, key.1)

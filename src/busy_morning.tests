@@ -6,6 +6,7 @@ import random
 import time
 import server/scenarios { wait }
 import ../share/plans { Plan, Seat }
+import ./account { address_of }
 import ./agendas
 import ./applicants { set_address }
 import ./assignments { Scope }
@@ -131,6 +132,19 @@ fn run_morning(
     }
 
     for member in members { check_diary(office, member) }
+    if has_applicants {
+      for id in candidate_ids { check_nobody_interviews_on_their_own_day(firm, members, id) }
+    }
+  }
+}
+
+// This doesn't go by the model, or by the saved link.
+fn check_nobody_interviews_on_their_own_day(firm: Company, members: [Member], candidate_id: Str) {
+  address: Text = "{firm.rita.send(Server.candidates.one(candidate_id)).details.email}"
+  colleague = members.first_where(it => address_of(it.name) == address) else return
+  booked = colleague.upcoming().filter(it => not it.has_begun).map(it => it.assignment.slot.hour)
+  for Plan { agenda, .. } in plans_of(firm, candidate_id) {
+    expect not booked.any(hour => agenda.start.hour <= hour < agenda.start.hour + agenda.seats.size)
   }
 }
 

@@ -91,6 +91,18 @@ export mutation change(
     day.candidate_id,
     "changed a day to {count} from {start.label()}",
   )
+
+  proof invariants.hold_after_changing(old db, db, id, day, changed)
+  prove every person_id: Text {
+    every slot: Slot {
+      if changed.books(person_id, slot) { day.books(person_id, slot) }
+    }
+  }
+
+  prove every i in 0..changed.interviews.size {
+    day.occupies(day.candidate_id, changed.slot(i))
+      or not interviews_at(db, day.candidate_id, changed.slot(i))
+  }
 }
 
 // What a day would become, unless the change is refused.
@@ -271,7 +283,9 @@ fn check_candidate_is_free(db: State, id: Str, day: Day) {
 pub fn first_clash(db: State, id: Str, day: Day) -> Slot? {
   claim (result is none) == every i in 0..day.interviews.size {
     not invariants.is_seen_elsewhere(db, id, day.candidate_id, day.slot(i))
-      and not is_newly_in_the_way(db, id, day.candidate_id, day.slot(i))
+      and if interviews_at(db, day.candidate_id, day.slot(i)) {
+        db.days.row(id) is some(saved) and saved.occupies(day.candidate_id, day.slot(i))
+      }
   }
 
   applicant = db.applicant(day.candidate_id)
@@ -283,9 +297,10 @@ pub fn first_clash(db: State, id: Str, day: Day) -> Slot? {
   })
 }
 
-// Whether a candidate interviews someone in an hour that the saved day doesn't have already.
-spec fn is_newly_in_the_way(db: State, id: Str, candidate_id: Str, slot: Slot) -> Bool {
-  db.applicant(candidate_id) is some(person_id)
-    and db.is_booked(person_id, slot)
-    and not (db.days.row(id) is some(saved) and saved.occupies(candidate_id, slot))
+// Whether a candidate is a colleague, and is booked in this hour.
+spec fn interviews_at(db: State, candidate_id: Str, slot: Slot) -> Bool {
+  any person_id: Text {
+    db.applicants.row(person_id) == candidate_id
+      and any id: Text { db.days.row(id) is some(day) and day.books(person_id, slot) }
+  }
 }

@@ -102,3 +102,28 @@ pub proof fn hold_after_confirming(
     prove is_sound(after, id, day)
   }
 }
+
+pub proof fn hold_after_changing(before: State, after: State, id: Str, was: Day, day: Day) {
+  require before.days.row(id) == was and after.days.row(id) == day
+  require every other: Text {
+    other == id or after.days.row(other) == before.days.row(other)
+  }
+
+  require identical(after.candidates, before.candidates)
+    and identical(after.free_hours, before.free_hours)
+    and identical(after.recusals, before.recusals)
+  require day.candidate_id == was.candidate_id and every i in 0..day.interviews.size {
+    not is_seen_elsewhere(before, id, day.candidate_id, day.slot(i))
+      and if day.interviews[i].interviewer_id is some(person_id) {
+        (day.is_confirmed or not was.is_confirmed) and was.books(person_id, day.slot(i))
+      }
+  }
+
+  claim if hold(before) { hold(after) }
+
+  if hold(before) {
+    prove is_sound(before, id, was)
+    prove is_sound(before, id, day)
+    prove is_sound(after, id, day)
+  }
+}

@@ -122,8 +122,16 @@ pub fn State.first_booking_during(self, candidate_id: Str, person_id: Str, now: 
   }
 
   theirs = @days.all_with_key(it => it.candidate, candidate_id).to_list()
-  hours = theirs.flat_map(((_, day)) => day.positions().map(position => day.slot(position)))
-  hours.filter(slot => not slot.has_begun(now) and @is_booked(person_id, slot)).min()
+  theirs.filter_map(((_, day)) => @first_booking_in(day, person_id, now)).min()
+}
+
+fn State.first_booking_in(self, day: Day, person_id: Str, now: Slot) -> Slot? {
+  claim (result is none) == every i in 0..day.interviews.size {
+    day.slot(i).has_begun(now) or not @is_booked(person_id, day.slot(i))
+  }
+
+  hours = day.positions().map(position => day.slot(position))
+  hours.first_where(slot => not slot.has_begun(now) and @is_booked(person_id, slot))
 }
 
 // Whether an hour is part of one of a colleague's own days, as a candidate.
