@@ -255,6 +255,8 @@ fn orders(interviews: [Interview]) -> List<Lineup> {
     others = interviews[..first] + interviews[first + 1..]
     endings = orders(others)
     more = with_first(interviews[first], endings)
+
+    // A lineup that begins with this interview goes on with some order of the others.
     prove every lineup: Lineup {
       if reorders(interviews, lineup) and lineup[0].subject_id == interviews[first].subject_id {
         has_order_of(more, lineup)
