@@ -410,6 +410,21 @@ test "if the relay refuses the day's recruiter, the others are asked, but not if
   })
 }
 
+test "a refusal that may be the relay's own fault only passes her over if another's mail is taken" {
+  play(() => {
+    (firm, _) = (Company.with_confirmed_day(), invited("Sam", :recruiter))
+    (is_only_hers, since) = (each(true, false), checkpoint())
+    set_mailbox("Rita", 554)
+    if not is_only_hers {
+      for name in ["admin", "Sam"] { set_mailbox(name, 554, optional: true) }
+    }
+
+    firm.ann.decline(:hour)
+    wait(1h)
+    expect asked_to_repair(since) == if is_only_hers { ["admin", "Sam"] } else { ["Rita"] }
+  })
+}
+
 type Mailbox = working | full | gone
 
 test "whichever mailboxes are full or gone, a repair reaches those who are to see to it, once" {
