@@ -59,7 +59,7 @@ Asking for cover:
 - Where a recruiter picks who covers a subject or takes an interview, and on whoever is chosen, an email address is shown beside any name that two colleagues share, ignoring capitals. Everyone on People counts, even if they're only invited, or disabled. A copied agenda has no addresses.
 - An interviewer's past interviews are listed for 30 days.
 - Mail never names a candidate. Nobody is mailed about their own change.
-- "Needs repair" goes to the recruiter who planned the day. If she is disabled or only an interviewer when it's to go, even after being held up, or the relay refuses her address for good, it goes instead to every other recruiter and admin who has joined and isn't disabled. A mail that's only deferred waits for her.
+- "Needs repair" goes to the recruiter who planned the day. If she is disabled or only an interviewer when it's to go, even after being held up, or the relay refuses her address for good, it goes instead to every other recruiter and admin who has joined and isn't disabled. A mail that's only deferred waits for her. So does one whose refusal may be the relay's own fault, unless the relay takes it for one of the others.
 - If the day is missed when that mail goes, it reads "Missed" instead, with the day's start, and goes to the same people.
 - A mail that has been held up says only what's still true when it goes, and isn't sent if nothing is. So a request's mail needs that very request to be open and not hidden. An answer's needs its day to exist and its hour not to have begun, and the hour to be still free and unbooked, or still declined.
 - Deleting a candidate erases their days and history, so the app forgets who has met or declined them, as its dialog warns. It keeps no trace of them, or of an address that has been edited. Copies stay for a time in the store's files, and in backups.

@@ -221,29 +221,37 @@ pub fn send_queued() {
 fn send(mailer: Mailer, site_url: Href, notice: Notice) -> Notice? {
   db = database.state()
   headline = notice.wording(db, office.slot_at(db, Clock.now())) else return none
-  waiting = readers(notice)
 
   // The first screen has the latest state of things, except that a recruiter's has no requests.
   link: Href = if notice.question is none { site_url } else { "{site_url}/interviews" }
 
   // A mailbox that's gone, or full, mustn't keep the mail from the rest.
-  for member in waiting {
-    verdict = try_to_mail(mailer, link, member, headline)
-    if verdict is :give_up(refusal, _) {
-      rest = Notice { ..notice, refused: notice.refused + [member.id] }
-      if not readers(rest).is_empty() {
-        Log.line("couldn't mail {member.id} about a day: {refusal}")
-        return rest
-      }
+  var rest = copy notice, waiting = readers(notice), first_failure: error.Verdict<Text>? = none
+  while not waiting.is_empty() {
+    member = waiting.remove(0)
+    (verdict, is_refused) = try_to_mail(mailer, link, member, headline)
+    if verdict is :done(_) {
+      if member.id == notice.person_id { return none }
+      return Notice { ..rest, known_to: rest.known_to + [member.id] }
     }
 
-    if verdict is :done(_) or member == waiting.last() {
-      jobs.require_sent(verdict)
-      if member.id == notice.person_id { return none }
-      return Notice { ..notice, known_to: notice.known_to + [member.id] }
+    without = Notice { ..rest, refused: rest.refused + [member.id] }
+    if verdict is :give_up(refusal, _) and not readers(without).is_empty() {
+      Log.line("couldn't mail {member.id} about a day: {refusal}")
+      return without
     }
+
+    // Any other refusal may be the relay's own fault, so it's forgotten if every stand-in fails
+    // too.
+    if is_refused and member.id == notice.person_id {
+      waiting = readers(without)
+      rest = without
+    }
+
+    if first_failure is none { first_failure = verdict }
   }
 
+  if first_failure is some(failure) { jobs.require_sent(failure) }
   none
 }
 
@@ -289,9 +297,15 @@ fn to_ask_for_repair(
   responsible.filter(member => not known_to.has(member.id))
 }
 
-fn try_to_mail(mailer: Mailer, link: Href, member: Member, headline: Text) -> error.Verdict<Text> {
+// Also returns whether the relay refused the address, and didn't only defer it.
+fn try_to_mail(
+  mailer: Mailer,
+  link: Href,
+  member: Member,
+  headline: Text,
+) -> (error.Verdict<Text>, Bool) {
   address = smtp.Address.parse_international(member.name)
-    else return :give_up(error.other("bad address"), none)
+    else return (:give_up(error.other("bad address"), none), true)
   message = smtp.Mail {
     sender: smtp.Mailbox { name: "Interview Day Builder", address: mailer.sender },
     to: [smtp.Mailbox { name: "", address }],
@@ -299,6 +313,8 @@ fn try_to_mail(mailer: Mailer, link: Href, member: Member, headline: Text) -> er
     text: "{headline}\n\nSee the details at {link}\n",
   }
 
-  // It has no key, since a second try may be worded differently, and a mailbox would hide that.
-  mail.try_send_smtp(mailer.relay, "", message)
+  // Each try has a new id, since it may be worded differently, and a mailbox would hide that.
+  sent = mail.send(mailer.relay, message, mail.Options {})
+  is_refused = sent is :rejected(receipt) and receipt.stage is :recipients
+  (mail.verdict(sent), is_refused)
 }
