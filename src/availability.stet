@@ -70,8 +70,9 @@ fn obstacle_if(
     return :meets_on_another_day
   }
 
-  // This day may not have been saved with these hours yet.
-  if db.applicants.get(person_id) == day.candidate_id or db.is_interviewed(person_id, slot) {
+  // This day may be their own, and not yet saved with these hours.
+  if db.applicants.get(person_id) is some(candidate_id)
+      and (candidate_id == day.candidate_id or db.is_interviewed(person_id, slot)) {
     return :is_a_candidate
   }
 
