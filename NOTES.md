@@ -79,4 +79,4 @@ The subject that goes last:
 - Every proposal for a day with that subject ends with it, and so does every repair that does more than fill the gaps. If no such order can be staffed, nothing fits, and the card says which subject goes last. The suggested hours, the grid of who is available and who could help all go by the same lineups.
 - The setting applies at once. A proposal on screen that doesn't follow it says so, and can't be confirmed. Changing it alters no saved day, and mails nobody.
 - A confirmed day that has the subject earlier keeps its order when its gaps can simply be filled, or when a change only drops interviews. Once that subject has begun, the rest of the day can go in any order.
-- If any other change to a confirmed day leaves an hour to fill, and that subject wouldn't be last, it swaps with the subject that would. Whoever had either is released.
+- If a change that does more than drop interviews leaves a confirmed day with an hour to fill, and that subject wouldn't be last, it swaps with the subject that would. Whoever had either is released.

@@ -5,7 +5,8 @@ Assembles a candidate's back-to-back interviews from qualified colleagues' free 
 - **Recruiters** record who covers which subject, and choose a candidate's date, starting hour and up to four subjects. The app shows which starting hours would work, and proposes an order and an interviewer for each subject, to adjust and confirm.
 - **One subject can go last,** such as the hiring manager's talk. It's set on Subjects, and then closes every day that the app puts in order. A day that was confirmed with it earlier keeps its times for as long as replacements are free.
 - **Interviewers** mark their free hours on a week grid, see their own interviews, and may decline one. They're mailed when an interview is booked, moved or canceled.
-- **After a decline,** the day's recruiter is mailed, or all the others if she has stopped recruiting or the relay refuses her address. They find a repair waiting to be confirmed, or else a grid that shows why there's none.
+- **After a decline,** the day's recruiter is mailed, or all the others if she has stopped recruiting or the relay refuses her address. They find a repair waiting to be confirmed, or else a grid that shows why there's none. If the day has been missed by then, the mail says that instead.
+- **Changing a confirmed day** may release people. The form names them before it's saved.
 - **When nothing fits,** the day's card says how many free hours it's short, and whose would help. A recruiter can ask for any of them. The colleague is mailed, and answers "I'm free" or "I can't" on My interviews. A recruiter still confirms.
 
 Mail that the relay can't take, as in an outage or for a full mailbox, is tried again, and is given up after about three days. A day that needs repair still shows on Schedule.
@@ -13,6 +14,8 @@ Mail that the relay can't take, as in an outage or for a full mailbox, is tried 
 Nobody is asked for an hour that they've declined. But most declines from before requests were added weren't recorded, so someone may be listed, and asked, for an hour or a date that they declined back then.
 
 A candidate is known by their email address, and the app keeps no trace of a deleted candidate or of an old address. So someone who is deleted and entered again is a stranger to it, and can be offered people who have met or declined them. Editing an address keeps the candidate's record, but entering the old address afresh makes a stranger too.
+
+A colleague can be a candidate too, and is then never booked to interview in an hour of their own days. Only the address links the two, ignoring capitals, so enter them with the one that they sign in with. A recruiter who applies can read her own record, as she can any other. A clash that was saved before this rule stays until someone changes it.
 
 ## Starting it
 
@@ -31,7 +34,8 @@ NOTES.md has the rules in full.
 **Proved for every change that the server can make**
 - Someone is only booked for a subject that they cover, in an hour that they've marked free and that hasn't begun.
 - A change that books anyone leaves each of the day's subjects covered exactly once, by a different person.
-- Nobody is on two of a candidate's days, and no interviewer or candidate is in two interviews at once.
+- Nobody is on two of a candidate's days, no interviewer has two interviews at once, and nor has any candidate.
+- A colleague who is linked to a candidate isn't newly booked in an hour of that candidate's days. Nor are those days given another hour, or a candidate linked to them by a new address, if that puts one of their coming interviews inside such a day. That the links follow the addresses is checked on every change.
 - If there are qualified, free replacements for all of a day's gaps, a repair moves no subject and nobody else.
 - While a subject goes last, no change puts it ahead of another interview on a confirmed day. If the day had it there before the setting, it may stay in that hour, even with a new interviewer.
 - Confirming a proposal or a repair gives that subject the last hour, unless it has begun, or the repair only fills gaps.
@@ -50,6 +54,8 @@ NOTES.md has the rules in full.
 - A candidate's screen is sent all of their days. Every proposal for one can be confirmed at that moment, and there's a proposal whenever any lineup could be.
 - Given an up-to-date plan, the page objects to a lineup just when the server would refuse it. Keeping the plan up to date, and disabling Confirm, are only tested.
 - For a day without the subject that goes last, the same lineups can be confirmed, and the same hours would help, as if none went last. That its proposals are also picked and ranked as before is only tested.
+- A change that only drops interviews leaves each other hour its subject, and its interviewer or its gap. That's proved of working out the changed day, and saving it is only tested.
+- Changing a day leaves everyone their hour and subject, apart from those whom the page sent as named. That the form shows just those people, and the right ones, is only tested.
 - Setting which subject goes last changes no day, hour or request. That the choice is saved, lasts through renaming and retiring, and mails nobody is only tested.
 - A decline that's accepted takes its sender off the day, and leaves them unbookable for the hour, the date or the candidate that they chose, whatever the clock says later. Each of those hours is recorded as declined.
 - Marking hours changes whether the sender is free in just those hours, and changes nobody else's. That nothing but marking adds a free hour is only tested.
@@ -57,8 +63,9 @@ NOTES.md has the rules in full.
 - Given who has joined, each day that has a gap and isn't missed is sent its true shortfall, and just the colleagues and hours that are in some smallest set. It says that nobody can help just when no set would do. Finding who has joined, "Nobody moves" and the order are only tested.
 - If a listed hour becomes free and nothing else changes, the shortfall falls by exactly one. It's zero just when there's a proposal.
 - Asking changes nothing in the tables but requests and history. Answering changes no day, and no hour but the sender's own that they answered for, which ends up free or declined as they said. My interviews is never sent a request for a declined hour.
-- Those who are picked to be asked for a repair are recruiters and admins who have joined and aren't disabled: the day's own recruiter if she is one, and otherwise all of them, less any who know already. Recording who knows, and that "Needs repair" goes to just those people, are only tested.
-- An interviewer who asks for a recruiter's data gets the same refusal, whatever is saved. What they are sent never depends on the history, which has the reasons for declines. Only their requests depend on who has declined a candidate, and those don't depend on any candidate's details. This covers the queries that src/privacy.stet lists, and the list on People isn't among them.
+- Those who are picked to be asked for a repair are recruiters and admins who have joined and aren't disabled, and whom the relay hasn't refused: the day's own recruiter if she is one, and otherwise all of them, less any who know already. Recording who knows and who was refused, and that "Needs repair" goes to just those people, are only tested.
+- The mail about a confirmed day's gap is worded "Missed" if a gap's hour has begun, and otherwise "Needs repair". That it's worded as it goes, and mail that the first release queued, are only tested.
+- An interviewer who asks for a recruiter's data gets the same refusal, whatever is saved. What they are sent never depends on the history, which has the reasons for declines. Only their requests depend on who has declined a candidate. Those also depend on which candidate they are themselves, if any, but on no other detail of a candidate. This covers the queries that src/privacy.stet lists, and the list on People isn't among them.
 - An interviewer only gets a candidate's name, position and briefing while they're on that candidate's day. No other code can open a candidate or their history, except for a recruiter.
 
 **Where the proofs stop**
@@ -70,11 +77,13 @@ NOTES.md has the rules in full.
 **Only checked on every change, which is refused if it fails**
 - A day has one to four different subjects, within office hours.
 - Only recruiters set someone else's name.
+- A colleague is linked to just the candidate who has their address.
 
 **Only tested**
 - That the first proposal disturbs the fewest people, and then spreads the work. That's compared with trying every lineup.
 - The suggested hours, and that a valid request to mark hours, or to plan, change, cancel or decline, is accepted and does what it should. Those are compared with the model.
 - Whom a change to a day releases so that a subject can go last. That's compared with the model too.
+- Which hour a refusal names when a colleague's own day would clash, and that a start links the colleagues and candidates whom an earlier release saved.
 - When asking and answering are accepted, which requests are hidden, and that marking an hour answers them. Those are compared with the model too.
 - That a card's queries take under a second with 200 colleagues, in test/large_office.py.
 - That an interviewer can't tell a candidate's email address, who else has applied, whom a request is for, or a colleague's address, free hours or bookings, and that no mutation's reply gives away a secret.
@@ -90,6 +99,7 @@ NOTES.md has the rules in full.
 |-|-|
 | What's saved, and its rules | src/state.stet, day.stet, rules.stet, booking_rules.stet and invariants.stet |
 | Which lineups may be confirmed | src/eligibility.stet, and for the page, share/plans.stet |
+| Colleagues who are candidates too | src/applicants.stet |
 | Who may see what | src/access.stet, and its proofs in privacy.stet |
 | How a day is planned | src/availability.stet, planner.stet, staffing.stet and endings.stet, and then confirming.stet |
 | Who could help, and requests | src/shortfall.stet, cover.stet and requests.stet |
