@@ -9,21 +9,11 @@ Assembles a candidate's back-to-back interviews from qualified colleagues' free 
 - **Changing a confirmed day** may release people. The form names them before it's saved.
 - **When nothing fits,** the day's card says how many free hours it's short, and whose would help. A recruiter can ask for any of them. The colleague is mailed, and answers "I'm free" or "I can't" on My interviews. A recruiter still confirms.
 
-Mail that the relay can't take, as in an outage or for a full mailbox, is tried again, and is given up after about three days. A day that needs repair still shows on Schedule.
-
-Nobody is asked for an hour that they've declined. But most declines from before requests were added weren't recorded, so someone may be listed, and asked, for an hour or a date that they declined back then.
-
-A candidate is known by their email address, and the app keeps no trace of a deleted candidate or of an old address. So someone who is deleted and entered again is a stranger to it, and can be offered people who have met or declined them. Editing an address keeps the candidate's record, but entering the old address afresh makes a stranger too.
-
-A colleague can be a candidate too, and is then never booked to interview in an hour of their own days. Only the address links the two, ignoring capitals, so enter them with the one that they sign in with. A recruiter who applies can read her own record, as she can any other. A clash that was saved before this rule stays until someone changes it.
-
 ## Starting it
 
     ADMIN_EMAIL=you@example.com ADMIN_PASSWORD=a-long-password stet run --watch
 
 That needs Node 22.15 or later. Sign in at http://127.0.0.1:8081, set the office's time zone in Settings, and invite your colleagues from People. Nobody can join without an invitation, and until you set up mail, each one is printed. Admins give out roles, and can demote or disable each other.
-
-Correcting the time zone may have to wait. A zone that turns the clock back is refused until every booked interview that has begun has begun there too.
 
 To check a change, run `stet prove --thorough` and then `stet test --thorough --scripts`. After changing a saved type, run `stet accept`.
 
@@ -93,6 +83,30 @@ NOTES.md has the rules in full.
 - The mail, including after an outage, the history, and all that the screens show.
 - Pages that are out of date, lost replies, restarts, and people acting at once. The gate tries each race in only a few orders.
 
+## Limits
+
+**Who is who**
+- A candidate is known by their email address. Deleting one erases their days and history, so the app forgets who has met or declined them, as its dialog warns, and can offer those people if they're entered again. Copies stay for a time in the store's files, and in backups.
+- Editing an address keeps the candidate's record, but someone who is then entered with the old address is a stranger to the app.
+- A colleague is only known to be a candidate if the two have the same address, ignoring capitals, so enter them with the one that they sign in with. A recruiter who applies can read her own record, as she can any other.
+
+**Hours and mail**
+- A wrong time zone that puts an interview under way can't be taken back until that hour really comes.
+- "Repeat the week before" counts as marking each hour that it copies, so it undoes a decline in the week that it fills.
+- Mail that the relay can't take, as in an outage or for a full mailbox, is tried again for about three days, and is then given up. So "Needs repair" can reach nobody, though the day still shows on Schedule.
+
+**What earlier releases saved**
+- Most declines from before requests were added weren't recorded, so someone may be listed, and asked, for an hour or a date that they declined back then.
+- If a date was declined under the first release, another interview's hour on it becomes free when that is canceled.
+- If a colleague was booked during their own day as a candidate before the app refused that, the clash stays until someone changes it. It holds up no change or repair that leaves it as it is.
+
+**The screens**
+- On a day that was confirmed before its subject went last, someone who is already on it can still be asked for, and shown in the grid in, an hour that no lineup could give them.
+- A missed day that was never confirmed lists its subjects as they were ticked, even the one that goes last.
+- On a day that's under way, the grid shows a subject that has begun in later hours, and the card still says "Change the day", which is no longer offered.
+- A very wide subject's name runs off a phone's screen.
+- Stet's pages are experimental, so they may have bugs of their own.
+
 ## Finding your way
 
 | For | Read |
@@ -109,9 +123,7 @@ NOTES.md has the rules in full.
 The page uses Stet's look, data table, dialogs, menus, toasts, tooltips and MultiSelect. The week grid and the grid of who is available aren't extra/data_table, since they're pictures of hours, with no rows to sort or turn into cards. Nor is the list of who could help, which has one fixed order and shows five at first. A day's subjects are checkboxes and not a MultiSelect, so that all of them are in view. A lineup isn't extra/sortable, since many orders can't be staffed, so a button steps through those that can.
 
 ## Putting it online
-Stet's pages are experimental, and `stet doc KNOWN.pages` lists their known bugs.
-
-For a hosting service, run `stet release --verify --target x86_64-linux-gnu` and then `stet deploy docker`, which adds a Dockerfile and out/backup. Ship everything in out/, and give it these settings. `stet doc DEPLOY BACKUPS` has the rest.
+For a hosting service, run `stet release --verify --target x86_64-linux-gnu` and then `stet deploy docker`, which adds a Dockerfile and out/backup. Ship everything in out/, and give it these settings.
 - HOST=0.0.0.0 serves other machines, and PORT is 8080 by default. HOSTS lists the names that people call it by, separated by commas, such as notes.example.com or a router's nas.lan or nas.fritz.box. The server refuses any other, apart from an address or a local name such as localhost.
 - STET_BEHIND_PROXY=https says that a proxy in front of it handles TLS. With no proxy, as on a local network, set it to `none`. Passwords and cookies then travel unencrypted.
 - DATA is the folder that it saves in, which has to be on a disk that lasts. After the first start, set DATA_THERE=1, so that it won't start empty if that disk is missing. Back it up with `out/backup --from FOLDER --to NEW_FOLDER`, and never with cp.
