@@ -7,11 +7,11 @@ import ./account { joined, signed_in }
 import ./agendas
 import ./assignments
 import ./candidates { add_candidate, Details, details_of }
-import ./company { Company, Member }
+import ./company { Company, march, Member }
 import ./confirming
 import ./cover
 import ./days
-import ./hours { march }
+import ./hours
 import ./main { play }
 import ./openings
 import ./people { invited }
@@ -54,7 +54,7 @@ test "only recruiters can tell what a colleague's email address is" with scenari
 test "an interviewer can't tell why another declined" with scenarios {
   set_time_limit(10m)
   two_worlds.run(play, worlds => {
-    firm = Company.with_confirmed_day()
+    firm = Company.with_short_day()
     seen = Seen.of(firm.ann.upcoming()[0].assignment)
     _ = worlds.secretly_either(
       owner: firm.ann.client,
@@ -69,7 +69,7 @@ test "an interviewer can't tell why another declined" with scenarios {
 test "an interviewer can't tell their candidate's address, or who else has applied" with scenarios {
   set_time_limit(10m)
   two_worlds.run(play, worlds => {
-    firm = Company.with_confirmed_day()
+    firm = Company.with_short_day()
     _ = worlds.secretly_either(
       owner: firm.rita,
       outsiders: [firm.bo.client],
@@ -83,7 +83,7 @@ test "an interviewer can't tell their candidate's address, or who else has appli
 test "an interviewer can't tell when another is free, or booked" with scenarios {
   set_time_limit(10m)
   two_worlds.run(play, worlds => {
-    firm = Company.with_confirmed_day()
+    firm = Company.with_short_day()
     yuri = add_candidate(firm.rita, "Yuri")
     _ = worlds.secretly_either(
       owner: firm.cy.client,
@@ -102,7 +102,7 @@ test "an interviewer can't tell when another is free, or booked" with scenarios 
 test "someone who is asked for an hour can't tell which candidate it's for" with scenarios {
   set_time_limit(10m)
   two_worlds.run(play, worlds => {
-    firm = Company.with_confirmed_day()
+    firm = Company.with_short_day()
     (yuri, xena) = (add_candidate(firm.rita, "Yuri"), add_candidate(firm.rita, "Xena"))
     _ = worlds.secretly_either(
       owner: firm.rita,

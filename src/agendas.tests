@@ -6,14 +6,9 @@ import ./account { signed_in }
 import ./candidates { add_candidate }
 import ./company { Company, Member, summary }
 import ./main { play }
+import ./screens { shown_lineup }
 
 with scenarios, test_tabs
-
-// Reads a day's card as "10 AM Coding Ann, 11 AM Design Bo".
-pub fn shown_lineup(tab: BrowserTab) -> Text {
-  parts = tab.texts(css(".seat time, .seat .subject-badge, .seat .name"))
-  parts.chunks(3).map(row => row.join(" ")).join(", ")
-}
 
 test "a recruiter plans a day, tries another order and interviewer, and confirms it" {
   play(() => {
@@ -125,7 +120,7 @@ test "a subject that's retired while it's ticked can be unticked" {
 
 test "whichever subjects are retired meanwhile, a day's form keeps each tick in view" {
   play(() => {
-    firm = Company.with_confirmed_day()
+    firm = Company.with_short_day()
     values = firm.rita.send(Server.subjects.add("Values"))
     (tab, admin) = (firm.open(firm.zoe), signed_in("admin"))
     clicks: List<Str> = each(
@@ -156,7 +151,7 @@ test "a lineup that has been adjusted holds still when one of its subjects is re
 
 test "an adjusted repair starts over only if the day changes, and shows everyone's current name" {
   play(() => {
-    (firm, di, admin) = (Company.with_confirmed_day(), Member("Di"), signed_in("admin"))
+    (firm, di, admin) = (Company.with_short_day(), Member("Di"), signed_in("admin"))
     for subject_id in [firm.coding, firm.design] { firm.qualify(di, subject_id) }
     for member in [firm.cy, di] { member.set_free([10, 11]) }
     firm.ann.decline(:date)

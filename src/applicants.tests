@@ -9,17 +9,15 @@ import server/scenarios { kill, start, stored_rows, TestClient, wait }
 import ../share/plans { Plan, Seat }
 import ../share/slots { Slot }
 import ./account { address_of }
+import ./agendas
 import ./candidates { add_candidate, Details, details_of }
-import ./company { Company, summary }
+import ./company { Company, march, Panel, summary }
 import ./confirming
 import ./cover { ask_for, asked_for, help_for }
 import ./days { SubjectIds }
-import ./endings { Panel }
-import ./hours { march }
 import ./main { play, serve, test_settings }
 import ./openings
 import ./people { invited }
-import ./agendas
 
 with scenarios
 
@@ -79,7 +77,7 @@ test "the link comes and goes with the address, whichever of the two has it firs
 
 test "a colleague isn't offered, listed or confirmed as her own interviewer" with test_tabs {
   play(() => {
-    firm = Panel.without_a_day().firm
+    firm = Panel().firm
     tab = firm.rita.open_tab("/candidates")
     tab.click("New candidate")
     tab.type(role(:field, "Name"), "Ann Lee")
@@ -102,7 +100,7 @@ test "a colleague isn't offered, listed or confirmed as her own interviewer" wit
 
 test "her own day and her interviews keep out of each other's hours" {
   play(() => {
-    firm = Panel.without_a_day().firm
+    firm = Panel().firm
     (ann, yuri) = (add_candidate(firm.rita, "Ann"), add_candidate(firm.rita, "Yuri"))
     own_day = plan_day(firm, ann, 10, [firm.design])
     expect suggested(firm, yuri, firm.coding) == [march(2, 11), march(2, 12)]
@@ -119,7 +117,7 @@ test "her own day and her interviews keep out of each other's hours" {
 
 test "a candidate isn't given the address of someone who interviews during their day" {
   play(() => {
-    firm = Panel.without_a_day().firm
+    firm = Panel().firm
     firm.confirm(plan_day(firm, firm.zoe, 10, [firm.coding]))
     expect set_address(firm.rita, firm.zoe, "Ann") fails e
       and e.message
@@ -134,7 +132,7 @@ test "a candidate isn't given the address of someone who interviews during their
 
 test "a refusal names the earliest hour that hasn't begun" {
   play(() => {
-    Panel { firm, manager, .. } = Panel.without_a_day()
+    Panel { firm, manager, .. } = Panel()
     for (name, hour) in [("Xia", time.Hour(12)), ("Yuri", time.Hour(11))] {
       firm.confirm(plan_day(firm, add_candidate(firm.rita, name), hour, [firm.coding]))
     }
@@ -158,7 +156,7 @@ test "a refusal names the earliest hour that hasn't begun" {
 
 test "a request is hidden while its hour is part of her own day" {
   play(() => {
-    firm = Company.with_confirmed_day()
+    firm = Company.with_short_day()
     firm.ann.decline(:date)
     ask_for(firm.rita, firm.zoe, firm.cy, 10)
     own_day = plan_day(firm, add_candidate(firm.rita, "Cy"), 10, [firm.design])
@@ -173,7 +171,7 @@ test "a request is hidden while its hour is part of her own day" {
 
 test "when her day is planned just as she's booked for that hour, only one of them is saved" {
   play(() => {
-    firm = Panel.without_a_day().firm
+    firm = Panel().firm
     (ann, sam) = (add_candidate(firm.rita, "Ann"), invited("Sam", :recruiter).0)
     plan = plan_day(firm, firm.zoe, 10, [firm.coding])
     racing = [
@@ -207,7 +205,7 @@ fn start_with_unlinked_ann() -> u8 {
 
 test "a clash that's already saved stays, and holds up no change that doesn't add to it" {
   scenarios.run(start_with_unlinked_ann, settings: test_settings(), () => {
-    firm = Panel.with_confirmed_day().firm
+    firm = Panel.with_manager_last().firm
     firm.ann.set_free([13])
     firm.confirm(plan_day(firm, add_candidate(firm.rita, "Yuri"), 13, [firm.coding]))
     kill()

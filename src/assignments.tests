@@ -1,12 +1,11 @@
 import tasks
 import test_tabs { css }
 import server/scenarios { becomes_true, wait }
-import ./agendas { shown_lineup }
 import ./candidates { add_candidate }
-import ./company { Company, Member, summary }
+import ./company { Company, march, Member, summary }
 import ./confirming
-import ./hours { march }
 import ./main { play }
+import ./screens { shown_lineup }
 import ./workloads
 
 with scenarios
@@ -30,7 +29,7 @@ test "an interviewer sees only their own interviews, and only once they're confi
 
 test "a repair keeps the times when a replacement is free" {
   play(() => {
-    firm = Company.with_confirmed_day()
+    firm = Company.with_short_day()
     firm.cy.set_free([10, 11])
     firm.ann.decline(each(:hour, :date, :candidate))
     plan = firm.latest(firm.zoe)
@@ -49,7 +48,7 @@ test "a repair keeps the times when a replacement is free" {
 
 test "with no replacement, a repair reorders the day, as far as the decline allows" {
   play(() => {
-    firm = Company.with_confirmed_day()
+    firm = Company.with_short_day()
     (scope, hours_left) = each((Scope.hour, 1), (Scope.date, 0), (Scope.candidate, 2))
     firm.ann.decline(scope)
     expect firm.ann.client.send(Server.hours.week(none)).free.size == hours_left
@@ -60,7 +59,7 @@ test "with no replacement, a repair reorders the day, as far as the decline allo
 
 test "two people who decline at once leave two gaps, which one repair fills" {
   play(() => {
-    (firm, di) = (Company.with_confirmed_day(), Member("Di"))
+    (firm, di) = (Company.with_short_day(), Member("Di"))
     firm.qualify(di, firm.design)
     di.set_free([10, 11])
     firm.cy.set_free([10, 11])
@@ -78,7 +77,7 @@ test "two people who decline at once leave two gaps, which one repair fills" {
 
 test "a booked hour can't be withdrawn, even by declining another on that date" {
   play(() => {
-    firm = Company.with_confirmed_day()
+    firm = Company.with_short_day()
     expect firm.ann.set_free([10], is_free: false) fails e
       and e.message == "You have an interview on Tue, Mar 2 at 10 AM. Decline it first."
     firm.confirm(firm.add_day(add_candidate(firm.rita, "Yuri")))
@@ -90,7 +89,7 @@ test "a booked hour can't be withdrawn, even by declining another on that date" 
 
 test "someone who has declined a date isn't booked on it again, until they mark an hour free" {
   play(() => {
-    firm = Company.with_confirmed_day()
+    firm = Company.with_short_day()
     yuri = add_candidate(firm.rita, "Yuri")
     firm.confirm(firm.add_day(yuri))
     firm.ann.decline(:date)
@@ -111,7 +110,7 @@ test "someone who has declined a date isn't booked on it again, until they mark 
 test "marking another hour doesn't free a declined one, and nor does repeating its week"
     with test_tabs {
   play(() => {
-    firm = Company.with_confirmed_day()
+    firm = Company.with_short_day()
     yuri = add_candidate(firm.rita, "Yuri")
     firm.confirm(firm.add_day(yuri))
     expect summary(firm.latest(yuri).agenda.seats) == "Design: Bo, Coding: Ann"
@@ -130,7 +129,7 @@ test "marking another hour doesn't free a declined one, and nor does repeating i
 
 test "a day that's under way is repaired around the interview that has begun" {
   play(() => {
-    firm = Company.with_confirmed_day()
+    firm = Company.with_short_day()
     for member in [firm.ann, firm.cy] { firm.qualify(member, firm.design) }
     wait(25h)
     expect firm.ann.decline(:hour) fails e and e.message == "That interview has already begun."
@@ -151,7 +150,7 @@ test "a day that's under way is repaired around the interview that has begun" {
 test "an interviewer declines, the recruiter confirms the repair, and the replacement sees it"
     with test_tabs {
   play(() => {
-    firm = Company.with_confirmed_day()
+    firm = Company.with_short_day()
     firm.cy.set_free([10])
     (rita, ann, cy) = (
       firm.open(firm.zoe),
@@ -178,7 +177,7 @@ test "an interviewer declines, the recruiter confirms the repair, and the replac
 test "a repair that moves someone says so, and is withdrawn when a replacement turns up"
     with test_tabs {
   play(() => {
-    firm = Company.with_confirmed_day()
+    firm = Company.with_short_day()
     firm.ann.decline(:hour)
     tab = firm.open(firm.zoe)
     expect shown_lineup(tab) == "10 AM Design Bo, 11 AM Coding Ann"
@@ -197,7 +196,7 @@ test "a repair that moves someone says so, and is withdrawn when a replacement t
 test "an interview is booked in the week, can't be declined once begun, and is then past"
     with test_tabs {
   play(() => {
-    bo = Company.with_confirmed_day().bo.client
+    bo = Company.with_short_day().bo.client
     week = bo.open_tab("/hours")
     expect week.is_disabled("Tue, Mar 2 at 11 AM, booked")
     expect week.texts(css("#hours-left")) == ["1 free hour ahead · UTC time"]
@@ -213,7 +212,7 @@ test "an interview is booked in the week, can't be declined once begun, and is t
 
 test "a repair says whom it releases, and would rather give them another subject" with test_tabs {
   play(() => {
-    (firm, di) = (Company.with_confirmed_day(), Member("Di"))
+    (firm, di) = (Company.with_short_day(), Member("Di"))
     firm.qualify(di, firm.design)
     di.set_free([10])
     firm.cy.set_free([11])
@@ -238,7 +237,7 @@ test "a repair says whom it releases, and would rather give them another subject
 
 test "interviews are listed soonest first, and past ones latest first" with test_tabs {
   play(() => {
-    firm = Company.with_confirmed_day()
+    firm = Company.with_short_day()
     firm.confirm(firm.add_day(add_candidate(firm.rita, "Yuri")))
     tab = firm.bo.client.open_tab("/interviews")
     expect tab.texts(css(".interview h2")) == ["Yuri", "Zoe"]

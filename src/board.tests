@@ -20,7 +20,7 @@ test "each kind of person starts on their own screen" {
 
 test "the schedule has what needs attention first, and the candidates' table has each one's status" {
   play(() => {
-    firm = Company.with_confirmed_day()
+    firm = Company.with_short_day()
     firm.confirm(firm.add_day(add_candidate(firm.rita, "Yuri")))
     firm.cy.set_free([10])
     firm.ann.decline(:hour)

@@ -1,5 +1,5 @@
 // Like rules.tests, these break each rule on purpose.
-import ./hours { march }
+import ./company { march }
 import ./rules { broken_rule, sample, set_day }
 
 // The rule that a recruiter breaks by changing the day at this hour on its date.

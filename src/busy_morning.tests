@@ -11,12 +11,11 @@ import ./agendas
 import ./applicants { set_address }
 import ./assignments { Scope }
 import ./candidates { add_candidate }
-import ./company { Company, Member }
+import ./company { Company, march, Member }
 import ./confirming
 import ./cover { Cover }
 import ./days { SubjectIds }
 import ./history
-import ./hours { march }
 import ./main { play }
 import ./model { Model, Place, Places, subjects_of, Visit }
 import ./openings

@@ -59,7 +59,7 @@ test "an interviewer can't read or change a candidate" {
 test "a candidate is listed with their latest day, and their history goes with them"
     with test_tabs {
   play(() => {
-    firm = Company.with_confirmed_day()
+    firm = Company.with_short_day()
     for day in [9, 4] { firm.add_day(firm.zoe, day) }
     tab = firm.rita.open_tab("/candidates")
     expect tab.has_text(css("tbody"), "Mar 9, 2027")

@@ -1,4 +1,5 @@
-// A small company, which most scenes start from.
+// The people whom most scenes start from, and what they do. Start from a `Company`, from a `Cast`
+// if someone has to be asked for an hour, or from a `Panel` for a third subject.
 import calls { Seen }
 import test_tabs { BrowserTab }
 import time
@@ -10,10 +11,17 @@ import ./assignments { Invitation, Scope }
 import ./candidates { add_candidate }
 import ./confirming
 import ./days { SubjectIds }
-import ./hours { march }
+import ./hours
 import ./people { invited }
 import ./requests
 import ./subjects
+
+// Every scene starts on Monday, March 1, 2027, just after 9 AM in UTC.
+pub fn march(day: Int, hour: time.Hour) -> Slot {
+  Slot { date: time.Date.of(2027, 3, day) else panic("not in March"), hour }
+}
+
+// ## The company
 
 pub data Member { client: TestClient, id: Text, name: Text }
 
@@ -43,12 +51,90 @@ pub fn Company.new() -> Company {
   firm
 }
 
-// Zoe has Coding with Ann on Tuesday at 10, and Design with Bo at 11.
-pub fn Company.with_confirmed_day() -> Company {
+// Zoe's short day is confirmed, as Coding with Ann on Tuesday at 10, and Design with Bo at 11.
+pub fn Company.with_short_day() -> Company {
   firm = Company()
   firm.confirm(firm.add_day(firm.zoe))
   firm
 }
+
+// ## With more people to ask
+
+// Zoe's short day is confirmed. Sam recruits too, and Di, like Cy, covers Coding and has no free
+// hours.
+pub data Cast { firm: Company, sam: TestClient, di: Member }
+
+pub fn Cast.new() -> Cast {
+  (firm, di) = (Company.with_short_day(), Member("Di"))
+  firm.qualify(di, firm.coding)
+  Cast { firm, sam: invited("Sam", :recruiter).0, di }
+}
+
+// Ann has then declined the whole date.
+pub fn Cast.without_ann() -> Cast {
+  cast = Cast()
+  cast.firm.ann.decline(:date)
+  cast
+}
+
+// Sam plans Coding alone for Yuri, whose id is returned.
+pub fn Cast.plan_yuri(self, day: Int = 2) -> Text {
+  yuri = add_candidate(@sam, "Yuri")
+  _ = @sam.send(Server.days.add(yuri, march(day, 10), [@firm.coding]))
+  yuri
+}
+
+// ## With a third subject
+
+pub data Panel { firm: Company, mo: Member, manager: Text }
+
+// Mo covers Manager. He, Ann and Bo are free on Tuesday at 10, 11 and 12.
+pub fn Panel.new() -> Panel {
+  (firm, mo) = (Company(), Member("Mo"))
+  manager = firm.rita.send(Server.subjects.add("Manager"))
+  firm.qualify(mo, manager)
+  for member in [firm.ann, firm.bo, mo] { member.set_free([10, 11, 12]) }
+  Panel { firm, mo, manager }
+}
+
+pub fn Panel.with_short_day() -> Panel {
+  panel = Panel()
+  panel.firm.confirm(panel.firm.add_day(panel.firm.zoe))
+  panel
+}
+
+// Zoe's long day is her short one, and then Manager with Mo at 12. No subject goes last.
+pub fn Panel.with_long_day() -> Panel {
+  Panel { firm, mo, manager } = Panel()
+  _ = firm.rita.send(Server.days.add(firm.zoe, march(2, 10), [firm.coding, firm.design, manager]))
+  firm.confirm(firm.latest(firm.zoe))
+  Panel { firm, mo, manager }
+}
+
+// Rita has ticked Manager, Coding and Design for Zoe at 10, and confirmed nothing yet.
+pub fn Panel.with_planned_day(manager_goes_last: Bool = true) -> Panel {
+  Panel { firm, mo, manager } = Panel()
+  if manager_goes_last { firm.set_last(manager) }
+  _ = firm.rita.send(Server.days.add(firm.zoe, march(2, 10), [manager, firm.coding, firm.design]))
+  Panel { firm, mo, manager }
+}
+
+// That day was confirmed while Manager went last, which made it the long day.
+pub fn Panel.with_manager_last() -> Panel {
+  panel = Panel.with_planned_day()
+  panel.firm.confirm(panel.firm.latest(panel.firm.zoe))
+  panel
+}
+
+// That day was confirmed as it was ticked, and only then was Manager set to go last.
+pub fn Panel.with_manager_first() -> Panel {
+  panel = Panel.with_planned_day(manager_goes_last: false)
+  panel.firm.confirm(panel.firm.latest(panel.firm.zoe))
+  panel.firm.set_last(panel.manager)
+  panel
+}
+
+// ## What a colleague does
 
 pub fn Member.new(name: Str) -> Member {
   (client, id) = invited(name)
@@ -78,6 +164,8 @@ pub fn Member.answer(self, hour: time.Hour, is_free: Bool, day: Int = 2) {
 pub fn Member.taking(self, subject_id: Str) -> Seat {
   Seat { subject_id, subject: "", hue: 1, interviewer: Colleague { id: @id, name: @name } }
 }
+
+// ## What Rita does
 
 pub fn Company.qualify(self, member: Member, subject_id: Str, can_cover: Bool = true) {
   @rita.send(Server.subjects.set_covers(subject_id, member.id, can_cover))

@@ -1,8 +1,8 @@
 import tasks
 import server/scenarios { kill, start, wait }
 import ./candidates { add_candidate }
-import ./company { Company, summary }
-import ./hours { march }
+import ./company { Company, march, summary }
+import ./hours
 import ./main { play }
 
 with scenarios

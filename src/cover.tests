@@ -4,39 +4,15 @@ import test_tabs { BrowserTab, css }
 import time
 import server/scenarios { kill, start, TestClient, wait }
 import ./account { address_of, signed_in }
-import ./candidates
 import ./candidates { add_candidate }
-import ./company { Company, Member }
+import ./company { Cast, Company, march, Member }
 import ./days
-import ./hours { march }
 import ./main { play }
 import ./people { id_of, invited }
+import ./screens { shown_help }
 import ./subjects
 
 with scenarios
-
-// Zoe's day is confirmed. Sam recruits too, and Di, like Cy, covers Coding and has no free hours.
-pub data Cast { firm: Company, sam: TestClient, di: Member }
-
-pub fn Cast.new() -> Cast {
-  (firm, di) = (Company.with_confirmed_day(), Member("Di"))
-  firm.qualify(di, firm.coding)
-  Cast { firm, sam: invited("Sam", :recruiter).0, di }
-}
-
-// Ann has then declined the whole date.
-pub fn Cast.without_ann() -> Cast {
-  cast = Cast()
-  cast.firm.ann.decline(:date)
-  cast
-}
-
-// Sam plans Coding alone for Yuri, whose id is returned.
-pub fn Cast.plan_yuri(self, day: Int = 2) -> Text {
-  yuri = add_candidate(@sam, "Yuri")
-  _ = @sam.send(Server.days.add(yuri, march(day, 10), [@firm.coding]))
-  yuri
-}
 
 // Asks for an hour on Tuesday, for the candidate's day.
 pub fn ask_for(recruiter: TestClient, candidate_id: Str, member: Member, hour: time.Hour) {
@@ -63,10 +39,6 @@ pub fn help_for(firm: Company, candidate_id: Str) -> Text {
   })
 
   "{hours}: {entries.join(", ")}"
-}
-
-pub fn shown_help(tab: BrowserTab) -> Text {
-  tab.texts(css(".help :is(time, .name, .address, .badge)")).join(" ")
 }
 
 test "those who move nobody come first, and then the least busy, and the earliest" {

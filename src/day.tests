@@ -1,4 +1,4 @@
-import ./hours { march }
+import ./company { march }
 import ./model { Place, Places, Visit }
 import ./planner { lineup }
 

@@ -2,14 +2,12 @@ import calls { Edit }
 import random
 import test_tabs { BrowserTab, css }
 import server/scenarios { wait }
-import ./agendas { shown_lineup }
 import ./candidates
-import ./company { Company, Member, summary }
-import ./endings { Panel }
-import ./hours { march }
+import ./company { Company, march, Panel, summary }
+import ./confirming
 import ./main { play }
 import ./people { invited }
-import ./confirming
+import ./screens { open_change_form, shown_lineup, warning }
 
 with scenarios
 
@@ -39,7 +37,7 @@ test "a day that makes no sense is refused, with the reason" {
 
 test "a day that's moved by an hour keeps the interview that still fits" with test_tabs {
   play(() => {
-    firm = Company.with_confirmed_day()
+    firm = Company.with_short_day()
     firm.cy.set_free([12])
     tab = firm.open(firm.zoe)
     tab.click("Day options")
@@ -53,7 +51,7 @@ test "a day that's moved by an hour keeps the interview that still fits" with te
 
 test "someone who is taken off a day isn't proposed for it again" with test_tabs {
   play(() => {
-    firm = Company.with_confirmed_day()
+    firm = Company.with_short_day()
     tab = firm.open(firm.zoe)
     tab.click("Replace Ann")
     tab.click("Take off the day")
@@ -68,7 +66,7 @@ test "someone who is taken off a day isn't proposed for it again" with test_tabs
 
 test "saving a day as it is brings nobody back, and isn't in its history" with test_tabs {
   play(() => {
-    firm = Company.with_confirmed_day()
+    firm = Company.with_short_day()
     tab = firm.open(firm.zoe)
     for target in ["Replace Ann", "Take off the day"] { tab.click(target) }
     events = firm.rita.send(Server.history.for_candidate(firm.zoe))
@@ -90,7 +88,7 @@ test "saving a day as it is brings nobody back, and isn't in its history" with t
 
 test "a real change to a day lets someone who was replaced be proposed again" {
   play(() => {
-    firm = Company.with_confirmed_day()
+    firm = Company.with_short_day()
     firm.rita.send(Server.days.take_off(Seen.of(firm.latest(firm.zoe).agenda), firm.ann.id))
     firm.change(firm.zoe, march(2, 10), [firm.coding])
     expect summary(firm.latest(firm.zoe).proposals[0]) == "Coding: Ann"
@@ -101,7 +99,7 @@ test "a real change to a day lets someone who was replaced be proposed again" {
 
 test "once a day has begun, only the rest of it can be canceled" {
   play(() => {
-    firm = Company.with_confirmed_day()
+    firm = Company.with_short_day()
     seen = Seen.of(firm.latest(firm.zoe).agenda)
     wait(25h)
     expect firm.rita.send(
@@ -114,22 +112,11 @@ test "once a day has begun, only the rest of it can be canceled" {
   })
 }
 
-// Zoe also has Culture with Di at noon.
-fn with_longer_day() -> Company {
-  (firm, di) = (Company(), Member("Di"))
-  culture = firm.rita.send(Server.subjects.add("Culture"))
-  firm.qualify(di, culture)
-  di.set_free([12])
-  _ = firm.rita.send(Server.days.add(firm.zoe, march(2, 10), [firm.coding, firm.design, culture]))
-  firm.confirm(firm.latest(firm.zoe))
-  firm
-}
-
 const advice = "Cancel the rest of the day, and plan the remaining subjects as a new day."
 
 test "a missed day that can't be moved says what to do, while it has hours to come" with test_tabs {
   play(() => {
-    firm = with_longer_day()
+    firm = Panel.with_long_day().firm
     firm.bo.decline(:date)
     wait(25h + 59m)
     tab = firm.open(firm.zoe)
@@ -144,7 +131,7 @@ test "a missed day that can't be moved says what to do, while it has hours to co
 test "a missed day isn't to be canceled if it can be moved, or if its last hour has begun"
     with test_tabs {
   play(() => {
-    (firm, is_movable) = (Company.with_confirmed_day(), each(true, false))
+    (firm, is_movable) = (Company.with_short_day(), each(true, false))
     if is_movable { firm.ann.decline(:date) } else { firm.bo.decline(:date) }
     wait(if is_movable { 25h } else { 26h })
     tab = firm.open(firm.zoe)
@@ -155,7 +142,7 @@ test "a missed day isn't to be canceled if it can be moved, or if its last hour 
 
 test "neither an interviewer nor a page that's behind can change a day" {
   play(() => {
-    firm = Company.with_confirmed_day()
+    firm = Company.with_short_day()
     seen = Seen.of(firm.latest(firm.zoe).agenda)
     firm.ann.decline(:hour)
     for call in [
@@ -171,7 +158,7 @@ test "neither an interviewer nor a page that's behind can change a day" {
 
 test "someone who leaves is taken off their days, and a deleted candidate frees everyone" {
   play(() => {
-    firm = Company.with_confirmed_day()
+    firm = Company.with_short_day()
     firm.rita.send(Server.people.set_disabled(firm.ann.id, true))
     expect summary(firm.latest(firm.zoe).agenda.seats) == "Coding: nobody, Design: Bo"
     expect firm.latest(firm.zoe).stage is :no_repair
@@ -184,24 +171,9 @@ test "someone who leaves is taken off their days, and a deleted candidate frees 
 
 // ## Whom a change releases
 
-pub fn open_change_form(firm: Company) -> BrowserTab {
-  tab = firm.open(firm.zoe)
-  for target in ["Day options", "Change time or subjects"] { tab.click(target) }
-  tab
-}
-
-pub fn warning(tab: BrowserTab) -> Text { tab.texts(css(".releases")).join("") }
-
-// Zoe has Coding with Ann at 10, and Design with Bo at 11.
-fn without_manager() -> Panel {
-  panel = Panel.without_a_day()
-  panel.firm.confirm(panel.firm.add_day(panel.firm.zoe))
-  panel
-}
-
 test "the form names whom saving would release, after each choice" with test_tabs {
   play(() => {
-    Panel { firm, manager, .. } = without_manager()
+    Panel { firm, manager, .. } = Panel.with_short_day()
     firm.set_last(manager)
     tab = open_change_form(firm)
     expect warning(tab) == "If you save, nobody is released."
@@ -220,7 +192,7 @@ test "the form names whom saving would release, after each choice" with test_tab
 
 test "the form tells namesakes apart, and names nobody for what can't be saved" with test_tabs {
   play(() => {
-    firm = Panel.with_confirmed_day().firm
+    firm = Panel.with_manager_last().firm
     _ = firm.bo.client.send(Server.account.rename(Edit.of("Bo", "Cy")))
     tab = open_change_form(firm)
     tab.type("Starting hour", "3 PM")
@@ -235,13 +207,13 @@ test "the form tells namesakes apart, and names nobody for what can't be saved" 
 
 test "the form for a day that isn't confirmed says nothing of releasing" with test_tabs {
   play(() => {
-    expect open_change_form(Panel().firm).count(css(".releases")) == 0
+    expect open_change_form(Panel.with_planned_day().firm).count(css(".releases")) == 0
   })
 }
 
 test "a save that would release someone whom the form didn't name is refused" with test_tabs {
   play(() => {
-    Panel { firm, manager, .. } = without_manager()
+    Panel { firm, manager, .. } = Panel.with_short_day()
     (sam, tab) = (invited("Sam", :recruiter).0, open_change_form(firm))
     events = firm.rita.send(Server.history.for_candidate(firm.zoe))
     tab.click("Manager")
@@ -266,7 +238,7 @@ test "whatever is chosen, and however late the save is, it releases just those w
   seed = each(0..32)
   play(() => {
     var rng = random.new(seed)
-    Panel { firm, mo, manager } = Panel(manager_goes_last: false)
+    Panel { firm, mo, manager } = Panel.with_planned_day(manager_goes_last: false)
     ids = [firm.coding, firm.design, manager, firm.rita.send(Server.subjects.add("Values"))]
     plan = firm.latest(firm.zoe)
     firm.rita.send(Server.confirming.confirm(Seen.of(plan.agenda), plan.proposals[rng.below(6)]))

@@ -5,53 +5,18 @@ import test_tabs { BrowserTab, css }
 import time
 import server/scenarios { becomes_true, kill, start, wait }
 import ../share/plans { Seat }
-import ./agendas { shown_lineup }
 import ./candidates { add_candidate }
-import ./company { Company, Member, summary }
+import ./company { Company, march, Member, Panel, summary }
 import ./confirming
-import ./cover { ask_for, asked_for, help_for, shown_help }
-import ./days { open_change_form, SubjectIds, warning }
-import ./hours { march }
+import ./cover { ask_for, asked_for, help_for }
+import ./days { SubjectIds }
 import ./main { play }
 import ./openings
 import ./people { invited }
+import ./screens { open_change_form, shown_grid, shown_help, shown_lineup, warning }
 import ./subjects
 
 with scenarios
-
-pub data Panel { firm: Company, mo: Member, manager: Text }
-
-// Mo covers Manager. He, Ann and Bo are free on Tuesday at 10, 11 and 12.
-pub fn Panel.without_a_day() -> Panel {
-  (firm, mo) = (Company(), Member("Mo"))
-  manager = firm.rita.send(Server.subjects.add("Manager"))
-  firm.qualify(mo, manager)
-  for member in [firm.ann, firm.bo, mo] { member.set_free([10, 11, 12]) }
-  Panel { firm, mo, manager }
-}
-
-// Rita has then planned Manager, Coding and Design for Zoe at 10.
-pub fn Panel.new(manager_goes_last: Bool = true) -> Panel {
-  Panel { firm, mo, manager } = Panel.without_a_day()
-  if manager_goes_last { firm.set_last(manager) }
-  _ = firm.rita.send(Server.days.add(firm.zoe, march(2, 10), [manager, firm.coding, firm.design]))
-  Panel { firm, mo, manager }
-}
-
-// Zoe has Coding with Ann at 10, Design with Bo at 11, and Manager with Mo at 12.
-pub fn Panel.with_confirmed_day() -> Panel {
-  panel = Panel()
-  panel.firm.confirm(panel.firm.latest(panel.firm.zoe))
-  panel
-}
-
-// Zoe had Manager, Coding and Design confirmed in that order, before Manager went last.
-pub fn Panel.with_manager_first() -> Panel {
-  panel = Panel(manager_goes_last: false)
-  panel.firm.confirm(panel.firm.latest(panel.firm.zoe))
-  panel.firm.set_last(panel.manager)
-  panel
-}
 
 fn orders(firm: Company, candidate_id: Str) -> List<Text> {
   firm.latest(candidate_id).proposals.map(seats => seats.map(it => it.subject).join(", "))
@@ -63,7 +28,7 @@ fn proposals(firm: Company) -> List<Text> {
 
 test "every order ends with the subject that goes last, whichever that is" {
   play(() => {
-    Panel { firm, manager, .. } = Panel()
+    Panel { firm, manager, .. } = Panel.with_planned_day()
     expect orders(firm, firm.zoe) == ["Coding, Design, Manager", "Design, Coding, Manager"]
     _ = firm.rita.send(Server.subjects.rename(manager, Edit.of("Manager", "Boss")))
     firm.rita.send(Server.subjects.set_retired(manager, each(false, true)))
@@ -82,7 +47,7 @@ test "every order ends with the subject that goes last, whichever that is" {
 
 test "a day without that subject is planned as before, and so is one with nothing else" {
   play(() => {
-    Panel { firm, manager, .. } = Panel()
+    Panel { firm, manager, .. } = Panel.with_planned_day()
     (yuri, xia) = (add_candidate(firm.rita, "Yuri"), add_candidate(firm.rita, "Xia"))
     plan = firm.add_day(yuri)
     expect orders(firm, yuri) == ["Coding, Design", "Design, Coding"]
@@ -95,7 +60,7 @@ test "a day without that subject is planned as before, and so is one with nothin
 
 test "a proposal on screen that has the subject earlier says so, and is refused" with test_tabs {
   play(() => {
-    Panel { firm, mo, manager } = Panel(manager_goes_last: false)
+    Panel { firm, mo, manager } = Panel.with_planned_day(manager_goes_last: false)
     (sam, tab) = (invited("Sam", :recruiter).0, firm.open(firm.zoe))
     expect shown_lineup(tab) == "10 AM Manager Mo, 11 AM Coding Ann, 12 PM Design Bo"
     tab.set_network(:late_request(2s))
@@ -116,7 +81,7 @@ test "a proposal on screen that has the subject earlier says so, and is refused"
 
 test "a proposal that already ends with it stays, and the next order is another" with test_tabs {
   play(() => {
-    Panel { firm, manager, .. } = Panel(manager_goes_last: false)
+    Panel { firm, manager, .. } = Panel.with_planned_day(manager_goes_last: false)
     tab = firm.open(firm.zoe)
     for _ in 0..3 { tab.click("Try another order") }
     firm.set_last(manager)
@@ -132,7 +97,7 @@ test "a proposal that already ends with it stays, and the next order is another"
 
 test "a confirmation that races the setting is either saved whole or refused" {
   play(() => {
-    Panel { firm, mo, manager } = Panel(manager_goes_last: false)
+    Panel { firm, mo, manager } = Panel.with_planned_day(manager_goes_last: false)
     (sam, plan) = (invited("Sam", :recruiter).0, firm.latest(firm.zoe))
     calls_made = [
       Server.confirming.confirm(Seen.of(plan.agenda), plan.proposals[0]),
@@ -155,7 +120,7 @@ test "a confirmation that races the setting is either saved whole or refused" {
 
 test "a repair that rearranges the day still ends with that subject" {
   play(() => {
-    firm = Panel.with_confirmed_day().firm
+    firm = Panel.with_manager_last().firm
     expect summary(firm.latest(firm.zoe).agenda.seats) == "Coding: Ann, Design: Bo, Manager: Mo"
     firm.ann.decline(:hour)
     expect proposals(firm) == ["Design: Bo, Coding: Ann, Manager: Mo"]
@@ -219,7 +184,7 @@ fn change(firm: Company, hour: time.Hour, subject_ids: SubjectIds) -> Text {
 
 test "a day that's made longer, or starts later, releases whoever had the subject too early" {
   play(() => {
-    Panel { firm, mo, manager } = Panel.with_confirmed_day()
+    Panel { firm, mo, manager } = Panel.with_manager_last()
     values = firm.rita.send(Server.subjects.add("Values"))
     firm.qualify(firm.cy, values)
     firm.cy.set_free([12, 13])
@@ -243,7 +208,7 @@ test "a day that's made longer, or starts later, releases whoever had the subjec
 
 test "the form warns when the subject's interviewer would be released" with test_tabs {
   play(() => {
-    firm = Panel.with_confirmed_day().firm
+    firm = Panel.with_manager_last().firm
     _ = firm.rita.send(Server.subjects.add("Values"))
     tab = open_change_form(firm)
     tab.click("Values")
@@ -253,7 +218,7 @@ test "the form warns when the subject's interviewer would be released" with test
 
 test "a subject that's added takes the last hour, and only releases someone who has it" {
   play(() => {
-    Panel { firm, manager, .. } = Panel()
+    Panel { firm, manager, .. } = Panel.with_planned_day()
     _ = change(firm, 10, [firm.coding, firm.design])
     firm.confirm(firm.latest(firm.zoe))
     (hour, expected) = each(
@@ -276,15 +241,9 @@ test "a day that has the subject earlier keeps everyone if it's saved as it is, 
 
 // ## When nothing fits
 
-// Reads each row of the grid of who is available as "Coding Ann Nobody -". A dash is ruled out.
-fn shown_grid(tab: BrowserTab) -> List<Text> {
-  cells = tab.texts(css(".shortage :is(.badge, .cell)"))
-  cells.chunks(4).map(row => row.join(" ").replace("Not this hour", "-"))
-}
-
 test "if the subject can't be last, the card says so, and asks for the last hour" with test_tabs {
   play(() => {
-    Panel { firm, mo, manager } = Panel()
+    Panel { firm, mo, manager } = Panel.with_planned_day()
     search = Server.openings.find(add_candidate(firm.rita, "Yuri"), none, march(1, 0).date, [
       manager,
       firm.coding,
@@ -308,7 +267,7 @@ test "if the subject can't be last, the card says so, and asks for the last hour
 
 test "a repair doesn't move the subject earlier, until the setting is taken off" {
   play(() => {
-    Panel { firm, mo, manager } = Panel.with_confirmed_day()
+    Panel { firm, mo, manager } = Panel.with_manager_last()
     mo.decline(:hour)
     expect firm.latest(firm.zoe).stage is :no_repair and help_for(firm, firm.zoe) == "nobody"
     firm.set_last(manager, goes_last: false)
@@ -319,7 +278,7 @@ test "a repair doesn't move the subject earlier, until the setting is taken off"
 
 test "a request is hidden while the setting leaves nothing to take in its hour" {
   play(() => {
-    Panel { firm, manager, .. } = Panel(manager_goes_last: false)
+    Panel { firm, manager, .. } = Panel.with_planned_day(manager_goes_last: false)
     firm.ann.set_free([10, 11, 12], is_free: false)
     expect help_for(firm, firm.zoe) == "1: Ann 10, Cy 10, Ann 11, Cy 11, Ann 12, Cy 12"
     ask_for(firm.rita, firm.zoe, firm.cy, 12)

@@ -7,7 +7,7 @@ import ./main { play }
 
 test "a recruiter reads what has happened, and why someone declined" with scenarios, test_tabs {
   play(() => {
-    firm = Company.with_confirmed_day()
+    firm = Company.with_short_day()
     ann = firm.ann.client.open_tab("/")
     ann.click("Decline Zoe")
     ann.click("I can't make that hour")

@@ -2,14 +2,10 @@ import calls { Edit }
 import test_tabs { css }
 import server/scenarios { anonymous, wait }
 import ./account { joined, signed_in }
+import ./company { march }
 import ./main { play }
 
 with scenarios
-
-// Every scene starts on Monday, March 1, 2027, just after 9 AM in UTC.
-pub fn march(day: Int, hour: time.Hour) -> Slot {
-  Slot { date: time.Date.of(2027, 3, day) else panic("not in March"), hour }
-}
 
 test "each person has their own free hours" {
   play(() => {

@@ -1,6 +1,6 @@
 // No mutation can save rows like these, but a backup or another release could have them.
+import ./company { march }
 import ./day { Interview }
-import ./hours { march }
 import ./rules { broken_rule, sample, set_day }
 
 type Damage =

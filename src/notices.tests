@@ -8,16 +8,15 @@ import server/scenarios {
 import ./account { address_of, signed_in }
 import ./agendas
 import ./candidates
-import ./company { Company, summary }
+import ./company { Cast, Company, march, Panel, summary }
 import ./confirming
-import ./cover { ask_for, asked_for, Cast, help_for }
-import ./days { open_change_form, warning }
-import ./endings { Panel }
-import ./hours { march }
+import ./cover { ask_for, asked_for, help_for }
+import ./days
 import ./main { play }
 import ./people { id_of, invited }
 import ./roles { Role }
 import ./rules
+import ./screens { open_change_form, warning }
 
 with scenarios
 
@@ -61,7 +60,7 @@ test "everyone whom a change affects is mailed, and nobody else" {
 
 test "an interviewer is told, however a recruiter releases them" {
   play(() => {
-    firm = Company.with_confirmed_day()
+    firm = Company.with_short_day()
     wait(30s)
     (seen, since) = (Seen.of(firm.latest(firm.zoe).agenda), checkpoint())
     ways = [
@@ -78,7 +77,7 @@ test "an interviewer is told, however a recruiter releases them" {
 
 test "changing which subject goes last mails nobody, and leaves a confirmed day as it is" {
   play(() => {
-    Panel { firm, mo, manager } = Panel.with_confirmed_day()
+    Panel { firm, mo, manager } = Panel.with_manager_last()
     wait(30s)
     (agenda, since) = (firm.latest(firm.zoe).agenda, checkpoint())
     for (id, goes_last) in [(firm.coding, true), (firm.coding, false), (manager, true)] {
@@ -118,7 +117,7 @@ test "dropping one interview cancels no other, whether or not the day's gap can 
 
 test "someone who no longer recruits isn't told about the days that they planned" {
   play(() => {
-    (firm, admin) = (Company.with_confirmed_day(), signed_in("admin"))
+    (firm, admin) = (Company.with_short_day(), signed_in("admin"))
     admin.send(Server.people.set_role(id_of(admin, "Rita"), :interviewer))
     since = checkpoint()
     firm.ann.decline(:hour)
@@ -141,7 +140,7 @@ test "a mail that an outage held up doesn't bring back an interview that has bee
 
 test "after an outage, a recruiter is asked for a repair only if it's still needed" {
   play(() => {
-    (firm, since) = (Company.with_confirmed_day(), checkpoint())
+    (firm, since) = (Company.with_short_day(), checkpoint())
     set_peer("smtp", :down)
     firm.ann.decline(:hour)
     is_repaired = each(true, false)
@@ -156,7 +155,7 @@ test "after an outage, a recruiter is asked for a repair only if it's still need
 
 test "a recruiter who is demoted while their mail is held up isn't sent it" {
   play(() => {
-    (firm, admin, since) = (Company.with_confirmed_day(), signed_in("admin"), checkpoint())
+    (firm, admin, since) = (Company.with_short_day(), signed_in("admin"), checkpoint())
     set_peer("smtp", :down)
     firm.ann.decline(:hour)
     admin.send(Server.people.set_role(id_of(admin, "Rita"), :interviewer))
@@ -276,8 +275,7 @@ fn set_standing(admin: TestClient, name: Str, standing: Standing) {
 
 test "a decline goes to the day's recruiter, or if she can't repair it, to everyone who can" {
   play(() => {
-    (firm, admin, _) =
-      (Company.with_confirmed_day(), signed_in("admin"), invited("Sam", :recruiter))
+    (firm, admin, _) = (Company.with_short_day(), signed_in("admin"), invited("Sam", :recruiter))
     admin.send(Server.people.invite("Tia", address_of("Tia"), :recruiter))
     standing = each(Standing.all)
     set_standing(admin, "Rita", standing)
@@ -292,8 +290,7 @@ test "a decline goes to the day's recruiter, or if she can't repair it, to every
 
 test "a held-up mail goes to the other recruiters if the day's own is demoted meanwhile" {
   play(() => {
-    (firm, admin, _) =
-      (Company.with_confirmed_day(), signed_in("admin"), invited("Sam", :recruiter))
+    (firm, admin, _) = (Company.with_short_day(), signed_in("admin"), invited("Sam", :recruiter))
     since = checkpoint()
     set_peer("smtp", :down)
     firm.ann.decline(:hour)
@@ -315,7 +312,7 @@ test "whoever comes and goes during an outage, those who can repair a day by the
   seed = each(0..24)
   play(() => {
     var rng = random.new(seed)
-    (firm, admin) = (Company.with_confirmed_day(), signed_in("admin"))
+    (firm, admin) = (Company.with_short_day(), signed_in("admin"))
     names: List<Text> = ["Rita", "Sam", "Tia"]
     for name in ["Sam", "Tia", "Uma"] { _ = invited(name, :recruiter) }
     var standings = Map.of(names, name => (name, Standing.recruiting))
@@ -363,7 +360,7 @@ test "a recruiter's own gap isn't mailed to anyone, unless she has stopped recru
 
 test "nobody stands in for a recruiter once her day has been repaired" {
   play(() => {
-    (firm, admin, since) = (Company.with_confirmed_day(), signed_in("admin"), checkpoint())
+    (firm, admin, since) = (Company.with_short_day(), signed_in("admin"), checkpoint())
     set_peer("smtp", :down)
     firm.ann.decline(:hour)
     firm.confirm(firm.latest(firm.zoe))
@@ -374,7 +371,7 @@ test "nobody stands in for a recruiter once her day has been repaired" {
 
 test "a mailbox that's full or gone doesn't keep a repair from the other recruiters" {
   play(() => {
-    (firm, admin) = (Company.with_confirmed_day(), signed_in("admin"))
+    (firm, admin) = (Company.with_short_day(), signed_in("admin"))
     for name in ["Sam", "Uma"] { _ = invited(name, :recruiter) }
     set_standing(admin, "Rita", :disabled)
     (since, code) = (checkpoint(), each(452, 550))
@@ -395,7 +392,7 @@ fn set_mailbox(name: Str, code: Int, optional: Bool = false) {
 
 test "if the relay refuses the day's recruiter, the others are asked, but not if it only defers" {
   play(() => {
-    (firm, _) = (Company.with_confirmed_day(), invited("Sam", :recruiter))
+    (firm, _) = (Company.with_short_day(), invited("Sam", :recruiter))
     cases: List<(Int, Text, List<Text>)> = [
       (550, "Ann", ["admin", "Sam"]),
       (550, "Sam", ["admin"]),
@@ -412,7 +409,7 @@ test "if the relay refuses the day's recruiter, the others are asked, but not if
 
 test "a refusal that may be the relay's own fault only passes her over if another's mail is taken" {
   play(() => {
-    (firm, _) = (Company.with_confirmed_day(), invited("Sam", :recruiter))
+    (firm, _) = (Company.with_short_day(), invited("Sam", :recruiter))
     (is_only_hers, since) = (each(true, false), checkpoint())
     set_mailbox("Rita", 554)
     if not is_only_hers {
@@ -430,7 +427,7 @@ type Mailbox = working | full | gone
 test "whichever mailboxes are full or gone, a repair reaches those who are to see to it, once" {
   set_time_limit(3m)
   play(() => {
-    (firm, admin) = (Company.with_confirmed_day(), signed_in("admin"))
+    (firm, admin) = (Company.with_short_day(), signed_in("admin"))
     for name in ["Sam", "Tia"] { _ = invited(name, :recruiter) }
     (maker, standing) =
       each(("Ann", Standing.recruiting), ("Tia", Standing.recruiting), ("Ann", Standing.demoted))
@@ -640,7 +637,7 @@ fn mail_to_rita(since: Checkpoint) -> List<Text> {
 
 test "a later decline or cancellation on a missed day is mailed as missed" {
   play(() => {
-    Panel { firm, mo, .. } = Panel.with_confirmed_day()
+    Panel { firm, mo, .. } = Panel.with_manager_last()
     (sam, monday) = (invited("Sam", :recruiter).0, checkpoint())
     firm.ann.decline(:date)
     expect mail_to_rita(monday) == ["Needs repair: Tue, Mar 2 at 10 AM"]
@@ -659,7 +656,7 @@ test "a later decline or cancellation on a missed day is mailed as missed" {
 
 test "that mail goes to the other recruiters when a repair would have" {
   play(() => {
-    (firm, _) = (Company.with_confirmed_day(), invited("Sam", :recruiter))
+    (firm, _) = (Company.with_short_day(), invited("Sam", :recruiter))
     firm.ann.decline(:date)
     wait(25h)
     since = checkpoint()
@@ -678,7 +675,7 @@ test "that mail goes to the other recruiters when a repair would have" {
 
 test "a mail that's held up until its day has been missed says so" {
   play(() => {
-    (firm, since) = (Panel.with_confirmed_day().firm, checkpoint())
+    (firm, since) = (Panel.with_manager_last().firm, checkpoint())
     wait(24h + 30m)
     set_peer("smtp", :down)
     firm.bo.decline(:hour)

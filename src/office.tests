@@ -4,9 +4,8 @@ import server/scenarios { wait }
 import ./account { signed_in }
 import ./assignments
 import ./candidates { add_candidate }
-import ./company { Company }
+import ./company { Company, march }
 import ./days
-import ./hours { march }
 import ./main { play }
 
 fn hour_in(time_zone: Text, moment: Str) -> Slot {
@@ -31,7 +30,7 @@ fn change_zone(name: Str) {
 test "a zone that turns the clock back has to wait until the interviews have begun in it too"
     with scenarios {
   play(() => {
-    firm = Company.with_confirmed_day()
+    firm = Company.with_short_day()
     seen = Seen.of(firm.latest(firm.zoe).agenda)
     bos = Seen.of(firm.bo.upcoming()[0].assignment)
     refusal = "The interview on Tue, Mar 2 at 11 AM has begun, but wouldn't have in that zone. "
@@ -61,7 +60,7 @@ test "a zone that turns the clock back has to wait until the interviews have beg
 test "a zone is accepted before anything has begun, or if it turns the clock forward"
     with scenarios {
   play(() => {
-    firm = Company.with_confirmed_day()
+    firm = Company.with_short_day()
     (time_passing, zone) = each((24h + 30m, "America/Los_Angeles"), (28h, "Europe/Berlin"))
     wait(time_passing)
     change_zone(zone)
@@ -72,7 +71,7 @@ test "a zone is accepted before anything has begun, or if it turns the clock for
 test "a refused zone names the latest hour that has begun with someone booked, on any day"
     with scenarios {
   play(() => {
-    firm = Company.with_confirmed_day()
+    firm = Company.with_short_day()
     firm.cy.set_free([9, 15])
     for (name, hour) in [("Yuri", time.Hour(9)), ("Xena", 15)] {
       id = add_candidate(firm.rita, name)
@@ -92,7 +91,7 @@ test "a refused zone names the latest hour that has begun with someone booked, o
 test "a zone that turns the clock back doesn't free the early hours of a date that was declined"
     with scenarios {
   play(() => {
-    firm = Company.with_confirmed_day()
+    firm = Company.with_short_day()
     firm.ann.set_free([9])
     wait(24h + 30m)
     firm.ann.decline(:date)

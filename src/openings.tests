@@ -1,8 +1,7 @@
 import test_tabs { css }
 import server/scenarios
 import ./candidates { add_candidate }
-import ./company { Company }
-import ./hours { march }
+import ./company { Company, march }
 import ./main { play }
 
 with scenarios
@@ -25,7 +24,7 @@ test "a recruiter picks one of the starting hours that work" with test_tabs {
 
 test "a day's bookings are in the way of other days, but not of itself" {
   play(() => {
-    firm = Company.with_confirmed_day()
+    firm = Company.with_short_day()
     (day_id, yuri, monday) =
       (firm.latest(firm.zoe).agenda.id, add_candidate(firm.rita, "Yuri"), march(1, 0).date)
     coding: SubjectIds = [firm.coding]

@@ -4,8 +4,7 @@ import unicode
 import server/scenarios { TestClient, anonymous, checkpoint, wait }
 import ./account { address_of, mailed_code, signed_in }
 import ./candidates { add_candidate }
-import ./company { Company }
-import ./hours { march }
+import ./company { Company, march }
 import ./main { play }
 import ./people
 import ./reset
@@ -72,7 +71,7 @@ test "an admin can disable another, even the first, but not themselves" with sce
 
 test "two Anns are told apart by their addresses, which aren't copied" with scenarios, test_tabs {
   play(() => {
-    firm = Company.with_confirmed_day()
+    firm = Company.with_short_day()
     _ = firm.cy.client.send(Server.account.rename(Edit.of("Cy", "Ann")))
     firm.cy.set_free([11])
     expect firm.rita.open_tab("/subjects").texts(css(".chip"))

@@ -3,14 +3,13 @@ import tasks
 import test_tabs { css }
 import time
 import server/scenarios { becomes_true, kill, start, wait }
-import ./candidates { add_candidate }
-import ./company { Company, Member, summary }
-import ./cover { ask_for, asked_for, Cast, help_for, history_of }
-import ./days
-import ./hours { march }
-import ./main { play }
-import ./confirming
 import ./board
+import ./candidates { add_candidate }
+import ./company { Cast, Company, march, Member, summary }
+import ./confirming
+import ./cover { ask_for, asked_for, help_for, history_of }
+import ./days
+import ./main { play }
 
 with scenarios
 
@@ -188,7 +187,7 @@ test "declining a date hides its requests, and marking a hidden one's hour close
 
 test "an interview that has begun hides the requests that needed it to move" {
   play(() => {
-    (firm, ed) = (Company.with_confirmed_day(), Member("Ed"))
+    (firm, ed) = (Company.with_short_day(), Member("Ed"))
     firm.qualify(ed, firm.design)
     firm.ann.set_free([11], is_free: false)
     firm.bo.decline(:hour)

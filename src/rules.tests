@@ -2,8 +2,8 @@
 // a rule were weakened or removed.
 import server/private_rows { Private }
 import ./access
+import ./company { march }
 import ./day { Day }
-import ./hours { march }
 import ./planner { lineup }
 import ./state { Candidate, Request, Subject, UserName }
 

@@ -6,7 +6,7 @@ import ./main { play }
 test "the table of people counts the hours that are left in the next two weeks"
     with scenarios, test_tabs {
   play(() => {
-    firm = Company.with_confirmed_day()
+    firm = Company.with_short_day()
     firm.qualify(firm.ann, firm.design)
     for day in [1, 15, 16] { firm.ann.set_free([10, 11], day: day) }
     wait(1h)
