@@ -138,13 +138,12 @@ fn pry_as_bo(firm: Company) {
 
 fn book_cy(firm: Company, candidate_id: Str, hour: time.Hour) -> Reply {
   firm.cy.set_free([hour])
-  _ = firm.rita.send(Server.days.add(candidate_id, march(2, hour), [firm.coding]))
-  plan = firm.latest(candidate_id)
+  plan = firm.plan(candidate_id, [firm.coding], hour: hour)
   firm.rita.post_call(Server.confirming.confirm(Seen.of(plan.agenda), plan.proposals[0]))
 }
 
 fn ask_bo(firm: Company, candidate_id: Str) -> Reply {
-  day_id = copy firm.add_day(candidate_id, day: 3).agenda.id
+  day_id = copy firm.plan_short_day(candidate_id, day: 3).agenda.id
   firm.rita.send(Server.cover.ask(day_id, firm.bo.id, march(3, 10)))
   firm.rita.post_call(Server.cover.ask(day_id, firm.bo.id, march(3, 11)))
 }

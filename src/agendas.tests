@@ -4,7 +4,7 @@ import test_tabs { BrowserTab, css }
 import server/scenarios { becomes_true, wait }
 import ./account { signed_in }
 import ./candidates { add_candidate }
-import ./company { Company, Member, summary }
+import ./company { Company, Member }
 import ./main { play }
 import ./screens { shown_lineup }
 
@@ -37,7 +37,7 @@ test "a recruiter plans a day, tries another order and interviewer, and confirms
     tab.click("Confirm day")
     expect becomes_true(45s, () => tab.is_visible("Confirmed"))
     expect shown_lineup(tab) == "10 AM Design Bo, 11 AM Coding {name}"
-    expect summary(firm.latest(firm.zoe).agenda.seats) == "Design: Bo, Coding: {name}"
+    expect firm.lineup(firm.zoe) == "Design: Bo, Coding: {name}"
     tab.click("Copy agenda")
     expect tab.copied()
       == "Tue, Mar 2 · 10 AM – 12 PM\n10 AM: Design with Bo\n11 AM: Coding with {name}"
@@ -47,7 +47,7 @@ test "a recruiter plans a day, tries another order and interviewer, and confirms
 test "a proposal that's on screen says when its interviewer has become busy" {
   play(() => {
     firm = Company()
-    firm.add_day(firm.zoe)
+    firm.plan_short_day(firm.zoe)
     tab = firm.open(firm.zoe)
     firm.ann.set_free([10], is_free: false)
     wait(3s)
@@ -61,7 +61,7 @@ test "a proposal that's on screen says when its interviewer has become busy" {
 test "a confirmation that's overtaken on its way is refused, with the reason" {
   play(() => {
     firm = Company()
-    firm.add_day(firm.zoe)
+    firm.plan_short_day(firm.zoe)
     tab = firm.open(firm.zoe)
     tab.set_network(:late_request(2s))
     tab.click("Confirm day")
@@ -76,7 +76,7 @@ test "a day that can't be staffed shows why, and gets a proposal when someone fr
     firm.qualify(firm.ann, firm.coding, can_cover: false)
     firm.qualify(firm.ann, firm.design)
     firm.ann.set_free([10], is_free: false)
-    firm.add_day(firm.zoe)
+    firm.plan_short_day(firm.zoe)
     tab = firm.open(firm.zoe)
     expect tab.texts(css(".shortage :is(.badge, .cell)"))
       == ["Coding", "Nobody", "Nobody", "Design", "Bo", "2 people"]
@@ -90,11 +90,11 @@ test "whoever has fewer interviews in that week is proposed" {
     firm = Company()
     for day in [1, 7, 8] {
       for member in [firm.ann, firm.bo] { member.set_free([10, 11], day: day) }
-      firm.confirm(firm.add_day(add_candidate(firm.rita, "On {day}"), day))
+      firm.confirm(firm.plan_short_day(add_candidate(firm.rita, "On {day}"), day))
     }
 
     firm.cy.set_free([10])
-    firm.add_day(firm.zoe)
+    firm.plan_short_day(firm.zoe)
     tab = firm.open(firm.zoe)
     expect shown_lineup(tab) == "10 AM Coding Cy, 11 AM Design Bo"
     tab.click("Interviewer for Coding")
@@ -140,7 +140,7 @@ test "whichever subjects are retired meanwhile, a day's form keeps each tick in 
 test "a lineup that has been adjusted holds still when one of its subjects is renamed" {
   play(() => {
     firm = Company()
-    firm.add_day(firm.zoe)
+    firm.plan_short_day(firm.zoe)
     tab = firm.open(firm.zoe)
     tab.click("Try another order")
     _ = signed_in("admin").send(Server.subjects.rename(firm.coding, Edit.of("Coding", "Code")))

@@ -7,46 +7,16 @@ import server/members
 import server/saved_state
 import server/scenarios { kill, start, stored_rows, TestClient, wait }
 import ../share/plans { Plan, Seat }
-import ../share/slots { Slot }
 import ./account { address_of }
 import ./agendas
-import ./candidates { add_candidate, Details, details_of }
-import ./company { Company, march, Panel, summary }
+import ./candidates { add_candidate, Details, details_of, set_address }
+import ./company { Company, march, Panel }
 import ./confirming
-import ./cover { ask_for, asked_for, help_for }
 import ./days { SubjectIds }
 import ./main { play, serve, test_settings }
-import ./openings
 import ./people { invited }
 
 with scenarios
-
-fn plan_day(
-  firm: Company,
-  candidate_id: Str,
-  hour: time.Hour,
-  subject_ids: SubjectIds,
-) -> ignorable Plan {
-  _ = firm.rita.send(Server.days.add(candidate_id, march(2, hour), subject_ids))
-  firm.latest(candidate_id)
-}
-
-fn change_day(firm: Company, candidate_id: Str, hour: time.Hour, subject_ids: SubjectIds) {
-  seen = Seen.of(firm.latest(candidate_id).agenda)
-  named = seen.value.seats.filter_map(it => it.interviewer?.id)
-  firm.rita.send(Server.days.change(seen, march(2, hour), subject_ids, named))
-}
-
-fn suggested(firm: Company, candidate_id: Str, subject_id: Str) -> List<Slot> {
-  firm.rita.send(Server.openings.find(candidate_id, none, march(2, 0).date, [subject_id]))
-}
-
-// Gives a candidate the address that goes with a name.
-pub fn set_address(recruiter: TestClient, candidate_id: Str, name: Str) {
-  saved = recruiter.send(Server.candidates.one(candidate_id)).details
-  edited = Details { ..saved, email: details_of(name).email }
-  _ = recruiter.send(Server.candidates.update(candidate_id, Edit.of(saved, edited)))
-}
 
 fn link_count() -> Int { stored_rows("applicants").size }
 
@@ -84,13 +54,13 @@ test "a colleague isn't offered, listed or confirmed as her own interviewer" wit
     tab.type(role(:field, "Email"), "ANN@EXAMPLE.COM")
     tab.click("Add candidate")
     ann = copy firm.rita.send(Server.candidates.list())[0].profile.id
-    expect firm.add_day(ann).stage is :no_lineup
-    expect help_for(firm, ann) == "1: Cy 10, Cy 11"
+    expect firm.plan_short_day(ann).stage is :no_lineup
+    expect firm.help_for(ann) == "1: Cy 10, Cy 11"
     expect firm.open(ann).texts(css(".shortage .cell")) == ["Nobody", "Nobody", "Bo", "Bo"]
 
     firm.cy.set_free([10])
     plan = firm.latest(ann)
-    expect plan.proposals.map(seats => summary(seats)) == ["Coding: Cy, Design: Bo"]
+    expect firm.proposals(ann) == ["Coding: Cy, Design: Bo"]
     herself: List<Seat> = [firm.ann.taking(firm.coding), firm.bo.taking(firm.design)]
     expect firm.rita.send(Server.confirming.confirm(Seen.of(plan.agenda), herself)) fails e
       and e.message == "Ann is a candidate on Tue, Mar 2 at 10 AM."
@@ -102,30 +72,30 @@ test "her own day and her interviews keep out of each other's hours" {
   play(() => {
     firm = Panel().firm
     (ann, yuri) = (add_candidate(firm.rita, "Ann"), add_candidate(firm.rita, "Yuri"))
-    own_day = plan_day(firm, ann, 10, [firm.design])
-    expect suggested(firm, yuri, firm.coding) == [march(2, 11), march(2, 12)]
+    firm.plan(ann, [firm.design])
+    expect firm.suggested(yuri, [firm.coding]) == [march(2, 11), march(2, 12)]
 
-    firm.rita.send(Server.days.cancel(Seen.of(own_day.agenda)))
-    firm.confirm(plan_day(firm, yuri, 10, [firm.coding]))
-    expect suggested(firm, ann, firm.design) == [march(2, 11), march(2, 12)]
+    firm.cancel(ann)
+    firm.confirm(firm.plan(yuri, [firm.coding]))
+    expect firm.suggested(ann, [firm.design]) == [march(2, 11), march(2, 12)]
     refusal = "This candidate is booked as an interviewer on Tue, Mar 2 at 10 AM."
-    expect plan_day(firm, ann, 10, [firm.design]) fails e and e.message == refusal
-    plan_day(firm, ann, 11, [firm.design])
-    expect change_day(firm, ann, 10, [firm.design]) fails e and e.message == refusal
+    expect firm.plan(ann, [firm.design]) fails e and e.message == refusal
+    firm.plan(ann, [firm.design], hour: 11)
+    expect firm.change(ann, [firm.design]) fails e and e.message == refusal
   })
 }
 
 test "a candidate isn't given the address of someone who interviews during their day" {
   play(() => {
     firm = Panel().firm
-    firm.confirm(plan_day(firm, firm.zoe, 10, [firm.coding]))
+    firm.confirm(firm.plan(firm.zoe, [firm.coding]))
     expect set_address(firm.rita, firm.zoe, "Ann") fails e
       and e.message
         == "That's the address of a colleague who interviews on Tue, Mar 2 at 10 AM, "
           + "during this candidate's day."
     expect firm.rita.send(Server.candidates.one(firm.zoe)).details == details_of("Zoe")
 
-    firm.rita.send(Server.days.take_off(Seen.of(firm.latest(firm.zoe).agenda), firm.ann.id))
+    firm.take_off(firm.zoe, firm.ann)
     set_address(firm.rita, firm.zoe, "Ann")
   })
 }
@@ -134,16 +104,16 @@ test "a refusal names the earliest hour that hasn't begun" {
   play(() => {
     Panel { firm, manager, .. } = Panel()
     for (name, hour) in [("Xia", time.Hour(12)), ("Yuri", time.Hour(11))] {
-      firm.confirm(plan_day(firm, add_candidate(firm.rita, name), hour, [firm.coding]))
+      firm.confirm(firm.plan(add_candidate(firm.rita, name), [firm.coding], hour: hour))
     }
 
     ann = add_candidate(firm.rita, "Ann")
-    expect plan_day(firm, ann, 10, [firm.coding, firm.design, manager]) fails e
+    expect firm.plan(ann, [firm.coding, firm.design, manager]) fails e
       and e.message.contains("11 AM")
     set_address(firm.rita, ann, "Someone else")
 
-    plan_day(firm, firm.zoe, 12, [firm.design])
-    plan_day(firm, firm.zoe, 10, [firm.design, manager])
+    firm.plan(firm.zoe, [firm.design], hour: 12)
+    firm.plan(firm.zoe, [firm.design, manager])
     wait(25h)
     for hour in ["11 AM", "12 PM"] {
       expect set_address(firm.rita, firm.zoe, "Ann") fails e and e.message.contains(hour)
@@ -158,13 +128,14 @@ test "a request is hidden while its hour is part of her own day" {
   play(() => {
     firm = Company.with_short_day()
     firm.ann.decline(:date)
-    ask_for(firm.rita, firm.zoe, firm.cy, 10)
-    own_day = plan_day(firm, add_candidate(firm.rita, "Cy"), 10, [firm.design])
-    expect help_for(firm, firm.zoe) == "1: Cy 11"
-    expect firm.cy.requests() == [] and asked_for(firm, firm.zoe) == ""
+    firm.ask(firm.zoe, firm.cy, 10)
+    cy = add_candidate(firm.rita, "Cy")
+    firm.plan(cy, [firm.design])
+    expect firm.help_for(firm.zoe) == "1: Cy 11"
+    expect firm.cy.requests() == [] and firm.asked_for(firm.zoe) == ""
     expect firm.cy.answer(10, true) fails e and e.message == "That request is no longer open."
 
-    firm.rita.send(Server.days.cancel(Seen.of(own_day.agenda)))
+    firm.cancel(cy)
     expect firm.cy.requests() == [march(2, 10)]
   })
 }
@@ -173,7 +144,7 @@ test "when her day is planned just as she's booked for that hour, only one of th
   play(() => {
     firm = Panel().firm
     (ann, sam) = (add_candidate(firm.rita, "Ann"), invited("Sam", :recruiter).0)
-    plan = plan_day(firm, firm.zoe, 10, [firm.coding])
+    plan = firm.plan(firm.zoe, [firm.coding])
     racing = [
       firm.rita.new_call(Server.confirming.confirm(Seen.of(plan.agenda), plan.proposals[0])),
       sam.new_call(Server.days.add(ann, march(2, 10), [firm.design])),
@@ -207,7 +178,7 @@ test "a clash that's already saved stays, and holds up no change that doesn't ad
   scenarios.run(start_with_unlinked_ann, settings: test_settings(), () => {
     firm = Panel.with_manager_last().firm
     firm.ann.set_free([13])
-    firm.confirm(plan_day(firm, add_candidate(firm.rita, "Yuri"), 13, [firm.coding]))
+    firm.confirm(firm.plan(add_candidate(firm.rita, "Yuri"), [firm.coding], hour: 13))
     kill()
     start([])
     expect link_count() == 1 and firm.latest(firm.zoe).stage is :confirmed
@@ -218,13 +189,13 @@ test "a clash that's already saved stays, and holds up no change that doesn't ad
       position: "Lead",
     })))
 
-    expect change_day(firm, firm.zoe, 12, [firm.coding, firm.design]) fails e
+    expect firm.change(firm.zoe, [firm.coding, firm.design], hour: 12) fails e
       and e.message.contains("1 PM")
-    change_day(firm, firm.zoe, 10, [firm.coding, firm.design])
+    firm.change(firm.zoe, [firm.coding, firm.design])
     firm.bo.decline(:date)
     firm.qualify(firm.cy, firm.design)
     firm.cy.set_free([11])
     firm.confirm(firm.latest(firm.zoe))
-    expect summary(firm.latest(firm.zoe).agenda.seats) == "Coding: Ann, Design: Cy"
+    expect firm.lineup(firm.zoe) == "Coding: Ann, Design: Cy"
   })
 }

@@ -2,7 +2,7 @@ import tasks
 import test_tabs { css }
 import server/scenarios { becomes_true, wait }
 import ./candidates { add_candidate }
-import ./company { Company, march, Member, summary }
+import ./company { Company, march, Member }
 import ./confirming
 import ./main { play }
 import ./screens { shown_lineup }
@@ -13,7 +13,7 @@ with scenarios
 test "an interviewer sees only their own interviews, and only once they're confirmed" {
   play(() => {
     firm = Company()
-    plan = firm.add_day(firm.zoe)
+    plan = firm.plan_short_day(firm.zoe)
     expect firm.bo.upcoming().is_empty()
     firm.confirm(plan)
     [bos] = firm.bo.upcoming() else panic("Bo has just one")
@@ -34,7 +34,7 @@ test "a repair keeps the times when a replacement is free" {
     firm.ann.decline(each(:hour, :date, :candidate))
     plan = firm.latest(firm.zoe)
     expect plan.stage is :to_repair and firm.ann.upcoming().is_empty()
-    expect plan.proposals.map(seats => summary(seats)) == ["Coding: Cy, Design: Bo"]
+    expect firm.proposals(firm.zoe) == ["Coding: Cy, Design: Bo"]
 
     reordering = Server.confirming.confirm(Seen.of(plan.agenda), [
       firm.bo.taking(firm.design),
@@ -52,8 +52,7 @@ test "with no replacement, a repair reorders the day, as far as the decline allo
     (scope, hours_left) = each((Scope.hour, 1), (Scope.date, 0), (Scope.candidate, 2))
     firm.ann.decline(scope)
     expect firm.ann.client.send(Server.hours.week(none)).free.size == hours_left
-    proposed = firm.latest(firm.zoe).proposals.map(seats => summary(seats)).join("; ")
-    expect proposed == if scope is :hour { "Design: Bo, Coding: Ann" } else { "" }
+    expect firm.proposals(firm.zoe) == if scope is :hour { ["Design: Bo, Coding: Ann"] } else { [] }
   })
 }
 
@@ -69,9 +68,8 @@ test "two people who decline at once leave two gaps, which one repair fills" {
       firm.bo.decline(:date)
     })
 
-    plan = firm.latest(firm.zoe)
-    expect summary(plan.agenda.seats) == "Coding: nobody, Design: nobody"
-    expect plan.proposals.map(seats => summary(seats)) == ["Coding: Cy, Design: Di"]
+    expect firm.lineup(firm.zoe) == "Coding: nobody, Design: nobody"
+    expect firm.proposals(firm.zoe) == ["Coding: Cy, Design: Di"]
   })
 }
 
@@ -80,7 +78,7 @@ test "a booked hour can't be withdrawn, even by declining another on that date" 
     firm = Company.with_short_day()
     expect firm.ann.set_free([10], is_free: false) fails e
       and e.message == "You have an interview on Tue, Mar 2 at 10 AM. Decline it first."
-    firm.confirm(firm.add_day(add_candidate(firm.rita, "Yuri")))
+    firm.confirm(firm.plan_short_day(add_candidate(firm.rita, "Yuri")))
     firm.ann.decline(:date)
     week = firm.ann.client.send(Server.hours.week(none))
     expect week.free == [march(2, 11)] and week.booked == [march(2, 11)]
@@ -91,19 +89,19 @@ test "someone who has declined a date isn't booked on it again, until they mark 
   play(() => {
     firm = Company.with_short_day()
     yuri = add_candidate(firm.rita, "Yuri")
-    firm.confirm(firm.add_day(yuri))
+    firm.confirm(firm.plan_short_day(yuri))
     firm.ann.decline(:date)
 
     // This releases her from 11 AM.
-    firm.rita.send(Server.days.cancel(Seen.of(firm.latest(yuri).agenda)))
-    expect firm.latest(firm.zoe).proposals.map(seats => summary(seats)) == []
+    firm.cancel(yuri)
+    expect firm.proposals(firm.zoe) == []
     expect firm.ann.client.send(Server.hours.week(none)).free == []
     loads = firm.rita.send(Server.workloads.list())
     expect loads.first_where(it => it.person_id == firm.ann.id)?.free_hours == 0
 
     firm.ann.set_free([11])
     firm.confirm(firm.latest(firm.zoe))
-    expect summary(firm.latest(firm.zoe).agenda.seats) == "Design: Bo, Coding: Ann"
+    expect firm.lineup(firm.zoe) == "Design: Bo, Coding: Ann"
   })
 }
 
@@ -112,10 +110,10 @@ test "marking another hour doesn't free a declined one, and nor does repeating i
   play(() => {
     firm = Company.with_short_day()
     yuri = add_candidate(firm.rita, "Yuri")
-    firm.confirm(firm.add_day(yuri))
-    expect summary(firm.latest(yuri).agenda.seats) == "Design: Bo, Coding: Ann"
+    firm.confirm(firm.plan_short_day(yuri))
+    expect firm.lineup(yuri) == "Design: Bo, Coding: Ann"
     firm.ann.decline(:date)
-    firm.rita.send(Server.days.cancel(Seen.of(firm.latest(yuri).agenda)))
+    firm.cancel(yuri)
 
     firm.ann.set_free([12])
     expect firm.ann.client.send(Server.hours.week(none)).free == [march(2, 12)]
@@ -238,7 +236,7 @@ test "a repair says whom it releases, and would rather give them another subject
 test "interviews are listed soonest first, and past ones latest first" with test_tabs {
   play(() => {
     firm = Company.with_short_day()
-    firm.confirm(firm.add_day(add_candidate(firm.rita, "Yuri")))
+    firm.confirm(firm.plan_short_day(add_candidate(firm.rita, "Yuri")))
     tab = firm.bo.client.open_tab("/interviews")
     expect tab.texts(css(".interview h2")) == ["Yuri", "Zoe"]
     expect tab.is_visible("2 interviews coming up · UTC time")

@@ -21,12 +21,12 @@ test "each kind of person starts on their own screen" {
 test "the schedule has what needs attention first, and the candidates' table has each one's status" {
   play(() => {
     firm = Company.with_short_day()
-    firm.confirm(firm.add_day(add_candidate(firm.rita, "Yuri")))
+    firm.confirm(firm.plan_short_day(add_candidate(firm.rita, "Yuri")))
     firm.cy.set_free([10])
     firm.ann.decline(:hour)
     for member in [firm.ann, firm.bo] { member.set_free([10, 11], day: 4) }
     for (name, day) in [("Xia", 4), ("Wes", 4), ("Vi", 1)] {
-      firm.add_day(add_candidate(firm.rita, name), day)
+      firm.plan_short_day(add_candidate(firm.rita, name), day)
     }
 
     _ = add_candidate(firm.rita, "Uma")

@@ -8,9 +8,8 @@ import server/scenarios { wait }
 import ../share/plans { Plan, Seat }
 import ./account { address_of }
 import ./agendas
-import ./applicants { set_address }
 import ./assignments { Scope }
-import ./candidates { add_candidate }
+import ./candidates { add_candidate, set_address }
 import ./company { Company, march, Member }
 import ./confirming
 import ./cover { Cover }

@@ -16,6 +16,13 @@ pub fn add_candidate(recruiter: TestClient, name: Str) -> Text {
   recruiter.send(Server.candidates.add(details_of(name)))
 }
 
+// Gives a candidate the address that goes with a name.
+pub fn set_address(recruiter: TestClient, candidate_id: Str, name: Str) {
+  saved = recruiter.send(Server.candidates.one(candidate_id)).details
+  edited = Details { ..saved, email: details_of(name).email }
+  _ = recruiter.send(Server.candidates.update(candidate_id, Edit.of(saved, edited)))
+}
+
 test "a recruiter adds, edits and deletes a candidate" with test_tabs {
   play(() => {
     admin = signed_in("admin")
@@ -60,15 +67,13 @@ test "a candidate is listed with their latest day, and their history goes with t
     with test_tabs {
   play(() => {
     firm = Company.with_short_day()
-    for day in [9, 4] { firm.add_day(firm.zoe, day) }
+    for day in [9, 4] { firm.plan_short_day(firm.zoe, day) }
     tab = firm.rita.open_tab("/candidates")
     expect tab.has_text(css("tbody"), "Mar 9, 2027")
       and tab.texts(css("td .badge")) == ["No lineup fits"]
 
     expect firm.rita.send(Server.history.for_candidate(firm.zoe)).size == 4
-    firm.rita.send(
-      Server.candidates.delete(Seen.of(firm.rita.send(Server.candidates.one(firm.zoe))))
-    )
+    firm.delete(firm.zoe)
     expect firm.rita.send(Server.history.for_candidate(firm.zoe)).is_empty()
   })
 }

@@ -10,8 +10,11 @@ import ./agendas
 import ./assignments { Invitation, Scope }
 import ./candidates { add_candidate }
 import ./confirming
+import ./cover
 import ./days { SubjectIds }
+import ./history
 import ./hours
+import ./openings
 import ./people { invited }
 import ./requests
 import ./subjects
@@ -54,7 +57,7 @@ pub fn Company.new() -> Company {
 // Zoe's short day is confirmed, as Coding with Ann on Tuesday at 10, and Design with Bo at 11.
 pub fn Company.with_short_day() -> Company {
   firm = Company()
-  firm.confirm(firm.add_day(firm.zoe))
+  firm.confirm(firm.plan_short_day(firm.zoe))
   firm
 }
 
@@ -80,7 +83,7 @@ pub fn Cast.without_ann() -> Cast {
 // Sam plans Coding alone for Yuri, whose id is returned.
 pub fn Cast.plan_yuri(self, day: Int = 2) -> Text {
   yuri = add_candidate(@sam, "Yuri")
-  _ = @sam.send(Server.days.add(yuri, march(day, 10), [@firm.coding]))
+  @firm.run_by(@sam).plan(yuri, [@firm.coding], day: day)
   yuri
 }
 
@@ -99,15 +102,14 @@ pub fn Panel.new() -> Panel {
 
 pub fn Panel.with_short_day() -> Panel {
   panel = Panel()
-  panel.firm.confirm(panel.firm.add_day(panel.firm.zoe))
+  panel.firm.confirm(panel.firm.plan_short_day(panel.firm.zoe))
   panel
 }
 
 // Zoe's long day is her short one, and then Manager with Mo at 12. No subject goes last.
 pub fn Panel.with_long_day() -> Panel {
   Panel { firm, mo, manager } = Panel()
-  _ = firm.rita.send(Server.days.add(firm.zoe, march(2, 10), [firm.coding, firm.design, manager]))
-  firm.confirm(firm.latest(firm.zoe))
+  firm.confirm(firm.plan(firm.zoe, [firm.coding, firm.design, manager]))
   Panel { firm, mo, manager }
 }
 
@@ -115,7 +117,7 @@ pub fn Panel.with_long_day() -> Panel {
 pub fn Panel.with_planned_day(manager_goes_last: Bool = true) -> Panel {
   Panel { firm, mo, manager } = Panel()
   if manager_goes_last { firm.set_last(manager) }
-  _ = firm.rita.send(Server.days.add(firm.zoe, march(2, 10), [manager, firm.coding, firm.design]))
+  firm.plan(firm.zoe, [manager, firm.coding, firm.design])
   Panel { firm, mo, manager }
 }
 
@@ -166,6 +168,12 @@ pub fn Member.taking(self, subject_id: Str) -> Seat {
 }
 
 // ## What Rita does
+// Where these take a candidate's id, they're about that candidate's latest day.
+
+// The same company, with another recruiter in Rita's place.
+pub fn Company.run_by(self, recruiter: TestClient) -> Company {
+  Company { ..self, rita: recruiter }
+}
 
 pub fn Company.qualify(self, member: Member, subject_id: Str, can_cover: Bool = true) {
   @rita.send(Server.subjects.set_covers(subject_id, member.id, can_cover))
@@ -175,30 +183,19 @@ pub fn Company.set_last(self, subject_id: Str, goes_last: Bool = true) {
   @rita.send(Server.subjects.set_goes_last(subject_id, goes_last))
 }
 
-// Plans Coding and Design.
-pub fn Company.add_day(
+pub fn Company.plan(
   self,
   candidate_id: Str,
-  day: Int = 2,
+  subject_ids: SubjectIds,
   hour: time.Hour = 10,
+  day: Int = 2,
 ) -> ignorable Plan {
-  _ = @rita.send(Server.days.add(candidate_id, march(day, hour), [@coding, @design]))
+  _ = @rita.send(Server.days.add(candidate_id, march(day, hour), subject_ids))
   @latest(candidate_id)
 }
 
-// Changes the candidate's latest day as the form would, naming whoever it releases.
-pub fn Company.change(self, candidate_id: Str, start: Slot, subject_ids: SubjectIds) {
-  agenda = @latest(candidate_id).agenda
-  named = @rita.send(Server.days.releases(agenda.id, start, subject_ids)).map(it => it.id)
-  @rita.send(Server.days.change(Seen.of(agenda), start, subject_ids, named))
-}
-
-pub fn Company.latest(self, candidate_id: Str) -> Plan {
-  copy @rita.send(Server.agendas.for_candidate(candidate_id))[0]
-}
-
-pub fn Company.open(self, candidate_id: Str) -> BrowserTab {
-  @rita.open_tab("/candidates/{candidate_id}")
+pub fn Company.plan_short_day(self, candidate_id: Str, day: Int = 2) -> ignorable Plan {
+  @plan(candidate_id, [@coding, @design], day: day)
 }
 
 // Confirms the best proposal.
@@ -206,6 +203,93 @@ pub fn Company.confirm(self, plan: Plan) {
   @rita.send(Server.confirming.confirm(Seen.of(plan.agenda), plan.proposals[0]))
 }
 
-pub fn summary(seats: [Seat]) -> Text {
+// Changes a day as the form would, naming whoever it releases.
+pub fn Company.change(
+  self,
+  candidate_id: Str,
+  subject_ids: SubjectIds,
+  hour: time.Hour = 10,
+  day: Int = 2,
+) {
+  (seen, start) = (Seen.of(@latest(candidate_id).agenda), march(day, hour))
+  released = @rita.send(Server.days.releases(seen.value.id, start, subject_ids)) catch refusal {
+    // The form can be sent all the same, so saving has to be refused too.
+    expect @rita.send(Server.days.change(seen, start, subject_ids, [])) fails e
+      and e.message == refusal.message
+    fail refusal
+  }
+
+  @rita.send(Server.days.change(seen, start, subject_ids, released.map(it => it.id)))
+}
+
+pub fn Company.take_off(self, candidate_id: Str, member: Member) {
+  @rita.send(Server.days.take_off(Seen.of(@latest(candidate_id).agenda), member.id))
+}
+
+pub fn Company.cancel(self, candidate_id: Str) {
+  @rita.send(Server.days.cancel(Seen.of(@latest(candidate_id).agenda)))
+}
+
+pub fn Company.delete(self, candidate_id: Str) {
+  @rita.send(Server.candidates.delete(Seen.of(@rita.send(Server.candidates.one(candidate_id)))))
+}
+
+pub fn Company.ask(self, candidate_id: Str, member: Member, hour: time.Hour, day: Int = 2) {
+  @rita.send(Server.cover.ask(@latest(candidate_id).agenda.id, member.id, march(day, hour)))
+}
+
+// ## What Rita sees
+
+pub fn Company.open(self, candidate_id: Str) -> BrowserTab {
+  @rita.open_tab("/candidates/{candidate_id}")
+}
+
+pub fn Company.latest(self, candidate_id: Str) -> Plan {
+  copy @rita.send(Server.agendas.for_candidate(candidate_id))[0]
+}
+
+// Reads what's saved as "Coding: nobody, Design: Bo".
+pub fn Company.lineup(self, candidate_id: Str) -> Text {
+  summary(@latest(candidate_id).agenda.seats)
+}
+
+// Reads each proposal in the same way, with the best first.
+pub fn Company.proposals(self, candidate_id: Str) -> List<Text> {
+  @latest(candidate_id).proposals.map(seats => summary(seats))
+}
+
+fn summary(seats: [Seat]) -> Text {
   seats.map(seat => "{seat.subject}: {seat.interviewer?.name else "nobody"}").join(", ")
+}
+
+// This week's starting hours for a new day, or for changing the one that has `day_id`.
+pub fn Company.suggested(
+  self,
+  candidate_id: Str,
+  subject_ids: SubjectIds,
+  day_id: Text? = none,
+) -> List<Slot> {
+  @rita.send(Server.openings.find(candidate_id, day_id, march(1, 0).date, subject_ids))
+}
+
+// Reads who could help as "1: Cy 10*, Cy 11", after the shortfall. A star is "Nobody moves".
+pub fn Company.help_for(self, candidate_id: Str) -> Text {
+  [sent] = @rita.send(Server.cover.for_candidate(candidate_id)) else return "no list"
+  hours = sent.help.shortfall else return "nobody"
+  entries = sent.help.helpers.map(it => {
+    Text("{it.person.name} {it.slot.hour}{if it.moves_nobody { "*" } else { "" }}")
+  })
+
+  "{hours}: {entries.join(", ")}"
+}
+
+// Reads the waiting requests on all of a candidate's cards as "Cy 10, Di 10".
+pub fn Company.asked_for(self, candidate_id: Str) -> Text {
+  all = @rita.send(Server.cover.for_candidate(candidate_id)).flat_map(it => it.asked)
+  all.map(it => Text("{it.person.name} {it.slot.hour}")).join(", ")
+}
+
+// The oldest entry comes first.
+pub fn Company.history_of(self, candidate_id: Str) -> List<Text> {
+  @rita.send(Server.history.for_candidate(candidate_id)).map(it => it.text).reversed()
 }

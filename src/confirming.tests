@@ -1,7 +1,7 @@
 import tasks
 import server/scenarios { kill, start, wait }
 import ./candidates { add_candidate }
-import ./company { Company, march, summary }
+import ./company { Company, march }
 import ./hours
 import ./main { play }
 
@@ -11,7 +11,7 @@ test "a proposal fits people's hours, and is confirmed once, even across a resta
   play(() => {
     firm = Company()
     firm.ann.set_free([10], is_free: false)
-    plan = firm.add_day(firm.zoe)
+    plan = firm.plan_short_day(firm.zoe)
     expect plan.stage is :to_confirm and plan.proposals.size == 1
 
     same_call = firm.rita.with_header("idempotency-key", "k1")
@@ -21,7 +21,7 @@ test "a proposal fits people's hours, and is confirmed once, even across a resta
     start([])
     same_call.send(confirming)
     expect firm.rita.send(confirming) fails e and e.code == "changed_elsewhere"
-    expect summary(firm.latest(firm.zoe).agenda.seats) == "Design: Bo, Coding: Ann"
+    expect firm.lineup(firm.zoe) == "Design: Bo, Coding: Ann"
     expect firm.latest(firm.zoe).stage is :confirmed
   })
 }
@@ -31,11 +31,11 @@ type Mishap = withdraws_hour | is_booked | is_unqualified | is_too_late
 test "a proposal can't be confirmed once one of its interviewers isn't available" {
   play(() => {
     firm = Company()
-    plan = firm.add_day(firm.zoe)
+    plan = firm.plan_short_day(firm.zoe)
     var message: Text = "Ann is no longer free on Tue, Mar 2 at 10 AM."
     match each(Mishap.withdraws_hour, :is_booked, :is_unqualified, :is_too_late) {
       :withdraws_hour => firm.ann.set_free([10], is_free: false)
-      :is_booked => firm.confirm(firm.add_day(add_candidate(firm.rita, "Yuri")))
+      :is_booked => firm.confirm(firm.plan_short_day(add_candidate(firm.rita, "Yuri")))
       :is_unqualified => {
         firm.qualify(firm.ann, firm.coding, can_cover: false)
         message = "Ann doesn't cover Coding."
@@ -54,7 +54,7 @@ test "a proposal can't be confirmed once one of its interviewers isn't available
 test "of three days that race for the same people, exactly one is confirmed" {
   play(() => {
     firm = Company()
-    plans = ["Vi", "Wes", "Yuri"].map(name => firm.add_day(add_candidate(firm.rita, name)))
+    plans = ["Vi", "Wes", "Yuri"].map(name => firm.plan_short_day(add_candidate(firm.rita, name)))
     confirmations =
       plans.map(plan => Server.confirming.confirm(Seen.of(plan.agenda), plan.proposals[0]))
     simulate(only: [], () => {
@@ -67,7 +67,7 @@ test "of three days that race for the same people, exactly one is confirmed" {
 test "of a confirmation and the withdrawal of one of its hours, exactly one succeeds" {
   play(() => {
     firm = Company()
-    plan = firm.add_day(firm.zoe)
+    plan = firm.plan_short_day(firm.zoe)
     simulate(only: [], () => {
       replies = tasks.map_index(2, i => if i == 0 {
         firm.rita.post_call(Server.confirming.confirm(Seen.of(plan.agenda), plan.proposals[0]))
@@ -89,7 +89,7 @@ test "of two days that race to bring a candidate the same people, exactly one is
     firm = Company()
     for member in [firm.ann, firm.bo] { member.set_free([10, 11], day: 3) }
     confirmations = [2, 3]
-      .map(day => firm.add_day(firm.zoe, day))
+      .map(day => firm.plan_short_day(firm.zoe, day))
       .map(plan => Server.confirming.confirm(Seen.of(plan.agenda), plan.proposals[0]))
     simulate(only: [], () => {
       replies = tasks.map_index(2, i => firm.rita.post_call(confirmations[i]))
@@ -104,7 +104,7 @@ test "a lineup that's made by hand follows the same rules" {
     firm = Company()
     firm.qualify(firm.ann, firm.design)
     firm.cy.set_free([11])
-    seen = Seen.of(firm.add_day(firm.zoe).agenda)
+    seen = Seen.of(firm.plan_short_day(firm.zoe).agenda)
     Company { ann, bo, cy, coding, design, .. } = firm
     mistakes: List<(List<Seat>, Text)> = [
       ([ann.taking(coding)], "covered exactly once"),
@@ -132,9 +132,9 @@ test "a lineup that's made by hand follows the same rules" {
 test "nobody meets a candidate again on a second day" {
   play(() => {
     firm = Company()
-    first = firm.add_day(firm.zoe)
+    first = firm.plan_short_day(firm.zoe)
     for member in [firm.ann, firm.bo] { member.set_free([10, 11], day: 3) }
-    second = firm.add_day(firm.zoe, day: 3)
+    second = firm.plan_short_day(firm.zoe, day: 3)
     firm.confirm(first)
     expect firm.confirm(second) fails e
       and e.message == "Ann interviews this candidate on another day."

@@ -1,12 +1,9 @@
 import calls { Edit, Seen }
 import tasks
 import test_tabs { BrowserTab, css }
-import time
 import server/scenarios { kill, start, TestClient, wait }
 import ./account { address_of, signed_in }
-import ./candidates { add_candidate }
 import ./company { Cast, Company, march, Member }
-import ./days
 import ./main { play }
 import ./people { id_of, invited }
 import ./screens { shown_help }
@@ -14,47 +11,20 @@ import ./subjects
 
 with scenarios
 
-// Asks for an hour on Tuesday, for the candidate's day.
-pub fn ask_for(recruiter: TestClient, candidate_id: Str, member: Member, hour: time.Hour) {
-  day_id = copy recruiter.send(Server.agendas.for_candidate(candidate_id))[0].agenda.id
-  recruiter.send(Server.cover.ask(day_id, member.id, march(2, hour)))
-}
-
-// Reads the waiting requests on a candidate's cards as "Cy 10, Di 10".
-pub fn asked_for(firm: Company, candidate_id: Str) -> Text {
-  all = firm.rita.send(Server.cover.for_candidate(candidate_id)).flat_map(it => it.asked)
-  all.map(it => Text("{it.person.name} {it.slot.hour}")).join(", ")
-}
-
-pub fn history_of(firm: Company, candidate_id: Str) -> List<Text> {
-  firm.rita.send(Server.history.for_candidate(candidate_id)).map(it => it.text).reversed()
-}
-
-// Reads who could help with a candidate's day as "1: Cy 10*, Cy 11". A star is "Nobody moves".
-pub fn help_for(firm: Company, candidate_id: Str) -> Text {
-  [sent] = firm.rita.send(Server.cover.for_candidate(candidate_id)) else return "no list"
-  hours = sent.help.shortfall else return "nobody"
-  entries = sent.help.helpers.map(it => {
-    Text("{it.person.name} {it.slot.hour}{if it.moves_nobody { "*" } else { "" }}")
-  })
-
-  "{hours}: {entries.join(", ")}"
-}
-
 test "those who move nobody come first, and then the least busy, and the earliest" {
   play(() => {
     cast = Cast.without_ann()
     (firm, admin) = (cast.firm, signed_in("admin"))
     admin.send(Server.people.invite("Tia", address_of("Tia"), :interviewer))
     admin.send(Server.subjects.set_covers(firm.coding, id_of(admin, "Tia"), true))
-    expect help_for(firm, firm.zoe) == "1: Cy 10*, Di 10*, Cy 11, Di 11"
+    expect firm.help_for(firm.zoe) == "1: Cy 10*, Di 10*, Cy 11, Di 11"
 
     firm.cy.set_free([10], day: 3)
     firm.confirm(firm.latest(cast.plan_yuri(day: 3)))
-    expect help_for(firm, firm.zoe) == "1: Di 10*, Cy 10*, Di 11, Cy 11"
+    expect firm.help_for(firm.zoe) == "1: Di 10*, Cy 10*, Di 11, Cy 11"
 
-    firm.rita.send(Server.days.take_off(Seen.of(firm.latest(firm.zoe).agenda), firm.bo.id))
-    expect help_for(firm, firm.zoe) == "nobody"
+    firm.take_off(firm.zoe, firm.bo)
+    expect firm.help_for(firm.zoe) == "nobody"
   })
 }
 
@@ -65,10 +35,10 @@ test "a declined hour isn't counted on for any candidate, until that very hour i
     kill()
     start([])
     firm.ann.set_free([10, 11], is_free: false)
-    expect help_for(firm, yuri) == "1: Cy 10, Di 10"
+    expect firm.help_for(yuri) == "1: Cy 10, Di 10"
     for is_free in [true, false] { firm.ann.set_free([11], is_free: is_free) }
-    expect help_for(firm, yuri) == "1: Cy 10, Di 10"
-    expect help_for(firm, firm.zoe) == "1: Cy 10*, Di 10*, Ann 11, Cy 11, Di 11"
+    expect firm.help_for(yuri) == "1: Cy 10, Di 10"
+    expect firm.help_for(firm.zoe) == "1: Cy 10*, Di 10*, Ann 11, Cy 11, Di 11"
   })
 }
 
@@ -143,16 +113,16 @@ test "the card and Schedule show who is waiting, even once there's a proposal" w
 test "two recruiters who ask at once make one request, and only for what's on the list" {
   play(() => {
     cast = Cast.without_ann()
-    (firm, earlier) = (cast.firm, history_of(cast.firm, cast.firm.zoe))
+    (firm, earlier) = (cast.firm, cast.firm.history_of(cast.firm.zoe))
     _ = tasks.map_index(
       2,
-      i => ask_for(if i == 0 { firm.rita } else { cast.sam }, firm.zoe, firm.cy, 10),
+      i => firm.run_by(if i == 0 { firm.rita } else { cast.sam }).ask(firm.zoe, firm.cy, 10),
     )
-    expect ask_for(firm.rita, firm.zoe, firm.ann, 10) fails e
+    expect firm.ask(firm.zoe, firm.ann, 10) fails e
       and e.message == "Ann is no longer on the list for Tue, Mar 2 at 10 AM."
-    expect ask_for(firm.rita, firm.zoe, firm.cy, 12) fails e and e.kind is :invalid
-    expect asked_for(firm, firm.zoe) == "Cy 10"
-    expect history_of(firm, firm.zoe).size == earlier.size + 1
+    expect firm.ask(firm.zoe, firm.cy, 12) fails e and e.kind is :invalid
+    expect firm.asked_for(firm.zoe) == "Cy 10"
+    expect firm.history_of(firm.zoe).size == earlier.size + 1
   })
 }
 
@@ -160,20 +130,14 @@ test "a request outlasts a decline or a replacement, but not other subjects or a
   play(() => {
     cast = Cast.without_ann()
     (firm, yuri) = (cast.firm, cast.plan_yuri())
-    for id in [firm.zoe, yuri] { ask_for(firm.rita, id, firm.cy, 10) }
-    if each(true, false) {
-      firm.bo.decline(:hour)
-    } else {
-      firm.rita.send(Server.days.take_off(Seen.of(firm.latest(firm.zoe).agenda), firm.bo.id))
-    }
+    for id in [firm.zoe, yuri] { firm.ask(id, firm.cy, 10) }
+    if each(true, false) { firm.bo.decline(:hour) } else { firm.take_off(firm.zoe, firm.bo) }
 
-    expect asked_for(firm, firm.zoe) == "Cy 10"
-    firm.change(firm.zoe, march(2, 10), [firm.coding])
-    expect asked_for(firm, firm.zoe) == ""
-    ask_for(firm.rita, firm.zoe, firm.cy, 10)
-    firm.rita.send(
-      Server.candidates.delete(Seen.of(firm.rita.send(Server.candidates.one(firm.zoe))))
-    )
-    expect asked_for(firm, yuri) == "Cy 10"
+    expect firm.asked_for(firm.zoe) == "Cy 10"
+    firm.change(firm.zoe, [firm.coding])
+    expect firm.asked_for(firm.zoe) == ""
+    firm.ask(firm.zoe, firm.cy, 10)
+    firm.delete(firm.zoe)
+    expect firm.asked_for(yuri) == "Cy 10"
   })
 }

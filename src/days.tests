@@ -2,8 +2,7 @@ import calls { Edit }
 import random
 import test_tabs { BrowserTab, css }
 import server/scenarios { wait }
-import ./candidates
-import ./company { Company, march, Panel, summary }
+import ./company { Company, march, Panel }
 import ./confirming
 import ./main { play }
 import ./people { invited }
@@ -14,7 +13,7 @@ with scenarios
 test "a day that makes no sense is refused, with the reason" {
   play(() => {
     firm = Company()
-    firm.add_day(firm.zoe)
+    firm.plan_short_day(firm.zoe)
     firm.rita.send(Server.subjects.set_retired(firm.design, true))
     mistakes: List<(Slot, SubjectIds, Text)> = [
       (march(1, 9), [firm.coding], "Mon, Mar 1 at 9 AM has already passed."),
@@ -89,9 +88,9 @@ test "saving a day as it is brings nobody back, and isn't in its history" with t
 test "a real change to a day lets someone who was replaced be proposed again" {
   play(() => {
     firm = Company.with_short_day()
-    firm.rita.send(Server.days.take_off(Seen.of(firm.latest(firm.zoe).agenda), firm.ann.id))
-    firm.change(firm.zoe, march(2, 10), [firm.coding])
-    expect summary(firm.latest(firm.zoe).proposals[0]) == "Coding: Ann"
+    firm.take_off(firm.zoe, firm.ann)
+    firm.change(firm.zoe, [firm.coding])
+    expect firm.proposals(firm.zoe)[0] == "Coding: Ann"
     expect firm.rita.send(Server.history.for_candidate(firm.zoe))[0].text
       == "Rita changed a day to 1 interview from Tue, Mar 2 at 10 AM."
   })
@@ -100,15 +99,12 @@ test "a real change to a day lets someone who was replaced be proposed again" {
 test "once a day has begun, only the rest of it can be canceled" {
   play(() => {
     firm = Company.with_short_day()
-    seen = Seen.of(firm.latest(firm.zoe).agenda)
     wait(25h)
-    expect firm.rita.send(
-      Server.days.change(seen, march(3, 10), [firm.coding], [firm.ann.id, firm.bo.id])
-    ) fails e and e.message.contains("already begun")
-    expect firm.rita.send(Server.days.take_off(seen, firm.ann.id)) fails e
+    expect firm.change(firm.zoe, [firm.coding], day: 3) fails e
       and e.message.contains("already begun")
-    firm.rita.send(Server.days.cancel(seen))
-    expect summary(firm.latest(firm.zoe).agenda.seats) == "Coding: Ann"
+    expect firm.take_off(firm.zoe, firm.ann) fails e and e.message.contains("already begun")
+    firm.cancel(firm.zoe)
+    expect firm.lineup(firm.zoe) == "Coding: Ann"
   })
 }
 
@@ -160,11 +156,9 @@ test "someone who leaves is taken off their days, and a deleted candidate frees 
   play(() => {
     firm = Company.with_short_day()
     firm.rita.send(Server.people.set_disabled(firm.ann.id, true))
-    expect summary(firm.latest(firm.zoe).agenda.seats) == "Coding: nobody, Design: Bo"
+    expect firm.lineup(firm.zoe) == "Coding: nobody, Design: Bo"
     expect firm.latest(firm.zoe).stage is :no_repair
-    firm.rita.send(
-      Server.candidates.delete(Seen.of(firm.rita.send(Server.candidates.one(firm.zoe))))
-    )
+    firm.delete(firm.zoe)
     expect firm.bo.upcoming().is_empty()
   })
 }
@@ -222,7 +216,7 @@ test "a save that would release someone whom the form didn't name is refused" wi
     tab.click("Save changes")
     sam.send(Server.subjects.set_goes_last(manager, true))
     wait(5s)
-    expect summary(firm.latest(firm.zoe).agenda.seats) == "Coding: Ann, Design: Bo"
+    expect firm.lineup(firm.zoe) == "Coding: Ann, Design: Bo"
     expect firm.rita.send(Server.history.for_candidate(firm.zoe)) == events
     expect tab.is_visible("This would now release Bo, so it wasn't saved. Check it and save again.")
     expect warning(tab) == "If you save, Bo is released."

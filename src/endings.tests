@@ -6,12 +6,10 @@ import time
 import server/scenarios { becomes_true, kill, start, wait }
 import ../share/plans { Seat }
 import ./candidates { add_candidate }
-import ./company { Company, march, Member, Panel, summary }
+import ./company { Company, march, Member, Panel }
 import ./confirming
-import ./cover { ask_for, asked_for, help_for }
 import ./days { SubjectIds }
 import ./main { play }
-import ./openings
 import ./people { invited }
 import ./screens { open_change_form, shown_grid, shown_help, shown_lineup, warning }
 import ./subjects
@@ -20,10 +18,6 @@ with scenarios
 
 fn orders(firm: Company, candidate_id: Str) -> List<Text> {
   firm.latest(candidate_id).proposals.map(seats => seats.map(it => it.subject).join(", "))
-}
-
-fn proposals(firm: Company) -> List<Text> {
-  firm.latest(firm.zoe).proposals.map(seats => summary(seats))
 }
 
 test "every order ends with the subject that goes last, whichever that is" {
@@ -49,10 +43,10 @@ test "a day without that subject is planned as before, and so is one with nothin
   play(() => {
     Panel { firm, manager, .. } = Panel.with_planned_day()
     (yuri, xia) = (add_candidate(firm.rita, "Yuri"), add_candidate(firm.rita, "Xia"))
-    plan = firm.add_day(yuri)
+    plan = firm.plan_short_day(yuri)
     expect orders(firm, yuri) == ["Coding, Design", "Design, Coding"]
-    _ = firm.rita.send(Server.days.add(xia, march(2, 10), [manager]))
-    expect firm.latest(xia).proposals.map(seats => summary(seats)) == ["Manager: Mo"]
+    firm.plan(xia, [manager])
+    expect firm.proposals(xia) == ["Manager: Mo"]
     firm.set_last(manager, goes_last: false)
     expect firm.latest(yuri) == plan
   })
@@ -121,21 +115,20 @@ test "a confirmation that races the setting is either saved whole or refused" {
 test "a repair that rearranges the day still ends with that subject" {
   play(() => {
     firm = Panel.with_manager_last().firm
-    expect summary(firm.latest(firm.zoe).agenda.seats) == "Coding: Ann, Design: Bo, Manager: Mo"
+    expect firm.lineup(firm.zoe) == "Coding: Ann, Design: Bo, Manager: Mo"
     firm.ann.decline(:hour)
-    expect proposals(firm) == ["Design: Bo, Coding: Ann, Manager: Mo"]
+    expect firm.proposals(firm.zoe) == ["Design: Bo, Coding: Ann, Manager: Mo"]
   })
 }
 
 test "a day that has it earlier keeps its times if it can, and otherwise has it put last" {
   play(() => {
     Panel { firm, mo, manager } = Panel.with_manager_first()
-    plan = firm.latest(firm.zoe)
-    expect plan.stage is :confirmed
-    expect summary(plan.agenda.seats) == "Manager: Mo, Coding: Ann, Design: Bo"
+    expect firm.latest(firm.zoe).stage is :confirmed
+    expect firm.lineup(firm.zoe) == "Manager: Mo, Coding: Ann, Design: Bo"
 
     firm.ann.decline(:hour)
-    expect proposals(firm) == ["Coding: Ann, Design: Bo, Manager: Mo"]
+    expect firm.proposals(firm.zoe) == ["Coding: Ann, Design: Bo, Manager: Mo"]
     swapped: List<Seat> = [
       mo.taking(manager),
       firm.bo.taking(firm.design),
@@ -147,7 +140,7 @@ test "a day that has it earlier keeps its times if it can, and otherwise has it 
       and e.message == "Manager goes last. Propose again."
 
     firm.cy.set_free([11])
-    expect proposals(firm) == ["Manager: Mo, Coding: Cy, Design: Bo"]
+    expect firm.proposals(firm.zoe) == ["Manager: Mo, Coding: Cy, Design: Bo"]
     firm.confirm(firm.latest(firm.zoe))
   })
 }
@@ -170,17 +163,12 @@ test "once that subject has begun, the rest of the day can still be rearranged" 
     firm = Panel.with_manager_first().firm
     wait(25h)
     firm.ann.decline(:hour)
-    expect proposals(firm) == ["Manager: Mo, Design: Bo, Coding: Ann"]
+    expect firm.proposals(firm.zoe) == ["Manager: Mo, Design: Bo, Coding: Ann"]
     firm.confirm(firm.latest(firm.zoe))
   })
 }
 
 // ## Changing a confirmed day
-
-fn change(firm: Company, hour: time.Hour, subject_ids: SubjectIds) -> Text {
-  firm.change(firm.zoe, march(2, hour), subject_ids)
-  summary(firm.latest(firm.zoe).agenda.seats)
-}
 
 test "a day that's made longer, or starts later, releases whoever had the subject too early" {
   play(() => {
@@ -189,17 +177,19 @@ test "a day that's made longer, or starts later, releases whoever had the subjec
     firm.qualify(firm.cy, values)
     firm.cy.set_free([12, 13])
     all: SubjectIds = [firm.coding, firm.design, manager, values]
-    search = Server.openings.find(firm.zoe, firm.latest(firm.zoe).agenda.id, march(1, 0).date, all)
-    expect firm.rita.send(search) == []
+    day_id = copy firm.latest(firm.zoe).agenda.id
+    expect firm.suggested(firm.zoe, all, day_id) == []
     mo.set_free([13])
-    expect firm.rita.send(search) == [march(2, 10)]
+    expect firm.suggested(firm.zoe, all, day_id) == [march(2, 10)]
 
     if each(true, false) {
-      expect change(firm, 10, all) == "Coding: Ann, Design: Bo, Values: nobody, Manager: nobody"
-      expect proposals(firm) == ["Coding: Ann, Design: Bo, Values: Cy, Manager: Mo"]
+      firm.change(firm.zoe, all)
+      expect firm.lineup(firm.zoe) == "Coding: Ann, Design: Bo, Values: nobody, Manager: nobody"
+      expect firm.proposals(firm.zoe) == ["Coding: Ann, Design: Bo, Values: Cy, Manager: Mo"]
     } else {
-      expect change(firm, 11, all[..3]) == "Design: Bo, Coding: nobody, Manager: nobody"
-      expect proposals(firm) == ["Design: Bo, Coding: Ann, Manager: Mo"]
+      firm.change(firm.zoe, all[..3], hour: 11)
+      expect firm.lineup(firm.zoe) == "Design: Bo, Coding: nobody, Manager: nobody"
+      expect firm.proposals(firm.zoe) == ["Design: Bo, Coding: Ann, Manager: Mo"]
     }
 
     expect mo.upcoming().is_empty() and firm.bo.upcoming().size == 1
@@ -219,23 +209,25 @@ test "the form warns when the subject's interviewer would be released" with test
 test "a subject that's added takes the last hour, and only releases someone who has it" {
   play(() => {
     Panel { firm, manager, .. } = Panel.with_planned_day()
-    _ = change(firm, 10, [firm.coding, firm.design])
+    firm.change(firm.zoe, [firm.coding, firm.design])
     firm.confirm(firm.latest(firm.zoe))
     (hour, expected) = each(
       (time.Hour(9), "Design: nobody, Coding: Ann, Manager: nobody"),
       (time.Hour(10), "Coding: Ann, Design: Bo, Manager: nobody"),
       (time.Hour(11), "Design: Bo, Coding: nobody, Manager: nobody"),
     )
-    expect change(firm, hour, [manager, firm.coding, firm.design]) == expected
+    firm.change(firm.zoe, [manager, firm.coding, firm.design], hour: hour)
+    expect firm.lineup(firm.zoe) == expected
   })
 }
 
 test "a day that has the subject earlier keeps everyone if it's saved as it is, or cut short" {
   play(() => {
     Panel { firm, manager, .. } = Panel.with_manager_first()
-    expect change(firm, 10, [firm.coding, firm.design, manager])
-      == "Manager: Mo, Coding: Ann, Design: Bo"
-    expect change(firm, 10, [firm.coding, manager]) == "Manager: Mo, Coding: Ann"
+    firm.change(firm.zoe, [firm.coding, firm.design, manager])
+    expect firm.lineup(firm.zoe) == "Manager: Mo, Coding: Ann, Design: Bo"
+    firm.change(firm.zoe, [firm.coding, manager])
+    expect firm.lineup(firm.zoe) == "Manager: Mo, Coding: Ann"
   })
 }
 
@@ -244,20 +236,17 @@ test "a day that has the subject earlier keeps everyone if it's saved as it is, 
 test "if the subject can't be last, the card says so, and asks for the last hour" with test_tabs {
   play(() => {
     Panel { firm, mo, manager } = Panel.with_planned_day()
-    search = Server.openings.find(add_candidate(firm.rita, "Yuri"), none, march(1, 0).date, [
-      manager,
-      firm.coding,
-      firm.design,
-    ])
-    expect firm.rita.send(search) == [march(2, 10)]
+    yuri = add_candidate(firm.rita, "Yuri")
+    all: SubjectIds = [manager, firm.coding, firm.design]
+    expect firm.suggested(yuri, all) == [march(2, 10)]
     mo.set_free([12], is_free: false)
-    expect firm.rita.send(search) == []
+    expect firm.suggested(yuri, all) == []
 
     tab = firm.open(firm.zoe)
     expect tab.is_visible("No lineup fits")
     expect tab.has_text(css(".day-card .alert"), "Manager goes last, and no such order")
     expect shown_grid(tab) == ["Manager - - Nobody", "Coding Ann Ann -", "Design Bo Bo -"]
-    expect help_for(firm, firm.zoe) == "1: Mo 12" and shown_help(tab) == "12 PM Mo"
+    expect firm.help_for(firm.zoe) == "1: Mo 12" and shown_help(tab) == "12 PM Mo"
     tab.click("Ask Mo for 12 PM")
     mo.client.open_tab("/").click("I'm free on Tue, Mar 2 at 12 PM")
     wait(3s)
@@ -269,9 +258,9 @@ test "a repair doesn't move the subject earlier, until the setting is taken off"
   play(() => {
     Panel { firm, mo, manager } = Panel.with_manager_last()
     mo.decline(:hour)
-    expect firm.latest(firm.zoe).stage is :no_repair and help_for(firm, firm.zoe) == "nobody"
+    expect firm.latest(firm.zoe).stage is :no_repair and firm.help_for(firm.zoe) == "nobody"
     firm.set_last(manager, goes_last: false)
-    expect proposals(firm).first()
+    expect firm.proposals(firm.zoe).first()
       is some("Coding: Ann, Manager: Mo, Design: Bo" | "Manager: Mo, Design: Bo, Coding: Ann")
   })
 }
@@ -280,14 +269,14 @@ test "a request is hidden while the setting leaves nothing to take in its hour" 
   play(() => {
     Panel { firm, manager, .. } = Panel.with_planned_day(manager_goes_last: false)
     firm.ann.set_free([10, 11, 12], is_free: false)
-    expect help_for(firm, firm.zoe) == "1: Ann 10, Cy 10, Ann 11, Cy 11, Ann 12, Cy 12"
-    ask_for(firm.rita, firm.zoe, firm.cy, 12)
+    expect firm.help_for(firm.zoe) == "1: Ann 10, Cy 10, Ann 11, Cy 11, Ann 12, Cy 12"
+    firm.ask(firm.zoe, firm.cy, 12)
 
     firm.set_last(manager)
-    expect help_for(firm, firm.zoe) == "1: Ann 10, Cy 10, Ann 11, Cy 11"
-    expect firm.cy.requests() == [] and asked_for(firm, firm.zoe) == ""
+    expect firm.help_for(firm.zoe) == "1: Ann 10, Cy 10, Ann 11, Cy 11"
+    expect firm.cy.requests() == [] and firm.asked_for(firm.zoe) == ""
     expect firm.cy.answer(12, true) fails e and e.message == "That request is no longer open."
-    expect ask_for(firm.rita, firm.zoe, firm.ann, 12) fails e and e.kind is :invalid
+    expect firm.ask(firm.zoe, firm.ann, 12) fails e and e.kind is :invalid
 
     if each(true, false) {
       firm.set_last(manager, goes_last: false)
@@ -295,7 +284,7 @@ test "a request is hidden while the setting leaves nothing to take in its hour" 
       firm.qualify(firm.cy, manager)
     }
 
-    expect firm.cy.requests() == [march(2, 12)] and asked_for(firm, firm.zoe) == "Cy 12"
+    expect firm.cy.requests() == [march(2, 12)] and firm.asked_for(firm.zoe) == "Cy 12"
   })
 }
 
@@ -305,13 +294,13 @@ test "a day that has the subject earlier can be helped in place, or into order" 
     firm.qualify(firm.cy, manager)
     mo.set_free([12], is_free: false)
     mo.decline(:hour)
-    expect help_for(firm, firm.zoe) == "1: Cy 10*, Cy 12, Mo 12"
+    expect firm.help_for(firm.zoe) == "1: Cy 10*, Cy 12, Mo 12"
     expect shown_grid(firm.open(firm.zoe))
       == ["Manager Nobody - Nobody", "Coding Ann Ann -", "Design Bo Bo Bo"]
 
     firm.qualify(firm.cy, firm.coding, can_cover: false)
-    ask_for(firm.rita, firm.zoe, firm.cy, 10)
+    firm.ask(firm.zoe, firm.cy, 10)
     firm.cy.answer(10, true)
-    expect proposals(firm) == ["Manager: Cy, Coding: Ann, Design: Bo"]
+    expect firm.proposals(firm.zoe) == ["Manager: Cy, Coding: Ann, Design: Bo"]
   })
 }

@@ -1,8 +1,6 @@
-import calls { Seen }
 import test_tabs { css }
 import server/scenarios
 import ./company { Company }
-import ./days
 import ./main { play }
 
 test "a recruiter reads what has happened, and why someone declined" with scenarios, test_tabs {
@@ -14,7 +12,7 @@ test "a recruiter reads what has happened, and why someone declined" with scenar
     ann.type("Note for the recruiters (optional)", "Dentist")
     ann.click("Decline interview")
     firm.confirm(firm.latest(firm.zoe))
-    firm.rita.send(Server.days.cancel(Seen.of(firm.latest(firm.zoe).agenda)))
+    firm.cancel(firm.zoe)
 
     expect firm.open(firm.zoe).texts(css(".history :is(p, q)")) == [
       "Rita canceled the interviews from Tue, Mar 2 at 10 AM.",

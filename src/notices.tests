@@ -7,10 +7,8 @@ import server/scenarios {
 }
 import ./account { address_of, signed_in }
 import ./agendas
-import ./candidates
-import ./company { Cast, Company, march, Panel, summary }
+import ./company { Cast, Company, march, Panel }
 import ./confirming
-import ./cover { ask_for, asked_for, help_for }
 import ./days
 import ./main { play }
 import ./people { id_of, invited }
@@ -33,7 +31,7 @@ test "everyone whom a change affects is mailed, and nobody else" {
   play(() => {
     firm = Company()
     confirming = checkpoint()
-    firm.confirm(firm.add_day(firm.zoe))
+    firm.confirm(firm.plan_short_day(firm.zoe))
     kill()
     start([])
     expect mail_since(confirming) == [
@@ -62,15 +60,14 @@ test "an interviewer is told, however a recruiter releases them" {
   play(() => {
     firm = Company.with_short_day()
     wait(30s)
-    (seen, since) = (Seen.of(firm.latest(firm.zoe).agenda), checkpoint())
-    ways = [
-      Server.days.cancel(seen),
-      Server.days.take_off(seen, firm.ann.id),
-      Server.days.change(seen, march(3, 10), [firm.coding], [firm.ann.id, firm.bo.id]),
-      Server.candidates.delete(Seen.of(firm.rita.send(Server.candidates.one(firm.zoe)))),
-    ]
+    since = checkpoint()
+    match each("cancel", "replace", "move", "delete") {
+      "cancel" => firm.cancel(firm.zoe)
+      "replace" => firm.take_off(firm.zoe, firm.ann)
+      "move" => firm.change(firm.zoe, [firm.coding], day: 3)
+      else => firm.delete(firm.zoe)
+    }
 
-    firm.rita.send(ways[each(0..4)])
     expect mail_since(since)[1] == "Canceled: Coding on Tue, Mar 2 at 10 AM"
   })
 }
@@ -104,14 +101,14 @@ test "dropping one interview cancels no other, whether or not the day's gap can 
     tab.click("Design")
     expect warning(tab) == "If you save, Bo is released."
     tab.click("Save changes")
-    expect summary(firm.latest(firm.zoe).agenda.seats) == "Manager: Mo, Coding: nobody"
+    expect firm.lineup(firm.zoe) == "Manager: Mo, Coding: nobody"
     expect all_mail(since) == ["Bo <- Canceled: Design on Tue, Mar 2 at 12 PM"]
     if not is_cy_free {
-      expect tab.is_visible("No repair fits") and help_for(firm, firm.zoe) == "1: Cy 11*, Mo 11"
+      expect tab.is_visible("No repair fits") and firm.help_for(firm.zoe) == "1: Cy 11*, Mo 11"
       firm.cy.set_free([11])
     }
 
-    expect firm.latest(firm.zoe).proposals.map(it => summary(it)) == ["Manager: Mo, Coding: Cy"]
+    expect firm.proposals(firm.zoe) == ["Manager: Mo, Coding: Cy"]
   })
 }
 
@@ -129,10 +126,10 @@ test "a mail that an outage held up doesn't bring back an interview that has bee
   play(() => {
     (firm, since) = (Company(), checkpoint())
     set_peer("smtp", :down)
-    firm.confirm(firm.add_day(firm.zoe))
+    firm.confirm(firm.plan_short_day(firm.zoe))
     wait(20m)
     set_peer("smtp", :ok)
-    firm.rita.send(Server.days.cancel(Seen.of(firm.latest(firm.zoe).agenda)))
+    firm.cancel(firm.zoe)
     wait(30m)
     expect mail_since(since)[1] == "Canceled: Coding on Tue, Mar 2 at 10 AM"
   })
@@ -169,7 +166,7 @@ test "a notice isn't dropped as untrue while its change is still being saved" {
   play(() => {
     (firm, since) = (Company(), checkpoint())
     set_disk_fault(:slow(2s))
-    firm.confirm(firm.add_day(firm.zoe))
+    firm.confirm(firm.plan_short_day(firm.zoe))
     expect mail_since(since)[1] == "New interview: Coding on Tue, Mar 2 at 10 AM"
   })
 }
@@ -204,7 +201,7 @@ test "however the relay behaves, whoever goes by their mail ends up with the rig
 // Rita confirms Zoe's day if she can, and otherwise upsets it.
 fn rearrange(firm: Company, edit rng: random.Rng) {
   plans = firm.rita.send(Server.agendas.for_candidate(firm.zoe))
-  plan = plans.first() else return firm.confirm(firm.add_day(firm.zoe))
+  plan = plans.first() else return firm.confirm(firm.plan_short_day(firm.zoe))
   seen = Seen.of(plan.agenda)
   everyone = plan.agenda.seats.filter_map(seat => seat.interviewer?.id)
   ways = if plan.proposals.is_empty() {
@@ -302,9 +299,7 @@ test "a held-up mail goes to the other recruiters if the day's own is demoted me
 // Ann loses her interview, by her own doing or by that of someone who can take her off it.
 fn make_gap(firm: Company, name: Str) {
   if name == "Ann" { return firm.ann.decline(:hour) }
-  client = signed_in(name)
-  seen = Seen.of(client.send(Server.agendas.for_candidate(firm.zoe))[0].agenda)
-  client.send(Server.days.take_off(seen, firm.ann.id))
+  firm.run_by(signed_in(name)).take_off(firm.zoe, firm.ann)
 }
 
 test "whoever comes and goes during an outage, those who can repair a day by then are asked, once" {
@@ -342,7 +337,7 @@ test "a recruiter's own gap isn't mailed to anyone, unless she has stopped recru
     firm.qualify(firm.bo, firm.design, can_cover: false)
     firm.qualify(rita, firm.design)
     rita.set_free([11])
-    firm.confirm(firm.add_day(firm.zoe))
+    firm.confirm(firm.plan_short_day(firm.zoe))
 
     // Disabling her is what makes the gap then, so the admin knows of it.
     cases: List<(Standing, List<Text>)> = [
@@ -479,9 +474,9 @@ test "each request is mailed once, and each answer goes to the day's recruiter a
   play(() => {
     Cast { firm, sam, di } = settled_cast()
     asking = checkpoint()
-    for member in [firm.cy, di] { ask_for(firm.rita, firm.zoe, member, 10) }
-    ask_for(sam, firm.zoe, firm.cy, 10)
-    ask_for(sam, firm.zoe, di, 11)
+    for member in [firm.cy, di] { firm.ask(firm.zoe, member, 10) }
+    firm.run_by(sam).ask(firm.zoe, firm.cy, 10)
+    firm.run_by(sam).ask(firm.zoe, di, 11)
     expect all_mail(asking) == [
       "Cy <- Can you interview on Tue, Mar 2 at 10 AM?",
       "Di <- Can you interview on Tue, Mar 2 at 10 AM?",
@@ -506,8 +501,8 @@ test "marking an hour answers each day that's waiting for it, and not one whose 
     people = settled_cast()
     (firm, yuri, is_hidden) = (people.firm, people.plan_yuri(), each(false, true))
     firm.qualify(firm.cy, firm.design)
-    ask_for(firm.rita, firm.zoe, firm.cy, 10)
-    ask_for(people.sam, yuri, firm.cy, 10)
+    firm.ask(firm.zoe, firm.cy, 10)
+    firm.run_by(people.sam).ask(yuri, firm.cy, 10)
     if is_hidden { firm.qualify(firm.cy, firm.coding, can_cover: false) }
     wait(30s)
     since = checkpoint()
@@ -520,7 +515,7 @@ test "marking an hour answers each day that's waiting for it, and not one whose 
 test "an answer goes to the other recruiters if the day's own has stopped recruiting" {
   play(() => {
     firm = settled_cast().firm
-    ask_for(firm.rita, firm.zoe, firm.cy, 10)
+    firm.ask(firm.zoe, firm.cy, 10)
     wait(30s)
     since = checkpoint()
     set_peer("smtp", :down)
@@ -534,7 +529,7 @@ test "an answer goes to the other recruiters if the day's own has stopped recrui
 test "an answer goes to the other recruiters if the relay refuses the day's own" {
   play(() => {
     firm = settled_cast().firm
-    ask_for(firm.rita, firm.zoe, firm.cy, 10)
+    firm.ask(firm.zoe, firm.cy, 10)
     wait(30s)
     since = checkpoint()
     set_mailbox("Rita", 550)
@@ -551,7 +546,7 @@ test "a recruiter who asks herself, and answers, mails nobody" {
     rita = company.Member { client: copy firm.rita, id: id_of(firm.rita, "Rita"), name: "Rita" }
     firm.qualify(rita, firm.coding)
     since = checkpoint()
-    ask_for(firm.rita, firm.zoe, rita, 10)
+    firm.ask(firm.zoe, rita, 10)
     wait(30s)
     rita.answer(10, true)
     expect all_mail(since) == []
@@ -562,15 +557,15 @@ test "a request that closes during an outage isn't mailed, even if it's made aga
   play(() => {
     (firm, since) = (settled_cast().firm, checkpoint())
     set_peer("smtp", :down)
-    ask_for(firm.rita, firm.zoe, firm.cy, 10)
+    firm.ask(firm.zoe, firm.cy, 10)
     for day in [2, 3, 2] {
-      firm.change(firm.zoe, march(day, 10), [firm.coding, firm.design])
+      firm.change(firm.zoe, [firm.coding, firm.design], day: day)
       expect firm.cy.requests().is_empty() == firm.bo.upcoming().is_empty()
     }
 
     expect firm.cy.requests() == []
     times = each(0, 1)
-    if times == 1 { ask_for(firm.rita, firm.zoe, firm.cy, 10) }
+    if times == 1 { firm.ask(firm.zoe, firm.cy, 10) }
     expect all_mail(since).count(it => it.starts_with("Cy")) == times
   })
 }
@@ -579,7 +574,7 @@ test "a held-up request isn't mailed while it's hidden, or once it has been answ
   play(() => {
     (firm, since) = (settled_cast().firm, checkpoint())
     set_peer("smtp", :down)
-    ask_for(firm.rita, firm.zoe, firm.cy, 11)
+    firm.ask(firm.zoe, firm.cy, 11)
     meanwhile = each("nothing", "unqualified", "missed", "declined")
     match meanwhile {
       "unqualified" => firm.qualify(firm.cy, firm.coding, can_cover: false)
@@ -595,7 +590,7 @@ test "a held-up request isn't mailed while it's hidden, or once it has been answ
 test "a held-up answer is only mailed if it's still true" {
   play(() => {
     firm = settled_cast().firm
-    ask_for(firm.rita, firm.zoe, firm.cy, 10)
+    firm.ask(firm.zoe, firm.cy, 10)
     wait(30s)
     (since, is_free) = (checkpoint(), each(true, false))
     set_peer("smtp", :down)
@@ -607,7 +602,7 @@ test "a held-up answer is only mailed if it's still true" {
         firm.cy.set_free([10])
         firm.confirm(firm.latest(firm.zoe))
       }
-      "canceled" => firm.rita.send(Server.days.cancel(Seen.of(firm.latest(firm.zoe).agenda)))
+      "canceled" => firm.cancel(firm.zoe)
       "begun" => wait(25h)
       else => {}
     }
@@ -619,7 +614,7 @@ test "a held-up answer is only mailed if it's still true" {
 test "an answer is mailed whatever its sender calls themselves" {
   play(() => {
     firm = settled_cast().firm
-    ask_for(firm.rita, firm.zoe, firm.cy, 10)
+    firm.ask(firm.zoe, firm.cy, 10)
     wait(30s)
     since = checkpoint()
     _ = firm.cy.client.send(Server.account.rename(Edit.of("Cy", each("Cy\nTo:", "Cy\u{0}To:"))))
@@ -644,11 +639,7 @@ test "a later decline or cancellation on a missed day is mailed as missed" {
 
     wait(25h + 40m)
     tuesday = checkpoint()
-    if each(true, false) {
-      mo.decline(:hour)
-    } else {
-      sam.send(Server.days.cancel(Seen.of(firm.latest(firm.zoe).agenda)))
-    }
+    if each(true, false) { mo.decline(:hour) } else { firm.run_by(sam).cancel(firm.zoe) }
 
     expect mail_to_rita(tuesday) == ["Missed: Tue, Mar 2 at 10 AM"]
   })

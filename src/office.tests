@@ -5,7 +5,6 @@ import ./account { signed_in }
 import ./assignments
 import ./candidates { add_candidate }
 import ./company { Company, march }
-import ./days
 import ./main { play }
 
 fn hour_in(time_zone: Text, moment: Str) -> Slot {
@@ -31,7 +30,6 @@ test "a zone that turns the clock back has to wait until the interviews have beg
     with scenarios {
   play(() => {
     firm = Company.with_short_day()
-    seen = Seen.of(firm.latest(firm.zoe).agenda)
     bos = Seen.of(firm.bo.upcoming()[0].assignment)
     refusal = "The interview on Tue, Mar 2 at 11 AM has begun, but wouldn't have in that zone. "
       + "Try again once that hour has come there."
@@ -47,11 +45,9 @@ test "a zone that turns the clock back has to wait until the interviews have beg
     wait(1m)
     change_zone("America/Los_Angeles")
     expect firm.rita.send(Server.office.clock()).now == march(2, 11)
-    expect firm.rita.send(Server.days.cancel(seen)) fails e
-      and e.message == "There's nothing left to cancel."
-    expect firm.rita.send(
-      Server.days.change(seen, march(3, 10), [firm.coding], [firm.ann.id, firm.bo.id])
-    ) fails e and e.message == "This day has already begun."
+    expect firm.cancel(firm.zoe) fails e and e.message == "There's nothing left to cancel."
+    expect firm.change(firm.zoe, [firm.coding], day: 3) fails e
+      and e.message == "This day has already begun."
     expect firm.bo.client.send(Server.assignments.decline(bos, :hour, "")) fails e
       and e.message == "That interview has already begun."
   })
@@ -75,8 +71,7 @@ test "a refused zone names the latest hour that has begun with someone booked, o
     firm.cy.set_free([9, 15])
     for (name, hour) in [("Yuri", time.Hour(9)), ("Xena", 15)] {
       id = add_candidate(firm.rita, name)
-      _ = firm.rita.send(Server.days.add(id, march(2, hour), [firm.coding]))
-      firm.confirm(firm.latest(id))
+      firm.confirm(firm.plan(id, [firm.coding], hour: hour))
     }
 
     firm.bo.decline(:hour)
@@ -98,7 +93,7 @@ test "a zone that turns the clock back doesn't free the early hours of a date th
     change_zone("America/Los_Angeles")
 
     yuri = add_candidate(firm.rita, "Yuri")
-    _ = firm.rita.send(Server.days.add(yuri, march(2, 9), [firm.coding]))
+    firm.plan(yuri, [firm.coding], hour: 9)
     expect firm.latest(yuri).stage is :no_lineup
     firm.ann.set_free([9])
     expect firm.latest(yuri).stage is :to_confirm

@@ -25,16 +25,13 @@ test "a recruiter picks one of the starting hours that work" with test_tabs {
 test "a day's bookings are in the way of other days, but not of itself" {
   play(() => {
     firm = Company.with_short_day()
-    (day_id, yuri, monday) =
-      (firm.latest(firm.zoe).agenda.id, add_candidate(firm.rita, "Yuri"), march(1, 0).date)
-    coding: SubjectIds = [firm.coding]
-    expect firm.rita.send(Server.openings.find(firm.zoe, day_id, monday, coding))
-      == [march(2, 10), march(2, 11)]
-    expect firm.rita.send(Server.openings.find(yuri, none, monday, coding)) == [march(2, 11)]
+    (day_id, yuri) = (firm.latest(firm.zoe).agenda.id, add_candidate(firm.rita, "Yuri"))
+    expect firm.suggested(firm.zoe, [firm.coding], day_id) == [march(2, 10), march(2, 11)]
+    expect firm.suggested(yuri, [firm.coding]) == [march(2, 11)]
 
     // Zoe is busy at 10, and has her interview with Ann.
     firm.cy.set_free([10, 15])
     firm.ann.set_free([16])
-    expect firm.rita.send(Server.openings.find(firm.zoe, none, monday, coding)) == [march(2, 15)]
+    expect firm.suggested(firm.zoe, [firm.coding]) == [march(2, 15)]
   })
 }

@@ -78,7 +78,7 @@ test "two Anns are told apart by their addresses, which aren't copied" with scen
       == ["Ann (ann@example.com) ×", "Ann (cy@example.com) ×", "Bo ×"]
 
     yuri = add_candidate(firm.rita, "Yuri")
-    _ = firm.rita.send(Server.days.add(yuri, march(2, 11), [firm.coding]))
+    firm.plan(yuri, [firm.coding], hour: 11)
     tab = firm.open(yuri)
     expect tab.texts(css(".interviewer-picker :is(.name, .address)")) == ["Ann", "cy@example.com"]
     tab.click("Interviewer for Coding")
@@ -102,7 +102,7 @@ test "whatever people call themselves, each picker has an address beside just th
     members = [copy firm.ann, copy firm.bo, copy firm.cy]
     firm.qualify(firm.bo, firm.coding)
     firm.cy.set_free([10])
-    _ = firm.rita.send(Server.days.add(firm.zoe, march(2, 10), [firm.coding]))
+    firm.plan(firm.zoe, [firm.coding])
     _ = firm.rita.send(Server.subjects.add("Values"))
     (day, subjects) = (firm.open(firm.zoe), firm.rita.open_tab("/subjects"))
 
