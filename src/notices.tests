@@ -2,14 +2,13 @@ import calls { Edit, Seen }
 import random
 import test_tabs
 import time
-import server/scenarios {
-  Checkpoint, checkpoint, kill, last_as_reply, set_disk_fault, set_peer, start, TestClient, wait,
-}
+import server/scenarios { checkpoint, kill, set_disk_fault, set_peer, start, TestClient, wait }
 import ./account { address_of, signed_in }
 import ./agendas
 import ./company { Cast, Company, march, Panel }
 import ./confirming
 import ./days
+import ./mailboxes { everyone, mail_since, restore_relay, set_mailbox, stop_relay }
 import ./main { play }
 import ./people { id_of, invited }
 import ./roles { Role }
@@ -18,14 +17,7 @@ import ./screens { open_change_form, warning }
 
 with scenarios
 
-// The first line of the latest mail to each of Rita, Ann, Bo and Cy.
-fn mail_since(since: Checkpoint) -> List<Text> {
-  wait(30s)
-  ["Rita", "Ann", "Bo", "Cy"].map(name => {
-    sent = since.outgoing_calls("MAIL {address_of(name)}")
-    if sent.is_empty() { Text() } else { Text(last_as_reply(sent).body.lines()[0]) }
-  })
-}
+const needs_repair = "Needs repair: Tue, Mar 2 at 10 AM"
 
 test "everyone whom a change affects is mailed, and nobody else" {
   play(() => {
@@ -34,24 +26,20 @@ test "everyone whom a change affects is mailed, and nobody else" {
     firm.confirm(firm.plan_short_day(firm.zoe))
     kill()
     start([])
-    expect mail_since(confirming) == [
-      "",
-      "New interview: Coding on Tue, Mar 2 at 10 AM",
-      "New interview: Design on Tue, Mar 2 at 11 AM",
-      "",
+    expect mail_since(confirming, waiting: 30s).all() == [
+      "Ann <- New interview: Coding on Tue, Mar 2 at 10 AM",
+      "Bo <- New interview: Design on Tue, Mar 2 at 11 AM",
     ]
 
     declining = checkpoint()
     firm.ann.decline(:hour)
-    expect mail_since(declining) == ["Needs repair: Tue, Mar 2 at 10 AM", "", "", ""]
+    expect mail_since(declining, waiting: 30s).all() == ["Rita <- {needs_repair}"]
 
     repairing = checkpoint()
     firm.confirm(firm.latest(firm.zoe))
-    expect mail_since(repairing) == [
-      "",
-      "New interview: Coding on Tue, Mar 2 at 11 AM",
-      "Changed: Design on Tue, Mar 2 at 10 AM, instead of Design on Tue, Mar 2 at 11 AM",
-      "",
+    expect mail_since(repairing, waiting: 30s).all() == [
+      "Ann <- New interview: Coding on Tue, Mar 2 at 11 AM",
+      "Bo <- Changed: Design on Tue, Mar 2 at 10 AM, instead of Design on Tue, Mar 2 at 11 AM",
     ]
   })
 }
@@ -68,13 +56,13 @@ test "an interviewer is told, however a recruiter releases them" {
       else => firm.delete(firm.zoe)
     }
 
-    expect mail_since(since)[1] == "Canceled: Coding on Tue, Mar 2 at 10 AM"
+    expect mail_since(since, waiting: 30s).to("Ann") == ["Canceled: Coding on Tue, Mar 2 at 10 AM"]
   })
 }
 
 test "changing which subject goes last mails nobody, and leaves a confirmed day as it is" {
   play(() => {
-    Panel { firm, mo, manager } = Panel.with_manager_last()
+    Panel { firm, manager, .. } = Panel.with_manager_last()
     wait(30s)
     (agenda, since) = (firm.latest(firm.zoe).agenda, checkpoint())
     for (id, goes_last) in [(firm.coding, true), (firm.coding, false), (manager, true)] {
@@ -82,8 +70,7 @@ test "changing which subject goes last mails nobody, and leaves a confirmed day 
       expect firm.latest(firm.zoe).agenda == agenda
     }
 
-    expect mail_since(since) == ["", "", "", ""]
-    expect since.outgoing_calls("MAIL {address_of(mo.name)}").is_empty()
+    expect mail_since(since).all() == []
   })
 }
 
@@ -102,7 +89,7 @@ test "dropping one interview cancels no other, whether or not the day's gap can 
     expect warning(tab) == "If you save, Bo is released."
     tab.click("Save changes")
     expect firm.lineup(firm.zoe) == "Manager: Mo, Coding: nobody"
-    expect all_mail(since) == ["Bo <- Canceled: Design on Tue, Mar 2 at 12 PM"]
+    expect mail_since(since).all() == ["Bo <- Canceled: Design on Tue, Mar 2 at 12 PM"]
     if not is_cy_free {
       expect tab.is_visible("No repair fits") and firm.help_for(firm.zoe) == "1: Cy 11*, Mo 11"
       firm.cy.set_free([11])
@@ -118,47 +105,43 @@ test "someone who no longer recruits isn't told about the days that they planned
     admin.send(Server.people.set_role(id_of(admin, "Rita"), :interviewer))
     since = checkpoint()
     firm.ann.decline(:hour)
-    expect mail_since(since)[0] == ""
+    expect mail_since(since).to("Rita") == []
   })
 }
 
 test "a mail that an outage held up doesn't bring back an interview that has been canceled" {
   play(() => {
     (firm, since) = (Company(), checkpoint())
-    set_peer("smtp", :down)
+    stop_relay()
     firm.confirm(firm.plan_short_day(firm.zoe))
     wait(20m)
-    set_peer("smtp", :ok)
+    restore_relay()
     firm.cancel(firm.zoe)
-    wait(30m)
-    expect mail_since(since)[1] == "Canceled: Coding on Tue, Mar 2 at 10 AM"
+    expect mail_since(since).to("Ann") == ["Canceled: Coding on Tue, Mar 2 at 10 AM"]
   })
 }
 
 test "after an outage, a recruiter is asked for a repair only if it's still needed" {
   play(() => {
     (firm, since) = (Company.with_short_day(), checkpoint())
-    set_peer("smtp", :down)
+    stop_relay()
     firm.ann.decline(:hour)
     is_repaired = each(true, false)
     if is_repaired { firm.confirm(firm.latest(firm.zoe)) }
     wait(20m)
-    set_peer("smtp", :ok)
-    wait(30m)
-    expect mail_since(since)[0]
-      == if is_repaired { "" } else { "Needs repair: Tue, Mar 2 at 10 AM" }
+    restore_relay()
+    expect mail_since(since).to("Rita") == if is_repaired { [] } else { [needs_repair] }
   })
 }
 
 test "a recruiter who is demoted while their mail is held up isn't sent it" {
   play(() => {
     (firm, admin, since) = (Company.with_short_day(), signed_in("admin"), checkpoint())
-    set_peer("smtp", :down)
+    stop_relay()
     firm.ann.decline(:hour)
     admin.send(Server.people.set_role(id_of(admin, "Rita"), :interviewer))
-    set_peer("smtp", :ok)
-    wait(30m)
-    expect mail_since(since)[0] == ""
+    restore_relay()
+    expect mail_since(since).to("Rita") == []
   })
 }
 
@@ -167,7 +150,8 @@ test "a notice isn't dropped as untrue while its change is still being saved" {
     (firm, since) = (Company(), checkpoint())
     set_disk_fault(:slow(2s))
     firm.confirm(firm.plan_short_day(firm.zoe))
-    expect mail_since(since)[1] == "New interview: Coding on Tue, Mar 2 at 10 AM"
+    expect mail_since(since, waiting: 30s).to("Ann")
+      == ["New interview: Coding on Tue, Mar 2 at 10 AM"]
   })
 }
 
@@ -188,12 +172,12 @@ test "however the relay behaves, whoever goes by their mail ends up with the rig
       wait([1s, 30s, 5m][rng.below(3)])
     }
 
-    set_peer("smtp", :ok, optional: true)
-    wait(1h)
+    restore_relay()
+    mail = mail_since(since, waiting: 1h)
     for member in members {
       booked =
         member.upcoming().map(it => Text("{it.assignment.subject} on {it.assignment.slot.label()}"))
-      expect calendar_from_mail(member.name, since) == booked
+      expect calendar_from(mail.to(member.name)) == booked
     }
   })
 }
@@ -203,11 +187,11 @@ fn rearrange(firm: Company, edit rng: random.Rng) {
   plans = firm.rita.send(Server.agendas.for_candidate(firm.zoe))
   plan = plans.first() else return firm.confirm(firm.plan_short_day(firm.zoe))
   seen = Seen.of(plan.agenda)
-  everyone = plan.agenda.seats.filter_map(seat => seat.interviewer?.id)
+  named = plan.agenda.seats.filter_map(seat => seat.interviewer?.id)
   ways = if plan.proposals.is_empty() {
     [
       Server.days.cancel(seen),
-      Server.days.change(seen, march(2, 10 + rng.below(2)), [firm.coding, firm.design], everyone),
+      Server.days.change(seen, march(2, 10 + rng.below(2)), [firm.coding, firm.design], named),
     ]
       + plan.agenda.seats.filter_map(
         seat => some(Server.days.take_off(seen, try seat.interviewer?.id))
@@ -220,10 +204,9 @@ fn rearrange(firm: Company, edit rng: random.Rng) {
 }
 
 // The interviews that someone would have written down, had they done as each mail said.
-fn calendar_from_mail(name: Str, since: Checkpoint) -> List<Text> {
+fn calendar_from(headlines: [Text]) -> List<Text> {
   var calendar = List<Text>()
-  for sent in since.outgoing_calls("MAIL {address_of(name)}") {
-    headline = sent.header("subject")
+  for headline in headlines {
     (kind, some(details)) = headline.cut_text(": ") else panic("not a notice")
     (interview, earlier) = details.cut_text(", instead of ")
     calendar.retain(it => it != interview and earlier != it)
@@ -248,19 +231,6 @@ test "a request for a repair that an earlier release queued is still only for re
 
 // ## Who is asked for a repair
 
-const cast: [Str] = ["admin", "Rita", "Sam", "Tia", "Uma", "Ann", "Bo", "Cy"]
-
-// A name for each "Needs repair" that's sent about Zoe's day, once the relay is up.
-fn asked_to_repair(since: Checkpoint) -> List<Text> {
-  set_peer("smtp", :ok)
-  wait(30m)
-  cast.flat_map(name => {
-    since.outgoing_calls("MAIL {address_of(name)}")
-      .filter(sent => sent.header("subject") == "Needs repair: Tue, Mar 2 at 10 AM")
-      .map(_ => Text(name))
-  })
-}
-
 type Standing = recruiting | demoted | disabled
 
 fn set_standing(admin: TestClient, name: Str, standing: Standing) {
@@ -280,8 +250,7 @@ test "a decline goes to the day's recruiter, or if she can't repair it, to every
     since = checkpoint()
     firm.ann.decline(:hour)
     expected: List<Text> = if standing is :recruiting { ["Rita"] } else { ["admin", "Sam"] }
-    expect asked_to_repair(since) == expected
-    expect since.outgoing_calls("MAIL").size == expected.size
+    expect mail_since(since).all() == expected.map(name => Text("{name} <- {needs_repair}"))
   })
 }
 
@@ -289,10 +258,11 @@ test "a held-up mail goes to the other recruiters if the day's own is demoted me
   play(() => {
     (firm, admin, _) = (Company.with_short_day(), signed_in("admin"), invited("Sam", :recruiter))
     since = checkpoint()
-    set_peer("smtp", :down)
+    stop_relay()
     firm.ann.decline(:hour)
     set_standing(admin, "Rita", :demoted)
-    expect asked_to_repair(since) == ["admin", "Sam"]
+    restore_relay()
+    expect mail_since(since).readers_of(needs_repair) == ["admin", "Sam"]
   })
 }
 
@@ -313,7 +283,7 @@ test "whoever comes and goes during an outage, those who can repair a day by the
     var standings = Map.of(names, name => (name, Standing.recruiting))
     (maker, since) = (["Ann", "admin", "Uma"][seed % 3], checkpoint())
 
-    set_peer("smtp", :down, optional: true)
+    stop_relay(optional: true)
     for round in 0..3 {
       if round == 1 { make_gap(firm, maker) }
       for name in names {
@@ -324,9 +294,11 @@ test "whoever comes and goes during an outage, those who can repair a day by the
       wait(2m)
     }
 
-    able = cast.filter(name => name is "admin" | "Uma" or standings.get(name) == some(:recruiting))
+    able =
+      everyone.filter(name => name is "admin" | "Uma" or standings.get(name) == some(:recruiting))
     expected: List<Str> = if able.has("Rita") { ["Rita"] } else { able.filter(it => it != maker) }
-    expect asked_to_repair(since) == expected.map(name => Text(name))
+    restore_relay()
+    expect mail_since(since).readers_of(needs_repair) == expected.map(name => Text(name))
   })
 }
 
@@ -349,18 +321,19 @@ test "a recruiter's own gap isn't mailed to anyone, unless she has stopped recru
     since = checkpoint()
     set_standing(admin, "Rita", standing)
     if standing is not :disabled { rita.decline(:hour) }
-    expect asked_to_repair(since) == expected
+    expect mail_since(since).readers_of(needs_repair) == expected
   })
 }
 
 test "nobody stands in for a recruiter once her day has been repaired" {
   play(() => {
     (firm, admin, since) = (Company.with_short_day(), signed_in("admin"), checkpoint())
-    set_peer("smtp", :down)
+    stop_relay()
     firm.ann.decline(:hour)
     firm.confirm(firm.latest(firm.zoe))
     set_standing(admin, "Rita", :demoted)
-    expect asked_to_repair(since) == []
+    restore_relay()
+    expect mail_since(since).readers_of(needs_repair) == []
   })
 }
 
@@ -372,17 +345,11 @@ test "a mailbox that's full or gone doesn't keep a repair from the other recruit
     (since, code) = (checkpoint(), each(452, 550))
     set_mailbox("admin", code)
     firm.ann.decline(:hour)
-    wait(30s)
-    expect ["Sam", "Uma"].all(name => since.outgoing_calls("MAIL {address_of(name)}").size == 1)
-    expect asked_to_repair(since)
+    expect mail_since(since, waiting: 30s).readers_of(needs_repair) == ["Sam", "Uma"]
+    restore_relay()
+    expect mail_since(since).readers_of(needs_repair)
       == if code == 452 { ["admin", "Sam", "Uma"] } else { ["Sam", "Uma"] }
   })
-}
-
-// Has the relay answer each mail to one person with this code.
-fn set_mailbox(name: Str, code: Int, optional: Bool = false) {
-  refusal = scenarios.Behavior { response: :status(code), path: address_of(name) }
-  scenarios.set_peer_behavior("smtp", refusal, optional)
 }
 
 test "if the relay refuses the day's recruiter, the others are asked, but not if it only defers" {
@@ -396,9 +363,9 @@ test "if the relay refuses the day's recruiter, the others are asked, but not if
     ((code, maker, expected), since) = (cases[each(0..3)], checkpoint())
     set_mailbox("Rita", code)
     make_gap(firm, maker)
-    wait(2h)
-    expect since.outgoing_calls("MAIL {address_of("Rita")}").is_empty()
-    expect asked_to_repair(since) == expected
+    expect mail_since(since, waiting: 2h).to("Rita") == []
+    restore_relay()
+    expect mail_since(since).readers_of(needs_repair) == expected
   })
 }
 
@@ -413,7 +380,9 @@ test "a refusal that may be the relay's own fault only passes her over if anothe
 
     firm.ann.decline(:hour)
     wait(1h)
-    expect asked_to_repair(since) == if is_only_hers { ["admin", "Sam"] } else { ["Rita"] }
+    restore_relay()
+    expect mail_since(since).readers_of(needs_repair)
+      == if is_only_hers { ["admin", "Sam"] } else { ["Rita"] }
   })
 }
 
@@ -437,31 +406,17 @@ test "whichever mailboxes are full or gone, a repair reaches those who are to se
 
     since = checkpoint()
     make_gap(firm, maker)
-    wait(10m)
     is_hers = standing is :recruiting and mailboxes["Rita"] is not :gone
     responsible: List<Text> = if is_hers { ["Rita"] } else { ["admin", "Sam", "Tia"] }
     expected = responsible.filter(name => name != maker and mailboxes.get(name) is not some(:gone))
-    expect since.outgoing_calls("MAIL").count(sent => sent.contains("Needs repair"))
-      == expected.count(name => mailboxes.get(name) is not some(:full))
-    expect asked_to_repair(since) == expected
+    expect mail_since(since, waiting: 10m).readers_of(needs_repair)
+      == expected.filter(name => mailboxes.get(name) is not some(:full))
+    restore_relay()
+    expect mail_since(since).readers_of(needs_repair) == expected
   })
 }
 
 // ## Requests to cover an hour
-
-// Every mail that has been sent once the relay is up, as "Cy <- Can you…".
-fn all_mail(since: Checkpoint) -> List<Text> {
-  set_peer("smtp", :ok, optional: true)
-  wait(30m)
-  found = ["admin", "Rita", "Sam", "Bo", "Cy", "Di"].flat_map(name => {
-    since.outgoing_calls("MAIL {address_of(name)}")
-      .map(sent => Text("{name} <- {sent.header("subject")}"))
-  })
-
-  expect since.outgoing_calls("MAIL").size == found.size
-  expect since.outgoing_calls("MAIL").all(sent => not sent.contains("Zoe"))
-  found
-}
 
 // Ann has declined, and the mail about that has gone.
 fn settled_cast() -> Cast {
@@ -477,7 +432,7 @@ test "each request is mailed once, and each answer goes to the day's recruiter a
     for member in [firm.cy, di] { firm.ask(firm.zoe, member, 10) }
     firm.run_by(sam).ask(firm.zoe, firm.cy, 10)
     firm.run_by(sam).ask(firm.zoe, di, 11)
-    expect all_mail(asking) == [
+    expect mail_since(asking).all() == [
       "Cy <- Can you interview on Tue, Mar 2 at 10 AM?",
       "Di <- Can you interview on Tue, Mar 2 at 10 AM?",
       "Di <- Can you interview on Tue, Mar 2 at 11 AM?",
@@ -488,7 +443,7 @@ test "each request is mailed once, and each answer goes to the day's recruiter a
     (answering, is_free) = (checkpoint(), each(true, false))
     firm.cy.answer(10, is_free)
     for hour in [10, 11] { di.answer(time.Hour(hour), false) }
-    expect all_mail(answering).sorted() == [
+    expect mail_since(answering).all().sorted() == [
       "Rita <- Cy {if is_free { "is free" } else { "can't" }}: Tue, Mar 2 at 10 AM",
       "Rita <- Di can't: Tue, Mar 2 at 10 AM",
       "Rita <- Di can't: Tue, Mar 2 at 11 AM",
@@ -508,7 +463,8 @@ test "marking an hour answers each day that's waiting for it, and not one whose 
     since = checkpoint()
     firm.cy.set_free([9, 10, 11])
     told: List<Text> = if is_hidden { ["Rita"] } else { ["Rita", "Sam"] }
-    expect all_mail(since) == told.map(name => Text("{name} <- Cy is free: Tue, Mar 2 at 10 AM"))
+    expect mail_since(since).all()
+      == told.map(name => Text("{name} <- Cy is free: Tue, Mar 2 at 10 AM"))
   })
 }
 
@@ -518,10 +474,11 @@ test "an answer goes to the other recruiters if the day's own has stopped recrui
     firm.ask(firm.zoe, firm.cy, 10)
     wait(30s)
     since = checkpoint()
-    set_peer("smtp", :down)
+    stop_relay()
     firm.cy.answer(10, false)
     set_standing(signed_in("admin"), "Rita", each(Standing.demoted, Standing.disabled))
-    expect all_mail(since)
+    restore_relay()
+    expect mail_since(since).all()
       == ["admin <- Cy can't: Tue, Mar 2 at 10 AM", "Sam <- Cy can't: Tue, Mar 2 at 10 AM"]
   })
 }
@@ -535,7 +492,8 @@ test "an answer goes to the other recruiters if the relay refuses the day's own"
     set_mailbox("Rita", 550)
     firm.cy.answer(10, true)
     wait(30s)
-    expect all_mail(since)
+    restore_relay()
+    expect mail_since(since).all()
       == ["admin <- Cy is free: Tue, Mar 2 at 10 AM", "Sam <- Cy is free: Tue, Mar 2 at 10 AM"]
   })
 }
@@ -549,14 +507,14 @@ test "a recruiter who asks herself, and answers, mails nobody" {
     firm.ask(firm.zoe, rita, 10)
     wait(30s)
     rita.answer(10, true)
-    expect all_mail(since) == []
+    expect mail_since(since).all() == []
   })
 }
 
 test "a request that closes during an outage isn't mailed, even if it's made again" {
   play(() => {
     (firm, since) = (settled_cast().firm, checkpoint())
-    set_peer("smtp", :down)
+    stop_relay()
     firm.ask(firm.zoe, firm.cy, 10)
     for day in [2, 3, 2] {
       firm.change(firm.zoe, [firm.coding, firm.design], day: day)
@@ -566,14 +524,15 @@ test "a request that closes during an outage isn't mailed, even if it's made aga
     expect firm.cy.requests() == []
     times = each(0, 1)
     if times == 1 { firm.ask(firm.zoe, firm.cy, 10) }
-    expect all_mail(since).count(it => it.starts_with("Cy")) == times
+    restore_relay()
+    expect mail_since(since).to("Cy").size == times
   })
 }
 
 test "a held-up request isn't mailed while it's hidden, or once it has been answered" {
   play(() => {
     (firm, since) = (settled_cast().firm, checkpoint())
-    set_peer("smtp", :down)
+    stop_relay()
     firm.ask(firm.zoe, firm.cy, 11)
     meanwhile = each("nothing", "unqualified", "missed", "declined")
     match meanwhile {
@@ -583,7 +542,8 @@ test "a held-up request isn't mailed while it's hidden, or once it has been answ
       else => {}
     }
 
-    expect all_mail(since).any(it => it.starts_with("Cy")) == (meanwhile == "nothing")
+    restore_relay()
+    expect mail_since(since).to("Cy").size == if meanwhile == "nothing" { 1 } else { 0 }
   })
 }
 
@@ -593,7 +553,7 @@ test "a held-up answer is only mailed if it's still true" {
     firm.ask(firm.zoe, firm.cy, 10)
     wait(30s)
     (since, is_free) = (checkpoint(), each(true, false))
-    set_peer("smtp", :down)
+    stop_relay()
     firm.cy.answer(10, is_free)
     meanwhile = each("nothing", "undone", "booked", "canceled", "begun")
     match meanwhile {
@@ -607,7 +567,8 @@ test "a held-up answer is only mailed if it's still true" {
       else => {}
     }
 
-    expect all_mail(since).any(it => it.starts_with("Rita")) == (meanwhile == "nothing")
+    restore_relay()
+    expect mail_since(since).to("Rita").size == if meanwhile == "nothing" { 1 } else { 0 }
   })
 }
 
@@ -619,29 +580,29 @@ test "an answer is mailed whatever its sender calls themselves" {
     since = checkpoint()
     _ = firm.cy.client.send(Server.account.rename(Edit.of("Cy", each("Cy\nTo:", "Cy\u{0}To:"))))
     firm.cy.answer(10, true)
-    expect all_mail(since) == ["Rita <- Cy To: is free: Tue, Mar 2 at 10 AM"]
+
+    // `mail_since` expects the body to repeat the subject, but only a subject has to be cleaned up.
+    wait(30m)
+    [sent] = since.outgoing_calls("MAIL") else panic("there's just one")
+    expect since.outgoing_calls("MAIL {address_of("Rita")}").size == 1 and not sent.contains("Zoe")
+    expect sent.header("subject") == "Cy To: is free: Tue, Mar 2 at 10 AM"
   })
 }
 
 // ## A day that has been missed
-
-fn mail_to_rita(since: Checkpoint) -> List<Text> {
-  wait(30m)
-  since.outgoing_calls("MAIL {address_of("Rita")}").map(sent => sent.header("subject"))
-}
 
 test "a later decline or cancellation on a missed day is mailed as missed" {
   play(() => {
     Panel { firm, mo, .. } = Panel.with_manager_last()
     (sam, monday) = (invited("Sam", :recruiter).0, checkpoint())
     firm.ann.decline(:date)
-    expect mail_to_rita(monday) == ["Needs repair: Tue, Mar 2 at 10 AM"]
+    expect mail_since(monday).to("Rita") == [needs_repair]
 
     wait(25h + 40m)
     tuesday = checkpoint()
     if each(true, false) { mo.decline(:hour) } else { firm.run_by(sam).cancel(firm.zoe) }
 
-    expect mail_to_rita(tuesday) == ["Missed: Tue, Mar 2 at 10 AM"]
+    expect mail_since(tuesday).to("Rita") == ["Missed: Tue, Mar 2 at 10 AM"]
   })
 }
 
@@ -659,7 +620,8 @@ test "that mail goes to the other recruiters when a repair would have" {
 
     firm.bo.decline(:hour)
     wait(30s)
-    expect all_mail(since)
+    restore_relay()
+    expect mail_since(since).all()
       == ["admin <- Missed: Tue, Mar 2 at 10 AM", "Sam <- Missed: Tue, Mar 2 at 10 AM"]
   })
 }
@@ -668,11 +630,11 @@ test "a mail that's held up until its day has been missed says so" {
   play(() => {
     (firm, since) = (Panel.with_manager_last().firm, checkpoint())
     wait(24h + 30m)
-    set_peer("smtp", :down)
+    stop_relay()
     firm.bo.decline(:hour)
     wait(5h)
-    set_peer("smtp", :ok)
-    expect mail_to_rita(since) == ["Missed: Tue, Mar 2 at 10 AM"]
+    restore_relay()
+    expect mail_since(since).to("Rita") == ["Missed: Tue, Mar 2 at 10 AM"]
   })
 }
 
