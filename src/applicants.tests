@@ -10,7 +10,7 @@ import ../share/plans { Plan, Seat }
 import ./account { address_of }
 import ./agendas
 import ./candidates { add_candidate, Details, details_of, set_address }
-import ./company { Company, march, Panel }
+import ./company { Company, march, Member, Panel }
 import ./confirming
 import ./days { SubjectIds }
 import ./main { play, serve, test_settings }
@@ -82,6 +82,26 @@ test "her own day and her interviews keep out of each other's hours" {
     expect firm.plan(ann, [firm.design]) fails e and e.message == refusal
     firm.plan(ann, [firm.design], hour: 11)
     expect firm.change(ann, [firm.design]) fails e and e.message == refusal
+  })
+}
+
+test "a candidate who is then invited is kept from her own hours, for as long as she's linked" {
+  play(() => {
+    firm = Panel().firm
+    candidate_id = add_candidate(firm.rita, "Di")
+    firm.plan(candidate_id, [firm.design], hour: 14)
+    di = Member("Di")
+    firm.qualify(di, firm.coding)
+    di.set_free([14, 15])
+    expect firm.suggested(firm.zoe, [firm.coding]).map(it => it.hour) == [10, 11, 12, 15]
+
+    if each(true, false) {
+      firm.delete(candidate_id)
+    } else {
+      set_address(firm.rita, candidate_id, "Someone else")
+    }
+
+    expect firm.suggested(firm.zoe, [firm.coding]).map(it => it.hour) == [10, 11, 12, 14, 15]
   })
 }
 

@@ -1,9 +1,10 @@
 import calls { Edit }
 import random
 import test_tabs { BrowserTab, css }
-import server/scenarios { wait }
+import server/scenarios { checkpoint, wait }
 import ./company { Company, march, Panel }
 import ./confirming
+import ./mailboxes { mail_since }
 import ./main { play }
 import ./people { invited }
 import ./screens { open_change_form, shown_lineup, warning }
@@ -163,7 +164,57 @@ test "someone who leaves is taken off their days, and a deleted candidate frees 
   })
 }
 
+test "a request outlasts a save with the same subjects in another order, but not other subjects" {
+  play(() => {
+    Panel { firm, manager, .. } = Panel.with_short_day()
+    firm.take_off(firm.zoe, firm.ann)
+    firm.ask(firm.zoe, firm.cy, 10)
+    firm.change(firm.zoe, [firm.design, firm.coding])
+    expect firm.asked_for(firm.zoe) == "Cy 10" and firm.latest(firm.zoe).stage is :no_repair
+
+    firm.change(firm.zoe, [firm.coding, manager])
+    expect firm.asked_for(firm.zoe) == "" and firm.latest(firm.zoe).stage is :to_confirm
+    expect firm.proposals(firm.zoe)[0] == "Coding: Ann, Manager: Mo"
+  })
+}
+
 // ## Whom a change releases
+
+test "dropping a day's gap confirms the rest, closes its request, and mails nobody" with test_tabs {
+  play(() => {
+    firm = Panel.with_long_day().firm
+    firm.ann.decline(:date)
+    firm.ask(firm.zoe, firm.cy, 10)
+    wait(30s)
+
+    (tab, since) = (open_change_form(firm), checkpoint())
+    tab.click("Coding")
+    tab.type("Starting hour", "11 AM")
+    expect warning(tab) == "If you save, nobody is released."
+    tab.click("Save changes")
+    expect tab.is_visible("Confirmed") and shown_lineup(tab) == "11 AM Design Bo, 12 PM Manager Mo"
+    expect firm.cy.requests() == [] and mail_since(since).all() == []
+  })
+}
+
+test "dropping all but a day's gap cancels the others, and asks for no repair" with test_tabs {
+  play(() => {
+    (firm, _) = (Panel.with_long_day().firm, invited("Sam", :recruiter))
+    firm.bo.decline(:date)
+    wait(30s)
+
+    (tab, since) = (open_change_form(firm), checkpoint())
+    for target in ["Coding", "Manager"] { tab.click(target) }
+    tab.type("Starting hour", "11 AM")
+    expect warning(tab) == "If you save, Ann and Mo are released."
+    tab.click("Save changes")
+    expect tab.is_visible("No lineup fits") and tab.is_visible("Nobody can help at this time.")
+    expect mail_since(since).all() == [
+      "Ann <- Canceled: Coding on Tue, Mar 2 at 10 AM",
+      "Mo <- Canceled: Manager on Tue, Mar 2 at 12 PM",
+    ]
+  })
+}
 
 test "the form names whom saving would release, after each choice" with test_tabs {
   play(() => {

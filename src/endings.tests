@@ -304,3 +304,17 @@ test "a day that has the subject earlier can be helped in place, or into order" 
     expect firm.proposals(firm.zoe) == ["Manager: Cy, Coding: Ann, Design: Bo"]
   })
 }
+
+test "in an hour that a subject can only keep, the grid shows just whoever has it" with test_tabs {
+  play(() => {
+    Panel { firm, mo, .. } = Panel.with_manager_first()
+    firm.qualify(firm.cy, firm.coding, can_cover: false)
+    firm.qualify(firm.cy, firm.design)
+    firm.cy.set_free([12])
+    mo.set_free([12], is_free: false)
+    firm.ann.decline(:date)
+    tab = firm.open(firm.zoe)
+    expect shown_grid(tab) == ["Manager Mo - Nobody", "Coding Nobody Nobody -", "Design Bo Bo Bo"]
+    expect tab.is_visible("Nobody can help at this time.")
+  })
+}

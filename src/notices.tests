@@ -1,6 +1,6 @@
 import calls { Edit, Seen }
 import random
-import test_tabs
+import test_tabs { css }
 import time
 import server/scenarios { checkpoint, kill, set_disk_fault, set_peer, start, TestClient, wait }
 import ./account { address_of, signed_in }
@@ -131,6 +131,26 @@ test "after an outage, a recruiter is asked for a repair only if it's still need
     wait(20m)
     restore_relay()
     expect mail_since(since).to("Rita") == if is_repaired { [] } else { [needs_repair] }
+  })
+}
+
+test "when a day is repaired and broken again in an outage, each mail says what's still true" {
+  play(() => {
+    (firm, _) = (Panel.with_short_day().firm, invited("Sam", :recruiter))
+    wait(30s)
+    since = checkpoint()
+    stop_relay()
+    firm.ann.decline(:hour)
+    firm.confirm(firm.latest(firm.zoe))
+    expect firm.lineup(firm.zoe) == "Design: Bo, Coding: Ann"
+    firm.take_off(firm.zoe, firm.bo)
+    restore_relay()
+    expect mail_since(since).all().sorted() == [
+      "Ann <- New interview: Coding on Tue, Mar 2 at 11 AM",
+      "Bo <- Canceled: Design on Tue, Mar 2 at 10 AM",
+      "Bo <- Canceled: Design on Tue, Mar 2 at 11 AM",
+      "Rita <- {needs_repair}",
+    ]
   })
 }
 
@@ -383,6 +403,36 @@ test "a refusal that may be the relay's own fault only passes her over if anothe
     restore_relay()
     expect mail_since(since).readers_of(needs_repair)
       == if is_only_hers { ["admin", "Sam"] } else { ["Rita"] }
+  })
+}
+
+test "an interviewer's mail goes to nobody else, and waits for them unless it's refused for good" {
+  play(() => {
+    (firm, _) = (Panel().firm, invited("Sam", :recruiter))
+    (since, code) = (checkpoint(), each(550, 452, 554))
+    set_mailbox("Bo", code)
+    firm.confirm(firm.plan_short_day(firm.zoe))
+    expect mail_since(since, waiting: 2h).all()
+      == ["Ann <- New interview: Coding on Tue, Mar 2 at 10 AM"]
+
+    afterwards = checkpoint()
+    restore_relay()
+    expect mail_since(afterwards, waiting: 2h).all()
+      == if code == 550 { [] } else { ["Bo <- New interview: Design on Tue, Mar 2 at 11 AM"] }
+  })
+}
+
+test "a request stays in view though the relay refuses its mail" with test_tabs {
+  play(() => {
+    (firm, since) = (settled_cast().firm, checkpoint())
+    set_mailbox("Cy", 550)
+    firm.ask(firm.zoe, firm.cy, 10)
+    wait(30s)
+    restore_relay()
+    expect mail_since(since).all() == []
+    expect firm.open(firm.zoe).texts(css(".asked :is(time, .name)")) == ["10 AM", "Cy"]
+    expect firm.cy.client.open_tab("/interviews").texts(css(".request h2"))
+      == ["Can you interview on Tue, Mar 2 at 10 AM?"]
   })
 }
 
