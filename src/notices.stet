@@ -12,6 +12,7 @@ import ./access
 import ./account
 import ./account_mail
 import ./day { Day }
+import ./earlier_notices { NoticeV1 }
 import ./hours
 import ./mail_settings { Mailer }
 import ./office
@@ -19,34 +20,47 @@ import ./requests
 import ./state { database, Request, RequestKey, State }
 import ./subjects
 
-data Booking { subject_id: Text, slot: Slot }
+pub data Booking { subject_id: Text, slot: Slot }
 
-Booking is Json { is_saved = true }
+pub Booking is Json { is_saved = true }
 
-data Question { day_id: Text, slot: Slot, request_id: Text }
+pub data Question { day_id: Text, slot: Slot, request_id: Text }
 
-Question is Json { is_saved = true }
+pub Question is Json { is_saved = true }
 
-data Answer { day_id: Text, colleague_id: Text, slot: Slot, is_free: Bool }
+pub data Answer { day_id: Text, colleague_id: Text, slot: Slot, is_free: Bool }
 
-Answer is Json { is_saved = true }
+pub Answer is Json { is_saved = true }
 
-// What has changed for someone. Notices are sent in any order, and perhaps days late, so each is
-// worded as it's sent. One about a broken day or an answer is for the day's recruiter, or whoever
-// stands in for her.
-data Notice {
-  person_id: Text,
-  lost: Booking? = none,
-  gained: Booking? = none,
-  broken_day_id: Text? = none,
-  question: Question? = none,
-  answer: Answer? = none,
-  known_to: List<Text> = [],  // whoever broke the day or answered, and those who have been mailed
-  refused: List<Text> = [],   // those whose addresses the relay has refused for good
-  headline: Text? = none,     // only in a notice that an earlier release queued
+pub type News =
+  | booking(lost: Booking?, gained: Booking?)  // One of the reader's interviews has changed.
+  | question(Question)  // The reader is asked to cover an hour.
+  | gap(day_id: Text)  // A confirmed day has lost an interviewer.
+  | answer(Answer)  // A colleague has said whether they can cover an hour.
+  // The first release worded its mail as it queued it, so this is all that's known of those.
+  | old_booking(headline: Text)
+  | old_gap(start_label: Text)
+
+pub News is Json
+
+// Something to tell someone. Notices are sent in any order, and perhaps days late, so each is only
+// worded and addressed as it's sent.
+pub data Notice {
+  addressee_id: Text,
+  news: News,
+  known_to: List<Text> = [],  // whoever made the gap or answered, and those who have been mailed
+  refused: List<Text> = [],   // those whose addresses the relay has refused
 }
 
-Notice is Json { is_saved = true }
+pub Notice is Json {
+  is_saved = true
+  version = 2
+
+  fn upgrade(take old: NoticeV1) -> Notice {
+    news = old.news()
+    Notice { addressee_id: old.person_id, news, known_to: old.known_to, refused: old.refused }
+  }
+}
 
 data Notices {}
 
@@ -59,45 +73,46 @@ Notices is jobs.Queue {
 pub fn announce(edit tx: Tx, db: State, day_id: Str, before: Day, after: Day?) {
   now = office.slot_at(db, tx.now)
   (had, has) = (coming_interviews(before, now), coming_interviews(after, now))
-  var found = for_interviewers(had, has).filter(notice => notice.person_id != tx.user_id)
-  if after is some(day) and is_broken(day) and has.size < had.size {
-    found.push(Notice {
-      person_id: before.recruiter_id,
-      broken_day_id: day_id,
-      known_to: [tx.user_id],
-    })
+  for notice in for_interviewers(had, has) {
+    if notice.addressee_id != tx.user_id { queue(edit tx, notice) }
   }
 
-  for notice in found { Notices {}.add(edit tx, notice.person_id, notice) }
+  if after is some(day) and is_broken(day) and has.size < had.size {
+    news = News.gap(day_id)
+    queue(edit tx, Notice { addressee_id: before.recruiter_id, news, known_to: [tx.user_id] })
+  }
 }
 
 pub fn announce_request(edit tx: Tx, key: RequestKey, request: Request) {
-  (day_id, person_id, slot) = key
-  if person_id == tx.user_id { return }
-  question = Question { day_id, slot, request_id: request.id }
-  Notices {}.add(edit tx, person_id, Notice { person_id, question })
+  (day_id, addressee_id, slot) = key
+  if addressee_id == tx.user_id { return }
+  news = News.question(Question { day_id, slot, request_id: request.id })
+  queue(edit tx, Notice { addressee_id, news })
 }
 
 pub fn announce_answer(edit tx: Tx, day: Day, key: RequestKey, is_free: Bool) {
   (day_id, colleague_id, slot) = key
-  Notices {}.add(edit tx, day.recruiter_id, Notice {
-    person_id: day.recruiter_id,
-    answer: Answer { day_id, colleague_id, slot, is_free },
-    known_to: [colleague_id],
-  })
+  news = News.answer(Answer { day_id, colleague_id, slot, is_free })
+  queue(edit tx, Notice { addressee_id: day.recruiter_id, news, known_to: [colleague_id] })
 }
 
-fn is_broken(day: Day) -> Bool { day.is_confirmed and day.has_gaps() }
+pub fn queue(edit tx: Tx, notice: Notice) { Notices {}.add(edit tx, notice.addressee_id, notice) }
+
+pub fn is_broken(day: Day) -> Bool { day.is_confirmed and day.has_gaps() }
 
 fn for_interviewers(had: Map<Text, Booking>, has: Map<Text, Booking>) -> List<Notice> {
   var found = List<Notice>()
-  for person_id, lost in had {
-    if not has.has(person_id) { found.push(Notice { person_id, lost }) }
+  for addressee_id, lost in had {
+    if not has.has(addressee_id) {
+      found.push(Notice { addressee_id, news: :booking(lost, none) })
+    }
   }
 
-  for person_id, gained in has {
-    lost = had.get(person_id)
-    if lost != gained { found.push(Notice { person_id, lost, gained }) }
+  for addressee_id, gained in has {
+    lost = had.get(addressee_id)
+    if lost != gained {
+      found.push(Notice { addressee_id, news: :booking(lost, gained) })
+    }
   }
 
   found
@@ -117,18 +132,10 @@ fn coming_interviews(version: Day?, now: Slot) -> Map<Text, Booking> {
   found
 }
 
-fn Notice.asks_for_repair(self) -> Bool {
-  @broken_day_id is not none or @headline?.starts_with("Needs repair") == true
-}
-
 // Says as much of a notice as is still true. Whatever undid the rest has a notice of its own.
 fn Notice.wording(self, db: State, now: Slot) -> Text? {
   // However late it goes, a mail only asks for a repair while every gap can still be filled.
-  claim if @question is none
-      and @answer is none
-      and @broken_day_id is some(id)
-      and db.days.row(id) is some(day)
-      and is_broken(day) {
+  claim if @news is :gap(id) and db.days.row(id) is some(day) and is_broken(day) {
     result
       == if is_too_late(day, now) {
         "Missed: {day.start.label()}"
@@ -137,34 +144,46 @@ fn Notice.wording(self, db: State, now: Slot) -> Text? {
       }
   }
 
-  if @question is some(question) { return question.wording(db, @person_id, now) }
-  if @answer is some(answer) { return answer.wording(db, now) }
-  if @broken_day_id is some(id) and db.days.get(id) is some(day) and is_broken(day) {
-    news = if day.has_missed_an_interview(now) { "Missed" } else { "Needs repair" }
-    return "{news}: {day.start.label()}"
-  }
-
-  lost = if @lost?.is_held_by(db, @person_id) == false { @lost } else { none }
-  gained = if @gained?.is_held_by(db, @person_id) == true { @gained } else { none }
-  match (lost, gained) {
-    (some(earlier), some(later)) => "Changed: {later.label(db)}, instead of {earlier.label(db)}"
-    (some(earlier), none) => "Canceled: {earlier.label(db)}"
-    (none, some(later)) => "New interview: {later.label(db)}"
-    (none, none) => @earlier_wording(db, now)
+  match @news {
+    :booking(lost, gained) => about_booking(db, @addressee_id, lost, gained)
+    :question(question) => question.wording(db, @addressee_id, now)
+    :gap(day_id) => about_gap(db, day_id, now)
+    :answer(answer) => answer.wording(db, now)
+    :old_booking(headline) => headline
+    :old_gap(start_label) => about_old_gap(db, @addressee_id, start_label, now)
   }
 }
 
-// An earlier release only saved the headline, so a day has to be found by its recruiter and start.
-fn Notice.earlier_wording(self, db: State, now: Slot) -> Text? {
-  headline = try @headline
-  start = headline.strip_prefix("Needs repair: ") else return headline
+fn about_booking(db: State, person_id: Str, lost: Booking?, gained: Booking?) -> Text? {
+  still_lost = if lost?.is_held_by(db, person_id) == false { lost } else { none }
+  still_gained = if gained?.is_held_by(db, person_id) == true { gained } else { none }
+  match (still_lost, still_gained) {
+    (some(earlier), some(later)) => "Changed: {later.label(db)}, instead of {earlier.label(db)}"
+    (some(earlier), none) => "Canceled: {earlier.label(db)}"
+    (none, some(later)) => "New interview: {later.label(db)}"
+    (none, none) => none
+  }
+}
+
+fn about_gap(db: State, day_id: Str, now: Slot) -> Text? {
+  day = try db.days.get(day_id)
+  if not is_broken(day) { return none }
+  gap_headline(day.start.label(), is_missed: day.has_missed_an_interview(now))
+}
+
+// The day's id wasn't saved, so it has to be found by its recruiter and its start.
+fn about_old_gap(db: State, recruiter_id: Str, start_label: Str, now: Slot) -> Text {
   is_missed = db.days.all().values().any(day => {
-    day.recruiter_id == @person_id
-      and day.start.label() == start
+    day.recruiter_id == recruiter_id
+      and day.start.label() == start_label
       and day.has_missed_an_interview(now)
   })
 
-  if is_missed { "Missed: {start}" } else { headline }
+  gap_headline(start_label, is_missed)
+}
+
+fn gap_headline(start_label: Str, is_missed: Bool) -> Text {
+  if is_missed { "Missed: {start_label}" } else { "Needs repair: {start_label}" }
 }
 
 spec fn is_too_late(day: Day, now: Slot) -> Bool {
@@ -223,7 +242,7 @@ fn send(mailer: Mailer, site_url: Href, notice: Notice) -> Notice? {
   headline = notice.wording(db, office.slot_at(db, Clock.now())) else return none
 
   // The first screen has the latest state of things, except that a recruiter's has no requests.
-  link: Href = if notice.question is none { site_url } else { "{site_url}/interviews" }
+  link: Href = if notice.news is :question(_) { "{site_url}/interviews" } else { site_url }
 
   // A mailbox that's gone, or full, mustn't keep the mail from the rest.
   var rest = copy notice, waiting = readers(notice), first_failure: error.Verdict<Text>? = none
@@ -231,7 +250,7 @@ fn send(mailer: Mailer, site_url: Href, notice: Notice) -> Notice? {
     member = waiting.remove(0)
     (verdict, is_refused) = try_to_mail(mailer, link, member, headline)
     if verdict is :done(_) {
-      if member.id == notice.person_id { return none }
+      if member.id == notice.addressee_id { return none }
       return Notice { ..rest, known_to: rest.known_to + [member.id] }
     }
 
@@ -243,7 +262,7 @@ fn send(mailer: Mailer, site_url: Href, notice: Notice) -> Notice? {
 
     // Any other refusal may be the relay's own fault, so it's forgotten if every stand-in fails
     // too.
-    if is_refused and member.id == notice.person_id {
+    if is_refused and member.id == notice.addressee_id {
       waiting = readers(without)
       rest = without
     }
@@ -256,16 +275,24 @@ fn send(mailer: Mailer, site_url: Href, notice: Notice) -> Notice? {
 }
 
 fn pass_on(edit _db: State, edit tx: Tx, _sent: Notice, rest: Notice?) {
-  if rest is some(notice) { Notices {}.add(edit tx, notice.person_id, notice) }
+  if rest is some(notice) { queue(edit tx, notice) }
+}
+
+// Another recruiter can act on these, if the day's own can't.
+fn News.is_for_a_recruiter(self) -> Bool {
+  match self {
+    :gap(_) | :answer(_) | :old_gap(_) => true
+    :booking(_, _) | :question(_) | :old_booking(_) => false
+  }
 }
 
 fn readers(notice: Notice) -> List<Member> {
-  if notice.asks_for_repair() or notice.answer is not none {
+  if notice.news.is_for_a_recruiter() {
     everyone = database.members().list().items
-    return to_ask_for_repair(everyone, notice.person_id, notice.known_to, notice.refused)
+    return to_ask_for_repair(everyone, notice.addressee_id, notice.known_to, notice.refused)
   }
 
-  member = database.members().get(notice.person_id) else return []
+  member = database.members().get(notice.addressee_id) else return []
   if member.disabled or notice.refused.has(member.id) { [] } else { [member] }
 }
 
