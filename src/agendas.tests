@@ -1,6 +1,6 @@
 // A recruiter plans and confirms days through the page.
 import calls { Edit }
-import test_tabs { BrowserTab, css }
+import test_tabs { css }
 import server/scenarios { becomes_true, wait }
 import ./account { signed_in }
 import ./candidates { add_candidate }

@@ -5,14 +5,14 @@ import test_tabs { css, role }
 import time
 import server/members
 import server/saved_state
-import server/scenarios { kill, start, stored_rows, TestClient, wait }
-import ../share/plans { Plan, Seat }
+import server/scenarios { kill, start, stored_rows, wait }
+import ../share/plans { Seat }
 import ./account { address_of }
 import ./agendas
 import ./candidates { add_candidate, Details, details_of, set_address }
 import ./company { Company, march, Member, Panel }
 import ./confirming
-import ./days { SubjectIds }
+import ./days
 import ./main { play, serve, test_settings }
 import ./people { invited }
 

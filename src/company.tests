@@ -3,9 +3,10 @@
 import calls { Seen }
 import test_tabs { BrowserTab }
 import time
-import server/scenarios { TestClient }
+import server/scenarios { TestClient, wait }
 import ../share/plans { Colleague, Plan, Seat }
 import ../share/slots { Slot }
+import ./account { signed_in }
 import ./agendas
 import ./assignments { Invitation, Scope }
 import ./candidates { add_candidate }
@@ -15,8 +16,9 @@ import ./days { SubjectIds }
 import ./history
 import ./hours
 import ./openings
-import ./people { invited }
+import ./people { id_of, invited }
 import ./requests
+import ./roles { Role }
 import ./subjects
 
 // Every scene starts on Monday, March 1, 2027, just after 9 AM in UTC.
@@ -73,10 +75,11 @@ pub fn Cast.new() -> Cast {
   Cast { firm, sam: invited("Sam", :recruiter).0, di }
 }
 
-// Ann has then declined the whole date.
+// Ann has then declined the whole date, and the mail about that has gone.
 pub fn Cast.without_ann() -> Cast {
   cast = Cast()
   cast.firm.ann.decline(:date)
+  wait(30s)
   cast
 }
 
@@ -167,6 +170,17 @@ pub fn Member.taking(self, subject_id: Str) -> Seat {
   Seat { subject_id, subject: "", hue: 1, interviewer: Colleague { id: @id, name: @name } }
 }
 
+// ## What an admin does
+
+pub type Standing = recruiting | demoted | disabled
+
+pub fn set_standing(admin: TestClient, name: Str, standing: Standing) {
+  (id, role) =
+    (id_of(admin, name), if standing is :demoted { Role.interviewer } else { :recruiter })
+  admin.send(Server.people.set_role(id, role))
+  admin.send(Server.people.set_disabled(id, standing is :disabled))
+}
+
 // ## What Rita does
 // Where these take a candidate's id, they're about that candidate's latest day.
 
@@ -224,6 +238,12 @@ pub fn Company.change(
 
 pub fn Company.take_off(self, candidate_id: Str, member: Member) {
   @rita.send(Server.days.take_off(Seen.of(@latest(candidate_id).agenda), member.id))
+}
+
+// Ann loses her interview with Zoe, by her own doing or by that of the recruiter with this name.
+pub fn Company.make_gap(self, name: Str) {
+  if name == "Ann" { return @ann.decline(:hour) }
+  @run_by(signed_in(name)).take_off(@zoe, @ann)
 }
 
 pub fn Company.cancel(self, candidate_id: Str) {

@@ -1,11 +1,11 @@
-import calls { Edit, Seen }
+import calls { Edit }
 import tasks
-import test_tabs { BrowserTab, css }
-import server/scenarios { kill, start, TestClient, wait }
+import test_tabs { css }
+import server/scenarios { kill, start, wait }
 import ./account { address_of, signed_in }
-import ./company { Cast, Company, march, Member }
+import ./company { Cast, Member }
 import ./main { play }
-import ./people { id_of, invited }
+import ./people { id_of }
 import ./screens { shown_help }
 import ./subjects
 

@@ -1,6 +1,6 @@
 import calls { Edit }
 import random
-import test_tabs { BrowserTab, css }
+import test_tabs { css }
 import server/scenarios { checkpoint, wait }
 import ./company { Company, march, Panel }
 import ./confirming

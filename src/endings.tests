@@ -1,12 +1,12 @@
 // The subject that goes last, from a proposal through to its repairs.
 import calls { Edit, Seen }
 import tasks
-import test_tabs { BrowserTab, css }
+import test_tabs { css }
 import time
 import server/scenarios { becomes_true, kill, start, wait }
 import ../share/plans { Seat }
 import ./candidates { add_candidate }
-import ./company { Company, march, Member, Panel }
+import ./company { Company, march, Panel }
 import ./confirming
 import ./days { SubjectIds }
 import ./main { play }

@@ -5,6 +5,8 @@ import ./account { address_of }
 // Everyone who can be mailed in a scene, in the order in which their mail is listed.
 pub const everyone: [Str] = ["admin", "Rita", "Sam", "Tia", "Uma", "Ann", "Bo", "Cy", "Di", "Mo"]
 
+pub const needs_repair = "Needs repair: Tue, Mar 2 at 10 AM"
+
 data Mail { reader: Text, subject: Text }
 
 pub type Mailboxes { mails: List<Mail> }

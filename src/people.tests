@@ -1,10 +1,10 @@
 import calls { Edit }
-import test_tabs { css, open_tab }
+import test_tabs { css }
 import unicode
 import server/scenarios { TestClient, anonymous, checkpoint, wait }
 import ./account { address_of, mailed_code, signed_in }
 import ./candidates { add_candidate }
-import ./company { Company, march }
+import ./company { Company }
 import ./main { play }
 import ./people
 import ./reset

@@ -12,7 +12,7 @@ import ./cover
 import ./days
 import ./history
 import ./hours
-import ./notices
+import ./notice_delivery
 import ./office
 import ./openings
 import ./people
@@ -51,7 +51,7 @@ pub fn add(edit router: backend.Router) {
   backend.add_sign_out(edit router, database)
   router.background(() => account_mail.send_codes(database))
   router.background(() => account_mail.send_links(database))
-  router.background(() => notices.send_queued())
+  router.background(() => notice_delivery.send_queued())
 }
 
 // Says who sent each request.
