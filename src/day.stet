@@ -134,17 +134,6 @@ pub fn Day.is_booked_unlike(self, other: Day?, position: Size) -> Bool {
   version.candidate_id != @candidate_id or version.interview_at(@slot(position)) != interview
 }
 
-// Those whose booking a later version of the day lacks, in the order of their hours.
-pub fn Day.released_by(self, later: Day) -> List<Text> {
-  claim every i in 0..@interviews.size {
-    if @interviews[i].interviewer_id is some(id) { result.has(id) == @is_booked_unlike(later, i) }
-  }
-
-  @positions()
-    .filter(position => @is_booked_unlike(later, position))
-    .filter_map(position => @interviews[position].interviewer_id)
-}
-
 // How many interviews are settled, which is all of them up to the last that has begun with an
 // interviewer in it.
 pub fn Day.settled_count(self, now: Slot) -> Size {
@@ -184,133 +173,6 @@ pub fn Day.early_hour(self, subject_id: Text?) -> Slot? {
   position = try @interviews.find_where(it => it.subject_id == subject_id)
   is_given = @is_confirmed or @interviews[position].interviewer_id is not none
   if is_given and position < @interviews.size - 1 { @slot(position) } else { none }
-}
-
-// This day at another time or with other subjects. Whoever's hour and subject are both still in it
-// stays booked, unless that keeps `last_id` from the last hour and the change does more than drop
-// interviews. With the same start and subjects, in any order, it's the same day.
-pub fn Day.changed(self, start: Slot, subject_ids: [Text], last_id: Text?) -> Day {
-  claim result.start == start
-    and result.candidate_id == @candidate_id
-    and result.interviews.size == subject_ids.size
-
-  claim every interview in result.interviews { subject_ids.has(interview.subject_id) }
-  claim if @is_planned_as(start, subject_ids) { result == self }
-
-  // Dropping some interviews leaves every other hour as it was, whichever subject goes last.
-  claim if @only_drops(start, subject_ids) {
-    every i in 0..result.interviews.size {
-      @interviews.get(start.hour + i - @start.hour) == result.interviews[i]
-    }
-  }
-
-  claim if result.early_hour(last_id) is some(slot) {
-    @early_hour(last_id) == slot and @only_drops(start, subject_ids)
-  }
-
-  // It books nobody, and moves nobody.
-  claim every i in 0..result.interviews.size {
-    if result.interviews[i].interviewer_id is not none {
-      (result.is_confirmed or not @is_confirmed)
-        and start.date == @start.date
-        and @interviews.get(start.hour + i - @start.hour) == result.interviews[i]
-    }
-  }
-
-  claim if result.interviews.size == @interviews.size and not result.has_gaps() {
-    start == @start and result.interviews == @interviews
-  } by {
-    is_in_place_if_all_stay(self, result)
-  }
-
-  if @is_planned_as(start, subject_ids) { return self }
-  if @cut_down(start, subject_ids) is some(shorter) { return shorter }
-  kept = List.filled_by(subject_ids.size, position => {
-    there = try @interview_at(Slot { date: start.date, hour: start.hour + position })
-    if there.interviewer_id is not none and subject_ids.has(there.subject_id) {
-      some(there)
-    } else {
-      none
-    }
-  })
-
-  var unplaced = subject_ids.filter(id => not kept.any(it => it?.subject_id == id))
-  var interviews = List<Interview>()
-  for booked in kept {
-    interviews.push(booked else Interview { subject_id: unplaced.remove(0) })
-  }
-
-  is_confirmed = kept.any(it => it is not none)
-  prove every i in 0..interviews.size {
-    if interviews[i].interviewer_id is not none {
-      is_confirmed
-        and start.date == @start.date
-        and @interviews.get(start.hour + i - @start.hour) == interviews[i]
-    }
-  }
-
-  moved = Day { ..self, start, interviews, is_confirmed, taken_off: [] }
-  moved.ending_with(last_id)
-}
-
-// Whether the hours are some of the day's own, and the subjects are just those that they have.
-spec fn Day.only_drops(self, start: Slot, subject_ids: [Text]) -> Bool {
-  start.date == @start.date and every i in 0..subject_ids.size {
-    @interviews.get(start.hour + i - @start.hour) is some(it) and subject_ids.has(it.subject_id)
-  }
-}
-
-// Just the hours from `start`, provided that those have these subjects.
-fn Day.cut_down(self, start: Slot, subject_ids: [Text]) -> Day? {
-  first = Int(start.hour) - @start.hour
-  end = first + subject_ids.size
-  if start.date != @start.date or first < 0 or end > @interviews.size { return none }
-  interviews = @interviews[first..end]
-  if not interviews.all(it => subject_ids.has(it.subject_id)) { return none }
-  is_confirmed = @is_confirmed and interviews.any(it => it.interviewer_id is not none)
-  Day { ..self, start, interviews, is_confirmed, taken_off: [] }
-}
-
-// A repair fills a confirmed day's gaps just where they are, so the subject that goes last has to
-// be there already. It swaps with the one that is, and whoever had either is released.
-fn Day.ending_with(self, last_id: Text?) -> Day {
-  claim if not @interviews.any(it => it.subject_id == last_id) { result == self }
-  claim if result.early_hour(last_id) is not none { not (@is_confirmed and @has_gaps()) }
-  claim result == self or (@is_confirmed and @has_gaps() and result.has_gaps())
-  claim result.interviews.size == @interviews.size and every i in 0..@interviews.size {
-    result.interviews[i].interviewer_id is none
-      or (result.is_confirmed == @is_confirmed and result.interviews[i] == @interviews[i])
-  }
-
-  if not @is_confirmed or not @has_gaps() { return self }
-  last = @interviews.size - 1
-  early = @interviews[..last].find_where(it => it.subject_id == last_id) else return self
-  var interviews = copy @interviews
-  interviews[early] = Interview { subject_id: @interviews[last].subject_id }
-  interviews[last] = Interview { subject_id: @interviews[early].subject_id }
-  Day { ..self, interviews, is_confirmed: interviews.any(it => it.interviewer_id is not none) }
-}
-
-fn Day.is_planned_as(self, start: Slot, subject_ids: [Text]) -> Bool {
-  start == @start
-    and subject_ids.size == @interviews.size
-    and @interviews.all(interview => subject_ids.has(interview.subject_id))
-}
-
-// Whether another version of the day has the same start and subjects, in any order.
-pub fn Day.is_planned_like(self, other: Day) -> Bool {
-  other.start == @start
-    and other.interviews.size == @interviews.size
-    and @interviews.all(had => other.interviews.any(it => it.subject_id == had.subject_id))
-}
-
-// A day that had moved would have lost its first interview or its last.
-proof fn is_in_place_if_all_stay(was: Day, day: Day) {
-  spec shift = day.start.hour - was.start.hour
-  claim if day.interviews.size == was.interviews.size
-      and (every i in 0..day.interviews.size { was.interviews.get(i + shift) is not none }) {
-    shift == 0
-  }
 }
 
 // Whether an hour has begun with nobody to take it.
@@ -358,4 +220,123 @@ pub fn are_distinct(interviews: [Interview]) -> Bool {
 fn clash(one: Interview, other: Interview) -> Bool {
   one.subject_id == other.subject_id
     or (one.interviewer_id is not none and one.interviewer_id == other.interviewer_id)
+}
+
+// ## Planning and changing a day
+
+// Nobody is booked yet, and the subjects are in the order in which they were ticked.
+pub fn Day.new(candidate_id: Str, recruiter_id: Str, start: Slot, subject_ids: [Text]) -> Day {
+  interviews = subject_ids.map(subject_id => Interview { subject_id })
+  Day { candidate_id, recruiter_id, start, interviews }
+}
+
+pub fn Day.subject_ids(self) -> List<Text> { @interviews.map(it => it.subject_id) }
+
+// Whether the day has this start and these subjects, in any order.
+pub fn Day.is_planned_as(self, start: Slot, subject_ids: [Text]) -> Bool {
+  start == @start
+    and subject_ids.size == @interviews.size
+    and @interviews.all(interview => subject_ids.has(interview.subject_id))
+}
+
+// This day at another time or with other subjects. The subjects are put in order first, and then
+// whoever's hour still has their subject stays booked.
+pub fn Day.changed(self, start: Slot, subject_ids: [Text], last_id: Text?) -> Day {
+  claim result.start == start
+    and result.candidate_id == @candidate_id
+    and result.interviews.size == subject_ids.size
+
+  claim every interview in result.interviews { subject_ids.has(interview.subject_id) }
+  claim if @is_planned_as(start, subject_ids) { result == self }
+
+  // Dropping some interviews leaves every other hour as it was, whichever subject goes last.
+  claim if @only_drops(start, subject_ids) {
+    every i in 0..result.interviews.size {
+      @interviews.get(start.hour + i - @start.hour) == result.interviews[i]
+    }
+  }
+
+  claim if result.early_hour(last_id) is some(slot) {
+    @early_hour(last_id) == slot and @only_drops(start, subject_ids)
+  }
+
+  // It books nobody, and moves nobody.
+  claim every i in 0..result.interviews.size {
+    if result.interviews[i].interviewer_id is not none {
+      (result.is_confirmed or not @is_confirmed)
+        and start.date == @start.date
+        and @interviews.get(start.hour + i - @start.hour) == result.interviews[i]
+    }
+  }
+
+  claim if result.interviews.size == @interviews.size and not result.has_gaps() {
+    start == @start and result.interviews == @interviews
+  } by {
+    is_in_place_if_all_stay(self, result)
+  }
+
+  if @is_planned_as(start, subject_ids) { return self }
+
+  // What each of the new hours has now, provided that its subject is still wanted.
+  standing = List.filled_by(subject_ids.size, position => {
+    there = try @interview_at(Slot { date: start.date, hour: start.hour + position })
+    if subject_ids.has(there.subject_id) { some(there) } else { none }
+  })
+
+  order = order_of_subjects(standing, subject_ids, last_id)
+  interviews = List.filled_by(order.size, position => match standing[position] {
+    some(there) if there.subject_id == order[position] => there
+    else => Interview { subject_id: order[position] }
+  })
+
+  is_confirmed = @is_confirmed and interviews.any(it => it.interviewer_id is not none)
+  Day { ..self, start, interviews, is_confirmed, taken_off: [] }
+}
+
+fn order_of_subjects(standing: [Interview?], subject_ids: [Text], last_id: Text?) -> List<Text> {
+  // A change that only drops interviews moves nothing, not even a gap.
+  only_drops = standing.all(it => it is not none)
+  pinned = standing.map(it => {
+    if only_drops or it?.interviewer_id is not none { it?.subject_id } else { none }
+  })
+
+  // The other subjects take the other hours, in the order in which they were ticked.
+  var unplaced = subject_ids.filter(id => not pinned.has(id)), order = List<Text>()
+  for subject_id in pinned { order.push(subject_id else unplaced.remove(0)) }
+
+  // If anyone stays, a repair will fill the new gaps just where they are. So the subject that goes
+  // last has to be there already.
+  needs_repair = not only_drops and pinned.any(it => it is not none)
+  if needs_repair and order.find_where(id => id == last_id) is some(position) {
+    order.swap(position, order.size - 1)
+  }
+
+  order
+}
+
+// Whether the hours are some of the day's own, and the subjects are just those that they have.
+spec fn Day.only_drops(self, start: Slot, subject_ids: [Text]) -> Bool {
+  start.date == @start.date and every i in 0..subject_ids.size {
+    @interviews.get(start.hour + i - @start.hour) is some(it) and subject_ids.has(it.subject_id)
+  }
+}
+
+// A day that had moved would have lost its first interview or its last.
+proof fn is_in_place_if_all_stay(was: Day, day: Day) {
+  spec shift = day.start.hour - was.start.hour
+  claim if day.interviews.size == was.interviews.size
+      and (every i in 0..day.interviews.size { was.interviews.get(i + shift) is not none }) {
+    shift == 0
+  }
+}
+
+// Those whose booking a later version of the day lacks, in the order of their hours.
+pub fn Day.released_by(self, later: Day) -> List<Text> {
+  claim every i in 0..@interviews.size {
+    if @interviews[i].interviewer_id is some(id) { result.has(id) == @is_booked_unlike(later, i) }
+  }
+
+  @positions()
+    .filter(position => @is_booked_unlike(later, position))
+    .filter_map(position => @interviews[position].interviewer_id)
 }

@@ -30,8 +30,7 @@ export mutation add(
   _ = access.candidate(db, access.recruiter(user), candidate_id)
   office.check_usable(start, subject_ids.size, office.slot_at(db, tx.now))
   check_subjects(db, subject_ids, current: [])
-  interviews = subject_ids.map(subject_id => Interview { subject_id })
-  (id, day) = (tx.new_id(), Day { candidate_id, recruiter_id: user.id, start, interviews })
+  (id, day) = (tx.new_id(), Day(candidate_id, user.id, start, subject_ids))
   check_candidate_is_free(db, id, day)
   db.days.insert(id, day)
   history.record(edit db, edit tx, candidate_id, "planned a day for {start.label()}")
@@ -92,7 +91,12 @@ export mutation change(
     "changed a day to {count} from {start.label()}",
   )
 
+  // The rest is for `State.rules`. The day still agrees with the other rows, since it has no hour
+  // of the candidate's other days, and no booking that it didn't have.
   proof invariants.hold_after_changing(old db, db, id, day, changed)
+
+  // Nor does it clash with the interviews of a candidate who is a colleague. The change books
+  // nobody, so each of its new hours is as free of those as it was when it was checked.
   prove every person_id: Text {
     every slot: Slot {
       if changed.books(person_id, slot) { day.books(person_id, slot) }
@@ -170,7 +174,7 @@ pub fn take_off_all(edit db: State, edit tx: Tx, person_id: Str, now: Slot) {
         or ((old db).days.row(key) is some(was)
           and db.days.row(key) is some(it)
           and it.has_gaps()
-          and was.is_planned_like(it))
+          and was.is_planned_as(it.start, it.subject_ids()))
     }
 
     invariant if invariants.hold(old db) { invariants.hold(db) }
@@ -186,7 +190,8 @@ pub fn take_off_all(edit db: State, edit tx: Tx, person_id: Str, now: Slot) {
 pub fn save(edit db: State, edit tx: Tx, id: Str, day: Day) {
   if db.days.get(id) is some(before) {
     notices.announce(edit tx, db, id, before, day)
-    if not before.is_planned_like(day) or not day.has_gaps() { requests.close_all(edit db, id) }
+    is_same_plan = before.is_planned_as(day.start, day.subject_ids())
+    if not is_same_plan or not day.has_gaps() { requests.close_all(edit db, id) }
   }
 
   db.days.put(id, day)
@@ -270,17 +275,18 @@ pub fn check_subjects(db: State, ids: [Text], current: [Interview]) {
 }
 
 fn check_candidate_is_free(db: State, id: Str, day: Day) {
-  slot = first_clash(db, id, day) else return
-  if db.days.count_by(it => it.candidate_hour, (day.candidate_id, slot)) > 0 {
-    fail calls.invalid("This candidate already has an interview on {slot.label()}.")
-  }
-
-  fail calls.invalid("This candidate is booked as an interviewer on {slot.label()}.")
+  clash = first_clash(db, id, day) else return
+  fail calls.invalid(match clash {
+    :another_day(slot) => "This candidate already has an interview on {slot.label()}."
+    :interviewing(slot) => "This candidate is booked as an interviewer on {slot.label()}."
+  })
 }
 
-// The first of a day's new hours that's part of another of the candidate's days, or in which
-// they're booked as an interviewer.
-pub fn first_clash(db: State, id: Str, day: Day) -> Slot? {
+// What else a candidate has in an hour. Only one who is a colleague can be interviewing.
+pub type Clash = another_day(Slot) | interviewing(Slot)
+
+// The earliest among a day's hours, apart from those that it's already saved with.
+pub fn first_clash(db: State, id: Str, day: Day) -> Clash? {
   claim (result is none) == every i in 0..day.interviews.size {
     not invariants.is_seen_elsewhere(db, id, day.candidate_id, day.slot(i))
       and if interviews_at(db, day.candidate_id, day.slot(i)) {
@@ -289,12 +295,16 @@ pub fn first_clash(db: State, id: Str, day: Day) -> Slot? {
   }
 
   applicant = db.applicant(day.candidate_id)
-  day.positions().map(position => day.slot(position)).first_where(slot => {
-    match db.days.find(it => it.candidate_hour, (day.candidate_id, slot)) {
-      some((other, _)) => other != id
-      none => applicant is some(person_id) and db.is_booked(person_id, slot)
+  for position in 0..day.interviews.size {
+    slot = day.slot(position)
+    if db.days.find(it => it.candidate_hour, (day.candidate_id, slot)) is some((holder_id, _)) {
+      if holder_id != id { return :another_day(slot) }
+    } else if applicant is some(person_id) and db.is_booked(person_id, slot) {
+      return :interviewing(slot)
     }
-  })
+  }
+
+  none
 }
 
 // Whether a candidate is a colleague, and is booked in this hour.

@@ -4,10 +4,14 @@ import server/backend { Now, User }
 import ../share/slots { dates_from, office_hours, Slot }
 import ./access
 import ./agendas
-import ./day { Day, Interview }
+import ./day { Day }
 import ./days { SubjectIds }
 import ./office
 import ./state { State }
+
+// Stands for the id of a day that's only being considered. No saved day has it, so they're all in
+// that one's way.
+const unsaved_id = ""
 
 // Looks at the seven days from `first_date`. Pass `day_id` for a day that's being changed, whose
 // own bookings aren't in its way.
@@ -28,10 +32,9 @@ export query find(
 
   dates_from(first_date, 7).flat_map(date => office_hours(date)).filter(start => {
     if office.why_unusable(start, subject_ids.size, current) is not none { return false }
-    interviews = subject_ids.map(subject_id => Interview { subject_id })
     day = saved?.changed(start, subject_ids, db.last_subject_id)
-      else Day { candidate_id, recruiter_id: user.id, start, interviews }
-    would_work(db, day_id else "", day, current)
+      else Day(candidate_id, user.id, start, subject_ids)
+    would_work(db, day_id else unsaved_id, day, current)
   })
 }
 
