@@ -49,7 +49,7 @@ export mutation join(
   account_mail.check_can_send()
   backend.sign_up_with_code(edit session, email, password, code, database, (draft, user) => {
     draft.state.names.insert(user.id, name)
-    applicants.link(edit draft.state, user.id, user.name)
+    applicants.link_colleague(edit draft.state, user.id, user.name)
   })
 }
 

@@ -35,8 +35,7 @@ export query for_candidate(user: User, db: State, now: Now, id: Text) -> List<Pl
 
   _ = access.candidate(db, access.recruiter(user), id)
   current = office.slot_at(db, now)
-  theirs = db.days.all_with_key(it => it.candidate, id).to_list()
-  latest_first = theirs.sorted_by(((_, day)) => day.start).reversed()
+  latest_first = db.days_of_candidate(id).sorted_by(((_, day)) => day.start).reversed()
   latest_first.map(((day_id, day)) => plan(db, day_id, day, current))
 }
 

@@ -36,7 +36,7 @@ pub type Scope = hour | date | candidate
 export query mine(user: User, db: State, now: Now) -> Diary {
   (current, since) = (office.slot_at(db, now), office.slot_at(db, now - 24h * 30))
   var diary = Diary {}
-  for day_id in db.days_of(user.id, since) {
+  for day_id in db.day_ids_of_interviewer(user.id, since) {
     (day, position) = access.own_interview(db, user.id, day_id)
     invitation = Invitation {
       assignment: assignment(db, day_id, day, position),

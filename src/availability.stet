@@ -1,6 +1,7 @@
 // Who could take which of a day's interviews. This is what the planner is told.
 import time
 import ../share/slots { Slot }
+import ./applicants
 import ./day { Day, Interview }
 import ./eligibility { can_keep_times, ends_rightly, is_staffed, may_ask, may_take }
 import ./endings { Ending }
@@ -70,12 +71,7 @@ fn obstacle_if(
     return :meets_on_another_day
   }
 
-  // This day may be their own, and not yet saved with these hours.
-  if db.applicants.get(person_id) is some(candidate_id)
-      and (candidate_id == day.candidate_id or db.is_interviewed(person_id, slot)) {
-    return :is_a_candidate
-  }
-
+  if applicants.is_kept_from(db, person_id, day, slot) { return :is_a_candidate }
   none
 }
 

@@ -1,5 +1,6 @@
 // What the rules about bookings in `State.rules` mean.
 import ../share/slots { Slot }
+import ./applicants
 import ./confirming
 import ./day { Day, Interview }
 import ./eligibility
@@ -111,7 +112,7 @@ fn books_nobody_on_their_own_day(before: State, after: State, now: Slot) -> Bool
       person_id = day.interviews[position].interviewer_id else return true
       not day.is_booked_unlike(old_day, position)
         or day.slot(position).has_begun(now)
-        or not before.is_interviewed(person_id, day.slot(position))
+        or not applicants.has_own_day_at(before, person_id, day.slot(position))
     })
   })
 }
@@ -119,7 +120,7 @@ fn books_nobody_on_their_own_day(before: State, after: State, now: Slot) -> Bool
 fn plans_over_no_booking(before: State, after: State, now: Slot) -> Bool {
   after.days.all_changes(before.days, (_, old_day, new_day) => {
     day = new_day else return true
-    person_id = after.applicant(day.candidate_id) else return true
+    person_id = applicants.colleague_for(after, day.candidate_id) else return true
     day.positions().all(position => {
       slot = day.slot(position)
       slot.has_begun(now)
@@ -132,8 +133,9 @@ fn plans_over_no_booking(before: State, after: State, now: Slot) -> Bool {
 // A link to a candidate who hasn't changed only brings to light what an earlier release saved.
 fn links_over_no_booking(before: State, after: State, now: Slot) -> Bool {
   after.candidates.all_changes(before.candidates, (id, _, _) => {
-    person_id = after.applicant(id) else return true
-    before.applicants.get(person_id) == id or after.first_booking_during(id, person_id, now) is none
+    person_id = applicants.colleague_for(after, id) else return true
+    before.applicants.get(person_id) == id
+      or applicants.first_booking_during(after, id, person_id, now) is none
   })
 }
 

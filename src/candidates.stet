@@ -35,8 +35,7 @@ export query list(user: User, db: State, now: Now) -> List<Listed> {
 }
 
 fn latest_day(db: State, id: Str, now: Slot) -> LatestDay? {
-  theirs = db.days.all_with_key(it => it.candidate, id).to_list()
-  (day_id, day) = try theirs.max_by(((_, it)) => it.start)
+  (day_id, day) = try db.days_of_candidate(id).max_by(((_, it)) => it.start)
   LatestDay { date: day.start.date, stage: agendas.stage_of(db, day_id, day, now) }
 }
 
@@ -69,7 +68,7 @@ export mutation delete(user: User, edit db: State, edit tx: Tx, seen: Seen<Profi
   days.remove_all(edit db, edit tx, id)
   forget_recusals(edit db, id)
   for key in db.history.all().under(id).keys() { db.history.remove(key) }
-  applicants.unlink(edit db, id)
+  applicants.unlink_candidate(edit db, id)
   db.candidates.remove(id)
 }
 

@@ -76,8 +76,7 @@ fn open_days(db: State, candidate_id: Str, now: Slot) -> List<(Text, Day)> {
     }
   }
 
-  theirs = db.days.all_with_key(it => it.candidate, candidate_id).to_list()
-  theirs.filter(((_, day)) => agendas.is_open(day, now))
+  db.days_of_candidate(candidate_id).filter(((_, day)) => agendas.is_open(day, now))
 }
 
 // allow(mass-assignment): A Slot is only a date and an hour.

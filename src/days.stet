@@ -7,6 +7,7 @@ import ./access
 import ./access { Recruiter }
 import ./account
 import ./agendas
+import ./applicants
 import ./day { Day, Interview }
 import ./history
 import ./invariants
@@ -105,7 +106,7 @@ export mutation change(
 
   prove every i in 0..changed.interviews.size {
     day.occupies(day.candidate_id, changed.slot(i))
-      or not interviews_at(db, day.candidate_id, changed.slot(i))
+      or not applicants.is_booked_as_interviewer(db, day.candidate_id, changed.slot(i))
   }
 }
 
@@ -166,7 +167,7 @@ export mutation take_off(
 
 // Leaves a gap wherever someone was still to interview.
 pub fn take_off_all(edit db: State, edit tx: Tx, person_id: Str, now: Slot) {
-  for id in db.days_of(person_id, since: now) {
+  for id in db.day_ids_of_interviewer(person_id, since: now) {
     invariant only_releases(old db, db, now)
     invariant identical(db.requests, (old db).requests)
     invariant every key: Text {
@@ -222,7 +223,7 @@ pub fn remove_all(edit db: State, edit tx: Tx, candidate_id: Str) {
       }
   }
 
-  ids = db.days.all_with_key(it => it.candidate, candidate_id).keys()
+  ids = db.days_of_candidate(candidate_id).map(((id, _)) => id)
   for done, id in ids {
     invariant every key: RequestKey {
       db.requests.row(key) == if ids[..done].has(key.0) { none } else { (old db).requests.row(key) }
@@ -289,12 +290,12 @@ pub type Clash = another_day(Slot) | interviewing(Slot)
 pub fn first_clash(db: State, id: Str, day: Day) -> Clash? {
   claim (result is none) == every i in 0..day.interviews.size {
     not invariants.is_seen_elsewhere(db, id, day.candidate_id, day.slot(i))
-      and if interviews_at(db, day.candidate_id, day.slot(i)) {
+      and if applicants.is_booked_as_interviewer(db, day.candidate_id, day.slot(i)) {
         db.days.row(id) is some(saved) and saved.occupies(day.candidate_id, day.slot(i))
       }
   }
 
-  applicant = db.applicant(day.candidate_id)
+  applicant = applicants.colleague_for(db, day.candidate_id)
   for position in 0..day.interviews.size {
     slot = day.slot(position)
     if db.days.find(it => it.candidate_hour, (day.candidate_id, slot)) is some((holder_id, _)) {
@@ -305,12 +306,4 @@ pub fn first_clash(db: State, id: Str, day: Day) -> Clash? {
   }
 
   none
-}
-
-// Whether a candidate is a colleague, and is booked in this hour.
-spec fn interviews_at(db: State, candidate_id: Str, slot: Slot) -> Bool {
-  any person_id: Text {
-    db.applicants.row(person_id) == candidate_id
-      and any id: Text { db.days.row(id) is some(day) and day.books(person_id, slot) }
-  }
 }

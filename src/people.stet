@@ -29,7 +29,7 @@ pub fn add_first_admin() {
     Role.admin.rank(),
     (draft, admin) => {
       draft.state.names.insert(admin.id, "Admin")
-      applicants.link(edit draft.state, admin.id, admin.name)
+      applicants.link_colleague(edit draft.state, admin.id, admin.name)
     },
   )
 }
@@ -80,7 +80,7 @@ Invitation is backend.Change {
     member = password_reset.invite(edit tx, @email, members.as_staff(staff), database)
     members.set_role(edit tx, member.id, @role.rank(), members.as_staff(staff), database)
     db.names.put(member.id, @name)
-    applicants.link(edit db, member.id, member.name)
+    applicants.link_colleague(edit db, member.id, member.name)
   }
 }
 
@@ -88,7 +88,7 @@ Invitation is backend.Change {
 export mutation withdraw(staff: Staff, edit db: State, edit tx: Tx, id: Text) {
   members.withdraw_invitation(edit tx, id, members.as_staff(staff), database)
   db.names.remove(id)
-  db.applicants.remove(id)
+  applicants.unlink_colleague(edit db, id)
   subjects.remove_from_all(edit db, id)
 }
 

@@ -7,7 +7,6 @@ import server/store
 import ../share/slots { Slot }
 import ./booking_rules
 import ./day { Day, DayIndexes }
-import ./eligibility
 import ./invariants
 import ./office
 import ./roles { Role }
@@ -83,6 +82,7 @@ pub type State {
     store.Table(),
 
   // For each colleague who has a candidate's address, by user id, that candidate's id.
+  // applicants.stet keeps this, and answers the questions about it.
   pub applicants: store.Table<Text, Text, store.InMemory, ApplicantIndexes> = store.Table(),
   pub days: store.Table<Text, Day, store.InMemory, DayIndexes> = store.Table(),
 
@@ -102,48 +102,13 @@ pub fn State.is_booked(self, person_id: Str, slot: Slot) -> Bool {
   @days.count_by(it => it.interviewer_hour, (person_id, slot)) > 0
 }
 
-// The id of the colleague who is this candidate.
-pub fn State.applicant(self, candidate_id: Str) -> Text? {
-  claim every person_id: Text {
-    (result == person_id) == (@applicants.row(person_id) == candidate_id)
-  }
-
-  @applicants.find(it => it.candidate, candidate_id).map(((person_id, _)) => person_id)
-}
-
-// The earliest hour of a candidate's days that hasn't begun, and that someone is booked in.
-pub fn State.first_booking_during(self, candidate_id: Str, person_id: Str, now: Slot) -> Slot? {
-  claim (result is none) == every id: Text {
-    if @days.row(id) is some(day) and day.candidate_id == candidate_id {
-      every i in 0..day.interviews.size {
-        day.slot(i).has_begun(now) or not @is_booked(person_id, day.slot(i))
-      }
-    }
-  }
-
-  theirs = @days.all_with_key(it => it.candidate, candidate_id).to_list()
-  theirs.filter_map(((_, day)) => @first_booking_in(day, person_id, now)).min()
-}
-
-fn State.first_booking_in(self, day: Day, person_id: Str, now: Slot) -> Slot? {
-  claim (result is none) == every i in 0..day.interviews.size {
-    day.slot(i).has_begun(now) or not @is_booked(person_id, day.slot(i))
-  }
-
-  hours = day.positions().map(position => day.slot(position))
-  hours.first_where(slot => not slot.has_begun(now) and @is_booked(person_id, slot))
-}
-
-// Whether an hour is part of one of a colleague's own days, as a candidate.
-pub fn State.is_interviewed(self, person_id: Str, slot: Slot) -> Bool {
-  claim result == eligibility.is_a_candidate_at(self, person_id, slot)
-
-  candidate_id = @applicants.get(person_id) else return false
-  @days.count_by(it => it.candidate_hour, (candidate_id, slot)) > 0
+// Each comes with its id.
+pub fn State.days_of_candidate(self, candidate_id: Str) -> List<(Text, Day)> {
+  @days.all_with_key(it => it.candidate, candidate_id).to_list()
 }
 
 // The ids of the days on which someone interviews at `since` or later, earliest first.
-pub fn State.days_of(self, person_id: Str, since: Slot) -> List<Text> {
+pub fn State.day_ids_of_interviewer(self, person_id: Str, since: Slot) -> List<Text> {
   @days.all_by(it => it.interviewer_hour).under(person_id).from((person_id, since)).keys()
 }
 
