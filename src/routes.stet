@@ -49,7 +49,6 @@ pub fn add(edit router: backend.Router) {
   subjects.add_routes(edit router)
   workloads.add_routes(edit router)
   backend.add_sign_out(edit router, database)
-  router.background(() => account_mail.send_codes(database))
   router.background(() => account_mail.send_links(database))
   router.background(() => notice_delivery.send_queued())
 }
