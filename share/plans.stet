@@ -31,7 +31,7 @@ pub type Objection = does_not_fit | unavailable(position: Size) | needless_move 
 // Why the server would refuse to confirm these seats. The page disables Confirm by this, and
 // agendas.stet proves that the two agree.
 pub fn Plan.objection(self, seats: [Seat]) -> Objection? {
-  if not @agenda.is_covered_by(seats) { return :does_not_fit }
+  if not @agenda.fits(seats) { return :does_not_fit }
   for position, seat in seats {
     if not @is_available(seat, position) { return :unavailable(position) }
   }
@@ -58,8 +58,9 @@ pub fn Plan.is_available(self, seat: Seat, position: Int) -> Bool {
   })
 }
 
-// Whether the seats have each of the day's subjects, with a different person in each.
-pub fn Agenda.is_covered_by(self, seats: [Seat]) -> Bool {
+// Whether the seats have each of the day's subjects, and no two have the same person. Whether
+// each has anyone at all is left to `is_available`.
+pub fn Agenda.fits(self, seats: [Seat]) -> Bool {
   for position, seat in seats {
     if seats[..position].any(it => it.interviewer?.id == seat.interviewer?.id) { return false }
   }

@@ -17,7 +17,8 @@ import ./subjects
 // What someone has been asked to do. They send it back to decline, in case it has changed.
 pub data Assignment { day_id: Text, slot: Slot, subject: Text }
 
-pub data Invitation {
+// One of someone's interviews, as My interviews shows it.
+pub data OwnInterview {
   assignment: Assignment,
   hue: Int,
   candidate: access.Briefing,
@@ -26,7 +27,7 @@ pub data Invitation {
 }
 
 // `upcoming` includes one that's under way, and `recent` has the last 30 days, latest first.
-pub data Diary { upcoming: List<Invitation> = [], recent: List<Invitation> = [] }
+pub data Diary { upcoming: List<OwnInterview> = [], recent: List<OwnInterview> = [] }
 
 pub type Reason = state.Note
 
@@ -38,7 +39,7 @@ export query mine(user: User, db: State, now: Now) -> Diary {
   var diary = Diary {}
   for day_id in db.day_ids_of_interviewer(user.id, since) {
     (day, position) = access.own_interview(db, user.id, day_id)
-    invitation = Invitation {
+    interview = OwnInterview {
       assignment: assignment(db, day_id, day, position),
       hue: subjects.saved(db, day.interviews[position].subject_id).hue,
       candidate: access.briefing(db, user, day_id),
@@ -47,9 +48,9 @@ export query mine(user: User, db: State, now: Now) -> Diary {
     }
 
     if day.slot(position) < current {
-      diary.recent.insert(0, invitation)
+      diary.recent.insert(0, interview)
     } else {
-      diary.upcoming.push(invitation)
+      diary.upcoming.push(interview)
     }
   }
 

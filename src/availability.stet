@@ -30,8 +30,8 @@ pub fn obstacle(db: State, day_id: Str, day: Day, offer: Offer, now: Slot) -> Ob
     return none
   }
 
-  is_free = hours.is_marked_free(db, person_id, day.slot(position))
-  obstacle_if(is_free, db, day_id, day, offer, now)
+  is_hour_free = hours.is_marked_free(db, person_id, day.slot(position))
+  obstacle_to_booking(db, day_id, day, offer, now, is_hour_free)
 }
 
 // Whether all that's in the way is an hour that its owner has neither marked nor declined.
@@ -42,16 +42,17 @@ pub fn only_lacks_the_hour(db: State, day_id: Str, day: Day, offer: Offer, now: 
   key = (offer.person_id, day.slot(offer.position))
   not db.free_hours.has(key)
     and not db.declined_hours.has(key)
-    and obstacle_if(true, db, day_id, day, offer, now) is none
+    and obstacle_to_booking(db, day_id, day, offer, now, is_hour_free: true) is none
 }
 
-fn obstacle_if(
-  is_free: Bool,
+// For an interview that they don't have yet. The caller says whether to take their hour as free.
+fn obstacle_to_booking(
   db: State,
   day_id: Str,
   day: Day,
   offer: Offer,
   now: Slot,
+  is_hour_free: Bool,
 ) -> Obstacle? {
   require offer.position < day.interviews.size
 
@@ -61,7 +62,7 @@ fn obstacle_if(
   if not db.qualifications.has((subject_id, person_id)) { return :not_qualified }
   if db.recusals.has((day.candidate_id, person_id)) { return :recused }
   if day.taken_off.has(person_id) { return :taken_off }
-  if not is_free { return :busy }
+  if not is_hour_free { return :busy }
   if db.days.find(it => it.interviewer_hour, (person_id, slot)) is some((id, _)) and id != day_id {
     return :busy
   }
@@ -135,7 +136,7 @@ fn offers_for(db: State, day_id: Str, day: Day, interview: Interview, now: Slot)
   }
 
   var found = List<Offer>()
-  people = people_to_ask(db, interview)
+  people = possible_interviewers(db, interview)
   for done, person_id in people {
     invariant every position: Size {
       every id: Text {
@@ -271,7 +272,7 @@ pub spec fn are_exact_extras(
 }
 
 // Whoever has an interview keeps it, even if they've since stopped covering its subject.
-fn people_to_ask(db: State, interview: Interview) -> List<Text> {
+fn possible_interviewers(db: State, interview: Interview) -> List<Text> {
   var people = subjects.qualified(db, interview.subject_id)
   if interview.interviewer_id is some(id) and not people.has(id) { people.push(id) }
   people

@@ -8,7 +8,7 @@ import ../share/plans { Colleague, Plan, Seat }
 import ../share/slots { Slot }
 import ./account { signed_in }
 import ./agendas
-import ./assignments { Invitation, Scope }
+import ./assignments { OwnInterview, Scope }
 import ./candidates { add_candidate }
 import ./confirming
 import ./cover
@@ -150,7 +150,7 @@ pub fn Member.set_free(self, times: [time.Hour], is_free: Bool = true, day: Int 
   @client.send(Server.hours.set_free(times.map(hour => march(day, hour)), is_free))
 }
 
-pub fn Member.upcoming(self) -> List<Invitation> {
+pub fn Member.upcoming(self) -> List<OwnInterview> {
   @client.send(Server.assignments.mine()).upcoming
 }
 

@@ -221,6 +221,9 @@ pub State is saved_state.Stored {
     )
     proved require kept_times
 
+    // `repairs_keep_times` asks the planner, as `confirm` does. This judges the rows without it.
+    proved require tx.skips_proof or booking_rules.only_books_by_confirming(before, after, now)
+
     kept_ending = tx.keeps_rule(
       "the subject that goes last is never put earlier",
       booking_rules.last_subject_is_never_put_earlier(before, after),
@@ -238,9 +241,6 @@ pub State is saved_state.Stored {
       booking_rules.makes_no_clash(before, after, now),
     )
     proved require kept_apart
-
-    // That guard asks the planner, as `confirm` does. This judges the rows without it.
-    proved require tx.skips_proof or booking_rules.only_books_by_confirming(before, after, now)
 
     tx.guard_rule(
       "a colleague is the candidate who has their address",

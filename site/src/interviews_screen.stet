@@ -4,7 +4,7 @@ import icons { Icon }
 import widgets/dialog
 import widgets/toasts
 import ../../share/slots { date_label, hour_label, Slot }
-import ../../src/assignments { Invitation, Reason, Scope }
+import ../../src/assignments { OwnInterview, Reason, Scope }
 import ../../src/office
 import ../../src/requests
 import ./badges { SubjectBadge }
@@ -34,8 +34,8 @@ view InterviewsScreen() at "/interviews" in Shell {
     </div>
   }
   <div class="stack" tabindex="-1">
-    for invitation in @diary.upcoming key invitation.assignment.day_id {
-      <InterviewCard invitation={invitation}/>
+    for interview in @diary.upcoming key interview.assignment.day_id {
+      <InterviewCard interview={interview}/>
     }
   </div>
   if not @diary.recent.is_empty() {
@@ -80,10 +80,10 @@ view RequestCard(slot: Slot) {
   </div>
 }
 
-view InterviewCard(invitation: Invitation) {
-  live slot = invitation.assignment.slot
-  live candidate = invitation.candidate
-  live decision = calls.deciding_on(invitation.assignment)
+view InterviewCard(interview: OwnInterview) {
+  live slot = interview.assignment.slot
+  live candidate = interview.candidate
+  live decision = calls.deciding_on(interview.assignment)
   var is_declining = false
 
   <div class="card interview">
@@ -94,16 +94,16 @@ view InterviewCard(invitation: Invitation) {
     <div class="about">
       <div class="row">
         <h2>{@candidate.name}</h2>
-        <SubjectBadge name={invitation.assignment.subject} hue={invitation.hue}/>
+        <SubjectBadge name={interview.assignment.subject} hue={interview.hue}/>
       </div>
       <p class="muted">
         if not @candidate.position.is_blank() { "{@candidate.position} · " }
-        "Arranged by {invitation.recruiter}"
+        "Arranged by {interview.recruiter}"
       </p>
       if not @candidate.notes.is_blank() { <p class="briefing">{@candidate.notes}</p> }
     </div>
     <div class="row">
-      if invitation.has_begun {
+      if interview.has_begun {
         <span class="status success">"Under way"</span>
       } else {
         <button aria-label="Decline {@candidate.name}" on.click={@is_declining = true}>
@@ -113,7 +113,7 @@ view InterviewCard(invitation: Invitation) {
     </div>
     if @is_declining {
       <DeclineDialog
-        invitation={invitation}
+        interview={interview}
         on.decline={
           await Server.assignments.decline(@decision.seen, value.scope, value.reason)
           toasts.show("You're off that interview.", kind: :success)
@@ -126,12 +126,12 @@ view InterviewCard(invitation: Invitation) {
 
 data Regrets { scope: Scope, reason: Reason }
 
-view DeclineDialog(invitation: Invitation, on.decline: Regrets, on.close) {
+view DeclineDialog(interview: OwnInterview, on.decline: Regrets, on.close) {
   <dialog.Dialog aria-label="Decline this interview?" on.close={on.close()}>
     <form on.submit={await on.decline(form)}>
       <hgroup>
         <h2>"Decline this interview?"</h2>
-        <p>"{invitation.candidate.name}, {invitation.assignment.slot.label()}"</p>
+        <p>"{interview.candidate.name}, {interview.assignment.slot.label()}"</p>
       </hgroup>
       <fieldset class="scopes">
         for scope in Scope.all {

@@ -22,15 +22,14 @@ proof fn objects_as_the_server_does(
   claim (sent.objection(chosen) is none) == may_confirm(db, id, day, lineup_of(chosen), now)
 
   lineup = lineup_of(chosen)
-  covers_alike(sent.agenda, day, chosen)
+  fits_alike(sent.agenda, day, chosen)
   rearranges_alike(sent.agenda, day, chosen)
   prove every it in sent.proposals {
     sent.agenda.is_rearranged_by(it)
       == (day.is_confirmed and not planner.keeps_times(day.interviews, lineup_of(it)))
   }
 
-  prove (sent.agenda.is_covered_by(chosen)
-      and every i in 0..chosen.size { sent.is_available(chosen[i], i) })
+  prove (sent.agenda.fits(chosen) and every i in 0..chosen.size { sent.is_available(chosen[i], i) })
     == (is_open(day, now)
       and planner.reorders(day.interviews, lineup)
       and eligibility.is_staffed(db, id, day, lineup, now))
@@ -44,9 +43,9 @@ spec fn shows(shown: Agenda, day: Day) -> Bool {
   shown.is_confirmed == day.is_confirmed and lineup_of(shown.seats) == day.interviews
 }
 
-proof fn covers_alike(shown: Agenda, day: Day, chosen: List<Seat>) {
+proof fn fits_alike(shown: Agenda, day: Day, chosen: List<Seat>) {
   require shows(shown, day)
-  claim shown.is_covered_by(chosen)
+  claim shown.fits(chosen)
     == (planner.reorders(day.interviews, lineup_of(chosen)) and every i in 0..chosen.size {
       every earlier in 0..i { chosen[earlier].interviewer?.id != chosen[i].interviewer?.id }
     })
