@@ -294,6 +294,12 @@ pub fn Day.changed(self, start: Slot, subject_ids: [Text], last_id: Text?) -> Da
 }
 
 fn order_of_subjects(standing: [Interview?], subject_ids: [Text], last_id: Text?) -> List<Text> {
+  proved require every there in standing {
+    if there is some(it) { subject_ids.has(it.subject_id) }
+  }
+
+  claim every id in result { subject_ids.has(id) }
+
   // A change that only drops interviews moves nothing, not even a gap.
   only_drops = standing.all(it => it is not none)
   pinned = standing.map(it => {

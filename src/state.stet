@@ -104,6 +104,16 @@ pub fn State.is_booked(self, person_id: Str, slot: Slot) -> Bool {
 
 // Each comes with its id.
 pub fn State.days_of_candidate(self, candidate_id: Str) -> List<(Text, Day)> {
+  claim every it in result {
+    @days.row(it.0) == it.1 and it.1.candidate_id == candidate_id
+  }
+
+  claim every id: Text {
+    if @days.row(id)?.candidate_id == candidate_id {
+      any it in result { it.0 == id }
+    }
+  }
+
   @days.all_with_key(it => it.candidate, candidate_id).to_list()
 }
 
