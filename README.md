@@ -1,87 +1,82 @@
 # Interview Day Builder
 
-Assembles a candidate's back-to-back interviews from qualified colleagues' free hours, and repairs the day when someone declines.
+This web app assembles a candidate's back-to-back interviews from qualified colleagues' free hours, and repairs the day when someone declines.
 
-- **Recruiters** record who covers which subject, and choose a candidate's date, starting hour and up to four subjects. The app shows which starting hours would work, and proposes an order and an interviewer for each subject, to adjust and confirm.
-- **One subject can go last,** such as the hiring manager's talk. It's set on Subjects, and then closes every day that the app puts in order. A day that was confirmed with it earlier keeps its times for as long as replacements are free.
-- **Interviewers** mark their free hours on a week grid, see their own interviews, and may decline one. They're mailed when an interview is booked, moved or canceled.
-- **After a decline,** the day's recruiter is mailed, or all the others if she has stopped recruiting or the relay refuses her address. They find a repair waiting to be confirmed, or else a grid that shows why there's none. If the day has been missed by then, the mail says that instead.
-- **Changing a confirmed day** may release people. The form names them before it's saved.
-- **When nothing fits,** the day's card says how many free hours it's short, and whose would help. A recruiter can ask for any of them. The colleague is mailed, and answers "I'm free" or "I can't" on My interviews. A recruiter still confirms.
+A recruiter records who covers which subject, and colleagues mark their free hours. She then chooses a candidate's date, starting hour and up to four subjects. The app proposes an order and an interviewer for each subject, which she can adjust before she confirms it. She can also set one subject, such as the hiring manager's talk, to go last.
 
-## Starting it
+Interviewers see their own interviews, and are mailed when one is booked, moved or canceled. If one of them declines, the recruiter is mailed, and finds a repair waiting for her to confirm. When nothing fits, the day's card shows whose free hours would help, and she can ask those people.
 
-    ADMIN_EMAIL=you@example.com ADMIN_PASSWORD=a-long-password stet run --watch
+SPEC.md is the owner's brief, and NOTES.md has the other rules.
 
-That needs Node 22.15 or later. Sign in at http://127.0.0.1:8081, set the office's time zone in Settings, and invite your colleagues from People. Nobody can join without an invitation, and until you set up mail, each one is printed. Admins give out roles, and can demote or disable each other.
+## Running it
 
-To check a change, run `stet prove --thorough` and then `stet test --thorough --scripts`. After changing a saved type, run `stet accept`.
+You need Stet, and Node 22.15 or later. Run this in the project's folder:
 
-## What's proved, and what isn't
+    ADMIN_EMAIL=you@example.com ADMIN_PASSWORD=a-long-password stet run
 
-NOTES.md has the rules in full.
+That serves the app at http://127.0.0.1:8080, saves in the folder data/, and adds an admin, who is also a recruiter. Everyone else has to be invited. Until you set up a relay, mail isn't sent, but is printed in the terminal, on the lines marked `mail:`. In a real office, set the time zone in Settings before anyone marks their hours.
 
-**Proved for every change that the server can make**
-- Someone is only booked for a subject that they cover, in an hour that they've marked free and that hasn't begun.
-- A change that books anyone leaves each of the day's subjects covered exactly once, by a different person.
-- Nobody is on two of a candidate's days, no interviewer has two interviews at once, and nor has any candidate.
-- A colleague who is linked to a candidate isn't newly booked in an hour of that candidate's days. Nor are those days given another hour, or a candidate linked to them by a new address, if that puts one of their coming interviews inside such a day. That the links follow the addresses is checked on every change.
-- If there are qualified, free replacements for all of a day's gaps, a repair moves no subject and nobody else.
-- While a subject goes last, no change puts it ahead of another interview on a confirmed day. If the day had it there before the setting, it may stay in that hour, even with a new interviewer.
-- Confirming a proposal or a repair gives that subject the last hour, unless it has begun, or the repair only fills gaps.
-- Someone who is recorded as taken off a day isn't booked on it until it has another start or other subjects. That replacing them records it is only tested.
-- A booked hour stays marked free. A declined hour stays declined until its owner marks that very hour again.
-- Only recruiters make a request, and never for a declined hour. An interviewer can only close their own. No request outlasts its day's being staffed, given another start or other subjects, or removed.
-- Unless the candidate is deleted, an interview that has begun doesn't change, and someone who has declined them for good is never on their days again.
-- No change of time zone makes a booked interview that has begun a coming one.
-- Only recruiters change subjects, which goes last, qualifications and candidates. All that an interviewer can do to a day is to give up their own interview.
-- Only you change your free hours or decline a candidate for good, and only an admin changes the time zone.
+### An example
+This goes from an empty start to a repaired day. You interview on Design yourself, under the name Admin.
 
-`State.rules`, the days' unique indexes and Day's `where` still check each change as the server runs.
+1. Open http://127.0.0.1:8080, and sign in as `you@example.com` with `a-long-password`.
+2. On **People**, press **Invite someone**, and invite Ann at `ann@example.com`. Then invite Cy at `cy@example.com`. The terminal prints a link for each.
+3. On **Subjects**, add Coding and Design. Choose Ann and Cy to cover Coding, and Admin to cover Design.
+4. On **My hours**, press **Next week**, and mark Tuesday at 11 AM.
+5. In a private window, open Cy's link, choose a password, and sign in as him. On **My hours**, mark that Tuesday at 10 AM. Then do the same with Ann's link, and leave her signed in.
+6. Back in your own window, go to **Candidates**, press **New candidate**, and add Zoe at `zoe@example.com`.
+7. Press **Plan a day**, tick Coding and Design, choose that Tuesday at 10 AM, and press **Propose a lineup**. The card proposes Coding with Ann at 10 and Design with Admin at 11. Press **Confirm day**.
+8. In Ann's window, go to **My interviews**, and press **Decline**. Choose **I can't make that hour**, and press **Decline interview**. The terminal prints a mail to you that says "Needs repair".
+9. Zoe's card now says "Repair proposed", with Cy for Coding at 10, and your own interview unchanged. Press **Confirm repair**, and the day is confirmed again.
 
-**Proved of particular calls**
-- Confirming succeeds just when a recruiter sends a lineup that follows those rules, for a day that has a gap and is still as she saw it, with nobody whom she has taken off it. It saves that lineup.
-- A candidate's screen is sent all of their days. Every proposal for one can be confirmed at that moment, and there's a proposal whenever any lineup could be.
-- Given an up-to-date plan, the page objects to a lineup just when the server would refuse it. Keeping the plan up to date, and disabling Confirm, are only tested.
-- For a day without the subject that goes last, the same lineups can be confirmed, and the same hours would help, as if none went last. That its proposals are also picked and ranked as before is only tested.
-- A change that only drops interviews leaves each other hour its subject, and its interviewer or its gap. That's proved of working out the changed day, and saving it is only tested.
-- Changing a day leaves everyone their hour and subject, apart from those whom the page sent as named. That the form shows just those people, and the right ones, is only tested.
-- Setting which subject goes last changes no day, hour or request. That the choice is saved, lasts through renaming and retiring, and mails nobody is only tested.
-- A decline that's accepted takes its sender off the day, and leaves them unbookable for the hour, the date or the candidate that they chose, whatever the clock says later. Each of those hours is recorded as declined.
-- Marking hours changes whether the sender is free in just those hours, and changes nobody else's. That nothing but marking adds a free hour is only tested.
-- My hours is never sent a declined hour as free, unless it's booked. "Repeat the week before" only copies hours that were free in that earlier week. It counts as marking them, so it does undo a decline in the week that it fills.
-- Given who has joined, each day that has a gap and isn't missed is sent its true shortfall, and just the colleagues and hours that are in some smallest set. It says that nobody can help just when no set would do. Finding who has joined, "Nobody moves" and the order are only tested.
-- If a listed hour becomes free and nothing else changes, the shortfall falls by exactly one. It's zero just when there's a proposal.
-- Asking changes nothing in the tables but requests and history. Answering changes no day, and no hour but the sender's own that they answered for, which ends up free or declined as they said. My interviews is never sent a request for a declined hour.
-- Those who are picked to be asked for a repair are recruiters and admins who have joined and aren't disabled, and whom the relay hasn't refused: the day's own recruiter if she is one, and otherwise all of them, less any who know already. Recording who knows and who was refused, and that "Needs repair" goes to just those people, are only tested.
-- The mail about a confirmed day's gap is worded "Missed" if a gap's hour has begun, and otherwise "Needs repair". That it's worded as it goes, and mail that the first release queued, are only tested.
-- An interviewer who asks for a recruiter's data gets the same refusal, whatever is saved. What they are sent never depends on the history, which has the reasons for declines. Only their requests depend on who has declined a candidate. Those also depend on which candidate they are themselves, if any, but on no other detail of a candidate. This covers the queries that src/privacy.stet lists, and the list on People isn't among them.
-- An interviewer only gets a candidate's name, position and briefing while they're on that candidate's day. No other code can open a candidate or their history, except for a recruiter.
+src/example.tests takes those same steps.
 
-**Where the proofs stop**
-- src/eligibility.stet says what "qualified and free" means, from the saved rows alone. A mistake there would be proved too, so a scene also compares the server with a separate model, src/model.tests.
+## What's proved, and what's only tested
+
+A rule that's proved holds for every input, and one that's tested has only been tried on some.
+
+### The brief's own rules
+These are proved for every change that the server can make.
+- **Every subject is covered exactly once.** A change that books anyone leaves each of the day's subjects with one interviewer.
+- **Nobody interviews the same candidate twice,** whether on one day or on two.
+- **A repair keeps the times when it can.** If there are qualified, free replacements for all of a day's gaps, it moves no subject and nobody else.
+- **A proposal can't be confirmed once an interviewer has become busy.** Someone is only booked for a subject that they cover, in an hour that they've marked free, that hasn't begun, and that they have no other interview in.
+
+It's also proved that the app doesn't just refuse everything. A candidate's screen is sent all of their days, with a proposal whenever any lineup could be confirmed, and every proposal can be confirmed at that moment. Confirming succeeds just when a recruiter sends a lineup that follows the rules, for a day that has a gap and is still as she saw it, and it saves that lineup. That the first proposal disturbs the fewest people, and then spreads the work, is only tested, by comparing it with every lineup.
+
+### The other rules
+
+**Bookings.** It's proved of every change that a candidate is never in two interviews at once, and that a booked hour stays marked free. Unless the candidate is deleted, an interview that has begun doesn't change, and someone who has declined them for good is never on their days again. No time zone makes a booked interview that has begun a coming one. Someone who is recorded as taken off a day isn't booked on it until it has another start or other subjects. Given an up-to-date plan, the page objects to a lineup just when the server would refuse it. It's only tested that replacing someone records it, that any other time zone is accepted, which hour a refusal names, and that the page keeps its plan up to date and disables Confirm.
+
+**Hours and declines.** It's proved that an accepted decline takes its sender off the day, and leaves them unbookable for the hour, the date or the candidate that they chose, whatever the clock says later. Each of those hours is recorded as declined, and stays so until its owner marks that very hour again. Marking hours changes whether the sender is free in just those hours, and changes nobody else's. My hours is never sent a declined hour as free unless it's booked, and is only given hours to repeat that were free a week earlier. That nothing but marking adds a free hour is only tested.
+
+**Changing a day.** It's proved that a change leaves everyone their hour and subject, apart from those whom the page sent as named. It's also proved of working out the changed day that dropping interviews leaves each other hour its subject, and its interviewer or its gap. Saving that is only tested, and so is that the form names the right people.
+
+**The subject that goes last.** It's proved that no change puts it ahead of another interview on a confirmed day, though it may stay in an hour that it had before the setting. Confirming gives it the last hour, unless it has begun, or the repair only fills gaps. Setting it changes no day, hour or request. For a day without it, the same lineups can be confirmed, and the same hours would help, as if none went last. It's only tested that such a day's proposals are ranked the same too, whom a change releases so that the subject can go last, and that the setting is saved, lasts and mails nobody.
+
+**Colleagues who apply.** It's proved that a colleague who is linked to a candidate isn't newly booked in an hour of that candidate's days. Nor are those days given another hour, or a candidate linked to them by a new address, if that puts one of their coming interviews inside such a day. That the links follow the addresses isn't proved, but is checked on every change. It's only tested which hour a refusal names, and that a start links the people whom an earlier release saved.
+
+**Asking for cover.** Given who has joined, it's proved that each day that has a gap and isn't missed is sent its true shortfall, and just the colleagues and hours that are in some smallest set. It says that nobody can help just when no set would do. If a listed hour becomes free and nothing else changes, the shortfall falls by exactly one, and it's zero just when there's a proposal. Finding who has joined, "Nobody moves" and the list's order are only tested.
+
+**Requests.** It's proved that no request is made, or sent to My interviews, for a declined hour, and that none outlasts its day's being staffed, given another start or other subjects, or removed. Asking changes nothing in the tables but requests and history. Answering changes no day, and no hour but the one that the sender answered for, which ends up as they said. It's only tested when asking and answering are accepted, which requests are hidden, and that marking an hour answers them.
+
+**Mail.** It's proved that those who are picked to hear of a gap or an answer are recruiters and admins who have joined, aren't disabled and haven't been refused by the relay. That's the day's own recruiter if she is one, and otherwise all of them, less any who know already. It's also proved that the mail about a gap is worded "Missed" if a gap's hour has begun, and otherwise "Needs repair". All the rest is only tested, including that mail goes to just those people, what happens in an outage, and the mail that the first release queued.
+
+**Who may do what.** It's proved of every change that only recruiters change subjects, which goes last, qualifications and candidates, and that only they make a request. An interviewer can only give up their own interview, and close their own requests. Only you change your free hours or decline a candidate for good, and only an admin changes the time zone. The proofs take each person's role as given, so it's only tested who may give out roles, invite or disable, and that someone who is disabled loses their subjects and coming interviews.
+
+**Who may see what.** It's proved that an interviewer only gets a candidate's name, position and briefing while they're on that candidate's day, and that no other code can open a candidate or their history, except for a recruiter. An interviewer who asks for a recruiter's data gets the same refusal, whatever is saved. What they're sent never depends on the history, which has the reasons for declines. Only their requests depend on who has declined a candidate. Those also depend on which candidate they are themselves, but on no other detail of one. This covers the queries that src/privacy.stet lists, and the list on People isn't among them. It's only tested that an interviewer can't tell a candidate's address, who else has applied, whom a request is for, or a colleague's address, hours or bookings, and that no mutation's reply gives away a secret.
+
+### What else isn't proved
+- That a day has one to four different subjects within office hours, and that only recruiters set someone else's name, are checked on every change, which is refused if it fails.
+- The suggested hours are only tested, and so is that a valid call to mark hours, or to plan, change, cancel or decline, is accepted and does what it should. Those are compared with a separate model, src/model.tests.
+- The history and all that the screens show are only tested. So are pages that are out of date, lost replies, restarts, and people acting at once, for which each race is tried in only a few orders.
+- test/large_office.py tests that a card's queries take under a second with 200 colleagues.
+
+### Where the proofs stop
+- src/eligibility.stet says what "qualified and free" means. A mistake there would be proved too, which is why the server is also compared with the model.
 - "Begun" goes by the office's clock at the time of the change. Working out that hour is only tested, and the machine's own clock is trusted not to go back.
-- They're about calls that return, so they don't rule out a panic. They trust Stet's store, its sign-in, and how it carries a call between the page and the server.
+- The proofs are about calls that return, so they don't rule out a panic. They trust Stet's store, its sign-in, and how it carries a call between the page and the server. The store's rules still check each change as the server runs.
 - They're about this build's changes. Rows that another build saved are checked at the start, and the server doesn't start if they have a double booking, a second meeting, a booked hour that isn't free, a booking with a declined candidate or on an unconfirmed day, or a day with no candidate.
-
-**Only checked on every change, which is refused if it fails**
-- A day has one to four different subjects, within office hours.
-- Only recruiters set someone else's name.
-- A colleague is linked to just the candidate who has their address.
-
-**Only tested**
-- That the first proposal disturbs the fewest people, and then spreads the work. That's compared with trying every lineup.
-- The suggested hours, and that a valid request to mark hours, or to plan, change, cancel or decline, is accepted and does what it should. Those are compared with the model.
-- Whom a change to a day releases so that a subject can go last. That's compared with the model too.
-- Which hour a refusal names when a colleague's own day would clash, and that a start links the colleagues and candidates whom an earlier release saved.
-- When asking and answering are accepted, which requests are hidden, and that marking an hour answers them. Those are compared with the model too.
-- That a card's queries take under a second with 200 colleagues, in test/large_office.py.
-- That an interviewer can't tell a candidate's email address, who else has applied, whom a request is for, or a colleague's address, free hours or bookings, and that no mutation's reply gives away a secret.
-- That only admins give out roles, and who may invite or disable someone. The proofs take each person's role as given.
-- That any other time zone is accepted, and which hour a refusal names.
-- That someone who is disabled loses their subjects and coming interviews.
-- The mail, including after an outage, the history, and all that the screens show.
-- Pages that are out of date, lost replies, restarts, and people acting at once. The gate tries each race in only a few orders.
 
 ## Limits
 
@@ -107,18 +102,24 @@ NOTES.md has the rules in full.
 - A very wide subject's name runs off a phone's screen.
 - Stet's pages are experimental, so they may have bugs of their own.
 
-## Finding your way
+## Working on it
+
+With `stet run --watch`, the page follows your edits, and is at http://127.0.0.1:8081. The links in printed mail still say 8080, so change that as you open one.
+
+To check a change, run `stet prove --thorough` and then `stet test --thorough --scripts`. After changing a saved type, run `stet accept`. AGENTS.md says what has to be changed together.
 
 | For | Read |
 |-|-|
 | What's saved, and its rules | src/state.stet, day.stet, rules.stet, booking_rules.stet and invariants.stet |
 | Which lineups may be confirmed | src/eligibility.stet, and for the page, share/plans.stet |
-| Colleagues who are candidates too | src/applicants.stet |
-| Who may see what | src/access.stet, and its proofs in privacy.stet |
 | How a day is planned | src/availability.stet, planner.stet, staffing.stet and endings.stet, and then confirming.stet |
+| Changing or canceling a day | src/days.stet, and `Day.changed` in day.stet |
 | Who could help, and requests | src/shortfall.stet, cover.stet and requests.stet |
+| Colleagues who are candidates too | src/applicants.stet |
+| Mail | src/notices.stet, and then notice_wording.stet, notice_readers.stet and notice_delivery.stet |
+| Who may see what | src/access.stet, and its proofs in privacy.stet |
 | The screens | site/src/app.stet, and the files that it imports |
-| The tests | The .tests files. src/company.tests has the people that they share |
+| The tests | The .tests files. src/company.tests has the people that they share and what those do, mailboxes.tests reads their mail, and screens.tests reads a candidate's screen |
 
 The page uses Stet's look, data table, dialogs, menus, toasts, tooltips and MultiSelect. The week grid and the grid of who is available aren't extra/data_table, since they're pictures of hours, with no rows to sort or turn into cards. Nor is the list of who could help, which has one fixed order and shows five at first. A day's subjects are checkboxes and not a MultiSelect, so that all of them are in view. A lineup isn't extra/sortable, since many orders can't be staffed, so a button steps through those that can.
 
