@@ -4,7 +4,7 @@
 None.
 
 ## Rules that must always hold
-These are in addition to the three in SPEC.md. "Limits" in README.md says where a rule stops short.
+"Limits" in README.md says where a rule stops short.
 
 Who may see and do what:
 - A visitor sees nothing, and people only get in by invitation.
@@ -13,7 +13,9 @@ Who may see and do what:
 - Only recruiters change subjects, who covers them, which goes last, and candidates. Only they plan and confirm days, see who could help, and ask. Only admins give out roles and set the time zone.
 
 Bookings:
-- Someone is only booked for a subject that they cover, in an hour that they've marked free and that hasn't begun, and never for a candidate whom they've declined for good. The hour stays marked free for as long as it's booked.
+- A day has one to four one-hour interviews, back to back, and confirming a proposal or a repair covers each of its subjects exactly once.
+- Nobody interviews the same candidate twice, so someone who is on one of their days is never put on another.
+- Someone is only booked for a subject that they cover, in an hour that they've marked free and that hasn't begun, and never for a candidate whom they've declined for good. So a proposal can't be confirmed once one of its interviewers is busy. The hour stays marked free for as long as it's booked.
 - Nobody is in two interviews at once, whether interviewer or candidate. So no change books a colleague in an hour of their own day as a candidate, even one that isn't confirmed.
 - Nobody is booked in, or asked for, an hour that's recorded as declined, for any candidate, until they mark that very hour again.
 - The app never proposes or books the subject that goes last in an earlier hour, except one that a confirmed day already has it in. A day without that subject is planned as if none went last.
@@ -21,6 +23,7 @@ Bookings:
 - A change to a day releases nobody whom its form didn't name.
 
 Repairs and requests:
+- A repair keeps everyone else's time and subject whenever qualified replacements are free for all of the day's gaps.
 - "Needs repair" reaches someone who can repair the day, unless they made the gap themselves, and never anyone who can't. No mail asks for a repair to a missed day.
 - An hour that's listed as helping really does: marking it lowers the shortfall by one, and at zero there's a proposal.
 - Asking and answering book nobody, and change only the answerer's own hours.
@@ -41,7 +44,7 @@ People and subjects:
 Proposals and repairs:
 - A proposal reserves nobody, so the first recruiter to confirm gets the hour. Among equal choices, it picks whoever has the fewest interviews that week.
 - A proposal that's on screen holds still. If it goes out of date, it says why, and can be proposed again. It starts over if the day changes, if for a while no lineup fits, or on a reload.
-- A repair only keeps the times if every gap can be filled. Otherwise it may reorder the whole day within the same hours, and disturbs as few of the remaining interviewers as it can. It never moves the date or the starting hour.
+- A repair that can't keep the times may reorder the whole day within the same hours, and disturbs as few of the remaining interviewers as it can. It never moves the date or the starting hour.
 - An interview can be declined until its hour begins. Whoever declines rules out that hour, each hour of that date, or that candidate, which can't be undone. Those hours are cleared, even any that have begun. Another interview on that date stands, though its hour is recorded as declined too.
 - Someone whom a recruiter replaces isn't proposed for that day again until it has another start or other subjects.
 - If an hour begins with nobody booked, the day is missed, and isn't repaired even after a later decline. It can be moved if none of its interviews has been held. Otherwise, while it has hours to come, its card says to cancel the rest and plan the remaining subjects as a new day.
