@@ -260,6 +260,17 @@ pub fn Day.changed(self, start: Slot, subject_ids: [Text], last_id: Text?) -> Da
     @early_hour(last_id) == slot and @only_drops(start, subject_ids)
   }
 
+  // Without the subject that goes last, it releases nobody whose hour and subject are still there.
+  claim if not subject_ids.any(id => id == last_id) and start.date == @start.date {
+    every i in 0..result.interviews.size {
+      if @interviews.get(start.hour + i - @start.hour) is some(it)
+          and it.interviewer_id is not none
+          and subject_ids.has(it.subject_id) {
+        result.interviews[i] == it
+      }
+    }
+  }
+
   // It books nobody, and moves nobody.
   claim every i in 0..result.interviews.size {
     if result.interviews[i].interviewer_id is not none {
@@ -298,7 +309,7 @@ fn order_of_subjects(standing: [Interview?], subject_ids: [Text], last_id: Text?
     if there is some(it) { subject_ids.has(it.subject_id) }
   }
 
-  claim every id in result { subject_ids.has(id) }
+  claim result.size == standing.size and every id in result { subject_ids.has(id) }
 
   // A change that only drops interviews moves nothing, not even a gap.
   only_drops = standing.all(it => it is not none)
@@ -306,9 +317,7 @@ fn order_of_subjects(standing: [Interview?], subject_ids: [Text], last_id: Text?
     if only_drops or it?.interviewer_id is not none { it?.subject_id } else { none }
   })
 
-  // The other subjects take the other hours, in the order in which they were ticked.
-  var unplaced = subject_ids.filter(id => not pinned.has(id)), order = List<Text>()
-  for subject_id in pinned { order.push(subject_id else unplaced.remove(0)) }
+  var order = filled_in(pinned, subject_ids)
 
   // If anyone stays, a repair will fill the new gaps just where they are. So the subject that goes
   // last has to be there already.
@@ -317,6 +326,17 @@ fn order_of_subjects(standing: [Interview?], subject_ids: [Text], last_id: Text?
     order.swap(position, order.size - 1)
   }
 
+  order
+}
+
+// The subjects that aren't pinned to an hour take the other hours, in the order of their ticks.
+fn filled_in(pinned: [Text?], subject_ids: [Text]) -> List<Text> {
+  claim result.size == pinned.size and every i in 0..pinned.size {
+    if pinned[i] is some(id) { result[i] == id } else { subject_ids.has(result[i]) }
+  }
+
+  var unplaced = subject_ids.filter(id => not pinned.has(id)), order = List<Text>()
+  for subject_id in pinned { order.push(subject_id else unplaced.remove(0)) }
   order
 }
 
