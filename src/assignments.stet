@@ -86,7 +86,7 @@ export mutation decline(
   slot = day.slot(position)
   if slot.has_begun(now) { fail calls.invalid("That interview has already begun.") }
 
-  leave_gap(edit db, edit tx, day_id, day, position)
+  days.leave_gap(edit db, edit tx, day_id, day, position)
   match scope {
     :hour => clear_hours(edit db, tx.user_id, [slot], tx.now)
     :date => clear_hours(edit db, tx.user_id, office_hours(slot.date), tx.now)
@@ -114,18 +114,6 @@ spec fn may_be_booked(db: State, person_id: Text, slot: Slot, now: Slot) -> Bool
         and booking_rules.may_book(db, candidate_id, interview, slot, now)
     }
   }
-}
-
-fn leave_gap(edit db: State, edit tx: Tx, day_id: Str, day: Day, position: Size) {
-  proved require db.days.row(day_id) == day and position < day.interviews.size
-  claim if invariants.hold(old db) { invariants.hold(db) }
-  claim if invariants.hold(old db) and day.interviews[position].interviewer_id is some(person_id) {
-    every id: Text {
-      if db.days.row(id) is some(it) { not it.introduces(day.candidate_id, person_id) }
-    }
-  }
-
-  days.save(edit db, edit tx, day_id, day.with_gap_at(position))
 }
 
 // Any other interviews that they have in those hours still stand. Hours that have begun are cleared

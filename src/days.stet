@@ -182,9 +182,21 @@ pub fn take_off_all(edit db: State, edit tx: Tx, person_id: Str, now: Slot) {
 
     day = db.days.get(id) else continue
     if day.position_of(person_id) is some(position) and not day.slot(position).has_begun(now) {
-      save(edit db, edit tx, id, day.with_gap_at(position))
+      leave_gap(edit db, edit tx, id, day, position)
     }
   }
+}
+
+pub fn leave_gap(edit db: State, edit tx: Tx, day_id: Str, day: Day, position: Size) {
+  proved require db.days.row(day_id) == day and position < day.interviews.size
+  claim if invariants.hold(old db) { invariants.hold(db) }
+  claim if invariants.hold(old db) and day.interviews[position].interviewer_id is some(person_id) {
+    every id: Text {
+      if db.days.row(id) is some(it) { not it.introduces(day.candidate_id, person_id) }
+    }
+  }
+
+  save(edit db, edit tx, day_id, day.with_gap_at(position))
 }
 
 // Replaces a day, tells the people whom that affects, and closes any requests that it outdates.
